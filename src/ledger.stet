@@ -1,0 +1,125 @@
+// The night's record of each unit. It's keyed by serial number, and a place is only a detail in it.
+import json { Json }
+import time
+import ./places { Place, Serial }
+
+pub table Reset | label: Str {
+  soft          | "soft reset"
+  port          | "port cycle"
+  hub           | "hub cycle"
+  strip         | "strip cycle"
+}
+
+// Something that happens to a unit in the course of an interruption.
+pub type Step =
+  | froze
+  | stopped  // It paused without being asked to, as after a reboot.
+  | asked_to_save
+  | saved
+  | save_timed_out
+  | reset(Reset)
+  | given_up
+
+pub fn Step.label(self) -> Str {
+  match self {
+    :froze => "froze"
+    :stopped => "stopped by itself"
+    :asked_to_save => "asked to save"
+    :saved => "saved"
+    :save_timed_out => "save timed out"
+    :reset(reset) => reset.label
+    :given_up => "given up"
+  }
+}
+
+pub type News =
+  | found(Place)
+  | testing(valid_time: Duration)  // This is the time that it has earned since its last poll.
+  | paused
+  | done
+  | step(Step)
+
+pub data Note { serial: Serial, news: News }
+
+pub table State | label: Str {
+  not_started   | "not started"
+  testing       | "testing"
+  interrupted   | "interrupted"
+  given_up      | "given up"
+  done          | "done"
+}
+
+// One break in a unit's test, however many resets it took.
+pub data Interruption { began: Moment, ended: Moment? = none, steps: List<Step> }
+
+pub data Account {
+  place: Place,
+  state: State = :not_started,
+  valid_time: time.Milliseconds = 0s,
+  interruptions: List<Interruption> = [],
+}
+
+Account is Json { valid_time as "valid_ms" }
+
+pub type Ledger { pub readonly accounts: Map<Serial, Account> = Map() }
+
+pub Ledger is Json { is_saved = true }
+
+pub fn Ledger.new() -> Ledger { Ledger {} }
+
+spec fn earned(news: News) -> Duration {
+  if news is :testing(valid_time) { valid_time } else { 0s }
+}
+
+// A unit's first note has to be `found`.
+pub fn Ledger.record(edit self, note: Note, now: Moment) {
+  // A note leaves the account of every other serial number alone, even one at the same place.
+  claim every other: Serial {
+    other == note.serial or @accounts.get(other) == (old @accounts).get(other)
+  }
+
+  // The unit gains what the note says it earned. So a move neither costs it time nor gives it any.
+  claim @accounts.has(note.serial)
+  claim @accounts[note.serial].valid_time
+    == ((old @accounts).get(note.serial)?.valid_time else 0s) + earned(note.news)
+
+  if note.news is :found(place) and not @accounts.has(note.serial) {
+    @accounts[note.serial] = Account { place }
+  }
+
+  edit account = @accounts.get(note.serial) else panic("a unit is found before it has other news")
+  account.record(note.news, now)
+}
+
+fn Account.record(edit self, news: News, now: Moment) {
+  match news {
+    :found(place) => @place = place
+    :testing(valid_time) => {
+      @valid_time += valid_time
+      @end_interruption(:testing, now)
+    }
+    :done => @end_interruption(:done, now)
+    // A pause is expected before the test starts and after a reset.
+    :paused => if @state is :testing { @add_step(:stopped, now) }
+    :step(step) => @add_step(step, now)
+  }
+}
+
+fn Account.add_step(edit self, step: Step, now: Moment) {
+  if edit @interruptions.last() is some(latest) and latest.ended is none {
+    latest.steps.push(step)
+  } else {
+    @interruptions.push(Interruption { began: now, steps: [step] })
+  }
+
+  if step is :given_up {
+    @state = :given_up
+  } else if @state is not :given_up {
+    @state = :interrupted
+  }
+}
+
+fn Account.end_interruption(edit self, state: State, now: Moment) {
+  if edit @interruptions.last() is some(latest) and latest.ended is none { latest.ended = now }
+  @state = state
+}
