@@ -1,0 +1,14 @@
+// The folder that holds one night's ledger.
+import error
+import io
+import json
+import ./ledger { Ledger }
+
+fn ledger_file(folder: Path) -> Path { "{folder}/ledger.json" }
+
+// Returns none if no night has been recorded there.
+pub fn load(folder: Path) -> Ledger? {
+  file = ledger_file(folder)
+  saved = io.read(file) catch io.Error { reason: :missing, .. } { return none }
+  json.decode_saved<Ledger>(saved) catch e { fail error.other("{file.display()} is damaged: {e}") }
+}
