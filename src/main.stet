@@ -1,33 +1,82 @@
+// reviver run NIGHT --driver PROGRAM [--for DURATION] ...
 // reviver report NIGHT
 import cli
 import error
 import io
 import system
-import zone
+import zone { Zone }
+import ./driver { Driver }
 import ./ledger { Ledger }
 import ./night_folder
 import ./report
+import ./rig { Rig }
+import ./watch
 
 // Revives frozen headphones on an overnight test rack.
 data Reviver { command: Command }
 
 type Command =
-  | report(night: cli.File)  // print the morning report from the folder NIGHT
+  | run(night: cli.File, Run)  // watch the rack, and keep its ledger in the folder NIGHT
+  | report(night: cli.File)    // print the morning report from the folder NIGHT
+
+data Run {
+  driver: cli.Setting,        // the program that works the rack's hardware
+  length: Period?,            // how long to run, if not until Ctrl-C
+  poll_every: Period = 10s,   // how often to poll each unit
+  poll_timeout: Period = 5s,  // how long a unit has to answer a poll
+}
+
+type Period = Duration where it > 0s, "must be more than 0s"
 
 Reviver is cli.Cli { command as "COMMAND" }
 
-fn print_report(night: Ledger) {
-  io.write_stdout(report.text(night, zone.local(system.time_zone())))
+Run is cli.Cli {
+  driver as "--driver PROGRAM"
+  length as "--for DURATION"
+  poll_every as "--poll-every DURATION"
+  poll_timeout as "--poll-timeout DURATION"
+}
+
+fn run_night(folder: Path, options: Run) {
+  // Whatever is set up wrong should fail now, while someone is still there to see it.
+  time_zone = zone.local(system.time_zone())
+  _lock = night_folder.lock(folder)
+  so_far = night_folder.load(folder) else Ledger.new()
+  with Rig = Driver { program: options.driver, poll_timeout: options.poll_timeout } {
+    _ = rig.list_units()
+    night_folder.save(folder, so_far)
+
+    schedule = watch.Schedule {
+      poll_every: options.poll_every,
+      length: options.length else forever,
+    }
+
+    night = watch.run(so_far, schedule, latest => {
+      // A full disk is no reason to stop watching, and the next save that works has everything.
+      night_folder.save(folder, latest) catch e { Log.line("can't save the ledger: {e}") }
+    })
+
+    // If the save fails, the printed report is the only record.
+    night_folder.save(folder, night) catch e {
+      print_report(night, time_zone)
+      fail e
+    }
+
+    print_report(night, time_zone)
+  }
 }
 
 fn report_on(folder: Path) {
   night = night_folder.load(folder) else fail error.other("{folder.display()} has no ledger")
-  print_report(night)
+  print_report(night, zone.local(system.time_zone()))
 }
+
+fn print_report(night: Ledger, time_zone: Zone) { io.write_stdout(report.text(night, time_zone)) }
 
 fn main() -> u8 {
   reviver = cli.read<Reviver>("reviver") catch e { return cli.report(e) }
   match reviver.command {
+    :run(folder, options) => run_night(folder.path(), options)
     :report(folder) => report_on(folder.path())
   }
 

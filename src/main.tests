@@ -1,9 +1,16 @@
 // These tests run the real main on a simulated machine.
-import server/scenarios { CommandResult, run_command, write_file }
+import exec { Script }
+import json
+import server/scenarios {
+  CommandResult, power_loss, read_file, run_command, set_disk_fault, start_command, wait,
+  write_file,
+}
+
+with scenarios
 
 fn with_tool(scene: fn()) { scenarios.run(main, autostart: false, scene) }
 
-test "report prints a saved night" with scenarios {
+test "report prints a saved night" {
   with_tool(() => {
     write_file(
       "night/ledger.json",
@@ -20,7 +27,7 @@ test "report prints a saved night" with scenarios {
   })
 }
 
-test "report refuses a ledger that's missing or damaged" with scenarios {
+test "report refuses a ledger that's missing or damaged" {
   with_tool(() => {
     missing = run_command("report night")
     expect missing.exit_code == 1 and missing.stderr.contains("has no ledger")
@@ -28,5 +35,90 @@ test "report refuses a ledger that's missing or damaged" with scenarios {
     write_file("night/ledger.json", `{"accounts":`)
     damaged = run_command("report night")
     expect damaged.exit_code == 1 and damaged.stderr.contains("is damaged")
+  })
+}
+
+fn script_driver(arguments: [Text], output: Str) {
+  Exec.register("rig", Script { steps: [:stdout(output)] }, arguments)
+}
+
+// The driver has two units, which are testing.
+fn with_rack(scene: fn()) {
+  with_tool(() => {
+    script_driver(["list"], "A s/h/1\nB s/h/2\n")
+    script_driver(["poll", "s/h/1"], "A testing\n")
+    script_driver(["poll", "s/h/2"], "B testing\n")
+    scene()
+  })
+}
+
+// A unit's valid time in the saved ledger, to the nearest round of polls.
+fn saved_time(serial: Str) -> Duration {
+  saved = read_file("night/ledger.json") else panic("there's no ledger")
+  night = json.try_decode<Ledger>(saved) else panic("the ledger is damaged")
+  (night.accounts[serial].valid_time + 5s).round_down(10s)
+}
+
+test "run prints the same report that it saves, and a second run adds to it" {
+  with_rack(() => {
+    night = run_command("run night --driver rig --for 1m")
+    expect night.exit_code == 0 and night.stdout == run_command("report night").stdout
+    expect saved_time("A") == 1m
+
+    wait(1h)
+    expect run_command("run night --driver rig --for 30s").exit_code == 0
+    expect saved_time("A") == 90s
+  })
+}
+
+test "a poll that hangs earns nothing, and doesn't hold up the others" {
+  with_rack(() => {
+    Exec.register("rig", Script { steps: [:stdout("A testing"), :sleep(1h)] }, ["poll", "s/h/1"])
+    expect run_command("run night --driver rig --for 20s").exit_code == 0
+    expect saved_time("A") == 0s and saved_time("B") == 20s
+  })
+}
+
+test "a power cut loses only the time since the last round" {
+  with_rack(() => {
+    _ = start_command("run night --driver rig")
+    wait(65s)
+    power_loss()
+    expect saved_time("A") == 1m
+  })
+}
+
+test "a full disk doesn't stop the night, and the report is still printed" {
+  with_rack(() => {
+    reviver = start_command("run night --driver rig --for 1m")
+    wait(15s)
+    set_disk_fault(:full)
+    expect reviver.wait_for_exit(1m) == 1
+    expect reviver.stdout().contains("A       s/h/1        0.016")
+  })
+}
+
+test "a second reviver can't use the same night" {
+  with_rack(() => {
+    first = start_command("run night --driver rig --for 1m")
+    wait(5s)
+    second = run_command("run night --driver rig --for 1m")
+    expect second.exit_code == 1 and second.stderr.contains("another reviver")
+    expect run_command("report night").exit_code == 0
+    expect first.wait_for_exit(1m) == 0
+  })
+}
+
+test "run doesn't start with a bad option, a bad listing or a damaged ledger" {
+  with_rack(() => {
+    expect run_command("run night --driver rig --poll-every 0s").exit_code == 2
+
+    write_file("old/ledger.json", "[")
+    expect run_command("run old --driver rig").exit_code == 1
+    expect read_file("old/ledger.json") == "["
+
+    script_driver(["list"], "A s/h/1\nA s/h/2\n")
+    twins = run_command("run night --driver rig")
+    expect twins.exit_code == 1 and twins.stderr.contains("is at two places")
   })
 }

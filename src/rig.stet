@@ -1,4 +1,5 @@
 // The rack's hardware.
+import error
 import ./places { Listing, Place, Serial }
 import ./unit { Status }
 
@@ -8,4 +9,12 @@ pub data Reply { serial: Serial, status: Status }
 pub port Rig {
   list() within forever -> listed(Listing) | failed(reason: Text)
   poll(place: Place) within forever -> answered(Reply) | silent
+}
+
+pub fn list_units() -> Listing {
+  match Rig.list() {
+    :listed(listing) => listing
+    :failed(reason) => fail error.other("can't list the units: {reason}")
+    :timed_out | :canceled | :malformed => fail error.other("can't list the units")
+  }
 }

@@ -38,11 +38,8 @@ fn Watch.round(edit self) {
 }
 
 fn Watch.locate(edit self) {
-  match Rig.list() {
-    :listed(listing) => @record(@rack.locate(listing))
-    :failed(reason) => Log.line("can't list the units: {system.unquoted_line(reason)}")
-    :timed_out | :canceled | :malformed => Log.line("can't list the units")
-  }
+  listing = rig.list_units() catch e { return Log.line("{e}") }
+  @record(@rack.locate(listing))
 }
 
 fn poll_all(polled: [Place]) -> Map<Serial, Answer> {

@@ -1,0 +1,37 @@
+// Reaches the hardware by running the operator's driver program. README.md has its commands.
+import cli
+import exec { any_argument }
+import ./places { Listing, Place, Serial }
+import ./rig { Reply, Rig }
+import ./unit { Status }
+
+const list_timeout = 30s
+
+pub data Driver { program: cli.Setting, poll_timeout: Duration }
+
+pub Driver is Rig {
+  fn list(self) -> Rig.list {
+    :listed(@read_listing() catch e { return :failed("{e}") })
+  }
+
+  fn poll(self, place: Place) -> Rig.poll {
+    // However a poll fails, the unit hasn't answered.
+    output = @call(["poll", places.path_text(place)], @poll_timeout) catch _ { return :silent }
+    :answered(parse_reply(output) else return :silent)
+  }
+}
+
+fn Driver.read_listing(self) -> Listing { places.parse_listing(@call(["list"], list_timeout)) }
+
+// Returns what the driver printed, and fails unless it exits with 0 in time.
+fn Driver.call(self, arguments: [Text], timeout: Duration) -> Text {
+  exec.output("{@program.setting()} {any_argument(arguments)}", timeout: timeout)
+}
+
+fn parse_reply(output: Str) -> Reply? {
+  [serial, status] = output.words().list() else return none
+  Reply { serial: try Serial.of(serial), status: try Status.from_name(status) }
+}
+
+expect parse_reply("HP-1 testing\n") == Reply { serial: "HP-1", status: :testing }
+expect ["", "testing", "HP-1 busy", "HP-1 done twice"].all(output => parse_reply(output) is none)
