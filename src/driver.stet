@@ -1,13 +1,12 @@
 // Reaches the hardware by running the operator's driver program. README.md has its commands.
 import cli
 import exec { any_argument }
+import ./orders { Order }
 import ./places { Listing, Place, Serial }
 import ./rig { Reply, Rig }
 import ./unit { Status }
 
-const list_timeout = 30s
-
-pub data Driver { program: cli.Setting, poll_timeout: Duration }
+pub data Driver { program: cli.Setting, poll_timeout: Duration, command_timeout: Duration }
 
 pub Driver is Rig {
   fn list(self) -> Rig.list {
@@ -19,9 +18,14 @@ pub Driver is Rig {
     output = @call(["poll", places.path_text(place)], @poll_timeout) catch _ { return :silent }
     :answered(parse_reply(output) else return :silent)
   }
+
+  fn carry_out(self, order: Order) -> Rig.carry_out {
+    _ = @call(order.words(), @command_timeout) catch e { return :failed("{e}") }
+    :done
+  }
 }
 
-fn Driver.read_listing(self) -> Listing { places.parse_listing(@call(["list"], list_timeout)) }
+fn Driver.read_listing(self) -> Listing { places.parse_listing(@call(["list"], @command_timeout)) }
 
 // Returns what the driver printed, and fails unless it exits with 0 in time.
 fn Driver.call(self, arguments: [Text], timeout: Duration) -> Text {

@@ -1,4 +1,6 @@
 // A rack of simulated headphones.
+import ./ledger { Reset }
+import ./orders { Order, Request }
 import ./places { Place, Serial }
 import ./rig { Reply, Rig }
 import ./unit { Status }
@@ -8,10 +10,30 @@ pub data Headphones {
   place: Place,
   status: Status = :testing,
   is_frozen: Bool = false,
+  cure: Reset? = none,  // the mildest reset that ends its freeze
   is_on_bus: Bool = true,
+  ignores_resume: Bool = false,
+  boots_at: MonotonicTime = MonotonicTime.distant_past(),
 }
 
-pub shared type FakeRig { pub units: List<Headphones>, pub can_list: Bool = true }
+const boot_time = 15s
+
+fn Headphones.is_listed(self) -> Bool { @is_on_bus and Clock.monotonic() >= @boots_at }
+
+fn Headphones.reboot(edit self, reset: Reset) {
+  if @cure is some(cure) and Int(cure) <= Int(reset) {
+    self = Headphones { serial: @serial, place: @place }
+  }
+
+  @status = :paused
+  @boots_at = Clock.monotonic() + boot_time
+}
+
+pub shared type FakeRig {
+  pub units: List<Headphones>,
+  pub can_list: Bool = true,
+  pub orders: List<Text> = [],
+}
 
 // Takes a listing, in which commas separate the lines.
 pub fn FakeRig.new(lines: Str) -> FakeRig {
@@ -23,7 +45,18 @@ pub fn FakeRig.index_of(self, serial: Str) -> Int {
   @units.find_where(unit => unit.serial == serial) else panic("{serial} isn't on the test rack")
 }
 
-pub fn FakeRig.freeze(edit self, serial: Str) { @units[@index_of(serial)].is_frozen = true }
+pub fn FakeRig.freeze(edit self, serial: Str, cure: Reset? = none) {
+  edit unit = @units[@index_of(serial)]
+  unit.is_frozen = true
+  unit.cure = cure
+}
+
+pub fn FakeRig.jam(edit self, serial: Str, cure: Reset) {
+  edit unit = @units[@index_of(serial)]
+  unit.status = :paused
+  unit.ignores_resume = true
+  unit.cure = cure
+}
 
 pub fn FakeRig.thaw(edit self, serial: Str) { @units[@index_of(serial)].is_frozen = false }
 
@@ -40,12 +73,30 @@ pub fn FakeRig.swap_ports(edit self, first: Str, second: Str) {
 pub FakeRig is Rig {
   fn list(self) -> Rig.list {
     if not @can_list { return :failed("the bus is busy") }
-    :listed(Map.of(@units.filter(unit => unit.is_on_bus), unit => (unit.serial, unit.place)))
+    :listed(Map.of(@units.filter(unit => unit.is_listed()), unit => (unit.serial, unit.place)))
   }
 
   fn poll(self, place: Place) -> Rig.poll {
-    unit = @units.first_where(each => each.is_on_bus and each.place == place) else return :silent
+    unit = @units.first_where(each => each.is_listed() and each.place == place) else return :silent
     if unit.is_frozen { return :silent }
     :answered(Reply { serial: unit.serial, status: unit.status })
   }
+
+  fn carry_out(edit self, order: Order) -> Rig.carry_out {
+    @orders.push(order.words().join(" "))
+    match order {
+      :request(request) => @units[@index_of(request.serial)].obey(request)
+    }
+  }
+}
+
+fn Headphones.obey(edit self, request: Request) -> Rig.carry_out {
+  if not @is_listed() or @place != request.place { return :failed("it isn't there") }
+  if @is_frozen and request.verb is not :soft_reset { return :failed("it doesn't answer") }
+  match request.verb {
+    :resume => if not @ignores_resume { @status = :testing }
+    :soft_reset => @reboot(:soft)
+  }
+
+  :done
 }

@@ -10,6 +10,7 @@ import ./ledger { Ledger }
 import ./night_folder
 import ./report
 import ./rig { Rig }
+import ./unit { Timing }
 import ./watch
 
 // Revives frozen headphones on an overnight test rack.
@@ -20,10 +21,12 @@ type Command =
   | report(night: cli.File)    // print the morning report from the folder NIGHT
 
 data Run {
-  driver: cli.Setting,        // the program that works the rack's hardware
-  length: Period?,            // how long to run, if not until Ctrl-C
-  poll_every: Period = 10s,   // how often to poll each unit
-  poll_timeout: Period = 5s,  // how long a unit has to answer a poll
+  driver: cli.Setting,           // the program that works the rack's hardware
+  length: Period?,               // how long to run, if not until Ctrl-C
+  poll_every: Period = 10s,      // how often to poll each unit
+  poll_timeout: Period = 5s,     // how long a unit has to answer a poll
+  boot_time: Period = 30s,       // how long a unit has to come back after a reset
+  command_timeout: Period = 1m,  // how long the driver has for a listing, a reset or a resume
 }
 
 type Period = Duration where it > 0s, "must be more than 0s"
@@ -35,6 +38,17 @@ Run is cli.Cli {
   length as "--for DURATION"
   poll_every as "--poll-every DURATION"
   poll_timeout as "--poll-timeout DURATION"
+  boot_time as "--boot-time DURATION"
+  command_timeout as "--command-timeout DURATION"
+}
+
+fn Run.to_driver(self) -> Driver {
+  Driver { program: @driver, poll_timeout: @poll_timeout, command_timeout: @command_timeout }
+}
+
+fn Run.to_schedule(self) -> watch.Schedule {
+  timing = Timing { boot_time: @boot_time }
+  watch.Schedule { poll_every: @poll_every, length: @length else forever, timing }
 }
 
 fn run_night(folder: Path, options: Run) {
@@ -42,16 +56,11 @@ fn run_night(folder: Path, options: Run) {
   time_zone = zone.local(system.time_zone())
   _lock = night_folder.lock(folder)
   so_far = night_folder.load(folder) else Ledger.new()
-  with Rig = Driver { program: options.driver, poll_timeout: options.poll_timeout } {
+  with Rig = options.to_driver() {
     _ = rig.list_units()
     night_folder.save(folder, so_far)
 
-    schedule = watch.Schedule {
-      poll_every: options.poll_every,
-      length: options.length else forever,
-    }
-
-    night = watch.run(so_far, schedule, latest => {
+    night = watch.run(so_far, options.to_schedule(), latest => {
       // A full disk is no reason to stop watching, and the next save that works has everything.
       night_folder.save(folder, latest) catch e { Log.line("can't save the ledger: {e}") }
     })

@@ -74,8 +74,10 @@ test "run prints the same report that it saves, and a second run adds to it" {
 test "a poll that hangs earns nothing, and doesn't hold up the others" {
   with_rack(() => {
     Exec.register("rig", Script { steps: [:stdout("A testing"), :sleep(1h)] }, ["poll", "s/h/1"])
+    script_driver(["soft-reset"], "")
     expect run_command("run night --driver rig --for 20s").exit_code == 0
     expect saved_time("A") == 0s and saved_time("B") == 20s
+    expect Exec.calls.last() == ["rig", "soft-reset", "s/h/1", "A"]
   })
 }
 

@@ -1,5 +1,6 @@
 // The rack's hardware.
 import error
+import ./orders { Order }
 import ./places { Listing, Place, Serial }
 import ./unit { Status }
 
@@ -9,6 +10,7 @@ pub data Reply { serial: Serial, status: Status }
 pub port Rig {
   list() within forever -> listed(Listing) | failed(reason: Text)
   poll(place: Place) within forever -> answered(Reply) | silent
+  carry_out(order: Order) within forever -> done | failed(reason: Text)
 }
 
 pub fn list_units() -> Listing {

@@ -1,9 +1,19 @@
-// What the reviver knows about one unit, and how that changes with each poll.
+// What the reviver knows about one unit, and how that changes with each poll and order.
 import ./ledger { Note, News }
+import ./orders { Order, Request, Verb }
 import ./places { Place, Serial }
 
 // A unit is frozen once it has missed this many polls in a row.
 pub const misses_to_freeze = 3
+
+// How far up the ladder a reset is.
+pub type Rung = Int
+
+pub const soft_rung = 0
+
+pub data Timing {
+  boot_time: Duration,  // After a reset, missed polls are forgiven for this long.
+}
 
 pub type Status = testing | paused | done
 
@@ -20,11 +30,23 @@ pub type Unit {
   pub readonly misses: Int = 0,
   // When it last said that it was testing, if nothing has cast doubt on that since.
   pub readonly testing_at: MonotonicTime? = none,
+  // The order that's being carried out on it. It never has two at once.
+  pub readonly pending: Order? = none,
+  // The resets that have been spent on it since it last tested.
+  pub readonly tried: Set<Rung> = Set(),
+  booting_until: MonotonicTime = MonotonicTime.distant_past(),
+  needs_resume: Bool = false,
+  // Whether it has said `paused` since it last tested or was reset.
+  has_paused: Bool = false,
+  is_given_up: Bool = false,
 }
 
 pub fn Unit.new(serial: Serial, place: Place) -> Unit { Unit { serial, place } }
 
 pub fn Unit.is_frozen(self) -> Bool { @misses >= misses_to_freeze }
+
+// Whether it's left to run its test. If not, a poll would say nothing about its health.
+pub fn Unit.is_free(self) -> Bool { @pending is none }
 
 pub fn Unit.note(self, news: News) -> Note { Note { serial: @serial, news } }
 
@@ -35,7 +57,7 @@ pub fn Unit.locate(edit self, listed_at: Place?) {
 }
 
 // Takes in the result of a poll, which is none if the unit didn't answer.
-pub fn Unit.hear(edit self, answer: Answer?) -> News? {
+pub fn Unit.hear(edit self, answer: Answer?, now: MonotonicTime) -> News? {
   // A unit earns time only from one answer of `testing` to the next, and any other result of a
   // poll breaks that chain.
   claim if answer is some(heard) and heard.status is :testing {
@@ -46,7 +68,8 @@ pub fn Unit.hear(edit self, answer: Answer?) -> News? {
   }
 
   since = @testing_at.take()
-  Answer { status, at } = answer else return @miss()
+  @needs_resume = false
+  Answer { status, at } = answer else return @miss(now)
   match status {
     :testing => {
       @recover(is_done: false)
@@ -57,17 +80,74 @@ pub fn Unit.hear(edit self, answer: Answer?) -> News? {
       @recover(is_done: true)
       :done
     }
-    :paused => @miss() else :paused
+    :paused => @hear_paused(now)
   }
+}
+
+// A resume is milder than any reset, so a unit that turns up paused gets a full run of polls to
+// respond to one. If it stays paused, it's as good as frozen.
+fn Unit.hear_paused(edit self, now: MonotonicTime) -> News? {
+  if @is_done { return none }
+  @needs_resume = true
+  if @has_paused { return @miss(now) }
+  @has_paused = true
+  @misses = 0
+  :paused
 }
 
 fn Unit.recover(edit self, is_done: Bool) {
   @misses = 0
   @is_done = is_done
+  @tried.clear()
+  @booting_until = MonotonicTime.distant_past()
+  @has_paused = false
+  @is_given_up = false
 }
 
-fn Unit.miss(edit self) -> News? {
-  if @is_done { return none }
+fn Unit.miss(edit self, now: MonotonicTime) -> News? {
+  if @is_done or now < @booting_until { return none }
   @misses += 1
-  if @misses == misses_to_freeze { :step(:froze) } else { none }
+  if @misses == misses_to_freeze and @tried.is_empty() { :step(:froze) } else { none }
+}
+
+// Returns a request to carry on with its test, if its latest poll called for one.
+pub fn Unit.begin_resume(edit self) -> Request? {
+  if @needs_resume { @begin_request(:resume) } else { none }
+}
+
+pub fn Unit.begin_soft_reset(edit self) -> Request {
+  @tried.add(soft_rung)
+  @start_afresh()
+  @begin_request(:soft_reset)
+}
+
+// Returns false if it had been given up already.
+pub fn Unit.give_up(edit self) -> Bool { not replace(edit @is_given_up, true) }
+
+// What it said before a reset says nothing about it afterward.
+fn Unit.start_afresh(edit self) {
+  @misses = 0
+  @has_paused = false
+}
+
+fn Unit.begin_request(edit self, verb: Verb) -> Request {
+  request = Request { verb, place: @place, serial: @serial }
+  @begin(:request(request))
+  request
+}
+
+fn Unit.begin(edit self, order: Order) {
+  @pending = order
+  @testing_at = none
+  @needs_resume = false
+}
+
+// Takes in the end of its pending order. A reset that failed counts as tried, because many hubs
+// can't switch a single port, and the next rung may still work.
+pub fn Unit.finish(edit self, now: MonotonicTime, timing: Timing) {
+  order = @pending.take() else panic("only a unit with a pending order is told that it ended")
+  match order {
+    :request(Request { verb: :resume, .. }) => {}
+    :request(Request { verb: :soft_reset, .. }) => @booting_until = now + timing.boot_time
+  }
 }

@@ -1,18 +1,36 @@
-// The night's loop. Each round lists the units, polls them all at once, and updates the ledger.
+// The night's loop. Each round lists the units, polls them all at once, and decides what to do.
+// Orders are carried out in the background, so a slow reset never holds up the rest of the rack.
+import queue { Queue }
 import system
 import tasks
 import ./ledger { Ledger, Note }
+import ./orders { Order }
 import ./places { Place, Serial }
 import ./rack { Rack }
 import ./rig { Reply, Rig }
-import ./unit { Answer }
+import ./unit { Answer, Timing }
 
-// Each poll is a process, with file descriptors of its own.
-const max_polls_at_once = 64
+// This many polls may run at once, and as many orders. Each is a process, with file descriptors.
+const max_at_once = 64
 
 pub data Schedule {
   poll_every: Duration,
   length: Duration,  // of the whole night
+  timing: Timing,
+}
+
+data Outcome { order: Order }
+
+// Neither queue needs a limit, since a unit has only one order at a time.
+shared port Orders = Queue<Order> { handle }
+shared port Outcomes = Queue<Outcome> { handle }
+
+fn order_queue(take request: queue.Request<Order>) -> queue.Response<Order> {
+  Orders.handle(request)
+}
+
+fn outcome_queue(take request: queue.Request<Outcome>) -> queue.Response<Outcome> {
+  Outcomes.handle(request)
 }
 
 type Watch { rack: Rack, night: Ledger }
@@ -20,30 +38,76 @@ type Watch { rack: Rack, night: Ledger }
 // Watches the rack until the night is over, and returns its ledger. That's also passed to `keep`
 // after each round.
 pub fn run(take night: Ledger, schedule: Schedule, keep: fn(Ledger)) -> Ledger {
-  var watch = Watch { rack: Rack.new(), night }
+  var watch = Watch { rack: Rack.new(schedule.timing), night }
+  with Orders = Queue<Order>.new(system.no_limit), Outcomes = Queue<Outcome>.new(system.no_limit) {
+    _ = tasks.all(
+      () => {
+        watch.run_rounds(schedule, keep)
+        queue.close(order_queue)
+      },
+      () => tasks.each_index(max_at_once, _ => carry_out_orders()),
+    )
+  }
+
+  watch.night
+}
+
+fn carry_out_orders() {
+  while queue.pop(order_queue) is :ok(order) {
+    match Rig.carry_out(order) {
+      :done => {}
+      :failed(reason) => log_failure(order, reason)
+      :timed_out | :canceled | :malformed => log_failure(order, "it was cut short")
+    }
+
+    if not queue.try_put(outcome_queue, Outcome { order }) { panic("outcomes always have room") }
+  }
+}
+
+fn log_failure(order: Order, reason: Str) {
+  Log.line(system.unquoted_line("{order.words().join(" ")} failed: {reason}"))
+}
+
+fn Watch.run_rounds(edit self, schedule: Schedule, keep: fn(Ledger)) {
   morning = Clock.monotonic() + schedule.length
   loop {
     next_round = Clock.monotonic() + schedule.poll_every
-    watch.round()
-    keep(watch.night)
-    if Clock.monotonic() >= morning { return watch.night }
-    if tasks.sleep(min(next_round, morning) - Clock.monotonic()) is not :woke { return watch.night }
+    @round()
+    keep(@night)
+    if Clock.monotonic() >= morning { return }
+    if tasks.sleep(min(next_round, morning) - Clock.monotonic()) is not :woke { return }
   }
 }
 
 fn Watch.round(edit self) {
-  @locate()
+  // Outcomes are taken only here, so that a unit is never judged by a listing or a poll that
+  // overlapped its reset.
+  for outcome in queue.drain(outcome_queue) { @rack.finish(outcome.order, Clock.monotonic()) }
+
+  is_located = @locate()
   answers = poll_all(@rack.places_to_poll())
-  @record(@rack.hear(answers))
+  @record(@rack.hear(answers, Clock.monotonic()))
+
+  // Without a fresh listing, there's no telling who a reset would hit.
+  plan = @rack.plan(may_reset: is_located)
+  @record(plan.notes)
+  for order in plan.orders() {
+    if not queue.try_put(order_queue, order) { panic("orders always have room") }
+  }
 }
 
-fn Watch.locate(edit self) {
-  listing = rig.list_units() catch e { return Log.line("{e}") }
+fn Watch.locate(edit self) -> Bool {
+  listing = rig.list_units() catch e {
+    Log.line("{e}")
+    return false
+  }
+
   @record(@rack.locate(listing))
+  true
 }
 
 fn poll_all(polled: [Place]) -> Map<Serial, Answer> {
-  answers = tasks.map(polled, max_tasks: max_polls_at_once, place => poll(place))
+  answers = tasks.map(polled, max_tasks: max_at_once, place => poll(place))
   Map.of_pairs(answers.filter_map(answer => answer))
 }
 

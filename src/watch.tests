@@ -6,7 +6,7 @@ import ./fake_rig { FakeRig }
 // A, B and C share a hub. D is on another hub of their strip, and E is on another strip.
 with Rig = FakeRig("A s/h/1, B s/h/2, C s/h/3, D s/g/1, E t/h/1"), Log = FakeLog.new()
 
-const hour_long = Schedule { poll_every: 10s, length: 1h }
+const hour_long = Schedule { poll_every: 10s, length: 1h, timing: Timing { boot_time: 30s } }
 
 // Watches for an hour. The story begins after ten minutes, halfway between two rounds.
 fn night_with(story: concurrent fn()) -> Ledger {
@@ -38,6 +38,7 @@ fn Ledger.is_untouched(self, serial: Str) -> Bool {
 test "on a quiet night, every unit earns the whole night" {
   night = night_with(() => {})
   expect ["A", "B", "C", "D", "E"].all(serial => night.is_untouched(serial))
+  expect Rig.orders == []
 }
 
 test "two missed polls cost time, but aren't an interruption" {
@@ -79,4 +80,45 @@ test "a unit that's done may be unplugged" {
   })
 
   expect night.history("A") == [] and night.accounts["A"].state == :done
+}
+
+test "a soft reset revives a unit, and nobody else notices" {
+  night = night_with(() => Rig.freeze("A", cure: :soft))
+  expect Rig.orders == ["soft-reset s/h/1 A", "resume s/h/1 A"]
+  expect night.history("A") == ["froze, soft reset"] and night.time_lost("A") == 1m
+  expect night.is_untouched("B")
+}
+
+test "a unit that freezes again starts from the mildest reset again" {
+  night = night_with(() => {
+    Rig.freeze("A", cure: :soft)
+    wait(10m)
+    Rig.freeze("A", cure: :soft)
+  })
+
+  expect night.history("A") == ["froze, soft reset", "froze, soft reset"]
+}
+
+test "a unit that stops by itself is resumed, and not reset" {
+  night = night_with(() => Rig.set_status("A", :paused))
+  expect Rig.orders == ["resume s/h/1 A"]
+  expect night.history("A") == ["stopped by itself"] and night.time_lost("A") == 20s
+}
+
+test "a unit that answers but won't resume is reset" {
+  night = night_with(() => Rig.jam("A", cure: :soft))
+  expect night.history("A") == ["stopped by itself, froze, soft reset"]
+  expect night.accounts["A"].state == :testing
+}
+
+test "nothing is reset until the units can be listed" {
+  night = night_with(() => {
+    Rig.can_list = false
+    Rig.freeze("A", cure: :soft)
+    wait(10m)
+    expect Rig.orders == []
+    Rig.can_list = true
+  })
+
+  expect night.history("A") == ["froze, soft reset"] and night.is_untouched("B")
 }
