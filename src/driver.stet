@@ -6,7 +6,12 @@ import ./places { Listing, Place, Serial }
 import ./rig { Reply, Rig }
 import ./unit { Status }
 
-pub data Driver { program: cli.Setting, poll_timeout: Duration, command_timeout: Duration }
+pub data Driver {
+  program: cli.Setting,
+  poll_timeout: Duration,
+  save_timeout: Duration,
+  command_timeout: Duration,
+}
 
 pub Driver is Rig {
   fn list(self) -> Rig.list {
@@ -20,7 +25,9 @@ pub Driver is Rig {
   }
 
   fn carry_out(self, order: Order) -> Rig.carry_out {
-    _ = @call(order.words(), @command_timeout) catch e { return :failed("{e}") }
+    is_save = order is :request(request) and request.verb is :save
+    timeout = if is_save { @save_timeout } else { @command_timeout }
+    _ = @call(order.words(), timeout) catch e { return :failed("{e}") }
     :done
   }
 }

@@ -1,6 +1,6 @@
 // A rack of simulated headphones.
 import ./ledger { Reset }
-import ./orders { Order, Request }
+import ./orders { Order, Request, Switch }
 import ./places { Place, Serial }
 import ./rig { Reply, Rig }
 import ./unit { Status }
@@ -13,6 +13,7 @@ pub data Headphones {
   cure: Reset? = none,  // the mildest reset that ends its freeze
   is_on_bus: Bool = true,
   ignores_resume: Bool = false,
+  can_save: Bool = true,
   boots_at: MonotonicTime = MonotonicTime.distant_past(),
 }
 
@@ -32,6 +33,9 @@ fn Headphones.reboot(edit self, reset: Reset) {
 pub shared type FakeRig {
   pub units: List<Headphones>,
   pub can_list: Bool = true,
+  pub can_switch_ports: Bool = true,
+  // The units whose power was cut while they were testing.
+  pub cut_off: List<Text> = [],
   pub orders: List<Text> = [],
 }
 
@@ -62,6 +66,15 @@ pub fn FakeRig.thaw(edit self, serial: Str) { @units[@index_of(serial)].is_froze
 
 pub fn FakeRig.unplug(edit self, serial: Str) { @units[@index_of(serial)].is_on_bus = false }
 
+pub fn FakeRig.set_can_save(edit self, serial: Str, can_save: Bool) {
+  @units[@index_of(serial)].can_save = can_save
+}
+
+// The orders so far that were resets.
+pub fn FakeRig.resets(self) -> List<Text> {
+  @orders.filter(order => order.starts_with("soft-reset") or order.starts_with("cycle"))
+}
+
 pub fn FakeRig.set_status(edit self, serial: Str, status: Status) {
   @units[@index_of(serial)].status = status
 }
@@ -86,6 +99,7 @@ pub FakeRig is Rig {
     @orders.push(order.words().join(" "))
     match order {
       :request(request) => @units[@index_of(request.serial)].obey(request)
+      :cycle(switch) => @cycle(switch)
     }
   }
 }
@@ -94,8 +108,21 @@ fn Headphones.obey(edit self, request: Request) -> Rig.carry_out {
   if not @is_listed() or @place != request.place { return :failed("it isn't there") }
   if @is_frozen and request.verb is not :soft_reset { return :failed("it doesn't answer") }
   match request.verb {
+    :save => if @can_save { @status = :paused } else { return :failed("its storage is busy") }
     :resume => if not @ignores_resume { @status = :testing }
     :soft_reset => @reboot(:soft)
+  }
+
+  :done
+}
+
+fn FakeRig.cycle(edit self, switch: Switch) -> Rig.carry_out {
+  if switch.kind is :port and not @can_switch_ports { return :failed("the hub can't do that") }
+  branch = "{places.path_text(switch.path)}/"
+  for edit unit in @units {
+    if not "{places.path_text(unit.place)}/".starts_with(branch) { continue }
+    if unit.status is :testing and not unit.is_frozen { @cut_off.push(unit.serial) }
+    unit.reboot(switch.kind.reset)
   }
 
   :done

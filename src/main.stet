@@ -25,6 +25,7 @@ data Run {
   length: Period?,               // how long to run, if not until Ctrl-C
   poll_every: Period = 10s,      // how often to poll each unit
   poll_timeout: Period = 5s,     // how long a unit has to answer a poll
+  save_timeout: Period = 30s,    // how long a neighbor has to save its place
   boot_time: Period = 30s,       // how long a unit has to come back after a reset
   command_timeout: Period = 1m,  // how long the driver has for a listing, a reset or a resume
 }
@@ -38,16 +39,22 @@ Run is cli.Cli {
   length as "--for DURATION"
   poll_every as "--poll-every DURATION"
   poll_timeout as "--poll-timeout DURATION"
+  save_timeout as "--save-timeout DURATION"
   boot_time as "--boot-time DURATION"
   command_timeout as "--command-timeout DURATION"
 }
 
 fn Run.to_driver(self) -> Driver {
-  Driver { program: @driver, poll_timeout: @poll_timeout, command_timeout: @command_timeout }
+  Driver {
+    program: @driver,
+    poll_timeout: @poll_timeout,
+    save_timeout: @save_timeout,
+    command_timeout: @command_timeout,
+  }
 }
 
 fn Run.to_schedule(self) -> watch.Schedule {
-  timing = Timing { boot_time: @boot_time }
+  timing = Timing { boot_time: @boot_time, save_timeout: @save_timeout }
   watch.Schedule { poll_every: @poll_every, length: @length else forever, timing }
 }
 

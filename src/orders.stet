@@ -1,7 +1,9 @@
 // What the reviver can have the hardware do.
-import ./places { Place, Serial }
+import ./ledger { Reset }
+import ./places { Name, Place, Serial }
 
 pub table Verb | command: Str {
+  save         | "save"
   resume       | "resume"
   soft_reset   | "soft-reset"
 }
@@ -9,11 +11,23 @@ pub table Verb | command: Str {
 // It has the serial number as well as the place, so that it can't reach the wrong unit.
 pub data Request { verb: Verb, place: Place, serial: Serial }
 
-pub type Order = request(Request)
+pub table SwitchKind | command: Str  | reset: Reset {
+  port               | "cycle-port"  | :port
+  hub                | "cycle-hub"   | :hub
+  strip              | "cycle-strip" | :strip
+}
+
+// Something whose power can be turned off and on again.
+pub data Switch { kind: SwitchKind, path: List<Name> }
+
+pub fn Switch.covers(self, path: [Name]) -> Bool { places.is_under(path, @path) }
+
+pub type Order = request(Request) | cycle(Switch)
 
 // An order as the driver's arguments.
 pub fn Order.words(self) -> List<Text> {
   match self {
     :request(request) => [request.verb.command, places.path_text(request.place), request.serial]
+    :cycle(switch) => [switch.kind.command, places.path_text(switch.path)]
   }
 }

@@ -1,7 +1,7 @@
 // The state of the whole rack. It uses no ports: it's told what happened, and says what to do.
 import ./ladder { Remedy }
-import ./ledger { Note }
-import ./orders { Order, Request }
+import ./ledger { Note, Step }
+import ./orders { Order, Request, Switch }
 import ./places { Listing, Place, Serial }
 import ./unit { Answer, Timing, Unit }
 
@@ -45,35 +45,94 @@ pub fn Rack.hear(edit self, answers: Map<Serial, Answer>, now: MonotonicTime) ->
 }
 
 // The orders to start now, and what they mean for the ledger.
-pub data Plan { requests: List<Request> = [], notes: List<Note> = [] }
+pub data Plan { cycles: List<Switch>, requests: List<Request> = [], notes: List<Note> = [] }
 
-pub fn Plan.orders(self) -> List<Order> { @requests.map(request => Order.request(request)) }
-
-// Decides what to do after a round of polls. Each order has to be reported to `finish` when it
-// ends.
-pub fn Rack.plan(edit self, may_reset: Bool) -> Plan {
-  remedies = @units.map(unit => if may_reset { ladder.remedy(unit) } else { Remedy.nothing })
-  var plan = Plan {}
-  for index, edit unit in @units {
-    if unit.pending is none { plan.treat(edit unit, remedies[index]) }
-  }
-
-  plan
+pub fn Plan.orders(self) -> List<Order> {
+  @cycles.map(switch => Order.cycle(switch)) + @requests.map(request => Order.request(request))
 }
 
-fn Plan.treat(edit self, edit unit: Unit, remedy: Remedy) {
+// Decides what to do after a round of polls. Each order has to be reported to `finish` when it
+// ends. The cycles that are wanted are worked out afresh each time, so one that's still waiting for
+// saves is called off if its unit recovers, and takes in any neighbor that has just turned up.
+pub fn Rack.plan(edit self, now: MonotonicTime, may_reset: Bool) -> Plan {
+  // A cycle waits until every unit that it affects has saved or timed out, unless that unit is
+  // frozen or has finished its test.
+  claim every switch in result.cycles {
+    every unit in old @units {
+      if places.is_under(unit.place, switch.path) {
+        unit.hold is :saved
+          or (unit.hold is :saving(deadline) and deadline <= now)
+          or unit.is_frozen()
+          or unit.is_done
+      }
+    }
+  }
+
+  // Nor does it cut a unit's power in the middle of a save, a resume or another reset.
+  claim every switch in result.cycles {
+    every unit in old @units {
+      if places.is_under(unit.place, switch.path) { unit.pending is none }
+    }
+  }
+
+  remedies =
+    @units.map(unit => if may_reset { ladder.remedy(unit, @units) } else { Remedy.nothing })
+  wanted = ladder.cycles_wanted(remedies)
+  cycles = wanted.filter(switch => may_cycle(switch, @units, now))
+
+  var actions = Actions {}
+  for index, edit unit in @units {
+    if unit.pending is not none { continue }
+    if cycles.first_where(each => each.covers(unit.place)) is some(switch) {
+      actions.cycle(edit unit, switch)
+    } else if wanted.any(each => each.covers(unit.place)) {
+      actions.ask_to_save(edit unit, now, @timing)
+    } else {
+      actions.treat(edit unit, remedies[index])
+    }
+  }
+
+  Plan { cycles, requests: actions.requests, notes: actions.notes }
+}
+
+fn may_cycle(switch: Switch, units: [Unit], now: MonotonicTime) -> Bool {
+  units.all(unit => not switch.covers(unit.place) or unit.may_lose_power(now))
+}
+
+type Actions { requests: List<Request> = [], notes: List<Note> = [] }
+
+fn Actions.note(edit self, unit: Unit, step: Step) { @notes.push(unit.note(:step(step))) }
+
+fn Actions.cycle(edit self, edit unit: Unit, switch: Switch) {
+  if unit.hold is :saving(_) { @note(unit, :save_timed_out) }
+  if not unit.is_done { @note(unit, :reset(switch.kind.reset)) }
+  unit.begin_cycle(switch)
+}
+
+fn Actions.ask_to_save(edit self, edit unit: Unit, now: MonotonicTime, timing: Timing) {
+  if unit.begin_hold(now, timing) { @note(unit, :asked_to_save) }
+  if unit.begin_save(now) is some(request) { @requests.push(request) }
+}
+
+// Looks after a unit that no cycle is going to affect.
+fn Actions.treat(edit self, edit unit: Unit, remedy: Remedy) {
+  unit.release()
   if remedy is :soft_reset {
     @requests.push(unit.begin_soft_reset())
-    @notes.push(unit.note(:step(:reset(:soft))))
+    @note(unit, :reset(:soft))
     return
   }
 
-  if remedy is :give_up and unit.give_up() { @notes.push(unit.note(:step(:given_up))) }
+  if remedy is :give_up and unit.give_up() { @note(unit, :given_up) }
   if unit.begin_resume() is some(request) { @requests.push(request) }
 }
 
-pub fn Rack.finish(edit self, order: Order, now: MonotonicTime) {
+pub fn Rack.finish(edit self, order: Order, has_worked: Bool, now: MonotonicTime) -> List<Note> {
+  var notes = List<Note>()
   for edit unit in @units {
-    if unit.pending == order { unit.finish(now, @timing) }
+    if unit.pending != order { continue }
+    if unit.finish(has_worked, now, @timing) is some(news) { notes.push(unit.note(news)) }
   }
+
+  notes
 }

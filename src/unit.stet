@@ -1,6 +1,6 @@
 // What the reviver knows about one unit, and how that changes with each poll and order.
-import ./ledger { Note, News }
-import ./orders { Order, Request, Verb }
+import ./ledger { News, Note }
+import ./orders { Order, Request, Switch, Verb }
 import ./places { Place, Serial }
 
 // A unit is frozen once it has missed this many polls in a row.
@@ -10,15 +10,20 @@ pub const misses_to_freeze = 3
 pub type Rung = Int
 
 pub const soft_rung = 0
+pub const port_rung = 1
 
 pub data Timing {
   boot_time: Duration,  // After a reset, missed polls are forgiven for this long.
+  save_timeout: Duration,
 }
 
 pub type Status = testing | paused | done
 
 // A unit's answer to a poll, and when it came.
 pub data Answer { status: Status, at: MonotonicTime }
+
+// How far a unit has got with saving its place, for a cycle that will cut its power.
+pub type Hold = free | saving(deadline: MonotonicTime) | saved
 
 pub type Unit {
   pub readonly serial: Serial,
@@ -32,6 +37,7 @@ pub type Unit {
   pub readonly testing_at: MonotonicTime? = none,
   // The order that's being carried out on it. It never has two at once.
   pub readonly pending: Order? = none,
+  pub readonly hold: Hold = :free,
   // The resets that have been spent on it since it last tested.
   pub readonly tried: Set<Rung> = Set(),
   booting_until: MonotonicTime = MonotonicTime.distant_past(),
@@ -46,7 +52,19 @@ pub fn Unit.new(serial: Serial, place: Place) -> Unit { Unit { serial, place } }
 pub fn Unit.is_frozen(self) -> Bool { @misses >= misses_to_freeze }
 
 // Whether it's left to run its test. If not, a poll would say nothing about its health.
-pub fn Unit.is_free(self) -> Bool { @pending is none }
+pub fn Unit.is_free(self) -> Bool { @pending is none and @hold is :free }
+
+// Whether it has a test in progress, as far as anyone knows.
+fn Unit.has_place_to_save(self) -> Bool { not @is_frozen() and not @is_done }
+
+pub fn Unit.may_lose_power(self, now: MonotonicTime) -> Bool {
+  if @pending is not none { return false }
+  match @hold {
+    :free => not @has_place_to_save()
+    :saving(deadline) => now >= deadline
+    :saved => true
+  }
+}
 
 pub fn Unit.note(self, news: News) -> Note { Note { serial: @serial, news } }
 
@@ -121,6 +139,39 @@ pub fn Unit.begin_soft_reset(edit self) -> Request {
   @begin_request(:soft_reset)
 }
 
+// Starts the time that it has to save its place. Returns false if there's no need to.
+pub fn Unit.begin_hold(edit self, now: MonotonicTime, timing: Timing) -> Bool {
+  // The whole timeout is ahead of it, and asking again doesn't move its deadline.
+  claim @hold == if result { :saving(now + timing.save_timeout) } else { old @hold }
+
+  if @hold is not :free or not @has_place_to_save() { return false }
+  @hold = :saving(now + timing.save_timeout)
+  @testing_at = none
+  @has_paused = false
+  true
+}
+
+// A save that fails is neither done nor timed out, so it's asked for again until the deadline.
+pub fn Unit.begin_save(edit self, now: MonotonicTime) -> Request? {
+  if @is_listed and @hold is :saving(deadline) and now < deadline {
+    @begin_request(:save)
+  } else {
+    none
+  }
+}
+
+// Its next poll will find it paused, if it did save, and it's resumed then.
+pub fn Unit.release(edit self) { @hold = :free }
+
+pub fn Unit.begin_cycle(edit self, switch: Switch) {
+  // A unit that didn't save may be failing too, so this cycle is its own as well. That keeps the
+  // units under one switch from calling for it in turn.
+  if @hold is not :saved { @tried.add(@place.size + 1 - switch.path.size) }
+  @hold = :free
+  @start_afresh()
+  @begin(:cycle(switch))
+}
+
 // Returns false if it had been given up already.
 pub fn Unit.give_up(edit self) -> Bool { not replace(edit @is_given_up, true) }
 
@@ -144,10 +195,22 @@ fn Unit.begin(edit self, order: Order) {
 
 // Takes in the end of its pending order. A reset that failed counts as tried, because many hubs
 // can't switch a single port, and the next rung may still work.
-pub fn Unit.finish(edit self, now: MonotonicTime, timing: Timing) {
+pub fn Unit.finish(edit self, has_worked: Bool, now: MonotonicTime, timing: Timing) -> News? {
+  // Only a save that worked counts as one.
+  claim @hold == old @hold
+    or (has_worked and old @pending is some(:request(Request { verb: :save, .. })))
+
   order = @pending.take() else panic("only a unit with a pending order is told that it ended")
   match order {
     :request(Request { verb: :resume, .. }) => {}
-    :request(Request { verb: :soft_reset, .. }) => @booting_until = now + timing.boot_time
+    :request(Request { verb: :save, .. }) => if has_worked {
+      @hold = :saved
+      @misses = 0
+      return :step(:saved)
+    }
+    :request(Request { verb: :soft_reset, .. }) | :cycle(_) =>
+      @booting_until = now + timing.boot_time
   }
+
+  none
 }

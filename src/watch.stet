@@ -19,7 +19,7 @@ pub data Schedule {
   timing: Timing,
 }
 
-data Outcome { order: Order }
+data Outcome { order: Order, has_worked: Bool }
 
 // Neither queue needs a limit, since a unit has only one order at a time.
 shared port Orders = Queue<Order> { handle }
@@ -54,18 +54,20 @@ pub fn run(take night: Ledger, schedule: Schedule, keep: fn(Ledger)) -> Ledger {
 
 fn carry_out_orders() {
   while queue.pop(order_queue) is :ok(order) {
-    match Rig.carry_out(order) {
-      :done => {}
-      :failed(reason) => log_failure(order, reason)
-      :timed_out | :canceled | :malformed => log_failure(order, "it was cut short")
-    }
-
-    if not queue.try_put(outcome_queue, Outcome { order }) { panic("outcomes always have room") }
+    outcome = Outcome { order, has_worked: carry_out(order) }
+    if not queue.try_put(outcome_queue, outcome) { panic("outcomes always have room") }
   }
 }
 
-fn log_failure(order: Order, reason: Str) {
+fn carry_out(order: Order) -> Bool {
+  reason = match Rig.carry_out(order) {
+    :done => return true
+    :failed(message) => message
+    :timed_out | :canceled | :malformed => "it was cut short"
+  }
+
   Log.line(system.unquoted_line("{order.words().join(" ")} failed: {reason}"))
+  false
 }
 
 fn Watch.run_rounds(edit self, schedule: Schedule, keep: fn(Ledger)) {
@@ -82,14 +84,16 @@ fn Watch.run_rounds(edit self, schedule: Schedule, keep: fn(Ledger)) {
 fn Watch.round(edit self) {
   // Outcomes are taken only here, so that a unit is never judged by a listing or a poll that
   // overlapped its reset.
-  for outcome in queue.drain(outcome_queue) { @rack.finish(outcome.order, Clock.monotonic()) }
+  for outcome in queue.drain(outcome_queue) {
+    @record(@rack.finish(outcome.order, outcome.has_worked, Clock.monotonic()))
+  }
 
   is_located = @locate()
   answers = poll_all(@rack.places_to_poll())
   @record(@rack.hear(answers, Clock.monotonic()))
 
   // Without a fresh listing, there's no telling who a reset would hit.
-  plan = @rack.plan(may_reset: is_located)
+  plan = @rack.plan(Clock.monotonic(), may_reset: is_located)
   @record(plan.notes)
   for order in plan.orders() {
     if not queue.try_put(order_queue, order) { panic("orders always have room") }

@@ -1,12 +1,16 @@
 // Whole nights on a simulated rack, in simulated time.
 import sim
 import system { FakeLog }
-import ./fake_rig { FakeRig }
+import ./fake_rig { FakeRig, Headphones }
 
 // A, B and C share a hub. D is on another hub of their strip, and E is on another strip.
 with Rig = FakeRig("A s/h/1, B s/h/2, C s/h/3, D s/g/1, E t/h/1"), Log = FakeLog.new()
 
-const hour_long = Schedule { poll_every: 10s, length: 1h, timing: Timing { boot_time: 30s } }
+const hour_long = Schedule {
+  poll_every: 10s,
+  length: 1h,
+  timing: Timing { boot_time: 30s, save_timeout: 1m },
+}
 
 // Watches for an hour. The story begins after ten minutes, halfway between two rounds.
 fn night_with(story: concurrent fn()) -> Ledger {
@@ -121,4 +125,136 @@ test "nothing is reset until the units can be listed" {
   })
 
   expect night.history("A") == ["froze, soft reset"] and night.is_untouched("B")
+}
+
+test "a port cycle comes after a soft reset, and spares the neighbors" {
+  night = night_with(() => Rig.freeze("A", cure: :port))
+  expect Rig.orders == ["soft-reset s/h/1 A", "cycle-port s/h/1", "resume s/h/1 A"]
+  expect night.is_untouched("B")
+}
+
+test "neighbors save before a hub cycle, and carry on after it" {
+  night = night_with(() => Rig.freeze("A", cure: :hub))
+  expect Rig.orders[2..5] == ["save s/h/2 B", "save s/h/3 C", "cycle-hub s/h"]
+  expect night.history("A") == ["froze, soft reset, port cycle, hub cycle"]
+  expect night.history("B") == ["asked to save, saved, hub cycle"] and night.time_lost("B") == 40s
+  expect night.is_untouched("D") and Rig.cut_off == []
+}
+
+test "the strip is the last resort, and everyone on it saves" {
+  night = night_with(() => Rig.freeze("A", cure: :strip))
+  expect Rig.resets()
+    == ["soft-reset s/h/1 A", "cycle-port s/h/1", "cycle-hub s/h", "cycle-strip s"]
+  expect night.history("D") == ["asked to save, saved, strip cycle"]
+  expect night.is_untouched("E") and Rig.cut_off == []
+  expect night.accounts.all((_, account) => account.state == :testing)
+}
+
+test "a unit that nothing revives is given up, until it comes back by itself" {
+  night = night_with(() => {
+    Rig.freeze("A")
+    wait(30m)
+    Rig.thaw("A")
+  })
+
+  expect night.history("A") == ["froze, soft reset, port cycle, hub cycle, strip cycle, given up"]
+  expect Rig.resets().size == 4 and night.time_lost("B") == 80s
+  expect night.accounts["A"].state == :testing
+}
+
+test "a neighbor that can't save holds up the cycle for the whole timeout, and no longer" {
+  night = night_with(() => {
+    Rig.set_can_save("B", false)
+    Rig.freeze("A", cure: :hub)
+    while not Rig.orders.has("save s/h/2 B") { wait(10s) }
+    wait(54s)  // The request came 5 s before it was noticed here.
+    expect not Rig.orders.has("cycle-hub s/h")
+    wait(2s)
+    expect Rig.orders.has("cycle-hub s/h")
+  })
+
+  expect night.history("B") == ["asked to save, save timed out, hub cycle"]
+}
+
+test "a save that fails is tried again, and a neighbor that turns up meanwhile saves too" {
+  night = night_with(() => {
+    Rig.set_can_save("B", false)
+    Rig.freeze("A", cure: :hub)
+    while not Rig.orders.has("save s/h/2 B") { wait(10s) }
+    wait(20s)
+    Rig.set_can_save("B", true)
+    Rig.units.push(Headphones { serial: "F", place: ["s", "h", "4"] })
+  })
+
+  expect night.history("F") == ["asked to save, saved, hub cycle"] and Rig.cut_off == []
+}
+
+test "a cycle is called off if its unit recovers while the neighbors save" {
+  night = night_with(() => {
+    Rig.freeze("A", cure: :hub)
+    while not Rig.orders.has("save s/h/2 B") { wait(10s) }
+    Rig.thaw("A")
+  })
+
+  expect not Rig.orders.has("cycle-hub s/h")
+  expect night.history("B") == ["asked to save, saved"] and night.accounts["B"].state == :testing
+}
+
+test "a unit that's off the bus skips the soft reset" {
+  _ = night_with(() => {
+    Rig.freeze("A", cure: :port)
+    Rig.unplug("A")
+  })
+
+  expect Rig.resets() == ["cycle-port s/h/1"]
+}
+
+test "a missing unit's old port isn't cycled once another unit has that number" {
+  _ = night_with(() => {
+    Rig.freeze("A", cure: :port)
+    Rig.unplug("A")
+    Rig.swap_ports("A", "B")
+  })
+
+  expect Rig.resets() == ["cycle-hub s/h"] and Rig.cut_off == []
+}
+
+test "a reset that the hardware refuses is passed over" {
+  night = night_with(() => {
+    Rig.can_switch_ports = false
+    Rig.freeze("A", cure: :port)
+  })
+
+  expect night.history("A") == ["froze, soft reset, port cycle, hub cycle"]
+}
+
+test "a unit that's done isn't asked to save, or started again after a cycle" {
+  night = night_with(() => {
+    Rig.set_status("B", :done)
+    Rig.freeze("A", cure: :hub)
+  })
+
+  expect not Rig.orders.any(order => order.ends_with(" B")) and night.history("B") == []
+}
+
+test "each hub of a chain is a rung" with Rig = FakeRig("A s/outer/inner/1, B s/outer/2") {
+  _ = night_with(() => Rig.freeze("A"))
+  expect Rig.resets()[2..] == ["cycle-hub s/outer/inner", "cycle-hub s/outer", "cycle-strip s"]
+}
+
+test "a unit may be on a strip with no hub" with Rig = FakeRig("A s/1") {
+  _ = night_with(() => Rig.freeze("A"))
+  expect Rig.resets() == ["soft-reset s/1 A", "cycle-port s/1", "cycle-strip s"]
+}
+
+test "units on different hubs climb at the same time, and share one strip cycle" {
+  night = night_with(() => {
+    Rig.freeze("A", cure: :strip)
+    Rig.freeze("D", cure: :strip)
+    Rig.freeze("E", cure: :soft)
+  })
+
+  expect Rig.orders.count(order => order == "cycle-strip s") == 1 and Rig.cut_off == []
+  expect night.time_lost("E") == 1m
+  expect night.accounts.all((_, account) => account.state == :testing)
 }
