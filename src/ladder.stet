@@ -2,18 +2,49 @@
 // 1 cycles its port, and each rung after that cycles the next hub up, until the last cycles its
 // strip.
 import ./orders { Switch }
-import ./places { Place, is_under }
-import ./unit { Rung, Unit, port_rung, soft_rung }
+import ./places { Name, Place, is_under }
+import ./unit { Rung, Unit, misses_to_freeze, port_rung, soft_rung }
 
 pub type Remedy = nothing | soft_reset | cycle(Switch) | give_up
 
 // `units` is the whole rack.
 pub fn remedy(unit: Unit, units: [Unit]) -> Remedy {
-  claim (result is :nothing) == not unit.is_frozen()
+  claim if not unit.is_frozen() { result is :nothing }
 
   if not unit.is_frozen() { return :nothing }
+  if is_newly_failing(unit) {
+    fellows = units.filter(other => is_newly_failing(other) and shares_a_hub(unit, other))
+    if should_wait_for(fellows, unit) { return :nothing }
+    if hub_above(fellows.filter(other => other.is_frozen())) is some(hub) { return :cycle(hub) }
+  }
+
   rung = mildest_rung(unit, units) else return :give_up
   if rung == soft_rung { :soft_reset } else { :cycle(switch_at(unit.place, rung)) }
+}
+
+fn is_newly_failing(unit: Unit) -> Bool { unit.misses > 0 and unit.tried.is_empty() }
+
+// The names between a place's strip and its port are hubs, and the first is above the rest.
+fn shares_a_hub(unit: Unit, other: Unit) -> Bool {
+  unit.place.size > 2 and other.place.size > 2 and is_under(other.place, unit.place[..2])
+}
+
+// Units that fail together may not miss their first poll in the same round. So a frozen one waits
+// to see how the others turn out, but only for those that began to fail before it counted as
+// frozen.
+fn should_wait_for(fellows: [Unit], unit: Unit) -> Bool {
+  unit.misses < 2 * misses_to_freeze - 1 and fellows.any(other => not other.is_frozen())
+}
+
+// The nearest hub above all of these units, if there are several. They have to share one.
+fn hub_above(units: [Unit]) -> Switch? {
+  if units.size < 2 { return none }
+  var path: List<Name> = units[0].place
+  for unit in units {
+    while path.size >= unit.place.size or not is_under(unit.place, path) { _ = path.pop() }
+  }
+
+  Switch { kind: :hub, path }
 }
 
 fn mildest_rung(unit: Unit, units: [Unit]) -> Rung? {

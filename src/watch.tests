@@ -258,3 +258,78 @@ test "units on different hubs climb at the same time, and share one strip cycle"
   expect night.time_lost("E") == 1m
   expect night.accounts.all((_, account) => account.state == :testing)
 }
+
+test "units that fail together, up to two rounds apart, cause a single hub cycle" {
+  night = night_with(() => {
+    Rig.freeze("A", cure: :hub)
+    wait(each(0s, 10s, 20s))
+    Rig.freeze("B", cure: :hub)
+  })
+
+  expect Rig.resets() == ["cycle-hub s/h"] and Rig.cut_off == []
+  expect night.history("A") == ["froze, hub cycle"] and night.history("B") == ["froze, hub cycle"]
+  expect night.history("C") == ["asked to save, saved, hub cycle"] and night.is_untouched("D")
+}
+
+test "however far apart two units fail, one hub cycle that finds both frozen serves both" {
+  night = night_with(() => {
+    Rig.freeze("A", cure: :hub)
+    wait(10s * each(3..16))
+    Rig.freeze("B", cure: :hub)
+  })
+
+  expect Rig.orders.count(order => order == "cycle-hub s/h") == 1
+  expect night.accounts.all((_, account) => account.state == :testing)
+}
+
+test "a neighbor that only misses a poll or two doesn't turn a soft reset into a hub cycle" {
+  _ = night_with(() => {
+    Rig.freeze("A", cure: :soft)
+    for _ in 0..10 {
+      for serial in ["B", "C"] {
+        Rig.freeze(serial)
+        wait(20s)
+        Rig.thaw(serial)
+      }
+    }
+  })
+
+  expect Rig.resets() == ["soft-reset s/h/1 A"]
+}
+
+test "units that fail together under different hubs get their own resets" {
+  _ = night_with(() => {
+    for serial in ["A", "D", "E"] { Rig.freeze(serial, cure: :soft) }
+  })
+
+  expect Rig.resets() == ["soft-reset s/h/1 A", "soft-reset s/g/1 D", "soft-reset t/h/1 E"]
+}
+
+test "units that fail together cycle the nearest hub above them all"
+    with Rig = FakeRig("A s/top/x/1, B s/top/x/2, C s/top/y/1, D s/top/3") {
+  (other, hub) = each(("B", "s/top/x"), ("C", "s/top"), ("D", "s/top"))
+  _ = night_with(() => {
+    for serial in ["A", other] { Rig.freeze(serial, cure: :hub) }
+  })
+
+  expect Rig.resets() == ["cycle-hub {hub}"]
+}
+
+test "if their hub cycle doesn't help, they get the milder resets before the strip" {
+  night = night_with(() => {
+    for serial in ["A", "B"] { Rig.freeze(serial, cure: :strip) }
+  })
+
+  expect night.history("B") == ["froze, hub cycle, soft reset, port cycle, strip cycle"]
+  expect Rig.resets().size == 6
+}
+
+test "a unit that was given up doesn't count as failing together with a later one" {
+  night = night_with(() => {
+    Rig.freeze("A")
+    wait(20m)
+    Rig.freeze("B", cure: :soft)
+  })
+
+  expect night.history("B").last() == "froze, soft reset"
+}
