@@ -3,7 +3,9 @@
 import cli
 import error
 import io
+import sockets
 import system
+import tasks
 import zone { Zone }
 import ./driver { Driver }
 import ./ledger { Ledger }
@@ -72,14 +74,18 @@ fn run_night(folder: Path, options: Run) {
       night_folder.save(folder, latest) catch e { Log.line("can't save the ledger: {e}") }
     })
 
-    // If the save fails, the printed report is the only record.
-    night_folder.save(folder, night) catch e {
-      print_report(night, time_zone)
-      fail e
-    }
-
-    print_report(night, time_zone)
+    // Winding down after a signal can take longer than `as_cleanup` allows.
+    tasks.uncanceled(forever, () => finish_night(folder, night, time_zone))
   }
+}
+
+fn finish_night(folder: Path, night: Ledger, time_zone: Zone) {
+  night_folder.save(folder, night) catch e {
+    print_report(night, time_zone)  // This is the only whole record now.
+    fail e
+  }
+
+  print_report(night, time_zone)
 }
 
 fn report_on(folder: Path) {
@@ -92,7 +98,14 @@ fn print_report(night: Ledger, time_zone: Zone) { io.write_stdout(report.text(ni
 fn main() -> u8 {
   reviver = cli.read<Reviver>("reviver") catch e { return cli.report(e) }
   match reviver.command {
-    :run(folder, options) => run_night(folder.path(), options)
+    // A signal is the usual way to end a night, so it isn't a failure. A second Ctrl-C kills.
+    :run(folder, options) => {
+      _ = sockets.until_signal(
+        [:int, :term, :hup],
+        forever,
+        () => run_night(folder.path(), options),
+      )
+    }
     :report(folder) => report_on(folder.path())
   }
 

@@ -74,10 +74,17 @@ test "run prints the same report that it saves, and a second run adds to it" {
 test "a poll that hangs earns nothing, and doesn't hold up the others" {
   with_rack(() => {
     Exec.register("rig", Script { steps: [:stdout("A testing"), :sleep(1h)] }, ["poll", "s/h/1"])
-    script_driver(["soft-reset"], "")
     expect run_command("run night --driver rig --for 20s").exit_code == 0
     expect saved_time("A") == 0s and saved_time("B") == 20s
-    expect Exec.calls.last() == ["rig", "soft-reset", "s/h/1", "A"]
+  })
+}
+
+test "a unit whose polls fail is reset through the driver" {
+  with_rack(() => {
+    Exec.register("rig", Script { steps: [:stdout("A testing")], code: 1 }, ["poll", "s/h/1"])
+    script_driver(["soft-reset"], "")
+    expect run_command("run night --driver rig --for 25s").exit_code == 0
+    expect Exec.calls.has(["rig", "soft-reset", "s/h/1", "A"])
   })
 }
 
@@ -122,5 +129,29 @@ test "run doesn't start with a bad option, a bad listing or a damaged ledger" {
     script_driver(["list"], "A s/h/1\nA s/h/2\n")
     twins = run_command("run night --driver rig")
     expect twins.exit_code == 1 and twins.stderr.contains("is at two places")
+  })
+}
+
+test "a signal ends the night with its report" {
+  with_rack(() => {
+    reviver = start_command("run night --driver rig")
+    wait(1m + 1s)
+    reviver.signal(each(:int, :term, :hup))
+    expect reviver.wait_for_exit(5s) == 0
+    expect reviver.stdout() == run_command("report night").stdout and saved_time("A") == 1m
+  })
+}
+
+test "a signal doesn't interrupt a cycle, which could leave the power off" {
+  with_rack(() => {
+    reviver = start_command("run night --driver rig")
+    wait(5s)
+    script_driver(["list"], "B s/h/2\n")
+    Exec.register("rig", Script { steps: [:sleep(50s)] }, ["cycle-port"])
+    wait(30s)
+    expect Exec.calls.has(["rig", "cycle-port", "s/h/1"])
+
+    reviver.signal(:term)
+    expect reviver.wait_for_exit(3m) == 0 and Exec.signals == []
   })
 }

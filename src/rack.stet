@@ -1,13 +1,24 @@
 // The state of the whole rack. It uses no ports: it's told what happened, and says what to do.
 import ./ladder { Remedy }
-import ./ledger { Note, Step }
+import ./ledger { Ledger, Note, Step }
 import ./orders { Order, Request, Switch }
 import ./places { Listing, Place, Serial }
 import ./unit { Answer, Timing, Unit }
 
 pub type Rack { timing: Timing, units: List<Unit> = [] }
 
-pub fn Rack.new(timing: Timing) -> Rack { Rack { timing } }
+// Starts from the units in the ledger, so that one that's off the bus at a restart is still
+// revived.
+pub fn Rack.new(night: Ledger, timing: Timing) -> Rack {
+  units = night.accounts.map((serial, account) => {
+    Unit.remembered(serial, account.place, is_done: account.state is :done)
+  })
+
+  Rack { timing, units }
+}
+
+// Whether the reviver could stop now, and leave no unit paused or powered off on its account.
+pub fn Rack.is_settled(self) -> Bool { not @units.any(unit => unit.is_disturbed) }
 
 // Finds the units again by serial number, and adds any new ones.
 pub fn Rack.locate(edit self, listing: Listing) -> List<Note> {

@@ -40,6 +40,8 @@ pub type Unit {
   pub readonly hold: Hold = :free,
   // The resets that have been spent on it since it last tested.
   pub readonly tried: Set<Rung> = Set(),
+  // Whether it has been held or reset, and has yet to be seen either testing or frozen.
+  pub readonly is_disturbed: Bool = false,
   booting_until: MonotonicTime = MonotonicTime.distant_past(),
   needs_resume: Bool = false,
   // Whether it has said `paused` since it last tested or was reset.
@@ -48,6 +50,11 @@ pub type Unit {
 }
 
 pub fn Unit.new(serial: Serial, place: Place) -> Unit { Unit { serial, place } }
+
+// A unit that an earlier run of the same night knew of.
+pub fn Unit.remembered(serial: Serial, place: Place, is_done: Bool) -> Unit {
+  Unit { serial, place, is_listed: false, is_done }
+}
 
 pub fn Unit.is_frozen(self) -> Bool { @misses >= misses_to_freeze }
 
@@ -117,6 +124,7 @@ fn Unit.recover(edit self, is_done: Bool) {
   @misses = 0
   @is_done = is_done
   @tried.clear()
+  @is_disturbed = false
   @booting_until = MonotonicTime.distant_past()
   @has_paused = false
   @is_given_up = false
@@ -125,6 +133,7 @@ fn Unit.recover(edit self, is_done: Bool) {
 fn Unit.miss(edit self, now: MonotonicTime) -> News? {
   if @is_done or now < @booting_until { return none }
   @misses += 1
+  if @is_frozen() { @is_disturbed = false }
   if @misses == misses_to_freeze and @tried.is_empty() { :step(:froze) } else { none }
 }
 
@@ -148,6 +157,7 @@ pub fn Unit.begin_hold(edit self, now: MonotonicTime, timing: Timing) -> Bool {
   @hold = :saving(now + timing.save_timeout)
   @testing_at = none
   @has_paused = false
+  @is_disturbed = true
   true
 }
 
@@ -179,6 +189,7 @@ pub fn Unit.give_up(edit self) -> Bool { not replace(edit @is_given_up, true) }
 fn Unit.start_afresh(edit self) {
   @misses = 0
   @has_paused = false
+  @is_disturbed = not @is_done
 }
 
 fn Unit.begin_request(edit self, verb: Verb) -> Request {

@@ -33,19 +33,27 @@ fn outcome_queue(take request: queue.Request<Outcome>) -> queue.Response<Outcome
   Outcomes.handle(request)
 }
 
-type Watch { rack: Rack, night: Ledger }
+type Watch { rack: Rack, night: Ledger, poll_every: Duration, next_round: MonotonicTime }
 
-// Watches the rack until the night is over, and returns its ledger. That's also passed to `keep`
-// after each round.
+// Watches the rack until the night is over or the task is canceled, and returns the ledger. That's
+// also passed to `keep` after each round.
 pub fn run(take night: Ledger, schedule: Schedule, keep: fn(Ledger)) -> Ledger {
-  var watch = Watch { rack: Rack.new(schedule.timing), night }
+  var watch = Watch {
+    rack: Rack.new(night, schedule.timing),
+    night,
+    poll_every: schedule.poll_every,
+    next_round: Clock.monotonic(),
+  }
+
+  // A cancel mustn't interrupt an order, or a cycle could end with the power off.
   with Orders = Queue<Order>.new(system.no_limit), Outcomes = Queue<Outcome>.new(system.no_limit) {
     _ = tasks.all(
       () => {
-        watch.run_rounds(schedule, keep)
+        watch.work_until(Clock.monotonic() + schedule.length, keep)
+        tasks.uncanceled(forever, () => watch.wind_down(keep))
         queue.close(order_queue)
       },
-      () => tasks.each_index(max_at_once, _ => carry_out_orders()),
+      () => tasks.uncanceled(forever, () => tasks.each_index(max_at_once, _ => carry_out_orders())),
     )
   }
 
@@ -70,18 +78,33 @@ fn carry_out(order: Order) -> Bool {
   false
 }
 
-fn Watch.run_rounds(edit self, schedule: Schedule, keep: fn(Ledger)) {
-  morning = Clock.monotonic() + schedule.length
-  loop {
-    next_round = Clock.monotonic() + schedule.poll_every
-    @round()
-    keep(@night)
-    if Clock.monotonic() >= morning { return }
-    if tasks.sleep(min(next_round, morning) - Clock.monotonic()) is not :woke { return }
+fn Watch.work_until(edit self, morning: MonotonicTime, keep: fn(Ledger)) {
+  while not tasks.is_canceled() and Clock.monotonic() < morning {
+    // A poll that's canceled would count as missed.
+    tasks.uncanceled(forever, () => @round(may_reset: true, keep: keep))
+    sleep_until(min(@next_round, morning))
   }
 }
 
-fn Watch.round(edit self) {
+// Credits the last of the test time, and sees through any reset that has begun.
+fn Watch.wind_down(edit self, keep: fn(Ledger)) {
+  @round(may_reset: false, keep: keep)
+  if not @rack.is_settled() {
+    Log.line("stopping once the units that were disturbed are back")
+  }
+
+  while not @rack.is_settled() {
+    sleep_until(@next_round)
+    @round(may_reset: false, keep: keep)
+  }
+}
+
+// A cancel ends this early.
+fn sleep_until(time: MonotonicTime) { _ = tasks.sleep(max(time - Clock.monotonic(), 0s)) }
+
+fn Watch.round(edit self, may_reset: Bool, keep: fn(Ledger)) {
+  @next_round = Clock.monotonic() + @poll_every
+
   // Outcomes are taken only here, so that a unit is never judged by a listing or a poll that
   // overlapped its reset.
   for outcome in queue.drain(outcome_queue) {
@@ -93,11 +116,13 @@ fn Watch.round(edit self) {
   @record(@rack.hear(answers, Clock.monotonic()))
 
   // Without a fresh listing, there's no telling who a reset would hit.
-  plan = @rack.plan(Clock.monotonic(), may_reset: is_located)
+  plan = @rack.plan(Clock.monotonic(), may_reset: may_reset and is_located)
   @record(plan.notes)
   for order in plan.orders() {
     if not queue.try_put(order_queue, order) { panic("orders always have room") }
   }
+
+  keep(@night)
 }
 
 fn Watch.locate(edit self) -> Bool {
@@ -134,4 +159,4 @@ fn Watch.record(edit self, notes: [Note]) {
   }
 }
 
-fn log(serial: Serial, message: Str) { Log.line("{serial}: {system.unquoted_line(message)}") }
+fn log(serial: Serial, message: Str) { Log.line(system.unquoted_line("{serial}: {message}")) }

@@ -333,3 +333,25 @@ test "a unit that was given up doesn't count as failing together with a later on
 
   expect night.history("B").last() == "froze, soft reset"
 }
+
+fn watch_for(length: Duration, take so_far: Ledger) -> Ledger {
+  sim.set_max_delay(0ms)
+  run(so_far, Schedule { ..hour_long, length }, _ => {})
+}
+
+test "wherever the night ends in a climb, the neighbors are left testing" {
+  Rig.freeze("A", cure: :strip)
+  night = watch_for(10s * each(1..30) + 5s, Ledger.new())
+  for unit in Rig.units[1..] {
+    expect unit.status == :testing and night.accounts[unit.serial].state == :testing
+  }
+}
+
+test "a restart revives a unit that dropped off the bus in between" {
+  evening = watch_for(1m, Ledger.new())
+  Rig.freeze("A", cure: :port)
+  Rig.unplug("A")
+  night = watch_for(10m, evening)
+  expect night.history("A") == ["froze, port cycle"] and night.accounts["A"].state == :testing
+  expect night.accounts["B"].valid_time == 11m
+}
