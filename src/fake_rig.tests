@@ -1,4 +1,5 @@
 // A rack of simulated headphones.
+import sim { Sim }
 import ./ledger { Reset }
 import ./orders { Order, Request, Switch }
 import ./places { Place, Serial }
@@ -14,6 +15,7 @@ pub data Headphones {
   is_on_bus: Bool = true,
   ignores_resume: Bool = false,
   can_save: Bool = true,
+  has_said_testing: Bool = false,  // since it last booted
   boots_at: MonotonicTime = MonotonicTime.distant_past(),
 }
 
@@ -27,6 +29,7 @@ fn Headphones.reboot(edit self, reset: Reset) {
   }
 
   @status = :paused
+  @has_said_testing = false
   @boots_at = Clock.monotonic() + boot_time
 }
 
@@ -37,12 +40,19 @@ pub shared type FakeRig {
   // The units whose power was cut while they were testing.
   pub cut_off: List<Text> = [],
   pub orders: List<Text> = [],
+  pub order_time_ms: Int = 0,  // An order takes effect at once, and its answer comes this late.
+  pub renumbers_before: Text? = none,  // an order
+  pub renumbers_after_cycle: Bool = false,
+  // How long each unit has really tested for, up to `counted_to`.
+  pub true_time: Map<Text, Duration> = Map(),
+  counted_to: MonotonicTime,
 }
 
 // Takes a listing, in which commas separate the lines.
 pub fn FakeRig.new(lines: Str) -> FakeRig {
   listing = places.parse_listing(lines.replace(",", "\n")) catch e { panic("bad test rack: {e}") }
-  FakeRig { units: listing.map((serial, place) => Headphones { serial, place }) }
+  units = listing.map((serial, place) => Headphones { serial, place })
+  FakeRig { units, counted_to: Clock.monotonic() }
 }
 
 pub fn FakeRig.index_of(self, serial: Str) -> Int {
@@ -83,20 +93,44 @@ pub fn FakeRig.swap_ports(edit self, first: Str, second: Str) {
   @units.edit_two(@index_of(first), @index_of(second), (a, b) => swap(edit a.place, edit b.place))
 }
 
+// Passes the port numbers of each hub along by one unit.
+pub fn FakeRig.renumber(edit self) {
+  for index in 1..@units.size {
+    (before, here) = (@units[index - 1].place, @units[index].place)
+    if before[..before.size - 1] == here[..here.size - 1] {
+      @swap_ports(@units[index - 1].serial, @units[index].serial)
+    }
+  }
+}
+
+// Call this before any change to a unit.
+pub fn FakeRig.count_time(edit self) {
+  elapsed = Clock.monotonic() - replace(edit @counted_to, Clock.monotonic())
+  for unit in @units {
+    is_testing = unit.status is :testing and not unit.is_frozen
+    @true_time.get_or_insert(unit.serial, 0s) += if is_testing { elapsed } else { 0s }
+  }
+}
+
 pub FakeRig is Rig {
   fn list(self) -> Rig.list {
     if not @can_list { return :failed("the bus is busy") }
     :listed(Map.of(@units.filter(unit => unit.is_listed()), unit => (unit.serial, unit.place)))
   }
 
-  fn poll(self, place: Place) -> Rig.poll {
-    unit = @units.first_where(each => each.is_listed() and each.place == place) else return :silent
+  fn poll(edit self, place: Place) -> Rig.poll {
+    edit unit =
+      @units.first_where(each => each.is_listed() and each.place == place) else return :silent
     if unit.is_frozen { return :silent }
+    if unit.status is :testing { unit.has_said_testing = true }
     :answered(Reply { serial: unit.serial, status: unit.status })
   }
 
   fn carry_out(edit self, order: Order) -> Rig.carry_out {
+    Sim.delay(@order_time_ms)
+    @count_time()
     @orders.push(order.words().join(" "))
+    if @orders.last() == @renumbers_before { @renumber() }
     match order {
       :request(request) => @units[@index_of(request.serial)].obey(request)
       :cycle(switch) => @cycle(switch)
@@ -118,6 +152,13 @@ fn Headphones.obey(edit self, request: Request) -> Rig.carry_out {
 
 fn FakeRig.cycle(edit self, switch: Switch) -> Rig.carry_out {
   if switch.kind is :port and not @can_switch_ports { return :failed("the hub can't do that") }
+  if switch.owner is some(owner)
+      and @units.any(
+        unit => unit.is_listed() and unit.place == switch.path and unit.serial != owner
+      ) {
+    return :failed("another unit is there")
+  }
+
   branch = "{places.path_text(switch.path)}/"
   for edit unit in @units {
     if not "{places.path_text(unit.place)}/".starts_with(branch) { continue }
@@ -125,5 +166,6 @@ fn FakeRig.cycle(edit self, switch: Switch) -> Rig.carry_out {
     unit.reboot(switch.kind.reset)
   }
 
+  if @renumbers_after_cycle and switch.kind is not :port { @renumber() }
   :done
 }

@@ -2,7 +2,7 @@
 // 1 cycles its port, and each rung after that cycles the next hub up, until the last cycles its
 // strip.
 import ./orders { Switch }
-import ./places { Name, Place, is_under }
+import ./places { Name, is_under }
 import ./unit { Rung, Unit, misses_to_freeze, port_rung, soft_rung }
 
 pub type Remedy = nothing | soft_reset | cycle(Switch) | give_up
@@ -19,7 +19,7 @@ pub fn remedy(unit: Unit, units: [Unit]) -> Remedy {
   }
 
   rung = mildest_rung(unit, units) else return :give_up
-  if rung == soft_rung { :soft_reset } else { :cycle(switch_at(unit.place, rung)) }
+  if rung == soft_rung { :soft_reset } else { :cycle(switch_at(unit, rung)) }
 }
 
 fn is_newly_failing(unit: Unit) -> Bool { unit.misses > 0 and unit.tried.is_empty() }
@@ -73,13 +73,12 @@ fn could_work(unit: Unit, rung: Rung, units: [Unit]) -> Bool {
   rung != port_rung or not units.any(other => other.is_listed and is_under(other.place, unit.place))
 }
 
-fn switch_at(place: Place, rung: Rung) -> Switch {
-  require port_rung <= rung <= place.size
+fn switch_at(unit: Unit, rung: Rung) -> Switch {
+  require port_rung <= rung <= unit.place.size
 
-  Switch {
-    kind: if rung == port_rung { :port } else if rung == place.size { :strip } else { :hub },
-    path: copy place[..place.size + 1 - rung],
-  }
+  path = copy unit.place[..unit.place.size + 1 - rung]
+  if rung == port_rung { return Switch { kind: :port, path, owner: unit.serial } }
+  Switch { kind: if rung == unit.place.size { :strip } else { :hub }, path }
 }
 
 // The cycles that these remedies call for. Each is listed once, and not at all if a wider one will

@@ -149,7 +149,7 @@ test "a signal doesn't interrupt a cycle, which could leave the power off" {
     script_driver(["list"], "B s/h/2\n")
     Exec.register("rig", Script { steps: [:sleep(50s)] }, ["cycle-port"])
     wait(30s)
-    expect Exec.calls.has(["rig", "cycle-port", "s/h/1"])
+    expect Exec.calls.has(["rig", "cycle-port", "s/h/1", "A"])
 
     reviver.signal(:term)
     expect reviver.wait_for_exit(3m) == 0 and Exec.signals == []

@@ -18,7 +18,13 @@ pub table SwitchKind | command: Str  | reset: Reset {
 }
 
 // Something whose power can be turned off and on again.
-pub data Switch { kind: SwitchKind, path: List<Name> }
+pub data Switch {
+  kind: SwitchKind,
+  path: List<Name>,
+  // Whose port it is. Ports may be renumbered while an order is on its way, and nobody has saved
+  // for a port cycle, so the driver has to refuse if it finds another unit there.
+  owner: Serial? = none,
+}
 
 pub fn Switch.covers(self, path: [Name]) -> Bool { places.is_under(path, @path) }
 
@@ -28,6 +34,18 @@ pub type Order = request(Request) | cycle(Switch)
 pub fn Order.words(self) -> List<Text> {
   match self {
     :request(request) => [request.verb.command, places.path_text(request.place), request.serial]
-    :cycle(switch) => [switch.kind.command, places.path_text(switch.path)]
+    :cycle(switch) => {
+      var words: List<Text> = [switch.kind.command, places.path_text(switch.path)]
+      if switch.owner is some(serial) { words.push(serial) }
+      words
+    }
+  }
+}
+
+// The port that an order was addressed to, unless it's for a hub or a strip.
+pub fn Order.port(self) -> List<Name>? {
+  match self {
+    :request(request) => request.place
+    :cycle(switch) => if switch.kind is :port { switch.path } else { none }
   }
 }

@@ -1,7 +1,7 @@
 // What the reviver knows about one unit, and how that changes with each poll and order.
 import ./ledger { News, Note }
 import ./orders { Order, Request, Switch, Verb }
-import ./places { Place, Serial }
+import ./places { Name, Place, Serial }
 
 // A unit is frozen once it has missed this many polls in a row.
 pub const misses_to_freeze = 3
@@ -42,6 +42,8 @@ pub type Unit {
   pub readonly tried: Set<Rung> = Set(),
   // Whether it has been held or reset, and has yet to be seen either testing or frozen.
   pub readonly is_disturbed: Bool = false,
+  // The latest of those, if it failed, and the port that it was sent to.
+  refused: (Rung, List<Name>)? = none,
   booting_until: MonotonicTime = MonotonicTime.distant_past(),
   needs_resume: Bool = false,
   // Whether it has said `paused` since it last tested or was reset.
@@ -78,7 +80,13 @@ pub fn Unit.note(self, news: News) -> Note { Note { serial: @serial, news } }
 // Takes in where the latest listing has this unit's serial number, if it does.
 pub fn Unit.locate(edit self, listed_at: Place?) {
   @is_listed = listed_at is not none
-  if listed_at is some(place) { @place = place }
+  @place = listed_at else return
+
+  // A reset that was refused at a port which the unit had left may yet work at its new one.
+  if @refused is some((rung, port)) and port != @place {
+    @tried.swap_remove(rung)
+    @refused = none
+  }
 }
 
 // Takes in the result of a poll, which is none if the unit didn't answer.
@@ -124,6 +132,7 @@ fn Unit.recover(edit self, is_done: Bool) {
   @misses = 0
   @is_done = is_done
   @tried.clear()
+  @refused = none
   @is_disturbed = false
   @booting_until = MonotonicTime.distant_past()
   @has_paused = false
@@ -187,6 +196,7 @@ pub fn Unit.give_up(edit self) -> Bool { not replace(edit @is_given_up, true) }
 
 // What it said before a reset says nothing about it afterward.
 fn Unit.start_afresh(edit self) {
+  @refused = none
   @misses = 0
   @has_paused = false
   @is_disturbed = not @is_done
@@ -219,8 +229,12 @@ pub fn Unit.finish(edit self, has_worked: Bool, now: MonotonicTime, timing: Timi
       @misses = 0
       return :step(:saved)
     }
-    :request(Request { verb: :soft_reset, .. }) | :cycle(_) =>
+    :request(Request { verb: :soft_reset, .. }) | :cycle(_) => {
       @booting_until = now + timing.boot_time
+      if not has_worked and order.port() is some(port) {
+        @refused = (if order is :cycle(_) { port_rung } else { soft_rung }, port)
+      }
+    }
   }
 
   none

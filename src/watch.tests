@@ -2,6 +2,7 @@
 import sim
 import system { FakeLog }
 import ./fake_rig { FakeRig, Headphones }
+import ./ledger { Reset }
 
 // A, B and C share a hub. D is on another hub of their strip, and E is on another strip.
 with Rig = FakeRig("A s/h/1, B s/h/2, C s/h/3, D s/g/1, E t/h/1"), Log = FakeLog.new()
@@ -129,7 +130,7 @@ test "nothing is reset until the units can be listed" {
 
 test "a port cycle comes after a soft reset, and spares the neighbors" {
   night = night_with(() => Rig.freeze("A", cure: :port))
-  expect Rig.orders == ["soft-reset s/h/1 A", "cycle-port s/h/1", "resume s/h/1 A"]
+  expect Rig.orders == ["soft-reset s/h/1 A", "cycle-port s/h/1 A", "resume s/h/1 A"]
   expect night.is_untouched("B")
 }
 
@@ -144,7 +145,7 @@ test "neighbors save before a hub cycle, and carry on after it" {
 test "the strip is the last resort, and everyone on it saves" {
   night = night_with(() => Rig.freeze("A", cure: :strip))
   expect Rig.resets()
-    == ["soft-reset s/h/1 A", "cycle-port s/h/1", "cycle-hub s/h", "cycle-strip s"]
+    == ["soft-reset s/h/1 A", "cycle-port s/h/1 A", "cycle-hub s/h", "cycle-strip s"]
   expect night.history("D") == ["asked to save, saved, strip cycle"]
   expect night.is_untouched("E") and Rig.cut_off == []
   expect night.accounts.all((_, account) => account.state == :testing)
@@ -206,7 +207,7 @@ test "a unit that's off the bus skips the soft reset" {
     Rig.unplug("A")
   })
 
-  expect Rig.resets() == ["cycle-port s/h/1"]
+  expect Rig.resets() == ["cycle-port s/h/1 A"]
 }
 
 test "a missing unit's old port isn't cycled once another unit has that number" {
@@ -244,7 +245,7 @@ test "each hub of a chain is a rung" with Rig = FakeRig("A s/outer/inner/1, B s/
 
 test "a unit may be on a strip with no hub" with Rig = FakeRig("A s/1") {
   _ = night_with(() => Rig.freeze("A"))
-  expect Rig.resets() == ["soft-reset s/1 A", "cycle-port s/1", "cycle-strip s"]
+  expect Rig.resets() == ["soft-reset s/1 A", "cycle-port s/1 A", "cycle-strip s"]
 }
 
 test "units on different hubs climb at the same time, and share one strip cycle" {
@@ -354,4 +355,110 @@ test "a restart revives a unit that dropped off the bus in between" {
   night = watch_for(10m, evening)
   expect night.history("A") == ["froze, port cycle"] and night.accounts["A"].state == :testing
   expect night.accounts["B"].valid_time == 11m
+}
+
+test "the rest of the rack is polled during a slow reset" {
+  Rig.order_time_ms = 55_000
+  night = night_with(() => Rig.freeze("A", cure: :hub))
+  expect night.history("A") == ["froze, soft reset, port cycle, hub cycle"]
+  expect Rig.orders.count(order => order.starts_with("save")) == 2
+  expect night.is_untouched("D")
+}
+
+type Victim = Int where 0 <= it < 7
+
+type Mishap =
+  | freeze(Victim, cure: Reset)
+  | drop_off_bus(Victim, cure: Reset)
+  | stop(Victim)
+  | fill_storage(Victim)
+  | renumber
+  | toggle_listing
+
+type Rounds = Int where 0 <= it <= 12
+type Mishaps = List<(Mishap, Rounds)> where it.size <= 16
+
+// Returns the unit that it froze, if that had yet to be seen testing after its last reset. To the
+// reviver, that reset didn't work, so it has no duty to try it again.
+fn inflict(mishap: Mishap) -> Text? {
+  Rig.count_time()
+  match mishap {
+    :freeze(victim, cure) | :drop_off_bus(victim, cure) => {
+      unit = copy Rig.units[victim]
+      if unit.is_frozen { return none }
+      Rig.freeze(unit.serial, cure)
+      if mishap is :drop_off_bus(_, _) { Rig.unplug(unit.serial) }
+      if not unit.has_said_testing { return unit.serial }
+    }
+    :stop(victim) => Rig.set_status(Rig.units[victim].serial, :paused)
+    :fill_storage(victim) => Rig.set_can_save(Rig.units[victim].serial, false)
+    :renumber => Rig.renumber()
+    :toggle_listing => Rig.can_list = not Rig.can_list
+  }
+
+  none
+}
+
+test "whatever goes wrong, the units end up testing and their hours are honest" (
+  mishaps: Mishaps,
+  is_slow: Bool,
+  renumbers: Bool,
+) {
+  check_night(mishaps, is_slow, renumbers)
+}
+
+fn check_night(mishaps: Mishaps, is_slow: Bool, renumbers: Bool) {
+  Rig.units = FakeRig("A s/h/1, B s/h/2, C s/h/3, D s/h/x/1, E s/h/x/2, F s/g/1, G t/1").units
+  sim.set_max_delay(0ms)
+  Rig.order_time_ms = if is_slow { 12_000 } else { 0 }
+  Rig.renumbers_after_cycle = renumbers
+  (night, excused) = tasks.all(
+    () => run(Ledger.new(), hour_long, _ => {}),
+    () => {
+      wait(5s)
+      var refrozen = List<Text>()
+      for (mishap, rounds) in mishaps {
+        if inflict(mishap) is some(serial) { refrozen.push(serial) }
+        wait(10s * rounds)
+      }
+
+      Rig.can_list = true
+      refrozen
+    },
+  )
+
+  Rig.count_time()
+  for index, unit in Rig.units {
+    account = night.accounts[unit.serial]
+    expect account.valid_time <= Rig.true_time[unit.serial]
+    if unit.is_frozen {
+      expect excused.has(unit.serial) and account.state == :given_up
+    } else {
+      expect unit.status == :testing and account.state == :testing and account.place == unit.place
+    }
+
+    if Rig.cut_off.has(unit.serial) {
+      expect mishaps.any(((mishap, _)) => mishap == :fill_storage(index))
+    }
+  }
+}
+
+test "a reset that's overtaken by a renumbering hits nobody, and is sent again" {
+  (cure, first, second) = each(
+    (Reset.soft, "soft-reset s/h/1 A", "soft-reset s/h/2 A"),
+    (Reset.port, "cycle-port s/h/1 A", "cycle-port s/h/2 A"),
+  )
+
+  Rig.renumbers_before = first
+  night = night_with(() => Rig.freeze("A", cure))
+  expect Rig.resets().last_items(2) == [first, second]
+  expect night.is_untouched("C") and night.accounts["A"].state == :testing
+}
+
+test "a port cycle spares the unit that another hub's cycle has just renumbered onto it" {
+  check_night(
+    [(:freeze(5, :strip), 1), (:renumber, 3), (:renumber, 3), (:freeze(0, :port), 0)],
+    is_slow: true,
+    renumbers: true,
+  )
 }
