@@ -11,6 +11,16 @@ pub type Remedy = nothing | soft_reset | cycle(Switch) | give_up
 pub fn remedy(unit: Unit, units: [Unit]) -> Remedy {
   claim if not unit.is_frozen() { result is :nothing }
 
+  // Of two units that have just frozen under one hub, neither is reset by itself or by its strip.
+  claim every other in units {
+    if units.has(unit)
+        and other != unit
+        and shares_a_hub(unit, other)
+        and [unit, other].all(each => each.is_frozen() and each.tried.is_empty()) {
+      result is :nothing or (result is :cycle(switch) and switch.kind is :hub)
+    }
+  }
+
   if not unit.is_frozen() { return :nothing }
   if is_newly_failing(unit) {
     fellows = units.filter(other => is_newly_failing(other) and shares_a_hub(unit, other))

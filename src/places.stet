@@ -17,6 +17,9 @@ pub type Place = List<Name> where it.size >= 2
 
 // Whether cutting the power at `branch` cuts it at `path` too.
 pub fn is_under(path: [Name], branch: [Name]) -> Bool {
+  claim result
+    == (branch.size <= path.size and every level in 0..branch.size { path[level] == branch[level] })
+
   branch.size <= path.size and path[..branch.size] == branch
 }
 

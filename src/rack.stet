@@ -22,6 +22,14 @@ pub fn Rack.is_settled(self) -> Bool { not @units.any(unit => unit.is_disturbed)
 
 // Finds the units again by serial number, and adds any new ones.
 pub fn Rack.locate(edit self, listing: Listing) -> List<Note> {
+  // Each unit goes where its serial number is listed, and keeps the test time that it has running.
+  claim @units.size >= (old @units).size
+  claim every index, before in old @units {
+    @units[index].serial == before.serial
+      and @units[index].place == (listing.get(before.serial) else before.place)
+      and @units[index].testing_at == before.testing_at
+  }
+
   var notes = List<Note>(), known = Set<Serial>()
   for edit unit in @units {
     listed_at = listing.get(unit.serial)
@@ -46,6 +54,11 @@ pub fn Rack.places_to_poll(self) -> List<Place> {
 // Takes in a round of polls. Each answer is filed under the serial number that the unit itself
 // gave, since the ports may have been renumbered after they were listed.
 pub fn Rack.hear(edit self, answers: Map<Serial, Answer>, now: MonotonicTime) -> List<Note> {
+  // Time goes only to a serial number that has just said that it's testing.
+  claim every note in result {
+    if note.news is :testing(_) { answers.get(note.serial)?.status == :testing }
+  }
+
   var notes = List<Note>()
   for edit unit in @units {
     if not unit.is_free() { continue }
@@ -85,6 +98,9 @@ pub fn Rack.plan(edit self, now: MonotonicTime, may_reset: Bool) -> Plan {
       if places.is_under(unit.place, switch.path) { unit.pending is none }
     }
   }
+
+  // No power is cut while no unit is frozen.
+  claim if not (old @units).any(unit => unit.is_frozen()) { result.cycles.is_empty() }
 
   remedies =
     @units.map(unit => if may_reset { ladder.remedy(unit, @units) } else { Remedy.nothing })

@@ -209,6 +209,9 @@ fn Unit.begin_request(edit self, verb: Verb) -> Request {
 }
 
 fn Unit.begin(edit self, order: Order) {
+  // The time that a save or a reset takes is never credited.
+  claim @testing_at is none
+
   @pending = order
   @testing_at = none
   @needs_resume = false
