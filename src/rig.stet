@@ -1,5 +1,6 @@
 // The rack's hardware.
 import error
+import system
 import ./orders { Order }
 import ./places { Listing, Place, Serial }
 import ./unit { Status }
@@ -16,7 +17,7 @@ pub port Rig {
 pub fn list_units() -> Listing {
   match Rig.list() {
     :listed(listing) => listing
-    :failed(reason) => fail error.other("can't list the units: {reason}")
+    :failed(reason) => fail error.other("can't list the units: {system.unquoted_line(reason)}")
     :timed_out | :canceled | :malformed => fail error.other("can't list the units")
   }
 }
