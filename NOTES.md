@@ -6,12 +6,42 @@
 - **Do units that fail together try their own resets first?** The spec asks both for the mildest
   reset and for a single hub reset. Here they go straight to the hub, as the likely culprit.
 - **What is a valid test hour?** Here it's the time between two polls in a row at which the unit
-  said that it was testing. Time that's in doubt doesn't count.
+  said that it was testing. Time that's in doubt doesn't count. Time from before a freeze does,
+  though the unit may not have saved it.
+- **Is there a roster?** Here there's none. A unit joins the night when it's first listed, so one that
+  never gets onto the bus is neither revived nor reported.
 
 ## Rules that must always hold
 1. My unit never loses power for a neighbor's sake until it has saved its place or timed out.
 2. A frozen unit gets the mildest reset that could work, and nothing is reset unless a unit is frozen.
 3. Units that fail together under one hub cause a single hub reset.
 4. My unit's test time follows its serial number, whatever port it turns up on.
-5. The report never counts time in which my unit was frozen, paused or being reset.
+5. The report never counts time across a missed poll, a pause or a reset.
 6. A unit that's beyond saving doesn't keep its neighbors from testing.
+
+## Other rules
+- A unit is frozen after three missed polls in a row, and its interruption is dated from the third.
+  Fewer cost it time, but aren't an interruption. Misses don't count during the boot time after a reset.
+- A paused unit is resumed, even if someone paused it by hand. One that stays paused counts as frozen.
+- A unit that has said `done` is never asked to save, resumed or revived, and may be unplugged. Any
+  other that's unplugged looks frozen, and climbs the whole ladder once.
+- A unit that's off the bus skips the soft reset, and its port too if another unit is now there.
+- In a chain of hubs, each is a rung, from the nearest up.
+- Units fail together if both are frozen and neither has been reset yet. A frozen unit waits up to
+  two more rounds for a neighbor that's missing polls. They cycle the nearest hub above them all.
+- If that doesn't help, each gets the milder resets that it skipped before anything wider.
+- Each reset is tried once until the unit tests again, even if the driver says that it failed. But a
+  soft reset or a port cycle that failed at a port which the unit had left is sent to the new one.
+- A cycle counts as tried for every unit under it that didn't save.
+- A unit with nothing left to try is given up. It's still polled, and counts again if it comes back.
+- A save that fails is asked for again each round, until the save timeout.
+- A cycle that's waiting for saves is called off if its unit recovers or the night ends.
+- A listing with a bad line, or with a serial number or a place twice, is refused whole. At the start
+  that's an error. Later on, polls go on at the old places, and resets wait for a good listing.
+- A name can't contain a space, a slash or an ASCII control character, or begin with `-` or `+`.
+- An interruption lasts until the unit is testing or done, however many resets it takes.
+- The report rounds hours down, and gives local times.
+- The ledger is saved after each round. If that fails the night goes on, and if the last save fails
+  the report is still printed and the exit code is 1.
+- A restart keeps the ledger, earns nothing for the time that it was down, and starts each ladder again.
+- The exit code is 0 even if units were given up, 1 for an error and 2 for a bad command line.
