@@ -120,14 +120,14 @@ test "a second reviver can't use the same night" {
 
 test "run doesn't start with a bad option, a bad listing or a damaged ledger" {
   with_rack(() => {
-    expect run_command("run night --driver rig --poll-every 0s").exit_code == 2
+    expect run_command("run night --driver rig --for 1s --poll-every 0s").exit_code == 2
 
     write_file("old/ledger.json", "[")
-    expect run_command("run old --driver rig").exit_code == 1
+    expect run_command("run old --driver rig --for 1s").exit_code == 1
     expect read_file("old/ledger.json") == "["
 
     script_driver(["list"], "A s/h/1\nA s/h/2\n")
-    twins = run_command("run night --driver rig")
+    twins = run_command("run night --driver rig --for 1s")
     expect twins.exit_code == 1 and twins.stderr.contains("is at two places")
   })
 }
