@@ -10,6 +10,8 @@
   though the unit may not have saved it.
 - **Is there a roster?** Here there's none. A unit joins the night when it's first listed, so one that
   never gets onto the bus is neither revived nor reported.
+- **Should a unit that keeps freezing be given up?** Here it isn't, as long as each climb revives it.
+  So one that needs a hub cycle every few minutes interrupts its neighbors that often.
 
 ## Rules that must always hold
 1. My unit never loses power for a neighbor's sake until it has saved its place or timed out.

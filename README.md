@@ -64,7 +64,8 @@ These are proved of the code that decides, for the rack as it was last listed:
 - A unit that climbs alone is given the lowest rung that could work, and never one that's marked as
   tried. Which rungs could work, the marking, and which switch a rung stands for are only tested.
 - Two units that have just frozen under one hub call for a hub cycle or wait, and call for no other
-  reset. That it comes to exactly one cycle, of the right hub, is only tested.
+  reset. Which units share a hub, and that it comes to exactly one cycle of the right hub, are only
+  tested.
 - A unit earns time only from one answer of `testing` to the next, and only under the serial number
   that answered. The ledger adds it to that serial number and to no other, and a move to another
   port neither adds nor removes any.

@@ -23,6 +23,7 @@ pub fn Rack.is_settled(self) -> Bool { not @units.any(unit => unit.is_disturbed)
 // Finds the units again by serial number, and adds any new ones.
 pub fn Rack.locate(edit self, listing: Listing) -> List<Note> {
   // Each unit goes where its serial number is listed, and keeps the test time that it has running.
+  claim every note in result { note.news is :found(_) }
   claim @units.size >= (old @units).size
   claim every index, before in old @units {
     @units[index].serial == before.serial

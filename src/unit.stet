@@ -40,10 +40,10 @@ pub type Unit {
   pub readonly hold: Hold = :free,
   // The resets that have been spent on it since it last tested.
   pub readonly tried: Set<Rung> = Set(),
-  // Whether it has been held or reset, and has yet to be seen either testing or frozen.
-  pub readonly is_disturbed: Bool = false,
   // The latest of those, if it failed, and the port that it was sent to.
   refused: (Rung, List<Name>)? = none,
+  // Whether it has been held or reset, and has yet to be seen either testing or frozen.
+  pub readonly is_disturbed: Bool = false,
   booting_until: MonotonicTime = MonotonicTime.distant_past(),
   needs_resume: Bool = false,
   // Whether it has said `paused` since it last tested or was reset.
