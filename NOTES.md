@@ -37,6 +37,8 @@
 - A cycle counts as tried for every unit under it that didn't save.
 - A unit with nothing left to try is given up. It's still polled, and counts again if it comes back.
 - A save that fails is asked for again each round, until the save timeout.
+- A neighbor that's off the bus is waited for until the save timeout, and the report shows it as asked.
+  If it's back by then, it's sent a save, and has the whole timeout from that moment.
 - A cycle that's waiting for saves is called off if its unit recovers or the night ends.
 - A listing with a bad line, or with a serial number or a place twice, is refused whole. At the start
   that's an error. Later on, polls go on at the old places, and resets wait for a good listing.

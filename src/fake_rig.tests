@@ -76,6 +76,8 @@ pub fn FakeRig.thaw(edit self, serial: Str) { @units[@index_of(serial)].is_froze
 
 pub fn FakeRig.unplug(edit self, serial: Str) { @units[@index_of(serial)].is_on_bus = false }
 
+pub fn FakeRig.plug_in(edit self, serial: Str) { @units[@index_of(serial)].is_on_bus = true }
+
 pub fn FakeRig.set_can_save(edit self, serial: Str, can_save: Bool) {
   @units[@index_of(serial)].can_save = can_save
 }

@@ -87,6 +87,7 @@ pub fn Rack.plan(edit self, now: MonotonicTime, may_reset: Bool) -> Plan {
       if places.is_under(unit.place, switch.path) {
         unit.hold is :saved
           or (unit.hold is :saving(deadline) and deadline <= now)
+          or (unit.hold is :unasked(deadline) and deadline <= now and not unit.is_listed)
           or unit.is_frozen()
           or unit.is_done
       }
@@ -132,14 +133,14 @@ type Actions { requests: List<Request> = [], notes: List<Note> = [] }
 fn Actions.note(edit self, unit: Unit, step: Step) { @notes.push(unit.note(:step(step))) }
 
 fn Actions.cycle(edit self, edit unit: Unit, switch: Switch) {
-  if unit.hold is :saving(_) { @note(unit, :save_timed_out) }
+  if unit.hold is :unasked(_) | :saving(_) { @note(unit, :save_timed_out) }
   if not unit.is_done { @note(unit, :reset(switch.kind.reset)) }
   unit.begin_cycle(switch)
 }
 
 fn Actions.ask_to_save(edit self, edit unit: Unit, now: MonotonicTime, timing: Timing) {
   if unit.begin_hold(now, timing) { @note(unit, :asked_to_save) }
-  if unit.begin_save(now) is some(request) { @requests.push(request) }
+  if unit.begin_save(now, timing) is some(request) { @requests.push(request) }
 }
 
 // Looks after a unit that no cycle is going to affect.

@@ -23,7 +23,11 @@ pub type Status = testing | paused | done
 pub data Answer { status: Status, at: MonotonicTime }
 
 // How far a unit has got with saving its place, for a cycle that will cut its power.
-pub type Hold = free | saving(deadline: MonotonicTime) | saved
+pub type Hold =
+  | free
+  | unasked(deadline: MonotonicTime)  // It can't be sent a save until it's back on the bus.
+  | saving(deadline: MonotonicTime)
+  | saved
 
 pub type Unit {
   pub readonly serial: Serial,
@@ -70,6 +74,7 @@ pub fn Unit.may_lose_power(self, now: MonotonicTime) -> Bool {
   if @pending is not none { return false }
   match @hold {
     :free => not @has_place_to_save()
+    :unasked(deadline) => now >= deadline and not @is_listed
     :saving(deadline) => now >= deadline
     :saved => true
   }
@@ -160,23 +165,27 @@ pub fn Unit.begin_soft_reset(edit self) -> Request {
 // Starts the time that it has to save its place. Returns false if there's no need to.
 pub fn Unit.begin_hold(edit self, now: MonotonicTime, timing: Timing) -> Bool {
   // The whole timeout is ahead of it, and asking again doesn't move its deadline.
-  claim @hold == if result { :saving(now + timing.save_timeout) } else { old @hold }
+  claim @hold == if result { :unasked(now + timing.save_timeout) } else { old @hold }
 
   if @hold is not :free or not @has_place_to_save() { return false }
-  @hold = :saving(now + timing.save_timeout)
+  @hold = :unasked(now + timing.save_timeout)
   @testing_at = none
   @has_paused = false
   @is_disturbed = true
   true
 }
 
-// A save that fails is neither done nor timed out, so it's asked for again until the deadline.
-pub fn Unit.begin_save(edit self, now: MonotonicTime) -> Request? {
-  if @is_listed and @hold is :saving(deadline) and now < deadline {
-    @begin_request(:save)
-  } else {
-    none
+// The timeout starts again with the first save that's sent, however long it was off the bus. A save
+// that fails is neither done nor timed out, so it's asked for again until the deadline.
+pub fn Unit.begin_save(edit self, now: MonotonicTime, timing: Timing) -> Request? {
+  if not @is_listed { return none }
+  match @hold {
+    :unasked(_) => @hold = :saving(now + timing.save_timeout)
+    :saving(deadline) => if now >= deadline { return none }
+    :free | :saved => return none
   }
+
+  @begin_request(:save)
 }
 
 // Its next poll will find it paused, if it did save, and it's resumed then.

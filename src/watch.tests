@@ -190,6 +190,33 @@ test "a save that fails is tried again, and a neighbor that turns up meanwhile s
   expect night.history("F") == ["asked to save, saved, hub cycle"] and Rig.cut_off == []
 }
 
+test "a neighbor that's back on the bus when its time is up is still asked to save" {
+  night = night_with(() => {
+    Rig.freeze("A", cure: :hub)
+    wait(140s)  // The neighbors are asked to save in the next round.
+    Rig.unplug("B")
+    wait(10s * each(1..=6))
+    Rig.plug_in("B")
+  })
+
+  expect night.history("B") == ["asked to save, saved, hub cycle"] and Rig.cut_off == []
+}
+
+test "a neighbor that stays off the bus holds up the cycle for one timeout" {
+  night = night_with(() => {
+    Rig.freeze("A", cure: :hub)
+    wait(140s)
+    Rig.unplug("B")
+    wait(64s)
+    expect not Rig.orders.has("cycle-hub s/h")
+    wait(2s)
+    expect Rig.orders.has("cycle-hub s/h")
+    Rig.plug_in("B")
+  })
+
+  expect night.history("B") == ["asked to save, save timed out, hub cycle"]
+}
+
 test "a cycle is called off if its unit recovers while the neighbors save" {
   night = night_with(() => {
     Rig.freeze("A", cure: :hub)
