@@ -69,6 +69,10 @@ pub fn Rack.hear(edit self, answers: Map<Serial, Answer>, now: MonotonicTime) ->
   notes
 }
 
+// Whether a round may start resets. If they're only postponed, the neighbors go on waiting for
+// them.
+pub type Resets = allowed | postponed | called_off
+
 // The orders to start now, and what they mean for the ledger.
 pub data Plan { cycles: List<Switch>, requests: List<Request> = [], notes: List<Note> = [] }
 
@@ -79,7 +83,7 @@ pub fn Plan.orders(self) -> List<Order> {
 // Decides what to do after a round of polls. Each order has to be reported to `finish` when it
 // ends. The cycles that are wanted are worked out afresh each time, so one that's still waiting for
 // saves is called off if its unit recovers, and takes in any neighbor that has just turned up.
-pub fn Rack.plan(edit self, now: MonotonicTime, may_reset: Bool) -> Plan {
+pub fn Rack.plan(edit self, now: MonotonicTime, resets: Resets) -> Plan {
   // A cycle waits until every unit that it affects has saved or timed out, unless that unit is
   // frozen or has finished its test.
   claim every switch in result.cycles {
@@ -104,8 +108,12 @@ pub fn Rack.plan(edit self, now: MonotonicTime, may_reset: Bool) -> Plan {
   // No power is cut while no unit is frozen.
   claim if not (old @units).any(unit => unit.is_frozen()) { result.cycles.is_empty() }
 
-  remedies =
-    @units.map(unit => if may_reset { ladder.remedy(unit, @units) } else { Remedy.nothing })
+  remedies = @units.map(unit => if resets is :allowed {
+    ladder.remedy(unit, @units)
+  } else {
+    Remedy.nothing
+  })
+
   wanted = ladder.cycles_wanted(remedies)
   cycles = wanted.filter(switch => may_cycle(switch, @units, now))
 
@@ -114,7 +122,8 @@ pub fn Rack.plan(edit self, now: MonotonicTime, may_reset: Bool) -> Plan {
     if unit.pending is not none { continue }
     if cycles.first_where(each => each.covers(unit.place)) is some(switch) {
       actions.cycle(edit unit, switch)
-    } else if wanted.any(each => each.covers(unit.place)) {
+    } else if wanted.any(each => each.covers(unit.place))
+        or (resets is :postponed and unit.hold is not :free) {
       actions.ask_to_save(edit unit, now, @timing)
     } else {
       actions.treat(edit unit, remedies[index])

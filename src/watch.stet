@@ -6,7 +6,7 @@ import tasks
 import ./ledger { Ledger, Note }
 import ./orders { Order }
 import ./places { Place, Serial }
-import ./rack { Rack }
+import ./rack { Rack, Resets }
 import ./rig { Reply, Rig }
 import ./unit { Answer, Timing }
 
@@ -33,7 +33,13 @@ fn outcome_queue(take request: queue.Request<Outcome>) -> queue.Response<Outcome
   Outcomes.handle(request)
 }
 
-type Watch { rack: Rack, night: Ledger, poll_every: Duration, next_round: MonotonicTime }
+type Watch {
+  rack: Rack,
+  night: Ledger,
+  schedule: Schedule,
+  next_round: MonotonicTime,
+  listing_down_since: MonotonicTime? = none,
+}
 
 // Watches the rack until the night is over or the task is canceled, and returns the ledger. That's
 // also passed to `keep` after each round.
@@ -41,7 +47,7 @@ pub fn run(take night: Ledger, schedule: Schedule, keep: fn(Ledger)) -> Ledger {
   var watch = Watch {
     rack: Rack.new(night, schedule.timing),
     night,
-    poll_every: schedule.poll_every,
+    schedule,
     next_round: Clock.monotonic(),
   }
 
@@ -103,7 +109,7 @@ fn Watch.wind_down(edit self, keep: fn(Ledger)) {
 fn sleep_until(time: MonotonicTime) { _ = tasks.sleep(max(time - Clock.monotonic(), 0s)) }
 
 fn Watch.round(edit self, may_reset: Bool, keep: fn(Ledger)) {
-  @next_round = Clock.monotonic() + @poll_every
+  @next_round = Clock.monotonic() + @schedule.poll_every
 
   // Outcomes are taken only here, so that a unit is never judged by a listing or a poll that
   // overlapped its reset.
@@ -111,12 +117,12 @@ fn Watch.round(edit self, may_reset: Bool, keep: fn(Ledger)) {
     @record(@rack.finish(outcome.order, outcome.has_worked, Clock.monotonic()))
   }
 
-  is_located = @locate()
+  @locate()
   answers = poll_all(@rack.places_to_poll())
   @record(@rack.hear(answers, Clock.monotonic()))
 
-  // Without a fresh listing, there's no telling who a reset would hit.
-  plan = @rack.plan(Clock.monotonic(), may_reset: may_reset and is_located)
+  now = Clock.monotonic()
+  plan = @rack.plan(now, if may_reset { @resets(now) } else { :called_off })
   @record(plan.notes)
   for order in plan.orders() {
     if not queue.try_put(order_queue, order) { panic("orders always have room") }
@@ -125,14 +131,22 @@ fn Watch.round(edit self, may_reset: Bool, keep: fn(Ledger)) {
   keep(@night)
 }
 
-fn Watch.locate(edit self) -> Bool {
+fn Watch.locate(edit self) {
   listing = rig.list_units() catch e {
     Log.line("{e}")
-    return false
+    if @listing_down_since is none { @listing_down_since = Clock.monotonic() }
+    return
   }
 
+  @listing_down_since = none
   @record(@rack.locate(listing))
-  true
+}
+
+// Without a fresh listing, there's no telling who a reset would hit. But if every short outage
+// called a cycle off, its wait could start over all night, with the neighbors paused throughout.
+fn Watch.resets(self, now: MonotonicTime) -> Resets {
+  since = @listing_down_since else return :allowed
+  if now < since + @schedule.timing.save_timeout { :postponed } else { :called_off }
 }
 
 fn poll_all(polled: [Place]) -> Map<Serial, Answer> {

@@ -228,6 +228,35 @@ test "a cycle is called off if its unit recovers while the neighbors save" {
   expect night.history("B") == ["asked to save, saved"] and night.accounts["B"].state == :testing
 }
 
+test "a listing that keeps failing now and then doesn't keep the neighbors paused" {
+  night = night_with(() => {
+    Rig.set_can_save("B", false)
+    Rig.freeze("A", cure: :hub)
+    good_spell = 10s * each(1..=6)
+    while not Rig.orders.has("save s/h/2 B") { wait(10s) }
+    for _ in 0..30 {
+      Rig.can_list = false
+      wait(10s)
+      Rig.can_list = true
+      wait(good_spell)
+    }
+  })
+
+  expect night.history("C") == ["asked to save, saved, hub cycle"]
+  expect night.time_lost("C") <= 2m
+}
+
+test "a cycle is called off once the listing has failed for a whole save timeout" {
+  night = night_with(() => {
+    Rig.freeze("A", cure: :hub)
+    while not Rig.orders.has("save s/h/2 B") { wait(10s) }
+    Rig.can_list = false
+  })
+
+  expect not Rig.orders.has("cycle-hub s/h")
+  expect night.history("B") == ["asked to save, saved"] and night.time_lost("B") == 90s
+}
+
 test "a unit that's off the bus skips the soft reset" {
   _ = night_with(() => {
     Rig.freeze("A", cure: :port)
