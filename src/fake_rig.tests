@@ -3,6 +3,7 @@ import sim { Sim }
 import ./ledger { Reset }
 import ./orders { Order, Request, Switch }
 import ./places { Place, Serial }
+import ./referee { Attempt, Round }
 import ./rig { Reply, Rig }
 import ./unit { Status }
 
@@ -40,6 +41,7 @@ pub shared type FakeRig {
   // The units whose power was cut while they were testing.
   pub cut_off: List<Text> = [],
   pub orders: List<Text> = [],
+  pub rounds: List<Round> = [],
   pub order_time_ms: Int = 0,  // An order takes effect at once, and its answer comes this late.
   pub renumbers_before: Text? = none,  // an order
   pub renumbers_after_cycle: Bool = false,
@@ -115,16 +117,20 @@ pub fn FakeRig.count_time(edit self) {
 }
 
 pub FakeRig is Rig {
-  fn list(self) -> Rig.list {
-    if not @can_list { return :failed("the bus is busy") }
-    :listed(Map.of(@units.filter(unit => unit.is_listed()), unit => (unit.serial, unit.place)))
+  fn list(edit self) -> Rig.list {
+    listing = Map.of(@units.filter(unit => unit.is_listed()), unit => (unit.serial, unit.place))
+    @rounds.push(Round { at: Clock.monotonic(), listing: if @can_list { listing } else { none } })
+    if @can_list { :listed(listing) } else { :failed("the bus is busy") }
   }
 
   fn poll(edit self, place: Place) -> Rig.poll {
+    edit round = @rounds[@rounds.size - 1]
+    round.polled.push(place)
     edit unit =
       @units.first_where(each => each.is_listed() and each.place == place) else return :silent
     if unit.is_frozen { return :silent }
     if unit.status is :testing { unit.has_said_testing = true }
+    round.replies[unit.serial] = unit.status
     :answered(Reply { serial: unit.serial, status: unit.status })
   }
 
@@ -133,10 +139,13 @@ pub FakeRig is Rig {
     @count_time()
     @orders.push(order.words().join(" "))
     if @orders.last() == @renumbers_before { @renumber() }
-    match order {
+    outcome = match order {
       :request(request) => @units[@index_of(request.serial)].obey(request)
       :cycle(switch) => @cycle(switch)
     }
+
+    @rounds[@rounds.size - 1].orders.push(Attempt { order, has_worked: outcome is :done })
+    outcome
   }
 }
 

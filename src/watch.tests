@@ -3,6 +3,7 @@ import sim
 import system { FakeLog }
 import ./fake_rig { FakeRig, Headphones }
 import ./ledger { Reset }
+import ./referee { Verdict }
 
 // A, B and C share a hub. D is on another hub of their strip, and E is on another strip.
 with Rig = FakeRig("A s/h/1, B s/h/2, C s/h/3, D s/g/1, E t/h/1"), Log = FakeLog.new()
@@ -24,7 +25,19 @@ fn night_with(story: concurrent fn()) -> Ledger {
     },
   )
 
+  _ = expect_fair_play(night)
   night
+}
+
+// Every order was called for, and every unit has at least the time that its answers earned it.
+fn expect_fair_play(night: Ledger) -> Verdict {
+  verdict = referee.judge(Rig.rounds, hour_long.timing)
+  expect verdict.fouls == []
+  for serial, record in verdict.records {
+    expect night.accounts[serial].valid_time >= record.time_owed
+  }
+
+  verdict
 }
 
 fn wait(time: Duration) { _ = tasks.sleep(time) }
@@ -483,6 +496,7 @@ fn check_night(mishaps: Mishaps, is_slow: Bool, renumbers: Bool) {
     },
   )
 
+  _ = expect_fair_play(night)
   Rig.count_time()
   for index, unit in Rig.units {
     account = night.accounts[unit.serial]

@@ -1,0 +1,225 @@
+// Judges a night by what the hardware saw of it, and by the rules in NOTES.md. It calls none of the
+// reviver's code, so that it can't share a mistake with it.
+import ./orders { Order, Request, Switch }
+import ./places { Listing, Name, Place, Serial }
+import ./unit { Status, Timing }
+
+// What the hardware was asked from one listing to the next, and what it answered.
+pub data Round {
+  at: MonotonicTime,
+  listing: Listing?,
+  polled: List<Place> = [],
+  replies: Map<Serial, Status> = Map(),
+  orders: List<Attempt> = [],
+}
+
+pub data Attempt { order: Order, has_worked: Bool }
+
+// How much of a unit's place a reset names: 1 for its strip, all of it for its port, and one more
+// than that for a soft reset. So a deeper reset is a milder one.
+type Depth = Int
+
+pub data Record {
+  place: Place,
+  is_listed: Bool = true,
+  is_done: Bool = false,
+  // The polls in a row that showed no progress, once it had had time to boot.
+  bad_polls: Int = 0,
+  booted_at: MonotonicTime = MonotonicTime.distant_past(),
+  // These three are about the time since its last poll.
+  asked_at: MonotonicTime? = none,
+  has_saved: Bool = false,
+  may_go_unpolled: Bool = false,
+  // The resets that it has had since it last tested, and those of them that it didn't save for.
+  had: Set<Depth> = Set(),
+  used_up: Set<Depth> = Set(),
+  refused: Depth? = none,
+  // Its answer in the last round, if that was `testing` and no order has reached it since.
+  testing_at: MonotonicTime? = none,
+  // The time between such answers. It may earn more, if it's heard at a place that isn't its own.
+  time_owed: Duration = 0s,
+}
+
+pub data Foul { what: Text, why: Text }
+
+pub data Verdict { records: Map<Serial, Record> = Map(), fouls: List<Foul> = [] }
+
+pub fn judge(rounds: [Round], timing: Timing) -> Verdict {
+  var verdict = Verdict {}
+  for round in rounds {
+    time = round.at - rounds[0].at
+    if round.listing is some(listing) { verdict.locate(listing) }
+    for serial, edit record in verdict.records {
+      if not record.hear(serial, round) {
+        verdict.fouls.push(Foul { what: "{serial} at {time}", why: "it wasn't polled" })
+      }
+    }
+
+    // A round's orders are decided together, so they're all judged before any takes effect.
+    for attempt in round.orders {
+      if verdict.foul_in(attempt.order, round, timing) is some(why) {
+        verdict.fouls.push(Foul { what: "{attempt.order.words().join(" ")} at {time}", why })
+      }
+    }
+
+    for attempt in round.orders { verdict.take_in(attempt, round.at, timing) }
+  }
+
+  verdict
+}
+
+fn Verdict.locate(edit self, listing: Listing) {
+  for serial, edit record in @records { record.is_listed = listing.has(serial) }
+  for serial, place in listing {
+    edit record = @records.get_or_insert(serial, Record { place })
+    if record.place != place and record.refused.take() is some(depth) {
+      record.used_up.swap_remove(depth)
+    }
+
+    record.place = place
+  }
+}
+
+// Returns false if the unit should have been polled, and wasn't.
+fn Record.hear(edit self, serial: Serial, round: Round) -> Bool {
+  since = @testing_at.take()
+  if @is_listed and not round.polled.has(@place) { return @may_go_unpolled }
+
+  // While it's off the bus, the hardware can't tell whether a cycle is waiting for it.
+  @may_go_unpolled = not @is_listed
+  if @is_listed { self = Record { ..self, asked_at: none, has_saved: false } }
+
+  reply = round.replies.get(serial)
+  if reply is none | some(:paused) {
+    if round.at >= @booted_at and not @is_done { @bad_polls += 1 }
+  } else if @is_listed {
+    self = Record { place: @place, is_done: reply == :done, time_owed: @time_owed }
+    if reply == :testing {
+      @testing_at = round.at
+      @time_owed += round.at - (since else round.at)
+    }
+  }
+
+  true
+}
+
+fn Record.is_frozen(self) -> Bool { @bad_polls >= 3 }
+
+fn starts_with(path: [Name], start: [Name]) -> Bool { path.first_items(start.size) == start }
+
+fn Verdict.under(self, path: [Name]) -> List<Record> {
+  @records.values().filter(record => starts_with(record.place, path))
+}
+
+fn Verdict.foul_in(self, order: Order, round: Round, timing: Timing) -> Text? {
+  if round.orders.count(attempt => attempt.order == order) > 1 { return "it was sent twice" }
+  match order {
+    :request(request) => @foul_in_request(request, round)
+    :cycle(switch) => @foul_in_cycle(switch, round, timing)
+  }
+}
+
+fn Verdict.foul_in_request(self, request: Request, round: Round) -> Text? {
+  record = @records[request.serial]
+  if record.is_done { return "the unit is done" }
+  if request.place != record.place { return "the unit was listed elsewhere" }
+  is_needed = match request.verb {
+    :resume => round.replies.get(request.serial) == :paused
+    :save => round.listing is none or @under(record.place[..1]).any(other => other.is_frozen())
+    :soft_reset =>
+      round.listing is not none and record.is_listed and @is_next(record, record.place.size + 1)
+  }
+
+  if is_needed { none } else { "nothing called for it" }
+}
+
+fn Verdict.foul_in_cycle(self, switch: Switch, round: Round, timing: Timing) -> Text? {
+  if round.listing is none { return "the listing had failed" }
+  if round.orders.any(
+    attempt => attempt.order is :cycle(wider)
+      and wider != switch
+      and starts_with(switch.path, wider.path)
+  ) {
+    return "a wider cycle cut the same power"
+  }
+
+  affected = @under(switch.path)
+  for record in affected {
+    has_timed_out = record.asked_at is some(asked) and round.at >= asked + timing.save_timeout
+    is_excused = record.is_frozen() or record.is_done or not record.is_listed
+    if not (record.has_saved or has_timed_out or is_excused) { return "a neighbor wasn't ready" }
+  }
+
+  if affected.any(record => @is_next(record, switch.path.size)) { return none }
+  if switch.kind is :hub and has_joint_failure(affected, switch.path.size) { return none }
+  "nothing called for it"
+}
+
+// Whether the unit is frozen, hasn't used this reset up, and has nothing milder left to try.
+fn Verdict.is_next(self, record: Record, depth: Depth) -> Bool {
+  if not record.is_frozen() or record.used_up.has(depth) { return false }
+  is_port_taken = not record.is_listed and @under(record.place).any(other => other.is_listed)
+  mildest = record.place.size + if record.is_listed { 1 } else if is_port_taken { -1 } else { 0 }
+  depth <= mildest and every milder in depth + 1..=mildest { record.had.has(milder) }
+}
+
+// Whether two of a hub's units have just frozen, on different branches of it.
+fn has_joint_failure(affected: [Record], depth: Depth) -> Bool {
+  fresh = affected.filter(record => record.is_frozen() and record.used_up.is_empty())
+  fresh.any(one => one.place[depth] != fresh[0].place[depth] or one.place.size == depth + 1)
+    and fresh.size >= 2
+}
+
+fn Verdict.take_in(edit self, attempt: Attempt, now: MonotonicTime, timing: Timing) {
+  for serial, edit record in @records {
+    match attempt.order {
+      :request(request) => {
+        if request.serial != serial { continue }
+        match request.verb {
+          :resume => {}
+          :save => {
+            record.asked_at = record.asked_at else now
+            record.has_saved = attempt.has_worked
+          }
+          :soft_reset => record.reset(record.place.size + 1, attempt, now + timing.boot_time)
+        }
+      }
+      :cycle(switch) => {
+        if not starts_with(record.place, switch.path) { continue }
+        record.reset(switch.path.size, attempt, now + timing.boot_time)
+      }
+    }
+
+    record.testing_at = none
+    record.may_go_unpolled = true
+  }
+}
+
+fn Record.reset(edit self, depth: Depth, attempt: Attempt, booted_at: MonotonicTime) {
+  @had.add(depth)
+  if not @has_saved { @used_up.add(depth) }
+  @refused = if depth >= @place.size and not attempt.has_worked { depth } else { none }
+  self = Record { ..self, bad_polls: 0, booted_at, asked_at: none, has_saved: false }
+}
+
+// A misses every poll, beside B, which is testing. The order comes in the last of the rounds.
+fn fouls_after(round_count: Int, order: Order) -> List<Text> {
+  listing = places.parse_listing("A s/h/1\nB s/h/2\nC s/g/1")
+  replies = Map<Serial, Status>.of_pairs([("B", :testing), ("C", :done)])
+  round = Round { at: Clock.monotonic(), listing, polled: listing.values(), replies }
+  var rounds = List.filled(round_count, round)
+  rounds[round_count - 1].orders.push(Attempt { order, has_worked: true })
+  judge(rounds, Timing { boot_time: 30s, save_timeout: 1m }).fouls.map(foul => foul.why)
+}
+
+test "the referee objects to a reset that's early, too wide, misplaced or unannounced" {
+  soft_reset = Order.request(Request { verb: :soft_reset, place: ["s", "h", "1"], serial: "A" })
+  expect fouls_after(3, soft_reset) == []
+  expect fouls_after(2, soft_reset) == ["nothing called for it"]
+  expect fouls_after(3, :cycle(Switch { kind: :port, path: ["s", "h", "1"] }))
+    == ["nothing called for it"]
+  expect fouls_after(3, :cycle(Switch { kind: :hub, path: ["s", "g"] }))
+    == ["nothing called for it"]
+  expect fouls_after(3, :cycle(Switch { kind: :hub, path: ["s", "h"] }))
+    == ["a neighbor wasn't ready"]
+}
