@@ -57,6 +57,24 @@ pub fn FakeRig.new(lines: Str) -> FakeRig {
   FakeRig { units, counted_to: Clock.monotonic() }
 }
 
+// With so few names, generated units often share a strip, a hub or a chain of hubs.
+pub type Hub = h | g
+pub type Chain = List<Hub> where it.size <= 3
+pub data Spot { is_on_second_strip: Bool, hubs: Chain }
+pub type Layout = List<Spot> where 1 <= it.size <= 7
+
+// A listing for `FakeRig.new`, in which the units of one hub are next to each other.
+pub fn lines_of(layout: Layout) -> Text {
+  branches = layout.map(spot => {
+    strip = if spot.is_on_second_strip { "t" } else { "s" }
+    "{strip}{spot.hubs.map(hub => "/{hub.name}").join("")}"
+  })
+
+  var lines = List<Text>()
+  for index, branch in branches.sorted() { lines.push("U{index} {branch}/{index}") }
+  lines.join(",")
+}
+
 pub fn FakeRig.index_of(self, serial: Str) -> Int {
   @units.find_where(unit => unit.serial == serial) else panic("{serial} isn't on the test rack")
 }
@@ -87,6 +105,10 @@ pub fn FakeRig.set_can_save(edit self, serial: Str, can_save: Bool) {
 // The orders so far that were resets.
 pub fn FakeRig.resets(self) -> List<Text> {
   @orders.filter(order => order.starts_with("soft-reset") or order.starts_with("cycle"))
+}
+
+pub fn FakeRig.has_said_done(self, serial: Str) -> Bool {
+  @rounds.any(round => round.replies.get(serial) == :done)
 }
 
 pub fn FakeRig.set_status(edit self, serial: Str, status: Status) {

@@ -1,9 +1,9 @@
 // Whole nights on a simulated rack, in simulated time.
 import sim
 import system { FakeLog }
-import ./fake_rig { FakeRig, Headphones }
+import ./fake_rig { FakeRig, Headphones, Layout }
 import ./ledger { Reset }
-import ./referee { Verdict }
+import ./referee
 
 // A, B and C share a hub. D is on another hub of their strip, and E is on another strip.
 with Rig = FakeRig("A s/h/1, B s/h/2, C s/h/3, D s/g/1, E t/h/1"), Log = FakeLog.new()
@@ -25,19 +25,17 @@ fn night_with(story: concurrent fn()) -> Ledger {
     },
   )
 
-  _ = expect_fair_play(night)
+  expect_fair_play(night)
   night
 }
 
 // Every order was called for, and every unit has at least the time that its answers earned it.
-fn expect_fair_play(night: Ledger) -> Verdict {
+fn expect_fair_play(night: Ledger) {
   verdict = referee.judge(Rig.rounds, hour_long.timing)
   expect verdict.fouls == []
   for serial, record in verdict.records {
     expect night.accounts[serial].valid_time >= record.time_owed
   }
-
-  verdict
 }
 
 fn wait(time: Duration) { _ = tasks.sleep(time) }
@@ -434,82 +432,124 @@ test "the rest of the rack is polled during a slow reset" {
   expect night.is_untouched("D")
 }
 
+// A unit's position on the rack, counting around again if the rack is smaller.
 type Victim = Int where 0 <= it < 7
 
 type Mishap =
-  | freeze(Victim, cure: Reset)
-  | drop_off_bus(Victim, cure: Reset)
+  | freeze(Victim, cure: Reset?)
+  | drop_off_bus(Victim, cure: Reset?)
   | stop(Victim)
+  | finish(Victim, is_unplugged: Bool)
   | fill_storage(Victim)
+  | stall(Victim)  // This one and the next end by themselves, when the next mishap is due.
+  | leave_bus(Victim)
   | renumber
   | toggle_listing
 
 type Rounds = Int where 0 <= it <= 12
 type Mishaps = List<(Mishap, Rounds)> where it.size <= 16
 
-// Returns the unit that it froze, if that had yet to be seen testing after its last reset. To the
-// reviver, that reset didn't work, so it has no duty to try it again.
-fn inflict(mishap: Mishap) -> Text? {
+// The units that a night's mishaps excuse from the usual outcome.
+type Excuses { may_stay_frozen: List<Text> = [], may_be_cut_off: List<Text> = [] }
+
+fn unit_at(victim: Victim) -> Headphones { Rig.units[victim % Rig.units.size] }
+
+fn inflict(mishap: Mishap, length: Duration, edit excuses: Excuses) {
   Rig.count_time()
   match mishap {
     :freeze(victim, cure) | :drop_off_bus(victim, cure) => {
-      unit = copy Rig.units[victim]
-      if unit.is_frozen { return none }
-      Rig.freeze(unit.serial, cure)
-      if mishap is :drop_off_bus(_, _) { Rig.unplug(unit.serial) }
-      if not unit.has_said_testing { return unit.serial }
+      unit = unit_at(victim)
+      if not unit.is_frozen {
+        Rig.freeze(unit.serial, cure)
+        if mishap is :drop_off_bus(_, _) { Rig.unplug(unit.serial) }
+
+        // If it hasn't been seen testing since its last reset, then to the reviver that reset
+        // didn't work, so it has no duty to try it again.
+        if cure is none or not unit.has_said_testing { excuses.may_stay_frozen.push(unit.serial) }
+      }
     }
-    :stop(victim) => Rig.set_status(Rig.units[victim].serial, :paused)
-    :fill_storage(victim) => Rig.set_can_save(Rig.units[victim].serial, false)
+    :stop(victim) => Rig.set_status(unit_at(victim).serial, :paused)
+    :finish(victim, is_unplugged) => {
+      serial = unit_at(victim).serial
+      Rig.set_status(serial, :done)
+      wait(length)
+      if is_unplugged and Rig.has_said_done(serial) { Rig.unplug(serial) }
+      return
+    }
+    :fill_storage(victim) => {
+      Rig.set_can_save(unit_at(victim).serial, false)
+      excuses.may_be_cut_off.push(unit_at(victim).serial)
+    }
+    :stall(victim) => if not unit_at(victim).is_frozen {
+      Rig.freeze(unit_at(victim).serial)
+      wait(length)
+      Rig.count_time()
+      Rig.thaw(unit_at(victim).serial)
+      return
+    }
+    :leave_bus(victim) => if unit_at(victim).is_on_bus {
+      Rig.unplug(unit_at(victim).serial)
+      excuses.may_be_cut_off.push(unit_at(victim).serial)
+      wait(length)
+      Rig.plug_in(unit_at(victim).serial)
+      return
+    }
     :renumber => Rig.renumber()
     :toggle_listing => Rig.can_list = not Rig.can_list
   }
 
-  none
+  wait(length)
 }
+
+const mixed_rack = "A s/h/1, B s/h/2, C s/h/3, D s/h/x/1, E s/h/x/2, F s/g/1, G t/1"
 
 test "whatever goes wrong, the units end up testing and their hours are honest" (
   mishaps: Mishaps,
   is_slow: Bool,
   renumbers: Bool,
 ) {
-  check_night(mishaps, is_slow, renumbers)
+  check_night(mixed_rack, mishaps, is_slow, renumbers)
 }
 
-fn check_night(mishaps: Mishaps, is_slow: Bool, renumbers: Bool) {
-  Rig.units = FakeRig("A s/h/1, B s/h/2, C s/h/3, D s/h/x/1, E s/h/x/2, F s/g/1, G t/1").units
+test "that holds on a rack of any shape" (
+  layout: Layout,
+  mishaps: Mishaps,
+  is_slow: Bool,
+  renumbers: Bool,
+) {
+  check_night(fake_rig.lines_of(layout), mishaps, is_slow, renumbers)
+}
+
+fn check_night(lines: Text, mishaps: Mishaps, is_slow: Bool, renumbers: Bool) {
+  Rig.units = FakeRig(lines).units
   sim.set_max_delay(0ms)
   Rig.order_time_ms = if is_slow { 12_000 } else { 0 }
   Rig.renumbers_after_cycle = renumbers
-  (night, excused) = tasks.all(
+  (night, excuses) = tasks.all(
     () => run(Ledger.new(), hour_long, _ => {}),
     () => {
       wait(5s)
-      var refrozen = List<Text>()
-      for (mishap, rounds) in mishaps {
-        if inflict(mishap) is some(serial) { refrozen.push(serial) }
-        wait(10s * rounds)
-      }
-
+      var excused = Excuses {}
+      for (mishap, rounds) in mishaps { inflict(mishap, 10s * rounds, edit excused) }
       Rig.can_list = true
-      refrozen
+      excused
     },
   )
 
-  _ = expect_fair_play(night)
+  expect_fair_play(night)
   Rig.count_time()
-  for index, unit in Rig.units {
+  for unit in Rig.units {
     account = night.accounts[unit.serial]
     expect account.valid_time <= Rig.true_time[unit.serial]
-    if unit.is_frozen {
-      expect excused.has(unit.serial) and account.state == :given_up
+    if Rig.has_said_done(unit.serial) {
+      expect account.state == :done
+    } else if unit.is_frozen {
+      expect excuses.may_stay_frozen.has(unit.serial) and account.state == :given_up
     } else {
       expect unit.status == :testing and account.state == :testing and account.place == unit.place
     }
 
-    if Rig.cut_off.has(unit.serial) {
-      expect mishaps.any(((mishap, _)) => mishap == :fill_storage(index))
-    }
+    if Rig.cut_off.has(unit.serial) { expect excuses.may_be_cut_off.has(unit.serial) }
   }
 }
 
@@ -527,6 +567,7 @@ test "a reset that's overtaken by a renumbering hits nobody, and is sent again" 
 
 test "a port cycle spares the unit that another hub's cycle has just renumbered onto it" {
   check_night(
+    mixed_rack,
     [(:freeze(5, :strip), 1), (:renumber, 3), (:renumber, 3), (:freeze(0, :port), 0)],
     is_slow: true,
     renumbers: true,
