@@ -481,10 +481,18 @@ fn inflict(mishap: Mishap, length: Duration, edit excuses: Excuses) {
       excuses.may_be_cut_off.push(unit_at(victim).serial)
     }
     :stall(victim) => if not unit_at(victim).is_frozen {
-      Rig.freeze(unit_at(victim).serial)
+      (serial, order_count) = (unit_at(victim).serial, Rig.orders.size)
+      Rig.freeze(serial)
       wait(length)
       Rig.count_time()
-      Rig.thaw(unit_at(victim).serial)
+      Rig.thaw(serial)
+
+      // It may have missed its last chance to save.
+      meanwhile = Rig.orders[order_count..]
+      if meanwhile.any(order => order.starts_with("save ") and order.ends_with(" {serial}")) {
+        excuses.may_be_cut_off.push(serial)
+      }
+
       return
     }
     :leave_bus(victim) => if unit_at(victim).is_on_bus {
@@ -551,6 +559,12 @@ fn check_night(lines: Text, mishaps: Mishaps, is_slow: Bool, renumbers: Bool) {
 
     if Rig.cut_off.has(unit.serial) { expect excuses.may_be_cut_off.has(unit.serial) }
   }
+}
+
+test "a neighbor that stalls through all of its saves has timed out, even if it then recovers" {
+  mishaps: Mishaps = [(:drop_off_bus(1, none), 4), (:renumber, 5), (:stall(0), 5)]
+  check_night(mixed_rack, mishaps, is_slow: true, renumbers: false)
+  expect Rig.cut_off == ["A"]
 }
 
 test "a reset that's overtaken by a renumbering hits nobody, and is sent again" {
