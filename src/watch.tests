@@ -2,7 +2,7 @@
 import sim
 import system { FakeLog }
 import ./fake_rig { FakeRig, Headphones, Layout }
-import ./ledger { Reset }
+import ./ledger { Reset, State }
 import ./referee
 
 // A, B and C share a hub. D is on another hub of their strip, and E is on another strip.
@@ -586,4 +586,155 @@ test "a port cycle spares the unit that another hub's cycle has just renumbered 
     is_slow: true,
     renumbers: true,
   )
+}
+
+// In the nights below, the rules leave no choice, so the resets and the hours are known exactly.
+
+type Bystander = testing | unable_to_save | done
+
+fn cast(serial: Str, role: Bystander) {
+  match role {
+    :testing => {}
+    :unable_to_save => Rig.set_can_save(serial, false)
+    :done => Rig.set_status(serial, :done)
+  }
+}
+
+// A unit's resets, mildest first, each with the order for it and the units that it reaches.
+fn ladder_of(unit: Headphones) -> List<(Reset, Text, List<Int>)> {
+  port = "{unit.place.join("/")} {unit.serial}"
+  var rungs: List<(Reset, Text, List<Int>)> = [
+    (:soft, "soft-reset {port}", []),
+    (:port, "cycle-port {port}", []),
+  ]
+  for depth in reverse 1..unit.place.size {
+    path = unit.place[..depth]
+    reached = Rig.units.filter(other => other != unit and other.place.first_items(depth) == path)
+    indexes = reached.map(other => Rig.index_of(other.serial))
+    rungs.push(
+      if depth == 1 {
+        (:strip, "cycle-strip {path[0]}", indexes)
+      } else {
+        (:hub, "cycle-hub {path.join("/")}", indexes)
+      }
+    )
+  }
+
+  rungs
+}
+
+test "a lone freeze costs just the resets up to its cure, and just the time that they take" (
+  layout: Layout,
+  victim: Victim,
+  cure: Reset?,
+  roles: [Bystander; 7],
+) {
+  Rig.units = FakeRig(fake_rig.lines_of(layout)).units
+  frozen = unit_at(victim)
+  var resets = List<Text>(), reset_after = 0s, lost = [0s; 7], cycles = [0; 7]
+  for (reset, order, reached) in ladder_of(frozen) {
+    asked = reached.filter(index => roles[index] is not :done)
+    is_timed_out = asked.any(index => roles[index] is :unable_to_save)
+    saving = if is_timed_out { 1m } else if asked.is_empty() { 0s } else { 10s }
+
+    // It takes three polls to freeze, and after a reset the boot time comes first.
+    reset_after += saving + if resets.is_empty() { 30s } else { 1m }
+    resets.push(order)
+    for index in asked {
+      lost[index] += saving + 30s  // It takes three rounds to boot, resume and be seen testing.
+      cycles[index] += 1
+    }
+
+    if cure is some(needed) and Int(needed) <= Int(reset) { break }
+  }
+
+  night = night_with(() => {
+    for index, unit in copy Rig.units {
+      if unit != frozen { cast(unit.serial, roles[index]) }
+    }
+
+    Rig.freeze(frozen.serial, cure)
+  })
+
+  expect Rig.resets() == resets
+  for index, unit in Rig.units {
+    expected: (State, Duration, Int) = if unit.serial == frozen.serial {
+      if cure is none { (:given_up, 50m, 1) } else { (:testing, reset_after + 30s, 1) }
+    } else if roles[index] is :done {
+      (:done, 50m, 0)
+    } else {
+      (:testing, lost[index], cycles[index])
+    }
+
+    account = night.accounts[unit.serial]
+    expect (account.state, night.time_lost(unit.serial), account.interruptions.size) == expected
+  }
+}
+
+type Lateness = Int where 0 <= it <= 2  // in rounds
+type Fate = freezes(Lateness) | drops_off_bus(Lateness) | survives(Bystander)
+
+fn Fate.lateness(self) -> Lateness? {
+  if self is :freezes(rounds) | :drops_off_bus(rounds) { rounds } else { none }
+}
+
+test "however many units fail together, each group costs one cycle of its nearest hub" (
+  layout: Layout,
+  fates: [Fate; 7],
+  is_slow: Bool,
+) {
+  Rig.order_time_ms = if is_slow { 12_000 } else { 0 }
+  check_joint_failure(fake_rig.lines_of(layout), fates)
+}
+
+test "that holds for every set of units on one rack" {
+  fates = List.filled_by(7, index => each(Fate.survives(:testing), :freezes(index % 3)))
+  check_joint_failure(mixed_rack, fates)
+}
+
+// The deepest hub that has all of these places under it, if there is one.
+fn shared_hub(group: [Place]) -> Text? {
+  for depth in reverse 2..group[0].size {
+    path = group[0][..depth]
+    if group.all(place => place.size > depth and place[..depth] == path) { return path.join("/") }
+  }
+
+  none
+}
+
+fn check_joint_failure(lines: Text, fates: [Fate]) {
+  Rig.units = FakeRig(lines).units
+  units = copy Rig.units
+  failing = units.filter(unit => fates[Rig.index_of(unit.serial)].lateness() is not none)
+  var resets = Set<Text>(), cures = Map<Text, Reset>()
+  for unit in failing {
+    group = failing.map(other => copy other.place).filter(place => {
+      place == unit.place or shared_hub([place, unit.place]) is not none
+    })
+
+    is_on_bus = fates[Rig.index_of(unit.serial)] is :freezes(_)
+    (reset, order, _) = ladder_of(unit)[if is_on_bus { 0 } else { 1 }]
+    cures[unit.serial] = if group.size > 1 { :hub } else { reset }
+    resets.add(
+      if group.size > 1 and shared_hub(group) is some(hub) { "cycle-hub {hub}" } else { order }
+    )
+  }
+
+  night = night_with(() => {
+    for round in 0..3 {
+      for index, unit in units {
+        if fates[index] is :survives(role) and round == 0 { cast(unit.serial, role) }
+        if fates[index].lateness() != round { continue }
+        Rig.freeze(unit.serial, cures[unit.serial])
+        if fates[index] is :drops_off_bus(_) { Rig.unplug(unit.serial) }
+      }
+
+      wait(10s)
+    }
+  })
+
+  expect Rig.resets().sorted() == resets.keys().sorted()
+  for unit in failing {
+    expect night.accounts[unit.serial].state == :testing and night.history(unit.serial).size == 1
+  }
 }
