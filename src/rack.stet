@@ -6,6 +6,18 @@ import ./places { Listing, Place, Serial }
 import ./unit { Answer, Timing, Unit }
 
 pub type Rack { timing: Timing, units: List<Unit> = [] }
+  // Nothing but a round of polls can count against a unit, or show that it's done.
+  claim every method except [hear] {
+    every index, unit in @units {
+      if (old @units).get(index) is some(before) {
+        unit.serial == before.serial
+          and unit.polls == before.polls
+          and unit.is_done == before.is_done
+      } else {
+        unit.polls == [] and not unit.is_done
+      }
+    }
+  }
 
 // Starts from the units in the ledger, so that one that's off the bus at a restart is still
 // revived.
@@ -58,6 +70,19 @@ pub fn Rack.hear(edit self, answers: Map<Serial, Answer>, now: MonotonicTime) ->
   // Time goes only to a serial number that has just said that it's testing.
   claim every note in result {
     if note.news is :testing(_) { answers.get(note.serial)?.status == :testing }
+  }
+
+  // A round is one poll for each unit that was left to run, and none for the others.
+  claim @units.size == (old @units).size
+  claim every index, before in old @units {
+    if before.pending is none and before.hold is :free {
+      @units[index].polls == before.polls + [answers.get(before.serial)?.status]
+        and (before.is_done
+          or not @units[index].is_done
+          or answers.get(before.serial)?.status == :done)
+    } else {
+      identical(@units[index], before)
+    }
   }
 
   var notes = List<Note>()

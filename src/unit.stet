@@ -37,6 +37,8 @@ pub type Unit {
   // Once its test is over, it may be unplugged or switched off.
   pub readonly is_done: Bool = false,
   pub readonly misses: Int = 0,
+  // What it said to each poll so far, or none for no answer.
+  pub readonly polls: ProofOnly<List<Status?>> = proof_only([]),
   // When it last said that it was testing, if nothing has cast doubt on that since.
   pub readonly testing_at: MonotonicTime? = none,
   // The order that's being carried out on it. It never has two at once.
@@ -54,6 +56,14 @@ pub type Unit {
   has_paused: Bool = false,
   is_given_up: Bool = false,
 }
+  claim has_missed(@polls, @misses)
+  claim if @misses >= misses_to_freeze { not @is_done and @hold is :free }
+
+// Whether the last `count` polls all showed no progress.
+pub spec fn has_missed(polls: [Status?], count: Int) -> Bool {
+  0 <= count <= polls.size
+    and every at in polls.size - count..polls.size { polls[at] is none | some(:paused) }
+}
 
 pub fn Unit.new(serial: Serial, place: Place) -> Unit { Unit { serial, place } }
 
@@ -62,7 +72,14 @@ pub fn Unit.remembered(serial: Serial, place: Place, is_done: Bool) -> Unit {
   Unit { serial, place, is_listed: false, is_done }
 }
 
-pub fn Unit.is_frozen(self) -> Bool { @misses >= misses_to_freeze }
+pub fn Unit.is_frozen(self) -> Bool {
+  // It takes three missed polls in a row. The number is written out, so that the constant can't
+  // change unnoticed.
+  claim result == (@misses >= 3)
+  claim if result { has_missed(@polls, 3) }
+
+  @misses >= misses_to_freeze
+}
 
 // Whether it's left to run its test. If not, a poll would say nothing about its health.
 pub fn Unit.is_free(self) -> Bool { @pending is none and @hold is :free }
@@ -96,6 +113,21 @@ pub fn Unit.locate(edit self, listed_at: Place?) {
 
 // Takes in the result of a poll, which is none if the unit didn't answer.
 pub fn Unit.hear(edit self, answer: Answer?, now: MonotonicTime) -> News? {
+  proved require @hold is :free
+
+  claim @polls == old @polls + [answer?.status]
+  claim @is_done == (answer?.status == :done or (old @is_done and answer?.status != :testing))
+
+  // Silence counts against it exactly when it's neither done nor booting. A pause counts only if
+  // it's been seen paused before.
+  claim if answer is none {
+    @misses == old @misses + if @is_done or now < @booting_until { 0 } else { 1 }
+  } else if answer?.status == :paused and old @has_paused {
+    old @misses <= @misses <= old @misses + 1
+  } else {
+    not @is_frozen()
+  }
+
   // A unit earns time only from one answer of `testing` to the next, and any other result of a
   // poll breaks that chain.
   claim if answer is some(heard) and heard.status is :testing {
@@ -107,17 +139,15 @@ pub fn Unit.hear(edit self, answer: Answer?, now: MonotonicTime) -> News? {
 
   since = @testing_at.take()
   @needs_resume = false
+  if answer?.status is some(:testing | :done) { @recover(is_done: answer?.status == :done) }
+  @polls = proof_only(@polls + [answer?.status])
   Answer { status, at } = answer else return @miss(now)
   match status {
     :testing => {
-      @recover(is_done: false)
       @testing_at = at
       :testing(if since is some(earlier) { at - earlier } else { 0s })
     }
-    :done => {
-      @recover(is_done: true)
-      :done
-    }
+    :done => :done
     :paused => @hear_paused(now)
   }
 }
@@ -125,6 +155,8 @@ pub fn Unit.hear(edit self, answer: Answer?, now: MonotonicTime) -> News? {
 // A resume is milder than any reset, so a unit that turns up paused gets a full run of polls to
 // respond to one. If it stays paused, it's as good as frozen.
 fn Unit.hear_paused(edit self, now: MonotonicTime) -> News? {
+  proved require @hold is :free and has_missed(@polls, @misses + 1)
+
   if @is_done { return none }
   @needs_resume = true
   if @has_paused { return @miss(now) }
@@ -145,6 +177,8 @@ fn Unit.recover(edit self, is_done: Bool) {
 }
 
 fn Unit.miss(edit self, now: MonotonicTime) -> News? {
+  proved require @hold is :free and has_missed(@polls, @misses + 1)
+
   if @is_done or now < @booting_until { return none }
   @misses += 1
   if @is_frozen() { @is_disturbed = false }
