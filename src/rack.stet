@@ -6,6 +6,11 @@ import ./places { Listing, Place, Serial }
 import ./unit { Answer, Timing, Unit }
 
 pub type Rack { timing: Timing, units: List<Unit> = [] }
+  // A serial number stands for one unit.
+  claim every index, unit in @units {
+    every earlier in 0..index { @units[earlier].serial != unit.serial }
+  }
+
   // Nothing but a round of polls can count against a unit, or show that it's done.
   claim every method except [hear] {
     every index, unit in @units {
@@ -17,6 +22,11 @@ pub type Rack { timing: Timing, units: List<Unit> = [] }
         unit.polls == [] and not unit.is_done
       }
     }
+  }
+
+  // Only `plan`, which sends the saves, can start or move a timeout.
+  claim every method except [plan, finish] {
+    every index, unit in @units { unit.hold == ((old @units).get(index)?.hold else :free) }
   }
 
 // Starts from the units in the ledger, so that one that's off the bus at a restart is still
@@ -44,7 +54,9 @@ pub fn Rack.locate(edit self, listing: Listing) -> List<Note> {
   }
 
   var notes = List<Note>(), known = Set<Serial>()
-  for edit unit in @units {
+  for index, edit unit in @units {
+    invariant every earlier in 0..index { known.has((old @units)[earlier].serial) }
+
     listed_at = listing.get(unit.serial)
     if listed_at is some(place) and place != unit.place { notes.push(unit.note(:found(place))) }
     unit.locate(listed_at)
@@ -52,6 +64,8 @@ pub fn Rack.locate(edit self, listing: Listing) -> List<Note> {
   }
 
   for serial, place in listing {
+    invariant every unit in @units { known.has(unit.serial) or not _rest.has(unit.serial) }
+
     if known.has(serial) { continue }
     @units.push(Unit(serial, place))
     notes.push(Note { serial, news: :found(place) })
@@ -102,6 +116,11 @@ pub type Resets = allowed | postponed | called_off
 pub data Plan { cycles: List<Switch>, requests: List<Request> = [], notes: List<Note> = [] }
 
 pub fn Plan.orders(self) -> List<Order> {
+  // What's claimed of the cycles and the requests holds for the orders too.
+  claim result.size == @cycles.size + @requests.size
+  claim every index, switch in @cycles { result[index] == :cycle(switch) }
+  claim every index, request in @requests { result[@cycles.size + index] == :request(request) }
+
   @cycles.map(switch => Order.cycle(switch)) + @requests.map(request => Order.request(request))
 }
 
@@ -130,6 +149,33 @@ pub fn Rack.plan(edit self, now: MonotonicTime, resets: Resets) -> Plan {
     }
   }
 
+  // A timeout runs in full, from the round in which the unit is sent a save at its listed port. If
+  // it's off the bus and can't be sent one, that's from the round in which the wait began.
+  claim every index, before in old @units {
+    @units[index].hold == before.hold or match @units[index].hold {
+      :free => true
+      :unasked(deadline) =>
+        deadline == now + @timing.save_timeout and before.hold is :free and not before.is_listed
+      :saving(deadline) => deadline == now + @timing.save_timeout
+        and before.hold is :free | :unasked(_)
+        and result.requests.has(Request { verb: :save, place: before.place, serial: before.serial })
+      :saved => false
+    }
+  }
+
+  // A unit that's resumed or reset no longer counts as saved or timed out.
+  claim every request in result.requests {
+    every unit in @units {
+      if unit.serial == request.serial { request.verb is :save or unit.hold is :free }
+    }
+  }
+
+  claim every switch in result.cycles {
+    every unit in @units {
+      if places.is_under(unit.place, switch.path) { unit.hold is :free }
+    }
+  }
+
   // No power is cut while no unit is frozen.
   claim if not (old @units).any(unit => unit.is_frozen()) { result.cycles.is_empty() }
 
@@ -144,6 +190,12 @@ pub fn Rack.plan(edit self, now: MonotonicTime, resets: Resets) -> Plan {
 
   var actions = Actions {}
   for index, edit unit in @units {
+    invariant every request in actions.requests {
+      any earlier in 0..index {
+        (old @units)[earlier].pending is none and @units[earlier].pending == :request(request)
+      }
+    }
+
     if unit.pending is not none { continue }
     if cycles.first_where(each => each.covers(unit.place)) is some(switch) {
       actions.cycle(edit unit, switch)
@@ -191,6 +243,16 @@ fn Actions.treat(edit self, edit unit: Unit, remedy: Remedy) {
 }
 
 pub fn Rack.finish(edit self, order: Order, has_worked: Bool, now: MonotonicTime) -> List<Note> {
+  // A unit has saved only once the driver says that a save for its own serial number worked.
+  claim every index, before in old @units {
+    @units[index].hold == before.hold
+      or (@units[index].hold is :saved
+        and has_worked
+        and order is :request(request)
+        and request.verb is :save
+        and request.serial == before.serial)
+  }
+
   var notes = List<Note>()
   for edit unit in @units {
     if unit.pending != order { continue }

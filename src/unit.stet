@@ -58,6 +58,7 @@ pub type Unit {
 }
   claim has_missed(@polls, @misses)
   claim if @misses >= misses_to_freeze { not @is_done and @hold is :free }
+  claim if @pending is some(:request(request)) { request.serial == @serial }
 
 // Whether the last `count` polls all showed no progress.
 pub spec fn has_missed(polls: [Status?], count: Int) -> Bool {
@@ -252,6 +253,8 @@ fn Unit.begin_request(edit self, verb: Verb) -> Request {
 }
 
 fn Unit.begin(edit self, order: Order) {
+  proved require if order is :request(request) { request.serial == @serial }
+
   // The time that a save or a reset takes is never credited.
   claim @testing_at is none
 
