@@ -3,29 +3,28 @@
 // strip.
 import ./orders { Switch }
 import ./places { Name, is_under }
+import ./rules
 import ./unit { Rung, Unit, misses_to_freeze, port_rung, soft_rung }
 
 pub type Remedy = nothing | soft_reset | cycle(Switch) | give_up
 
 // `units` is the whole rack.
 pub fn remedy(unit: Unit, units: [Unit]) -> Remedy {
-  claim if not unit.is_frozen() { result is :nothing }
+  proved require units.has(unit)
 
-  // Of two units that have just frozen under one hub, neither is reset by itself or by its strip.
-  claim every other in units {
-    if units.has(unit)
-        and other != unit
-        and shares_a_hub(unit, other)
-        and [unit, other].all(each => each.is_frozen() and each.tried.is_empty()) {
-      result is :nothing or (result is :cycle(switch) and switch.kind is :hub)
-    }
+  claim match result {
+    :nothing => not rules.is_due(unit, units)
+    :soft_reset => rules.calls_for_soft_reset(unit, units)
+    :cycle(switch) => rules.calls_for_cycle(unit, switch, units)
+    :give_up => rules.has_nothing_left(unit, units)
   }
 
   if not unit.is_frozen() { return :nothing }
   if is_newly_failing(unit) {
     fellows = units.filter(other => is_newly_failing(other) and shares_a_hub(unit, other))
     if should_wait_for(fellows, unit) { return :nothing }
-    if hub_above(fellows.filter(other => other.is_frozen())) is some(hub) { return :cycle(hub) }
+    frozen = fellows.filter(other => other.is_frozen())
+    if frozen.any(other => other.serial != unit.serial) { return :cycle(hub_above(unit, frozen)) }
   }
 
   rung = mildest_rung(unit, units) else return :give_up
@@ -46,27 +45,38 @@ fn should_wait_for(fellows: [Unit], unit: Unit) -> Bool {
   unit.misses < 2 * misses_to_freeze - 1 and fellows.any(other => not other.is_frozen())
 }
 
-// The nearest hub above all of these units, if there are several. They have to share one.
-fn hub_above(units: [Unit]) -> Switch? {
-  if units.size < 2 { return none }
-  var path: List<Name> = units[0].place
-  for unit in units {
-    while path.size >= unit.place.size or not is_under(unit.place, path) { _ = path.pop() }
+// The nearest hub above this unit and all the others. They have to share one.
+fn hub_above(unit: Unit, others: [Unit]) -> Switch {
+  claim result.kind is :hub and result.owner is none
+  claim is_above(result.path, unit) and every other in others { is_above(result.path, other) }
+  claim result.path.size == unit.place.size - 1
+    or any other in others { not is_above(unit.place[..result.path.size + 1], other) }
+
+  var depth = unit.place.size - 1
+  while depth > 0 and not others.all(other => is_above(unit.place[..depth], other)) {
+    invariant depth == unit.place.size - 1
+      or any other in others { not is_above(unit.place[..depth + 1], other) }
+
+    depth -= 1
   }
 
-  Switch { kind: :hub, path }
+  Switch { kind: :hub, path: unit.place[..depth] }
+}
+
+fn is_above(path: [Name], unit: Unit) -> Bool {
+  path.size < unit.place.size and is_under(unit.place, path)
 }
 
 fn mildest_rung(unit: Unit, units: [Unit]) -> Rung? {
   claim if result is some(chosen) {
-    0 <= chosen <= unit.place.size
-      and not unit.tried.has(chosen)
-      and every milder in 0..chosen { not could_work(unit, milder, units) }
+    0 <= chosen <= unit.place.size and rules.is_mildest(chosen, unit, units)
   } else {
-    every rung in 0..=unit.place.size { not could_work(unit, rung, units) }
+    every rung in 0..=unit.place.size { rules.is_ruled_out(rung, unit, units) }
   }
 
   for rung in 0..=unit.place.size {
+    invariant every milder in 0..rung { rules.is_ruled_out(milder, unit, units) }
+
     if could_work(unit, rung, units) { return rung }
   }
 
@@ -74,6 +84,8 @@ fn mildest_rung(unit: Unit, units: [Unit]) -> Rung? {
 }
 
 fn could_work(unit: Unit, rung: Rung, units: [Unit]) -> Bool {
+  claim result == not rules.is_ruled_out(rung, unit, units)
+
   if unit.tried.has(rung) { return false }
   if unit.is_listed { return true }
 
@@ -86,6 +98,8 @@ fn could_work(unit: Unit, rung: Rung, units: [Unit]) -> Bool {
 fn switch_at(unit: Unit, rung: Rung) -> Switch {
   require port_rung <= rung <= unit.place.size
 
+  claim rules.is_own_switch(result, unit) and rules.rung_of(result, unit) == rung
+
   path = copy unit.place[..unit.place.size + 1 - rung]
   if rung == port_rung { return Switch { kind: :port, path, owner: unit.serial } }
   Switch { kind: if rung == unit.place.size { :strip } else { :hub }, path }
@@ -94,6 +108,8 @@ fn switch_at(unit: Unit, rung: Rung) -> Switch {
 // The cycles that these remedies call for. Each is listed once, and not at all if a wider one will
 // cut the same power.
 pub fn cycles_wanted(remedies: [Remedy]) -> List<Switch> {
+  claim every switch in result { remedies.has(:cycle(switch)) }
+
   asked_for = remedies.filter_map(each => if each is :cycle(switch) { switch } else { none })
   var wanted = List<Switch>()
   for switch in asked_for.sorted_by(each => each.path.size) {

@@ -3,13 +3,12 @@ import ./ladder { Remedy }
 import ./ledger { Ledger, Note, Step }
 import ./orders { Order, Request, Switch }
 import ./places { Listing, Place, Serial }
+import ./rules
 import ./unit { Answer, Timing, Unit }
 
 pub type Rack { timing: Timing, units: List<Unit> = [] }
   // A serial number stands for one unit.
-  claim every index, unit in @units {
-    every earlier in 0..index { @units[earlier].serial != unit.serial }
-  }
+  claim rules.are_distinct(@units)
 
   // Nothing but a round of polls can count against a unit, or show that it's done.
   claim every method except [hear] {
@@ -176,8 +175,33 @@ pub fn Rack.plan(edit self, now: MonotonicTime, resets: Resets) -> Plan {
     }
   }
 
-  // No power is cut while no unit is frozen.
-  claim if not (old @units).any(unit => unit.is_frozen()) { result.cycles.is_empty() }
+  // No switch is cycled unless a unit under it is frozen, and no healthy unit gets a soft reset.
+  claim every switch in result.cycles {
+    resets is :allowed and any unit in old @units {
+      places.is_under(unit.place, switch.path) and unit.is_frozen() and not unit.is_done
+    }
+  }
+
+  claim every request in result.requests {
+    every unit in old @units {
+      if request.verb is :soft_reset and request.serial == unit.serial {
+        resets is :allowed and request.place == unit.place and unit.is_frozen() and not unit.is_done
+      }
+    }
+  }
+
+  // Each reset is the very one that the rules call for.
+  claim every switch in result.cycles {
+    any unit in old @units { rules.calls_for_cycle(unit, switch, old @units) }
+  }
+
+  claim every request in result.requests {
+    every unit in old @units {
+      if request.verb is :soft_reset and request.serial == unit.serial {
+        rules.calls_for_soft_reset(unit, old @units)
+      }
+    }
+  }
 
   remedies = @units.map(unit => if resets is :allowed {
     ladder.remedy(unit, @units)

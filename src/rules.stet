@@ -1,0 +1,101 @@
+// Which reset the rules in NOTES.md call for, in the terms that the claims use. Nothing here is
+// built, and it must share no helper with the ladder, or one slip would change them both.
+import ./orders { Switch }
+import ./places { Name, is_under }
+import ./unit { Unit }
+
+// Both are under one hub, which is the name after the strip's, unless that's their port.
+pub spec fn are_hub_mates(unit: Unit, other: Unit) -> Bool {
+  unit.place.size >= 3
+    and other.place.size >= 3
+    and unit.place[0] == other.place[0]
+    and unit.place[1] == other.place[1]
+}
+
+// Both are frozen under one hub, and neither has been reset for it yet.
+pub spec fn fail_together(unit: Unit, other: Unit) -> Bool {
+  are_hub_mates(unit, other)
+    and unit.is_frozen()
+    and other.is_frozen()
+    and unit.tried.is_empty()
+    and other.tried.is_empty()
+}
+
+pub spec fn has_company(unit: Unit, units: [Unit]) -> Bool {
+  any other in units { other.serial != unit.serial and fail_together(unit, other) }
+}
+
+// It's frozen, and isn't waiting to see whether a neighbor that's missing polls will freeze too,
+// which it does for up to two rounds before its first reset.
+pub spec fn is_due(unit: Unit, units: [Unit]) -> Bool {
+  unit.is_frozen()
+    and not (unit.tried.is_empty() and unit.misses < 5 and any other in units {
+      are_hub_mates(unit, other) and other.tried.is_empty() and 1 <= other.misses <= 2
+    })
+}
+
+// `path` is a hub above all the units that fail together with this one, and no hub below it is.
+pub spec fn is_nearest_hub(path: [Name], unit: Unit, units: [Unit]) -> Bool {
+  2 <= path.size < unit.place.size
+    and every other in units {
+      if fail_together(unit, other) { path.size < other.place.size and is_under(other.place, path) }
+    }
+    and any other in units {
+      fail_together(unit, other)
+        and (other.place.size == path.size + 1 or other.place[path.size] != unit.place[path.size])
+    }
+}
+
+// Rung 0 is a soft reset. Rung 1 cuts the power at the unit's whole place, which is its port, and
+// each rung after that leaves one more name off the end.
+pub spec fn rung_of(switch: Switch, unit: Unit) -> Int { unit.place.size + 1 - switch.path.size }
+
+// The rung has been tried, or it can't reach a unit that's off the bus.
+pub spec fn is_ruled_out(rung: Int, unit: Unit, units: [Unit]) -> Bool {
+  unit.tried.has(rung)
+    or (rung == 0 and not unit.is_listed)
+    or (rung == 1
+      and not unit.is_listed
+      and any other in units { other.is_listed and is_under(other.place, unit.place) })
+}
+
+pub spec fn is_mildest(rung: Int, unit: Unit, units: [Unit]) -> Bool {
+  not is_ruled_out(rung, unit, units)
+    and every milder in 0..rung { is_ruled_out(milder, unit, units) }
+}
+
+pub spec fn calls_for_soft_reset(unit: Unit, units: [Unit]) -> Bool {
+  is_due(unit, units) and not has_company(unit, units) and is_mildest(0, unit, units)
+}
+
+// It's the nearest hub above the units that fail together, or else a lone unit's mildest rung.
+pub spec fn calls_for_cycle(unit: Unit, switch: Switch, units: [Unit]) -> Bool {
+  is_due(unit, units)
+    and is_own_switch(switch, unit)
+    and if has_company(unit, units) {
+      is_nearest_hub(switch.path, unit, units)
+    } else {
+      is_mildest(rung_of(switch, unit), unit, units)
+    }
+}
+
+// It's above the unit, and goes to the driver as the right command.
+pub spec fn is_own_switch(switch: Switch, unit: Unit) -> Bool {
+  is_under(unit.place, switch.path) and match switch.kind {
+    :port => switch.path.size == unit.place.size and switch.owner == unit.serial
+    :hub => 1 < switch.path.size < unit.place.size and switch.owner is none
+    :strip => switch.path.size == 1 and switch.owner is none
+  }
+}
+
+pub spec fn has_nothing_left(unit: Unit, units: [Unit]) -> Bool {
+  is_due(unit, units)
+    and not has_company(unit, units)
+    and every rung in 0..=unit.place.size { is_ruled_out(rung, unit, units) }
+}
+
+pub spec fn are_distinct(units: [Unit]) -> Bool {
+  every index, unit in units {
+    every earlier in 0..index { units[earlier].serial != unit.serial }
+  }
+}
