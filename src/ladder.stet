@@ -8,16 +8,64 @@ import ./unit { Rung, Unit, misses_to_freeze, port_rung, soft_rung }
 
 pub type Remedy = nothing | soft_reset | cycle(Switch) | give_up
 
-// `units` is the whole rack.
-pub fn remedy(unit: Unit, units: [Unit]) -> Remedy {
-  proved require units.has(unit)
-
-  claim match result {
+pub spec fn is_right(remedy: Remedy, unit: Unit, units: [Unit]) -> Bool {
+  match remedy {
     :nothing => not rules.is_due(unit, units)
     :soft_reset => rules.calls_for_soft_reset(unit, units)
     :cycle(switch) => rules.calls_for_cycle(unit, switch, units)
     :give_up => rules.has_nothing_left(unit, units)
   }
+}
+
+// The remedy for each of the rack's units, and the cycles that those add up to.
+pub fn resets_wanted(units: [Unit]) -> (List<Remedy>, List<Switch>) {
+  claim result.0.size == units.size
+  claim every index, unit in units { is_right(result.0[index], unit, units) }
+  claim every switch in result.1 { rules.is_wanted(switch, units) }
+  claim every switch: Switch {
+    if rules.is_called_for(switch, units) {
+      any wider in result.1 { is_under(switch.path, wider.path) }
+    }
+  }
+
+  claim rules.are_apart(result.1)
+
+  remedies = units.map(unit => remedy(unit, units))
+  prove every index, unit in units { is_right(remedies[index], unit, units) }
+  prove every index, unit in units {
+    every switch: Switch {
+      if rules.calls_for_cycle(unit, switch, units) { remedies[index] == :cycle(switch) }
+    }
+  } by {
+    only_remedy(remedies[index], unit, units)
+  }
+
+  wanted = cycles_wanted(remedies)
+  prove every switch: Switch {
+    if rules.is_called_for(switch, units) {
+      any wider in wanted { is_under(switch.path, wider.path) }
+    }
+  }
+
+  prove every switch in wanted { rules.is_called_for(switch, units) }
+  (remedies, wanted)
+}
+
+proof fn only_remedy(chosen: Remedy, unit: Unit, units: [Unit]) {
+  require is_right(chosen, unit, units)
+
+  claim every switch: Switch {
+    if rules.calls_for_cycle(unit, switch, units) { chosen == :cycle(switch) }
+  } by {
+    if chosen is :cycle(other) { rules.calls_for_one_cycle(unit, switch, other, units) }
+  }
+}
+
+// `units` is the whole rack.
+fn remedy(unit: Unit, units: [Unit]) -> Remedy {
+  proved require units.has(unit)
+
+  claim is_right(result, unit, units)
 
   if not unit.is_frozen() { return :nothing }
   if is_newly_failing(unit) {
@@ -107,12 +155,29 @@ fn switch_at(unit: Unit, rung: Rung) -> Switch {
 
 // The cycles that these remedies call for. Each is listed once, and not at all if a wider one will
 // cut the same power.
-pub fn cycles_wanted(remedies: [Remedy]) -> List<Switch> {
+fn cycles_wanted(remedies: [Remedy]) -> List<Switch> {
   claim every switch in result { remedies.has(:cycle(switch)) }
+  claim every each in remedies {
+    if each is :cycle(switch) {
+      any wider in result { is_under(switch.path, wider.path) }
+    }
+  }
+
+  claim rules.are_apart(result)
 
   asked_for = remedies.filter_map(each => if each is :cycle(switch) { switch } else { none })
   var wanted = List<Switch>()
-  for switch in asked_for.sorted_by(each => each.path.size) {
+  widest_first = asked_for.sorted_by(each => each.path.size)
+  for index, switch in widest_first {
+    invariant rules.are_apart(wanted)
+    invariant every kept in wanted {
+      any earlier in 0..index { widest_first[earlier] == kept }
+    }
+
+    invariant every earlier in 0..index {
+      any wider in wanted { is_under(widest_first[earlier].path, wider.path) }
+    }
+
     if not wanted.any(wider => wider.covers(switch.path)) { wanted.push(switch) }
   }
 

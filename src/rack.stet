@@ -1,7 +1,7 @@
 // The state of the whole rack. It uses no ports: it's told what happened, and says what to do.
 import ./ladder { Remedy }
 import ./ledger { Ledger, Note, Step }
-import ./orders { Order, Request, Switch }
+import ./orders { Order, Request, Switch, Verb }
 import ./places { Listing, Place, Serial }
 import ./rules
 import ./unit { Answer, Timing, Unit }
@@ -127,26 +127,8 @@ pub fn Plan.orders(self) -> List<Order> {
 // ends. The cycles that are wanted are worked out afresh each time, so one that's still waiting for
 // saves is called off if its unit recovers, and takes in any neighbor that has just turned up.
 pub fn Rack.plan(edit self, now: MonotonicTime, resets: Resets) -> Plan {
-  // A cycle waits until every unit that it affects has saved or timed out, unless that unit is
-  // frozen or has finished its test.
-  claim every switch in result.cycles {
-    every unit in old @units {
-      if places.is_under(unit.place, switch.path) {
-        unit.hold is :saved
-          or (unit.hold is :saving(deadline) and deadline <= now)
-          or (unit.hold is :unasked(deadline) and deadline <= now and not unit.is_listed)
-          or unit.is_frozen()
-          or unit.is_done
-      }
-    }
-  }
-
-  // Nor does it cut a unit's power in the middle of a save, a resume or another reset.
-  claim every switch in result.cycles {
-    every unit in old @units {
-      if places.is_under(unit.place, switch.path) { unit.pending is none }
-    }
-  }
+  // A cycle waits until every unit that it affects has saved or timed out, or has nothing to save.
+  claim every switch in result.cycles { rules.are_ready_for(switch, old @units, now) }
 
   // A timeout runs in full, from the round in which the unit is sent a save at its listed port. If
   // it's off the bus and can't be sent one, that's from the round in which the wait began.
@@ -191,9 +173,8 @@ pub fn Rack.plan(edit self, now: MonotonicTime, resets: Resets) -> Plan {
   }
 
   // Each reset is the very one that the rules call for.
-  claim every switch in result.cycles {
-    any unit in old @units { rules.calls_for_cycle(unit, switch, old @units) }
-  }
+  claim every switch in result.cycles { rules.is_wanted(switch, old @units) }
+  claim rules.are_apart(result.cycles)
 
   claim every request in result.requests {
     every unit in old @units {
@@ -203,38 +184,129 @@ pub fn Rack.plan(edit self, now: MonotonicTime, resets: Resets) -> Plan {
     }
   }
 
-  remedies = @units.map(unit => if resets is :allowed {
-    ladder.remedy(unit, @units)
-  } else {
-    Remedy.nothing
-  })
-
-  wanted = ladder.cycles_wanted(remedies)
-  cycles = wanted.filter(switch => may_cycle(switch, @units, now))
-
-  var actions = Actions {}
-  for index, edit unit in @units {
-    invariant every request in actions.requests {
-      any earlier in 0..index {
-        (old @units)[earlier].pending is none and @units[earlier].pending == :request(request)
-      }
-    }
-
-    if unit.pending is not none { continue }
-    if cycles.first_where(each => each.covers(unit.place)) is some(switch) {
-      actions.cycle(edit unit, switch)
-    } else if wanted.any(each => each.covers(unit.place))
-        or (resets is :postponed and unit.hold is not :free) {
-      actions.ask_to_save(edit unit, now, @timing)
-    } else {
-      actions.treat(edit unit, remedies[index])
+  // A cycle that's wanted starts as soon as its units are ready.
+  claim every switch: Switch {
+    if resets is :allowed
+        and rules.is_wanted(switch, old @units)
+        and rules.are_ready_for(switch, old @units, now) {
+      any cycle in result.cycles { cycle.path == switch.path }
     }
   }
 
-  Plan { cycles, requests: actions.requests, notes: actions.notes }
+  (remedies, wanted) = if resets is :allowed {
+    ladder.resets_wanted(@units)
+  } else {
+    (List.filled(@units.size, Remedy.nothing), List<Switch>())
+  }
+
+  cycles = wanted.filter(switch => may_cycle(switch, @units, now))
+  decision = Decision { remedies, wanted, cycles, keeps_holds: resets is :postponed }
+  actions = act_on(decision, edit @units, now, @timing)
+  Plan { cycles: decision.cycles, requests: actions.requests, notes: actions.notes }
+}
+
+// `wanted` has the cycles that can start now, and those that are waiting for saves.
+data Decision {
+  remedies: List<Remedy>,
+  wanted: List<Switch>,
+  cycles: List<Switch>,
+  keeps_holds: Bool,
+}
+
+fn act_on(decision: Decision, edit units: [Unit], now: MonotonicTime, timing: Timing) -> Actions {
+  proved require decision.remedies.size == units.size
+
+  claim every index, before in old units {
+    follows(before, units[index], decision.remedies[index], decision, now + timing.save_timeout)
+  }
+
+  claim are_pending(result.requests, old units, units, units.size)
+
+  var actions = Actions {}
+  for index, edit unit in units {
+    invariant every earlier in 0..index {
+      follows(
+        (old units)[earlier],
+        units[earlier],
+        decision.remedies[earlier],
+        decision,
+        now + timing.save_timeout,
+      )
+    }
+
+    invariant are_pending(actions.requests, old units, units, index)
+
+    if unit.pending is not none { continue }
+    if decision.cycles.first_where(each => each.covers(unit.place)) is some(switch) {
+      actions.cycle(edit unit, switch)
+    } else if decision.wanted.any(each => each.covers(unit.place))
+        or (decision.keeps_holds and unit.hold is not :free) {
+      actions.ask_to_save(edit unit, now, timing)
+    } else {
+      actions.treat(edit unit, decision.remedies[index])
+    }
+  }
+
+  actions
+}
+
+// The requests are those that the first `count` units have just begun.
+spec fn are_pending(requests: [Request], before: [Unit], after: [Unit], count: Int) -> Bool {
+  count <= before.size
+    and count <= after.size
+    and every request in requests {
+      any index in 0..count {
+        before[index].pending is none and after[index].pending == :request(request)
+      }
+    }
+    and every index in 0..count {
+      if before[index].pending is none and after[index].pending is some(:request(request)) {
+        requests.has(request)
+      }
+    }
+}
+
+spec fn is_sent(verb: Verb, unit: Unit) -> Bool {
+  unit.pending == :request(Request { verb, place: unit.place, serial: unit.serial })
+}
+
+// What a decision does to one unit.
+spec fn follows(
+  before: Unit,
+  after: Unit,
+  remedy: Remedy,
+  decision: Decision,
+  deadline: MonotonicTime,
+) -> Bool {
+  if before.pending is not none { return identical(after, before) }
+  if after.serial != before.serial or after.place != before.place { return false }
+  if after.polls != before.polls or after.is_done != before.is_done { return false }
+  if any switch in decision.cycles { places.is_under(before.place, switch.path) } {
+    return after.hold is :free and after.pending is some(:cycle(_))
+  }
+
+  if any switch in decision.wanted { places.is_under(before.place, switch.path) }
+      or (decision.keeps_holds and before.hold is not :free) {
+    return (after.pending is none or is_sent(:save, after))
+      and (after.hold == before.hold or match after.hold {
+        :unasked(until) => until == deadline and before.hold is :free and not before.is_listed
+        :saving(until) =>
+          until == deadline and before.hold is :free | :unasked(_) and is_sent(:save, after)
+        :free | :saved => false
+      })
+  }
+
+  after.hold is :free
+    and if remedy is :soft_reset {
+      is_sent(:soft_reset, after)
+    } else {
+      after.pending is none or is_sent(:resume, after)
+    }
 }
 
 fn may_cycle(switch: Switch, units: [Unit], now: MonotonicTime) -> Bool {
+  claim result == rules.are_ready_for(switch, units, now)
+
   units.all(unit => not switch.covers(unit.place) or unit.may_lose_power(now))
 }
 

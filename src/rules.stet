@@ -4,6 +4,23 @@ import ./orders { Switch }
 import ./places { Name, is_under }
 import ./unit { Unit }
 
+// Nothing is in progress on it, and it has saved, has timed out, or has no test to save. It can
+// time out without having been sent a save only while it's off the bus.
+pub spec fn is_ready(unit: Unit, now: MonotonicTime) -> Bool {
+  unit.pending is none and match unit.hold {
+    :saved => true
+    :saving(deadline) => deadline <= now
+    :unasked(deadline) => deadline <= now and not unit.is_listed
+    :free => unit.is_frozen() or unit.is_done
+  }
+}
+
+pub spec fn are_ready_for(switch: Switch, units: [Unit], now: MonotonicTime) -> Bool {
+  every unit in units {
+    if is_under(unit.place, switch.path) { is_ready(unit, now) }
+  }
+}
+
 // Both are under one hub, which is the name after the strip's, unless that's their port.
 pub spec fn are_hub_mates(unit: Unit, other: Unit) -> Bool {
   unit.place.size >= 3
@@ -70,6 +87,8 @@ pub spec fn calls_for_soft_reset(unit: Unit, units: [Unit]) -> Bool {
 
 // It's the nearest hub above the units that fail together, or else a lone unit's mildest rung.
 pub spec fn calls_for_cycle(unit: Unit, switch: Switch, units: [Unit]) -> Bool {
+  opaque
+
   is_due(unit, units)
     and is_own_switch(switch, unit)
     and if has_company(unit, units) {
@@ -98,4 +117,32 @@ pub spec fn are_distinct(units: [Unit]) -> Bool {
   every index, unit in units {
     every earlier in 0..index { units[earlier].serial != unit.serial }
   }
+}
+
+pub spec fn is_called_for(switch: Switch, units: [Unit]) -> Bool {
+  any unit in units { calls_for_cycle(unit, switch, units) }
+}
+
+// It's called for, and no wider cycle that's called for would cut the same power.
+pub spec fn is_wanted(switch: Switch, units: [Unit]) -> Bool {
+  is_called_for(switch, units) and every wider: Switch {
+    if is_called_for(wider, units) and is_under(switch.path, wider.path) {
+      wider.path.size == switch.path.size
+    }
+  }
+}
+
+// No cycle is listed twice, or beside a wider one.
+pub spec fn are_apart(cycles: [Switch]) -> Bool {
+  every one in 0..cycles.size {
+    every other in 0..cycles.size {
+      one == other or not is_under(cycles[one].path, cycles[other].path)
+    }
+  }
+}
+
+pub proof fn calls_for_one_cycle(unit: Unit, one: Switch, other: Switch, units: [Unit]) {
+  require calls_for_cycle(unit, one, units), calls_for_cycle(unit, other, units)
+
+  claim one == other
 }
