@@ -1,4 +1,6 @@
 // The state of the whole rack. It uses no ports: it's told what happened, and says what to do.
+part proofs/rack
+
 import ./ladder { Remedy }
 import ./ledger { Ledger, Note, Step }
 import ./orders { Order, Request, Switch, Verb }
@@ -26,6 +28,22 @@ pub type Rack { timing: Timing, units: List<Unit> = [] }
   // Only `plan`, which sends the saves, can start or move a timeout.
   claim every method except [plan, finish] {
     every index, unit in @units { unit.hold == ((old @units).get(index)?.hold else :free) }
+  }
+
+  // Only `plan`, which orders the resets, can mark one as tried.
+  claim every method except [plan] {
+    every index, unit in @units {
+      every rung in unit.tried {
+        index < (old @units).size and (old @units)[index].tried.has(rung)
+      }
+    }
+  }
+
+  // A hub's or a strip's cycle stays marked until a poll clears it.
+  claim every method except [hear] {
+    every index, before in old @units {
+      every rung in before.tried { rung <= 1 or @units[index].tried.has(rung) }
+    }
   }
 
 // Starts from the units in the ledger, so that one that's off the bus at a restart is still
@@ -98,6 +116,12 @@ pub fn Rack.hear(edit self, answers: Map<Serial, Answer>, now: MonotonicTime) ->
     }
   }
 
+  // Its ladder starts again only when it's testing or done.
+  claim every index, before in old @units {
+    @units[index].tried == before.tried
+      or answers.get(before.serial)?.status is some(:testing | :done)
+  }
+
   var notes = List<Note>()
   for edit unit in @units {
     if not unit.is_free() { continue }
@@ -123,6 +147,10 @@ pub fn Plan.orders(self) -> List<Order> {
   @cycles.map(switch => Order.cycle(switch)) + @requests.map(request => Order.request(request))
 }
 
+spec fn request_for(verb: Verb, unit: Unit) -> Request {
+  Request { verb, place: unit.place, serial: unit.serial }
+}
+
 // Decides what to do after a round of polls. Each order has to be reported to `finish` when it
 // ends. The cycles that are wanted are worked out afresh each time, so one that's still waiting for
 // saves is called off if its unit recovers, and takes in any neighbor that has just turned up.
@@ -139,7 +167,7 @@ pub fn Rack.plan(edit self, now: MonotonicTime, resets: Resets) -> Plan {
         deadline == now + @timing.save_timeout and before.hold is :free and not before.is_listed
       :saving(deadline) => deadline == now + @timing.save_timeout
         and before.hold is :free | :unasked(_)
-        and result.requests.has(Request { verb: :save, place: before.place, serial: before.serial })
+        and result.requests.has(request_for(:save, before))
       :saved => false
     }
   }
@@ -190,6 +218,41 @@ pub fn Rack.plan(edit self, now: MonotonicTime, resets: Resets) -> Plan {
         and rules.is_wanted(switch, old @units)
         and rules.are_ready_for(switch, old @units, now) {
       any cycle in result.cycles { cycle.path == switch.path }
+    }
+  }
+
+  // Until then each unit under it that has a test to save is held, and no other unit is.
+  claim every index, before in old @units {
+    if resets is :allowed and before.pending is none {
+      (@units[index].hold is not :free)
+        == (rules.has_test_to_save(before)
+          and rules.is_in_the_way(before, old @units)
+          and not rules.is_under_any(before, result.cycles))
+    }
+  }
+
+  claim every unit in @units {
+    if resets is :called_off and unit.pending is none { unit.hold is :free }
+  }
+
+  // A soft reset that's called for is sent, unless the unit is busy or about to lose its power.
+  claim every unit in old @units {
+    if resets is :allowed
+        and unit.pending is none
+        and rules.calls_for_soft_reset(unit, old @units) {
+      result.requests.has(request_for(:soft_reset, unit)) != rules.is_in_the_way(unit, old @units)
+    }
+  }
+
+  // A rung is marked as tried exactly when it's ordered, unless the unit had saved for it.
+  claim every index, before in old @units {
+    every rung: Int {
+      @units[index].tried.has(rung)
+        == (before.tried.has(rung)
+          or (rung == 0 and result.requests.has(request_for(:soft_reset, before)))
+          or (before.hold is not :saved and any switch in result.cycles {
+            places.is_under(before.place, switch.path) and rules.rung_of(switch, before) == rung
+          }))
     }
   }
 
@@ -248,60 +311,6 @@ fn act_on(decision: Decision, edit units: [Unit], now: MonotonicTime, timing: Ti
   }
 
   actions
-}
-
-// The requests are those that the first `count` units have just begun.
-spec fn are_pending(requests: [Request], before: [Unit], after: [Unit], count: Int) -> Bool {
-  count <= before.size
-    and count <= after.size
-    and every request in requests {
-      any index in 0..count {
-        before[index].pending is none and after[index].pending == :request(request)
-      }
-    }
-    and every index in 0..count {
-      if before[index].pending is none and after[index].pending is some(:request(request)) {
-        requests.has(request)
-      }
-    }
-}
-
-spec fn is_sent(verb: Verb, unit: Unit) -> Bool {
-  unit.pending == :request(Request { verb, place: unit.place, serial: unit.serial })
-}
-
-// What a decision does to one unit.
-spec fn follows(
-  before: Unit,
-  after: Unit,
-  remedy: Remedy,
-  decision: Decision,
-  deadline: MonotonicTime,
-) -> Bool {
-  if before.pending is not none { return identical(after, before) }
-  if after.serial != before.serial or after.place != before.place { return false }
-  if after.polls != before.polls or after.is_done != before.is_done { return false }
-  if any switch in decision.cycles { places.is_under(before.place, switch.path) } {
-    return after.hold is :free and after.pending is some(:cycle(_))
-  }
-
-  if any switch in decision.wanted { places.is_under(before.place, switch.path) }
-      or (decision.keeps_holds and before.hold is not :free) {
-    return (after.pending is none or is_sent(:save, after))
-      and (after.hold == before.hold or match after.hold {
-        :unasked(until) => until == deadline and before.hold is :free and not before.is_listed
-        :saving(until) =>
-          until == deadline and before.hold is :free | :unasked(_) and is_sent(:save, after)
-        :free | :saved => false
-      })
-  }
-
-  after.hold is :free
-    and if remedy is :soft_reset {
-      is_sent(:soft_reset, after)
-    } else {
-      after.pending is none or is_sent(:resume, after)
-    }
 }
 
 fn may_cycle(switch: Switch, units: [Unit], now: MonotonicTime) -> Bool {

@@ -15,6 +15,10 @@ pub spec fn is_ready(unit: Unit, now: MonotonicTime) -> Bool {
   }
 }
 
+pub spec fn has_test_to_save(unit: Unit) -> Bool {
+  unit.hold is not :free or not (unit.is_frozen() or unit.is_done)
+}
+
 pub spec fn are_ready_for(switch: Switch, units: [Unit], now: MonotonicTime) -> Bool {
   every unit in units {
     if is_under(unit.place, switch.path) { is_ready(unit, now) }
@@ -121,6 +125,16 @@ pub spec fn are_distinct(units: [Unit]) -> Bool {
 
 pub spec fn is_called_for(switch: Switch, units: [Unit]) -> Bool {
   any unit in units { calls_for_cycle(unit, switch, units) }
+}
+
+pub spec fn is_in_the_way(unit: Unit, units: [Unit]) -> Bool {
+  any switch: Switch {
+    is_called_for(switch, units) and is_under(unit.place, switch.path)
+  }
+}
+
+pub spec fn is_under_any(unit: Unit, switches: [Switch]) -> Bool {
+  any switch in switches { is_under(unit.place, switch.path) }
 }
 
 // It's called for, and no wider cycle that's called for would cut the same power.

@@ -58,6 +58,7 @@ pub type Unit {
 }
   claim has_missed(@polls, @misses)
   claim if @misses >= misses_to_freeze { not @is_done and @hold is :free }
+  claim if @refused is some((rung, _)) { rung <= port_rung }
   claim if @pending is some(:request(request)) { request.serial == @serial }
 
 // Whether the last `count` polls all showed no progress.
