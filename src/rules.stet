@@ -160,3 +160,57 @@ pub proof fn calls_for_one_cycle(unit: Unit, one: Switch, other: Switch, units: 
 
   claim one == other
 }
+
+// The spec's own rule, as it follows from what `Rack.plan` claims of its `cycles`.
+pub proof fn a_group_causes_one_cycle(unit: Unit, hub: Switch, cycles: [Switch], units: [Unit]) {
+  require units.has(unit), has_company(unit, units), calls_for_cycle(unit, hub, units)
+  require are_apart(cycles), every cycle in cycles { is_wanted(cycle, units) }
+
+  claim hub.kind is :hub
+
+  // None of them is reset by itself. A cycle that reaches one of them takes in their whole hub.
+  claim every other in units {
+    if fail_together(unit, other) {
+      is_under(other.place, hub.path)
+        and not calls_for_soft_reset(other, units)
+        and every cycle in cycles {
+          if is_under(other.place, cycle.path) { is_under(hub.path, cycle.path) }
+        }
+    }
+  }
+
+  // There's only one such cycle.
+  claim every one in 0..cycles.size {
+    every other in 0..one {
+      not (is_under(hub.path, cycles[one].path) and is_under(hub.path, cycles[other].path))
+    }
+  }
+
+  // It's of that very hub, unless a unit outside the group calls for a wider one.
+  claim every cycle in cycles {
+    cycle == hub or any other in units {
+      calls_for_cycle(other, cycle, units) and not fail_together(unit, other)
+    }
+  } by {
+    prove every other in units {
+      if calls_for_cycle(other, cycle, units) and fail_together(unit, other) { cycle == hub }
+    } by {
+      a_group_agrees(unit, other, hub, cycle, units)
+    }
+  }
+
+  prove is_called_for(hub, units)
+}
+
+proof fn a_group_agrees(unit: Unit, other: Unit, hub: Switch, cycle: Switch, units: [Unit]) {
+  require units.has(unit), units.has(other), fail_together(unit, other), has_company(unit, units)
+  require calls_for_cycle(unit, hub, units), calls_for_cycle(other, cycle, units)
+
+  claim cycle == hub
+
+  prove has_company(other, units)
+  prove every third in units { fail_together(unit, third) == fail_together(other, third) }
+  prove is_nearest_hub(hub.path, unit, units) and is_nearest_hub(cycle.path, other, units)
+  prove is_under(unit.place, cycle.path) and is_under(other.place, hub.path)
+  prove hub.path.size == cycle.path.size
+}
