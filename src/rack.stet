@@ -103,6 +103,26 @@ pub fn Rack.hear(edit self, answers: Map<Serial, Answer>, now: MonotonicTime) ->
     if note.news is :testing(_) { answers.get(note.serial)?.status == :testing }
   }
 
+  // It gets all the time since its last such answer, once, and a unit that's held or busy gets
+  // none.
+  claim every unit in old @units {
+    if unit.pending is none
+        and unit.hold is :free
+        and answers.get(unit.serial) is some(Answer { status: :testing, at }) {
+      result.has(Note { serial: unit.serial, news: :testing(at - (unit.testing_at else at)) })
+    } else {
+      every note in result { note.serial != unit.serial or note.news is not :testing(_) }
+    }
+  }
+
+  claim every index, note in result {
+    every earlier in 0..index { result[earlier].serial != note.serial }
+  }
+
+  claim every unit in @units {
+    if unit.testing_at is some(at) { answers.get(unit.serial) == Answer { status: :testing, at } }
+  }
+
   // A round is one poll for each unit that was left to run, and none for the others.
   claim @units.size == (old @units).size
   claim every index, before in old @units {
@@ -123,7 +143,11 @@ pub fn Rack.hear(edit self, answers: Map<Serial, Answer>, now: MonotonicTime) ->
   }
 
   var notes = List<Note>()
-  for edit unit in @units {
+  for index, edit unit in @units {
+    invariant every note in notes {
+      any earlier in 0..index { (old @units)[earlier].serial == note.serial }
+    }
+
     if not unit.is_free() { continue }
     if unit.hear(answers.get(unit.serial), now) is some(news) { notes.push(unit.note(news)) }
   }
@@ -256,6 +280,18 @@ pub fn Rack.plan(edit self, now: MonotonicTime, resets: Resets) -> Plan {
     }
   }
 
+  // A plan earns nobody any time, and no time runs across a cycle, a save or a soft reset.
+  claim every note in result.notes { note.news is :step(_) }
+  claim every index, before in old @units {
+    if rules.is_under_any(before, result.cycles)
+        or result.requests.any(request => request.serial == before.serial)
+        or @units[index].hold is not :free {
+      @units[index].testing_at is none
+    } else {
+      @units[index].testing_at == before.testing_at
+    }
+  }
+
   (remedies, wanted) = if resets is :allowed {
     ladder.resets_wanted(@units)
   } else {
@@ -265,6 +301,29 @@ pub fn Rack.plan(edit self, now: MonotonicTime, resets: Resets) -> Plan {
   cycles = wanted.filter(switch => may_cycle(switch, @units, now))
   decision = Decision { remedies, wanted, cycles, keeps_holds: resets is :postponed }
   actions = act_on(decision, edit @units, now, @timing)
+
+  // These steps keep the proofs of the claims above quick.
+  prove every unit in old @units {
+    every one in decision.cycles {
+      every other in decision.cycles {
+        if places.is_under(unit.place, one.path) and places.is_under(unit.place, other.path) {
+          one == other
+        }
+      }
+    }
+  }
+
+  prove every unit in old @units {
+    if resets is :allowed {
+      rules.is_under_any(unit, decision.wanted) == rules.is_in_the_way(unit, old @units)
+    }
+  }
+
+  prove every index, before in old @units {
+    actions.requests.has(request_for(:soft_reset, before))
+      == (before.pending is none and is_sent(:soft_reset, @units[index]))
+  }
+
   Plan { cycles: decision.cycles, requests: actions.requests, notes: actions.notes }
 }
 
@@ -284,6 +343,7 @@ fn act_on(decision: Decision, edit units: [Unit], now: MonotonicTime, timing: Ti
   }
 
   claim are_pending(result.requests, old units, units, units.size)
+  claim every note in result.notes { note.news is :step(_) }
 
   var actions = Actions {}
   for index, edit unit in units {
@@ -348,6 +408,9 @@ fn Actions.treat(edit self, edit unit: Unit, remedy: Remedy) {
 }
 
 pub fn Rack.finish(edit self, order: Order, has_worked: Bool, now: MonotonicTime) -> List<Note> {
+  claim every note in result { note.news is :step(_) }
+  claim every index, before in old @units { @units[index].testing_at == before.testing_at }
+
   // A unit has saved only once the driver says that a save for its own serial number worked.
   claim every index, before in old @units {
     @units[index].hold == before.hold

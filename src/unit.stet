@@ -58,6 +58,9 @@ pub type Unit {
 }
   claim has_missed(@polls, @misses)
   claim if @misses >= misses_to_freeze { not @is_done and @hold is :free }
+  claim if @testing_at is not none {
+    @polls.size > 0 and @polls[@polls.size - 1] == :testing and @pending is none and @hold is :free
+  }
   claim if @refused is some((rung, _)) { rung <= port_rung }
   claim if @pending is some(:request(request)) { request.serial == @serial }
 
@@ -115,7 +118,7 @@ pub fn Unit.locate(edit self, listed_at: Place?) {
 
 // Takes in the result of a poll, which is none if the unit didn't answer.
 pub fn Unit.hear(edit self, answer: Answer?, now: MonotonicTime) -> News? {
-  proved require @hold is :free
+  proved require @pending is none and @hold is :free
 
   claim @polls == old @polls + [answer?.status]
   claim @is_done == (answer?.status == :done or (old @is_done and answer?.status != :testing))

@@ -109,6 +109,13 @@ fn Watch.wind_down(edit self, keep: fn(Ledger)) {
 fn sleep_until(time: MonotonicTime) { _ = tasks.sleep(max(time - Clock.monotonic(), 0s)) }
 
 fn Watch.round(edit self, may_reset: Bool, keep: fn(Ledger)) {
+  // Nothing is reset unless this very round has listed the units.
+  claim before Rack.plan(_, _, resets) {
+    if resets is :allowed {
+      may_reset and rig.list_units returned _ and Rack.locate called
+    }
+  }
+
   @next_round = Clock.monotonic() + @schedule.poll_every
 
   // Outcomes are taken only here, so that a unit is never judged by a listing or a poll that
