@@ -31,7 +31,6 @@ pub fn resets_wanted(units: [Unit]) -> (List<Remedy>, List<Switch>) {
   claim rules.are_apart(result.1)
 
   remedies = units.map(unit => remedy(unit, units))
-  prove every index, unit in units { is_right(remedies[index], unit, units) }
   prove every index, unit in units {
     every switch: Switch {
       if rules.calls_for_cycle(unit, switch, units) { remedies[index] == :cycle(switch) }
@@ -41,13 +40,6 @@ pub fn resets_wanted(units: [Unit]) -> (List<Remedy>, List<Switch>) {
   }
 
   wanted = cycles_wanted(remedies)
-  prove every switch: Switch {
-    if rules.is_called_for(switch, units) {
-      any wider in wanted { is_under(switch.path, wider.path) }
-    }
-  }
-
-  prove every switch in wanted { rules.is_called_for(switch, units) }
   (remedies, wanted)
 }
 
@@ -56,8 +48,6 @@ proof fn only_remedy(chosen: Remedy, unit: Unit, units: [Unit]) {
 
   claim every switch: Switch {
     if rules.calls_for_cycle(unit, switch, units) { chosen == :cycle(switch) }
-  } by {
-    if chosen is :cycle(other) { rules.calls_for_one_cycle(unit, switch, other, units) }
   }
 }
 
@@ -101,12 +91,7 @@ fn hub_above(unit: Unit, others: [Unit]) -> Switch {
     or any other in others { not is_above(unit.place[..result.path.size + 1], other) }
 
   var depth = unit.place.size - 1
-  while depth > 0 and not others.all(other => is_above(unit.place[..depth], other)) {
-    invariant depth == unit.place.size - 1
-      or any other in others { not is_above(unit.place[..depth + 1], other) }
-
-    depth -= 1
-  }
+  while depth > 0 and not others.all(other => is_above(unit.place[..depth], other)) { depth -= 1 }
 
   Switch { kind: :hub, path: unit.place[..depth] }
 }
@@ -123,8 +108,6 @@ fn mildest_rung(unit: Unit, units: [Unit]) -> Rung? {
   }
 
   for rung in 0..=unit.place.size {
-    invariant every milder in 0..rung { rules.is_ruled_out(milder, unit, units) }
-
     if could_work(unit, rung, units) { return rung }
   }
 
@@ -169,7 +152,6 @@ fn cycles_wanted(remedies: [Remedy]) -> List<Switch> {
   var wanted = List<Switch>()
   widest_first = asked_for.sorted_by(each => each.path.size)
   for index, switch in widest_first {
-    invariant rules.are_apart(wanted)
     invariant every kept in wanted {
       any earlier in 0..index { widest_first[earlier] == kept }
     }

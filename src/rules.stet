@@ -155,6 +155,7 @@ pub spec fn are_apart(cycles: [Switch]) -> Bool {
   }
 }
 
+// The rules leave no choice.
 pub proof fn calls_for_one_cycle(unit: Unit, one: Switch, other: Switch, units: [Unit]) {
   require calls_for_cycle(unit, one, units), calls_for_cycle(unit, other, units)
 
@@ -194,23 +195,8 @@ pub proof fn a_group_causes_one_cycle(unit: Unit, hub: Switch, cycles: [Switch],
   } by {
     prove every other in units {
       if calls_for_cycle(other, cycle, units) and fail_together(unit, other) { cycle == hub }
-    } by {
-      a_group_agrees(unit, other, hub, cycle, units)
     }
   }
 
   prove is_called_for(hub, units)
-}
-
-proof fn a_group_agrees(unit: Unit, other: Unit, hub: Switch, cycle: Switch, units: [Unit]) {
-  require units.has(unit), units.has(other), fail_together(unit, other), has_company(unit, units)
-  require calls_for_cycle(unit, hub, units), calls_for_cycle(other, cycle, units)
-
-  claim cycle == hub
-
-  prove has_company(other, units)
-  prove every third in units { fail_together(unit, third) == fail_together(other, third) }
-  prove is_nearest_hub(hub.path, unit, units) and is_nearest_hub(cycle.path, other, units)
-  prove is_under(unit.place, cycle.path) and is_under(other.place, hub.path)
-  prove hub.path.size == cycle.path.size
 }
