@@ -88,6 +88,38 @@ test "a unit whose polls fail is reset through the driver" {
   })
 }
 
+test "a save that fails or hangs in the driver holds up the cycle for --save-timeout" {
+  with_rack(() => {
+    script_driver(["poll", "s/h/1"], "A gibberish\n")
+    for command in ["soft-reset", "cycle-port", "cycle-hub"] { script_driver([command], "") }
+    save = each(Script { code: 1 }, Script { steps: [:sleep(1h)] })
+    Exec.register("rig", save, ["save"])
+
+    // A's third miss is at 2 s, and each of its two own resets then takes 8 s to prove useless.
+    _ = start_command("run night --driver rig --poll-every 1s --boot-time 4.5s --save-timeout 20s")
+    wait(17.5s)
+    expect not Exec.calls.has(["rig", "save", "s/h/2", "B"])
+    wait(1s)
+    expect Exec.calls.has(["rig", "save", "s/h/2", "B"])
+    wait(19s)
+    expect not Exec.calls.has(["rig", "cycle-hub", "s/h"])
+    wait(3s)
+    expect Exec.calls.has(["rig", "cycle-hub", "s/h"])
+    expect run_command("report night").stdout.contains("asked to save, save timed out, hub cycle")
+  })
+}
+
+test "nothing is reset on the word of a listing that exited with an error" {
+  with_rack(() => {
+    reviver = start_command("run night --driver rig --for 5m")
+    wait(5s)
+    Exec.register("rig", Script { steps: [:stdout("B s/h/2\n")], code: 1 }, ["list"])
+    Exec.register("rig", Script { code: 1 }, ["poll", "s/h/1"])
+    expect reviver.wait_for_exit(6m) == 0 and saved_time("B") == 5m
+    expect Exec.calls.all(call => call[1] is "list" | "poll")
+  })
+}
+
 test "a power cut loses only the time since the last round" {
   with_rack(() => {
     _ = start_command("run night --driver rig")

@@ -424,6 +424,14 @@ test "a restart revives a unit that dropped off the bus in between" {
   expect night.accounts["B"].valid_time == 11m
 }
 
+test "a restart leaves alone a unit that was done and has been unplugged" {
+  Rig.set_status("A", :done)
+  evening = watch_for(1m, Ledger.new())
+  Rig.unplug("A")
+  night = watch_for(10m, evening)
+  expect Rig.orders == [] and night.accounts["A"].state == :done
+}
+
 test "the rest of the rack is polled during a slow reset" {
   Rig.order_time_ms = 55_000
   night = night_with(() => Rig.freeze("A", cure: :hub))
