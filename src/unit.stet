@@ -274,6 +274,9 @@ pub fn Unit.finish(edit self, has_worked: Bool, now: MonotonicTime, timing: Timi
   claim @hold == old @hold
     or (has_worked and old @pending is some(:request(Request { verb: :save, .. })))
 
+  // It's a sign of life too, so the polls that it missed before are forgiven.
+  claim @hold == old @hold or @misses == 0
+
   order = @pending.take() else panic("only a unit with a pending order is told that it ended")
   match order {
     :request(Request { verb: :resume, .. }) => {}

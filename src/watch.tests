@@ -3,6 +3,7 @@ import sim
 import system { FakeLog }
 import ./fake_rig { FakeRig, Headphones, Layout }
 import ./ledger { Reset, State }
+import ./orders { Request }
 import ./referee
 
 // A, B and C share a hub. D is on another hub of their strip, and E is on another strip.
@@ -186,6 +187,12 @@ test "a neighbor that can't save holds up the cycle for the whole timeout, and n
   })
 
   expect night.history("B") == ["asked to save, save timed out, hub cycle"]
+  expect Rig.orders.count(order => order == "save s/h/2 B") == 6  // once in each round
+}
+
+test "an order that's cut short doesn't count as having worked" {
+  Rig.carry_out.answer_next(each(:timed_out, :canceled, :malformed))
+  expect not carry_out(:request(Request { verb: :save, place: ["s", "h", "2"], serial: "B" }))
 }
 
 test "a save that fails is tried again, and a neighbor that turns up meanwhile saves too" {
@@ -422,6 +429,14 @@ test "a restart revives a unit that dropped off the bus in between" {
   night = watch_for(10m, evening)
   expect night.history("A") == ["froze, port cycle"] and night.accounts["A"].state == :testing
   expect night.accounts["B"].valid_time == 11m
+}
+
+test "a restart climbs the ladder again for a unit that was given up" {
+  Rig.freeze("A")
+  evening = watch_for(10m, Ledger.new())
+  expect evening.accounts["A"].state == :given_up
+  Rig.freeze("A", cure: :soft)
+  expect watch_for(10m, evening).accounts["A"].state == :testing
 }
 
 test "a restart leaves alone a unit that was done and has been unplugged" {
