@@ -12,6 +12,15 @@ pub type Rack { timing: Timing, units: List<Unit> = [] }
   // A serial number stands for one unit.
   claim rules.are_distinct(@units)
 
+  // Only a listing can move a unit, and none is ever forgotten.
+  claim every method except [locate] {
+    @units.size == (old @units).size and every index, before in old @units {
+      @units[index].serial == before.serial
+        and @units[index].place == before.place
+        and @units[index].is_listed == before.is_listed
+    }
+  }
+
   // Nothing but a round of polls can count against a unit, or show that it's done.
   claim every method except [hear] {
     every index, unit in @units {
@@ -70,9 +79,19 @@ pub fn Rack.locate(edit self, listing: Listing) -> List<Note> {
       and @units[index].testing_at == before.testing_at
   }
 
+  // No listed unit is left out, or taken to be off the bus, since it would then not be asked to
+  // save.
+  claim every unit in @units { unit.is_listed == listing.has(unit.serial) }
+  claim every serial, place in listing {
+    any unit in @units { unit.serial == serial and unit.place == place }
+  }
+
   var notes = List<Note>(), known = Set<Serial>()
   for index, edit unit in @units {
     invariant every earlier in 0..index { known.has((old @units)[earlier].serial) }
+    invariant every serial in known {
+      any earlier in 0..index { (old @units)[earlier].serial == serial }
+    }
 
     listed_at = listing.get(unit.serial)
     if listed_at is some(place) and place != unit.place { notes.push(unit.note(:found(place))) }
@@ -82,6 +101,11 @@ pub fn Rack.locate(edit self, listing: Listing) -> List<Note> {
 
   for serial, place in listing {
     invariant every unit in @units { known.has(unit.serial) or not _rest.has(unit.serial) }
+    invariant every done, _ in listing {
+      _rest.has(done) or any unit in @units { unit.serial == done }
+    }
+
+    invariant every unit in @units { unit.place == (listing.get(unit.serial) else unit.place) }
 
     if known.has(serial) { continue }
     @units.push(Unit(serial, place))
@@ -124,7 +148,6 @@ pub fn Rack.hear(edit self, answers: Map<Serial, Answer>, now: MonotonicTime) ->
   }
 
   // A round is one poll for each unit that was left to run, and none for the others.
-  claim @units.size == (old @units).size
   claim every index, before in old @units {
     if before.pending is none and before.hold is :free {
       @units[index].polls == before.polls + [answers.get(before.serial)?.status]

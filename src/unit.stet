@@ -56,11 +56,15 @@ pub type Unit {
   has_paused: Bool = false,
   is_given_up: Bool = false,
 }
+  // Its misses are real polls, in a row.
   claim has_missed(@polls, @misses)
   claim if @misses >= misses_to_freeze { not @is_done and @hold is :free }
+
+  // Its time runs only while it's left alone, after an answer of `testing`.
   claim if @testing_at is not none {
     @polls.size > 0 and @polls[@polls.size - 1] == :testing and @pending is none and @hold is :free
   }
+
   claim if @refused is some((rung, _)) { rung <= port_rung }
   claim if @pending is some(:request(request)) { request.serial == @serial }
 
