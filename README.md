@@ -57,20 +57,51 @@ Ports may be renumbered at any time, so **a command with a SERIAL has to fail, a
 finds another unit at PLACE.** Strips and hubs should keep their names.
 
 ## What's proved and what's tested
-These are proved of the code that decides, for the rack as it was last listed:
-- A cycle is chosen only when every unit under that switch has saved or timed out, or else is frozen
-  or has finished its test, and none of them has a command in progress.
-- No cycle is chosen while no unit is frozen.
-- A unit that climbs alone is given the lowest rung that could work, and never one that's marked as
-  tried. Which rungs could work, the marking, and which switch a rung stands for are only tested.
-- Two units that have just frozen under one hub call for a hub cycle or wait, and call for no other
-  reset. Which units share a hub, and that it comes to exactly one cycle of the right hub, are only
-  tested.
-- A unit earns time only from one answer of `testing` to the next, and only under the serial number
-  that answered. The ledger adds it to that serial number and to no other, and a move to another
-  port neither adds nor removes any.
+The proofs are about the code that decides, for any rack as it was last listed, and for the answers
+and times that this code is given. src/rules.stet defines the terms that they use.
 
-Everything else is tested: that resets do happen and neighbors are resumed, the loop that carries out
-the decisions, the driver's commands, stopping, saving and the report. The tests play whole nights on
-a simulated rack, some with generated mishaps, and compare the reported hours with the true ones.
-Scripts run the built program on the pretend rack and on 1,000 units. It hasn't met real hardware.
+**Frozen units**
+- A unit is frozen only after three polls in a row that it didn't answer, or answered with `paused`.
+  A round off the bus counts as such a poll. A unit that has said `done` is never frozen.
+- Every cycle has a frozen unit under it, and only a frozen unit gets a soft reset.
+- Nothing is reset unless that same round's listing worked.
+
+**Neighbors**
+- A cycle starts only when every unit under it has saved, has timed out, is frozen or has finished,
+  and none of them has a command in progress.
+- A unit has saved only if a save for its own serial number worked, and it hasn't been resumed or
+  reset since.
+- A unit on the bus has timed out only a whole timeout after a save was ordered for it, at the port
+  where it was listed then. One that's off the bus can time out without being sent anything.
+- While resets are allowed, a unit is made to wait only for a cycle above it that's called for.
+
+**Which reset**
+- A unit that fails alone calls for the mildest reset that it hasn't tried and that can reach it, as
+  NOTES.md defines those. A reset counts as tried only if it was ordered.
+- Units that fail together call for the nearest hub above them all. Once they've stopped waiting for
+  other neighbors to freeze, none of them is reset by itself, and a round orders at most one cycle
+  that reaches them. It's of that hub, unless another unit calls for a wider one.
+- A unit that was frozen when its hub or strip was cycled doesn't call for that rung again until it
+  has tested or finished, or the reviver is restarted.
+- Only resets that are called for are ordered. Unless a wider one is called for too, each is ordered
+  as soon as resets are allowed and the units that it affects are ready.
+
+**Hours**
+- A unit earns exactly the time from one answer of `testing` to the next, once, and under the serial
+  number that answered. It earns none across any other result of a poll, a wait for a cycle, or an
+  order that reaches it.
+- The ledger adds that time to that serial number and to no other, and a move to another port neither
+  adds nor removes any.
+
+**Only tested:** reading the driver's output and running its commands; the loop that polls, passes on
+the orders and hands the results to the ledger; the boot time; repeating a save; resuming; giving up;
+that a climb gets from one rung to the next; stopping and restarting; saving the ledger; and the
+interruptions and the report. Whether an order reaches the right unit after ports are renumbered
+depends on your driver's check of the serial number.
+
+The tests play whole nights on simulated racks. A referee that sees only the hardware's side objects
+to any order that the rules didn't call for, and puts a floor under each unit's hours. Generated
+nights vary the rack and overlap freezes, dead and finished units, renumbering and failed listings,
+and check that the hours never exceed the true ones. For a lone freeze the resets and the hours are
+checked exactly, and for units that fail together, the resets. Scripts run the built program on the
+pretend rack and on 1,000 units. It hasn't met real hardware.
