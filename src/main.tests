@@ -187,3 +187,36 @@ test "a signal doesn't interrupt a cycle, which could leave the power off" {
     expect reviver.wait_for_exit(3m) == 0 and Exec.signals == []
   })
 }
+
+// The ways in which the reviver's own machine can fail to start a program.
+type Trouble = too_many_files | busy | missing | other
+
+fn fail_next_start(trouble: Trouble) {
+  Exec.spawn.answer_next(:failed(match trouble {
+    :too_many_files => :too_many
+    :busy => :busy
+    :missing => :missing
+    :other => :other
+  }))
+}
+
+type Troubles = List<Trouble> where it.size <= 2
+
+test "whichever polls the machine can't start, a healthy unit gets no order" (
+  rounds: [Troubles; 8],
+) {
+  with_rack(() => {
+    // Each round's trouble begins while it's listing the units.
+    Exec.register("rig", Script { steps: [:sleep(2s), :stdout("A s/h/1\nB s/h/2\n")] }, ["list"])
+    script_driver(["soft-reset"], "")
+    reviver = start_command("run night --driver rig --for 2m")
+    wait(3s)
+    for troubles in rounds {
+      for trouble in troubles { fail_next_start(trouble) }
+      wait(10s)
+    }
+
+    expect reviver.wait_for_exit(3m) == 0
+    expect Exec.calls.filter(call => call[1] is not "list" | "poll") == []
+  })
+}
