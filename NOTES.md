@@ -39,8 +39,11 @@
 - A save that fails is asked for again each round, until the save timeout.
 - A neighbor that's off the bus is waited for until the save timeout, and the report shows it as asked.
   If it's back by then, it's sent a save, and has the whole timeout from that moment.
-- A cycle that's waiting for saves is called off if its unit recovers, if the night ends, or once the
-  listing has been failing for a whole save timeout.
+- A cycle that's waiting for saves is called off if its unit recovers, if the night ends, or once
+  listings or polls have been failing to run for a whole save timeout.
+- A command that can't be started for lack of file descriptors is tried again, for up to the command
+  timeout. A poll that can't be started at all is logged and counts as missed, but nothing on the rack
+  is reset in that round.
 - A listing with a bad line, or with a serial number or a place twice, is refused whole. At the start
   that's an error. Later on, polls go on at the old places, and resets wait for a good listing.
 - A name can't contain a space, a slash or an ASCII control character, or begin with `-` or `+`.

@@ -1,6 +1,7 @@
 // Reaches the hardware by running the operator's driver program. README.md has its commands.
 import cli
 import exec { any_argument }
+import tasks
 import ./orders { Order }
 import ./places { Listing, Place, Serial }
 import ./rig { Reply, Rig }
@@ -19,8 +20,10 @@ pub Driver is Rig {
   }
 
   fn poll(self, place: Place) -> Rig.poll {
-    // However a poll fails, the unit hasn't answered.
-    output = @call(["poll", places.path_text(place)], @poll_timeout) catch _ { return :silent }
+    output = @call(["poll", places.path_text(place)], @poll_timeout) catch e {
+      return if e.result.status is :not_runnable | :failed(_) { :not_sent("{e}") } else { :silent }
+    }
+
     :answered(parse_reply(output) else return :silent)
   }
 
@@ -36,7 +39,15 @@ fn Driver.read_listing(self) -> Listing { places.parse_listing(@call(["list"], @
 
 // Returns what the driver printed, and fails unless it exits with 0 in time.
 fn Driver.call(self, arguments: [Text], timeout: Duration) -> Text {
-  exec.output("{@program.setting()} {any_argument(arguments)}", timeout: timeout)
+  last_try = Clock.monotonic() + @command_timeout
+  loop {
+    return exec.output("{@program.setting()} {any_argument(arguments)}", timeout: timeout) catch e {
+      // It never started, and there will be file descriptors again when other commands have ended.
+      is_crowded = e.result.status is :failed(:too_many) and Clock.monotonic() < last_try
+      if is_crowded and tasks.sleep(50ms) is :woke { continue }
+      fail e
+    }
+  }
 }
 
 fn parse_reply(output: Str) -> Reply? {

@@ -220,3 +220,13 @@ test "whichever polls the machine can't start, a healthy unit gets no order" (
     expect Exec.calls.filter(call => call[1] is not "list" | "poll") == []
   })
 }
+
+test "a command that finds no file descriptors waits for them, and costs no time" {
+  with_rack(() => {
+    reviver = start_command("run night --driver rig --for 1m")
+    wait(15s)
+    for _ in 0..20 { fail_next_start(:too_many_files) }
+    expect reviver.wait_for_exit(2m) == 0 and saved_time("A") == 1m
+    expect not reviver.stderr().contains("can't")
+  })
+}

@@ -10,7 +10,9 @@ pub data Reply { serial: Serial, status: Status }
 // A provider puts its own time limit on each operation.
 pub port Rig {
   list() within forever -> listed(Listing) | failed(reason: Text)
-  poll(place: Place) within forever -> answered(Reply) | silent
+
+  // `not_sent` is a fault of this machine, and says nothing about the unit.
+  poll(place: Place) within forever -> answered(Reply) | silent | not_sent(reason: Text)
   carry_out(order: Order) within forever -> done | failed(reason: Text)
 }
 

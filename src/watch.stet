@@ -38,7 +38,8 @@ type Watch {
   night: Ledger,
   schedule: Schedule,
   next_round: MonotonicTime,
-  listing_down_since: MonotonicTime? = none,
+  // Since when every round has failed to list the units, or to send them all their polls.
+  blind_since: MonotonicTime? = none,
 }
 
 // Watches the rack until the night is over or the task is canceled, and returns the ledger. That's
@@ -109,10 +110,13 @@ fn Watch.wind_down(edit self, keep: fn(Ledger)) {
 fn sleep_until(time: MonotonicTime) { _ = tasks.sleep(max(time - Clock.monotonic(), 0s)) }
 
 fn Watch.round(edit self, may_reset: Bool, keep: fn(Ledger)) {
-  // Nothing is reset unless this very round has listed the units.
+  // Nothing is reset unless this very round has listed the units, and sent every poll.
   claim before Rack.plan(_, _, resets) {
     if resets is :allowed {
-      may_reset and rig.list_units returned _ and Rack.locate called
+      may_reset
+        and rig.list_units returned _
+        and Rack.locate called
+        and poll_all returned Polls { are_all_sent: true, .. }
     }
   }
 
@@ -124,11 +128,12 @@ fn Watch.round(edit self, may_reset: Bool, keep: fn(Ledger)) {
     @record(@rack.finish(outcome.order, outcome.has_worked, Clock.monotonic()))
   }
 
-  @locate()
-  answers = poll_all(@rack.places_to_poll())
-  @record(@rack.hear(answers, Clock.monotonic()))
-
+  has_listing = @locate()
+  polls = poll_all(@rack.places_to_poll())
   now = Clock.monotonic()
+  @record(@rack.hear(polls.answers, now))
+  @blind_since = if has_listing and polls.are_all_sent { none } else { @blind_since else now }
+
   plan = @rack.plan(now, if may_reset { @resets(now) } else { :called_off })
   @record(plan.notes)
   for order in plan.orders() {
@@ -138,32 +143,48 @@ fn Watch.round(edit self, may_reset: Bool, keep: fn(Ledger)) {
   keep(@night)
 }
 
-fn Watch.locate(edit self) {
+// Returns false if the listing failed.
+fn Watch.locate(edit self) -> Bool {
   listing = rig.list_units() catch e {
     Log.line("{e}")
-    if @listing_down_since is none { @listing_down_since = Clock.monotonic() }
-    return
+    return false
   }
 
-  @listing_down_since = none
   @record(@rack.locate(listing))
+  true
 }
 
-// Without a fresh listing, there's no telling who a reset would hit. But if every short outage
-// called a cycle off, its wait could start over all night, with the neighbors paused throughout.
+// In a blind round, there's no telling who a reset would hit, or who needs one. But if every short
+// outage called a cycle off, its wait could start over all night, with the neighbors paused.
 fn Watch.resets(self, now: MonotonicTime) -> Resets {
-  since = @listing_down_since else return :allowed
+  since = @blind_since else return :allowed
   if now < since + @schedule.timing.save_timeout { :postponed } else { :called_off }
 }
 
-fn poll_all(polled: [Place]) -> Map<Serial, Answer> {
-  answers = tasks.map(polled, max_tasks: max_at_once, place => poll(place))
-  Map.of_pairs(answers.filter_map(answer => answer))
-}
+data Polls { answers: Map<Serial, Answer> = Map(), are_all_sent: Bool = true }
 
-fn poll(place: Place) -> (Serial, Answer)? {
-  :answered(Reply { serial, status }) = Rig.poll(place) else return none
-  (serial, Answer { status, at: Clock.monotonic() })
+fn poll_all(polled: [Place]) -> Polls {
+  results = tasks.map(polled, max_tasks: max_at_once, place => {
+    result = Rig.poll(place)
+    (result, Clock.monotonic())
+  })
+
+  var polls = Polls {}
+  for (result, at) in results {
+    match result {
+      :answered(Reply { serial, status }) => polls.answers[serial] = Answer { status, at }
+      :not_sent(reason) => {
+        if polls.are_all_sent {
+          Log.line(system.unquoted_line("can't send a poll: {reason}"))
+        }
+
+        polls.are_all_sent = false
+      }
+      :silent | :timed_out | :canceled | :malformed => {}
+    }
+  }
+
+  polls
 }
 
 fn Watch.record(edit self, notes: [Note]) {
