@@ -98,6 +98,9 @@ fn Record.hear(edit self, serial: Serial, round: Round) -> Bool {
       @testing_at = round.at
       @time_owed += round.at - (since else round.at)
     }
+  } else {
+    // It's back during an outage of the listing. Its ladder starts again, unless it was being held.
+    @used_up.clear()
   }
 
   true

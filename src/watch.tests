@@ -611,6 +611,22 @@ test "a port cycle spares the unit that another hub's cycle has just renumbered 
   )
 }
 
+test "a unit that's heard testing while it's unlisted starts its ladder again" {
+  check_night(
+    mixed_rack,
+    [
+      (:drop_off_bus(1, :strip), 1),
+      (:renumber, 10),
+      (:toggle_listing, 3),
+      (:drop_off_bus(1, none), 0),
+    ],
+    is_slow: false,
+    renumbers: true,
+  )
+
+  expect Rig.orders.count(order => order == "cycle-strip s") == 2
+}
+
 // In the nights below, the rules leave no choice, so the resets and the hours are known exactly.
 
 type Bystander = testing | unable_to_save | done
