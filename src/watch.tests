@@ -275,6 +275,20 @@ test "a cycle is called off once the listing has failed for a whole save timeout
   expect night.history("B") == ["asked to save, saved"] and night.time_lost("B") == 90s
 }
 
+test "the neighbors carry on after a cycle, even if the listing never works again" {
+  // The last good listing is from before the cycle, or from while they were booting.
+  (renumbers, lag) = each((true, 0s), (false, 10s))
+  Rig.renumbers_after_cycle = renumbers
+  night = night_with(() => {
+    Rig.freeze("A", cure: :hub)
+    while not Rig.orders.has("cycle-hub s/h") { wait(10s) }
+    wait(lag)
+    Rig.can_list = false
+  })
+
+  expect night.history("B") == ["asked to save, saved, hub cycle"] and night.time_lost("B") == 40s
+}
+
 test "a unit that's off the bus skips the soft reset" {
   _ = night_with(() => {
     Rig.freeze("A", cure: :port)
