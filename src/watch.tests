@@ -565,7 +565,14 @@ test "that holds on a rack of any shape" (
   check_night(fake_rig.lines_of(layout), mishaps, is_slow, renumbers)
 }
 
-fn check_night(lines: Text, mishaps: Mishaps, is_slow: Bool, renumbers: Bool) {
+// After the mishaps, the listing either works or fails for the rest of the night.
+fn play_night(
+  lines: Text,
+  mishaps: Mishaps,
+  is_slow: Bool,
+  renumbers: Bool,
+  ends_blind: Bool,
+) -> (Ledger, Excuses) {
   Rig.units = FakeRig(lines).units
   sim.set_max_delay(0ms)
   Rig.order_time_ms = if is_slow { 12_000 } else { 0 }
@@ -576,7 +583,7 @@ fn check_night(lines: Text, mishaps: Mishaps, is_slow: Bool, renumbers: Bool) {
       wait(5s)
       var excused = Excuses {}
       for (mishap, rounds) in mishaps { inflict(mishap, 10s * rounds, edit excused) }
-      Rig.can_list = true
+      Rig.can_list = not ends_blind
       excused
     },
   )
@@ -584,8 +591,17 @@ fn check_night(lines: Text, mishaps: Mishaps, is_slow: Bool, renumbers: Bool) {
   expect_fair_play(night)
   Rig.count_time()
   for unit in Rig.units {
+    expect night.accounts[unit.serial].valid_time <= Rig.true_time[unit.serial]
+    if Rig.cut_off.has(unit.serial) { expect excuses.may_be_cut_off.has(unit.serial) }
+  }
+
+  (night, excuses)
+}
+
+fn check_night(lines: Text, mishaps: Mishaps, is_slow: Bool, renumbers: Bool) {
+  (night, excuses) = play_night(lines, mishaps, is_slow, renumbers, ends_blind: false)
+  for unit in Rig.units {
     account = night.accounts[unit.serial]
-    expect account.valid_time <= Rig.true_time[unit.serial]
     if Rig.has_said_done(unit.serial) {
       expect account.state == :done
     } else if unit.is_frozen {
@@ -593,8 +609,28 @@ fn check_night(lines: Text, mishaps: Mishaps, is_slow: Bool, renumbers: Bool) {
     } else {
       expect unit.status == :testing and account.state == :testing and account.place == unit.place
     }
+  }
+}
 
-    if Rig.cut_off.has(unit.serial) { expect excuses.may_be_cut_off.has(unit.serial) }
+test "whenever the listing fails for good, every unit that's able to test ends up testing" (
+  layout: Layout,
+  mishaps: Mishaps,
+  is_slow: Bool,
+  renumbers: Bool,
+) {
+  check_blind_night(fake_rig.lines_of(layout), mishaps, is_slow, renumbers)
+}
+
+test "that holds in each round of a climb's shared cycles" {
+  mishaps: Mishaps = [(:drop_off_bus(0, :strip), 8), (:renumber, each(0..=12))]
+  check_blind_night(mixed_rack, mishaps, is_slow: each(false, true), renumbers: each(false, true))
+}
+
+fn check_blind_night(lines: Text, mishaps: Mishaps, is_slow: Bool, renumbers: Bool) {
+  (night, _) = play_night(lines, mishaps, is_slow, renumbers, ends_blind: true)
+  for unit in Rig.units {
+    if unit.is_frozen or Rig.has_said_done(unit.serial) { continue }
+    expect unit.status == :testing and night.accounts[unit.serial].state == :testing
   }
 }
 
