@@ -45,7 +45,8 @@
   timeout. A poll that can't be started at all is logged and counts as missed, but nothing on the rack
   is reset in that round.
 - A listing with a bad line, or with a serial number or a place twice, is refused whole. At the start
-  that's an error. Later on, polls go on at the old places, and resets wait for a good listing.
+  that's an error. Later on, resets wait for a good listing. Meanwhile every port that has been listed
+  is polled, and a paused unit is resumed at the port where it answers.
 - A name can't contain a space, a slash or an ASCII control character, or begin with `-` or `+`.
 - An interruption lasts until the unit is testing or done, however many resets it takes.
 - The report rounds hours down, and gives local times.

@@ -153,6 +153,7 @@ pub FakeRig is Rig {
     if unit.is_frozen { return :silent }
     if unit.status is :testing { unit.has_said_testing = true }
     round.replies[unit.serial] = unit.status
+    round.heard_at[unit.serial] = place
     :answered(Reply { serial: unit.serial, status: unit.status })
   }
 

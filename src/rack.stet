@@ -8,7 +8,11 @@ import ./places { Listing, Place, Serial }
 import ./rules
 import ./unit { Answer, Timing, Unit }
 
-pub type Rack { timing: Timing, units: List<Unit> = [] }
+pub type Rack {
+  timing: Timing,
+  units: List<Unit>,
+  ports: Set<Place>,  // every place at which a unit has been listed
+}
   // A serial number stands for one unit.
   claim rules.are_distinct(@units)
 
@@ -62,7 +66,7 @@ pub fn Rack.new(night: Ledger, timing: Timing) -> Rack {
     Unit.remembered(serial, account.place, is_done: account.state is :done)
   })
 
-  Rack { timing, units }
+  Rack { timing, ports: Set.of(units.map(unit => copy unit.place)), units }
 }
 
 // Whether the reviver could stop now, and leave no unit paused or powered off on its account.
@@ -86,6 +90,7 @@ pub fn Rack.locate(edit self, listing: Listing) -> List<Note> {
     any unit in @units { unit.serial == serial and unit.place == place }
   }
 
+  @ports.extend(listing.values())
   var notes = List<Note>(), known = Set<Serial>()
   for index, edit unit in @units {
     invariant every earlier in 0..index { known.has((old @units)[earlier].serial) }
@@ -115,8 +120,16 @@ pub fn Rack.locate(edit self, listing: Listing) -> List<Note> {
   notes
 }
 
-pub fn Rack.places_to_poll(self) -> List<Place> {
-  @units.filter_map(unit => if unit.is_listed and unit.is_free() { unit.place } else { none })
+// Without a fresh listing, a unit may have come back or been renumbered to any of the ports.
+pub fn Rack.places_to_poll(self, has_listing: Bool) -> List<Place> {
+  if has_listing { return @listed_places(are_free: true) }
+  @ports.difference(Set.of(@listed_places(are_free: false))).keys()
+}
+
+fn Rack.listed_places(self, are_free: Bool) -> List<Place> {
+  @units.filter_map(unit => {
+    if unit.is_listed and unit.is_free() == are_free { unit.place } else { none }
+  })
 }
 
 // Takes in a round of polls. Each answer is filed under the serial number that the unit itself
@@ -132,7 +145,7 @@ pub fn Rack.hear(edit self, answers: Map<Serial, Answer>, now: MonotonicTime) ->
   claim every unit in old @units {
     if unit.pending is none
         and unit.hold is :free
-        and answers.get(unit.serial) is some(Answer { status: :testing, at }) {
+        and answers.get(unit.serial) is some(Answer { status: :testing, at, .. }) {
       result.has(Note { serial: unit.serial, news: :testing(at - (unit.testing_at else at)) })
     } else {
       every note in result { note.serial != unit.serial or note.news is not :testing(_) }
@@ -144,7 +157,9 @@ pub fn Rack.hear(edit self, answers: Map<Serial, Answer>, now: MonotonicTime) ->
   }
 
   claim every unit in @units {
-    if unit.testing_at is some(at) { answers.get(unit.serial) == Answer { status: :testing, at } }
+    if unit.testing_at is some(at) {
+      answers.get(unit.serial) is some(answer) and answer.status is :testing and answer.at == at
+    }
   }
 
   // A round is one poll for each unit that was left to run, and none for the others.

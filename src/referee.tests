@@ -10,6 +10,7 @@ pub data Round {
   listing: Listing?,
   polled: List<Place> = [],
   replies: Map<Serial, Status> = Map(),
+  heard_at: Map<Serial, Place> = Map(),
   orders: List<Attempt> = [],
 }
 
@@ -125,7 +126,8 @@ fn Verdict.foul_in(self, order: Order, round: Round, timing: Timing) -> Text? {
 fn Verdict.foul_in_request(self, request: Request, round: Round) -> Text? {
   record = @records[request.serial]
   if record.is_done { return "the unit is done" }
-  if request.place != record.place { return "the unit was listed elsewhere" }
+  place = if request.verb is :resume { round.heard_at.get(request.serial) } else { record.place }
+  if place != request.place { return "the unit was last seen elsewhere" }
   is_needed = match request.verb {
     :resume => round.replies.get(request.serial) == :paused
     :save => round.listing is none or @under(record.place[..1]).any(other => other.is_frozen())

@@ -19,8 +19,8 @@ pub data Timing {
 
 pub type Status = testing | paused | done
 
-// A unit's answer to a poll, and when it came.
-pub data Answer { status: Status, at: MonotonicTime }
+// A unit's answer to a poll, when it came, and the port that it came from.
+pub data Answer { status: Status, at: MonotonicTime, place: Place }
 
 // How far a unit has got with saving its place, for a cycle that will cut its power.
 pub type Hold =
@@ -51,7 +51,8 @@ pub type Unit {
   // Whether it has been held or reset, and has yet to be seen either testing or frozen.
   pub readonly is_disturbed: Bool = false,
   booting_until: MonotonicTime = MonotonicTime.distant_past(),
-  needs_resume: Bool = false,
+  // Where it has just said `paused`. That isn't its `place` if the listing is out of date.
+  resume_at: Place? = none,
   // Whether it has said `paused` since it last tested or was reset.
   has_paused: Bool = false,
   is_given_up: Bool = false,
@@ -147,27 +148,27 @@ pub fn Unit.hear(edit self, answer: Answer?, now: MonotonicTime) -> News? {
   }
 
   since = @testing_at.take()
-  @needs_resume = false
+  @resume_at = none
   if answer?.status is some(:testing | :done) { @recover(is_done: answer?.status == :done) }
   @polls = proof_only(@polls + [answer?.status])
-  Answer { status, at } = answer else return @miss(now)
+  Answer { status, at, place } = answer else return @miss(now)
   match status {
     :testing => {
       @testing_at = at
       :testing(if since is some(earlier) { at - earlier } else { 0s })
     }
     :done => :done
-    :paused => @hear_paused(now)
+    :paused => @hear_paused(place, now)
   }
 }
 
 // A resume is milder than any reset, so a unit that turns up paused gets a full run of polls to
 // respond to one. If it stays paused, it's as good as frozen.
-fn Unit.hear_paused(edit self, now: MonotonicTime) -> News? {
+fn Unit.hear_paused(edit self, place: Place, now: MonotonicTime) -> News? {
   proved require @hold is :free and has_missed(@polls, @misses + 1)
 
   if @is_done { return none }
-  @needs_resume = true
+  @resume_at = place
   if @has_paused { return @miss(now) }
   @has_paused = true
   @misses = 0
@@ -196,13 +197,14 @@ fn Unit.miss(edit self, now: MonotonicTime) -> News? {
 
 // Returns a request to carry on with its test, if its latest poll called for one.
 pub fn Unit.begin_resume(edit self) -> Request? {
-  if @needs_resume { @begin_request(:resume) } else { none }
+  place = try @resume_at.take()
+  @begin_request(:resume, place)
 }
 
 pub fn Unit.begin_soft_reset(edit self) -> Request {
   @tried.add(soft_rung)
   @start_afresh()
-  @begin_request(:soft_reset)
+  @begin_request(:soft_reset, @place)
 }
 
 // Starts the time that it has to save its place. Returns false if there's no need to.
@@ -228,7 +230,7 @@ pub fn Unit.begin_save(edit self, now: MonotonicTime, timing: Timing) -> Request
     :free | :saved => return none
   }
 
-  @begin_request(:save)
+  @begin_request(:save, @place)
 }
 
 // Its next poll will find it paused, if it did save, and it's resumed then.
@@ -254,8 +256,8 @@ fn Unit.start_afresh(edit self) {
   @is_disturbed = not @is_done
 }
 
-fn Unit.begin_request(edit self, verb: Verb) -> Request {
-  request = Request { verb, place: @place, serial: @serial }
+fn Unit.begin_request(edit self, verb: Verb, place: Place) -> Request {
+  request = Request { verb, place, serial: @serial }
   @begin(:request(request))
   request
 }
@@ -268,7 +270,7 @@ fn Unit.begin(edit self, order: Order) {
 
   @pending = order
   @testing_at = none
-  @needs_resume = false
+  @resume_at = none
 }
 
 // Takes in the end of its pending order. A reset that failed counts as tried, because many hubs

@@ -129,7 +129,7 @@ fn Watch.round(edit self, may_reset: Bool, keep: fn(Ledger)) {
   }
 
   has_listing = @locate()
-  polls = poll_all(@rack.places_to_poll())
+  polls = poll_all(@rack.places_to_poll(has_listing))
   now = Clock.monotonic()
   @record(@rack.hear(polls.answers, now))
   @blind_since = if has_listing and polls.are_all_sent { none } else { @blind_since else now }
@@ -170,9 +170,11 @@ fn poll_all(polled: [Place]) -> Polls {
   })
 
   var polls = Polls {}
-  for (result, at) in results {
+  for index, (result, at) in results {
     match result {
-      :answered(Reply { serial, status }) => polls.answers[serial] = Answer { status, at }
+      :answered(Reply { serial, status }) => {
+        polls.answers[serial] = Answer { status, at, place: polled[index] }
+      }
       :not_sent(reason) => {
         if polls.are_all_sent {
           Log.line(system.unquoted_line("can't send a poll: {reason}"))

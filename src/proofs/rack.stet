@@ -39,7 +39,7 @@ spec fn follows(
     after.hold is :free and is_sent(:soft_reset, after) and is_marked(before, after, 0)
   } else {
     after.hold is :free
-      and (after.pending is none or is_sent(:resume, after))
+      and after.pending is none | some(:request(Request { verb: :resume, .. }))
       and is_marked(before, after, none)
   }
 }
