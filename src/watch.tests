@@ -220,6 +220,20 @@ test "a neighbor that's back on the bus when its time is up is still asked to sa
   expect night.history("B") == ["asked to save, saved, hub cycle"] and Rig.cut_off == []
 }
 
+test "a neighbor whose saves all went to its old port is sent one at its new port" {
+  Rig.renumbers_before = "save s/h/2 B"
+  night = night_with(() => {
+    Rig.freeze("A", cure: :hub)
+    while not Rig.orders.has("save s/h/2 B") { wait(10s) }
+    Rig.renumbers_before = none
+    Rig.can_list = false
+    wait(50s)
+    Rig.can_list = true
+  })
+
+  expect night.history("B") == ["asked to save, saved, hub cycle"] and Rig.cut_off == []
+}
+
 test "a neighbor that stays off the bus holds up the cycle for one timeout" {
   night = night_with(() => {
     Rig.freeze("A", cure: :hub)
