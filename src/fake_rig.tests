@@ -44,6 +44,7 @@ pub shared type FakeRig {
   pub rounds: List<Round> = [],
   pub order_time_ms: Int = 0,  // An order takes effect at once, and its answer comes this late.
   pub renumbers_before: Text? = none,  // an order
+  pub unplugs_before_save: Text? = none,  // a serial number, which leaves the bus once
   pub renumbers_after_cycle: Bool = false,
   // How long each unit has really tested for, up to `counted_to`.
   pub true_time: Map<Text, Duration> = Map(),
@@ -162,6 +163,11 @@ pub FakeRig is Rig {
     @count_time()
     @orders.push(order.words().join(" "))
     if @orders.last() == @renumbers_before { @renumber() }
+    if order is :request(Request { verb: :save, serial, .. }) and @unplugs_before_save == serial {
+      @unplugs_before_save = none
+      @unplug(serial)
+    }
+
     outcome = match order {
       :request(request) => @units[@index_of(request.serial)].obey(request)
       :cycle(switch) => @cycle(switch)

@@ -234,6 +234,29 @@ test "a neighbor whose saves all went to its old port is sent one at its new por
   expect night.history("B") == ["asked to save, saved, hub cycle"] and Rig.cut_off == []
 }
 
+test "wherever a neighbor has got to, it isn't cut off while it's on the bus and able to save" {
+  // As its first save goes out, B is renumbered, or leaves the bus for some rounds, or both.
+  (is_renumbered, rounds_away) = (each(false, true), each(0..=6))
+
+  // An absence that no listing shows looks just like a unit that can't save.
+  blind_rounds = if rounds_away is 0 | 6 { each(0, 5) } else { 0 }
+  Rig.order_time_ms = each(0, 12_000)
+  if is_renumbered { Rig.renumbers_before = "save s/h/2 B" }
+  if rounds_away > 0 { Rig.unplugs_before_save = "B" }
+  night = night_with(() => {
+    Rig.freeze("A", cure: :hub)
+    while not Rig.orders.has("save s/h/2 B") { wait(10s) }
+    Rig.renumbers_before = none
+    for round in 1..=6 {
+      Rig.can_list = round > blind_rounds
+      if round == rounds_away { Rig.plug_in("B") }
+      wait(10s)
+    }
+  })
+
+  expect Rig.cut_off == [] and night.accounts["A"].state == :testing
+}
+
 test "a neighbor that stays off the bus holds up the cycle for one timeout" {
   night = night_with(() => {
     Rig.freeze("A", cure: :hub)
