@@ -38,7 +38,8 @@
 - A unit with nothing left to try is given up. It's still polled, and counts again if it comes back.
 - A save that fails is asked for again each round, until the save timeout.
 - A neighbor that's off the bus is waited for until the save timeout, and the report shows it as asked.
-  If it's back by then, it's sent a save, and has the whole timeout from that moment.
+  If it's back by then, it's sent a save, and has the whole timeout from that moment. So is one that
+  moves or leaves the bus after it was sent a save, but only once for each cycle.
 - A cycle that's waiting for saves is called off if its unit recovers, if the night ends, or once
   listings or polls have been failing to run for a whole save timeout.
 - A command that can't be started for lack of file descriptors is tried again, for up to the command

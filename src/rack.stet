@@ -6,7 +6,7 @@ import ./ledger { Ledger, Note, Step }
 import ./orders { Order, Request, Switch, Verb }
 import ./places { Listing, Place, Serial }
 import ./rules
-import ./unit { Answer, Timing, Unit }
+import ./unit { Answer, Hold, Timing, Unit }
 
 pub type Rack {
   timing: Timing,
@@ -39,7 +39,7 @@ pub type Rack {
   }
 
   // Only `plan`, which sends the saves, can start or move a timeout.
-  claim every method except [plan, finish] {
+  claim every method except [plan, finish, locate] {
     every index, unit in @units { unit.hold == ((old @units).get(index)?.hold else :free) }
   }
 
@@ -81,6 +81,23 @@ pub fn Rack.locate(edit self, listing: Listing) -> List<Note> {
     @units[index].serial == before.serial
       and @units[index].place == (listing.get(before.serial) else before.place)
       and @units[index].testing_at == before.testing_at
+  }
+
+  // No listing starts a timeout or counts as a save. But the first time that a unit is missing from
+  // the port that its saves went to, it can no longer time out on the bus without another.
+  claim every index, unit in @units {
+    unit.hold
+      == if (old @units).get(index) is some(before) {
+        if before.hold is :saving(deadline)
+            and listing.get(before.serial) != before.place
+            and not before.has_strayed {
+          Hold.unasked(deadline)
+        } else {
+          before.hold
+        }
+      } else {
+        Hold.free
+      }
   }
 
   // No listed unit is left out, or taken to be off the bus, since it would then not be asked to

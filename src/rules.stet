@@ -5,7 +5,7 @@ import ./places { Name, is_under }
 import ./unit { Unit }
 
 // Nothing is in progress on it, and it has saved, has timed out, or has no test to save. It can
-// time out without having been sent a save only while it's off the bus.
+// time out while it's still owed a save only if it's off the bus.
 pub spec fn is_ready(unit: Unit, now: MonotonicTime) -> Bool {
   unit.pending is none and match unit.hold {
     :saved => true

@@ -25,7 +25,7 @@ pub data Answer { status: Status, at: MonotonicTime, place: Place }
 // How far a unit has got with saving its place, for a cycle that will cut its power.
 pub type Hold =
   | free
-  | unasked(deadline: MonotonicTime)  // It can't be sent a save until it's back on the bus.
+  | unasked(deadline: MonotonicTime)  // It's owed a save, which it can only be sent on the bus.
   | saving(deadline: MonotonicTime)
   | saved
 
@@ -44,6 +44,8 @@ pub type Unit {
   // The order that's being carried out on it. It never has two at once.
   pub readonly pending: Order? = none,
   pub readonly hold: Hold = :free,
+  // Whether it has left the port that its saves went to, in this hold.
+  pub readonly has_strayed: Bool = false,
   // The resets that have been spent on it since it last tested.
   pub readonly tried: Set<Rung> = Set(),
   // The latest of those, if it failed, and the port that it was sent to.
@@ -111,6 +113,13 @@ pub fn Unit.note(self, news: News) -> Note { Note { serial: @serial, news } }
 
 // Takes in where the latest listing has this unit's serial number, if it does.
 pub fn Unit.locate(edit self, listed_at: Place?) {
+  // Its saves may never have reached it, so it's owed another. That's only once in a hold, or a
+  // unit that keeps moving could keep the others paused all night.
+  if @hold is :saving(deadline) and listed_at != @place and not @has_strayed {
+    @hold = :unasked(deadline)
+    @has_strayed = true
+  }
+
   @is_listed = listed_at is not none
   @place = listed_at else return
 
@@ -211,9 +220,11 @@ pub fn Unit.begin_soft_reset(edit self) -> Request {
 pub fn Unit.begin_hold(edit self, now: MonotonicTime, timing: Timing) -> Bool {
   // The whole timeout is ahead of it, and asking again doesn't move its deadline.
   claim @hold == if result { :unasked(now + timing.save_timeout) } else { old @hold }
+  claim not (result and @has_strayed)
 
   if @hold is not :free or not @has_place_to_save() { return false }
   @hold = :unasked(now + timing.save_timeout)
+  @has_strayed = false
   @testing_at = none
   @has_paused = false
   @is_disturbed = true

@@ -239,7 +239,7 @@ test "wherever a neighbor has got to, it isn't cut off while it's on the bus and
   (is_renumbered, rounds_away) = (each(false, true), each(0..=6))
 
   // An absence that no listing shows looks just like a unit that can't save.
-  blind_rounds = if rounds_away is 0 | 6 { each(0, 5) } else { 0 }
+  blind_rounds = each(0, if rounds_away == 0 { 5 } else { max(rounds_away - 2, 0) })
   Rig.order_time_ms = each(0, 12_000)
   if is_renumbered { Rig.renumbers_before = "save s/h/2 B" }
   if rounds_away > 0 { Rig.unplugs_before_save = "B" }
@@ -255,6 +255,21 @@ test "wherever a neighbor has got to, it isn't cut off while it's on the bus and
   })
 
   expect Rig.cut_off == [] and night.accounts["A"].state == :testing
+}
+
+test "a neighbor that can't save and keeps moving holds up each cycle for one more timeout" {
+  Rig.units.push(Headphones { serial: "F", place: ["s", "h", "4"], status: :done })
+  night = night_with(() => {
+    Rig.set_can_save("B", false)
+    Rig.freeze("A", cure: :strip)
+    for _ in 0..100 {
+      Rig.swap_ports("B", "F")
+      wait(10s)
+    }
+  })
+
+  // Each cycle takes the round that finds B gone, a whole timeout, and three rounds to come back.
+  expect night.history("C").size == 2 and night.time_lost("C") == (10s + 1m + 30s) * 2
 }
 
 test "a neighbor that stays off the bus holds up the cycle for one timeout" {
