@@ -316,6 +316,31 @@ test "a listing that keeps failing now and then doesn't keep the neighbors pause
   expect night.time_lost("C") <= 2m
 }
 
+// A needs a hub cycle. Once its neighbors are asked to save, the listing works only in spells.
+fn night_with_outages(outage: Duration, good_spell: Duration, is_jammed: Bool) -> Ledger {
+  night_with(() => {
+    if is_jammed { Rig.jam("A", cure: :hub) } else { Rig.freeze("A", cure: :hub) }
+    while not Rig.orders.has("save s/h/2 B") { wait(10s) }
+    for _ in 0..40m / (outage + good_spell) {
+      Rig.can_list = false
+      wait(outage)
+      Rig.can_list = true
+      wait(good_spell)
+    }
+  })
+}
+
+test "lone listings between long outages don't have the neighbors save over and over" {
+  night = night_with_outages(outage: 90s, good_spell: 10s, is_jammed: false)
+  expect night.history("C") == ["asked to save, saved", "asked to save, saved, hub cycle"]
+}
+
+test "slow resumes of a frozen unit don't put off its cycle at every good listing" {
+  Rig.order_time_ms = 12_000
+  night = night_with_outages(outage: 10s, good_spell: 10s, is_jammed: true)
+  expect night.time_lost("C") <= 2m
+}
+
 test "a cycle is called off once the listing has failed for a whole save timeout" {
   night = night_with(() => {
     Rig.freeze("A", cure: :hub)
