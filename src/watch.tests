@@ -341,6 +341,23 @@ test "slow resumes of a frozen unit don't put off its cycle at every good listin
   expect night.time_lost("C") <= 2m
 }
 
+type OutageRounds = Int where 1 <= it <= 15
+type GoodRounds = Int where 1 <= it <= 3
+
+test "however the listing comes and goes, a cycle costs a neighbor only a few outages" (
+  outage: OutageRounds,
+  good_spell: GoodRounds,
+  is_jammed: Bool,
+  is_slow: Bool,
+  can_save: Bool,
+) {
+  Rig.order_time_ms = if is_slow { 12_000 } else { 0 }
+  Rig.set_can_save("B", can_save)
+  night = night_with_outages(10s * outage, 10s * good_spell, is_jammed)
+  expect night.accounts["A"].state == :testing
+  expect night.time_lost("C") <= 2m + 10s * outage * 3
+}
+
 test "a cycle is called off once the listing has failed for a whole save timeout" {
   night = night_with(() => {
     Rig.freeze("A", cure: :hub)
