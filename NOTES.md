@@ -41,7 +41,8 @@
   If it's back by then, it's sent a save, and has the whole timeout from that moment. So is one that
   moves or leaves the bus after it was sent a save, but only once for each cycle.
 - A cycle that's waiting for saves is called off if its unit recovers, if the night ends, or once
-  listings or polls have been failing to run for a whole save timeout.
+  listings or polls have been failing to run for a whole save timeout. Each time that an outage calls
+  one off, that limit doubles for the rest of the run. Within the limit, a frozen unit isn't resumed.
 - A command that can't be started for lack of file descriptors is tried again, for up to the command
   timeout. A poll that can't be started at all is logged and counts as missed, but nothing on the rack
   is reset in that round.

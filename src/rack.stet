@@ -72,6 +72,9 @@ pub fn Rack.new(night: Ledger, timing: Timing) -> Rack {
 // Whether the reviver could stop now, and leave no unit paused or powered off on its account.
 pub fn Rack.is_settled(self) -> Bool { not @units.any(unit => unit.is_disturbed) }
 
+// Whether any unit is being held for a cycle.
+pub fn Rack.is_waiting(self) -> Bool { @units.any(unit => unit.hold is not :free) }
+
 // Finds the units again by serial number, and adds any new ones.
 pub fn Rack.locate(edit self, listing: Listing) -> List<Note> {
   // Each unit goes where its serial number is listed, and keeps the test time that it has running.
@@ -354,7 +357,7 @@ pub fn Rack.plan(edit self, now: MonotonicTime, resets: Resets) -> Plan {
   }
 
   cycles = wanted.filter(switch => may_cycle(switch, @units, now))
-  decision = Decision { remedies, wanted, cycles, keeps_holds: resets is :postponed }
+  decision = Decision { remedies, wanted, cycles, is_postponed: resets is :postponed }
   actions = act_on(decision, edit @units, now, @timing)
 
   // These steps keep the proofs of the claims above quick.
@@ -387,7 +390,7 @@ data Decision {
   remedies: List<Remedy>,
   wanted: List<Switch>,
   cycles: List<Switch>,
-  keeps_holds: Bool,
+  is_postponed: Bool,
 }
 
 fn act_on(decision: Decision, edit units: [Unit], now: MonotonicTime, timing: Timing) -> Actions {
@@ -418,7 +421,8 @@ fn act_on(decision: Decision, edit units: [Unit], now: MonotonicTime, timing: Ti
     if decision.cycles.first_where(each => each.covers(unit.place)) is some(switch) {
       actions.cycle(edit unit, switch)
     } else if decision.wanted.any(each => each.covers(unit.place))
-        or (decision.keeps_holds and unit.hold is not :free) {
+        or (decision.is_postponed and (unit.hold is not :free or unit.is_frozen())) {
+      // A frozen unit is sent nothing. Even a resume could still be running when its cycle is due.
       actions.ask_to_save(edit unit, now, timing)
     } else {
       actions.treat(edit unit, decision.remedies[index])

@@ -40,6 +40,8 @@ type Watch {
   next_round: MonotonicTime,
   // Since when every round has failed to list the units, or to send them all their polls.
   blind_since: MonotonicTime? = none,
+  // How long that can last before the cycles that are waiting are called off.
+  patience: Duration,
 }
 
 // Watches the rack until the night is over or the task is canceled, and returns the ledger. That's
@@ -50,6 +52,7 @@ pub fn run(take night: Ledger, schedule: Schedule, keep: fn(Ledger)) -> Ledger {
     night,
     schedule,
     next_round: Clock.monotonic(),
+    patience: schedule.timing.save_timeout,
   }
 
   // A cancel mustn't interrupt an order, or a cycle could end with the power off.
@@ -111,8 +114,8 @@ fn sleep_until(time: MonotonicTime) { _ = tasks.sleep(max(time - Clock.monotonic
 
 fn Watch.round(edit self, may_reset: Bool, keep: fn(Ledger)) {
   // Nothing is reset unless this very round has listed the units, and sent every poll.
-  claim before Rack.plan(_, _, resets) {
-    if resets is :allowed {
+  claim before Rack.plan(_, _, given) {
+    if given is :allowed {
       may_reset
         and rig.list_units returned _
         and Rack.locate called
@@ -134,7 +137,13 @@ fn Watch.round(edit self, may_reset: Bool, keep: fn(Ledger)) {
   @record(@rack.hear(polls.answers, now))
   @blind_since = if has_listing and polls.are_all_sent { none } else { @blind_since else now }
 
-  plan = @rack.plan(now, if may_reset { @resets(now) } else { :called_off })
+  resets: Resets = if may_reset { @resets(now) } else { :called_off }
+  was_waiting = @rack.is_waiting()
+  plan = @rack.plan(now, resets)
+
+  // Otherwise a run of long outages would pause the neighbors at each good round between them.
+  if resets is :called_off and was_waiting and not @rack.is_waiting() { @patience *= 2 }
+
   @record(plan.notes)
   for order in plan.orders() {
     if not queue.try_put(order_queue, order) { panic("orders always have room") }
@@ -158,7 +167,7 @@ fn Watch.locate(edit self) -> Bool {
 // outage called a cycle off, its wait could start over all night, with the neighbors paused.
 fn Watch.resets(self, now: MonotonicTime) -> Resets {
   since = @blind_since else return :allowed
-  if now < since + @schedule.timing.save_timeout { :postponed } else { :called_off }
+  if now < since + @patience { :postponed } else { :called_off }
 }
 
 data Polls { answers: Map<Serial, Answer> = Map(), are_all_sent: Bool = true }

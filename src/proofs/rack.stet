@@ -33,7 +33,7 @@ spec fn follows(
   if rules.is_under_any(before, decision.cycles) {
     is_cycled(before, after, decision.cycles)
   } else if rules.is_under_any(before, decision.wanted)
-      or (decision.keeps_holds and before.hold is not :free) {
+      or (decision.is_postponed and (before.hold is not :free or before.is_frozen())) {
     is_held(before, after, deadline)
   } else if remedy is :soft_reset {
     after.hold is :free and is_sent(:soft_reset, after) and is_marked(before, after, 0)
