@@ -56,6 +56,9 @@ exits with 0 if the command worked. A place is a strip, any hubs below it, and a
 Ports may be renumbered at any time, so **a command with a SERIAL has to fail, and do nothing, if it
 finds another unit at PLACE.** Strips and hubs should keep their names.
 
+A command may leave a helper running, such as the player of a test. Send the helper's output and
+errors to a file, since nobody reads them once the command has ended. Otherwise `list` fails.
+
 ## What's proved and what's tested
 The proofs are about the code that decides, for any rack as it was last listed, and for the answers
 and times that this code is given. src/rules.stet defines the terms that they use.

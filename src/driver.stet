@@ -20,7 +20,7 @@ pub Driver is Rig {
   }
 
   fn poll(self, place: Place) -> Rig.poll {
-    output = @call(["poll", places.path_text(place)], @poll_timeout) catch e {
+    output = @ask(["poll", places.path_text(place)], @poll_timeout) catch e {
       return if e.result.status is :not_runnable | :failed(_) { :not_sent("{e}") } else { :silent }
     }
 
@@ -30,18 +30,32 @@ pub Driver is Rig {
   fn carry_out(self, order: Order) -> Rig.carry_out {
     is_save = order is :request(request) and request.verb is :save
     timeout = if is_save { @save_timeout } else { @command_timeout }
-    _ = @call(order.words(), timeout) catch e { return :failed("{e}") }
+    _ = @ask(order.words(), timeout) catch e { return :failed("{e}") }
     :done
   }
 }
 
 fn Driver.read_listing(self) -> Listing { places.parse_listing(@call(["list"], @command_timeout)) }
 
-// Returns what the driver printed, and fails unless it exits with 0 in time.
+// For a poll or an order, which has worked if it exits with 0. A listing is held to more, since one
+// that's cut short would leave out a neighbor.
+fn Driver.ask(self, arguments: [Text], timeout: Duration) -> Text {
+  @call(arguments, timeout) catch e {
+    if e.result.status is not :exited(0) { fail e }
+    e.result.unchecked_output.utf8_lossy()
+  }
+}
+
+// Returns what the driver printed. Fails unless it exits with 0 in time, and that's all of it, in
+// UTF-8.
 fn Driver.call(self, arguments: [Text], timeout: Duration) -> Text {
+  command: Command = "{@program.setting()} {any_argument(arguments)}"
+
+  // A helper that the driver leaves running is neither waited for nor killed.
+  stop = exec.StopOptions { read_after: 1s }
   last_try = Clock.monotonic() + @command_timeout
   loop {
-    return exec.output("{@program.setting()} {any_argument(arguments)}", timeout: timeout) catch e {
+    return exec.output(command, timeout: timeout, stop: stop) catch e {
       // It never started, and there will be file descriptors again when other commands have ended.
       is_crowded = e.result.status is :failed(:too_many) and Clock.monotonic() < last_try
       if is_crowded and tasks.sleep(50ms) is :woke { continue }
