@@ -23,7 +23,8 @@
 
 ## Other rules
 - A unit is frozen after three missed polls in a row, and its interruption is dated from the third.
-  Fewer cost it time, but aren't an interruption. Misses don't count during the boot time after a reset.
+  Fewer cost it time, but aren't an interruption. Misses don't count during the boot time after a reset,
+  which ends early once the unit is testing.
 - A paused unit is resumed, even if someone paused it by hand. One that stays paused counts as frozen.
 - A unit that has said `done` is never asked to save, resumed or revived, and may be unplugged. Any
   other that's unplugged looks frozen, and climbs the whole ladder once.
