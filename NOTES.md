@@ -7,11 +7,23 @@
   reset and for a single hub reset. Here they go straight to the hub, as the likely culprit.
 - **What is a valid test hour?** Here it's the time between two polls in a row at which the unit
   said that it was testing. Time that's in doubt doesn't count. Time from before a freeze does,
-  though the unit may not have saved it.
+  though the unit may not have saved it. So does any gap between two such polls, however long, as when
+  the reviver is suspended with Ctrl-Z. A longest gap could be set instead.
 - **Is there a roster?** Here there's none. A unit joins the night when it's first listed, so one that
   never gets onto the bus is neither revived nor reported.
 - **Should a unit that keeps freezing be given up?** Here it isn't, as long as each climb revives it.
   So one that needs a hub cycle every few minutes interrupts its neighbors that often.
+- **Should a unit that's missing from the listing be taken for frozen?** Here it is, after three rounds.
+  So unplugging a unit cycles its whole strip. And if `list` wrongly prints nothing but exits with 0,
+  healthy units lose power without saving. An empty listing could be refused instead, but then a rack
+  whose only hub had died would never be revived.
+- **Should one bad line in the listing stop every reset?** Here it does, as does a serial number that's
+  listed twice, for as long as that lasts. It could stop only the resets on that line's strip.
+- **Should the report show trouble with the driver?** Here only the log does. The report doesn't say
+  that the listing was failing, and shows a reset that the driver refused as if it had been done.
+- **Should a frozen unit start its ladder again when it's moved to another hub?** Here it keeps its
+  height, counted up from its port. So its new hub may be skipped, and if it's now deeper in the tree
+  its strip is cycled a second time. Starting again could go on all night if hubs change their names.
 
 ## Rules that must always hold
 1. My unit never loses power for a neighbor's sake until it has saved its place or timed out.
@@ -52,7 +64,8 @@
   is polled, and a paused unit is resumed at the port where it answers.
 - A name can't contain a space, a slash or an ASCII control character, or begin with `-` or `+`.
 - An interruption lasts until the unit is testing or done, however many resets it takes.
-- The report rounds hours down, and gives local times.
+- The report rounds hours down, and gives local times. Setting the clock during an interruption changes
+  its length, which may then be negative, but not the hours.
 - The ledger is saved after each round. If that fails the night goes on, and if the last save fails
   the report is still printed and the exit code is 1.
 - A restart keeps the ledger, earns nothing for the time that it was down, and starts each ladder again.

@@ -57,30 +57,35 @@ Ports may be renumbered at any time, so **a command with a SERIAL has to fail, a
 finds another unit at PLACE.** Strips and hubs should keep their names.
 
 A command may leave a helper running, such as the player of a test. Send the helper's output and
-errors to a file, since nobody reads them once the command has ended. Otherwise `list` fails.
+errors to a file, since nobody reads them once the command has ended. A `list` whose output is still
+held open by a helper counts as failed.
 
 ## What's proved and what's tested
 The proofs are about the code that decides, for any rack as it was last listed, and for the answers
-and times that this code is given. src/rules.stet defines the terms that they use.
+and times that this code is given. They cover the moment at which an order is decided. It may run
+later, since only 64 run at once. src/rules.stet defines the terms that they use.
 
 **Frozen units**
 - A unit is frozen only after three polls in a row that it didn't answer, or answered with `paused`.
-  A round off the bus counts as such a poll. A unit that has said `done` is never frozen.
+  A round off the bus counts as such a poll, and so does one that couldn't be started. A unit that has
+  said `done` is never frozen, unless it starts testing again.
 - Every cycle has a frozen unit under it, and only a frozen unit gets a soft reset.
-- Nothing is reset unless that same round's listing worked.
+- Nothing is reset unless that same round's listing worked, and all of its polls were started.
 
 **Neighbors**
-- A cycle starts only when every unit under it has saved, has timed out, is frozen or has finished,
+- A cycle is ordered only when every unit under it has saved, has timed out, is frozen or has finished,
   and none of them has a command in progress.
 - A unit has saved only if a save for its own serial number worked, and it hasn't been resumed or
   reset since.
 - A unit on the bus has timed out only a whole timeout after a save was ordered for it, at the port
-  where it was listed then. One that's off the bus can time out without being sent anything.
+  where it was listed then. That save may not have reached it. One that's off the bus can time out
+  without being sent anything.
 - While resets are allowed, a unit is made to wait only for a cycle above it that's called for.
 
 **Which reset**
 - A unit that fails alone calls for the mildest reset that it hasn't tried and that can reach it, as
-  NOTES.md defines those. A reset counts as tried only if it was ordered.
+  NOTES.md defines those. A reset counts as tried only if it was ordered. But a unit that's moved to
+  another hub keeps its height on the ladder, so the new hub may count as tried.
 - Units that fail together call for the nearest hub above them all. Once they've stopped waiting for
   other neighbors to freeze, none of them is reset by itself, and a round orders at most one cycle
   that reaches them. It's of that hub, unless another unit calls for a wider one.
@@ -96,15 +101,17 @@ and times that this code is given. src/rules.stet defines the terms that they us
 - The ledger adds that time to that serial number and to no other, and a move to another port neither
   adds nor removes any.
 
-**Only tested:** reading the driver's output and running its commands; the loop that polls, passes on
-the orders and hands the results to the ledger; the boot time; repeating a save; resuming; giving up;
-that a climb gets from one rung to the next; stopping and restarting; saving the ledger; and the
-interruptions and the report. Whether an order reaches the right unit after ports are renumbered
-depends on your driver's check of the serial number.
+**Only tested:** running the driver's commands, reading their output and noticing one that couldn't
+start; the loop that polls, passes on the orders and hands the results to the ledger; the boot time;
+that a save which works ends a unit's wait; repeating a save, at the same port or a new one; how long
+neighbors stay paused; resuming; giving up; that a climb gets from one rung to the next; stopping and
+restarting; saving the ledger; and the interruptions and the report. Whether an order reaches the
+right unit after ports are renumbered depends on your driver's check of the serial number.
 
 The tests play whole nights on simulated racks. A referee that sees only the hardware's side objects
 to any order that the rules didn't call for, and puts a floor under each unit's hours. Generated
 nights vary the rack and overlap freezes, dead and finished units, renumbering and failed listings,
 and check that the hours never exceed the true ones. For a lone freeze the resets and the hours are
-checked exactly, and for units that fail together, the resets. Scripts run the built program on the
-pretend rack and on 1,000 units. It hasn't met real hardware.
+checked exactly, and for units that fail together, the resets. Other nights have a listing that comes
+and goes, or fails for good. Scripts run the built program on the pretend rack, on 1,000 units, with
+few file descriptors, and with a driver that leaves helpers running. It hasn't met real hardware.
