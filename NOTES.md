@@ -1,24 +1,10 @@
 # Notes
 
 ## Open questions
-- **How is the hardware reached?** The spec doesn't say, so the reviver runs a driver program that
-  the rack's owner supplies.
-- **Do units that fail together try their own resets first?** The spec asks both for the mildest
-  reset and for a single hub reset. Here they go straight to the hub, as the likely culprit.
-- **What is a valid test hour?** Here it's the time between two polls in a row at which the unit
-  said that it was testing. Time that's in doubt doesn't count. Time from before a freeze does,
-  though the unit may not have saved it. So does any gap between two such polls, however long, as when
-  the reviver is suspended with Ctrl-Z. A longest gap could be set instead.
-- **Is there a roster?** Here there's none. A unit joins the night when it's first listed, so one that
-  never gets onto the bus is neither revived nor reported.
-- **Should a unit that keeps freezing be given up?** Here it isn't, as long as each climb revives it.
-  So one that needs a hub cycle every few minutes interrupts its neighbors that often.
 - **Should a unit that's missing from the listing be taken for frozen?** Here it is, after three rounds.
   So unplugging a unit cycles its whole strip. And if `list` wrongly prints nothing but exits with 0,
   healthy units lose power without saving. An empty listing could be refused instead, but then a rack
   whose only hub had died would never be revived.
-- **Should one bad line in the listing stop every reset?** Here it does, as does a serial number that's
-  listed twice, for as long as that lasts. It could stop only the resets on that line's strip.
 - **Should the report show trouble with the driver?** Here only the log does. The report doesn't say
   that the listing was failing, and shows a reset that the driver refused as if it had been done.
 - **Should a frozen unit start its ladder again when it's moved to another hub?** Here it keeps its
@@ -34,6 +20,10 @@
 6. A unit that's beyond saving doesn't keep its neighbors from testing.
 
 ## Other rules
+- There's no roster. A unit joins the night when it's first listed, so one that never gets onto the bus
+  is neither revived nor reported.
+- Valid time is the time between two polls in a row at which the unit said that it was testing, however
+  long the gap, as under Ctrl-Z. Time from before a freeze counts, though the unit may not have saved it.
 - A unit is frozen after three missed polls in a row, and its interruption is dated from the third.
   Fewer cost it time, but aren't an interruption. Misses don't count during the boot time after a reset,
   which ends early once the unit is testing.
@@ -43,12 +33,13 @@
 - A unit that's off the bus skips the soft reset, and its port too if another unit is now there.
 - In a chain of hubs, each is a rung, from the nearest up.
 - Units fail together if both are frozen and neither has been reset yet. A frozen unit waits up to
-  two more rounds for a neighbor that's missing polls. They cycle the nearest hub above them all.
+  two more rounds for a neighbor that's missing polls. They go straight to the nearest hub above them all.
 - If that doesn't help, each gets the milder resets that it skipped before anything wider.
 - Each reset is tried once until the unit tests again, even if the driver says that it failed. But a
   soft reset or a port cycle that failed at a port which the unit had left is sent to the new one.
 - A cycle counts as tried for every unit under it that didn't save.
 - A unit with nothing left to try is given up. It's still polled, and counts again if it comes back.
+  One that keeps freezing isn't given up, as long as each climb revives it.
 - A save that fails is asked for again each round, until the save timeout.
 - A neighbor that's off the bus is waited for until the save timeout, and the report shows it as asked.
   If it's back by then, it's sent a save, and has the whole timeout from that moment. So is one that
@@ -60,8 +51,8 @@
   timeout. A poll that can't be started at all is logged and counts as missed, but nothing on the rack
   is reset in that round.
 - A listing with a bad line, or with a serial number or a place twice, is refused whole. At the start
-  that's an error. Later on, resets wait for a good listing. Meanwhile every port that has been listed
-  is polled, and a paused unit is resumed at the port where it answers.
+  that's an error. Later on, every reset waits for a good listing. Meanwhile every port that has been
+  listed is polled, and a paused unit is resumed at the port where it answers.
 - A name can't contain a space, a slash or an ASCII control character, or begin with `-` or `+`.
 - An interruption lasts until the unit is testing or done, however many resets it takes.
 - The report rounds hours down, and gives local times. Setting the clock during an interruption changes
