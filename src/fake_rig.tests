@@ -22,7 +22,7 @@ pub data Headphones {
 
 const boot_time = 15s
 
-fn Headphones.is_listed(self) -> Bool { @is_on_bus and Clock.monotonic() >= @boots_at }
+fn Headphones.is_reachable(self) -> Bool { @is_on_bus and Clock.monotonic() >= @boots_at }
 
 fn Headphones.reboot(edit self, reset: Reset) {
   if @cure is some(cure) and Int(cure) <= Int(reset) {
@@ -37,6 +37,7 @@ fn Headphones.reboot(edit self, reset: Reset) {
 pub shared type FakeRig {
   pub units: List<Headphones>,
   pub can_list: Bool = true,
+  pub left_out: List<Text> = [],  // of the listing, though they may be on the bus
   pub can_switch_ports: Bool = true,
   // The units whose power was cut while they were testing.
   pub cut_off: List<Text> = [],
@@ -141,7 +142,8 @@ pub fn FakeRig.count_time(edit self) {
 
 pub FakeRig is Rig {
   fn list(edit self) -> Rig.list {
-    listing = Map.of(@units.filter(unit => unit.is_listed()), unit => (unit.serial, unit.place))
+    listed = @units.filter(unit => unit.is_reachable() and not @left_out.has(unit.serial))
+    listing = Map.of(listed, unit => (unit.serial, unit.place))
     @rounds.push(Round { at: Clock.monotonic(), listing: if @can_list { listing } else { none } })
     if @can_list { :listed(listing) } else { :failed("the bus is busy") }
   }
@@ -150,7 +152,7 @@ pub FakeRig is Rig {
     edit round = @rounds[@rounds.size - 1]
     round.polled.push(place)
     edit unit =
-      @units.first_where(each => each.is_listed() and each.place == place) else return :silent
+      @units.first_where(each => each.is_reachable() and each.place == place) else return :silent
     if unit.is_frozen { return :silent }
     if unit.status is :testing { unit.has_said_testing = true }
     round.replies[unit.serial] = unit.status
@@ -179,7 +181,7 @@ pub FakeRig is Rig {
 }
 
 fn Headphones.obey(edit self, request: Request) -> Rig.carry_out {
-  if not @is_listed() or @place != request.place { return :failed("it isn't there") }
+  if not @is_reachable() or @place != request.place { return :failed("it isn't there") }
   if @is_frozen and request.verb is not :soft_reset { return :failed("it doesn't answer") }
   match request.verb {
     :save => if @can_save { @status = :paused } else { return :failed("its storage is busy") }
@@ -194,7 +196,7 @@ fn FakeRig.cycle(edit self, switch: Switch) -> Rig.carry_out {
   if switch.kind is :port and not @can_switch_ports { return :failed("the hub can't do that") }
   if switch.owner is some(owner)
       and @units.any(
-        unit => unit.is_listed() and unit.place == switch.path and unit.serial != owner
+        unit => unit.is_reachable() and unit.place == switch.path and unit.serial != owner
       ) {
     return :failed("another unit is there")
   }

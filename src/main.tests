@@ -120,6 +120,21 @@ test "nothing is reset on the word of a listing that exited with an error" {
   })
 }
 
+test "units that the listing leaves out are found by their answers, at whichever ports" {
+  (first, second) = each(("A", "B"), ("B", "A"))
+  with_rack(() => {
+    reviver = start_command("run night --driver rig --for 1m")
+    wait(15s)
+    script_driver(["list"], "")
+    script_driver(["poll", "s/h/1"], "{first} testing\n")
+    script_driver(["poll", "s/h/2"], "{second} testing\n")
+    expect reviver.wait_for_exit(10m) == 0
+    expect reviver.stdout().contains("{first}       s/h/1        0.016              0  testing\n")
+    expect reviver.stdout().contains("{second}       s/h/2        0.016              0  testing\n")
+    expect Exec.calls.all(call => call[1] is "list" | "poll")
+  })
+}
+
 test "a power cut loses only the time since the last round" {
   with_rack(() => {
     _ = start_command("run night --driver rig")

@@ -383,6 +383,23 @@ test "the neighbors carry on after a cycle, even if the listing never works agai
   expect night.history("B") == ["asked to save, saved, hub cycle"] and night.time_lost("B") == 40s
 }
 
+test "a listing that's wrongly empty costs a healthy rack nothing" {
+  night = night_with(() => { Rig.left_out = ["A", "B", "C", "D", "E"] })
+  expect Rig.orders == [] and night.accounts.all((serial, _) => night.is_untouched(serial))
+}
+
+test "a neighbor that's never listed again saves before a cycle, and is resumed after it" {
+  Rig.renumbers_after_cycle = each(false, true)
+  night = night_with(() => {
+    Rig.left_out = ["B"]
+    Rig.freeze("A", cure: :hub)
+  })
+
+  expect Rig.resets() == ["soft-reset s/h/1 A", "cycle-port s/h/1 A", "cycle-hub s/h"]
+  expect night.history("B") == ["asked to save, saved, hub cycle"] and night.time_lost("B") == 40s
+  expect night.accounts.all((_, account) => account.state == :testing) and Rig.cut_off == []
+}
+
 test "a unit that's off the bus skips the soft reset" {
   _ = night_with(() => {
     Rig.freeze("A", cure: :port)
