@@ -37,7 +37,8 @@ fn Headphones.reboot(edit self, reset: Reset) {
 pub shared type FakeRig {
   pub units: List<Headphones>,
   pub can_list: Bool = true,
-  pub left_out: List<Text> = [],  // of the listing, though they may be on the bus
+  pub left_out: List<Text> = [],            // of the listing, though they may be on the bus
+  pub lists_all_that_answer: Bool = false,  // even those
   pub can_switch_ports: Bool = true,
   // The units whose power was cut while they were testing.
   pub cut_off: List<Text> = [],
@@ -142,7 +143,11 @@ pub fn FakeRig.count_time(edit self) {
 
 pub FakeRig is Rig {
   fn list(edit self) -> Rig.list {
-    listed = @units.filter(unit => unit.is_reachable() and not @left_out.has(unit.serial))
+    listed = @units.filter(unit => {
+      is_hidden = @left_out.has(unit.serial) and (unit.is_frozen or not @lists_all_that_answer)
+      unit.is_reachable() and not is_hidden
+    })
+
     listing = Map.of(listed, unit => (unit.serial, unit.place))
     @rounds.push(Round { at: Clock.monotonic(), listing: if @can_list { listing } else { none } })
     if @can_list { :listed(listing) } else { :failed("the bus is busy") }

@@ -125,7 +125,7 @@ test "units that the listing leaves out are found by their answers, at whichever
   with_rack(() => {
     reviver = start_command("run night --driver rig --for 1m")
     wait(15s)
-    script_driver(["list"], "")
+    for command in ["list", "cycle-hub"] { script_driver([command], "") }
     script_driver(["poll", "s/h/1"], "{first} testing\n")
     script_driver(["poll", "s/h/2"], "{second} testing\n")
     expect reviver.wait_for_exit(10m) == 0

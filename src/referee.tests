@@ -23,7 +23,9 @@ type Depth = Int
 pub data Record {
   place: Place,
   is_listed: Bool = true,
+  is_left_out: Bool = false,  // It may still count as listed, if it answered.
   is_done: Bool = false,
+  has_said_done: Bool = false,  // even if that was while it was being held
   // The polls in a row that showed no progress, once it had had time to boot.
   bad_polls: Int = 0,
   booted_at: MonotonicTime = MonotonicTime.distant_past(),
@@ -49,7 +51,8 @@ pub fn judge(rounds: [Round], timing: Timing) -> Verdict {
   var verdict = Verdict {}
   for round in rounds {
     time = round.at - rounds[0].at
-    if round.listing is some(listing) { verdict.locate(listing) }
+    if round.listing is some(listing) { verdict.locate(listing, round.heard_at) }
+
     for serial, edit record in verdict.records {
       if not record.hear(serial, round) {
         verdict.fouls.push(Foul { what: "{serial} at {time}", why: "it wasn't polled" })
@@ -69,10 +72,15 @@ pub fn judge(rounds: [Round], timing: Timing) -> Verdict {
   verdict
 }
 
-fn Verdict.locate(edit self, listing: Listing) {
-  for serial, edit record in @records { record.is_listed = listing.has(serial) }
+fn Verdict.locate(edit self, listing: Listing, heard_at: Map<Serial, Place>) {
   for serial, place in listing {
-    edit record = @records.get_or_insert(serial, Record { place })
+    if not @records.has(serial) { @records[serial] = Record { place } }
+  }
+
+  for serial, edit record in @records {
+    record.is_left_out = not listing.has(serial)
+    record.is_listed = listing.has(serial) or heard_at.has(serial)
+    place = listing.get(serial) else heard_at.get(serial) else continue
     if record.place != place and record.refused.take() is some(depth) {
       record.used_up.swap_remove(depth)
     }
@@ -86,24 +94,33 @@ fn Record.hear(edit self, serial: Serial, round: Round) -> Bool {
   since = @testing_at.take()
   if @is_listed and not round.polled.has(@place) { return @may_go_unpolled }
 
-  // While it's off the bus, the hardware can't tell whether a cycle is waiting for it.
-  @may_go_unpolled = not @is_listed
-  if @is_listed { self = Record { ..self, asked_at: none, has_saved: false } }
+  // The hardware can't tell whether a cycle is waiting for a unit that's off the bus. Nor can it
+  // for one that's left out and has been disturbed, since that one is polled even while it's held.
+  is_free = @is_listed and not (@is_left_out and @may_go_unpolled)
+  @may_go_unpolled = not is_free
+  if is_free { self = Record { ..self, asked_at: none, has_saved: false } }
 
   reply = round.replies.get(serial)
   if reply is none | some(:paused) {
     if round.at >= @booted_at and not @is_done { @bad_polls += 1 }
-  } else if @is_listed {
-    self = Record { place: @place, is_done: reply == :done, time_owed: @time_owed }
+  } else if is_free {
+    self = Record {
+      place: @place,
+      is_left_out: @is_left_out,
+      is_done: reply == :done,
+      time_owed: @time_owed,
+    }
+
     if reply == :testing {
       @testing_at = round.at
       @time_owed += round.at - (since else round.at)
     }
   } else {
-    // It's back during an outage of the listing. Its ladder starts again, unless it was being held.
+    // It's back, though no listing has it. Its ladder starts again, unless it was being held.
     @used_up.clear()
   }
 
+  if reply == :done { @has_said_done = true }
   true
 }
 
@@ -151,7 +168,7 @@ fn Verdict.foul_in_cycle(self, switch: Switch, round: Round, timing: Timing) -> 
   affected = @under(switch.path)
   for record in affected {
     has_timed_out = record.asked_at is some(asked) and round.at >= asked + timing.save_timeout
-    is_excused = record.is_frozen() or record.is_done or not record.is_listed
+    is_excused = record.is_frozen() or record.has_said_done or not record.is_listed
     if not (record.has_saved or has_timed_out or is_excused) { return "a neighbor wasn't ready" }
   }
 

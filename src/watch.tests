@@ -593,6 +593,9 @@ type Mishap =
   | leave_bus(Victim)
   | renumber
   | toggle_listing
+  | leave_out(Victim)
+  | leave_all_out
+  | list_all
 
 type Rounds = Int where 0 <= it <= 12
 type Mishaps = List<(Mishap, Rounds)> where it.size <= 16
@@ -652,6 +655,9 @@ fn inflict(mishap: Mishap, length: Duration, edit excuses: Excuses) {
     }
     :renumber => Rig.renumber()
     :toggle_listing => Rig.can_list = not Rig.can_list
+    :leave_out(victim) => Rig.left_out.push(unit_at(victim).serial)
+    :leave_all_out => Rig.left_out = Rig.units.map(unit => copy unit.serial)
+    :list_all => Rig.left_out = []
   }
 
   wait(length)
@@ -721,6 +727,33 @@ fn check_night(lines: Text, mishaps: Mishaps, is_slow: Bool, renumbers: Bool) {
       expect unit.status == :testing and account.state == :testing and account.place == unit.place
     }
   }
+}
+
+test "a unit that answers has just the same night, whether or not the listing has it" (
+  layout: Layout,
+  omission: Victim?,
+  mishaps: Mishaps,
+  is_slow: Bool,
+  renumbers: Bool,
+) {
+  var story: Mishaps = [(if omission is some(at) { :leave_out(at) } else { :leave_all_out }, 0)]
+
+  // No unit finishes here. One that's done isn't looked for, so its last known place may differ.
+  story.extend(mishaps.filter(((mishap, _)) => mishap is not :finish(_, _)).first_items(15))
+  lines = fake_rig.lines_of(layout)
+  outcomes = [true, false].map(lists_all_that_answer => {
+    with Rig = FakeRig(lines) {
+      Rig.lists_all_that_answer = lists_all_that_answer
+      (night, _) = play_night(lines, story, is_slow, renumbers, ends_blind: false)
+      rows = night.accounts.map((serial, account) => {
+        "{serial} {account.place} {account.valid_time} {account.state} {night.history(serial)}"
+      })
+
+      (rows, Rig.orders.sorted())
+    }
+  })
+
+  expect outcomes[1] == outcomes[0]
 }
 
 test "whenever the listing fails for good, every unit that's able to test ends up testing" (
