@@ -1,10 +1,8 @@
 # Notes
 
 ## Open questions
-- **Should a unit that's missing from the listing be taken for frozen?** Here it is, after three rounds.
-  So unplugging a unit cycles its whole strip. And if `list` wrongly prints nothing but exits with 0,
-  healthy units lose power without saving. An empty listing could be refused instead, but then a rack
-  whose only hub had died would never be revived.
+- **Should a unit that has never been listed join the night by answering a poll?** Here it doesn't, as
+  the listing is what tells a unit from any other device. So it isn't asked to save before a cycle.
 - **Should the report show trouble with the driver?** Here only the log does. The report doesn't say
   that the listing was failing, and shows a reset that the driver refused as if it had been done.
 - **Should a frozen unit start its ladder again when it's moved to another hub?** Here it keeps its
@@ -18,6 +16,8 @@
 4. My unit's test time follows its serial number, whatever port it turns up on.
 5. The report never counts time across a missed poll, a pause or a reset.
 6. A unit that's beyond saving doesn't keep its neighbors from testing.
+7. A unit that answers at a known port is never taken for frozen, or left unasked before a cycle,
+   because the listing left it out.
 
 ## Other rules
 - There's no roster. A unit joins the night when it's first listed, so one that never gets onto the bus
@@ -30,6 +30,11 @@
 - A paused unit is resumed, even if someone paused it by hand. One that stays paused counts as frozen.
 - A unit that has said `done` is never asked to save, resumed or revived, and may be unplugged. Any
   other that's unplugged looks frozen, and climbs the whole ladder once.
+- While a good listing leaves out a known unit that isn't done, every port where a unit has been seen
+  and where that listing shows none is polled too. After a restart, those ports begin as each unit's last.
+- A known unit that's left out counts as listed, for that round, at whichever port it answers. While
+  it's held or has an order in progress, its answer only shows where it is. One that's neither listed nor
+  answering is off the bus.
 - A unit that's off the bus skips the soft reset, and its port too if another unit is now there.
 - In a chain of hubs, each is a rung, from the nearest up.
 - Units fail together if both are frozen and neither has been reset yet. A frozen unit waits up to

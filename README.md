@@ -46,7 +46,7 @@ exits with 0 if the command worked. A place is a strip, any hubs below it, and a
 | Command | What it has to do |
 |-|-|
 | `list` | Print `SERIAL PLACE` for each unit on the bus, and leave out any other device. Nothing is reset while this fails, so it mustn't hang on a frozen unit or hub. |
-| `poll PLACE` | Ask the unit there, and print its serial number and then `testing`, `paused` or `done`. Say `testing` only if the test is making progress. |
+| `poll PLACE` | Ask the unit there, even if `list` didn't show one, and print its serial number and then `testing`, `paused` or `done`. Say `testing` only if the test is making progress. |
 | `save PLACE SERIAL` | Have the unit save its place and pause. |
 | `resume PLACE SERIAL` | Have it carry on from its saved place, or start its test. |
 | `soft-reset PLACE SERIAL` | Tell it to restart. |
@@ -69,6 +69,8 @@ later, since only 64 run at once. src/rules.stet defines the terms that they use
 - A unit is frozen only after three polls in a row that it didn't answer, or answered with `paused`.
   A round off the bus counts as such a poll, and so does one that couldn't be started. A unit that has
   said `done` is never frozen, unless it starts testing again.
+- While a good listing leaves out a known unit that isn't done, every known port that it shows as empty
+  is to be polled. A known unit that's left out counts as listed at the port where it answered.
 - Every cycle has a frozen unit under it, and only a frozen unit gets a soft reset.
 - Nothing is reset unless that same round's listing worked, and all of its polls were started.
 
@@ -102,7 +104,8 @@ later, since only 64 run at once. src/rules.stet defines the terms that they use
   adds nor removes any.
 
 **Only tested:** running the driver's commands, reading their output and noticing one that couldn't
-start; the loop that polls, passes on the orders and hands the results to the ledger; the boot time;
+start; the loop that polls, passes on the answers and the orders, and hands the results to the ledger;
+remembering the ports; the boot time;
 that a save which works ends a unit's wait; repeating a save, at the same port or a new one; how long
 neighbors stay paused; resuming; giving up; that a climb gets from one rung to the next; stopping and
 restarting; saving the ledger; and the interruptions and the report. Whether an order reaches the
@@ -113,5 +116,6 @@ to any order that the rules didn't call for, and puts a floor under each unit's 
 nights vary the rack and overlap freezes, dead and finished units, renumbering and failed listings,
 and check that the hours never exceed the true ones. For a lone freeze the resets and the hours are
 checked exactly, and for units that fail together, the resets. Other nights have a listing that comes
-and goes, or fails for good. Scripts run the built program on the pretend rack, on 1,000 units, with
+and goes, or fails for good. A night whose listing leaves out units that answer has to match the same
+night with a full listing. Scripts run the built program on the pretend rack, on 1,000 units, with
 few file descriptors, and with a driver that leaves helpers running. It hasn't met real hardware.

@@ -2,7 +2,7 @@
 import sim { Sim }
 import ./ledger { Reset }
 import ./orders { Order, Request, Switch }
-import ./places { Place, Serial }
+import ./places { Listing, Place, Serial }
 import ./referee { Attempt, Round }
 import ./rig { Reply, Rig }
 import ./unit { Status }
@@ -16,7 +16,8 @@ pub data Headphones {
   is_on_bus: Bool = true,
   ignores_resume: Bool = false,
   can_save: Bool = true,
-  has_said_testing: Bool = false,  // since it last booted
+  has_said_testing: Bool = false,  // since it last booted, and with no request in progress
+  busy_until: MonotonicTime = MonotonicTime.distant_past(),
   boots_at: MonotonicTime = MonotonicTime.distant_past(),
 }
 
@@ -39,6 +40,7 @@ pub shared type FakeRig {
   pub can_list: Bool = true,
   pub left_out: List<Text> = [],            // of the listing, though they may be on the bus
   pub lists_all_that_answer: Bool = false,  // even those
+  pub next_listing: Listing? = none,        // in place of the true one
   pub can_switch_ports: Bool = true,
   // The units whose power was cut while they were testing.
   pub cut_off: List<Text> = [],
@@ -110,8 +112,12 @@ pub fn FakeRig.resets(self) -> List<Text> {
   @orders.filter(order => order.starts_with("soft-reset") or order.starts_with("cycle"))
 }
 
-pub fn FakeRig.has_said_done(self, serial: Str) -> Bool {
-  @rounds.any(round => round.replies.get(serial) == :done)
+// A unit that's left out is polled even while it's held, when its answer only shows where it is. So
+// its `done` may not have counted, and `is_believed` says whether it did.
+pub fn FakeRig.has_said_done(self, serial: Str, is_believed: Bool = false) -> Bool {
+  @rounds.any(round => {
+    round.replies.get(serial) == :done and (is_believed or not round.left_out.has(serial))
+  })
 }
 
 pub fn FakeRig.set_status(edit self, serial: Str, status: Status) {
@@ -148,8 +154,9 @@ pub FakeRig is Rig {
       unit.is_reachable() and not is_hidden
     })
 
-    listing = Map.of(listed, unit => (unit.serial, unit.place))
-    @rounds.push(Round { at: Clock.monotonic(), listing: if @can_list { listing } else { none } })
+    listing = @next_listing.take() else Map.of(listed, unit => (unit.serial, unit.place))
+    given = if @can_list { listing } else { none }
+    @rounds.push(Round { at: Clock.monotonic(), listing: given, left_out: @left_out })
     if @can_list { :listed(listing) } else { :failed("the bus is busy") }
   }
 
@@ -159,7 +166,7 @@ pub FakeRig is Rig {
     edit unit =
       @units.first_where(each => each.is_reachable() and each.place == place) else return :silent
     if unit.is_frozen { return :silent }
-    if unit.status is :testing { unit.has_said_testing = true }
+    if unit.status is :testing and round.at >= unit.busy_until { unit.has_said_testing = true }
     round.replies[unit.serial] = unit.status
     round.heard_at[unit.serial] = place
     :answered(Reply { serial: unit.serial, status: unit.status })
@@ -176,7 +183,11 @@ pub FakeRig is Rig {
     }
 
     outcome = match order {
-      :request(request) => @units[@index_of(request.serial)].obey(request)
+      :request(request) => {
+        edit unit = @units[@index_of(request.serial)]
+        unit.busy_until = Clock.monotonic() + 1ms * @order_time_ms
+        unit.obey(request)
+      }
       :cycle(switch) => @cycle(switch)
     }
 

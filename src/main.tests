@@ -194,6 +194,7 @@ test "a signal doesn't interrupt a cycle, which could leave the power off" {
     reviver = start_command("run night --driver rig")
     wait(5s)
     script_driver(["list"], "B s/h/2\n")
+    Exec.register("rig", Script { code: 1 }, ["poll", "s/h/1"])
     Exec.register("rig", Script { steps: [:sleep(50s)] }, ["cycle-port"])
     wait(30s)
     expect Exec.calls.has(["rig", "cycle-port", "s/h/1", "A"])

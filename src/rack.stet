@@ -140,16 +140,47 @@ pub fn Rack.locate(edit self, listing: Listing) -> List<Note> {
   notes
 }
 
-// Without a fresh listing, a unit may have come back or been renumbered to any of the ports.
-pub fn Rack.places_to_poll(self, has_listing: Bool) -> List<Place> {
-  if has_listing { return @listed_places(are_free: true) }
-  @ports.difference(Set.of(@listed_places(are_free: false))).keys()
+// Takes this round's listing, before `locate` does.
+pub fn Rack.places_to_poll(self, listing: Listing) -> List<Place> {
+  // While a unit that isn't done is left out, it's looked for at every port that seems empty.
+  claim if any unit in @units { not unit.is_done and not listing.has(unit.serial) } {
+    every port in @ports { result.has(port) or listing.values().has(port) }
+  }
+
+  busy = Set.of(@units.filter_map(unit => if unit.is_free() { none } else { copy unit.serial }))
+  listed = listing.filter_map((serial, place) => if busy.has(serial) { none } else { copy place })
+  if @units.all(unit => unit.is_done or listing.has(unit.serial)) { return listed }
+  @ports.difference(Set.of(listing.values())).keys() + listed
 }
 
-fn Rack.listed_places(self, are_free: Bool) -> List<Place> {
-  @units.filter_map(unit => {
-    if unit.is_listed and unit.is_free() == are_free { unit.place } else { none }
+// Without a fresh listing, a unit may have come back or been renumbered to any of the ports.
+pub fn Rack.places_to_poll_blind(self) -> List<Place> {
+  busy = @units.filter_map(unit => {
+    if unit.is_listed and not unit.is_free() { copy unit.place } else { none }
   })
+
+  @ports.difference(Set.of(busy)).keys()
+}
+
+// A known unit that the listing left out counts as listed at the port where it answered.
+pub fn Rack.fill_in(self, listing: Listing, answers: Map<Serial, Answer>) -> Listing {
+  claim every serial: Serial {
+    result.get(serial)
+      == if not listing.has(serial) and any unit in @units { unit.serial == serial } {
+        answers.get(serial)?.place
+      } else {
+        listing.get(serial)
+      }
+  }
+
+  var filled = copy listing
+  for unit in @units {
+    if not listing.has(unit.serial) and answers.get(unit.serial) is some(answer) {
+      filled[unit.serial] = answer.place
+    }
+  }
+
+  filled
 }
 
 // Takes in a round of polls. Each answer is filed under the serial number that the unit itself

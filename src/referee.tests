@@ -8,6 +8,7 @@ import ./unit { Status, Timing }
 pub data Round {
   at: MonotonicTime,
   listing: Listing?,
+  left_out: List<Text> = [],
   polled: List<Place> = [],
   replies: Map<Serial, Status> = Map(),
   heard_at: Map<Serial, Place> = Map(),
@@ -45,13 +46,23 @@ pub data Record {
 
 pub data Foul { what: Text, why: Text }
 
-pub data Verdict { records: Map<Serial, Record> = Map(), fouls: List<Foul> = [] }
+pub data Verdict {
+  records: Map<Serial, Record> = Map(),
+  ports: Set<Place> = Set(),
+  fouls: List<Foul> = [],
+}
 
 pub fn judge(rounds: [Round], timing: Timing) -> Verdict {
   var verdict = Verdict {}
   for round in rounds {
     time = round.at - rounds[0].at
-    if round.listing is some(listing) { verdict.locate(listing, round.heard_at) }
+    if round.listing is some(listing) {
+      if not verdict.has_looked_for_the_missing(listing, round.polled) {
+        verdict.fouls.push(Foul { what: "an empty port at {time}", why: "it wasn't polled" })
+      }
+
+      verdict.locate(listing, round.heard_at)
+    }
 
     for serial, edit record in verdict.records {
       if not record.hear(serial, round) {
@@ -72,8 +83,14 @@ pub fn judge(rounds: [Round], timing: Timing) -> Verdict {
   verdict
 }
 
+fn Verdict.has_looked_for_the_missing(self, listing: Listing, polled: [Place]) -> Bool {
+  @records.all((serial, record) => listing.has(serial) or record.has_said_done)
+    or @ports.all(port => polled.has(port) or listing.any((_, place) => place == port))
+}
+
 fn Verdict.locate(edit self, listing: Listing, heard_at: Map<Serial, Place>) {
   for serial, place in listing {
+    @ports.add(place)
     if not @records.has(serial) { @records[serial] = Record { place } }
   }
 

@@ -5,7 +5,7 @@ import system
 import tasks
 import ./ledger { Ledger, Note }
 import ./orders { Order }
-import ./places { Place, Serial }
+import ./places { Listing, Place, Serial }
 import ./rack { Rack, Resets }
 import ./rig { Reply, Rig }
 import ./unit { Answer, Timing }
@@ -131,11 +131,20 @@ fn Watch.round(edit self, may_reset: Bool, keep: fn(Ledger)) {
     @record(@rack.finish(outcome.order, outcome.has_worked, Clock.monotonic()))
   }
 
-  has_listing = @locate()
-  polls = poll_all(@rack.places_to_poll(has_listing))
+  listing = try_listing()
+  polls = poll_all(
+    if listing is some(listed) {
+      @rack.places_to_poll(listed)
+    } else {
+      @rack.places_to_poll_blind()
+    }
+  )
+
+  if listing is some(listed) { @record(@rack.locate(@rack.fill_in(listed, polls.answers))) }
   now = Clock.monotonic()
   @record(@rack.hear(polls.answers, now))
-  @blind_since = if has_listing and polls.are_all_sent { none } else { @blind_since else now }
+  is_blind = listing is none or not polls.are_all_sent
+  @blind_since = if is_blind { @blind_since else now } else { none }
 
   resets: Resets = if may_reset { @resets(now) } else { :called_off }
   was_waiting = @rack.is_waiting()
@@ -152,15 +161,11 @@ fn Watch.round(edit self, may_reset: Bool, keep: fn(Ledger)) {
   keep(@night)
 }
 
-// Returns false if the listing failed.
-fn Watch.locate(edit self) -> Bool {
-  listing = rig.list_units() catch e {
+fn try_listing() -> Listing? {
+  rig.list_units() catch e {
     Log.line("{e}")
-    return false
+    return none
   }
-
-  @record(@rack.locate(listing))
-  true
 }
 
 // In a blind round, there's no telling who a reset would hit, or who needs one. But if every short

@@ -97,6 +97,7 @@ test "a unit that's done may be unplugged" {
   })
 
   expect night.history("A") == [] and night.accounts["A"].state == :done
+  expect Rig.rounds.last()?.polled.size == 4  // Nobody looks for it.
 }
 
 test "a soft reset revives a unit, and nobody else notices" {
@@ -398,6 +399,28 @@ test "a neighbor that's never listed again saves before a cycle, and is resumed 
   expect Rig.resets() == ["soft-reset s/h/1 A", "cycle-port s/h/1 A", "cycle-hub s/h"]
   expect night.history("B") == ["asked to save, saved, hub cycle"] and night.time_lost("B") == 40s
   expect night.accounts.all((_, account) => account.state == :testing) and Rig.cut_off == []
+}
+
+test "a unit that's left out is believed even at a port that the listing gives to another" {
+  night = night_with(() => {
+    Rig.freeze("A", cure: :hub)
+    wait(140s)  // The neighbors are asked to save in the next round.
+    Rig.swap_ports("A", "B")
+    Rig.next_listing = places.parse_listing("A s/h/1\nC s/h/3\nD s/g/1\nE t/h/1")
+  })
+
+  expect Rig.orders.has("save s/h/1 B") and Rig.cut_off == []
+  expect night.history("B") == ["asked to save, saved, hub cycle"]
+}
+
+test "a unit that has never been listed doesn't join the night by answering" {
+  night = night_with(() => {
+    Rig.unplug("A")
+    Rig.units.push(Headphones { serial: "F", place: ["s", "h", "1"], status: :paused })
+    Rig.left_out = ["F"]
+  })
+
+  expect not night.accounts.has("F") and not Rig.orders.any(order => order.ends_with(" F"))
 }
 
 test "a unit that's off the bus skips the soft reset" {
@@ -719,7 +742,7 @@ fn check_night(lines: Text, mishaps: Mishaps, is_slow: Bool, renumbers: Bool) {
   (night, excuses) = play_night(lines, mishaps, is_slow, renumbers, ends_blind: false)
   for unit in Rig.units {
     account = night.accounts[unit.serial]
-    if Rig.has_said_done(unit.serial) {
+    if Rig.has_said_done(unit.serial, is_believed: account.state == :done) {
       expect account.state == :done
     } else if unit.is_frozen {
       expect excuses.may_stay_frozen.has(unit.serial) and account.state == :given_up
@@ -773,7 +796,8 @@ test "that holds in each round of a climb's shared cycles" {
 fn check_blind_night(lines: Text, mishaps: Mishaps, is_slow: Bool, renumbers: Bool) {
   (night, _) = play_night(lines, mishaps, is_slow, renumbers, ends_blind: true)
   for unit in Rig.units {
-    if unit.is_frozen or Rig.has_said_done(unit.serial) { continue }
+    is_believed = night.accounts[unit.serial].state == :done
+    if unit.is_frozen or Rig.has_said_done(unit.serial, is_believed) { continue }
     expect unit.status == :testing and night.accounts[unit.serial].state == :testing
   }
 }
@@ -819,6 +843,37 @@ test "a unit that's heard testing while it's unlisted starts its ladder again" {
   )
 
   expect Rig.orders.count(order => order == "cycle-strip s") == 2
+}
+
+test "a unit that's left out isn't judged by an answer that overlaps its resume" {
+  mishaps: Mishaps = [
+    (:fill_storage(1), 0),
+    (:leave_out(0), 0),
+    (:toggle_listing, 0),
+    (:freeze(0, :hub), 2),
+    (:toggle_listing, 12),
+    (:fill_storage(0), 2),
+    (:toggle_listing, 1),
+    (:renumber, 2),
+    (:freeze(0, :soft), 0),
+  ]
+
+  check_night("A s/0, B s/1", mishaps, is_slow: true, renumbers: true)
+  expect Rig.resets() == ["cycle-port s/0 A", "cycle-strip s"]
+}
+
+test "a unit that's left out and finishes fares as a listed one does, even while it's held" {
+  (wait_rounds, state) = each((0, State.done), (5, State.testing))
+  omission: Mishap = each(:leave_out(1), :list_all)
+  mishaps: Mishaps = [
+    (:drop_off_bus(0, none), 3),
+    (:renumber, 1),
+    (omission, wait_rounds),
+    (:finish(1, false), 0),
+  ]
+
+  (night, _) = play_night(mixed_rack, mishaps, is_slow: false, renumbers: false, ends_blind: false)
+  expect night.accounts["B"].state == state
 }
 
 // In the nights below, the rules leave no choice, so the resets and the hours are known exactly.
