@@ -135,6 +135,59 @@ test "units that the listing leaves out are found by their answers, at whichever
   })
 }
 
+// An earlier run left A interrupted. It's listed at s/h/1, never answers, and every reset works.
+fn with_dead_unit(scene: fn()) {
+  with_tool(() => {
+    write_file(
+      "night/ledger.json",
+      `{"accounts":{"A":{"place":["s","h","1"],"state":"interrupted","valid_ms":0,`
+        + `"interruptions":[{"began":"2027-01-07T01:00:00Z","steps":["stopped"]}]}}}`,
+    )
+
+    script_driver(["list"], "A s/h/1\n")
+    Exec.register("rig", Script { code: 1 }, ["poll"])
+    for command in ["soft-reset", "cycle-port", "cycle-hub", "cycle-strip"] {
+      script_driver([command], "")
+    }
+
+    scene()
+  })
+}
+
+// Runs until A is given up, and returns its steps after `stopped by itself`.
+fn dead_unit_steps() -> Text {
+  night = run_command("run night --driver rig --for 15m")
+  expect night.exit_code == 0 and night.stdout == run_command("report night").stdout
+  (_, steps) = night.stdout.cut_text("A       2027-01-07 01:00:00  not over  stopped by itself, ")
+  steps else panic("A's row is missing")
+}
+
+test "a unit that's neither listed nor answering is off the bus" {
+  with_dead_unit(() => {
+    script_driver(["list"], "")
+    expect dead_unit_steps() == "froze, port cycle, hub cycle, strip cycle, given up\n"
+  })
+}
+
+test "the report shows which resets failed or timed out in the driver" {
+  with_dead_unit(() => {
+    failure = each(Script { code: 1 }, Script { steps: [:sleep(1h)] })
+    for command in ["soft-reset", "cycle-hub"] { Exec.register("rig", failure, [command]) }
+    expect dead_unit_steps()
+      == "froze, soft reset failed, port cycle, hub cycle failed, strip cycle, given up\n"
+  })
+}
+
+test "a reset that the reviver never saw end isn't shown as done" {
+  with_dead_unit(() => {
+    Exec.register("rig", Script { steps: [:sleep(33s)], code: 1 }, ["soft-reset"])
+    _ = start_command("run night --driver rig")
+    wait(55s)  // The reset failed at 53 s, and the next round would have taken that in.
+    power_loss()
+    expect run_command("report night").stdout.ends_with("froze, soft reset ordered\n")
+  })
+}
+
 test "a power cut loses only the time since the last round" {
   with_rack(() => {
     _ = start_command("run night --driver rig")

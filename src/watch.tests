@@ -448,7 +448,7 @@ test "a reset that the hardware refuses is passed over" {
     Rig.freeze("A", cure: :port)
   })
 
-  expect night.history("A") == ["froze, soft reset, port cycle, hub cycle"]
+  expect night.history("A") == ["froze, soft reset, port cycle failed, hub cycle"]
 }
 
 test "a unit that's done isn't asked to save, or started again after a cycle" {
