@@ -41,7 +41,7 @@ pub shared type FakeRig {
   pub left_out: List<Text> = [],            // of the listing, though they may be on the bus
   pub lists_all_that_answer: Bool = false,  // even those
   pub next_listing: Listing? = none,        // in place of the true one
-  pub can_switch_ports: Bool = true,
+  pub broken: List<Reset> = [],             // Each of these fails, and does nothing.
   // The units whose power was cut while they were testing.
   pub cut_off: List<Text> = [],
   pub orders: List<Text> = [],
@@ -183,6 +183,7 @@ pub FakeRig is Rig {
     }
 
     outcome = match order {
+      :request(Request { verb: :soft_reset, .. }) if @broken.has(:soft) => :failed("it's refused")
       :request(request) => {
         edit unit = @units[@index_of(request.serial)]
         unit.busy_until = Clock.monotonic() + 1ms * @order_time_ms
@@ -209,7 +210,7 @@ fn Headphones.obey(edit self, request: Request) -> Rig.carry_out {
 }
 
 fn FakeRig.cycle(edit self, switch: Switch) -> Rig.carry_out {
-  if switch.kind is :port and not @can_switch_ports { return :failed("the hub can't do that") }
+  if @broken.has(switch.kind.reset) { return :failed("the switch is broken") }
   if switch.owner is some(owner)
       and @units.any(
         unit => unit.is_reachable() and unit.place == switch.path and unit.serial != owner

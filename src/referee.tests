@@ -49,6 +49,8 @@ pub data Foul { what: Text, why: Text }
 pub data Verdict {
   records: Map<Serial, Record> = Map(),
   ports: Set<Place> = Set(),
+  // The resets that reached each unit before it was done, as the report should word them.
+  resets: Map<Serial, List<Text>> = Map(),
   fouls: List<Foul> = [],
 }
 
@@ -231,6 +233,17 @@ fn Verdict.take_in(edit self, attempt: Attempt, now: MonotonicTime, timing: Timi
 
     record.testing_at = none
     record.may_go_unpolled = true
+    if attempt.reset_name() is some(name) and not record.is_done {
+      @resets.get_or_insert(serial, [])
+        .push(if attempt.has_worked { name } else { "{name} failed" })
+    }
+  }
+}
+
+fn Attempt.reset_name(self) -> Text? {
+  match @order {
+    :request(request) => if request.verb is :soft_reset { "soft reset" } else { none }
+    :cycle(switch) => "{switch.kind.name} cycle"
   }
 }
 

@@ -30,12 +30,22 @@ fn night_with(story: concurrent fn()) -> Ledger {
   night
 }
 
-// Every order was called for, and every unit has at least the time that its answers earned it.
+// Every order was called for, every unit has at least the time that its answers earned it, and its
+// rows show each of its resets as the hardware took it.
 fn expect_fair_play(night: Ledger) {
   verdict = referee.judge(Rig.rounds, hour_long.timing)
   expect verdict.fouls == []
   for serial, record in verdict.records {
     expect night.accounts[serial].valid_time >= record.time_owed
+
+    steps = night.accounts[serial].interruptions.flat_map(each => copy each.steps)
+    labels = steps.map(step => "{step.label()}")
+    shown = labels.filter(label => label.contains("reset") or label.contains("cycle"))
+    resets = verdict.resets.get(serial) else []
+
+    // The referee can't always tell from which round a unit that's left out counted as done.
+    is_in_doubt = record.has_said_done and not record.is_done and not Rig.has_said_done(serial)
+    expect shown == if is_in_doubt { resets.first_items(shown.size) } else { resets }
   }
 }
 
@@ -444,7 +454,7 @@ test "a missing unit's old port isn't cycled once another unit has that number" 
 
 test "a reset that the hardware refuses is passed over" {
   night = night_with(() => {
-    Rig.can_switch_ports = false
+    Rig.broken = [:port]
     Rig.freeze("A", cure: :port)
   })
 
@@ -777,6 +787,34 @@ test "a unit that answers has just the same night, whether or not the listing ha
   })
 
   expect outcomes[1] == outcomes[0]
+}
+
+type BrokenResets = List<Reset> where it.size <= 4
+
+test "whichever resets are broken, each row shows what became of each of its resets" (
+  layout: Layout,
+  mishaps: Mishaps,
+  broken: BrokenResets,
+  is_slow: Bool,
+  renumbers: Bool,
+) {
+  Rig.broken = broken
+  _ = play_night(fake_rig.lines_of(layout), mishaps, is_slow, renumbers, ends_blind: false)
+}
+
+test "a cycle that fails is shown so for each neighbor, and rewrites no earlier row" {
+  night = night_with(() => {
+    Rig.freeze("A", cure: :hub)
+    wait(10m)
+    Rig.set_status("C", :done)
+    Rig.broken = [:hub, :strip]
+    Rig.freeze("A", cure: :hub)
+  })
+
+  expect night.history("B")[..2]
+    == ["asked to save, saved, hub cycle", "asked to save, saved, hub cycle failed"]
+  expect night.history("C") == ["asked to save, saved, hub cycle"]
+  expect night.history("D") == ["asked to save, saved, strip cycle failed"]
 }
 
 test "whenever the listing fails for good, every unit that's able to test ends up testing" (
