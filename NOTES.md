@@ -3,8 +3,6 @@
 ## Open questions
 - **Should a unit that has never been listed join the night by answering a poll?** Here it doesn't, as
   the listing is what tells a unit from any other device. So it isn't asked to save before a cycle.
-- **Should the report show trouble with the driver?** Here only the log does. The report doesn't say
-  that the listing was failing, and shows a reset that the driver refused as if it had been done.
 - **Should a frozen unit start its ladder again when it's moved to another hub?** Here it keeps its
   height, counted up from its port. So its new hub may be skipped, and if it's now deeper in the tree
   its strip is cycled a second time. Starting again could go on all night if hubs change their names.
@@ -18,6 +16,7 @@
 6. A unit that's beyond saving doesn't keep its neighbors from testing.
 7. A unit that answers at a known port is never taken for frozen, or left unasked before a cycle,
    because the listing left it out.
+8. The report never shows a reset that failed as one that worked.
 
 ## Other rules
 - There's no roster. A unit joins the night when it's first listed, so one that never gets onto the bus
@@ -42,6 +41,9 @@
 - If that doesn't help, each gets the milder resets that it skipped before anything wider.
 - Each reset is tried once until the unit tests again, even if the driver says that it failed. But a
   soft reset or a port cycle that failed at a port which the unit had left is sent to the new one.
+- A reset whose command fails or times out is shown as `hub cycle failed`, and so on, in every row that
+  has it. Until the next round after its command ends, it's shown as `hub cycle ordered`. It stays that
+  way if the reviver is killed first.
 - A cycle counts as tried for every unit under it that didn't save.
 - A unit with nothing left to try is given up. It's still polled, and counts again if it comes back.
   One that keeps freezing isn't given up, as long as each climb revives it.

@@ -38,6 +38,9 @@ It logs what it does to standard error, and then prints a report like this:
     HP-3    2027-01-07 09:00:11   2s  asked to save, saved, hub cycle
     HP-5    2027-01-07 09:00:11   5s  froze, soft reset, port cycle
 
+A reset that the driver refused, or that timed out, is shown as `hub cycle failed`, and so on. One
+whose result isn't known, because it's still running or the reviver was killed, is `hub cycle ordered`.
+
 ## The driver
 The driver is your program for the hardware. It's run once for each command, many at a time, and
 exits with 0 if the command worked. A place is a strip, any hubs below it, and a port, as in
@@ -95,6 +98,8 @@ later, since only 64 run at once. src/rules.stet defines the terms that they use
   has tested or finished, or the reviver is restarted.
 - Only resets that are called for are ordered. Unless a wider one is called for too, each is ordered
   as soon as resets are allowed and the units that it affects are ready.
+- The ledger is told that a reset worked only if the driver said so. If it didn't, that's noted for
+  each unit that it was ordered for and that isn't done.
 
 **Hours**
 - A unit earns exactly the time from one answer of `testing` to the next, once, and under the serial
@@ -112,7 +117,8 @@ restarting; saving the ledger; and the interruptions and the report. Whether an 
 right unit after ports are renumbered depends on your driver's check of the serial number.
 
 The tests play whole nights on simulated racks. A referee that sees only the hardware's side objects
-to any order that the rules didn't call for, and puts a floor under each unit's hours. Generated
+to any order that the rules didn't call for, puts a floor under each unit's hours, and checks that
+each reset is reported as the hardware took it. Generated
 nights vary the rack and overlap freezes, dead and finished units, renumbering and failed listings,
 and check that the hours never exceed the true ones. For a lone freeze the resets and the hours are
 checked exactly, and for units that fail together, the resets. Other nights have a listing that comes

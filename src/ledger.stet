@@ -17,17 +17,21 @@ pub type Step =
   | asked_to_save
   | saved
   | save_timed_out
+  | reset_ordered(Reset)  // One of the next two takes its place when the driver is done.
   | reset(Reset)
+  | reset_failed(Reset)
   | given_up
 
-pub fn Step.label(self) -> Str {
+pub fn Step.label(self) -> Text {
   match self {
     :froze => "froze"
     :stopped => "stopped by itself"
     :asked_to_save => "asked to save"
     :saved => "saved"
     :save_timed_out => "save timed out"
+    :reset_ordered(reset) => "{reset.label} ordered"
     :reset(reset) => reset.label
+    :reset_failed(reset) => "{reset.label} failed"
     :given_up => "given up"
   }
 }
@@ -107,6 +111,11 @@ fn Account.record(edit self, news: News, now: Moment) {
 
 fn Account.add_step(edit self, step: Step, now: Moment) {
   if edit @interruptions.last() is some(latest) and latest.ended is none {
+    if step is :reset(reset) | :reset_failed(reset)
+        and latest.steps.last() == :reset_ordered(reset) {
+      _ = latest.steps.pop()
+    }
+
     latest.steps.push(step)
   } else {
     @interruptions.push(Interruption { began: now, steps: [step] })

@@ -49,3 +49,10 @@ pub fn Order.port(self) -> List<Name>? {
     :cycle(switch) => if switch.kind is :port { switch.path } else { none }
   }
 }
+
+pub fn Order.reset(self) -> Reset? {
+  match self {
+    :request(request) => if request.verb is :soft_reset { :soft } else { none }
+    :cycle(switch) => switch.kind.reset
+  }
+}

@@ -369,6 +369,9 @@ pub fn Rack.plan(edit self, now: MonotonicTime, resets: Resets) -> Plan {
     }
   }
 
+  // Ordering a reset doesn't make it one that worked.
+  claim every note in result.notes { note.news is not :step(:reset(_)) }
+
   // A plan earns nobody any time, and no time runs across a cycle, a save or a soft reset.
   claim every note in result.notes { note.news is :step(_) }
   claim every index, before in old @units {
@@ -432,7 +435,7 @@ fn act_on(decision: Decision, edit units: [Unit], now: MonotonicTime, timing: Ti
   }
 
   claim are_pending(result.requests, old units, units, units.size)
-  claim every note in result.notes { note.news is :step(_) }
+  claim every note in result.notes { note.news is :step(step) and step is not :reset(_) }
 
   var actions = Actions {}
   for index, edit unit in units {
@@ -475,7 +478,7 @@ fn Actions.note(edit self, unit: Unit, step: Step) { @notes.push(unit.note(:step
 
 fn Actions.cycle(edit self, edit unit: Unit, switch: Switch) {
   if unit.hold is :unasked(_) | :saving(_) { @note(unit, :save_timed_out) }
-  if not unit.is_done { @note(unit, :reset(switch.kind.reset)) }
+  if not unit.is_done { @note(unit, :reset_ordered(switch.kind.reset)) }
   unit.begin_cycle(switch)
 }
 
@@ -489,7 +492,7 @@ fn Actions.treat(edit self, edit unit: Unit, remedy: Remedy) {
   unit.release()
   if remedy is :soft_reset {
     @requests.push(unit.begin_soft_reset())
-    @note(unit, :reset(:soft))
+    @note(unit, :reset_ordered(:soft))
     return
   }
 
@@ -500,6 +503,17 @@ fn Actions.treat(edit self, edit unit: Unit, remedy: Remedy) {
 pub fn Rack.finish(edit self, order: Order, has_worked: Bool, now: MonotonicTime) -> List<Note> {
   claim every note in result { note.news is :step(_) }
   claim every index, before in old @units { @units[index].testing_at == before.testing_at }
+
+  // A reset is noted as done only if it worked. If it didn't, each unit that it was for is told so.
+  claim has_worked or every note in result { note.news is not :step(:reset(_)) }
+  claim every unit in old @units {
+    if not has_worked
+        and unit.pending == order
+        and not unit.is_done
+        and order.reset() is some(reset) {
+      result.has(unit.note(:step(:reset_failed(reset))))
+    }
+  }
 
   // A unit has saved only once the driver says that a save for its own serial number worked.
   claim every index, before in old @units {

@@ -310,5 +310,7 @@ pub fn Unit.finish(edit self, has_worked: Bool, now: MonotonicTime, timing: Timi
     }
   }
 
-  none
+  if @is_done { return none }
+  reset = try order.reset()
+  :step(if has_worked { :reset(reset) } else { :reset_failed(reset) })
 }

@@ -39,7 +39,7 @@ fn expect_fair_play(night: Ledger) {
     expect night.accounts[serial].valid_time >= record.time_owed
 
     steps = night.accounts[serial].interruptions.flat_map(each => copy each.steps)
-    labels = steps.map(step => "{step.label()}")
+    labels = steps.map(step => step.label())
     shown = labels.filter(label => label.contains("reset") or label.contains("cycle"))
     resets = verdict.resets.get(serial) else []
 
