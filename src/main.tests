@@ -188,6 +188,24 @@ test "a reset that the reviver never saw end isn't shown as done" {
   })
 }
 
+test "the report counts the rounds whose listing failed, across restarts" {
+  with_rack(() => {
+    for count in ["1 round", "2 rounds"] {
+      reviver = start_command("run night --driver rig --for 30s")
+      wait(5s)
+      script_driver(["list"], "A s/h/1\nB s/h/2\nA s/h/3\n")
+      wait(10s)
+      script_driver(["list"], "A s/h/1\nB s/h/2\n")
+      expect reviver.wait_for_exit(1m) == 0
+      expect reviver.stdout() == run_command("report night").stdout
+      expect reviver.stdout().ends_with(
+        "testing\n\nThe listing failed in {count}, so resets had to wait. "
+          + "Last reason: serial number A is at two places\n"
+      )
+    }
+  })
+}
+
 test "a power cut loses only the time since the last round" {
   with_rack(() => {
     _ = start_command("run night --driver rig")
