@@ -206,6 +206,53 @@ test "the report counts the rounds whose listing failed, across restarts" {
   })
 }
 
+type ListingFault = exits_with_error | hangs | bad_line | serial_twice | place_twice
+
+fn listing_script(fault: ListingFault) -> Script {
+  match fault {
+    :exits_with_error => Script { steps: [:stderr("the bus\nis busy\n")], code: 3 }
+    :hangs => Script { steps: [:sleep(1h)] }
+    :bad_line => Script { steps: [:stdout("A s/h/1\nB\n")] }
+    :serial_twice => Script { steps: [:stdout("É s/h/1\nÉ s/h/2\n")] }
+    :place_twice => Script { steps: [:stdout("A s/h/1\nB s/h/1\n")] }
+  }
+}
+
+test "whichever listings fail, and however, the report counts them and gives the log's last reason" (
+  runs: [[ListingFault?; 3]; 2],
+) {
+  with_rack(() => {
+    var count = 0, last_reason = ""
+    for faults in runs {
+      script_driver(["list"], "A s/h/1\nB s/h/2\n")
+
+      // The third fault hits the round that ends the night.
+      reviver = start_command("run night --driver rig --for 30s --command-timeout 2s")
+      for fault in faults {
+        wait(5s)
+        script_driver(["list"], "A s/h/1\nB s/h/2\n")
+        if fault is some(kind) {
+          Exec.register("rig", listing_script(kind), ["list"])
+          count += 1
+        }
+
+        wait(5s)
+      }
+
+      expect reviver.wait_for_exit(1m) == 0
+      for line in reviver.stderr().lines() {
+        if line.cut_text("can't list the units: ") is (_, some(reason)) { last_reason = reason }
+      }
+
+      report = run_command("report night").stdout
+      expect report == reviver.stdout()
+      rounds = if count == 1 { "1 round" } else { "{count} rounds" }
+      line = "The listing failed in {rounds}, so resets had to wait. Last reason: {last_reason}\n"
+      expect report.cut_text("\n\n").1 == if count == 0 { none } else { line }
+    }
+  })
+}
+
 test "a power cut loses only the time since the last round" {
   with_rack(() => {
     _ = start_command("run night --driver rig")
