@@ -60,6 +60,8 @@
 - A listing with a bad line, or with a serial number or a place twice, is refused whole. At the start
   that's an error. Later on, every reset waits for a good listing. Meanwhile every port that has been
   listed is polled, and a paused unit is resumed at the port where it answers.
+- If any round's listing failed or was refused, the report ends with how many did, across restarts, and
+  the last reason in the log's words. The check at the start isn't a round.
 - A name can't contain a space, a slash or an ASCII control character, or begin with `-` or `+`.
 - An interruption lasts until the unit is testing or done, however many resets it takes.
 - The report rounds hours down, and gives local times. Setting the clock during an interruption changes

@@ -40,6 +40,9 @@ It logs what it does to standard error, and then prints a report like this:
 
 A reset that the driver refused, or that timed out, is shown as `hub cycle failed`, and so on. One
 whose result isn't known, because it's still running or the reviver was killed, is `hub cycle ordered`.
+If the listing failed in any round of the night, the report ends with a line such as this:
+
+    The listing failed in 2 rounds, so resets had to wait. Last reason: serial number A is at two places
 
 ## The driver
 The driver is your program for the hardware. It's run once for each command, many at a time, and

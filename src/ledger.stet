@@ -65,11 +65,22 @@ pub data Account {
 
 Account is Json { valid_time as "valid_ms" }
 
-pub type Ledger { pub readonly accounts: Map<Serial, Account> = Map() }
+// The rounds whose listing failed or was refused.
+pub data FailedListings { rounds: Int, last_reason: Text }
+
+pub type Ledger {
+  pub readonly accounts: Map<Serial, Account> = Map(),
+  pub readonly failed_listings: FailedListings? = none,
+}
 
 pub Ledger is Json { is_saved = true }
 
 pub fn Ledger.new() -> Ledger { Ledger {} }
+
+pub fn Ledger.record_failed_listing(edit self, reason: Str) {
+  rounds = (@failed_listings?.rounds else 0) + 1
+  @failed_listings = FailedListings { rounds, last_reason: reason }
+}
 
 spec fn earned(news: News) -> Duration {
   if news is :testing(valid_time) { valid_time } else { 0s }

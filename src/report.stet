@@ -1,8 +1,9 @@
-// The morning report: a table of the units, and then the story of each interruption.
+// The morning report: a table of the units, the story of each interruption, and any trouble with
+// the listing.
 import time
 import unicode
 import zone { Zone }
-import ./ledger { Interruption, Ledger }
+import ./ledger { FailedListings, Interruption, Ledger }
 import ./places
 
 pub fn text(night: Ledger, time_zone: Zone) -> Text {
@@ -28,9 +29,18 @@ pub fn text(night: Ledger, time_zone: Zone) -> Text {
     }
   }
 
-  units = unicode.format_table(summary, [:left, :left, :right, :right])
-  if details.size == 1 { return units }
-  "{units}\n{unicode.format_table(details, [:left, :left, :right])}"
+  var report = unicode.format_table(summary, [:left, :left, :right, :right])
+  if details.size > 1 {
+    report.add("\n{unicode.format_table(details, [:left, :left, :right])}")
+  }
+
+  if night.failed_listings is some(failed) { report.add("\n{failed_listings_text(failed)}\n") }
+  report
+}
+
+fn failed_listings_text(failed: FailedListings) -> Text {
+  rounds = if failed.rounds == 1 { "1 round" } else { "{failed.rounds} rounds" }
+  "The listing failed in {rounds}, so resets had to wait. Last reason: {failed.last_reason}"
 }
 
 // Rounds down, so that a unit never seems to have reached a target that it missed.

@@ -27,3 +27,21 @@ test "the report lists units by serial number, with their interruptions in local
 
     """
 }
+
+test "trouble with the listing comes last, after the interruptions" {
+  var night = Ledger.new()
+  night.record(Note { serial: "A", news: :found(["s", "1"]) }, Moment.epoch())
+  night.record(Note { serial: "A", news: :step(:froze) }, Moment.epoch())
+  for round in 1..=1200 { night.record_failed_listing("reason {round}") }
+
+  expect text(night, zone.parse_posix("UTC0") else panic("that's a zone")) == """
+    SERIAL  PLACE  VALID HOURS  INTERRUPTIONS  STATE
+    A       s/1          0.000              1  interrupted
+
+    SERIAL  INTERRUPTED AT            FOR  WHAT HAPPENED
+    A       1970-01-01 00:00:00  not over  froze
+
+    The listing failed in 1200 rounds, so resets had to wait. Last reason: reason 1200
+
+    """
+}

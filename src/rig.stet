@@ -1,5 +1,4 @@
 // The rack's hardware.
-import error
 import system
 import ./orders { Order }
 import ./places { Listing, Place, Serial }
@@ -16,10 +15,16 @@ pub port Rig {
   carry_out(order: Order) within forever -> done | failed(reason: Text)
 }
 
+pub data ListingFailure { reason: LogLine }
+
+pub ListingFailure is Shown {
+  fn text(self) -> LogLine { "can't list the units: {@reason}" }
+}
+
 pub fn list_units() -> Listing {
   match Rig.list() {
     :listed(listing) => listing
-    :failed(reason) => fail error.other("can't list the units: {system.unquoted_line(reason)}")
-    :timed_out | :canceled | :malformed => fail error.other("can't list the units")
+    :failed(reason) => fail ListingFailure { reason: system.unquoted_line(reason) }
+    :timed_out | :canceled | :malformed => fail ListingFailure { reason: "it was cut short" }
   }
 }

@@ -131,7 +131,7 @@ fn Watch.round(edit self, may_reset: Bool, keep: fn(Ledger)) {
     @record(@rack.finish(outcome.order, outcome.has_worked, Clock.monotonic()))
   }
 
-  listing = try_listing()
+  listing = @list_units()
   polls = poll_all(
     if listing is some(listed) {
       @rack.places_to_poll(listed)
@@ -161,9 +161,11 @@ fn Watch.round(edit self, may_reset: Bool, keep: fn(Ledger)) {
   keep(@night)
 }
 
-fn try_listing() -> Listing? {
+// Returns none if the listing failed.
+fn Watch.list_units(edit self) -> Listing? {
   rig.list_units() catch e {
     Log.line("{e}")
+    @night.record_failed_listing(e.reason.unquoted())
     return none
   }
 }
