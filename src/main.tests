@@ -178,6 +178,23 @@ test "the report shows which resets failed or timed out in the driver" {
   })
 }
 
+test "a dead unit that turns up deeper in the tree doesn't have its strip cycled again" {
+  with_dead_unit(() => {
+    reviver = start_command("run night --driver rig --for 15m")
+    while not Exec.calls.has(["rig", "cycle-strip", "s"]) { wait(10s) }
+    script_driver(["list"], "A s/g/x/1\n")
+    expect reviver.wait_for_exit(20m) == 0
+    expect reviver.stdout() == """
+      SERIAL  PLACE    VALID HOURS  INTERRUPTIONS  STATE
+      A       s/g/x/1        0.000              1  given up
+
+      SERIAL  INTERRUPTED AT            FOR  WHAT HAPPENED
+      A       2027-01-07 01:00:00  not over  stopped by itself, froze, soft reset, port cycle, hub cycle, strip cycle, given up
+
+      """
+  })
+}
+
 test "a reset that the reviver never saw end isn't shown as done" {
   with_dead_unit(() => {
     Exec.register("rig", Script { steps: [:sleep(33s)], code: 1 }, ["soft-reset"])
