@@ -68,13 +68,14 @@ pub type Chain = List<Hub> where it.size <= 3
 pub data Spot { is_on_second_strip: Bool, hubs: Chain }
 pub type Layout = List<Spot> where 1 <= it.size <= 7
 
+pub fn Spot.branch(self) -> Text {
+  strip = if @is_on_second_strip { "t" } else { "s" }
+  "{strip}{@hubs.map(hub => "/{hub.name}").join("")}"
+}
+
 // A listing for `FakeRig.new`, in which the units of one hub are next to each other.
 pub fn lines_of(layout: Layout) -> Text {
-  branches = layout.map(spot => {
-    strip = if spot.is_on_second_strip { "t" } else { "s" }
-    "{strip}{spot.hubs.map(hub => "/{hub.name}").join("")}"
-  })
-
+  branches = layout.map(spot => spot.branch())
   var lines = List<Text>()
   for index, branch in branches.sorted() { lines.push("U{index} {branch}/{index}") }
   lines.join(",")
@@ -126,6 +127,10 @@ pub fn FakeRig.set_status(edit self, serial: Str, status: Status) {
 
 pub fn FakeRig.swap_ports(edit self, first: Str, second: Str) {
   @units.edit_two(@index_of(first), @index_of(second), (a, b) => swap(edit a.place, edit b.place))
+}
+
+pub fn FakeRig.move(edit self, serial: Str, place: Str) {
+  @units[@index_of(serial)].place = places.parse_place(place) else panic("{place} isn't a place")
 }
 
 // Passes the port numbers of each hub along by one unit.

@@ -38,6 +38,7 @@ pub data Record {
   had: Set<Depth> = Set(),
   used_up: Set<Depth> = Set(),
   refused: Depth? = none,
+  cycled: Set<List<Name>> = Set(),  // the hubs and strips that it has used up, by name
   // Its answer in the last round, if that was `testing` and no order has reached it since.
   testing_at: MonotonicTime? = none,
   // The time between such answers. It may earn more, if it's heard at a place that isn't its own.
@@ -104,6 +105,10 @@ fn Verdict.locate(edit self, listing: Listing, heard_at: Map<Serial, Place>) {
       record.used_up.swap_remove(depth)
     }
 
+    // It keeps its height above its port.
+    shift = place.size - record.place.size
+    record.had = Set.of(record.had.map(depth => depth + shift))
+    record.used_up = Set.of(record.used_up.map(depth => depth + shift))
     record.place = place
   }
 }
@@ -137,6 +142,7 @@ fn Record.hear(edit self, serial: Serial, round: Round) -> Bool {
   } else {
     // It's back, though no listing has it. Its ladder starts again, unless it was being held.
     @used_up.clear()
+    @cycled.clear()
   }
 
   if reply == :done { @has_said_done = true }
@@ -144,6 +150,10 @@ fn Record.hear(edit self, serial: Serial, round: Round) -> Bool {
 }
 
 fn Record.is_frozen(self) -> Bool { @bad_polls >= 3 }
+
+fn Record.skips(self, depth: Depth) -> Bool {
+  1 <= depth < @place.size and @cycled.has(@place[..depth])
+}
 
 fn starts_with(path: [Name], start: [Name]) -> Bool { path.first_items(start.size) == start }
 
@@ -198,10 +208,11 @@ fn Verdict.foul_in_cycle(self, switch: Switch, round: Round, timing: Timing) -> 
 
 // Whether the unit is frozen, hasn't used this reset up, and has nothing milder left to try.
 fn Verdict.is_next(self, record: Record, depth: Depth) -> Bool {
-  if not record.is_frozen() or record.used_up.has(depth) { return false }
+  if not record.is_frozen() or record.used_up.has(depth) or record.skips(depth) { return false }
   is_port_taken = not record.is_listed and @under(record.place).any(other => other.is_listed)
   mildest = record.place.size + if record.is_listed { 1 } else if is_port_taken { -1 } else { 0 }
-  depth <= mildest and every milder in depth + 1..=mildest { record.had.has(milder) }
+  depth <= mildest
+    and every milder in depth + 1..=mildest { record.had.has(milder) or record.skips(milder) }
 }
 
 // Whether two of a hub's units have just frozen, on different branches of it.
@@ -249,7 +260,19 @@ fn Attempt.reset_name(self) -> Text? {
 
 fn Record.reset(edit self, depth: Depth, attempt: Attempt, booted_at: MonotonicTime) {
   @had.add(depth)
-  if not @has_saved { @used_up.add(depth) }
+  if not @has_saved {
+    // It has now climbed past any that it skipped.
+    for milder in depth + 1..@place.size {
+      if @skips(milder) {
+        @had.add(milder)
+        @used_up.add(milder)
+      }
+    }
+
+    @used_up.add(depth)
+    if depth < @place.size { @cycled.add(@place[..depth]) }
+  }
+
   @refused = if depth >= @place.size and not attempt.has_worked { depth } else { none }
   self = Record { ..self, bad_polls: 0, booted_at, asked_at: none, has_saved: false }
 }

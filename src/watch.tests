@@ -1,7 +1,7 @@
 // Whole nights on a simulated rack, in simulated time.
 import sim
 import system { FakeLog }
-import ./fake_rig { FakeRig, Headphones, Layout }
+import ./fake_rig { FakeRig, Headphones, Layout, Spot }
 import ./ledger { Reset, State }
 import ./orders { Request }
 import ./referee
@@ -597,6 +597,26 @@ test "a restart climbs the ladder again for a unit that was given up" {
   expect watch_for(10m, evening).accounts["A"].state == :testing
 }
 
+test "a unit that moves deeper and back again before its next reset still gets its strip" {
+  _ = night_with(() => {
+    Rig.freeze("A")
+    while not Rig.orders.has("cycle-hub s/h") { wait(10s) }
+    wait(20s)
+    Rig.move("A", "s/h/x/1")
+    wait(10s)
+    Rig.move("A", "s/h/1")
+  })
+
+  expect Rig.resets()[2..] == ["cycle-hub s/h", "cycle-strip s"]
+}
+
+test "a hub is cycled again for a new freeze, or after a restart" {
+  Rig.freeze("A", cure: :hub)
+  evening = night_with(() => Rig.freeze("A"))
+  _ = watch_for(10m, evening)
+  expect Rig.orders.count(order => order == "cycle-hub s/h") == 3
+}
+
 test "a restart leaves alone a unit that was done and has been unplugged" {
   Rig.set_status("A", :done)
   evening = watch_for(1m, Ledger.new())
@@ -914,6 +934,30 @@ test "a unit that's left out and finishes fares as a listed one does, even while
   expect night.accounts["B"].state == state
 }
 
+type Moves = List<(Spot, Rounds)> where it.size <= 8
+
+test "wherever and whenever a dead unit moves, no hub or strip is cycled twice" (
+  layout: Layout,
+  moves: Moves,
+  is_slow: Bool,
+) {
+  Rig.units = FakeRig(fake_rig.lines_of(layout)).units
+  Rig.order_time_ms = if is_slow { 12_000 } else { 0 }
+  night = night_with(() => {
+    Rig.freeze("U0")
+    for (spot, rounds) in moves {
+      wait(20s * rounds)
+      Rig.move("U0", "{spot.branch()}/0")
+    }
+  })
+
+  shared = Rig.resets().filter(order => not order.ends_with(" U0"))
+  expect shared.all(order => shared.count(other => other == order) == 1)
+  expect night.accounts.all((serial, account) => {
+    account.state == if serial == "U0" { State.given_up } else { State.testing }
+  })
+}
+
 // In the nights below, the rules leave no choice, so the resets and the hours are known exactly.
 
 type Bystander = testing | unable_to_save | done
@@ -995,6 +1039,40 @@ test "a lone freeze costs just the resets up to its cure, and just the time that
     account = night.accounts[unit.serial]
     expect (account.state, night.time_lost(unit.serial), account.interruptions.size) == expected
   }
+}
+
+test "a dead unit that moves after each reset keeps its height, and skips what it has had" (
+  spots: [Spot; 7],
+) {
+  check_moving_climb(spots.map(spot => "{spot.branch()}/0"))
+}
+
+test "that holds if a hub is renamed after it was skipped" {
+  check_moving_climb(["s/h/0", "s/h/0", "s/h/0", "s/h/x/0", "s/g/x/0"])
+  expect Rig.resets()[2..] == ["cycle-hub s/h", "cycle-strip s"]
+}
+
+// The unit is at the first stop when it freezes, and goes on to the next after each reset.
+fn check_moving_climb(stops: [Text]) {
+  var resets = List<Text>(), height = 0
+  loop {
+    Rig.units = FakeRig("A {stops[min(resets.size, stops.size - 1)]}").units
+    ladder = ladder_of(Rig.units[0]).map(((_, order, _)) => copy order)
+    while height < ladder.size and resets.has(ladder[height]) { height += 1 }
+    resets.push(ladder.get(height) else break)
+    height += 1
+  }
+
+  Rig.move("A", stops[0])
+  _ = night_with(() => {
+    Rig.freeze("A")
+    for _ in 0..100 {
+      Rig.move("A", stops[min(Rig.resets().size, stops.size - 1)])
+      wait(10s)
+    }
+  })
+
+  expect Rig.resets() == resets
 }
 
 type Lateness = Int where 0 <= it <= 2  // in rounds
