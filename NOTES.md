@@ -3,9 +3,6 @@
 ## Open questions
 - **Should a unit that has never been listed join the night by answering a poll?** Here it doesn't, as
   the listing is what tells a unit from any other device. So it isn't asked to save before a cycle.
-- **Should a frozen unit start its ladder again when it's moved to another hub?** Here it keeps its
-  height, counted up from its port. So its new hub may be skipped, and if it's now deeper in the tree
-  its strip is cycled a second time. Starting again could go on all night if hubs change their names.
 
 ## Rules that must always hold
 1. My unit never loses power for a neighbor's sake until it has saved its place or timed out.
@@ -17,6 +14,7 @@
 7. A unit that answers at a known port is never taken for frozen, or left unasked before a cycle,
    because the listing left it out.
 8. The report never shows a reset that failed as one that worked.
+9. One freeze never has the same hub or strip cycled twice in a run.
 
 ## Other rules
 - There's no roster. A unit joins the night when it's first listed, so one that never gets onto the bus
@@ -45,6 +43,9 @@
   has it. Until the next round after its command ends, it's shown as `hub cycle ordered`. It stays that
   way if the reviver is killed first.
 - A cycle counts as tried for every unit under it that didn't save.
+- Wherever a frozen unit moves, it skips a hub or a strip whose name has been cycled for it, until it
+  tests or finishes. Otherwise it keeps its height on the ladder, counted up from its port. A rung that
+  it skipped counts as tried once it has had a wider cycle.
 - A unit with nothing left to try is given up. It's still polled, and counts again if it comes back.
   One that keeps freezing isn't given up, as long as each climb revives it.
 - A save that fails is asked for again each round, until the save timeout.

@@ -62,6 +62,11 @@ exits with 0 if the command worked. A place is a strip, any hubs below it, and a
 Ports may be renumbered at any time, so **a command with a SERIAL has to fail, and do nothing, if it
 finds another unit at PLACE.** Strips and hubs should keep their names.
 
+A frozen unit that moves skips any hub or strip whose name has already been cycled for it, until it
+tests or finishes, or the reviver is restarted. Otherwise it keeps its height on the ladder, since a
+move can't be told from a renamed hub. So its new hub or strip may never be cycled for it, and one
+that changes both its name and its height above the unit may be cycled again.
+
 A command may leave a helper running, such as the player of a test. Send the helper's output and
 errors to a file, since nobody reads them once the command has ended. A `list` whose output is still
 held open by a helper counts as failed.
@@ -92,13 +97,14 @@ later, since only 64 run at once. src/rules.stet defines the terms that they use
 
 **Which reset**
 - A unit that fails alone calls for the mildest reset that it hasn't tried and that can reach it, as
-  NOTES.md defines those. A reset counts as tried only if it was ordered. But a unit that's moved to
-  another hub keeps its height on the ladder, so the new hub may count as tried.
+  NOTES.md defines those. A rung counts as tried only if it was ordered, or was skipped as a repeat on
+  the way to a wider one. A unit that moves keeps its height, so its new hub may count as tried.
 - Units that fail together call for the nearest hub above them all. Once they've stopped waiting for
   other neighbors to freeze, none of them is reset by itself, and a round orders at most one cycle
   that reaches them. It's of that hub, unless another unit calls for a wider one.
 - A unit that was frozen when its hub or strip was cycled doesn't call for that rung again until it
-  has tested or finished, or the reviver is restarted.
+  has tested or finished, or the reviver is restarted. Nor does it call for a hub or a strip of that
+  name, wherever it moves. Another frozen unit still may.
 - Only resets that are called for are ordered. Unless a wider one is called for too, each is ordered
   as soon as resets are allowed and the units that it affects are ready.
 - The ledger is told that a reset worked only if the driver said so. If it didn't, that's noted for
@@ -124,7 +130,7 @@ to any order that the rules didn't call for, puts a floor under each unit's hour
 each reset is reported as the hardware took it. Generated
 nights vary the rack and overlap freezes, dead and finished units, renumbering and failed listings,
 and check that the hours never exceed the true ones. For a lone freeze the resets and the hours are
-checked exactly, and for units that fail together, the resets. Other nights have a listing that comes
+checked exactly, and for units that fail together or a dead unit that moves, the resets. Other nights have a listing that comes
 and goes, or fails for good. A night whose listing leaves out units that answer has to match the same
 night with a full listing. Scripts run the built program on the pretend rack, on 1,000 units, with
 few file descriptors, and with a driver that leaves helpers running. It hasn't met real hardware.

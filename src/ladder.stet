@@ -117,7 +117,7 @@ fn mildest_rung(unit: Unit, units: [Unit]) -> Rung? {
 fn could_work(unit: Unit, rung: Rung, units: [Unit]) -> Bool {
   claim result == not rules.is_ruled_out(rung, unit, units)
 
-  if unit.tried.has(rung) { return false }
+  if unit.tried.has(rung) or unit.has_had_cycle(rung) { return false }
   if unit.is_listed { return true }
 
   // A soft reset can't reach a unit that's off the bus. And if another unit has turned up at its
@@ -131,7 +131,7 @@ fn switch_at(unit: Unit, rung: Rung) -> Switch {
 
   claim rules.is_own_switch(result, unit) and rules.rung_of(result, unit) == rung
 
-  path = copy unit.place[..unit.place.size + 1 - rung]
+  path = copy unit.path_at(rung)
   if rung == port_rung { return Switch { kind: :port, path, owner: unit.serial } }
   Switch { kind: if rung == unit.place.size { :strip } else { :hub }, path }
 }

@@ -4,7 +4,7 @@ part proofs/rack
 import ./ladder { Remedy }
 import ./ledger { Ledger, Note, Step }
 import ./orders { Order, Request, Switch, Verb }
-import ./places { Listing, Place, Serial }
+import ./places { Listing, Name, Place, Serial }
 import ./rules
 import ./unit { Answer, Hold, Timing, Unit }
 
@@ -41,6 +41,17 @@ pub type Rack {
   // Only `plan`, which sends the saves, can start or move a timeout.
   claim every method except [plan, finish, locate] {
     every index, unit in @units { unit.hold == ((old @units).get(index)?.hold else :free) }
+  }
+
+  // What's been cycled for a unit changes only with an order or a poll, and never with a move.
+  claim every method except [plan, hear] {
+    every index, unit in @units {
+      if (old @units).get(index) is some(before) {
+        identical(unit.cycled, before.cycled)
+      } else {
+        unit.cycled.is_empty()
+      }
+    }
   }
 
   // Only `plan`, which orders the resets, can mark one as tried.
@@ -227,7 +238,7 @@ pub fn Rack.hear(edit self, answers: Map<Serial, Answer>, now: MonotonicTime) ->
 
   // Its ladder starts again only when it's testing or done.
   claim every index, before in old @units {
-    @units[index].tried == before.tried
+    (@units[index].tried == before.tried and @units[index].cycled == before.cycled)
       or answers.get(before.serial)?.status is some(:testing | :done)
   }
 
@@ -357,14 +368,36 @@ pub fn Rack.plan(edit self, now: MonotonicTime, resets: Resets) -> Plan {
     }
   }
 
-  // A rung is marked as tried exactly when it's ordered, unless the unit had saved for it.
+  // A hub or a strip is cycled only for a frozen unit that hasn't had that very cycle.
+  claim every switch in result.cycles {
+    switch.kind is :port or any index, before in old @units {
+      before.is_frozen()
+        and not before.cycled.has(switch.path)
+        and @units[index].cycled.has(switch.path)
+    }
+  }
+
+  // It then counts for each unit under it that didn't save, and nothing else does.
+  claim every index, before in old @units {
+    every path: List<Name> {
+      @units[index].cycled.has(path)
+        == (before.cycled.has(path)
+          or (before.hold is not :saved
+            and path.size < before.place.size
+            and places.is_under(before.place, path)
+            and any switch in result.cycles { switch.path == path }))
+    }
+  }
+
+  // A rung is marked as tried exactly when it's ordered, or is a repeat that a wider cycle passes
+  // over, unless the unit had saved for that cycle.
   claim every index, before in old @units {
     every rung: Int {
       @units[index].tried.has(rung)
         == (before.tried.has(rung)
           or (rung == 0 and result.requests.has(request_for(:soft_reset, before)))
           or (before.hold is not :saved and any switch in result.cycles {
-            places.is_under(before.place, switch.path) and rules.rung_of(switch, before) == rung
+            places.is_under(before.place, switch.path) and rules.is_climbed(rung, switch, before)
           }))
     }
   }
@@ -409,6 +442,19 @@ pub fn Rack.plan(edit self, now: MonotonicTime, resets: Resets) -> Plan {
     if resets is :allowed {
       rules.is_under_any(unit, decision.wanted) == rules.is_in_the_way(unit, old @units)
     }
+  }
+
+  prove every switch in decision.cycles {
+    switch.kind is :port or any before in old @units {
+      before.is_frozen()
+        and before.hold is :free
+        and before.pending is none
+        and places.is_under(before.place, switch.path)
+        and switch.path.size < before.place.size
+        and not before.cycled.has(switch.path)
+    }
+  } by {
+    if switch.kind is not :port { rules.is_no_repeat(switch, old @units) }
   }
 
   prove every index, before in old @units {

@@ -71,9 +71,20 @@ pub spec fn is_nearest_hub(path: [Name], unit: Unit, units: [Unit]) -> Bool {
 // each rung after that leaves one more name off the end.
 pub spec fn rung_of(switch: Switch, unit: Unit) -> Int { unit.place.size + 1 - switch.path.size }
 
-// The rung has been tried, or it can't reach a unit that's off the bus.
+// The rung is a hub or a strip that has been cycled for this unit, wherever the unit was then.
+pub spec fn is_repeat(rung: Int, unit: Unit) -> Bool {
+  2 <= rung <= unit.place.size and unit.cycled.has(unit.place[..unit.place.size + 1 - rung])
+}
+
+// The cycle is on this rung, or passes over it as a repeat.
+pub spec fn is_climbed(rung: Int, switch: Switch, unit: Unit) -> Bool {
+  rung == rung_of(switch, unit) or (rung < rung_of(switch, unit) and is_repeat(rung, unit))
+}
+
+// The rung has been tried, would be a repeat, or can't reach a unit that's off the bus.
 pub spec fn is_ruled_out(rung: Int, unit: Unit, units: [Unit]) -> Bool {
   unit.tried.has(rung)
+    or is_repeat(rung, unit)
     or (rung == 0 and not unit.is_listed)
     or (rung == 1
       and not unit.is_listed
@@ -160,6 +171,18 @@ pub proof fn calls_for_one_cycle(unit: Unit, one: Switch, other: Switch, units: 
   require calls_for_cycle(unit, one, units), calls_for_cycle(unit, other, units)
 
   claim one == other
+}
+
+// A hub or a strip is called for only by a frozen unit that it hasn't been cycled for.
+pub proof fn is_no_repeat(switch: Switch, units: [Unit]) {
+  require is_called_for(switch, units), switch.kind is not :port
+
+  claim any unit in units {
+    unit.is_frozen()
+      and is_under(unit.place, switch.path)
+      and switch.path.size < unit.place.size
+      and not unit.cycled.has(switch.path)
+  }
 }
 
 // The spec's own rule, as it follows from what `Rack.plan` claims of its `cycles`.

@@ -2,6 +2,7 @@
 import ./ledger { News, Note }
 import ./orders { Order, Request, Switch, Verb }
 import ./places { Name, Place, Serial }
+import ./rules
 
 // A unit is frozen once it has missed this many polls in a row.
 pub const misses_to_freeze = 3
@@ -46,9 +47,11 @@ pub type Unit {
   pub readonly hold: Hold = :free,
   // Whether it has left the port that its saves went to, in this hold.
   pub readonly has_strayed: Bool = false,
-  // The resets that have been spent on it since it last tested.
+  // The rungs that it has climbed since it last tested. They stay the same if it moves.
   pub readonly tried: Set<Rung> = Set(),
-  // The latest of those, if it failed, and the port that it was sent to.
+  // The hubs and strips that were cycled on the way, which a move may put on other rungs.
+  pub readonly cycled: Set<List<Name>> = Set(),
+  // Its latest reset, if that failed, and the port that it was sent to.
   refused: (Rung, List<Name>)? = none,
   // Whether it has been held or reset, and has yet to be seen either testing or frozen.
   pub readonly is_disturbed: Bool = false,
@@ -68,6 +71,7 @@ pub type Unit {
     @polls.size > 0 and @polls[@polls.size - 1] == :testing and @pending is none and @hold is :free
   }
 
+  claim @cycled.is_empty() or any rung in @tried { rung > port_rung }
   claim if @refused is some((rung, _)) { rung <= port_rung }
   claim if @pending is some(:request(request)) { request.serial == @serial }
 
@@ -95,6 +99,16 @@ pub fn Unit.is_frozen(self) -> Bool {
 
 // Whether it's left to run its test. If not, a poll would say nothing about its health.
 pub fn Unit.is_free(self) -> Bool { @pending is none and @hold is :free }
+
+// Where one of its rungs cuts the power.
+pub fn Unit.path_at(self, rung: Rung) -> [Name] { @place[..@place.size + 1 - rung] }
+
+// Whether the hub or strip on this rung has been cycled for it, from wherever it was then.
+pub fn Unit.has_had_cycle(self, rung: Rung) -> Bool {
+  claim result == rules.is_repeat(rung, self)
+
+  port_rung < rung <= @place.size and @cycled.has(@path_at(rung))
+}
 
 // Whether it has a test in progress, as far as anyone knows.
 fn Unit.has_place_to_save(self) -> Bool { not @is_frozen() and not @is_done }
@@ -188,6 +202,7 @@ fn Unit.recover(edit self, is_done: Bool) {
   @misses = 0
   @is_done = is_done
   @tried.clear()
+  @cycled.clear()
   @refused = none
   @is_disturbed = false
   @booting_until = MonotonicTime.distant_past()
@@ -250,10 +265,37 @@ pub fn Unit.release(edit self) { @hold = :free }
 pub fn Unit.begin_cycle(edit self, switch: Switch) {
   // A unit that didn't save may be failing too, so this cycle is its own as well. That keeps the
   // units under one switch from calling for it in turn.
-  if @hold is not :saved { @tried.add(@place.size + 1 - switch.path.size) }
+  if @hold is not :saved { @climb_to(@place.size + 1 - switch.path.size) }
   @hold = :free
   @start_afresh()
   @begin(:cycle(switch))
+}
+
+// The rungs that it skipped are behind it too, or it would go back down if a hub were renamed.
+fn Unit.climb_to(edit self, rung: Rung) {
+  claim every other: Rung {
+    @tried.has(other)
+      == ((old @tried).has(other)
+        or other == rung
+        or (other < rung and rules.is_repeat(other, old self)))
+  }
+
+  claim every path: List<Name> {
+    @cycled.has(path)
+      == ((old @cycled).has(path) or (rung > 1 and path == @place[..@place.size + 1 - rung]))
+  }
+
+  for lower in port_rung..rung {
+    invariant every other: Rung {
+      @tried.has(other)
+        == ((old @tried).has(other) or (other < lower and rules.is_repeat(other, old self)))
+    }
+
+    if @has_had_cycle(lower) { @tried.add(lower) }
+  }
+
+  @tried.add(rung)
+  if rung > port_rung { @cycled.add(copy @path_at(rung)) }
 }
 
 // Returns false if it had been given up already.

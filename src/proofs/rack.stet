@@ -49,11 +49,21 @@ spec fn is_cycled(before: Unit, after: Unit, cycles: [Switch]) -> Bool {
   after.hold is :free
     and cycles.has(switch)
     and places.is_under(before.place, switch.path)
-    and is_marked(
-      before,
-      after,
-      if before.hold is :saved { none } else { rules.rung_of(switch, before) },
-    )
+    and if before.hold is :saved {
+      is_marked(before, after, none)
+    } else {
+      has_climbed(before, after, switch)
+    }
+}
+
+spec fn has_climbed(before: Unit, after: Unit, switch: Switch) -> Bool {
+  every rung: Int {
+    after.tried.has(rung) == (before.tried.has(rung) or rules.is_climbed(rung, switch, before))
+  }
+    and every path: List<Name> {
+      after.cycled.has(path)
+        == (before.cycled.has(path) or (path == switch.path and path.size < before.place.size))
+    }
 }
 
 spec fn is_held(before: Unit, after: Unit, deadline: MonotonicTime) -> Bool {
@@ -73,7 +83,7 @@ spec fn is_sent(verb: Verb, unit: Unit) -> Bool {
 }
 
 spec fn is_marked(before: Unit, after: Unit, marked: Int?) -> Bool {
-  every rung: Int {
+  identical(after.cycled, before.cycled) and every rung: Int {
     after.tried.has(rung) == (before.tried.has(rung) or rung == marked)
   }
 }
