@@ -82,6 +82,7 @@ later, since only 64 run at once. src/rules.stet defines the terms that they use
   said `done` is never frozen, unless it starts testing again.
 - While a good listing leaves out a known unit that isn't done, every known port that it shows as empty
   is to be polled. A known unit that's left out counts as listed at the port where it answered.
+  If it's waiting for a cycle or has a command in progress, that's all that its answer counts for.
 - Every cycle has a frozen unit under it, and only a frozen unit gets a soft reset.
 - Nothing is reset unless that same round's listing worked, and all of its polls were started.
 
@@ -119,18 +120,20 @@ later, since only 64 run at once. src/rules.stet defines the terms that they use
 
 **Only tested:** running the driver's commands, reading their output and noticing one that couldn't
 start; the loop that polls, passes on the answers and the orders, and hands the results to the ledger;
-remembering the ports; the boot time;
-that a save which works ends a unit's wait; repeating a save, at the same port or a new one; how long
-neighbors stay paused; resuming; giving up; that a climb gets from one rung to the next; stopping and
-restarting; saving the ledger; and the interruptions and the report. Whether an order reaches the
-right unit after ports are renumbered depends on your driver's check of the serial number.
+remembering the ports; the boot time; that a save which works ends a unit's wait; repeating a save, at
+the same port or a new one; how long neighbors stay paused; resuming; giving up; that a climb gets
+from one rung to the next; stopping and restarting; saving the ledger; counting failed listings; and
+the interruptions and the report, where a reset's result takes the place of its order. Whether an
+order reaches the right unit after ports are renumbered depends on your driver's check of the serial
+number.
 
 The tests play whole nights on simulated racks. A referee that sees only the hardware's side objects
 to any order that the rules didn't call for, puts a floor under each unit's hours, and checks that
-each reset is reported as the hardware took it. Generated
-nights vary the rack and overlap freezes, dead and finished units, renumbering and failed listings,
-and check that the hours never exceed the true ones. For a lone freeze the resets and the hours are
-checked exactly, and for units that fail together or a dead unit that moves, the resets. Other nights have a listing that comes
-and goes, or fails for good. A night whose listing leaves out units that answer has to match the same
-night with a full listing. Scripts run the built program on the pretend rack, on 1,000 units, with
-few file descriptors, and with a driver that leaves helpers running. It hasn't met real hardware.
+each reset is reported as the hardware took it. Generated nights vary the rack and overlap freezes,
+dead and finished units, renumbering, broken switches and listings that fail or leave units out, and
+check that the hours never exceed the true ones. For a lone freeze the resets and the hours are
+checked exactly, and for units that fail together or a dead unit that moves, the resets. Other nights
+have a listing that comes and goes, or fails for good. A night whose listing leaves out units that
+answer has to match the same night with a full listing. Scripts run the built program on the pretend
+rack, on 1,000 units, with few file descriptors, and with a driver that leaves helpers running. It
+hasn't met real hardware.
