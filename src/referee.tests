@@ -52,6 +52,8 @@ pub data Verdict {
   ports: Set<Place> = Set(),
   // The resets that reached each unit before it was done, as the report should word them.
   resets: Map<Serial, List<Text>> = Map(),
+  // How many of those came before a `done` that it gave while unlisted, which may not have counted.
+  sure_resets: Map<Serial, Int> = Map(),
   fouls: List<Foul> = [],
 }
 
@@ -143,6 +145,7 @@ fn Record.hear(edit self, serial: Serial, round: Round) -> Bool {
     // It's back, though no listing has it. Its ladder starts again, unless it was being held.
     @used_up.clear()
     @cycled.clear()
+    @booted_at = MonotonicTime.distant_past()
   }
 
   if reply == :done { @has_said_done = true }
@@ -245,8 +248,12 @@ fn Verdict.take_in(edit self, attempt: Attempt, now: MonotonicTime, timing: Timi
     record.testing_at = none
     record.may_go_unpolled = true
     if attempt.reset_name() is some(name) and not record.is_done {
-      @resets.get_or_insert(serial, [])
-        .push(if attempt.has_worked { name } else { "{name} failed" })
+      edit resets = @resets.get_or_insert(serial, [])
+      if record.has_said_done and not @sure_resets.has(serial) {
+        @sure_resets[serial] = resets.size
+      }
+
+      resets.push(if attempt.has_worked { name } else { "{name} failed" })
     }
   }
 }

@@ -42,10 +42,8 @@ fn expect_fair_play(night: Ledger) {
     labels = steps.map(step => step.label())
     shown = labels.filter(label => label.contains("reset") or label.contains("cycle"))
     resets = verdict.resets.get(serial) else []
-
-    // The referee can't always tell from which round a unit that's left out counted as done.
-    is_in_doubt = record.has_said_done and not record.is_done and not Rig.has_said_done(serial)
-    expect shown == if is_in_doubt { resets.first_items(shown.size) } else { resets }
+    sure = verdict.sure_resets.get(serial) else resets.size
+    expect shown == resets.first_items(max(shown.size, sure))
   }
 }
 
@@ -932,6 +930,27 @@ test "a unit that's left out and finishes fares as a listed one does, even while
 
   (night, _) = play_night(mixed_rack, mishaps, is_slow: false, renumbers: false, ends_blind: false)
   expect night.accounts["B"].state == state
+}
+
+test "a unit that says done during an outage gets no row for a later cycle" {
+  mishaps: Mishaps = [
+    (:leave_bus(0), 1),
+    (:toggle_listing, 0),
+    (:finish(0, false), 0),
+    (:drop_off_bus(1, none), 1),
+    (:leave_all_out, 0),
+  ]
+
+  (night, _) =
+    play_night("A s/0, B s/1", mishaps, is_slow: false, renumbers: false, ends_blind: false)
+  expect Rig.orders.has("cycle-strip s") and night.history("A") == []
+}
+
+test "the boot time ends early for a unit that's left out, too" {
+  Rig.broken = [:soft]
+  mishaps: Mishaps = [(:stall(0), 3), (:leave_out(0), 1), (:freeze(0, :port), 0)]
+  (night, _) = play_night("A s/0", mishaps, is_slow: false, renumbers: false, ends_blind: false)
+  expect night.history("A") == ["froze, soft reset failed", "froze, port cycle"]
 }
 
 type Moves = List<(Spot, Rounds)> where it.size <= 8
