@@ -3,6 +3,9 @@
 ## Open questions
 - **Should a unit that has never been listed join the night by answering a poll?** Here it doesn't, as
   the listing is what tells a unit from any other device. So it isn't asked to save before a cycle.
+- **Should `done` count from a unit that's waiting for a cycle?** Here it doesn't. Such a unit isn't
+  polled at its listed port, and an answer from anywhere else only shows where it is. So one that can't
+  save, and finishes during the wait, is resumed after the cycle if it comes back paused.
 
 ## Rules that must always hold
 1. My unit never loses power for a neighbor's sake until it has saved its place or timed out.

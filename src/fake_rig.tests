@@ -113,12 +113,17 @@ pub fn FakeRig.resets(self) -> List<Text> {
   @orders.filter(order => order.starts_with("soft-reset") or order.starts_with("cycle"))
 }
 
-// A unit that's left out is polled even while it's held, when its answer only shows where it is. So
-// its `done` may not have counted, and `is_believed` says whether it did.
+// Away from its listed port, a unit may be polled even while it's held, when its answer only shows
+// where it is. So a `done` from there may not have counted, and `is_believed` says whether it did.
 pub fn FakeRig.has_said_done(self, serial: Str, is_believed: Bool = false) -> Bool {
-  @rounds.any(round => {
-    round.replies.get(serial) == :done and (is_believed or not round.left_out.has(serial))
-  })
+  var listed_at: Place? = none
+  for round in @rounds {
+    if round.listing is some(listing) { listed_at = listing.get(serial) }
+    is_sure = is_believed or round.heard_at.get(serial) == listed_at
+    if round.replies.get(serial) == :done and is_sure { return true }
+  }
+
+  false
 }
 
 pub fn FakeRig.set_status(edit self, serial: Str, status: Status) {
@@ -160,8 +165,7 @@ pub FakeRig is Rig {
     })
 
     listing = @next_listing.take() else Map.of(listed, unit => (unit.serial, unit.place))
-    given = if @can_list { listing } else { none }
-    @rounds.push(Round { at: Clock.monotonic(), listing: given, left_out: @left_out })
+    @rounds.push(Round { at: Clock.monotonic(), listing: if @can_list { listing } else { none } })
     if @can_list { :listed(listing) } else { :failed("the bus is busy") }
   }
 

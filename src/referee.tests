@@ -8,7 +8,6 @@ import ./unit { Status, Timing }
 pub data Round {
   at: MonotonicTime,
   listing: Listing?,
-  left_out: List<Text> = [],
   polled: List<Place> = [],
   replies: Map<Serial, Status> = Map(),
   heard_at: Map<Serial, Place> = Map(),

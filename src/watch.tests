@@ -953,6 +953,22 @@ test "the boot time ends early for a unit that's left out, too" {
   expect night.history("A") == ["froze, soft reset failed", "froze, port cycle"]
 }
 
+test "a held unit that's renumbered onto a polled port isn't judged by what it says there" {
+  mishaps: Mishaps = [
+    (:renumber, 0),
+    (:toggle_listing, 0),
+    (:drop_off_bus(0, none), 0),
+    (:toggle_listing, 3),
+    (:toggle_listing, 0),
+    (:finish(1, false), 0),
+    (:renumber, 1),
+    (:renumber, 0),
+  ]
+
+  check_night("A s/0, B s/1", mishaps, is_slow: false, renumbers: false)
+  expect Rig.rounds.any(round => round.replies.get("B") == :done)
+}
+
 type Moves = List<(Spot, Rounds)> where it.size <= 8
 
 test "wherever and whenever a dead unit moves, no hub or strip is cycled twice" (
