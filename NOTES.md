@@ -1,16 +1,18 @@
 # Notes
 
 ## Open questions
-- **Should a unit that has never been listed join the night by answering a poll?** Here it doesn't, as
-  the listing is what tells a unit from any other device. So it isn't asked to save before a cycle.
-- **Should `done` count from a unit that's waiting for a cycle?** Here it doesn't. Such a unit isn't
-  polled at its listed port, and an answer from anywhere else only shows where it is. So one that can't
-  save, and finishes during the wait, is resumed after the cycle if it comes back paused.
+- **Is a missing unit still frozen while it may be booting from a cycle?** Here it is, until it's seen.
+  So a typing mistake is never waited for and bars no cycle, even with a LIMIT of 0, and the cycles that
+  a unit goes through while it's missing don't count toward its limit.
+- **Is any other unit?** Here it isn't, since the reset may have revived it. Until it has missed three
+  more polls it can be protected, and a cycle that's ordered in that time counts toward its limit.
+- **Does a missing unit get one port cycle in a night, or in each run?** Here it's each run, as a restart
+  starts each ladder again.
 
 ## Rules that must always hold
 1. My unit never loses power for a neighbor's sake until it has saved its place or timed out.
 2. A frozen unit gets the mildest reset that could work, and nothing is reset unless a unit is frozen.
-3. Units that fail together under one hub cause a single hub reset.
+3. Units that fail together under one hub cause a single hub reset, unless that's barred.
 4. My unit's test time follows its serial number, whatever port it turns up on.
 5. The report never counts time across a missed poll, a pause or a reset.
 6. A unit that's beyond saving doesn't keep its neighbors from testing.
@@ -18,23 +20,29 @@
    because the listing left it out.
 8. The report never shows a reset that failed as one that worked.
 9. One freeze never has the same hub or strip cycled twice in a run.
+10. A unit that's short of its hours is never put through more cycles for others than its limit.
+11. Every planned unit is in the report, and is `met` only if it has its hours.
+12. A unit that has never been seen never costs another an interruption.
 
 ## Other rules
-- There's no roster. A unit joins the night when it's first listed, so one that never gets onto the bus
-  is neither revived nor reported.
+- A unit outside the plan joins the night when it's first listed, and never by answering. So one that
+  never gets onto the bus is neither revived nor reported.
 - Valid time is the time between two polls in a row at which the unit said that it was testing, however
   long the gap, as under Ctrl-Z. Time from before a freeze counts, though the unit may not have saved it.
 - A unit is frozen after three missed polls in a row, and its interruption is dated from the third.
   Fewer cost it time, but aren't an interruption. Misses don't count during the boot time after a reset,
   which ends early once the unit is testing.
 - A paused unit is resumed, even if someone paused it by hand. One that stays paused counts as frozen.
+- `done` counts at whichever port it's heard, even from a unit that's held for a cycle or has an order in
+  progress. A held unit is polled for that, except while an order is in progress.
 - A unit that has said `done` is never asked to save, resumed or revived, and may be unplugged. Any
   other that's unplugged looks frozen, and climbs the whole ladder once.
 - While a good listing leaves out a known unit that isn't done, every port where a unit has been seen
-  and where that listing shows none is polled too. After a restart, those ports begin as each unit's last.
+  or is planned, and where that listing shows none, is polled too. After a restart, the ports where units
+  have been seen begin as each unit's last.
 - A known unit that's left out counts as listed, for that round, at whichever port it answers. While
-  it's held or has an order in progress, its answer only shows where it is. One that's neither listed nor
-  answering is off the bus.
+  it's held or has an order in progress, any answer but `done` only shows where it is. One that's neither
+  listed nor answering is off the bus.
 - A unit that's off the bus skips the soft reset, and its port too if another unit is now there.
 - In a chain of hubs, each is a rung, from the nearest up.
 - Units fail together if both are frozen and neither has been reset yet. A frozen unit waits up to
@@ -62,15 +70,37 @@
   timeout. A poll that can't be started at all is logged and counts as missed, but nothing on the rack
   is reset in that round.
 - A listing with a bad line, or with a serial number or a place twice, is refused whole. At the start
-  that's an error. Later on, every reset waits for a good listing. Meanwhile every port that has been
-  listed is polled, and a paused unit is resumed at the port where it answers.
+  that's an error. Later on, every reset waits for a good listing. Meanwhile every known port is
+  polled, and a paused unit is resumed at the port where it answers.
 - If any round's listing failed or was refused, the report ends with how many did, across restarts, and
   the last reason in the log's words. The check at the start isn't a round.
 - A name can't contain a space, a slash or an ASCII control character, or begin with `-` or `+`.
 - An interruption lasts until the unit is testing or done, however many resets it takes.
 - The report rounds hours down, and gives local times. Setting the clock during an interruption changes
   its length, which may then be negative, but not the hours.
-- The ledger is saved after each round. If that fails the night goes on, and if the last save fails
-  the report is still printed and the exit code is 1.
+- The ledger is saved in each round, before its orders start. If that fails the night goes on, so a
+  restart may then forget some cycles. If the last save fails, the report is still printed and the exit
+  code is 1.
 - A restart keeps the ledger, earns nothing for the time that it was down, and starts each ladder again.
 - The exit code is 0 even if units were given up, 1 for an error and 2 for a bad command line.
+
+### With a plan
+- HOURS is digits with at most one point, so `.5` will do, and `+8`, `1e1` and `8.0000` won't. A comment
+  may be indented. A plan with no units is still a plan.
+- A planned unit is `missing` until it's listed or answers, even in a round whose listing failed. What's
+  done to it until then is only logged. It then starts afresh, like any unit that has just joined.
+- Once frozen, a missing unit gets one port cycle and nothing else, and it never fails together with
+  others. It doesn't get that while another unit is there: one that's listed or answers there, or was last
+  seen there and isn't done, even if it has never joined the night.
+- A later plan forgets a missing unit that it omits, and moves one that it expects elsewhere. A unit that
+  has been seen keeps its row, its place and its count of cycles.
+- A hub or strip cycle counts toward a unit's limit when it's ordered, if the unit is neither frozen nor
+  done, with or without a plan. In a ledger from before plans, those are the ones that come straight
+  after `saved` or `save timed out`.
+- A unit is protected while it has reached its limit, is short of its hours, and is neither frozen nor
+  done. Any cycle above the place where it was last seen is barred, even of a port. One that was waiting
+  for saves is called off, in the first round whose listing and polls work.
+- If the hub of units that fail together is barred, each climbs its own ladder.
+- A frozen unit whose next rung is barred is `waiting`. It isn't given up, and doesn't delay the night's
+  end. Its row gains `waiting for B` once for each wait, even if another unit takes over the bar. A wait
+  ends when the bar lifts, or the unit is reset or is no longer frozen.
