@@ -113,17 +113,8 @@ pub fn FakeRig.resets(self) -> List<Text> {
   @orders.filter(order => order.starts_with("soft-reset") or order.starts_with("cycle"))
 }
 
-// Away from its listed port, a unit may be polled even while it's held, when its answer only shows
-// where it is. So a `done` from there may not have counted, and `is_believed` says whether it did.
-pub fn FakeRig.has_said_done(self, serial: Str, is_believed: Bool = false) -> Bool {
-  var listed_at: Place? = none
-  for round in @rounds {
-    if round.listing is some(listing) { listed_at = listing.get(serial) }
-    is_sure = is_believed or round.heard_at.get(serial) == listed_at
-    if round.replies.get(serial) == :done and is_sure { return true }
-  }
-
-  false
+pub fn FakeRig.has_said_done(self, serial: Str) -> Bool {
+  @rounds.any(round => round.replies.get(serial) == :done)
 }
 
 pub fn FakeRig.set_status(edit self, serial: Str, status: Status) {
@@ -201,7 +192,8 @@ pub FakeRig is Rig {
       :cycle(switch) => @cycle(switch)
     }
 
-    @rounds[@rounds.size - 1].orders.push(Attempt { order, has_worked: outcome is :done })
+    attempt = Attempt { order, has_worked: outcome is :done, length: 1ms * @order_time_ms }
+    @rounds[@rounds.size - 1].orders.push(attempt)
     outcome
   }
 }

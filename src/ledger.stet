@@ -116,17 +116,23 @@ fn Account.record(edit self, news: News, now: Moment) {
     :done => @end_interruption(:done, now)
     // A pause is expected before the test starts and after a reset.
     :paused => if @state is :testing { @add_step(:stopped, now) }
-    :step(step) => @add_step(step, now)
+    :step(step) => if step is :reset(reset) | :reset_failed(reset) {
+      @replace_order(reset, step)
+    } else {
+      @add_step(step, now)
+    }
+  }
+}
+
+// A result is no new step, and the unit may have finished since the reset was ordered.
+fn Account.replace_order(edit self, reset: Reset, outcome: Step) {
+  if edit @interruptions.last() is some(latest) and latest.steps.last() == :reset_ordered(reset) {
+    latest.steps[latest.steps.size - 1] = outcome
   }
 }
 
 fn Account.add_step(edit self, step: Step, now: Moment) {
   if edit @interruptions.last() is some(latest) and latest.ended is none {
-    if step is :reset(reset) | :reset_failed(reset)
-        and latest.steps.last() == :reset_ordered(reset) {
-      _ = latest.steps.pop()
-    }
-
     latest.steps.push(step)
   } else {
     @interruptions.push(Interruption { began: now, steps: [step] })

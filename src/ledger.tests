@@ -28,6 +28,7 @@ test "an interruption lasts until the unit is testing again" {
     ("A", :paused),
     ("A", :testing(0s)),
     ("A", :step(:froze)),
+    ("A", :step(:reset_ordered(:soft))),
     ("A", :step(:reset(:soft))),
     ("A", :paused),
     ("A", :testing(0s)),
@@ -36,8 +37,8 @@ test "an interruption lasts until the unit is testing again" {
 
   expect ledger.accounts["A"].state == :interrupted
   expect ledger.accounts["A"].interruptions == [
-    Interruption { began: minute(3), ended: minute(6), steps: [:froze, :reset(:soft)] },
-    Interruption { began: minute(7), steps: [:stopped] },
+    Interruption { began: minute(3), ended: minute(7), steps: [:froze, :reset(:soft)] },
+    Interruption { began: minute(8), steps: [:stopped] },
   ]
 }
 
@@ -45,6 +46,7 @@ test "a ledger reads back as it was saved" {
   ledger = ledger_of([
     ("A", :found(["s", "1"])),
     ("A", :testing(1500ms)),
+    ("A", :step(:reset_ordered(:hub))),
     ("A", :step(:reset(:hub))),
     ("A", :step(:given_up)),
   ])

@@ -6,7 +6,7 @@ import ./ledger { Ledger, Note, Step }
 import ./orders { Order, Request, Switch, Verb }
 import ./places { Listing, Name, Place, Serial }
 import ./rules
-import ./unit { Answer, Hold, Timing, Unit }
+import ./unit { Answer, Hold, Status, Timing, Unit }
 
 pub type Rack {
   timing: Timing,
@@ -40,7 +40,9 @@ pub type Rack {
 
   // Only `plan`, which sends the saves, can start or move a timeout.
   claim every method except [plan, finish, locate] {
-    every index, unit in @units { unit.hold == ((old @units).get(index)?.hold else :free) }
+    every index, unit in @units {
+      unit.hold == (old @units).get(index)?.hold or unit.hold is :free
+    }
   }
 
   // What's been cycled for a unit changes only with an order or a poll, and never with a move.
@@ -158,7 +160,7 @@ pub fn Rack.places_to_poll(self, listing: Listing) -> List<Place> {
     every port in @ports { result.has(port) or listing.values().has(port) }
   }
 
-  busy = Set.of(@units.filter_map(unit => if unit.is_free() { none } else { copy unit.serial }))
+  busy = Set.of(@units.filter(unit => unit.pending is not none).map(unit => copy unit.serial))
   listed = listing.filter_map((serial, place) => if busy.has(serial) { none } else { copy place })
   if @units.all(unit => unit.is_done or listing.has(unit.serial)) { return listed }
   @ports.difference(Set.of(listing.values())).keys() + listed
@@ -167,7 +169,7 @@ pub fn Rack.places_to_poll(self, listing: Listing) -> List<Place> {
 // Without a fresh listing, a unit may have come back or been renumbered to any of the ports.
 pub fn Rack.places_to_poll_blind(self) -> List<Place> {
   busy = @units.filter_map(unit => {
-    if unit.is_listed and not unit.is_free() { copy unit.place } else { none }
+    if unit.is_listed and unit.pending is not none { copy unit.place } else { none }
   })
 
   @ports.difference(Set.of(busy)).keys()
@@ -224,15 +226,26 @@ pub fn Rack.hear(edit self, answers: Map<Serial, Answer>, now: MonotonicTime) ->
     }
   }
 
-  // A round is one poll for each unit that was left to run, and none for the others.
+  // A round is one poll for each unit that was left to run. For the others, only `done` counts.
   claim every index, before in old @units {
     if before.pending is none and before.hold is :free {
       @units[index].polls == before.polls + [answers.get(before.serial)?.status]
         and (before.is_done
           or not @units[index].is_done
           or answers.get(before.serial)?.status == :done)
-    } else {
+    } else if answers.get(before.serial)?.status != :done {
       identical(@units[index], before)
+    } else {
+      @units[index].polls == before.polls + [Status.done]
+    }
+  }
+
+  // It counts from any unit and any port, and nothing else ends a hold here.
+  claim every index, before in old @units {
+    if answers.get(before.serial)?.status == :done {
+      @units[index].is_done and @units[index].hold is :free and result.has(before.note(:done))
+    } else {
+      @units[index].hold == before.hold
     }
   }
 
@@ -248,8 +261,13 @@ pub fn Rack.hear(edit self, answers: Map<Serial, Answer>, now: MonotonicTime) ->
       any earlier in 0..index { (old @units)[earlier].serial == note.serial }
     }
 
-    if not unit.is_free() { continue }
-    if unit.hear(answers.get(unit.serial), now) is some(news) { notes.push(unit.note(news)) }
+    answer = answers.get(unit.serial)
+    if unit.is_free() {
+      if unit.hear(answer, now) is some(news) { notes.push(unit.note(news)) }
+    } else if answer?.status == :done {
+      unit.hear_done()
+      notes.push(unit.note(:done))
+    }
   }
 
   notes

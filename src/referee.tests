@@ -14,7 +14,7 @@ pub data Round {
   orders: List<Attempt> = [],
 }
 
-pub data Attempt { order: Order, has_worked: Bool }
+pub data Attempt { order: Order, has_worked: Bool, length: Duration = 0s }
 
 // How much of a unit's place a reset names: 1 for its strip, all of it for its port, and one more
 // than that for a soft reset. So a deeper reset is a milder one.
@@ -23,16 +23,15 @@ type Depth = Int
 pub data Record {
   place: Place,
   is_listed: Bool = true,
-  is_left_out: Bool = false,  // It may still count as listed, if it answered.
   is_done: Bool = false,
-  has_said_done: Bool = false,  // even if that was while it was being held
   // The polls in a row that showed no progress, once it had had time to boot.
   bad_polls: Int = 0,
   booted_at: MonotonicTime = MonotonicTime.distant_past(),
-  // These three are about the time since its last poll.
+  busy_until: MonotonicTime = MonotonicTime.distant_past(),
+  // These three are about the cycle that it's held for, if any.
   asked_at: MonotonicTime? = none,
   has_saved: Bool = false,
-  may_go_unpolled: Bool = false,
+  may_be_held: Bool = false,
   // The resets that it has had since it last tested, and those of them that it didn't save for.
   had: Set<Depth> = Set(),
   used_up: Set<Depth> = Set(),
@@ -51,8 +50,6 @@ pub data Verdict {
   ports: Set<Place> = Set(),
   // The resets that reached each unit before it was done, as the report should word them.
   resets: Map<Serial, List<Text>> = Map(),
-  // How many of those came before a `done` that it gave while unlisted, which may not have counted.
-  sure_resets: Map<Serial, Int> = Map(),
   fouls: List<Foul> = [],
 }
 
@@ -81,6 +78,7 @@ pub fn judge(rounds: [Round], timing: Timing) -> Verdict {
       }
     }
 
+    verdict.guess_holds(round, timing)
     for attempt in round.orders { verdict.take_in(attempt, round.at, timing) }
   }
 
@@ -88,7 +86,7 @@ pub fn judge(rounds: [Round], timing: Timing) -> Verdict {
 }
 
 fn Verdict.has_looked_for_the_missing(self, listing: Listing, polled: [Place]) -> Bool {
-  @records.all((serial, record) => listing.has(serial) or record.has_said_done)
+  @records.all((serial, record) => listing.has(serial) or record.is_done)
     or @ports.all(port => polled.has(port) or listing.any((_, place) => place == port))
 }
 
@@ -99,7 +97,6 @@ fn Verdict.locate(edit self, listing: Listing, heard_at: Map<Serial, Place>) {
   }
 
   for serial, edit record in @records {
-    record.is_left_out = not listing.has(serial)
     record.is_listed = listing.has(serial) or heard_at.has(serial)
     place = listing.get(serial) else heard_at.get(serial) else continue
     if record.place != place and record.refused.take() is some(depth) {
@@ -117,38 +114,56 @@ fn Verdict.locate(edit self, listing: Listing, heard_at: Map<Serial, Place>) {
 // Returns false if the unit should have been polled, and wasn't.
 fn Record.hear(edit self, serial: Serial, round: Round) -> Bool {
   since = @testing_at.take()
-  if @is_listed and not round.polled.has(@place) { return @may_go_unpolled }
-
-  // The hardware can't tell whether a cycle is waiting for a unit that's off the bus. Nor can it
-  // for one that's left out and has been disturbed, since that one is polled even while it's held.
-  is_free = @is_listed and not (@is_left_out and @may_go_unpolled)
-  @may_go_unpolled = not is_free
-  if is_free { self = Record { ..self, asked_at: none, has_saved: false } }
-
   reply = round.replies.get(serial)
-  if reply is none | some(:paused) {
-    if round.at >= @booted_at and not @is_done { @bad_polls += 1 }
-  } else if is_free {
-    self = Record {
-      place: @place,
-      is_left_out: @is_left_out,
-      is_done: reply == :done,
-      time_owed: @time_owed,
-    }
+  if reply == :done {
+    self = Record { ..@recovered(), is_done: true }
+    return true
+  }
 
-    if reply == :testing {
-      @testing_at = round.at
-      @time_owed += round.at - (since else round.at)
-    }
+  if round.at < @busy_until { return true }
+  if @is_listed and not round.polled.has(@place) { return false }
+  if not @may_be_held { self = Record { ..self, asked_at: none, has_saved: false } }
+
+  if reply != :testing {
+    is_excused = @is_done or round.at < @booted_at or (@has_saved and reply == :paused)
+    if not is_excused { @bad_polls += 1 }
+  } else if not @may_be_held {
+    self = @recovered()
+    @testing_at = round.at
+    @time_owed += round.at - (since else round.at)
   } else {
-    // It's back, though no listing has it. Its ladder starts again, unless it was being held.
+    // Its ladder starts again, unless it was being held.
     @used_up.clear()
     @cycled.clear()
     @booted_at = MonotonicTime.distant_past()
   }
 
-  if reply == :done { @has_said_done = true }
   true
+}
+
+fn Record.recovered(self) -> Record {
+  Record { place: @place, is_listed: @is_listed, busy_until: @busy_until, time_owed: @time_owed }
+}
+
+// The hardware isn't told when a hold ends, or when one begins for a unit that's off the bus. But a
+// hold needs a frozen unit on the strip, and one on the bus is sent saves until it saves or times
+// out.
+fn Verdict.guess_holds(edit self, round: Round, timing: Timing) {
+  troubled = @records.values().filter(record => record.is_frozen()).map(each => copy each.place[0])
+  for _, edit record in @records {
+    if round.at < record.busy_until { continue }
+    if round.listing is not none and not troubled.has(record.place[0]) {
+      record.may_be_held = false
+    } else if not record.is_listed {
+      if round.listing is not none and not record.is_done { record.may_be_held = true }
+    } else if not record.has_saved and not record.has_timed_out(round, timing) {
+      record.may_be_held = false
+    }
+  }
+}
+
+fn Record.has_timed_out(self, round: Round, timing: Timing) -> Bool {
+  @asked_at is some(asked) and round.at >= asked + timing.save_timeout
 }
 
 fn Record.is_frozen(self) -> Bool { @bad_polls >= 3 }
@@ -198,8 +213,8 @@ fn Verdict.foul_in_cycle(self, switch: Switch, round: Round, timing: Timing) -> 
 
   affected = @under(switch.path)
   for record in affected {
-    has_timed_out = record.asked_at is some(asked) and round.at >= asked + timing.save_timeout
-    is_excused = record.is_frozen() or record.has_said_done or not record.is_listed
+    has_timed_out = record.has_timed_out(round, timing)
+    is_excused = record.is_frozen() or record.is_done or not record.is_listed
     if not (record.has_saved or has_timed_out or is_excused) { return "a neighbor wasn't ready" }
   }
 
@@ -245,13 +260,10 @@ fn Verdict.take_in(edit self, attempt: Attempt, now: MonotonicTime, timing: Timi
     }
 
     record.testing_at = none
-    record.may_go_unpolled = true
+    record.busy_until = now + attempt.length
+    record.may_be_held = attempt.order is :request(Request { verb: :save, .. })
     if attempt.reset_name() is some(name) and not record.is_done {
       edit resets = @resets.get_or_insert(serial, [])
-      if record.has_said_done and not @sure_resets.has(serial) {
-        @sure_resets[serial] = resets.size
-      }
-
       resets.push(if attempt.has_worked { name } else { "{name} failed" })
     }
   }

@@ -11,6 +11,7 @@ test "the report lists units by serial number, with their interruptions in local
   night.record(Note { serial: "HP-2", news: :found(["s", "h", "1"]) }, start)
   night.record(Note { serial: "HP-1", news: :found(["s", "h", "2"]) }, start)
   night.record(Note { serial: "HP-1", news: :step(:froze) }, start)
+  night.record(Note { serial: "HP-1", news: :step(:reset_ordered(:soft)) }, start)
   night.record(Note { serial: "HP-1", news: :step(:reset(:soft)) }, start)
   night.record(Note { serial: "HP-1", news: :testing(0s) }, start + 75.5s)
   night.record(Note { serial: "HP-1", news: :testing(450m) }, start + 8h)

@@ -97,7 +97,7 @@ pub fn Unit.is_frozen(self) -> Bool {
   @misses >= misses_to_freeze
 }
 
-// Whether it's left to run its test. If not, a poll would say nothing about its health.
+// Whether it's left to run its test. If not, a poll can only show that it's done.
 pub fn Unit.is_free(self) -> Bool { @pending is none and @hold is :free }
 
 // Where one of its rungs cuts the power.
@@ -183,6 +183,19 @@ pub fn Unit.hear(edit self, answer: Answer?, now: MonotonicTime) -> News? {
     :done => :done
     :paused => @hear_paused(place, now)
   }
+}
+
+// Takes in a `done` from a unit that isn't free. It no longer has anything to save, but an order
+// that has begun is still seen through.
+pub fn Unit.hear_done(edit self) {
+  claim @is_done and @hold is :free and @polls == old @polls + [Status.done]
+
+  is_disturbed = @is_disturbed and @pending is not none
+  @hold = :free
+  @recover(is_done: true)
+  @is_disturbed = is_disturbed
+  @polls = proof_only(@polls + [Status.done])
+  @testing_at = none
 }
 
 // A resume is milder than any reset, so a unit that turns up paused gets a full run of polls to
@@ -339,7 +352,7 @@ pub fn Unit.finish(edit self, has_worked: Bool, now: MonotonicTime, timing: Timi
   order = @pending.take() else panic("only a unit with a pending order is told that it ended")
   match order {
     :request(Request { verb: :resume, .. }) => {}
-    :request(Request { verb: :save, .. }) => if has_worked {
+    :request(Request { verb: :save, .. }) => if has_worked and not @is_done {
       @hold = :saved
       @misses = 0
       return :step(:saved)
@@ -352,7 +365,8 @@ pub fn Unit.finish(edit self, has_worked: Bool, now: MonotonicTime, timing: Timi
     }
   }
 
-  if @is_done { return none }
+  // If it finished while the order was in progress, its row still needs the result.
+  if @is_done and not replace(edit @is_disturbed, false) { return none }
   reset = try order.reset()
   :step(if has_worked { :reset(reset) } else { :reset_failed(reset) })
 }

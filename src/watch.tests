@@ -41,9 +41,8 @@ fn expect_fair_play(night: Ledger) {
     steps = night.accounts[serial].interruptions.flat_map(each => copy each.steps)
     labels = steps.map(step => step.label())
     shown = labels.filter(label => label.contains("reset") or label.contains("cycle"))
-    resets = verdict.resets.get(serial) else []
-    sure = verdict.sure_resets.get(serial) else resets.size
-    expect shown == resets.first_items(max(shown.size, sure))
+    expect shown == (verdict.resets.get(serial) else [])
+    expect (night.accounts[serial].state == :done) == record.is_done
   }
 }
 
@@ -468,6 +467,42 @@ test "a unit that's done isn't asked to save, or started again after a cycle" {
   expect not Rig.orders.any(order => order.ends_with(" B")) and night.history("B") == []
 }
 
+test "a neighbor that finishes while it's held is done, and is neither waited for nor resumed" {
+  (is_left_out, can_list) = each((false, true), (true, true), (false, false))
+  night = night_with(() => {
+    Rig.set_can_save("B", false)
+    Rig.freeze("A", cure: :hub)
+    while not Rig.orders.has("save s/h/2 B") { wait(10s) }
+    Rig.set_status("B", :done)
+    if is_left_out { Rig.left_out = ["B"] }
+    Rig.can_list = can_list
+    wait(10s)
+    expect Rig.orders.has("cycle-hub s/h") == can_list
+    Rig.can_list = true
+  })
+
+  expect Rig.orders.filter(order => order.ends_with(" B")) == ["save s/h/2 B"]
+  expect night.history("B") == ["asked to save"] and night.accounts["B"].state == :done
+}
+
+test "a unit that finishes during an order is done, and its row still gets a reset's result" {
+  (order, history) = each(
+    ("save s/h/2 B", "asked to save"),
+    ("cycle-hub s/h", "asked to save, saved, hub cycle failed"),
+  )
+
+  Rig.order_time_ms = 25_000
+  Rig.broken = [:hub]
+  night = night_with(() => {
+    Rig.left_out = ["B"]  // So its port is polled all the while.
+    Rig.freeze("A", cure: :hub)
+    while not Rig.orders.has(order) { wait(10s) }
+    Rig.set_status("B", :done)
+  })
+
+  expect night.history("B") == [history] and night.accounts["B"].state == :done
+}
+
 test "each hub of a chain is a rung" with Rig = FakeRig("A s/outer/inner/1, B s/outer/2") {
   _ = night_with(() => Rig.freeze("A"))
   expect Rig.resets()[2..] == ["cycle-hub s/outer/inner", "cycle-hub s/outer", "cycle-strip s"]
@@ -770,7 +805,7 @@ fn check_night(lines: Text, mishaps: Mishaps, is_slow: Bool, renumbers: Bool) {
   (night, excuses) = play_night(lines, mishaps, is_slow, renumbers, ends_blind: false)
   for unit in Rig.units {
     account = night.accounts[unit.serial]
-    if Rig.has_said_done(unit.serial, is_believed: account.state == :done) {
+    if Rig.has_said_done(unit.serial) {
       expect account.state == :done
     } else if unit.is_frozen {
       expect excuses.may_stay_frozen.has(unit.serial) and account.state == :given_up
@@ -852,8 +887,7 @@ test "that holds in each round of a climb's shared cycles" {
 fn check_blind_night(lines: Text, mishaps: Mishaps, is_slow: Bool, renumbers: Bool) {
   (night, _) = play_night(lines, mishaps, is_slow, renumbers, ends_blind: true)
   for unit in Rig.units {
-    is_believed = night.accounts[unit.serial].state == :done
-    if unit.is_frozen or Rig.has_said_done(unit.serial, is_believed) { continue }
+    if unit.is_frozen or Rig.has_said_done(unit.serial) { continue }
     expect unit.status == :testing and night.accounts[unit.serial].state == :testing
   }
 }
@@ -919,7 +953,7 @@ test "a unit that's left out isn't judged by an answer that overlaps its resume"
 }
 
 test "a unit that's left out and finishes fares as a listed one does, even while it's held" {
-  (wait_rounds, state) = each((0, State.done), (5, State.testing))
+  wait_rounds = each(0, 5)
   omission: Mishap = each(:leave_out(1), :list_all)
   mishaps: Mishaps = [
     (:drop_off_bus(0, none), 3),
@@ -929,7 +963,7 @@ test "a unit that's left out and finishes fares as a listed one does, even while
   ]
 
   (night, _) = play_night(mixed_rack, mishaps, is_slow: false, renumbers: false, ends_blind: false)
-  expect night.accounts["B"].state == state
+  expect night.accounts["B"].state == :done
 }
 
 test "a unit that says done during an outage gets no row for a later cycle" {
@@ -953,7 +987,7 @@ test "the boot time ends early for a unit that's left out, too" {
   expect night.history("A") == ["froze, soft reset failed", "froze, port cycle"]
 }
 
-test "a held unit that's renumbered onto a polled port isn't judged by what it says there" {
+test "a held unit that's renumbered onto a polled port is done if it says so there" {
   mishaps: Mishaps = [
     (:renumber, 0),
     (:toggle_listing, 0),
