@@ -1,6 +1,7 @@
 // The night's record of each unit. It's keyed by serial number, and a place is only a detail in it.
 import json { Json }
 import time
+import ./night_plan { NightPlan }
 import ./places { Place, Serial }
 
 pub table Reset | label: Str {
@@ -46,6 +47,7 @@ pub type News =
 pub data Note { serial: Serial, news: News }
 
 pub table State | label: Str {
+  missing       | "missing"  // It's planned, and has never been listed or answered.
   not_started   | "not started"
   testing       | "testing"
   interrupted   | "interrupted"
@@ -71,11 +73,40 @@ pub data FailedListings { rounds: Int, last_reason: Text }
 pub type Ledger {
   pub readonly accounts: Map<Serial, Account> = Map(),
   pub readonly failed_listings: FailedListings? = none,
+  pub readonly plan: NightPlan? = none,
 }
+  // Every planned unit has an account, and so a row in the report.
+  claim if @plan is some(goals) {
+    every serial, _ in goals { @accounts.has(serial) }
+  }
 
 pub Ledger is Json { is_saved = true }
 
 pub fn Ledger.new() -> Ledger { Ledger {} }
+
+// Replaces any earlier plan.
+pub fn Ledger.adopt(edit self, plan: NightPlan) {
+  claim @plan == plan
+
+  // A unit that has been seen keeps its account. Any other has one only if this plan expects it.
+  claim every serial: Serial {
+    if (old @accounts).get(serial) is some(account) and account.state is not :missing {
+      @accounts.get(serial) == account
+    } else if plan.get(serial) is some(goal) {
+      @accounts.get(serial) == Account { place: goal.place, state: :missing }
+    } else {
+      not @accounts.has(serial)
+    }
+  }
+
+  @plan = plan
+  @accounts.retain((_, account) => account.state is not :missing)
+  for serial, goal in plan {
+    if not @accounts.has(serial) {
+      @accounts[serial] = Account { place: goal.place, state: :missing }
+    }
+  }
+}
 
 pub fn Ledger.record_failed_listing(edit self, reason: Str) {
   rounds = (@failed_listings?.rounds else 0) + 1
@@ -108,7 +139,10 @@ pub fn Ledger.record(edit self, note: Note, now: Moment) {
 
 fn Account.record(edit self, news: News, now: Moment) {
   match news {
-    :found(place) => @place = place
+    :found(place) => {
+      @place = place
+      if @state is :missing { @state = :not_started }
+    }
     :testing(valid_time) => {
       @valid_time += valid_time
       @end_interruption(:testing, now)
@@ -118,13 +152,14 @@ fn Account.record(edit self, news: News, now: Moment) {
     :paused => if @state is :testing { @add_step(:stopped, now) }
     :step(step) => if step is :reset(reset) | :reset_failed(reset) {
       @replace_order(reset, step)
-    } else {
+    } else if @state is not :missing {
       @add_step(step, now)
     }
   }
 }
 
-// A result is no new step, and the unit may have finished since the reset was ordered.
+// A result is no new step. The unit may have finished since the reset was ordered, or been missing
+// then, in which case no row has the order.
 fn Account.replace_order(edit self, reset: Reset, outcome: Step) {
   if edit @interruptions.last() is some(latest) and latest.steps.last() == :reset_ordered(reset) {
     latest.steps[latest.steps.size - 1] = outcome

@@ -53,3 +53,25 @@ test "a ledger reads back as it was saved" {
 
   expect json.decode_saved<Ledger>(json.encode(ledger)) == ledger
 }
+
+test "what's done to a missing unit is no interruption, even if it ends once the unit is found" {
+  var ledger = Ledger.new()
+  ledger.adopt(night_plan.parse("A s/1 8 -"))
+  for step in [Step.froze, :reset_ordered(:port)] {
+    ledger.record(Note { serial: "A", news: :step(step) }, minute(0))
+  }
+
+  expect ledger.accounts["A"] == Account { place: ["s", "1"], state: :missing }
+  ledger.record(Note { serial: "A", news: :found(["s", "2"]) }, minute(1))
+  ledger.record(Note { serial: "A", news: :step(:reset(:port)) }, minute(2))
+  expect ledger.accounts["A"] == Account { place: ["s", "2"], state: :not_started }
+}
+
+test "a later plan forgets or moves only the units that are missing, and is saved" {
+  var ledger = ledger_of([("A", :found(["s", "1"])), ("B", :found(["s", "2"]))])
+  ledger.adopt(night_plan.parse("A s/1 8 -\nY s/3 8 -\nZ s/4 8 -"))
+  ledger.adopt(night_plan.parse("B s/5 7.5 2\nZ s/6 8 -"))
+  expect ledger.accounts.map((serial, account) => "{serial} {account.place[1]}")
+    == ["A 1", "B 2", "Z 6"]
+  expect json.decode_saved<Ledger>(json.encode(ledger)) == ledger
+}

@@ -4,6 +4,14 @@ import ./places { Place, Serial }
 
 pub type Hours = Decimal(3)
 
+// Rounds down, so that a unit never seems to have reached a target that it missed.
+pub fn hours_in(time: Duration) -> Hours { Hours.units(time / (1h / 1000)) }
+
+// A thousandth of an hour is 3.6 seconds.
+pub spec fn is_enough(time: Duration, needed: Hours) -> Bool {
+  time.micros() >= needed.units * 3_600_000
+}
+
 pub data Goal {
   place: Place,  // This only says where to expect it.
   hours: Hours,

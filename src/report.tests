@@ -46,3 +46,34 @@ test "trouble with the listing comes last, after the interruptions" {
 
     """
 }
+
+fn night_of(plan: Str, valid_times: [(Text, Duration)]) -> Ledger {
+  var night = Ledger.new()
+  night.adopt(night_plan.parse(plan))
+  for (name, valid_time) in valid_times {
+    serial = places.Serial.of(name) else panic("that's a serial number")
+    night.record(Note { serial, news: :found(["s", serial]) }, Moment.epoch())
+    night.record(Note { serial, news: :testing(valid_time) }, Moment.epoch())
+  }
+
+  night
+}
+
+test "with a plan, each unit is shown beside what it needed" {
+  plan = "A s/1 8 -\nB s/2 8 -\nD s/4 100.5 0\nE s/5 0.001 1"
+  night = night_of(plan, [("A", 8h), ("B", 8h - 1ms), ("C", 1h), ("E", 9h)])
+  expect text(night, zone.parse_posix("UTC0") else panic("that's a zone")) == """
+    SERIAL  PLACE  VALID HOURS  INTERRUPTIONS  STATE     NEEDED  RESULT
+    A       s/A          8.000              0  testing    8.000  met
+    B       s/B          7.999              0  testing    8.000  short by 0.001
+    C       s/C          1.000              0  testing        -  unplanned
+    D       s/4          0.000              0  missing  100.500  short by 100.500
+    E       s/E          9.000              0  testing    0.001  met
+
+    """
+}
+
+test "a plan with no units is still a plan" {
+  report = text(night_of("", [("A", 1h)]), zone.parse_posix("UTC0") else panic("that's a zone"))
+  expect report.ends_with("testing       -  unplanned\n")
+}
