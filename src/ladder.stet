@@ -57,7 +57,8 @@ fn remedy(unit: Unit, units: [Unit]) -> Remedy {
 
   claim is_right(result, unit, units)
 
-  if not unit.is_frozen() { return :nothing }
+  // A unit that has never been seen stays frozen through a cycle, but is still given time to boot.
+  if not unit.is_frozen() or (not unit.is_seen and unit.is_disturbed) { return :nothing }
   if is_newly_failing(unit) {
     fellows = units.filter(other => is_newly_failing(other) and shares_a_hub(unit, other))
     if should_wait_for(fellows, unit) { return :nothing }
@@ -69,7 +70,9 @@ fn remedy(unit: Unit, units: [Unit]) -> Remedy {
   if rung == soft_rung { :soft_reset } else { :cycle(switch_at(unit, rung)) }
 }
 
-fn is_newly_failing(unit: Unit) -> Bool { unit.misses > 0 and unit.tried.is_empty() }
+fn is_newly_failing(unit: Unit) -> Bool {
+  unit.is_seen and unit.misses > 0 and unit.tried.is_empty()
+}
 
 // The names between a place's strip and its port are hubs, and the first is above the rest.
 fn shares_a_hub(unit: Unit, other: Unit) -> Bool {
@@ -118,12 +121,20 @@ fn could_work(unit: Unit, rung: Rung, units: [Unit]) -> Bool {
   claim result == not rules.is_ruled_out(rung, unit, units)
 
   if unit.tried.has(rung) or unit.has_had_cycle(rung) { return false }
+  if not unit.is_seen { return rung == port_rung and is_port_empty(unit, units) }
   if unit.is_listed { return true }
 
   // A soft reset can't reach a unit that's off the bus. And if another unit has turned up at its
   // port, the ports have been renumbered, and cycling that one would only hit the other unit.
   if rung == soft_rung { return false }
   rung != port_rung or not units.any(other => other.is_listed and is_under(other.place, unit.place))
+}
+
+// For a unit that may be a typing mistake, even a neighbor that's off the bus is in the way.
+fn is_port_empty(unit: Unit, units: [Unit]) -> Bool {
+  unit.occupant is none and not units.any(other => {
+    other.is_seen and (other.is_listed or not other.is_done) and is_under(other.place, unit.place)
+  })
 }
 
 fn switch_at(unit: Unit, rung: Rung) -> Switch {

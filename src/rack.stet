@@ -11,18 +11,23 @@ import ./unit { Answer, Hold, Status, Timing, Unit }
 pub type Rack {
   timing: Timing,
   units: List<Unit>,
-  ports: Set<Place>,  // every place at which a unit has been listed
+  ports: Set<Place>,  // every place at which a unit has been listed or is planned
 }
   // A serial number stands for one unit.
   claim rules.are_distinct(@units)
 
-  // Only a listing can move a unit, and none is ever forgotten.
-  claim every method except [locate] {
+  // Only a listing can move a unit that has been seen, and none is ever forgotten.
+  claim every method except [locate, greet] {
     @units.size == (old @units).size and every index, before in old @units {
       @units[index].serial == before.serial
         and @units[index].place == before.place
         and @units[index].is_listed == before.is_listed
     }
+  }
+
+  // Only `greet` can decide that a missing unit has been seen, and it leaves the others alone.
+  claim every method except [greet] {
+    every index, before in old @units { @units[index].is_seen == before.is_seen }
   }
 
   // Nothing but a round of polls can count against a unit, or show that it's done.
@@ -46,7 +51,7 @@ pub type Rack {
   }
 
   // What's been cycled for a unit changes only with an order or a poll, and never with a move.
-  claim every method except [plan, hear] {
+  claim every method except [plan, hear, greet] {
     every index, unit in @units {
       if (old @units).get(index) is some(before) {
         identical(unit.cycled, before.cycled)
@@ -66,7 +71,7 @@ pub type Rack {
   }
 
   // A hub's or a strip's cycle stays marked until a poll clears it.
-  claim every method except [hear] {
+  claim every method except [hear, greet] {
     every index, before in old @units {
       every rung in before.tried { rung <= 1 or @units[index].tried.has(rung) }
     }
@@ -75,11 +80,11 @@ pub type Rack {
 // Starts from the units in the ledger, so that one that's off the bus at a restart is still
 // revived.
 pub fn Rack.new(night: Ledger, timing: Timing) -> Rack {
-  units = night.accounts.map((serial, account) => {
-    Unit.remembered(serial, account.place, is_done: account.state is :done)
-  })
-
-  Rack { timing, ports: Set.of(units.map(unit => copy unit.place)), units }
+  units =
+    night.accounts.map((serial, account) => Unit.remembered(serial, account.place, account.state))
+  var ports = Set.of(units.map(unit => copy unit.place))
+  if night.plan is some(plan) { ports.extend(plan.map((_, goal) => copy goal.place)) }
+  Rack { timing, ports, units }
 }
 
 // Whether the reviver could stop now, and leave no unit paused or powered off on its account.
@@ -87,6 +92,52 @@ pub fn Rack.is_settled(self) -> Bool { not @units.any(unit => unit.is_disturbed)
 
 // Whether any unit is being held for a cycle.
 pub fn Rack.is_waiting(self) -> Bool { @units.any(unit => unit.hold is not :free) }
+
+// Looks for the planned units that have never been seen. `listing` is none if it failed.
+pub fn Rack.greet(edit self, listing: Listing?, answers: Map<Serial, Answer>) -> List<Note> {
+  claim every note in result { note.news is :found(_) }
+  claim @units.size == (old @units).size
+
+  // A unit is missing until it's listed or answers, and it's then at that place.
+  claim every index, before in old @units {
+    if before.is_seen {
+      identical(@units[index], before)
+    } else if (listing?.get(before.serial) else answers.get(before.serial)?.place) is some(place) {
+      @units[index].is_seen
+        and @units[index].place == place
+        and result.has(before.note(:found(place)))
+    } else {
+      not @units[index].is_seen
+        and @units[index].place == before.place
+        and @units[index].tried == before.tried
+    }
+  }
+
+  known = Set.of(@units.map(unit => copy unit.serial))
+  var notes = List<Note>()
+  for edit unit in @units {
+    if unit.is_seen { continue }
+    if (listing?.get(unit.serial) else answers.get(unit.serial)?.place) is some(place) {
+      unit.greet(place)
+      notes.push(unit.note(:found(place)))
+    } else {
+      unit.set_occupant(occupant_for(unit, answers, known))
+    }
+  }
+
+  notes
+}
+
+// Who is at a missing unit's port. Nothing keeps track of a unit that hasn't joined the night, so
+// that one is taken to be there still, even if it misses a poll.
+fn occupant_for(unit: Unit, answers: Map<Serial, Answer>, known: Set<Serial>) -> Serial? {
+  for serial, answer in answers {
+    if places.is_under(answer.place, unit.place) { return serial }
+  }
+
+  earlier = try unit.occupant
+  if known.has(earlier) { none } else { earlier }
+}
 
 // Finds the units again by serial number, and adds any new ones.
 pub fn Rack.locate(edit self, listing: Listing) -> List<Note> {

@@ -1,5 +1,6 @@
 // Judges a night by what the hardware saw of it, and by the rules in NOTES.md. It calls none of the
 // reviver's code, so that it can't share a mistake with it.
+import ./night_plan { NightPlan }
 import ./orders { Order, Request, Switch }
 import ./places { Listing, Name, Place, Serial }
 import ./unit { Status, Timing }
@@ -43,27 +44,41 @@ pub data Record {
   time_owed: Duration = 0s,
 }
 
+// A planned unit that has been neither listed nor heard.
+pub data Absentee {
+  place: Place,
+  rounds: Int = 0,
+  has_had_port_cycle: Bool = false,
+  busy_until: MonotonicTime = MonotonicTime.distant_past(),
+}
+
 pub data Foul { what: Text, why: Text }
 
 pub data Verdict {
   records: Map<Serial, Record> = Map(),
+  missing: Map<Serial, Absentee> = Map(),
   ports: Set<Place> = Set(),
   // The resets that reached each unit before it was done, as the report should word them.
   resets: Map<Serial, List<Text>> = Map(),
   fouls: List<Foul> = [],
 }
 
-pub fn judge(rounds: [Round], timing: Timing) -> Verdict {
+pub fn judge(rounds: [Round], timing: Timing, plan: NightPlan = Map()) -> Verdict {
   var verdict = Verdict {}
+  for serial, goal in plan {
+    verdict.missing[serial] = Absentee { place: goal.place }
+    verdict.ports.add(goal.place)
+  }
+
   for round in rounds {
     time = round.at - rounds[0].at
-    if round.listing is some(listing) {
-      if not verdict.has_looked_for_the_missing(listing, round.polled) {
-        verdict.fouls.push(Foul { what: "an empty port at {time}", why: "it wasn't polled" })
-      }
-
-      verdict.locate(listing, round.heard_at)
+    if round.listing is some(listing)
+        and not verdict.has_looked_for_the_missing(listing, round.polled) {
+      verdict.fouls.push(Foul { what: "an empty port at {time}", why: "it wasn't polled" })
     }
+
+    verdict.admit(round)
+    if round.listing is some(listing) { verdict.locate(listing, round.heard_at) }
 
     for serial, edit record in verdict.records {
       if not record.hear(serial, round) {
@@ -86,8 +101,19 @@ pub fn judge(rounds: [Round], timing: Timing) -> Verdict {
 }
 
 fn Verdict.has_looked_for_the_missing(self, listing: Listing, polled: [Place]) -> Bool {
-  @records.all((serial, record) => listing.has(serial) or record.is_done)
-    or @ports.all(port => polled.has(port) or listing.any((_, place) => place == port))
+  has_all = @missing.all((serial, _) => listing.has(serial))
+    and @records.all((serial, record) => listing.has(serial) or record.is_done)
+  has_all or @ports.all(port => polled.has(port) or listing.any((_, place) => place == port))
+}
+
+fn Verdict.admit(edit self, round: Round) {
+  for serial, edit absentee in @missing {
+    absentee.rounds += 1
+    place = round.listing?.get(serial) else round.heard_at.get(serial) else continue
+    @records[serial] = Record { place, is_listed: false, busy_until: absentee.busy_until }
+  }
+
+  @missing.retain((serial, _) => not @records.has(serial))
 }
 
 fn Verdict.locate(edit self, listing: Listing, heard_at: Map<Serial, Place>) {
@@ -187,7 +213,7 @@ fn Verdict.foul_in(self, order: Order, round: Round, timing: Timing) -> Text? {
 }
 
 fn Verdict.foul_in_request(self, request: Request, round: Round) -> Text? {
-  record = @records[request.serial]
+  record = @records.get(request.serial) else return "the unit has never been seen"
   if record.is_done { return "the unit is done" }
   place = if request.verb is :resume { round.heard_at.get(request.serial) } else { record.place }
   if place != request.place { return "the unit was last seen elsewhere" }
@@ -212,6 +238,20 @@ fn Verdict.foul_in_cycle(self, switch: Switch, round: Round, timing: Timing) -> 
   }
 
   affected = @under(switch.path)
+  if switch.owner is some(owner) and @missing.get(owner) is some(absentee) {
+    is_taken = affected.any(record => record.is_listed or not record.is_done)
+      or round.heard_at.any((_, place) => starts_with(place, switch.path))
+    is_due =
+      absentee.rounds >= 3 and not absentee.has_had_port_cycle and switch.path == absentee.place
+    return if is_taken {
+      "another unit is there"
+    } else if is_due {
+      none
+    } else {
+      "nothing called for it"
+    }
+  }
+
   for record in affected {
     has_timed_out = record.has_timed_out(round, timing)
     is_excused = record.is_frozen() or record.is_done or not record.is_listed
@@ -240,6 +280,13 @@ fn has_joint_failure(affected: [Record], depth: Depth) -> Bool {
 }
 
 fn Verdict.take_in(edit self, attempt: Attempt, now: MonotonicTime, timing: Timing) {
+  for _, edit absentee in @missing {
+    if attempt.order is :cycle(switch) and starts_with(absentee.place, switch.path) {
+      absentee.busy_until = now + attempt.length
+      if switch.path == absentee.place { absentee.has_had_port_cycle = true }
+    }
+  }
+
   for serial, edit record in @records {
     match attempt.order {
       :request(request) => {

@@ -33,9 +33,11 @@ pub spec fn are_hub_mates(unit: Unit, other: Unit) -> Bool {
     and unit.place[1] == other.place[1]
 }
 
-// Both are frozen under one hub, and neither has been reset for it yet.
+// Both have been seen and are frozen under one hub, and neither has been reset for it yet.
 pub spec fn fail_together(unit: Unit, other: Unit) -> Bool {
   are_hub_mates(unit, other)
+    and unit.is_seen
+    and other.is_seen
     and unit.is_frozen()
     and other.is_frozen()
     and unit.tried.is_empty()
@@ -47,11 +49,16 @@ pub spec fn has_company(unit: Unit, units: [Unit]) -> Bool {
 }
 
 // It's frozen, and isn't waiting to see whether a neighbor that's missing polls will freeze too,
-// which it does for up to two rounds before its first reset.
+// which it does for up to two rounds before its first reset. One that has never been seen waits for
+// nobody, but may be booting.
 pub spec fn is_due(unit: Unit, units: [Unit]) -> Bool {
+  if not unit.is_seen { return unit.is_frozen() and not unit.is_disturbed }
   unit.is_frozen()
     and not (unit.tried.is_empty() and unit.misses < 5 and any other in units {
-      are_hub_mates(unit, other) and other.tried.is_empty() and 1 <= other.misses <= 2
+      are_hub_mates(unit, other)
+        and other.is_seen
+        and other.tried.is_empty()
+        and 1 <= other.misses <= 2
     })
 }
 
@@ -81,8 +88,20 @@ pub spec fn is_climbed(rung: Int, switch: Switch, unit: Unit) -> Bool {
   rung == rung_of(switch, unit) or (rung < rung_of(switch, unit) and is_repeat(rung, unit))
 }
 
-// The rung has been tried, would be a repeat, or can't reach a unit that's off the bus.
+// Another unit has answered at the port, is listed there, or was last seen there and isn't done.
+pub spec fn is_occupied(unit: Unit, units: [Unit]) -> Bool {
+  unit.occupant is not none or any other in units {
+    other.is_seen and is_under(other.place, unit.place) and (other.is_listed or not other.is_done)
+  }
+}
+
+// The rung has been tried, would be a repeat, or can't reach a unit that's off the bus. A unit that
+// has never been seen has only its port.
 pub spec fn is_ruled_out(rung: Int, unit: Unit, units: [Unit]) -> Bool {
+  if not unit.is_seen {
+    return rung != 1 or unit.tried.has(1) or is_occupied(unit, units)
+  }
+
   unit.tried.has(rung)
     or is_repeat(rung, unit)
     or (rung == 0 and not unit.is_listed)
@@ -182,6 +201,18 @@ pub proof fn is_no_repeat(switch: Switch, units: [Unit]) {
       and is_under(unit.place, switch.path)
       and switch.path.size < unit.place.size
       and not unit.cycled.has(switch.path)
+  }
+}
+
+// A unit that has never been seen calls for nothing that could interrupt one that has.
+pub proof fn a_missing_unit_costs_nothing(unit: Unit, switch: Switch, units: [Unit]) {
+  require not unit.is_seen, calls_for_cycle(unit, switch, units)
+
+  claim switch.kind is :port and switch.owner == unit.serial and not unit.tried.has(1)
+  claim every other in units {
+    if other.is_seen and is_under(other.place, switch.path) {
+      other.is_done and not other.is_listed
+    }
   }
 }
 

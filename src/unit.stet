@@ -1,5 +1,5 @@
 // What the reviver knows about one unit, and how that changes with each poll and order.
-import ./ledger { News, Note }
+import ./ledger { News, Note, State }
 import ./orders { Order, Request, Switch, Verb }
 import ./places { Name, Place, Serial }
 import ./rules
@@ -35,6 +35,10 @@ pub type Unit {
   // Where it was last listed. Another unit may be there now, unless `is_listed`.
   pub readonly place: Place,
   pub readonly is_listed: Bool = true,
+  // Whether it has ever been listed or answered. If not, `place` is only where the plan expects it.
+  pub readonly is_seen: Bool = true,
+  // Until then, another unit that has answered there, and may not have left.
+  pub readonly occupant: Serial? = none,
   // Once its test is over, it may be unplugged or switched off.
   pub readonly is_done: Bool = false,
   pub readonly misses: Int = 0,
@@ -83,9 +87,9 @@ pub spec fn has_missed(polls: [Status?], count: Int) -> Bool {
 
 pub fn Unit.new(serial: Serial, place: Place) -> Unit { Unit { serial, place } }
 
-// A unit that an earlier run of the same night knew of.
-pub fn Unit.remembered(serial: Serial, place: Place, is_done: Bool) -> Unit {
-  Unit { serial, place, is_listed: false, is_done }
+// A unit that's planned, or that an earlier run of the same night knew of.
+pub fn Unit.remembered(serial: Serial, place: Place, state: State) -> Unit {
+  Unit { serial, place, is_listed: false, is_seen: state is not :missing, is_done: state is :done }
 }
 
 pub fn Unit.is_frozen(self) -> Bool {
@@ -124,6 +128,21 @@ pub fn Unit.may_lose_power(self, now: MonotonicTime) -> Bool {
 }
 
 pub fn Unit.note(self, news: News) -> Note { Note { serial: @serial, news } }
+
+// Takes in its first sign of life. It may have only just been plugged in, so nothing that happened
+// while it was missing counts against it.
+pub fn Unit.greet(edit self, place: Place) {
+  @is_seen = true
+  @occupant = none
+  @place = place
+  @misses = 0
+  @tried.clear()
+  @cycled.clear()
+  @refused = none
+  @is_given_up = false
+}
+
+pub fn Unit.set_occupant(edit self, serial: Serial?) { @occupant = serial }
 
 // Takes in where the latest listing has this unit's serial number, if it does.
 pub fn Unit.locate(edit self, listed_at: Place?) {
@@ -314,10 +333,11 @@ fn Unit.climb_to(edit self, rung: Rung) {
 // Returns false if it had been given up already.
 pub fn Unit.give_up(edit self) -> Bool { not replace(edit @is_given_up, true) }
 
-// What it said before a reset says nothing about it afterward.
+// What it said before a reset says nothing about it afterward. But one that has never been seen
+// stays frozen, so that no cycle waits for a unit that may not exist.
 fn Unit.start_afresh(edit self) {
   @refused = none
-  @misses = 0
+  if @is_seen { @misses = 0 }
   @has_paused = false
   @is_disturbed = not @is_done
 }

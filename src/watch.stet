@@ -140,6 +140,7 @@ fn Watch.round(edit self, may_reset: Bool, keep: fn(Ledger)) {
     }
   )
 
+  @record(@rack.greet(listing, polls.answers))
   if listing is some(listed) { @record(@rack.locate(@rack.fill_in(listed, polls.answers))) }
   now = Clock.monotonic()
   @record(@rack.hear(polls.answers, now))

@@ -2,7 +2,8 @@
 import sim
 import system { FakeLog }
 import ./fake_rig { FakeRig, Headphones, Layout, Spot }
-import ./ledger { Reset, State }
+import ./ledger { Account, Reset, State }
+import ./night_plan
 import ./orders { Request }
 import ./referee
 
@@ -16,10 +17,18 @@ const hour_long = Schedule {
 }
 
 // Watches for an hour. The story begins after ten minutes, halfway between two rounds.
-fn night_with(story: concurrent fn()) -> Ledger {
+fn night_with(story: concurrent fn()) -> Ledger { night_from(Ledger.new(), story) }
+
+// Commas separate the lines of the plan.
+fn planned(lines: Str, take night: Ledger = Ledger.new()) -> Ledger {
+  night.adopt(night_plan.parse(lines.replace(",", "\n")) catch e { panic("bad test plan: {e}") })
+  night
+}
+
+fn night_from(start: Ledger, story: concurrent fn()) -> Ledger {
   sim.set_max_delay(0ms)
   (night, _) = tasks.all(
-    () => run(Ledger.new(), hour_long, _ => {}),
+    () => run(start, hour_long, _ => {}),
     () => {
       wait(10m + 5s)
       story()
@@ -33,7 +42,7 @@ fn night_with(story: concurrent fn()) -> Ledger {
 // Every order was called for, every unit has at least the time that its answers earned it, and its
 // rows show each of its resets as the hardware took it.
 fn expect_fair_play(night: Ledger) {
-  verdict = referee.judge(Rig.rounds, hour_long.timing)
+  verdict = referee.judge(Rig.rounds, hour_long.timing, night.plan else Map())
   expect verdict.fouls == []
   for serial, record in verdict.records {
     expect night.accounts[serial].valid_time >= record.time_owed
@@ -43,6 +52,11 @@ fn expect_fair_play(night: Ledger) {
     shown = labels.filter(label => label.contains("reset") or label.contains("cycle"))
     expect shown == (verdict.resets.get(serial) else [])
     expect (night.accounts[serial].state == :done) == record.is_done
+    expect night.accounts[serial].state != :missing
+  }
+
+  for serial, absentee in verdict.missing {
+    expect night.accounts[serial] == Account { place: absentee.place, state: :missing }
   }
 }
 
@@ -420,7 +434,7 @@ test "a unit that's left out is believed even at a port that the listing gives t
   expect night.history("B") == ["asked to save, saved, hub cycle"]
 }
 
-test "a unit that has never been listed doesn't join the night by answering" {
+test "an unplanned unit that has never been listed doesn't join the night by answering" {
   night = night_with(() => {
     Rig.unplug("A")
     Rig.units.push(Headphones { serial: "F", place: ["s", "h", "1"], status: :paused })
@@ -664,6 +678,89 @@ test "the rest of the rack is polled during a slow reset" {
   expect night.history("A") == ["froze, soft reset, port cycle, hub cycle"]
   expect Rig.orders.count(order => order.starts_with("save")) == 2
   expect night.is_untouched("D")
+}
+
+test "a missing unit gets one port cycle, however the plan's other units fare" {
+  night = night_from(planned("Y s/h/8 8 0, Z s/h/9 8 0"), () => Rig.freeze("A", cure: :hub))
+  expect Rig.resets() == [
+    "cycle-port s/h/8 Y", "cycle-port s/h/9 Z", "soft-reset s/h/1 A", "cycle-port s/h/1 A",
+    "cycle-hub s/h",
+  ]
+  expect night.history("A") == ["froze, soft reset, port cycle, hub cycle"]
+  expect night.time_lost("B") == 40s and night.accounts["Z"].state == :missing
+}
+
+test "a missing unit that its port cycle revives has had no interruption" {
+  // A slow cycle hasn't ended by the time that the unit is listed.
+  Rig.order_time_ms = each(0, 35_000)
+  Rig.freeze("A", cure: :port)
+  Rig.unplug("A")
+  night = night_from(planned("A s/h/1 8 -"), () => {})
+  expect Rig.orders == ["cycle-port s/h/1 A", "resume s/h/1 A"]
+  expect night.history("A") == [] and night.accounts["A"].state == :testing
+}
+
+test "a missing unit that turns up frozen climbs from the bottom" {
+  Rig.freeze("A", cure: :hub)
+  Rig.unplug("A")
+  night = night_from(planned("A s/h/1 8 -"), () => Rig.plug_in("A"))
+  expect night.history("A") == ["froze, soft reset, port cycle, hub cycle"]
+}
+
+test "a missing unit doesn't fail together with a hub mate" {
+  Rig.freeze("A", cure: :soft)
+  night = night_from(planned("Z s/h/9 8 -"), () => {})
+  expect Rig.resets() == ["cycle-port s/h/9 Z", "soft-reset s/h/1 A"]
+  expect night.is_untouched("B")
+}
+
+test "a missing unit's port isn't cycled while another unit is there" {
+  // B is listed there, has joined and then dropped off the bus, or has only ever answered.
+  (place, leaves_bus) = each(("s/h/2", false), ("s/h/2", true), ("s/h", false))
+  if place == "s/h/2" and each(false, true) { Rig.left_out = ["B"] }
+  _ = tasks.all(
+    () => night_from(planned("Z {place} 8 -"), () => {}),
+    () => {
+      wait(5s)
+      if leaves_bus { Rig.unplug("B") }
+    },
+  )
+
+  expect not Rig.orders.any(order => order.ends_with(" Z"))
+}
+
+test "a missing unit gets its port cycle once the other unit has moved, or finished and left" {
+  moves = each(true, false)
+  _ = night_from(planned("Z s/h/2 8 -"), () => {
+    expect Rig.orders == []
+    if moves { Rig.move("B", "s/h/4") } else { Rig.set_status("B", :done) }
+    wait(10s)
+    if not moves { Rig.unplug("B") }
+  })
+
+  expect Rig.orders == ["cycle-port s/h/2 Z"]
+}
+
+test "a planned unit joins by answering, at its own port or another that's known" {
+  Rig.left_out = ["B"]
+  plan = each("B s/h/2 8 -", "B t/h/7 8 -, Z s/h/2 8 -")
+  night = night_from(planned(plan), () => Rig.freeze("A", cure: :hub))
+  expect night.accounts["B"].place == ["s", "h", "2"] and night.time_lost("B") == 40s
+  expect night.history("B") == ["asked to save, saved, hub cycle"]
+}
+
+test "a planned unit joins by answering even while the listing fails" {
+  Rig.can_list = false
+  night = night_from(planned("B t/h/7 8 -, Z s/h/2 8 -"), () => {})
+  expect night.accounts["B"] == Account { place: ["s", "h", "2"], state: :testing, valid_time: 1h }
+}
+
+test "a unit that an earlier run saw isn't missing, and is looked for where the plan says too" {
+  evening = watch_for(1m, Ledger.new())
+  Rig.move("A", "t/g/1")
+  Rig.left_out = ["A"]
+  night = watch_for(10m, planned("A t/g/1 8 -", evening))
+  expect night.accounts["A"] == Account { place: ["t", "g", "1"], state: :testing, valid_time: 11m }
 }
 
 // A unit's position on the rack, counting around again if the rack is smaller.
