@@ -1,4 +1,4 @@
-// reviver run NIGHT --driver PROGRAM [--for DURATION] ...
+// reviver run NIGHT --driver PROGRAM [--plan FILE] [--for DURATION] ...
 // reviver report NIGHT
 import cli
 import error
@@ -10,6 +10,7 @@ import zone { Zone }
 import ./driver { Driver }
 import ./ledger { Ledger }
 import ./night_folder
+import ./night_plan { NightPlan }
 import ./report
 import ./rig { Rig }
 import ./unit { Timing }
@@ -24,6 +25,7 @@ type Command =
 
 data Run {
   driver: cli.Setting,           // the program that works the rack's hardware
+  plan: cli.File?,               // lines of SERIAL PLACE HOURS LIMIT, to replace the night's plan
   length: Period?,               // how long to run, if not until Ctrl-C
   poll_every: Period = 10s,      // how often to poll each unit
   poll_timeout: Period = 5s,     // how long a unit has to answer a poll
@@ -38,6 +40,7 @@ Reviver is cli.Cli { command as "COMMAND" }
 
 Run is cli.Cli {
   driver as "--driver PROGRAM"
+  plan as "--plan FILE"
   length as "--for DURATION"
   poll_every as "--poll-every DURATION"
   poll_timeout as "--poll-timeout DURATION"
@@ -63,8 +66,10 @@ fn Run.to_schedule(self) -> watch.Schedule {
 fn run_night(folder: Path, options: Run) {
   // Whatever is set up wrong should fail now, while someone is still there to see it.
   time_zone = zone.local(system.time_zone())
+  plan = if options.plan is some(file) { read_plan(file.path()) } else { none }
   _lock = night_folder.lock(folder)
-  so_far = night_folder.load(folder) else Ledger.new()
+  var so_far = night_folder.load(folder) else Ledger.new()
+  if plan is some(latest) { so_far.adopt(latest) }
   with Rig = options.to_driver() {
     _ = rig.list_units()
     night_folder.save(folder, so_far)
@@ -77,6 +82,11 @@ fn run_night(folder: Path, options: Run) {
     // Winding down after a signal can take longer than `as_cleanup` allows.
     tasks.uncanceled(forever, () => finish_night(folder, night, time_zone))
   }
+}
+
+fn read_plan(file: Path) -> NightPlan {
+  contents = io.read(file)
+  night_plan.parse(contents) catch e { fail error.other("{file.display()}: {e}") }
 }
 
 fn finish_night(folder: Path, night: Ledger, time_zone: Zone) {

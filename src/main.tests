@@ -381,3 +381,95 @@ test "a command that finds no file descriptors waits for them, and costs no time
     expect not reviver.stderr().contains("can't")
   })
 }
+
+// The driver lists these lines, each of those units is testing, and every order works.
+fn script_rack(listing: Str) {
+  script_driver(["list"], listing)
+  Exec.register("rig", Script { code: 1 }, ["poll"])
+  for line in listing.lines() {
+    (serial, some(place)) = line.cut(' ') else panic("that's a listing")
+    script_driver(["poll", place], "{serial} testing\n")
+  }
+
+  for command in ["save", "resume", "soft-reset", "cycle-port", "cycle-hub", "cycle-strip"] {
+    script_driver([command], "")
+  }
+}
+
+// A night of rounds that are 100 ms apart.
+fn quick_night(options: Str) -> Text {
+  "run night --driver rig --poll-every 100ms --boot-time 100ms --save-timeout 300ms {options}"
+}
+
+fn report_of(command: Str) -> Text {
+  night = run_command(command)
+  expect night.exit_code == 0 and night.stdout == run_command("report night").stdout
+  night.stdout
+}
+
+test "the night keeps its plan, until a later one replaces it" {
+  with_tool(() => {
+    script_rack("A s/h/1\nB s/h/2\nC s/h/3\n")
+    write_file(
+      "night/ledger.json",
+      `{"accounts":{"A":{"place":["s","h","1"],"state":"testing","valid_ms":28800000},`
+        + `"B":{"place":["s","h","2"],"state":"testing","valid_ms":26100000},`
+        + `"C":{"place":["s","h","3"],"state":"testing","valid_ms":3600000}}}`,
+    )
+
+    write_file(
+      "plan",
+      "# serial place hours limit\nA s/h/1 8 -\n\nB\ts/g/9  7.5\t2\nD s/h/3 0.5 0\n",
+    )
+    for options in ["--for 600ms --plan plan", "--for 600ms"] {
+      expect report_of(quick_night(options)) == """
+        SERIAL  PLACE  VALID HOURS  INTERRUPTIONS  STATE    NEEDED  RESULT
+        A       s/h/1        8.000              0  testing   8.000  met
+        B       s/h/2        7.250              0  testing   7.500  short by 0.250
+        C       s/h/3        1.000              0  testing       -  unplanned
+        D       s/h/3        0.000              0  missing   0.500  short by 0.500
+
+        """
+    }
+
+    write_file("later", "B s/h/2 7.25 -\nC s/h/3 1.001 0\n")
+    expect report_of(quick_night("--for 300ms --plan later")) == """
+      SERIAL  PLACE  VALID HOURS  INTERRUPTIONS  STATE    NEEDED  RESULT
+      A       s/h/1        8.000              0  testing       -  unplanned
+      B       s/h/2        7.250              0  testing   7.250  met
+      C       s/h/3        1.000              0  testing   1.001  short by 0.001
+
+      """
+    expect Exec.calls.all(call => call[1] is "list" | "poll")
+  })
+}
+
+test "a bad or absent plan is an error, before the driver is run or the ledger changed" {
+  with_rack(() => {
+    ledger = `{"accounts":{"A":{"place":["s","h","1"]}}}`
+    write_file("night/ledger.json", ledger)
+    write_file("plan", "# tonight\nA s/h/1 8 -\n\nB s/h/2 7.1234 0\n")
+    (file, complaint) = each(("plan", "line 4"), ("absent", "no such file"))
+    night = run_command(quick_night("--for 300ms --plan {file}"))
+    expect night.exit_code == 1 and night.stdout == "" and night.stderr.contains(complaint)
+    expect Exec.calls == [] and read_file("night/ledger.json") == ledger
+  })
+}
+
+test "a missing unit's port cycle is logged, and is no interruption" {
+  with_tool(() => {
+    script_rack("B s/h/2\n")
+    write_file("plan", "A s/h/1 8 -\nB s/h/2 8 -\nZ s/h/3 8 -\n")
+    reviver = start_command(quick_night("--for 2500ms --plan plan"))
+    while not Exec.calls.has(["rig", "cycle-port", "s/h/1", "A"]) { wait(10ms) }
+    script_rack("A s/h/1\nB s/h/2\n")
+    expect reviver.wait_for_exit(1m) == 0 and reviver.stderr().contains("Z: port cycle\n")
+    expect reviver.stdout() == """
+      SERIAL  PLACE  VALID HOURS  INTERRUPTIONS  STATE    NEEDED  RESULT
+      A       s/h/1        0.000              0  testing   8.000  short by 8.000
+      B       s/h/2        0.000              0  testing   8.000  short by 8.000
+      Z       s/h/3        0.000              0  missing   8.000  short by 8.000
+
+      """
+  })
+}
