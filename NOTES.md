@@ -78,9 +78,9 @@
 - An interruption lasts until the unit is testing or done, however many resets it takes.
 - The report rounds hours down, and gives local times. Setting the clock during an interruption changes
   its length, which may then be negative, but not the hours.
-- The ledger is saved in each round, before its orders start. If that fails the night goes on, so a
-  restart may then forget some cycles. If the last save fails, the report is still printed and the exit
-  code is 1.
+- The ledger is saved after each round, and before any cycle for others starts. If that fails the night
+  goes on, so a restart may then forget such a cycle. If the last save fails, the report is still printed
+  and the exit code is 1.
 - A restart keeps the ledger, earns nothing for the time that it was down, and starts each ladder again.
 - The exit code is 0 even if units were given up, 1 for an error and 2 for a bad command line.
 

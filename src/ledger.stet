@@ -43,6 +43,7 @@ pub type News =
   | paused
   | done
   | step(Step)
+  | cycled_for_others  // A hub or strip cycle was ordered while it was neither frozen nor done.
 
 pub data Note { serial: Serial, news: News }
 
@@ -63,9 +64,45 @@ pub data Account {
   state: State = :not_started,
   valid_time: time.Milliseconds = 0s,
   interruptions: List<Interruption> = [],
+  cycles_for_others: Int = 0,
 }
 
-Account is Json { valid_time as "valid_ms" }
+Account is Json {
+  valid_time as "valid_ms"
+  version = 2
+
+  fn upgrade(take old: AccountV1) -> Account {
+    cycles_for_others = old.interruptions.flat_map(each => cycles_held_for(each.steps)).size
+    AccountV1 { place, state, valid_time, interruptions } = take old
+    Account { place, state, valid_time, interruptions, cycles_for_others }
+  }
+}
+
+// An account from before the cycles were counted.
+data AccountV1 {
+  place: Place,
+  state: State = :not_started,
+  valid_time: time.Milliseconds = 0s,
+  interruptions: List<Interruption> = [],
+}
+
+AccountV1 is Json { valid_time as "valid_ms" }
+
+// A unit that was neither frozen nor done had always just saved or timed out.
+fn cycles_held_for(steps: [Step]) -> List<Reset> {
+  var cycles = List<Reset>(), was_held = false
+  for step in steps {
+    if was_held
+        and step is :reset_ordered(reset) | :reset(reset) | :reset_failed(reset)
+        and reset is :hub | :strip {
+      cycles.push(reset)
+    }
+
+    was_held = step is :saved | :save_timed_out
+  }
+
+  cycles
+}
 
 // The rounds whose listing failed or was refused.
 pub data FailedListings { rounds: Int, last_reason: Text }
@@ -129,6 +166,11 @@ pub fn Ledger.record(edit self, note: Note, now: Moment) {
   claim @accounts[note.serial].valid_time
     == ((old @accounts).get(note.serial)?.valid_time else 0s) + earned(note.news)
 
+  // Its count of cycles changes in the same way.
+  claim @accounts[note.serial].cycles_for_others
+    == ((old @accounts).get(note.serial)?.cycles_for_others else 0)
+      + if note.news is :cycled_for_others { 1 } else { 0 }
+
   if note.news is :found(place) and not @accounts.has(note.serial) {
     @accounts[note.serial] = Account { place }
   }
@@ -155,6 +197,7 @@ fn Account.record(edit self, news: News, now: Moment) {
     } else if @state is not :missing {
       @add_step(step, now)
     }
+    :cycled_for_others => @cycles_for_others += 1
   }
 }
 

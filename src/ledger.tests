@@ -75,3 +75,28 @@ test "a later plan forgets or moves only the units that are missing, and is save
     == ["A 1", "B 2", "Z 6"]
   expect json.decode_saved<Ledger>(json.encode(ledger)) == ledger
 }
+
+test "a ledger from before the count has its cycles for others worked out from its rows" {
+  (steps, count) = each(
+    (`"asked_to_save","saved",{"reset":"hub"}`, 1),
+    (`"asked_to_save","save_timed_out",{"reset_failed":"strip"}`, 1),
+    (
+      `"asked_to_save","saved",{"reset":"hub"},"asked_to_save","saved",{"reset_ordered":"strip"}`,
+      2,
+    ),
+    (`"asked_to_save","saved",{"reset":"hub"},"froze",{"reset":"strip"}`, 1),
+    (
+      `"froze",{"reset":"soft"},"asked_to_save","save_timed_out",{"reset":"hub"},{"reset":"strip"}`,
+      1,
+    ),
+    (`"asked_to_save","save_timed_out",{"reset":"port"}`, 0),
+    (`"asked_to_save","saved"`, 0),
+    (`"froze",{"reset":"hub"}`, 0),
+  )
+
+  row = `{"began":"2027-01-07T01:00:00Z","steps":[` + steps + "]}"
+  saved = `{"accounts":{"A":{"place":["s","1"],"interruptions":[` + "{row},{row}" + "]}}}"
+  ledger = json.decode_saved<Ledger>(saved)
+  expect ledger.accounts["A"].cycles_for_others == 2 * count
+  expect json.decode_saved<Ledger>(json.encode(ledger)) == ledger
+}

@@ -474,8 +474,14 @@ pub fn Rack.plan(edit self, now: MonotonicTime, resets: Resets) -> Plan {
   // Ordering a reset doesn't make it one that worked.
   claim every note in result.notes { note.news is not :step(:reset(_)) }
 
+  // A hub's or a strip's cycle counts for each unit under it that's neither frozen nor done.
+  claim every unit in old @units {
+    result.notes.has(unit.note(:cycled_for_others))
+      == rules.is_cycled_for_others(unit, result.cycles)
+  }
+
   // A plan earns nobody any time, and no time runs across a cycle, a save or a soft reset.
-  claim every note in result.notes { note.news is :step(_) }
+  claim every note in result.notes { note.news is :step(_) | :cycled_for_others }
   claim every index, before in old @units {
     if rules.is_under_any(before, result.cycles)
         or result.requests.any(request => request.serial == before.serial)
@@ -493,6 +499,7 @@ pub fn Rack.plan(edit self, now: MonotonicTime, resets: Resets) -> Plan {
   }
 
   cycles = wanted.filter(switch => may_cycle(switch, @units, now))
+  counts = count_for_bystanders(cycles, @units)
   decision = Decision { remedies, wanted, cycles, is_postponed: resets is :postponed }
   actions = act_on(decision, edit @units, now, @timing)
 
@@ -531,7 +538,7 @@ pub fn Rack.plan(edit self, now: MonotonicTime, resets: Resets) -> Plan {
       == (before.pending is none and is_sent(:soft_reset, @units[index]))
   }
 
-  Plan { cycles: decision.cycles, requests: actions.requests, notes: actions.notes }
+  Plan { cycles: decision.cycles, requests: actions.requests, notes: actions.notes + counts }
 }
 
 // `wanted` has the cycles that can start now, and those that are waiting for saves.
@@ -585,6 +592,14 @@ fn may_cycle(switch: Switch, units: [Unit], now: MonotonicTime) -> Bool {
   claim result == rules.are_ready_for(switch, units, now)
 
   units.all(unit => not switch.covers(unit.place) or unit.may_lose_power(now))
+}
+
+fn count_for_bystanders(cycles: [Switch], units: [Unit]) -> List<Note> {
+  shared = cycles.filter(switch => switch.kind is not :port)
+  bystanders = units.filter(
+    unit => unit.has_place_to_save() and shared.any(switch => switch.covers(unit.place))
+  )
+  bystanders.map(unit => unit.note(:cycled_for_others))
 }
 
 type Actions { requests: List<Request> = [], notes: List<Note> = [] }

@@ -167,6 +167,12 @@ pub spec fn is_under_any(unit: Unit, switches: [Switch]) -> Bool {
   any switch in switches { is_under(unit.place, switch.path) }
 }
 
+pub spec fn is_cycled_for_others(unit: Unit, cycles: [Switch]) -> Bool {
+  not unit.is_frozen() and not unit.is_done and any switch in cycles {
+    switch.kind is :hub | :strip and is_under(unit.place, switch.path)
+  }
+}
+
 // It's called for, and no wider cycle that's called for would cut the same power.
 pub spec fn is_wanted(switch: Switch, units: [Unit]) -> Bool {
   is_called_for(switch, units) and every wider: Switch {

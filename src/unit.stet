@@ -115,7 +115,7 @@ pub fn Unit.has_had_cycle(self, rung: Rung) -> Bool {
 }
 
 // Whether it has a test in progress, as far as anyone knows.
-fn Unit.has_place_to_save(self) -> Bool { not @is_frozen() and not @is_done }
+pub fn Unit.has_place_to_save(self) -> Bool { not @is_frozen() and not @is_done }
 
 pub fn Unit.may_lose_power(self, now: MonotonicTime) -> Bool {
   if @pending is not none { return false }

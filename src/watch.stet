@@ -45,7 +45,7 @@ type Watch {
 }
 
 // Watches the rack until the night is over or the task is canceled, and returns the ledger. That's
-// also passed to `keep` after each round.
+// also passed to `keep` after each round, and before a cycle that counts toward a limit.
 pub fn run(take night: Ledger, schedule: Schedule, keep: fn(Ledger)) -> Ledger {
   var watch = Watch {
     rack: Rack.new(night, schedule.timing),
@@ -155,6 +155,9 @@ fn Watch.round(edit self, may_reset: Bool, keep: fn(Ledger)) {
   if resets is :called_off and was_waiting and not @rack.is_waiting() { @patience *= 2 }
 
   @record(plan.notes)
+
+  // The count is saved before the cycle starts, or a restart could forget it and pass a limit.
+  if plan.notes.any(note => note.news is :cycled_for_others) { keep(@night) }
   for order in plan.orders() {
     if not queue.try_put(order_queue, order) { panic("orders always have room") }
   }
@@ -216,6 +219,7 @@ fn Watch.record(edit self, notes: [Note]) {
       :found(place) => log(note.serial, "found at {places.path_text(place)}")
       :step(step) => log(note.serial, step.label())
       :testing(_) | :paused | :done => if state != state_before { log(note.serial, state.label) }
+      :cycled_for_others => {}
     }
   }
 }

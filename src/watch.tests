@@ -680,6 +680,30 @@ test "the rest of the rack is polled during a slow reset" {
   expect night.is_untouched("D")
 }
 
+test "a hub or strip cycle counts for those that are neither frozen nor done, even if it fails" {
+  Rig.broken = each([], [Reset.hub])
+  night = night_from(planned("Z s/h/9 8 -"), () => {
+    Rig.set_status("C", :done)
+    Rig.freeze("A", cure: :strip)
+  })
+
+  expect ["A", "B", "C", "D", "E", "Z"].map(serial => night.accounts[serial].cycles_for_others)
+    == [0, 2, 0, 1, 0, 0]
+}
+
+test "a cycle has been counted in the saved ledger by the time that it starts" {
+  Rig.freeze("A", cure: :hub)
+  sim.set_max_delay(0ms)
+  var saved_count = 0
+  _ = run(Ledger.new(), hour_long, night => {
+    wait(1s)  // The disk is slow.
+    expect Rig.orders.count(order => order == "cycle-hub s/h") <= saved_count
+    saved_count = night.accounts["B"].cycles_for_others
+  })
+
+  expect Rig.orders.has("cycle-hub s/h")
+}
+
 test "a missing unit gets one port cycle, however the plan's other units fare" {
   night = night_from(planned("Y s/h/8 8 0, Z s/h/9 8 0"), () => Rig.freeze("A", cure: :hub))
   expect Rig.resets() == [
