@@ -2,17 +2,18 @@
 // 1 cycles its port, and each rung after that cycles the next hub up, until the last cycles its
 // strip.
 import ./orders { Switch }
-import ./places { Name, is_under }
+import ./places { Name, Serial, is_under }
 import ./rules
 import ./unit { Rung, Unit, misses_to_freeze, port_rung, soft_rung }
 
-pub type Remedy = nothing | soft_reset | cycle(Switch) | give_up
+pub type Remedy = nothing | soft_reset | cycle(Switch) | wait_for(Serial) | give_up
 
 pub spec fn is_right(remedy: Remedy, unit: Unit, units: [Unit]) -> Bool {
   match remedy {
     :nothing => not rules.is_due(unit, units)
     :soft_reset => rules.calls_for_soft_reset(unit, units)
     :cycle(switch) => rules.calls_for_cycle(unit, switch, units)
+    :wait_for(serial) => rules.waits_for(serial, unit, units)
     :give_up => rules.has_nothing_left(unit, units)
   }
 }
@@ -63,11 +64,34 @@ fn remedy(unit: Unit, units: [Unit]) -> Remedy {
     fellows = units.filter(other => is_newly_failing(other) and shares_a_hub(unit, other))
     if should_wait_for(fellows, unit) { return :nothing }
     frozen = fellows.filter(other => other.is_frozen())
-    if frozen.any(other => other.serial != unit.serial) { return :cycle(hub_above(unit, frozen)) }
+    if frozen.any(other => other.serial != unit.serial) {
+      hub = hub_above(unit, frozen)
+      if first_protected(hub, units) is none { return :cycle(hub) }
+    }
   }
 
   rung = mildest_rung(unit, units) else return :give_up
-  if rung == soft_rung { :soft_reset } else { :cycle(switch_at(unit, rung)) }
+  if rung == soft_rung { return :soft_reset }
+  switch = switch_at(unit, rung)
+  if first_protected(switch, units) is some(serial) { :wait_for(serial) } else { :cycle(switch) }
+}
+
+// Any such unit bars the cycle.
+fn first_protected(switch: Switch, units: [Unit]) -> Serial? {
+  claim if result is some(serial) {
+    rules.is_first_protected(serial, switch.path, units)
+  } else {
+    not rules.is_barred(switch.path, units)
+  }
+
+  var first: Serial? = none
+  for unit in units {
+    if not unit.is_protected() or not switch.covers(unit.place) { continue }
+    if first is some(earlier) and earlier <= unit.serial { continue }
+    first = unit.serial
+  }
+
+  first
 }
 
 fn is_newly_failing(unit: Unit) -> Bool {

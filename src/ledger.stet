@@ -1,7 +1,7 @@
 // The night's record of each unit. It's keyed by serial number, and a place is only a detail in it.
 import json { Json }
 import time
-import ./night_plan { NightPlan }
+import ./night_plan { Goal, NightPlan }
 import ./places { Place, Serial }
 
 pub table Reset | label: Str {
@@ -22,6 +22,7 @@ pub type Step =
   | reset(Reset)
   | reset_failed(Reset)
   | given_up
+  | waiting_for(Serial)  // Its next reset is barred, since this unit is protected.
 
 pub fn Step.label(self) -> Text {
   match self {
@@ -34,6 +35,7 @@ pub fn Step.label(self) -> Text {
     :reset(reset) => reset.label
     :reset_failed(reset) => "{reset.label} failed"
     :given_up => "given up"
+    :waiting_for(serial) => "waiting for {serial}"
   }
 }
 
@@ -43,6 +45,7 @@ pub type News =
   | paused
   | done
   | step(Step)
+  | bar_lifted
   | cycled_for_others  // A hub or strip cycle was ordered while it was neither frozen nor done.
 
 pub data Note { serial: Serial, news: News }
@@ -52,6 +55,7 @@ pub table State | label: Str {
   not_started   | "not started"
   testing       | "testing"
   interrupted   | "interrupted"
+  waiting       | "waiting"
   given_up      | "given up"
   done          | "done"
 }
@@ -145,6 +149,19 @@ pub fn Ledger.adopt(edit self, plan: NightPlan) {
   }
 }
 
+// Whether the unit is short of its hours, and has had all the cycles for others that it may.
+pub fn Ledger.is_at_limit(self, serial: Serial) -> Bool {
+  claim result
+    == (@plan?.get(serial) is some(goal)
+      and goal.limit is some(limit)
+      and @accounts[serial].cycles_for_others >= limit
+      and not night_plan.is_enough(@accounts[serial].valid_time, goal.hours))
+
+  some(Goal { hours, limit: some(limit), .. }) = @plan?.get(serial) else return false
+  account = @accounts[serial]
+  account.cycles_for_others >= limit and night_plan.hours_in(account.valid_time) < hours
+}
+
 pub fn Ledger.record_failed_listing(edit self, reason: Str) {
   rounds = (@failed_listings?.rounds else 0) + 1
   @failed_listings = FailedListings { rounds, last_reason: reason }
@@ -191,7 +208,8 @@ fn Account.record(edit self, news: News, now: Moment) {
     }
     :done => @end_interruption(:done, now)
     // A pause is expected before the test starts and after a reset.
-    :paused => if @state is :testing { @add_step(:stopped, now) }
+    :paused if @state is :testing => @add_step(:stopped, now)
+    :paused | :bar_lifted => if @state is :waiting { @state = :interrupted }
     :step(step) => if step is :reset(reset) | :reset_failed(reset) {
       @replace_order(reset, step)
     } else if @state is not :missing {
@@ -218,6 +236,8 @@ fn Account.add_step(edit self, step: Step, now: Moment) {
 
   if step is :given_up {
     @state = :given_up
+  } else if step is :waiting_for(_) {
+    @state = :waiting
   } else if @state is not :given_up {
     @state = :interrupted
   }

@@ -473,3 +473,81 @@ test "a missing unit's port cycle is logged, and is no interruption" {
       """
   })
 }
+
+// An account that an earlier run left interrupted.
+fn stopped_at(port: Str) -> Text {
+  `{"place":["s","h","`
+    + port
+    + `"],"state":"interrupted","valid_ms":0,`
+    + `"interruptions":[{"began":"2027-01-07T01:00:00Z","steps":["stopped"]}]}`
+}
+
+test "a cycle in an old ledger counts toward a limit, which ends when a unit has its hours" {
+  with_tool(() => {
+    script_rack("B s/h/2\nD s/h/4\n")
+    script_driver(["list"], "A s/h/1\nB s/h/2\nC s/h/3\nD s/h/4\n")
+    write_file("plan", "A s/h/1 8 -\nB s/h/2 2 0\nD s/h/4 8 1\n")
+    write_file(
+      "night/ledger.json",
+      `{"accounts":{"A":`
+        + stopped_at("1")
+        + `,"C":`
+        + stopped_at("3")
+        + `,"B":{"place":["s","h","2"],"state":"testing","valid_ms":7200000}`
+        + `,"D":{"place":["s","h","4"],"state":"testing","interruptions":[`
+        + `{"began":"2027-01-07T00:30:00Z","ended":"2027-01-07T00:30:40Z",`
+        + `"steps":["asked_to_save","saved",{"reset_failed":"hub"}]}]}}}`,
+    )
+
+    expect report_of(quick_night("--for 5s --plan plan")) == """
+      SERIAL  PLACE  VALID HOURS  INTERRUPTIONS  STATE    NEEDED  RESULT
+      A       s/h/1        0.000              1  waiting   8.000  short by 8.000
+      B       s/h/2        2.001              0  testing   2.000  met
+      C       s/h/3        0.000              1  waiting       -  unplanned
+      D       s/h/4        0.001              1  testing   8.000  short by 7.999
+
+      SERIAL  INTERRUPTED AT            FOR  WHAT HAPPENED
+      A       2027-01-07 01:00:00  not over  stopped by itself, froze, soft reset, port cycle, waiting for D
+      C       2027-01-07 01:00:00  not over  stopped by itself, froze, soft reset, port cycle, waiting for D
+      D       2027-01-07 00:30:00       40s  asked to save, saved, hub cycle failed
+
+      """
+  })
+}
+
+test "a waiting unit's climb goes on when the protected unit is done" {
+  with_dead_unit(() => {
+    script_driver(["list"], "A s/h/1\nB s/h/2\n")
+    script_driver(["poll", "s/h/2"], "B testing\n")
+    write_file("plan", "A s/h/1 8 -\nB s/h/2 8 0\n")
+    reviver = start_command(quick_night("--for 6s --plan plan"))
+    wait(2s)
+    script_driver(["poll", "s/h/2"], "B done\n")
+    expect reviver.wait_for_exit(1m) == 0
+    expect reviver.stdout() == """
+      SERIAL  PLACE  VALID HOURS  INTERRUPTIONS  STATE     NEEDED  RESULT
+      A       s/h/1        0.000              1  given up   8.000  short by 8.000
+      B       s/h/2        0.000              0  done       8.000  short by 8.000
+
+      SERIAL  INTERRUPTED AT            FOR  WHAT HAPPENED
+      A       2027-01-07 01:00:00  not over  stopped by itself, froze, soft reset, port cycle, waiting for B, hub cycle, strip cycle, given up
+
+      """
+  })
+}
+
+test "a planned unit that's never listed joins by answering, and is protected" {
+  with_dead_unit(() => {
+    script_driver(["poll", "s/g/1"], "B testing\n")
+    write_file("plan", "B s/g/1 8 0\n")
+    expect report_of(quick_night("--for 5s --plan plan")) == """
+      SERIAL  PLACE  VALID HOURS  INTERRUPTIONS  STATE    NEEDED  RESULT
+      A       s/h/1        0.000              1  waiting       -  unplanned
+      B       s/g/1        0.001              0  testing   8.000  short by 7.999
+
+      SERIAL  INTERRUPTED AT            FOR  WHAT HAPPENED
+      A       2027-01-07 01:00:00  not over  stopped by itself, froze, soft reset, port cycle, hub cycle, waiting for B
+
+      """
+  })
+}

@@ -12,9 +12,11 @@ pub spec fn is_enough(time: Duration, needed: Hours) -> Bool {
   time.micros() >= needed.units * 3_600_000
 }
 
+pub type NeededHours = Hours where it > 0
+
 pub data Goal {
   place: Place,  // This only says where to expect it.
-  hours: Hours,
+  hours: NeededHours,
   limit: Int?,  // how many hub or strip cycles it may be put through for others
 }
 
@@ -64,7 +66,7 @@ fn parse_line(line: [u8]) -> (Serial, Goal) {
   (serial, Goal { place, hours: parse_hours(hours), limit: parse_limit(limit) })
 }
 
-fn parse_hours(text: Str) -> Hours {
+fn parse_hours(text: Str) -> NeededHours {
   is_plain = text.bytes.all(byte => byte.is_digit() or byte == '.')
   decimals = text.cut('.').1 else ""
   hours = Hours.read(text) else fail Fault.bad_hours

@@ -324,6 +324,13 @@ pub fn Rack.hear(edit self, answers: Map<Serial, Answer>, now: MonotonicTime) ->
   notes
 }
 
+// Takes in which units have reached their limits, before `plan` decides anything.
+pub fn Rack.apply_limits(edit self, night: Ledger) {
+  claim every unit in @units { unit.is_at_limit == night.is_at_limit(unit.serial) }
+
+  for edit unit in @units { unit.set_at_limit(night.is_at_limit(unit.serial)) }
+}
+
 // Whether a round may start resets. If they're only postponed, the neighbors go on waiting for
 // them.
 pub type Resets = allowed | postponed | called_off
@@ -389,6 +396,15 @@ pub fn Rack.plan(edit self, now: MonotonicTime, resets: Resets) -> Plan {
     every unit in old @units {
       if request.verb is :soft_reset and request.serial == unit.serial {
         resets is :allowed and request.place == unit.place and unit.is_frozen() and not unit.is_done
+      }
+    }
+  }
+
+  // A unit that has reached its limit is put through no cycle, unless it's frozen or done.
+  claim every switch in result.cycles {
+    every unit in old @units {
+      if unit.is_at_limit and places.is_under(unit.place, switch.path) {
+        unit.is_frozen() or unit.is_done
       }
     }
   }
@@ -481,7 +497,7 @@ pub fn Rack.plan(edit self, now: MonotonicTime, resets: Resets) -> Plan {
   }
 
   // A plan earns nobody any time, and no time runs across a cycle, a save or a soft reset.
-  claim every note in result.notes { note.news is :step(_) | :cycled_for_others }
+  claim every note in result.notes { note.news is :step(_) | :bar_lifted | :cycled_for_others }
   claim every index, before in old @units {
     if rules.is_under_any(before, result.cycles)
         or result.requests.any(request => request.serial == before.serial)
@@ -557,7 +573,9 @@ fn act_on(decision: Decision, edit units: [Unit], now: MonotonicTime, timing: Ti
   }
 
   claim are_pending(result.requests, old units, units, units.size)
-  claim every note in result.notes { note.news is :step(step) and step is not :reset(_) }
+  claim every note in result.notes {
+    note.news is :bar_lifted or (note.news is :step(step) and step is not :reset(_))
+  }
 
   var actions = Actions {}
   for index, edit unit in units {
@@ -574,6 +592,7 @@ fn act_on(decision: Decision, edit units: [Unit], now: MonotonicTime, timing: Ti
     invariant are_pending(actions.requests, old units, units, index)
 
     if unit.pending is not none { continue }
+    if decision.remedies[index] is :cycle(_) { actions.end_wait(edit unit) }
     if decision.cycles.first_where(each => each.covers(unit.place)) is some(switch) {
       actions.cycle(edit unit, switch)
     } else if decision.wanted.any(each => each.covers(unit.place))
@@ -606,6 +625,10 @@ type Actions { requests: List<Request> = [], notes: List<Note> = [] }
 
 fn Actions.note(edit self, unit: Unit, step: Step) { @notes.push(unit.note(:step(step))) }
 
+fn Actions.end_wait(edit self, edit unit: Unit) {
+  if unit.end_wait() { @notes.push(unit.note(:bar_lifted)) }
+}
+
 fn Actions.cycle(edit self, edit unit: Unit, switch: Switch) {
   if unit.hold is :unasked(_) | :saving(_) { @note(unit, :save_timed_out) }
   if not unit.is_done { @note(unit, :reset_ordered(switch.kind.reset)) }
@@ -626,6 +649,7 @@ fn Actions.treat(edit self, edit unit: Unit, remedy: Remedy) {
     return
   }
 
+  if remedy is :wait_for(serial) and unit.begin_wait() { @note(unit, :waiting_for(serial)) }
   if remedy is :give_up and unit.give_up() { @note(unit, :given_up) }
   if unit.begin_resume() is some(request) { @requests.push(request) }
 }

@@ -4,7 +4,7 @@ import time
 import unicode
 import zone { Zone }
 import ./ledger { FailedListings, Interruption, Ledger }
-import ./night_plan { Hours }
+import ./night_plan { Hours, NeededHours }
 import ./places
 
 pub fn text(night: Ledger, time_zone: Zone) -> Text {
@@ -59,11 +59,9 @@ fn hours_text(valid_time: Duration) -> Text { night_plan.hours_in(valid_time).te
 
 type Outcome = met | short(by: Hours) | unplanned
 
-fn outcome(valid_time: Duration, needed: Hours?) -> Outcome {
+fn outcome(valid_time: Duration, needed: NeededHours?) -> Outcome {
   claim (result is :unplanned) == (needed is none)
-  claim if needed is some(hours) and hours > 0 {
-    (result is :met) == night_plan.is_enough(valid_time, hours)
-  }
+  claim if needed is some(hours) { (result is :met) == night_plan.is_enough(valid_time, hours) }
 
   shortfall = (needed else return :unplanned) - night_plan.hours_in(valid_time)
   if shortfall > 0 { :short(shortfall) } else { :met }

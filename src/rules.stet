@@ -1,7 +1,7 @@
 // Which reset the rules in NOTES.md call for, in the terms that the claims use. Nothing here is
 // built, and it must share no helper with the ladder, or one slip would change them both.
 import ./orders { Switch }
-import ./places { Name, is_under }
+import ./places { Name, Serial, is_under }
 import ./unit { Unit }
 
 // Nothing is in progress on it, and it has saved, has timed out, or has no test to save. It can
@@ -74,6 +74,30 @@ pub spec fn is_nearest_hub(path: [Name], unit: Unit, units: [Unit]) -> Bool {
     }
 }
 
+pub spec fn is_protected(unit: Unit) -> Bool {
+  unit.is_at_limit and not unit.is_frozen() and not unit.is_done
+}
+
+pub spec fn is_barred(path: [Name], units: [Unit]) -> Bool {
+  any unit in units { is_protected(unit) and is_under(unit.place, path) }
+}
+
+pub spec fn is_first_protected(serial: Serial, path: [Name], units: [Unit]) -> Bool {
+  any unit in units {
+    unit.serial == serial and is_protected(unit) and is_under(unit.place, path)
+  }
+    and every unit in units {
+      if is_protected(unit) and is_under(unit.place, path) { serial <= unit.serial }
+    }
+}
+
+// It fails together with another, and their hub isn't barred. Otherwise it climbs its own ladder.
+pub spec fn goes_to_hub(unit: Unit, units: [Unit]) -> Bool {
+  has_company(unit, units) and every depth in 2..unit.place.size {
+    not (is_nearest_hub(unit.place[..depth], unit, units) and is_barred(unit.place[..depth], units))
+  }
+}
+
 // Rung 0 is a soft reset. Rung 1 cuts the power at the unit's whole place, which is its port, and
 // each rung after that leaves one more name off the end.
 pub spec fn rung_of(switch: Switch, unit: Unit) -> Int { unit.place.size + 1 - switch.path.size }
@@ -116,16 +140,18 @@ pub spec fn is_mildest(rung: Int, unit: Unit, units: [Unit]) -> Bool {
 }
 
 pub spec fn calls_for_soft_reset(unit: Unit, units: [Unit]) -> Bool {
-  is_due(unit, units) and not has_company(unit, units) and is_mildest(0, unit, units)
+  is_due(unit, units) and not goes_to_hub(unit, units) and is_mildest(0, unit, units)
 }
 
-// It's the nearest hub above the units that fail together, or else a lone unit's mildest rung.
+// It's the nearest hub above the units that fail together, or else the unit's own mildest rung,
+// and it isn't barred.
 pub spec fn calls_for_cycle(unit: Unit, switch: Switch, units: [Unit]) -> Bool {
   opaque
 
   is_due(unit, units)
     and is_own_switch(switch, unit)
-    and if has_company(unit, units) {
+    and not is_barred(switch.path, units)
+    and if goes_to_hub(unit, units) {
       is_nearest_hub(switch.path, unit, units)
     } else {
       is_mildest(rung_of(switch, unit), unit, units)
@@ -141,9 +167,17 @@ pub spec fn is_own_switch(switch: Switch, unit: Unit) -> Bool {
   }
 }
 
+// Its mildest rung is a cycle that's barred.
+pub spec fn waits_for(serial: Serial, unit: Unit, units: [Unit]) -> Bool {
+  is_due(unit, units) and not goes_to_hub(unit, units) and any rung in 1..=unit.place.size {
+    is_mildest(rung, unit, units)
+      and is_first_protected(serial, unit.place[..unit.place.size + 1 - rung], units)
+  }
+}
+
 pub spec fn has_nothing_left(unit: Unit, units: [Unit]) -> Bool {
   is_due(unit, units)
-    and not has_company(unit, units)
+    and not goes_to_hub(unit, units)
     and every rung in 0..=unit.place.size { is_ruled_out(rung, unit, units) }
 }
 
@@ -224,7 +258,7 @@ pub proof fn a_missing_unit_costs_nothing(unit: Unit, switch: Switch, units: [Un
 
 // The spec's own rule, as it follows from what `Rack.plan` claims of its `cycles`.
 pub proof fn a_group_causes_one_cycle(unit: Unit, hub: Switch, cycles: [Switch], units: [Unit]) {
-  require units.has(unit), has_company(unit, units), calls_for_cycle(unit, hub, units)
+  require units.has(unit), goes_to_hub(unit, units), calls_for_cycle(unit, hub, units)
   require are_apart(cycles), every cycle in cycles { is_wanted(cycle, units) }
 
   claim hub.kind is :hub

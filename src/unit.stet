@@ -65,6 +65,10 @@ pub type Unit {
   // Whether it has said `paused` since it last tested or was reset.
   has_paused: Bool = false,
   is_given_up: Bool = false,
+  // Whether it's short of its hours, and may be put through no more cycles for others.
+  pub readonly is_at_limit: Bool = false,
+  // Whether it's frozen, and has been noted as waiting for a protected unit.
+  is_barred: Bool = false,
 }
   // Its misses are real polls, in a row.
   claim has_missed(@polls, @misses)
@@ -116,6 +120,10 @@ pub fn Unit.has_had_cycle(self, rung: Rung) -> Bool {
 
 // Whether it has a test in progress, as far as anyone knows.
 pub fn Unit.has_place_to_save(self) -> Bool { not @is_frozen() and not @is_done }
+
+pub fn Unit.is_protected(self) -> Bool { @is_at_limit and @has_place_to_save() }
+
+pub fn Unit.set_at_limit(edit self, is_at_limit: Bool) { @is_at_limit = is_at_limit }
 
 pub fn Unit.may_lose_power(self, now: MonotonicTime) -> Bool {
   if @pending is not none { return false }
@@ -227,6 +235,7 @@ fn Unit.hear_paused(edit self, place: Place, now: MonotonicTime) -> News? {
   if @has_paused { return @miss(now) }
   @has_paused = true
   @misses = 0
+  @is_barred = false
   :paused
 }
 
@@ -240,6 +249,7 @@ fn Unit.recover(edit self, is_done: Bool) {
   @booting_until = MonotonicTime.distant_past()
   @has_paused = false
   @is_given_up = false
+  @is_barred = false
 }
 
 fn Unit.miss(edit self, now: MonotonicTime) -> News? {
@@ -331,7 +341,19 @@ fn Unit.climb_to(edit self, rung: Rung) {
 }
 
 // Returns false if it had been given up already.
-pub fn Unit.give_up(edit self) -> Bool { not replace(edit @is_given_up, true) }
+pub fn Unit.give_up(edit self) -> Bool {
+  @is_barred = false
+  not replace(edit @is_given_up, true)
+}
+
+// Returns false if it was waiting already.
+pub fn Unit.begin_wait(edit self) -> Bool {
+  @is_given_up = false
+  not replace(edit @is_barred, true)
+}
+
+// Returns false if it wasn't waiting.
+pub fn Unit.end_wait(edit self) -> Bool { replace(edit @is_barred, false) }
 
 // What it said before a reset says nothing about it afterward. But one that has never been seen
 // stays frozen, so that no cycle waits for a unit that may not exist.
@@ -339,6 +361,7 @@ fn Unit.start_afresh(edit self) {
   @refused = none
   if @is_seen { @misses = 0 }
   @has_paused = false
+  @is_barred = false
   @is_disturbed = not @is_done
 }
 

@@ -123,6 +123,8 @@ fn Watch.round(edit self, may_reset: Bool, keep: fn(Ledger)) {
     }
   }
 
+  claim before Rack.plan(_, _, _) { Rack.apply_limits called }
+
   @next_round = Clock.monotonic() + @schedule.poll_every
 
   // Outcomes are taken only here, so that a unit is never judged by a listing or a poll that
@@ -149,6 +151,7 @@ fn Watch.round(edit self, may_reset: Bool, keep: fn(Ledger)) {
 
   resets: Resets = if may_reset { @resets(now) } else { :called_off }
   was_waiting = @rack.is_waiting()
+  @rack.apply_limits(@night)
   plan = @rack.plan(now, resets)
 
   // Otherwise a run of long outages would pause the neighbors at each good round between them.
@@ -218,7 +221,9 @@ fn Watch.record(edit self, notes: [Note]) {
     match note.news {
       :found(place) => log(note.serial, "found at {places.path_text(place)}")
       :step(step) => log(note.serial, step.label())
-      :testing(_) | :paused | :done => if state != state_before { log(note.serial, state.label) }
+      :testing(_) | :paused | :done | :bar_lifted => if state != state_before {
+        log(note.serial, state.label)
+      }
       :cycled_for_others => {}
     }
   }

@@ -787,6 +787,119 @@ test "a unit that an earlier run saw isn't missing, and is looked for where the 
   expect night.accounts["A"] == Account { place: ["t", "g", "1"], state: :testing, valid_time: 11m }
 }
 
+test "a unit that keeps freezing costs a hub mate only its limit, and then waits" {
+  night = night_from(planned("B s/h/2 8 2"), () => {
+    for _ in 0..4 {
+      Rig.freeze("A", cure: :hub)
+      wait(10m)
+    }
+  })
+
+  expect night.history("A")[2..] == ["froze, soft reset, port cycle, waiting for B"]
+  expect night.history("B").size == 2 and night.history("C").size == 2
+  expect night.accounts["A"].state == :waiting and Rig.rounds.size == 361
+}
+
+test "a waiting unit names the first protected unit under its cycle, by serial number"
+    with Rig = FakeRig("X s/h/1, D s/h/2, C s/h/3, B s/h/4, A s/g/1") {
+  plan = "D s/h/2 8 0, C s/h/3 8 0, B s/h/4 8 1, A s/g/1 8 0"
+  night = night_from(planned(plan), () => {
+    Rig.freeze("X", cure: :hub)
+    wait(10m)
+    Rig.set_status("C", :done)  // D still bars it, and it's the same wait.
+  })
+
+  expect night.history("X") == ["froze, soft reset, port cycle, waiting for C"]
+  expect not Rig.orders.any(order => order.starts_with("save"))
+}
+
+test "the climb goes on when the protected unit has its hours, finishes or freezes" {
+  ending = each("hours", "done", "frozen")
+  night = night_from(planned("B s/h/2 {if ending == "hours" { "0.5" } else { "8" }} 0"), () => {
+    Rig.freeze("A", cure: :hub)
+    wait(19m + 50s)
+    expect Rig.resets().size == 2 and Rig.orders.size == 2
+    if ending == "done" { Rig.set_status("B", :done) }
+    if ending == "frozen" { Rig.freeze("B", cure: :hub) }
+    wait(if ending == "frozen" { 30s } else { 10s })
+    expect Rig.orders.has("save s/h/3 C")
+  })
+
+  expect night.history("A") == ["froze, soft reset, port cycle, waiting for B, hub cycle"]
+  expect night.accounts["A"].state == :testing
+}
+
+test "a unit waits again if the bar comes back, and the cycle is called off" {
+  night = night_from(planned("B s/h/2 8 0"), () => {
+    Rig.set_can_save("C", false)
+    Rig.freeze("A", cure: :hub)
+    wait(10m)
+    Rig.freeze("B")
+    wait(40s)
+    Rig.thaw("B")
+  })
+
+  expect night.history("A") == ["froze, soft reset, port cycle, waiting for B, waiting for B"]
+  expect night.history("C") == ["asked to save"] and night.accounts["C"].state == :testing
+  expect Rig.resets().size == 2 and night.accounts["A"].state == :waiting
+}
+
+test "a unit isn't shown as waiting once the bar has lifted" {
+  Rig.set_can_save("C", false)
+  Rig.freeze("A", cure: :hub)
+  night = watch_for(6m + 30s, planned("B s/h/2 0.1 0"))
+  expect night.history("A") == ["froze, soft reset, port cycle, waiting for B"]
+  expect night.accounts["A"].state == :interrupted
+}
+
+test "a protected unit that turns up under a cycle calls it off" {
+  night = night_from(planned("F s/h/4 8 0"), () => {
+    Rig.freeze("A", cure: :hub)
+    while not Rig.orders.has("save s/h/2 B") { wait(10s) }
+    Rig.units.push(Headphones { serial: "F", place: ["s", "h", "4"] })
+  })
+
+  expect night.history("A") == ["froze, soft reset, port cycle, waiting for F"]
+  expect night.history("B") == ["asked to save, saved"] and night.time_lost("B") == 30s
+  expect night.history("F") == []
+}
+
+test "units that fail together under a barred hub get their milder resets, and then wait" {
+  night = night_from(planned("C s/h/3 8 0"), () => {
+    Rig.freeze("A", cure: :port)
+    Rig.freeze("B", cure: :hub)
+  })
+
+  expect night.history("A") == ["froze, soft reset, port cycle"]
+  expect night.history("B") == ["froze, soft reset, port cycle, waiting for C"]
+  expect night.is_untouched("C")
+}
+
+test "a barred strip doesn't hold up a hub below it, and an outage doesn't end a wait" {
+  night = night_from(planned("D s/g/1 8 0"), () => {
+    Rig.freeze("A")
+    wait(10m)
+    Rig.can_list = false
+    wait(5m)
+    Rig.can_list = true
+    Rig.freeze("B", cure: :hub)
+  })
+
+  expect night.history("A")
+    == ["froze, soft reset, port cycle, hub cycle, waiting for D, hub cycle, waiting for D"]
+  expect night.accounts["B"].state == :testing and night.is_untouched("D")
+}
+
+test "the count lasts across restarts, and a unit that was given up waits if it's barred" {
+  Rig.freeze("A")
+  evening = watch_for(10m, Ledger.new())
+  expect evening.accounts["A"].state == :given_up
+  night = watch_for(10m, planned("B s/h/2 8 3", evening))
+  expect night.history("A")[0]
+    .ends_with("given up, froze, soft reset, port cycle, hub cycle, waiting for B")
+  expect night.accounts["A"].state == :waiting and night.accounts["B"].cycles_for_others == 3
+}
+
 // A unit's position on the rack, counting around again if the rack is smaller.
 type Victim = Int where 0 <= it < 7
 
