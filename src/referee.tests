@@ -60,6 +60,8 @@ pub data Verdict {
   ports: Set<Place> = Set(),
   // The resets that reached each unit before it was done, as the report should word them.
   resets: Map<Serial, List<Text>> = Map(),
+  // The hub and strip cycles that reached each unit while it was surely neither frozen nor done.
+  cycles_for_others: Map<Serial, Int> = Map(),
   fouls: List<Foul> = [],
 }
 
@@ -302,6 +304,10 @@ fn Verdict.take_in(edit self, attempt: Attempt, now: MonotonicTime, timing: Timi
       }
       :cycle(switch) => {
         if not starts_with(record.place, switch.path) { continue }
+        if switch.kind is not :port and not record.is_frozen() and not record.is_done {
+          @cycles_for_others.increment(serial)
+        }
+
         record.reset(switch.path.size, attempt, now + timing.boot_time)
       }
     }

@@ -40,7 +40,7 @@ fn night_from(start: Ledger, story: concurrent fn()) -> Ledger {
 }
 
 // Every order was called for, every unit has at least the time that its answers earned it, and its
-// rows show each of its resets as the hardware took it.
+// rows show each of its resets as the hardware took it. None is put through more than its limit.
 fn expect_fair_play(night: Ledger) {
   verdict = referee.judge(Rig.rounds, hour_long.timing, night.plan else Map())
   expect verdict.fouls == []
@@ -53,11 +53,22 @@ fn expect_fair_play(night: Ledger) {
     expect shown == (verdict.resets.get(serial) else [])
     expect (night.accounts[serial].state == :done) == record.is_done
     expect night.accounts[serial].state != :missing
+
+    count = night.accounts[serial].cycles_for_others
+    shared = shown.count(label => label.starts_with("hub") or label.starts_with("strip"))
+    expect (verdict.cycles_for_others.get(serial) else 0) <= count <= shared
+    if night.limit_of(serial) is some(limit) { expect count <= limit }
   }
 
   for serial, absentee in verdict.missing {
     expect night.accounts[serial] == Account { place: absentee.place, state: :missing }
   }
+}
+
+// Returns none once the unit has its hours.
+fn Ledger.limit_of(self, serial: Str) -> Int? {
+  goal = try @plan?.get(serial)
+  if @accounts[serial].valid_time < 3600ms * goal.hours.units { goal.limit } else { none }
 }
 
 fn wait(time: Duration) { _ = tasks.sleep(time) }
@@ -739,7 +750,7 @@ test "a missing unit doesn't fail together with a hub mate" {
 }
 
 test "a missing unit's port isn't cycled while another unit is there" {
-  // B is listed there, has joined and then dropped off the bus, or has only ever answered.
+  // B is under that place, or was until it left the bus. It may be listed, or only answer.
   (place, leaves_bus) = each(("s/h/2", false), ("s/h/2", true), ("s/h", false))
   if place == "s/h/2" and each(false, true) { Rig.left_out = ["B"] }
   _ = tasks.all(
@@ -1009,13 +1020,14 @@ fn play_night(
   is_slow: Bool,
   renumbers: Bool,
   ends_blind: Bool,
+  start: Ledger = Ledger.new(),
 ) -> (Ledger, Excuses) {
   Rig.units = FakeRig(lines).units
   sim.set_max_delay(0ms)
   Rig.order_time_ms = if is_slow { 12_000 } else { 0 }
   Rig.renumbers_after_cycle = renumbers
   (night, excuses) = tasks.all(
-    () => run(Ledger.new(), hour_long, _ => {}),
+    () => run(start, hour_long, _ => {}),
     () => {
       wait(5s)
       var excused = Excuses {}
@@ -1074,6 +1086,151 @@ test "a unit that answers has just the same night, whether or not the listing ha
   })
 
   expect outcomes[1] == outcomes[0]
+}
+
+type Limit = Int where 0 <= it <= 2
+
+// The hours that a unit needs. A bar has to lift in good time for the climb to end, or never.
+table Need | hours: Str {
+  tiny     | "0.001"
+  short    | "0.05"
+  longer   | "0.2"
+  whole    | "8"
+}
+
+// The plan's lines for the units of this rack that have a need.
+fn plan_for(lines: Text, needs: [(Need, Limit)?]) -> List<Text> {
+  var plan = List<Text>()
+  for index, line in lines.split(',').list() {
+    (need, limit) = needs[index] else continue
+    plan.push("{line} {need.hours} {limit}")
+  }
+
+  plan
+}
+
+test "whatever goes wrong, no limit is passed, and a unit is left waiting only behind a bar" (
+  layout: Layout,
+  needs: [(Need, Limit)?; 7],
+  mishaps: Mishaps,
+  is_slow: Bool,
+  renumbers: Bool,
+) {
+  check_planned_night(fake_rig.lines_of(layout), needs, mishaps, is_slow, renumbers)
+}
+
+fn check_planned_night(
+  lines: Text,
+  needs: [(Need, Limit)?],
+  mishaps: Mishaps,
+  is_slow: Bool,
+  renumbers: Bool,
+) {
+  plan = plan_for(lines, needs)
+  (night, excuses) = play_night(
+    lines,
+    mishaps,
+    is_slow,
+    renumbers,
+    ends_blind: false,
+    start: planned(plan.join(",")),
+  )
+  for unit in Rig.units {
+    account = night.accounts[unit.serial]
+    if Rig.has_said_done(unit.serial) {
+      expect account.state == :done
+    } else if not unit.is_frozen {
+      expect unit.status == :testing and account.state == :testing
+    } else if account.state is :waiting {
+      expect Rig.units.any(other => {
+        neighbor = night.accounts[other.serial]
+        neighbor.state is :testing
+          and neighbor.place[0] == account.place[0]
+          and night.limit_of(other.serial) == neighbor.cycles_for_others
+      })
+    } else {
+      expect excuses.may_stay_frozen.has(unit.serial) and account.state == :given_up
+    }
+  }
+}
+
+test "a lone freeze climbs to just below the first cycle that would pass a limit" (
+  layout: Layout,
+  victim: Victim,
+  limits: [Limit?; 7],
+) {
+  lines = fake_rig.lines_of(layout)
+  Rig.units = FakeRig(lines).units
+  frozen = unit_at(victim)
+  var resets = List<Text>(), cycles = [0; 7], ending: Text = "given up"
+  for (_, order, reached) in ladder_of(frozen) {
+    if reached.first_where(index => limits[index] == cycles[index]) is some(index) {
+      ending = "waiting for U{index}"
+      break
+    }
+
+    resets.push(order)
+    for index in reached { cycles[index] += 1 }
+  }
+
+  plan = plan_for(lines, limits.map(limit => limit.map(count => (Need.whole, count))))
+  night = night_from(planned(plan.join(",")), () => Rig.freeze(frozen.serial))
+  expect Rig.resets() == resets
+  steps = night.accounts[frozen.serial].interruptions[0].steps
+  expect steps.size == resets.size + 2 and steps.last()?.label() == ending
+  for index, unit in Rig.units {
+    expect night.accounts[unit.serial].cycles_for_others == cycles[index]
+    if unit.serial != frozen.serial { expect night.history(unit.serial).size == cycles[index] }
+  }
+}
+
+// Where a unit that doesn't exist is expected: at a port, which may be another unit's, or at a hub.
+type Typos = List<(Spot, Victim?)> where 1 <= it.size <= 3
+
+test "units that are never seen change nothing for the others" (
+  layout: Layout,
+  typos: Typos,
+  mishaps: Mishaps,
+  renumbers: Bool,
+) {
+  expected = Set.of(typos.map(((spot, port)) => {
+    if port is none and not spot.hubs.is_empty() {
+      spot.branch()
+    } else {
+      "{spot.branch()}/{port else 7}"
+    }
+  }))
+
+  var plan = List<Text>()
+  for place in expected { plan.push("Z{plan.size} {place} 8 0") }
+
+  // No unit finishes here, since the search for a missing unit can find one that's done.
+  story: Mishaps = mishaps.filter(((mishap, _)) => mishap is not :finish(_, _))
+  lines = fake_rig.lines_of(layout)
+  outcomes = [Ledger.new(), planned(plan.join(","))].map(start => {
+    with Rig = FakeRig(lines) {
+      (night, _) = play_night(
+        lines,
+        story,
+        is_slow: false,
+        renumbers: renumbers,
+        ends_blind: false,
+        start: start,
+      )
+      Rig.units.map(unit => {
+        account = night.accounts[unit.serial]
+        "{account.valid_time} {account.state} {night.history(unit.serial)}"
+      })
+    }
+  })
+
+  expect outcomes[1] == outcomes[0]
+}
+
+test "a missing unit's port isn't cycled under a stranger, even while that misses its polls" {
+  Rig.left_out = ["B"]
+  _ = night_from(planned("Z s/h/2 8 -"), () => Rig.freeze("B"))
+  expect Rig.orders == []
 }
 
 type BrokenResets = List<Reset> where it.size <= 4
