@@ -66,10 +66,12 @@ fn remedy(unit: Unit, units: [Unit]) -> Remedy {
     frozen = fellows.filter(other => other.is_frozen())
     if frozen.any(other => other.serial != unit.serial) {
       hub = hub_above(unit, frozen)
+      proof rules.goes_unless_barred(hub.path, unit, units)
       if first_protected(hub, units) is none { return :cycle(hub) }
     }
   }
 
+  prove not rules.goes_to_hub(unit, units)
   rung = mildest_rung(unit, units) else return :give_up
   if rung == soft_rung { return :soft_reset }
   switch = switch_at(unit, rung)

@@ -102,10 +102,8 @@ pub fn Rack.greet(edit self, listing: Listing?, answers: Map<Serial, Answer>) ->
   claim every index, before in old @units {
     if before.is_seen {
       identical(@units[index], before)
-    } else if (listing?.get(before.serial) else answers.get(before.serial)?.place) is some(place) {
-      @units[index].is_seen
-        and @units[index].place == place
-        and result.has(before.note(:found(place)))
+    } else if sighting(before.serial, listing, answers) is some(place) {
+      @units[index].is_seen and @units[index].place == place
     } else {
       not @units[index].is_seen
         and @units[index].place == before.place
@@ -117,7 +115,7 @@ pub fn Rack.greet(edit self, listing: Listing?, answers: Map<Serial, Answer>) ->
   var notes = List<Note>()
   for edit unit in @units {
     if unit.is_seen { continue }
-    if (listing?.get(unit.serial) else answers.get(unit.serial)?.place) is some(place) {
+    if sighting(unit.serial, listing, answers) is some(place) {
       unit.greet(place)
       notes.push(unit.note(:found(place)))
     } else {
@@ -126,6 +124,11 @@ pub fn Rack.greet(edit self, listing: Listing?, answers: Map<Serial, Answer>) ->
   }
 
   notes
+}
+
+fn sighting(serial: Serial, listing: Listing?, answers: Map<Serial, Answer>) -> Place? {
+  if listing is some(listed) and listed.get(serial) is some(place) { return place }
+  answers.get(serial)?.place
 }
 
 // Who is at a missing unit's port. Nothing keeps track of a unit that hasn't joined the night, so
@@ -614,6 +617,13 @@ fn may_cycle(switch: Switch, units: [Unit], now: MonotonicTime) -> Bool {
 }
 
 fn count_for_bystanders(cycles: [Switch], units: [Unit]) -> List<Note> {
+  proved require rules.are_distinct(units)
+
+  claim every note in result { note.news is :cycled_for_others }
+  claim every unit in units {
+    result.has(unit.note(:cycled_for_others)) == rules.is_cycled_for_others(unit, cycles)
+  }
+
   shared = cycles.filter(switch => switch.kind is not :port)
   bystanders = units.filter(
     unit => unit.has_place_to_save() and shared.any(switch => switch.covers(unit.place))

@@ -225,6 +225,18 @@ pub spec fn are_apart(cycles: [Switch]) -> Bool {
   }
 }
 
+// Units that fail together have only one nearest hub, so it's that one's bar which decides.
+pub proof fn goes_unless_barred(path: [Name], unit: Unit, units: [Unit]) {
+  require has_company(unit, units), is_nearest_hub(path, unit, units), is_under(unit.place, path)
+
+  claim goes_to_hub(unit, units) == not is_barred(path, units)
+
+  prove unit.place[..path.size] == path
+  prove every depth in 2..unit.place.size {
+    if is_nearest_hub(unit.place[..depth], unit, units) { depth == path.size }
+  }
+}
+
 // The rules leave no choice.
 pub proof fn calls_for_one_cycle(unit: Unit, one: Switch, other: Switch, units: [Unit]) {
   require calls_for_cycle(unit, one, units), calls_for_cycle(unit, other, units)
