@@ -582,6 +582,7 @@ fn act_on(decision: Decision, edit units: [Unit], now: MonotonicTime, timing: Ti
 
   var actions = Actions {}
   for index, edit unit in units {
+    // Each unit is dealt with by itself, so those that are done already follow the decision.
     invariant every earlier in 0..index {
       follows(
         (old units)[earlier],
@@ -592,6 +593,7 @@ fn act_on(decision: Decision, edit units: [Unit], now: MonotonicTime, timing: Ti
       )
     }
 
+    // And the requests so far are just theirs.
     invariant are_pending(actions.requests, old units, units, index)
 
     if unit.pending is not none { continue }

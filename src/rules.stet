@@ -230,11 +230,6 @@ pub proof fn goes_unless_barred(path: [Name], unit: Unit, units: [Unit]) {
   require has_company(unit, units), is_nearest_hub(path, unit, units), is_under(unit.place, path)
 
   claim goes_to_hub(unit, units) == not is_barred(path, units)
-
-  prove unit.place[..path.size] == path
-  prove every depth in 2..unit.place.size {
-    if is_nearest_hub(unit.place[..depth], unit, units) { depth == path.size }
-  }
 }
 
 // The rules leave no choice.
