@@ -91,7 +91,9 @@
   done to it until then is only logged. It then starts afresh, like any unit that has just joined.
 - Once frozen, a missing unit gets one port cycle and nothing else, and it never fails together with
   others. It doesn't get that while another unit is there: one that's listed or answers there, or was last
-  seen there and isn't done, even if it has never joined the night.
+  seen there and isn't done, even if it has never joined the night. A port that another unit has left in
+  this run isn't cycled until every unit that isn't done or missing is on the bus, since one that's off it
+  may have been renumbered there.
 - A later plan forgets a missing unit that it omits, and moves one that it expects elsewhere. A unit that
   has been seen keeps its row, its place and its count of cycles.
 - A hub or strip cycle counts toward a unit's limit when it's ordered, if the unit is neither frozen nor

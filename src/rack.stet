@@ -112,14 +112,22 @@ pub fn Rack.greet(edit self, listing: Listing?, answers: Map<Serial, Answer>) ->
   }
 
   known = Set.of(@units.map(unit => copy unit.serial))
+  are_all_on_bus = @units.all(unit => {
+    not unit.is_seen or unit.is_done or sighting(unit.serial, listing, answers) is not none
+  })
+
   var notes = List<Note>()
   for edit unit in @units {
     if unit.is_seen { continue }
     if sighting(unit.serial, listing, answers) is some(place) {
       unit.greet(place)
       notes.push(unit.note(:found(place)))
-    } else {
-      unit.set_occupant(occupant_for(unit, answers, known))
+    } else if seen_under(unit.place, listing, answers) is some(other) {
+      unit.set_occupant(other)
+    } else if unit.occupant is some(other) and known.has(other) and are_all_on_bus {
+      // Until then, its port may still have a unit that never joined, or one that's off the bus and
+      // has been renumbered onto it.
+      unit.set_occupant(none)
     }
   }
 
@@ -131,15 +139,16 @@ fn sighting(serial: Serial, listing: Listing?, answers: Map<Serial, Answer>) -> 
   answers.get(serial)?.place
 }
 
-// Who is at a missing unit's port. Nothing keeps track of a unit that hasn't joined the night, so
-// that one is taken to be there still, even if it misses a poll.
-fn occupant_for(unit: Unit, answers: Map<Serial, Answer>, known: Set<Serial>) -> Serial? {
+fn seen_under(port: Place, listing: Listing?, answers: Map<Serial, Answer>) -> Serial? {
   for serial, answer in answers {
-    if places.is_under(answer.place, unit.place) { return serial }
+    if places.is_under(answer.place, port) { return serial }
   }
 
-  earlier = try unit.occupant
-  if known.has(earlier) { none } else { earlier }
+  for serial, place in try listing {
+    if places.is_under(place, port) { return serial }
+  }
+
+  none
 }
 
 // Finds the units again by serial number, and adds any new ones.

@@ -112,7 +112,7 @@ pub spec fn is_climbed(rung: Int, switch: Switch, unit: Unit) -> Bool {
   rung == rung_of(switch, unit) or (rung < rung_of(switch, unit) and is_repeat(rung, unit))
 }
 
-// Another unit has answered at the port, is listed there, or was last seen there and isn't done.
+// Another unit may still be at the port, is listed there, or was last seen there and isn't done.
 pub spec fn is_occupied(unit: Unit, units: [Unit]) -> Bool {
   unit.occupant is not none or any other in units {
     other.is_seen and is_under(other.place, unit.place) and (other.is_listed or not other.is_done)

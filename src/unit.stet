@@ -37,7 +37,7 @@ pub type Unit {
   pub readonly is_listed: Bool = true,
   // Whether it has ever been listed or answered. If not, `place` is only where the plan expects it.
   pub readonly is_seen: Bool = true,
-  // Until then, another unit that has answered there, and may not have left.
+  // Until then, the last unit that was seen there, until the port is known to be empty.
   pub readonly occupant: Serial? = none,
   // Once its test is over, it may be unplugged or switched off.
   pub readonly is_done: Bool = false,

@@ -1227,6 +1227,20 @@ test "units that are never seen change nothing for the others" (
   expect outcomes[1] == outcomes[0]
 }
 
+test "a missing unit's port isn't cycled while a unit that's off the bus may have moved onto it" {
+  mishaps: Mishaps = [(:leave_bus(2), 3), (:renumber, 0)]
+  start = planned("Z s/0 8 0")
+  _ = play_night(
+    "A s/0, B s/1, C s/2",
+    mishaps,
+    is_slow: false,
+    renumbers: false,
+    ends_blind: false,
+    start: start,
+  )
+  expect Rig.resets() == ["cycle-port s/2 C"]
+}
+
 test "a missing unit's port isn't cycled under a stranger, even while that misses its polls" {
   Rig.left_out = ["B"]
   _ = night_from(planned("Z s/h/2 8 -"), () => Rig.freeze("B"))
