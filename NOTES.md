@@ -87,6 +87,7 @@
 ### With a plan
 - HOURS is digits with at most one point, so `.5` will do, and `+8`, `1e1` and `8.0000` won't. A comment
   may be indented. A plan with no units is still a plan.
+- A plan is read when the run starts, so editing the file later changes nothing.
 - A planned unit is `missing` until it's listed or answers, even in a round whose listing failed. What's
   done to it until then is only logged. It then starts afresh, like any unit that has just joined.
 - Once frozen, a missing unit gets one port cycle and nothing else, and it never fails together with

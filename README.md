@@ -5,8 +5,8 @@ freezes, it climbs from a soft reset to cycling the unit's port, its hub and fin
 and has the healthy neighbors save their place first. In the morning it reports each unit's valid
 test hours and interruptions.
 
-    reviver run NIGHT --driver PROGRAM [--for 10h]   # watch the rack, and then print the report
-    reviver report NIGHT                             # print the report, during the night or after
+    reviver run NIGHT --driver PROGRAM [--plan FILE] [--for 10h]   # watch the rack, and then report
+    reviver report NIGHT                                           # report, during the night or after
 
 NIGHT is a folder for the night's ledger, so use a new one each night. Running again with the same
 folder carries on the same night. Without `--for`, it runs until Ctrl-C or SIGTERM. Either way it
@@ -43,6 +43,30 @@ whose result isn't known, because it's still running or the reviver was killed, 
 If the listing failed in any round of the night, the report ends with a line such as this:
 
     The listing failed in 2 rounds, so resets had to wait. Last reason: serial number A is at two places
+
+## The plan
+With `--plan FILE`, the reviver knows which units to expect and what each one needs:
+
+    # SERIAL PLACE HOURS LIMIT
+    A left/hub-a/1 8 -
+    B left/hub-a/2 7.5 2
+
+HOURS is the valid time needed, with three decimals at most. LIMIT is how many hub or strip cycles the
+unit may be put through for others, or `-` for no limit. A bad line stops the run before it begins. The
+night keeps its plan, for `report` and for restarts, until a later `--plan` replaces it. The report's
+first table then has two more columns:
+
+    SERIAL  PLACE         VALID HOURS  INTERRUPTIONS  STATE    NEEDED  RESULT
+    A       left/hub-a/1        8.000              0  testing   8.000  met
+    B       left/hub-a/2        7.250              2  testing   7.500  short by 0.250
+    C       left/hub-a/3        1.000              3  waiting       -  unplanned
+
+A planned unit is `missing` until it's listed or answers. It may be a typing mistake, so it gets one
+port cycle, unless another unit is there, and nothing wider.
+
+A unit that has reached its limit is *protected* until it has its hours, except while it's frozen or
+done. A cycle above it is barred. A frozen unit that needs that cycle gets its milder resets, and is then
+`waiting`, with `waiting for B` in its row, until the bar lifts.
 
 ## The driver
 The driver is your program for the hardware. It's run once for each command, many at a time, and
@@ -82,7 +106,8 @@ later, since only 64 run at once. src/rules.stet defines the terms that they use
   said `done` is never frozen, unless it starts testing again.
 - While a good listing leaves out a known unit that isn't done, every known port that it shows as empty
   is to be polled. A known unit that's left out counts as listed at the port where it answered.
-  If it's waiting for a cycle or has a command in progress, that's all that its answer counts for.
+  If it's held for a cycle or has a command in progress, only an answer of `done` counts for more.
+- `done` counts from any known unit at any port, and ends its hold.
 - Every cycle has a frozen unit under it, and only a frozen unit gets a soft reset.
 - Nothing is reset unless that same round's listing worked, and all of its polls were started.
 
@@ -98,11 +123,13 @@ later, since only 64 run at once. src/rules.stet defines the terms that they use
 
 **Which reset**
 - A unit that fails alone calls for the mildest reset that it hasn't tried and that can reach it, as
-  NOTES.md defines those. A rung counts as tried only if it was ordered, or was skipped as a repeat on
-  the way to a wider one. A unit that moves keeps its height, so its new hub may count as tried.
+  NOTES.md defines those, unless that's barred. A rung counts as tried only if it was ordered, or was
+  skipped as a repeat on the way to a wider one. A unit that moves keeps its height, so its new hub
+  may count as tried.
 - Units that fail together call for the nearest hub above them all. Once they've stopped waiting for
   other neighbors to freeze, none of them is reset by itself, and a round orders at most one cycle
-  that reaches them. It's of that hub, unless another unit calls for a wider one.
+  that reaches them. It's of that hub, unless another unit calls for a wider one. But if that hub is
+  barred, each is treated as if it had failed alone.
 - A unit that was frozen when its hub or strip was cycled doesn't call for that rung again until it
   has tested or finished, or the reviver is restarted. Nor does it call for a hub or a strip of that
   name, wherever it moves. Another frozen unit still may.
@@ -118,14 +145,27 @@ later, since only 64 run at once. src/rules.stet defines the terms that they use
 - The ledger adds that time to that serial number and to no other, and a move to another port neither
   adds nor removes any.
 
-**Only tested:** running the driver's commands, reading their output and noticing one that couldn't
-start; the loop that polls, passes on the answers and the orders, and hands the results to the ledger;
-remembering the ports; the boot time; that a save which works ends a unit's wait; repeating a save, at
-the same port or a new one; how long neighbors stay paused; resuming; giving up; that a climb gets
-from one rung to the next; stopping and restarting; saving the ledger; counting failed listings; and
-the interruptions and the report, where a reset's result takes the place of its order. Whether an
-order reaches the right unit after ports are renumbered depends on your driver's check of the serial
-number.
+**The plan**
+- No cycle is ordered above a unit that's at its limit, unless that unit is frozen or done. A barred cycle
+  isn't called for, so no unit is held for it in a round that allows resets.
+- A unit is at its limit exactly when the ledger has it short of its hours, with that many cycles or more.
+- The ledger is told to count a cycle for just those units under a hub's or a strip's cycle that are
+  neither frozen nor done. That the count adds up over a night, and across restarts, is only tested.
+- A missing unit stays so until it's listed or answers. Until then it never fails together with others,
+  and calls for nothing but its own port's cycle, if that's untried. It doesn't call for that while another
+  unit is listed there, or was last seen there and isn't done.
+- The ledger has an account for every planned unit, and a new plan leaves alone those of the units that
+  have been seen. A unit's result is `met` exactly when it has its hours. Printing the rows is only tested.
+
+**Only tested:** reading the plan; noticing any other unit at a missing unit's port; that no cycle
+waits for a missing unit, and that it gets no rows; the `waiting` state and its rows; running the
+driver's commands, reading their output and noticing one that couldn't start; the loop that polls,
+passes on the answers and the orders, and hands the results to the ledger; remembering the ports; the
+boot time; that a save which works ends a unit's wait; repeating a save, at the same port or a new
+one; how long neighbors stay paused; resuming; giving up; that a climb gets from one rung to the next;
+stopping and restarting; saving the ledger; counting failed listings; and the interruptions and the
+report, where a reset's result takes the place of its order. Whether an order reaches the right unit
+after ports are renumbered depends on your driver's check of the serial number.
 
 The tests play whole nights on simulated racks. A referee that sees only the hardware's side objects
 to any order that the rules didn't call for, puts a floor under each unit's hours, and checks that
@@ -134,6 +174,7 @@ dead and finished units, renumbering, broken switches and listings that fail or 
 check that the hours never exceed the true ones. For a lone freeze the resets and the hours are
 checked exactly, and for units that fail together or a dead unit that moves, the resets. Other nights
 have a listing that comes and goes, or fails for good. A night whose listing leaves out units that
-answer has to match the same night with a full listing. Scripts run the built program on the pretend
-rack, on 1,000 units, with few file descriptors, and with a driver that leaves helpers running. It
-hasn't met real hardware.
+answer has to match the same night with a full listing. Nights with a plan are held to its limits, and
+one whose plan has only typing mistakes has to match the same night with no plan. Scripts run the
+built program on the pretend rack, on 1,000 units with and without a plan, with few file descriptors,
+and with a driver that leaves helpers running. It hasn't met real hardware.
