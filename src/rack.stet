@@ -135,6 +135,8 @@ pub fn Rack.greet(edit self, listing: Listing?, answers: Map<Serial, Answer>) ->
 }
 
 fn sighting(serial: Serial, listing: Listing?, answers: Map<Serial, Answer>) -> Place? {
+  claim (result is not none) == (answers.has(serial) or (listing is some(all) and all.has(serial)))
+
   if listing is some(listed) and listed.get(serial) is some(place) { return place }
   answers.get(serial)?.place
 }
