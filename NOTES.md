@@ -1,13 +1,11 @@
 # Notes
 
 ## Open questions
-- **Is a missing unit still frozen while it may be booting from a cycle?** Here it is, until it's seen.
-  So a typing mistake is never waited for and bars no cycle, even with a LIMIT of 0, and the cycles that
-  a unit goes through while it's missing don't count toward its limit.
-- **Is any other unit?** Here it isn't, since the reset may have revived it. Until it has missed three
-  more polls it can be protected, and a cycle that's ordered in that time counts toward its limit.
-- **Does a missing unit get one port cycle in a night, or in each run?** Here it's each run, as a restart
-  starts each ladder again.
+- **Should a retry cycle the unit's hub and strip again?** The ticket says that its climb starts again,
+  but rule 9 forbids a second cycle, and the ticket doesn't lift it. Here the rule wins, so a unit that
+  hasn't moved gets only a soft reset and a port cycle in each retry.
+- **Should a retry cycle a hub or a strip that the unit has moved to?** Here it does, if that name hasn't
+  been cycled for this freeze. A move can't be told from a renamed hub, so that would be cycled again.
 
 ## Rules that must always hold
 1. My unit never loses power for a neighbor's sake until it has saved its place or timed out.
@@ -23,6 +21,9 @@
 10. A unit that's short of its hours is never put through more cycles for others than its limit.
 11. Every planned unit is in the report, and is `met` only if it has its hours.
 12. A unit that has never been seen never costs another an interruption.
+13. No unit is retried before it has been given up for the whole of `--retry-after`.
+14. One freeze is one interruption in the report, however often it's retried.
+15. Without `--retry-after`, no unit is ever retried.
 
 ## Other rules
 - A unit outside the plan joins the night when it's first listed, and never by answering. So one that
@@ -48,15 +49,15 @@
 - Units fail together if both are frozen and neither has been reset yet. A frozen unit waits up to
   two more rounds for a neighbor that's missing polls. They go straight to the nearest hub above them all.
 - If that doesn't help, each gets the milder resets that it skipped before anything wider.
-- Each reset is tried once until the unit tests again, even if the driver says that it failed. But a
-  soft reset or a port cycle that failed at a port which the unit had left is sent to the new one.
+- Each reset is tried once in a climb, even if the driver says that it failed. But a soft reset or a
+  port cycle that failed at a port which the unit had left is sent to the new one.
 - A reset whose command fails or times out is shown as `hub cycle failed`, and so on, in every row that
   has it. Until the next round after its command ends, it's shown as `hub cycle ordered`. It stays that
   way if the reviver is killed first.
 - A cycle counts as tried for every unit under it that didn't save.
 - Wherever a frozen unit moves, it skips a hub or a strip whose name has been cycled for it, until it
-  tests or finishes. Otherwise it keeps its height on the ladder, counted up from its port. A rung that
-  it skipped counts as tried once it has had a wider cycle.
+  tests or finishes. Otherwise it keeps its height on the ladder, counted up from its port, until it's
+  retried. A rung that it skipped counts as tried once it has had a wider cycle.
 - A unit with nothing left to try is given up. It's still polled, and counts again if it comes back.
   One that keeps freezing isn't given up, as long as each climb revives it.
 - A save that fails is asked for again each round, until the save timeout.
@@ -90,11 +91,15 @@
 - A plan is read when the run starts, so editing the file later changes nothing.
 - A planned unit is `missing` until it's listed or answers, even in a round whose listing failed. What's
   done to it until then is only logged. It then starts afresh, like any unit that has just joined.
-- Once frozen, a missing unit gets one port cycle and nothing else, and it never fails together with
-  others. It doesn't get that while another unit is there: one that's listed or answers there, or was last
-  seen there and isn't done, even if it has never joined the night. A port that another unit has left in
-  this run isn't cycled until every unit that isn't done or missing is on the bus, since one that's off it
-  may have been renumbered there.
+- Once frozen, a missing unit gets one port cycle in each run and nothing else, and it never fails together
+  with others. It doesn't get that while another unit is there: one that's listed or answers there, or was
+  last seen there and isn't done, even if it has never joined the night. A port that another unit has left
+  in this run isn't cycled until every unit that isn't done or missing is on the bus, since one that's off
+  it may have been renumbered there.
+- A missing unit stays frozen until it's seen, even while it may be booting from a cycle. So it's never
+  waited for and bars no cycle, even with a LIMIT of 0, and no cycle counts toward its limit until then.
+- Any other unit isn't frozen after a reset, until it has missed three more polls. In that time it can be
+  protected, and a cycle that's ordered counts toward its limit.
 - A later plan forgets a missing unit that it omits, and moves one that it expects elsewhere. A unit that
   has been seen keeps its row, its place and its count of cycles.
 - A hub or strip cycle counts toward a unit's limit when it's ordered, if the unit is neither frozen nor
@@ -107,3 +112,15 @@
 - A frozen unit whose next rung is barred is `waiting`. It isn't given up, and doesn't delay the night's
   end. Its row gains `waiting for B` once for each wait, even if another unit takes over the bar. A wait
   ends when the bar lifts, or the unit is reset or is no longer frozen.
+
+### With `--retry-after`
+- A unit that has been given up for that long and is still frozen is retried, in the first round whose
+  listing and polls work and in which it has no order in progress. One that's `missing` or `waiting` isn't.
+- A retry starts the climb again from the mildest reset that can reach the unit, but skips each hub and
+  strip that has been cycled for this freeze. A retried unit has been reset, so it never fails together
+  with others.
+- The wait runs from the row's latest `given up` in this run. A cycle for a neighbor doesn't start it
+  again, but the unit has to be found frozen after that cycle before it's retried.
+- One freeze gets three retries at most in a run, and one that finds nothing to try still counts. A freeze
+  ends when the unit tests or finishes.
+- No retry begins once the night is ending. A restart doesn't keep the option, the wait or the count.
