@@ -23,6 +23,7 @@ pub type Step =
   | reset_failed(Reset)
   | given_up
   | waiting_for(Serial)  // Its next reset is barred, since this unit is protected.
+  | retried              // It had been given up, and its climb starts again.
 
 pub fn Step.label(self) -> Text {
   match self {
@@ -36,6 +37,7 @@ pub fn Step.label(self) -> Text {
     :reset_failed(reset) => "{reset.label} failed"
     :given_up => "given up"
     :waiting_for(serial) => "waiting for {serial}"
+    :retried => "retried"
   }
 }
 
@@ -238,7 +240,7 @@ fn Account.add_step(edit self, step: Step, now: Moment) {
     @state = :given_up
   } else if step is :waiting_for(_) {
     @state = :waiting
-  } else if @state is not :given_up {
+  } else if step is :retried or @state is not :given_up {
     @state = :interrupted
   }
 }

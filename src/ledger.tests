@@ -42,6 +42,18 @@ test "an interruption lasts until the unit is testing again" {
   ]
 }
 
+test "a retry carries on the same interruption, and the unit is no longer given up" {
+  steps: List<Step> = [:froze, :given_up, :retried, :reset_ordered(:soft), :given_up, :retried]
+  var ledger = ledger_of([("A", :found(["s", "1"]))])
+  for step in steps {
+    ledger.record(Note { serial: "A", news: :step(step) }, minute(1))
+    expect ledger.accounts["A"].state == if step is :given_up { :given_up } else { :interrupted }
+  }
+
+  expect ledger.accounts["A"].interruptions == [Interruption { began: minute(1), steps }]
+  expect json.decode_saved<Ledger>(json.encode(ledger)) == ledger
+}
+
 test "a ledger reads back as it was saved" {
   ledger = ledger_of([
     ("A", :found(["s", "1"])),
