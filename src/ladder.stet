@@ -96,9 +96,7 @@ fn first_protected(switch: Switch, units: [Unit]) -> Serial? {
   first
 }
 
-fn is_newly_failing(unit: Unit) -> Bool {
-  unit.is_seen and unit.misses > 0 and unit.tried.is_empty()
-}
+fn is_newly_failing(unit: Unit) -> Bool { unit.is_seen and unit.misses > 0 and unit.is_untreated() }
 
 // The names between a place's strip and its port are hubs, and the first is above the rest.
 fn shares_a_hub(unit: Unit, other: Unit) -> Bool {

@@ -70,8 +70,8 @@ pub type Rack {
     }
   }
 
-  // A hub's or a strip's cycle stays marked until a poll clears it.
-  claim every method except [hear, greet] {
+  // A hub's or a strip's rung stays marked until a poll or a retry clears it.
+  claim every method except [hear, greet, retry] {
     every index, before in old @units {
       every rung in before.tried { rung <= 1 or @units[index].tried.has(rung) }
     }
@@ -345,6 +345,16 @@ pub fn Rack.apply_limits(edit self, night: Ledger) {
   for edit unit in @units { unit.set_at_limit(night.is_at_limit(unit.serial)) }
 }
 
+// Starts the climb again for each unit that has been given up for long enough.
+pub fn Rack.retry(edit self, now: MonotonicTime) -> List<Note> {
+  var notes = List<Note>()
+  for edit unit in @units {
+    if unit.retry(now, @timing) { notes.push(unit.note(:step(:retried))) }
+  }
+
+  notes
+}
+
 // Whether a round may start resets. If they're only postponed, the neighbors go on waiting for
 // them.
 pub type Resets = allowed | postponed | called_off
@@ -616,7 +626,7 @@ fn act_on(decision: Decision, edit units: [Unit], now: MonotonicTime, timing: Ti
       // A frozen unit is sent nothing. Even a resume could still be running when its cycle is due.
       actions.ask_to_save(edit unit, now, timing)
     } else {
-      actions.treat(edit unit, decision.remedies[index])
+      actions.treat(edit unit, decision.remedies[index], now)
     }
   }
 
@@ -664,7 +674,7 @@ fn Actions.ask_to_save(edit self, edit unit: Unit, now: MonotonicTime, timing: T
 }
 
 // Looks after a unit that no cycle is going to affect.
-fn Actions.treat(edit self, edit unit: Unit, remedy: Remedy) {
+fn Actions.treat(edit self, edit unit: Unit, remedy: Remedy, now: MonotonicTime) {
   unit.release()
   if remedy is :soft_reset {
     @requests.push(unit.begin_soft_reset())
@@ -673,7 +683,7 @@ fn Actions.treat(edit self, edit unit: Unit, remedy: Remedy) {
   }
 
   if remedy is :wait_for(serial) and unit.begin_wait() { @note(unit, :waiting_for(serial)) }
-  if remedy is :give_up and unit.give_up() { @note(unit, :given_up) }
+  if remedy is :give_up and unit.give_up(now) { @note(unit, :given_up) }
   if unit.begin_resume() is some(request) { @requests.push(request) }
 }
 

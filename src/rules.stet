@@ -33,6 +33,9 @@ pub spec fn are_hub_mates(unit: Unit, other: Unit) -> Bool {
     and unit.place[1] == other.place[1]
 }
 
+// A unit that has been retried was reset before that.
+pub spec fn has_had_no_reset(unit: Unit) -> Bool { unit.tried.is_empty() and unit.retries == 0 }
+
 // Both have been seen and are frozen under one hub, and neither has been reset for it yet.
 pub spec fn fail_together(unit: Unit, other: Unit) -> Bool {
   are_hub_mates(unit, other)
@@ -40,8 +43,8 @@ pub spec fn fail_together(unit: Unit, other: Unit) -> Bool {
     and other.is_seen
     and unit.is_frozen()
     and other.is_frozen()
-    and unit.tried.is_empty()
-    and other.tried.is_empty()
+    and has_had_no_reset(unit)
+    and has_had_no_reset(other)
 }
 
 pub spec fn has_company(unit: Unit, units: [Unit]) -> Bool {
@@ -54,10 +57,10 @@ pub spec fn has_company(unit: Unit, units: [Unit]) -> Bool {
 pub spec fn is_due(unit: Unit, units: [Unit]) -> Bool {
   if not unit.is_seen { return unit.is_frozen() and not unit.is_disturbed }
   unit.is_frozen()
-    and not (unit.tried.is_empty() and unit.misses < 5 and any other in units {
+    and not (has_had_no_reset(unit) and unit.misses < 5 and any other in units {
       are_hub_mates(unit, other)
         and other.is_seen
-        and other.tried.is_empty()
+        and has_had_no_reset(other)
         and 1 <= other.misses <= 2
     })
 }

@@ -7,6 +7,9 @@ import ./rules
 // A unit is frozen once it has missed this many polls in a row.
 pub const misses_to_freeze = 3
 
+// One freeze gets this many retries at most in a run.
+const max_retries = 3
+
 // How far up the ladder a reset is.
 pub type Rung = Int
 
@@ -16,6 +19,7 @@ pub const port_rung = 1
 pub data Timing {
   boot_time: Duration,  // After a reset, missed polls are forgiven for this long.
   save_timeout: Duration,
+  retry_after: Duration? = none,  // how long a unit stays given up, if not for good
 }
 
 pub type Status = testing | paused | done
@@ -51,9 +55,10 @@ pub type Unit {
   pub readonly hold: Hold = :free,
   // Whether it has left the port that its saves went to, in this hold.
   pub readonly has_strayed: Bool = false,
-  // The rungs that it has climbed since it last tested. They stay the same if it moves.
+  // The rungs that it has climbed since it last tested or was retried. They stay the same if it
+  // moves.
   pub readonly tried: Set<Rung> = Set(),
-  // The hubs and strips that were cycled on the way, which a move may put on other rungs.
+  // The hubs and strips that were cycled for this freeze, which a move may put on other rungs.
   pub readonly cycled: Set<List<Name>> = Set(),
   // Its latest reset, if that failed, and the port that it was sent to.
   refused: (Rung, List<Name>)? = none,
@@ -64,7 +69,10 @@ pub type Unit {
   resume_at: Place? = none,
   // Whether it has said `paused` since it last tested or was reset.
   has_paused: Bool = false,
-  is_given_up: Bool = false,
+  // When it was given up, if it still is.
+  pub readonly given_up_at: MonotonicTime? = none,
+  // How often this freeze has been retried.
+  pub readonly retries: Int = 0,
   // Whether it's short of its hours, and may be put through no more cycles for others.
   pub readonly is_at_limit: Bool = false,
   // Whether it's frozen, and has been noted as waiting for a protected unit.
@@ -79,7 +87,7 @@ pub type Unit {
     @polls.size > 0 and @polls[@polls.size - 1] == :testing and @pending is none and @hold is :free
   }
 
-  claim @cycled.is_empty() or any rung in @tried { rung > port_rung }
+  claim @cycled.is_empty() or @retries > 0 or any rung in @tried { rung > port_rung }
   claim if @refused is some((rung, _)) { rung <= port_rung }
   claim if @pending is some(:request(request)) { request.serial == @serial }
 
@@ -104,6 +112,9 @@ pub fn Unit.is_frozen(self) -> Bool {
 
   @misses >= misses_to_freeze
 }
+
+// Whether it has had no reset since it last tested. A retry doesn't make its freeze a new one.
+pub fn Unit.is_untreated(self) -> Bool { @tried.is_empty() and @retries == 0 }
 
 // Whether it's left to run its test. If not, a poll can only show that it's done.
 pub fn Unit.is_free(self) -> Bool { @pending is none and @hold is :free }
@@ -147,7 +158,7 @@ pub fn Unit.greet(edit self, place: Place) {
   @tried.clear()
   @cycled.clear()
   @refused = none
-  @is_given_up = false
+  @given_up_at = none
 }
 
 pub fn Unit.set_occupant(edit self, serial: Serial?) { @occupant = serial }
@@ -248,7 +259,8 @@ fn Unit.recover(edit self, is_done: Bool) {
   @is_disturbed = false
   @booting_until = MonotonicTime.distant_past()
   @has_paused = false
-  @is_given_up = false
+  @given_up_at = none
+  @retries = 0
   @is_barred = false
 }
 
@@ -258,7 +270,7 @@ fn Unit.miss(edit self, now: MonotonicTime) -> News? {
   if @is_done or now < @booting_until { return none }
   @misses += 1
   if @is_frozen() { @is_disturbed = false }
-  if @misses == misses_to_freeze and @tried.is_empty() { :step(:froze) } else { none }
+  if @misses == misses_to_freeze and @is_untreated() { :step(:froze) } else { none }
 }
 
 // Returns a request to carry on with its test, if its latest poll called for one.
@@ -341,14 +353,28 @@ fn Unit.climb_to(edit self, rung: Rung) {
 }
 
 // Returns false if it had been given up already.
-pub fn Unit.give_up(edit self) -> Bool {
+pub fn Unit.give_up(edit self, now: MonotonicTime) -> Bool {
   @is_barred = false
-  not replace(edit @is_given_up, true)
+  if @given_up_at is not none { return false }
+  @given_up_at = now
+  true
+}
+
+// Starts its climb again, if that's due. It keeps `cycled`, since one freeze never has the same hub
+// or strip cycled twice.
+pub fn Unit.retry(edit self, now: MonotonicTime, timing: Timing) -> Bool {
+  (some(since), some(wait)) = (@given_up_at, timing.retry_after) else return false
+  if now < since + wait or @retries >= max_retries { return false }
+  if not @is_seen or not @is_frozen() or @pending is not none { return false }
+  @retries += 1
+  @given_up_at = none
+  @tried.clear()
+  true
 }
 
 // Returns false if it was waiting already.
 pub fn Unit.begin_wait(edit self) -> Bool {
-  @is_given_up = false
+  @given_up_at = none
   not replace(edit @is_barred, true)
 }
 

@@ -47,3 +47,14 @@ test "a pause after a test, a hold or a reset is a new one, and gets three resum
 
   expect unit.polls_to_freeze(:paused) == 4
 }
+
+test "a unit that's retried and then pauses doesn't freeze a second time" {
+  now = Clock.monotonic()
+  var unit = Unit("A", port)
+  for _ in 0..3 { unit.say(none) }
+  expect unit.give_up(now)
+  expect unit.retry(now + 1m, Timing { boot_time: 0s, save_timeout: 1m, retry_after: 1m })
+  unit.say(:paused)
+  for _ in 0..3 { expect unit.hear(none, now) is none }
+  expect unit.is_frozen()
+}

@@ -151,6 +151,7 @@ fn Watch.round(edit self, may_reset: Bool, keep: fn(Ledger)) {
 
   resets: Resets = if may_reset { @resets(now) } else { :called_off }
   was_waiting = @rack.is_waiting()
+  if resets is :allowed { @record(@rack.retry(now)) }
   @rack.apply_limits(@night)
   plan = @rack.plan(now, resets)
 

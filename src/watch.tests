@@ -911,6 +911,176 @@ test "the count lasts across restarts, and a unit that was given up waits if it'
   expect night.accounts["A"].state == :waiting and night.accounts["B"].cycles_for_others == 3
 }
 
+fn retrying(after: Duration, length: Duration = 1h) -> Schedule {
+  Schedule { ..hour_long, length, timing: Timing { ..hour_long.timing, retry_after: after } }
+}
+
+// Like `night_from`, with retries after five minutes. A unit that's dead from the start is given up
+// at 4m 40s, and one that dies as the story begins at 14m 50s.
+fn night_of_retries(start: Ledger, story: concurrent fn()) -> Ledger {
+  sim.set_max_delay(0ms)
+  (night, _) = tasks.all(
+    () => run(start, retrying(5m), _ => {}),
+    () => {
+      wait(10m + 5s)
+      story()
+    },
+  )
+
+  night
+}
+
+const whole_climb = "froze, soft reset, port cycle, hub cycle, strip cycle, given up"
+const vain_retry = ", retried, soft reset, port cycle, given up"
+
+test "a unit that has cooled down is revived by a retry, in the same interruption" {
+  night = night_of_retries(Ledger.new(), () => {
+    Rig.freeze("A")
+    wait(9m + 44s)
+    expect Rig.resets().size == 4
+    Rig.freeze("A", cure: :port)
+    wait(2s)
+    expect Rig.resets()[4..] == ["soft-reset s/h/1 A"]
+  })
+
+  expect night.history("A") == ["{whole_climb}, retried, soft reset, port cycle"]
+  expect night.accounts["A"].state == :testing
+}
+
+test "a freeze gets three retries, and none cycles its hub or strip again" {
+  night = night_of_retries(Ledger.new(), () => Rig.freeze("A"))
+  expect night.history("A") == [whole_climb + vain_retry.repeat(3)]
+  expect night.accounts["A"].state == :given_up and night.time_lost("B") == 80s
+}
+
+test "a later freeze has three retries of its own" {
+  Rig.freeze("A")
+  night = night_of_retries(Ledger.new(), () => {
+    wait(each(3m, 18m))  // That's after one retry, or after all three.
+    Rig.thaw("A")
+    wait(1m)
+    Rig.freeze("A")
+  })
+
+  expect night.history("A")[1..] == [whole_climb + vain_retry.repeat(3)]
+}
+
+test "a unit that tests or finishes is no longer due a retry" {
+  night = night_of_retries(Ledger.new(), () => {
+    Rig.freeze("A")
+    wait(9m + 40s)
+    Rig.thaw("A")
+    Rig.set_status("A", each(:testing, :done))
+  })
+
+  expect night.history("A") == [whole_climb]
+}
+
+test "units that are retried together don't fail together again" {
+  night = night_of_retries(Ledger.new(), () => {
+    for serial in ["A", "B"] { Rig.freeze(serial) }
+  })
+
+  climb = "froze, hub cycle, soft reset, port cycle, strip cycle, given up"
+  for serial in ["A", "B"] {
+    expect night.history(serial) == [climb + vain_retry.repeat(3)]
+  }
+
+  expect night.history("C").size == 2
+}
+
+test "a retried unit doesn't fail together with a hub mate that has just frozen" {
+  night = night_of_retries(Ledger.new(), () => {
+    Rig.freeze("A")
+    wait(9m + 10s * each(0..=5))
+    Rig.freeze("B", cure: :soft)
+  })
+
+  expect night.history("B")[2..] == ["froze, soft reset"] and night.history("C").size == 2
+}
+
+test "a retry skips the resets that can't reach the unit, and counts even if that's all of them" {
+  (is_port_taken, retry) =
+    each((false, ", retried, port cycle, given up"), (true, ", retried, given up"))
+  night = night_of_retries(Ledger.new(), () => {
+    Rig.freeze("A")
+    wait(6m)
+    Rig.unplug("A")
+    if is_port_taken { Rig.swap_ports("A", "B") }
+  })
+
+  expect night.history("A") == [whole_climb + retry.repeat(3)] and night.time_lost("B") == 80s
+}
+
+test "a retry reaches a hub that the unit has moved to, once, or waits if that's barred" {
+  (plan, ending) =
+    each(("", "hub cycle, given up" + vain_retry.repeat(2)), ("D s/g/1 8 1", "waiting for D"))
+
+  night = night_of_retries(planned(plan), () => {
+    Rig.freeze("A")
+    wait(6m)
+    Rig.move("A", "s/g/2")
+  })
+
+  expect night.history("A") == ["{whole_climb}, retried, soft reset, port cycle, {ending}"]
+  expect Rig.cut_off == []
+}
+
+test "a unit that was given up isn't retried once it's waiting, and nor is a missing one" {
+  night = night_of_retries(planned("E t/h/1 8 0, Z s/h/9 8 -"), () => {
+    Rig.freeze("A")
+    wait(6m)
+    Rig.move("A", "t/h/x/1")
+  })
+
+  expect night.history("A") == ["{whole_climb}, waiting for E"]
+  expect Rig.orders.count(order => order.ends_with(" Z")) == 1
+}
+
+test "a retry waits for a good listing" {
+  (outage, retries) = each((10m, 3), (1h, 0))
+  night = night_of_retries(Ledger.new(), () => {
+    Rig.freeze("A")
+    wait(6m)
+    Rig.can_list = false
+    wait(outage)
+    expect Rig.resets().size == 4
+    Rig.can_list = true
+  })
+
+  expect night.history("A") == [whole_climb + vain_retry.repeat(retries)]
+}
+
+test "a cycle for a neighbor doesn't start the wait again" {
+  night = night_of_retries(Ledger.new(), () => {
+    Rig.freeze("A")
+    wait(5m)
+    Rig.freeze("B", cure: :hub)
+    wait(4m + 46s)
+    expect Rig.resets().last_items(2) == ["cycle-hub s/h", "soft-reset s/h/1 A"]
+  })
+
+  expect night.history("A") == ["{whole_climb}, hub cycle" + vain_retry.repeat(3)]
+}
+
+test "the night's end waits for a retry's reset, but not for a retry" {
+  Rig.freeze("A")
+  sim.set_max_delay(0ms)
+  (length, ends_at, steps) =
+    each((9m + 40s, 9m + 40s, ""), (9m + 45s, 10m + 35s, ", retried, soft reset"))
+  dusk = Clock.monotonic()
+  night = run(Ledger.new(), retrying(5m, length), _ => {})
+  expect night.history("A") == [whole_climb + steps] and Clock.monotonic() - dusk == ends_at
+}
+
+test "a restart climbs the whole ladder, and then has its own wait and its own retries" {
+  Rig.freeze("A")
+  evening = night_of_retries(Ledger.new(), () => {})
+  expect watch_for(1h, evening).history("A") == ["{evening.history("A")[0]}, {whole_climb}"]
+  night = run(evening, retrying(5m), _ => {})
+  expect night.history("A") == [[whole_climb + vain_retry.repeat(3); 2].join(", ")]
+}
+
 // A unit's position on the rack, counting around again if the rack is smaller.
 type Victim = Int where 0 <= it < 7
 
