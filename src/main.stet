@@ -32,6 +32,7 @@ data Run {
   save_timeout: Period = 30s,    // how long a neighbor has to save its place
   boot_time: Period = 30s,       // how long a unit has to come back after a reset
   command_timeout: Period = 1m,  // how long the driver has for a listing, a reset or a resume
+  retry_after: Period?,          // how long until a unit that's given up is retried, if ever
 }
 
 type Period = Duration where it > 0s, "must be more than 0s"
@@ -47,6 +48,7 @@ Run is cli.Cli {
   save_timeout as "--save-timeout DURATION"
   boot_time as "--boot-time DURATION"
   command_timeout as "--command-timeout DURATION"
+  retry_after as "--retry-after DURATION"
 }
 
 fn Run.to_driver(self) -> Driver {
@@ -59,7 +61,7 @@ fn Run.to_driver(self) -> Driver {
 }
 
 fn Run.to_schedule(self) -> watch.Schedule {
-  timing = Timing { boot_time: @boot_time, save_timeout: @save_timeout }
+  timing = Timing { boot_time: @boot_time, save_timeout: @save_timeout, retry_after: @retry_after }
   watch.Schedule { poll_every: @poll_every, length: @length else forever, timing }
 }
 

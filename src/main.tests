@@ -551,3 +551,106 @@ test "a planned unit that's never listed joins by answering, and is protected" {
       """
   })
 }
+
+// A is dead, and an earlier run left it interrupted. B is done. Every order works.
+fn with_overheated_unit(place: Str, scene: fn()) {
+  with_tool(() => {
+    write_file(
+      "night/ledger.json",
+      `{"accounts":{"A":{"place":`
+        + json.encode(place.split('/').map(name => "{name}"))
+        + `,"state":"interrupted","valid_ms":3600000,`
+        + `"interruptions":[{"began":"2027-01-07T01:00:00Z","steps":["stopped"]}]},`
+        + `"B":{"place":["t","1"],"state":"done","valid_ms":7200000}}}`,
+    )
+
+    script_rack("")
+    script_driver(["list"], "A {place}\nB t/1\n")
+    script_driver(["poll", "t/1"], "B done\n")
+    scene()
+  })
+}
+
+fn overheated_report(place: Str, state: Str, steps: Str) -> Text {
+  """
+    SERIAL  PLACE  VALID HOURS  INTERRUPTIONS  STATE
+    A       {place.pad_end(5)}        1.000              1  {state}
+    B       t/1          2.000              0  done
+
+    SERIAL  INTERRUPTED AT            FOR  WHAT HAPPENED
+    A       2027-01-07 01:00:00  not over  stopped by itself, froze, {steps}
+
+    """
+}
+
+// The night ends during this command, once A has been given up. Returns the report.
+fn report_of_retry(slow_command: Str) -> Text {
+  reviver = start_command(quick_night("--for 4s --retry-after 300ms"))
+  while not reviver.stderr().contains("A: given up\n") { wait(100ms) }
+  Exec.register("rig", Script { steps: [:sleep(4s)] }, [slow_command])
+  expect reviver.wait_for_exit(1m) == 0 and reviver.stderr().contains("A: retried\n")
+  expect reviver.stdout() == run_command("report night").stdout
+  reviver.stdout()
+}
+
+test "a retried unit is interrupted again, and its reset is seen through" {
+  with_overheated_unit("s/h/1", () => {
+    steps = "soft reset, port cycle, hub cycle, strip cycle, given up, retried, soft reset"
+    expect report_of_retry("soft-reset") == overheated_report("s/h/1", "interrupted", steps)
+  })
+}
+
+test "a retry sends a reset that failed before" {
+  with_overheated_unit("s/1", () => {
+    Exec.register("rig", Script { code: 1 }, ["soft-reset"])
+    steps =
+      "soft reset failed, port cycle, strip cycle, given up, retried, soft reset failed, port cycle"
+    expect report_of_retry("cycle-port") == overheated_report("s/1", "interrupted", steps)
+  })
+}
+
+test "a retry of a unit that's off the bus begins at its port" {
+  with_overheated_unit("s/1", () => {
+    script_driver(["list"], "B t/1\n")
+    steps = "port cycle, strip cycle, given up, retried, port cycle"
+    expect report_of_retry("cycle-port") == overheated_report("s/1", "interrupted", steps)
+  })
+}
+
+test "no unit is retried early, or without --retry-after, which the night doesn't keep" {
+  with_overheated_unit("s/1", () => {
+    steps = "soft reset, port cycle, strip cycle, given up"
+    expect report_of(quick_night(each("--for 3s", "--for 3s --retry-after 1h")))
+      == overheated_report("s/1", "given up", steps)
+
+    expect report_of(quick_night("--for 100ms --retry-after 300ms")).ends_with("{steps}\n")
+    expect report_of(quick_night("--for 3s"))
+      == overheated_report("s/1", "given up", "{steps}, froze, {steps}")
+  })
+}
+
+test "a unit that's waiting or missing isn't retried" {
+  with_dead_unit(() => {
+    script_driver(["list"], "A s/h/1\nB s/h/2\n")
+    script_driver(["poll", "s/h/2"], "B testing\n")
+    write_file("plan", "A s/h/1 8 -\nB s/h/2 8 0\nC t/1 8 -\n")
+    expect report_of(quick_night("--for 2s --retry-after 300ms --plan plan")) == """
+      SERIAL  PLACE  VALID HOURS  INTERRUPTIONS  STATE    NEEDED  RESULT
+      A       s/h/1        0.000              1  waiting   8.000  short by 8.000
+      B       s/h/2        0.000              0  testing   8.000  short by 8.000
+      C       t/1          0.000              0  missing   8.000  short by 8.000
+
+      SERIAL  INTERRUPTED AT            FOR  WHAT HAPPENED
+      A       2027-01-07 01:00:00  not over  stopped by itself, froze, soft reset, port cycle, waiting for B
+
+      """
+    expect Exec.calls.count(call => call == ["rig", "cycle-port", "t/1", "C"]) == 1
+  })
+}
+
+test "--retry-after has to be more than 0s" {
+  with_rack(() => {
+    night = run_command(quick_night("--for 1s --retry-after 0s"))
+    expect night.exit_code == 2 and night.stdout == "" and night.stderr.contains("more than 0s")
+  })
+}
