@@ -13,6 +13,9 @@ pub data Round {
   replies: Map<Serial, Status> = Map(),
   heard_at: Map<Serial, Place> = Map(),
   orders: List<Attempt> = [],
+  // The hardware can't see these two, so they're taken from the rows.
+  given_up: List<Serial> = [],
+  retried: List<Serial> = [],
 }
 
 pub data Attempt { order: Order, has_worked: Bool, length: Duration = 0s }
@@ -38,6 +41,8 @@ pub data Record {
   used_up: Set<Depth> = Set(),
   refused: Depth? = none,
   cycled: Set<List<Name>> = Set(),  // the hubs and strips that it has used up, by name
+  given_up_at: MonotonicTime? = none,
+  retries: Int = 0,
   // Its answer in the last round, if that was `testing` and no order has reached it since.
   testing_at: MonotonicTime? = none,
   // The time between such answers. It may earn more, if it's heard at a place that isn't its own.
@@ -87,6 +92,14 @@ pub fn judge(rounds: [Round], timing: Timing, plan: NightPlan = Map()) -> Verdic
         verdict.fouls.push(Foul { what: "{serial} at {time}", why: "it wasn't polled" })
       }
     }
+
+    for serial in round.retried {
+      if verdict.records[serial].retry(round, timing) is some(why) {
+        verdict.fouls.push(Foul { what: "the retry of {serial} at {time}", why })
+      }
+    }
+
+    for serial in round.given_up { verdict.records[serial].given_up_at = round.at }
 
     // A round's orders are decided together, so they're all judged before any takes effect.
     for attempt in round.orders {
@@ -163,6 +176,7 @@ fn Record.hear(edit self, serial: Serial, round: Round) -> Bool {
     // Its ladder starts again, unless it was being held.
     @used_up.clear()
     @cycled.clear()
+    @retries = 0
     @booted_at = MonotonicTime.distant_past()
   }
 
@@ -171,6 +185,16 @@ fn Record.hear(edit self, serial: Serial, round: Round) -> Bool {
 
 fn Record.recovered(self) -> Record {
   Record { place: @place, is_listed: @is_listed, busy_until: @busy_until, time_owed: @time_owed }
+}
+
+// Starts its climb again, and says what was wrong with that, if anything.
+fn Record.retry(edit self, round: Round, timing: Timing) -> Text? {
+  self = Record { ..self, had: Set(), used_up: Set(), refused: none, retries: @retries + 1 }
+  wait = timing.retry_after else return "retries weren't asked for"
+  since = @given_up_at.take() else return "the unit wasn't given up"
+  if round.at - since < wait { return "it was early" }
+  if @retries > 3 { return "the freeze had had three" }
+  if @is_frozen() { none } else { "the unit wasn't frozen" }
 }
 
 // The hardware isn't told when a hold ends, or when one begins for a unit that's off the bus. But a
@@ -276,7 +300,9 @@ fn Verdict.is_next(self, record: Record, depth: Depth) -> Bool {
 
 // Whether two of a hub's units have just frozen, on different branches of it.
 fn has_joint_failure(affected: [Record], depth: Depth) -> Bool {
-  fresh = affected.filter(record => record.is_frozen() and record.used_up.is_empty())
+  fresh = affected.filter(
+    record => record.is_frozen() and record.used_up.is_empty() and record.retries == 0
+  )
   fresh.any(one => one.place[depth] != fresh[0].place[depth] or one.place.size == depth + 1)
     and fresh.size >= 2
 }

@@ -25,24 +25,41 @@ fn planned(lines: Str, take night: Ledger = Ledger.new()) -> Ledger {
   night
 }
 
-fn night_from(start: Ledger, story: concurrent fn()) -> Ledger {
+fn night_from(start: Ledger, story: concurrent fn()) -> Ledger { night_on(hour_long, start, story) }
+
+fn night_on(schedule: Schedule, start: Ledger, story: concurrent fn()) -> Ledger {
   sim.set_max_delay(0ms)
   (night, _) = tasks.all(
-    () => run(start, hour_long, _ => {}),
+    () => run_for_referee(start, schedule),
     () => {
       wait(10m + 5s)
       story()
     },
   )
 
-  expect_fair_play(night)
+  expect_fair_play(night, schedule.timing)
   night
+}
+
+// On a night with retries, it notes the round in which a row gains `given up` or `retried`.
+fn run_for_referee(start: Ledger, schedule: Schedule) -> Ledger {
+  var steps_seen = Map<Serial, Int>()
+  run(start, schedule, night => {
+    if schedule.timing.retry_after is none { return }
+    for serial, account in night.accounts {
+      steps = account.interruptions.flat_map(each => copy each.steps)
+      for step in steps[replace(edit steps_seen.get_or_insert(serial, 0), steps.size)..] {
+        if step is :given_up { Rig.rounds[Rig.rounds.size - 1].given_up.push(serial) }
+        if step is :retried { Rig.rounds[Rig.rounds.size - 1].retried.push(serial) }
+      }
+    }
+  })
 }
 
 // Every order was called for, every unit has at least the time that its answers earned it, and its
 // rows show each of its resets as the hardware took it. None is put through more than its limit.
-fn expect_fair_play(night: Ledger) {
-  verdict = referee.judge(Rig.rounds, hour_long.timing, night.plan else Map())
+fn expect_fair_play(night: Ledger, timing: Timing) {
+  verdict = referee.judge(Rig.rounds, timing, night.plan else Map())
   expect verdict.fouls == []
   for serial, record in verdict.records {
     expect night.accounts[serial].valid_time >= record.time_owed
@@ -918,16 +935,7 @@ fn retrying(after: Duration, length: Duration = 1h) -> Schedule {
 // Like `night_from`, with retries after five minutes. A unit that's dead from the start is given up
 // at 4m 40s, and one that dies as the story begins at 14m 50s.
 fn night_of_retries(start: Ledger, story: concurrent fn()) -> Ledger {
-  sim.set_max_delay(0ms)
-  (night, _) = tasks.all(
-    () => run(start, retrying(5m), _ => {}),
-    () => {
-      wait(10m + 5s)
-      story()
-    },
-  )
-
-  night
+  night_on(retrying(5m), start, story)
 }
 
 const whole_climb = "froze, soft reset, port cycle, hub cycle, strip cycle, given up"
@@ -1191,13 +1199,14 @@ fn play_night(
   renumbers: Bool,
   ends_blind: Bool,
   start: Ledger = Ledger.new(),
+  schedule: Schedule = hour_long,
 ) -> (Ledger, Excuses) {
   Rig.units = FakeRig(lines).units
   sim.set_max_delay(0ms)
   Rig.order_time_ms = if is_slow { 12_000 } else { 0 }
   Rig.renumbers_after_cycle = renumbers
   (night, excuses) = tasks.all(
-    () => run(start, hour_long, _ => {}),
+    () => run_for_referee(start, schedule),
     () => {
       wait(5s)
       var excused = Excuses {}
@@ -1207,7 +1216,7 @@ fn play_night(
     },
   )
 
-  expect_fair_play(night)
+  expect_fair_play(night, schedule.timing)
   Rig.count_time()
   for unit in Rig.units {
     expect night.accounts[unit.serial].valid_time <= Rig.true_time[unit.serial]
@@ -1286,7 +1295,7 @@ test "whatever goes wrong, no limit is passed, and a unit is left waiting only b
   is_slow: Bool,
   renumbers: Bool,
 ) {
-  check_planned_night(fake_rig.lines_of(layout), needs, mishaps, is_slow, renumbers)
+  _ = check_planned_night(fake_rig.lines_of(layout), needs, mishaps, is_slow, renumbers)
 }
 
 fn check_planned_night(
@@ -1295,7 +1304,8 @@ fn check_planned_night(
   mishaps: Mishaps,
   is_slow: Bool,
   renumbers: Bool,
-) {
+  schedule: Schedule = hour_long,
+) -> Ledger {
   plan = plan_for(lines, needs)
   (night, excuses) = play_night(
     lines,
@@ -1304,6 +1314,7 @@ fn check_planned_night(
     renumbers,
     ends_blind: false,
     start: planned(plan.join(",")),
+    schedule: schedule,
   )
   for unit in Rig.units {
     account = night.accounts[unit.serial]
@@ -1321,6 +1332,36 @@ fn check_planned_night(
     } else {
       expect excuses.may_stay_frozen.has(unit.serial) and account.state == :given_up
     }
+  }
+
+  night
+}
+
+test "that holds with retries, and a unit is left given up only after three in the same row" (
+  layout: Layout,
+  needs: [(Need, Limit)?; 7],
+  dead: [Bool; 3],
+  mishaps: Mishaps,
+  retry_rounds: Rounds,
+  is_slow: Bool,
+  renumbers: Bool,
+) {
+  // Some units die first, so that the other mishaps come during their retries.
+  var story: Mishaps = []
+  for victim in 0..3 {
+    if dead[victim] { story.push((:freeze(victim, none), 12)) }
+  }
+
+  story.extend(mishaps.first_items(13))
+  schedule = retrying(10s * retry_rounds + 5s, length: 90m)
+  night = check_planned_night(fake_rig.lines_of(layout), needs, story, is_slow, renumbers, schedule)
+  for serial, account in night.accounts {
+    rows = night.history(serial)
+    for row in rows {
+      expect row.count("retried") <= 3 and row.cut_text("retried").1?.contains("froze") != true
+    }
+
+    if account.state is :given_up { expect rows.last()?.count("retried") == 3 }
   }
 }
 
@@ -1584,16 +1625,21 @@ test "wherever and whenever a dead unit moves, no hub or strip is cycled twice" 
   layout: Layout,
   moves: Moves,
   is_slow: Bool,
+  is_retried: Bool,
 ) {
   Rig.units = FakeRig(fake_rig.lines_of(layout)).units
   Rig.order_time_ms = if is_slow { 12_000 } else { 0 }
-  night = night_with(() => {
-    Rig.freeze("U0")
-    for (spot, rounds) in moves {
-      wait(20s * rounds)
-      Rig.move("U0", "{spot.branch()}/0")
-    }
-  })
+  night = night_on(
+    if is_retried { retrying(1m, length: 90m) } else { hour_long },
+    Ledger.new(),
+    () => {
+      Rig.freeze("U0")
+      for (spot, rounds) in moves {
+        wait(20s * rounds)
+        Rig.move("U0", "{spot.branch()}/0")
+      }
+    },
+  )
 
   shared = Rig.resets().filter(order => not order.ends_with(" U0"))
   expect shared.all(order => shared.count(other => other == order) == 1)
