@@ -173,6 +173,11 @@ spec fn earned(news: News) -> Duration {
   if news is :testing(valid_time) { valid_time } else { 0s }
 }
 
+spec fn is_interrupted(account: Account) -> Bool {
+  account.interruptions.size > 0
+    and account.interruptions[account.interruptions.size - 1].ended is none
+}
+
 // A unit's first note has to be `found`.
 pub fn Ledger.record(edit self, note: Note, now: Moment) {
   // A note leaves the account of every other serial number alone, even one at the same place.
@@ -189,6 +194,12 @@ pub fn Ledger.record(edit self, note: Note, now: Moment) {
   claim @accounts[note.serial].cycles_for_others
     == ((old @accounts).get(note.serial)?.cycles_for_others else 0)
       + if note.news is :cycled_for_others { 1 } else { 0 }
+
+  // An interruption stays one, however often the unit is retried, until it's testing or done.
+  claim if (old @accounts).get(note.serial) is some(before) and is_interrupted(before) {
+    @accounts[note.serial].interruptions.size == before.interruptions.size
+      and is_interrupted(@accounts[note.serial]) == (note.news is not :testing(_) | :done)
+  }
 
   if note.news is :found(place) and not @accounts.has(note.serial) {
     @accounts[note.serial] = Account { place }

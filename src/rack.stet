@@ -77,6 +77,18 @@ pub type Rack {
     }
   }
 
+  // Only `plan` can give a unit up, which starts its wait for a retry.
+  claim every method except [plan] {
+    every index, unit in @units {
+      unit.given_up_at is none or unit.given_up_at == (old @units).get(index)?.given_up_at
+    }
+  }
+
+  // Only a retry or a poll changes how often a unit has been retried.
+  claim every method except [retry, hear] {
+    every index, unit in @units { unit.retries == ((old @units).get(index)?.retries else 0) }
+  }
+
 // Starts from the units in the ledger, so that one that's off the bus at a restart is still
 // revived.
 pub fn Rack.new(night: Ledger, timing: Timing) -> Rack {
@@ -314,10 +326,25 @@ pub fn Rack.hear(edit self, answers: Map<Serial, Answer>, now: MonotonicTime) ->
     }
   }
 
-  // Its ladder starts again only when it's testing or done.
+  // A poll starts its ladder again only when it's testing or done.
   claim every index, before in old @units {
     (@units[index].tried == before.tried and @units[index].cycled == before.cycled)
       or answers.get(before.serial)?.status is some(:testing | :done)
+  }
+
+  // That ends its freeze, so it's due no retry, and the next freeze has its own.
+  claim every index, before in old @units {
+    if answers.get(before.serial)?.status == :done
+        or (answers.get(before.serial)?.status == :testing and before.is_free()) {
+      @units[index].given_up_at is none and @units[index].retries == 0
+    } else {
+      @units[index].given_up_at == before.given_up_at and @units[index].retries == before.retries
+    }
+  }
+
+  // Until then, a unit that has been retried doesn't freeze a second time.
+  claim every unit in old @units {
+    unit.retries == 0 or not result.has(unit.note(:step(:froze)))
   }
 
   var notes = List<Note>()
@@ -347,8 +374,32 @@ pub fn Rack.apply_limits(edit self, night: Ledger) {
 
 // Starts the climb again for each unit that has been given up for long enough.
 pub fn Rack.retry(edit self, now: MonotonicTime) -> List<Note> {
+  claim every note in result { note.news is :step(:retried) }
+  claim every unit in old @units {
+    result.has(unit.note(:step(:retried))) == rules.is_due_a_retry(unit, @timing.retry_after, now)
+  }
+
+  claim every index, before in old @units {
+    if rules.is_due_a_retry(before, @timing.retry_after, now) {
+      @units[index].tried.is_empty()
+        and @units[index].given_up_at is none
+        and @units[index].retries == before.retries + 1
+    } else {
+      identical(@units[index], before)
+    }
+  }
+
+  // Nobody is retried unasked, and no retry by itself keeps the night from ending.
+  claim if @timing.retry_after is none { result == [] and identical(@units, old @units) }
+  claim every index, before in old @units { @units[index].is_disturbed == before.is_disturbed }
+
   var notes = List<Note>()
-  for edit unit in @units {
+  for index, edit unit in @units {
+    invariant every at, before in old @units {
+      notes.has(before.note(:step(:retried)))
+        == (at < index and rules.is_due_a_retry(before, @timing.retry_after, now))
+    }
+
     if unit.retry(now, @timing) { notes.push(unit.note(:step(:retried))) }
   }
 
@@ -511,6 +562,15 @@ pub fn Rack.plan(edit self, now: MonotonicTime, resets: Resets) -> Plan {
     }
   }
 
+  // The wait for a retry runs from the round that notes `given up`, and never from before it.
+  claim every index, before in old @units {
+    if result.notes.has(before.note(:step(:given_up))) {
+      @units[index].given_up_at == now
+    } else {
+      @units[index].given_up_at is none or @units[index].given_up_at == before.given_up_at
+    }
+  }
+
   // Ordering a reset doesn't make it one that worked.
   claim every note in result.notes { note.news is not :step(:reset(_)) }
 
@@ -590,13 +650,14 @@ data Decision {
 }
 
 fn act_on(decision: Decision, edit units: [Unit], now: MonotonicTime, timing: Timing) -> Actions {
-  proved require decision.remedies.size == units.size
+  proved require decision.remedies.size == units.size and rules.are_distinct(units)
 
   claim every index, before in old units {
     follows(before, units[index], decision.remedies[index], decision, now + timing.save_timeout)
   }
 
   claim are_pending(result.requests, old units, units, units.size)
+  claim every index, before in old units { is_dated(before, units[index], result.notes, now) }
   claim every note in result.notes {
     note.news is :bar_lifted or (note.news is :step(step) and step is not :reset(_))
   }
@@ -616,6 +677,15 @@ fn act_on(decision: Decision, edit units: [Unit], now: MonotonicTime, timing: Ti
 
     // And the requests so far are just theirs.
     invariant are_pending(actions.requests, old units, units, index)
+
+    // So are the notes, so each `given up` goes with its own unit's time.
+    invariant every at, before in old units {
+      if at < index {
+        is_dated(before, units[at], actions.notes, now)
+      } else {
+        not actions.notes.has(before.note(:step(:given_up)))
+      }
+    }
 
     if unit.pending is not none { continue }
     if decision.remedies[index] is :cycle(_) { actions.end_wait(edit unit) }

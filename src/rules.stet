@@ -184,6 +184,17 @@ pub spec fn has_nothing_left(unit: Unit, units: [Unit]) -> Bool {
     and every rung in 0..=unit.place.size { is_ruled_out(rung, unit, units) }
 }
 
+// It has been given up for the whole of `wait`, is still frozen, and has a retry left.
+pub spec fn is_due_a_retry(unit: Unit, wait: Duration?, now: MonotonicTime) -> Bool {
+  unit.given_up_at is some(since)
+    and wait is some(whole)
+    and since + whole <= now
+    and unit.is_seen
+    and unit.is_frozen()
+    and unit.pending is none
+    and unit.retries < 3
+}
+
 pub spec fn are_distinct(units: [Unit]) -> Bool {
   every index, unit in units {
     every earlier in 0..index { units[earlier].serial != unit.serial }

@@ -91,6 +91,10 @@ pub type Unit {
   claim if @refused is some((rung, _)) { rung <= port_rung }
   claim if @pending is some(:request(request)) { request.serial == @serial }
 
+  // A unit that's waiting isn't given up, so it's due no retry.
+  claim not @is_barred or @given_up_at is none
+  claim 0 <= @retries <= 3
+
 // Whether the last `count` polls all showed no progress.
 pub spec fn has_missed(polls: [Status?], count: Int) -> Bool {
   0 <= count <= polls.size
@@ -363,6 +367,8 @@ pub fn Unit.give_up(edit self, now: MonotonicTime) -> Bool {
 // Starts its climb again, if that's due. It keeps `cycled`, since one freeze never has the same hub
 // or strip cycled twice.
 pub fn Unit.retry(edit self, now: MonotonicTime, timing: Timing) -> Bool {
+  claim result == rules.is_due_a_retry(old self, timing.retry_after, now)
+
   (some(since), some(wait)) = (@given_up_at, timing.retry_after) else return false
   if now < since + wait or @retries >= max_retries { return false }
   if not @is_seen or not @is_frozen() or @pending is not none { return false }

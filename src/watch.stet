@@ -125,6 +125,9 @@ fn Watch.round(edit self, may_reset: Bool, keep: fn(Ledger)) {
 
   claim before Rack.plan(_, _, _) { Rack.apply_limits called }
 
+  // Nor does a retry begin once the night is ending.
+  claim may_reset or Rack.retry never called
+
   @next_round = Clock.monotonic() + @schedule.poll_every
 
   // Outcomes are taken only here, so that a unit is never judged by a listing or a poll that

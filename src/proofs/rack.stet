@@ -87,3 +87,11 @@ spec fn is_marked(before: Unit, after: Unit, marked: Int?) -> Bool {
     after.tried.has(rung) == (before.tried.has(rung) or rung == marked)
   }
 }
+
+spec fn is_dated(before: Unit, after: Unit, notes: [Note], now: MonotonicTime) -> Bool {
+  if notes.has(before.note(:step(:given_up))) {
+    after.given_up_at == now
+  } else {
+    after.given_up_at is none or after.given_up_at == before.given_up_at
+  }
+}
