@@ -68,6 +68,18 @@ A unit that has reached its limit is *protected* until it has its hours, except 
 done. A cycle above it is barred. A frozen unit that needs that cycle gets its milder resets, and is then
 `waiting`, with `waiting for B` in its row, until the bar lifts.
 
+## Retries
+A unit with nothing left to try is given up. But one that has overheated may only need time, so with
+`--retry-after 30m`, a unit that has been given up for that long and is still frozen starts its climb
+again. It's `interrupted` once more, in the same row:
+
+    froze, soft reset, port cycle, hub cycle, strip cycle, given up, retried, soft reset, port cycle
+
+A retry skips each hub and strip that has been cycled for that freeze, so unless the unit has moved,
+it gets just a soft reset and a port cycle. If those don't help, it's given up again, and the wait
+starts over. One freeze gets three retries at most in a run. Units that are `missing` or `waiting` aren't
+retried, and the night doesn't keep the option for a restart.
+
 ## The driver
 The driver is your program for the hardware. It's run once for each command, many at a time, and
 exits with 0 if the command worked. A place is a strip, any hubs below it, and a port, as in
@@ -89,7 +101,8 @@ finds another unit at PLACE.** Strips and hubs should keep their names.
 A frozen unit that moves skips any hub or strip whose name has already been cycled for it, until it
 tests or finishes, or the reviver is restarted. Otherwise it keeps its height on the ladder, since a
 move can't be told from a renamed hub. So its new hub or strip may never be cycled for it, and one
-that changes both its name and its height above the unit may be cycled again.
+that changes both its name and its height above the unit may be cycled again. A retry starts from the
+bottom and goes by the names alone, so it cycles a new hub or strip, and also one that has been renamed.
 
 A command may leave a helper running, such as the player of a test. Send the helper's output and
 errors to a file, since nobody reads them once the command has ended. A `list` whose output is still
@@ -131,8 +144,8 @@ later, since only 64 run at once. src/rules.stet defines the terms that they use
   that reaches them. It's of that hub, unless another unit calls for a wider one. But if that hub is
   barred, each is treated as if it had failed alone.
 - A unit that was frozen when its hub or strip was cycled doesn't call for that rung again until it
-  has tested or finished, or the reviver is restarted. Nor does it call for a hub or a strip of that
-  name, wherever it moves. Another frozen unit still may.
+  has tested, finished or been retried, or the reviver is restarted. Nor does it call for a hub or a
+  strip of that name, wherever it moves, and even in a retry. Another frozen unit still may.
 - Only resets that are called for are ordered. Unless a wider one is called for too, each is ordered
   as soon as resets are allowed and the units that it affects are ready.
 - The ledger is told that a reset worked only if the driver said so. If it didn't, that's noted for
@@ -157,15 +170,26 @@ later, since only 64 run at once. src/rules.stet defines the terms that they use
 - The ledger has an account for every planned unit, and a new plan leaves alone those of the units that
   have been seen. A unit's result is `met` exactly when it has its hours. Printing the rows is only tested.
 
-**Only tested:** reading the plan; noticing any other unit at a missing unit's port; that no cycle
-waits for a missing unit, and that it gets no rows; the `waiting` state and its rows; running the
-driver's commands, reading their output and noticing one that couldn't start; the loop that polls,
-passes on the answers and the orders, and hands the results to the ledger; remembering the ports; the
-boot time; that a save which works ends a unit's wait; repeating a save, at the same port or a new
-one; how long neighbors stay paused; resuming; giving up; that a climb gets from one rung to the next;
-stopping and restarting; saving the ledger; counting failed listings; and the interruptions and the
-report, where a reset's result takes the place of its order. Whether an order reaches the right unit
-after ports are renumbered depends on your driver's check of the serial number.
+**Retries**
+- When the rack is checked for retries, a unit is retried exactly if it has been given up for the whole of
+  `--retry-after`, has been seen, is frozen, has no command in progress and has had fewer than three. Its
+  ladder then starts again. Without the option, that check retries nobody, and it isn't made once the
+  night is ending.
+- The wait runs from the round that last noted `given up` for the unit. It ends if the unit is waiting for
+  a protected one. Only an answer of `testing` or `done` clears the count, and that ends the wait too.
+- Until then, a retried unit isn't noted as `froze` again, and never fails together with others. The
+  ledger opens no second interruption while one is open, and only `testing` or `done` closes it.
+
+**Only tested:** passing on `--retry-after`, and checking for retries in just the rounds that allow
+resets; the state and the row of a retried unit; reading the plan; noticing any other unit at a missing
+unit's port; that no cycle waits for a missing unit, and that it gets no rows; the `waiting` state and
+its rows; running the driver's commands, reading their output and noticing one that couldn't start; the
+loop that polls, passes on the answers and the orders, and hands the results to the ledger; remembering
+the ports; the boot time; that a save which works ends a unit's wait; repeating a save, at the same port
+or a new one; how long neighbors stay paused; resuming; giving up; that a climb gets from one rung to
+the next; stopping and restarting; saving the ledger; counting failed listings; and the interruptions
+and the report, where a reset's result takes the place of its order. Whether an order reaches the right
+unit after ports are renumbered depends on your driver's check of the serial number.
 
 The tests play whole nights on simulated racks. A referee that sees only the hardware's side objects
 to any order that the rules didn't call for, puts a floor under each unit's hours, and checks that
@@ -175,6 +199,8 @@ check that the hours never exceed the true ones. For a lone freeze the resets an
 checked exactly, and for units that fail together or a dead unit that moves, the resets. Other nights
 have a listing that comes and goes, or fails for good. A night whose listing leaves out units that
 answer has to match the same night with a full listing. Nights with a plan are held to its limits, and
-one whose plan has only typing mistakes has to match the same night with no plan. Scripts run the
-built program on the pretend rack, on 1,000 units with and without a plan, with few file descriptors,
-and with a driver that leaves helpers running. It hasn't met real hardware.
+one whose plan has only typing mistakes has to match the same night with no plan. In nights with
+retries, the referee is told when a row gains `given up` or `retried`, and objects to a retry that
+wasn't due. Scripts run the built program on the pretend rack, on 1,000 units with a plan, with retries
+and with neither, with few file descriptors, and with a driver that leaves helpers running. It hasn't
+met real hardware.
