@@ -109,52 +109,60 @@ errors to a file, since nobody reads them once the command has ended. A `list` w
 held open by a helper counts as failed.
 
 ## What's proved and what's tested
-The proofs are about the code that decides, for any rack as it was last listed, and for the answers
-and times that this code is given. They cover the moment at which an order is decided. It may run
-later, since only 64 run at once. src/rules.stet defines the terms that they use.
+The proofs are about the code that decides what to do, given the listings, answers and times that it's
+handed. They share these limits:
+- They cover only the units that have been listed or planned, and take the listing's word for where each
+  one is. Any other unit, or one that's listed under the wrong hub, can lose power without saving.
+- They cover the moment at which an order is decided. It may run later, since only 64 run at once.
+- They cover one run. What a restart keeps is only tested.
+
+A *rung* is one reset of a unit's climb, and a frozen unit *calls for* the one that it should get next. A
+neighbor is *held* from when it's asked to save until the cycle starts or is called off. A unit is *off
+the bus* if it's neither listed nor answering. src/rules.stet has the exact rules.
 
 **Frozen units**
 - A unit is frozen only after three polls in a row that it didn't answer, or answered with `paused`.
   A round off the bus counts as such a poll, and so does one that couldn't be started. A unit that has
   said `done` is never frozen, unless it starts testing again.
 - While a good listing leaves out a known unit that isn't done, every known port that it shows as empty
-  is to be polled. A known unit that's left out counts as listed at the port where it answered.
-  If it's held for a cycle or has a command in progress, only an answer of `done` counts for more.
-- `done` counts from any known unit at any port, and ends its hold.
+  is chosen for polling. A known unit that's left out counts as listed at the port where it answered.
+- `done` counts from any known unit at any port, and ends its hold. No other answer counts for or
+  against a unit that's held or has a command in progress.
 - Every cycle has a frozen unit under it, and only a frozen unit gets a soft reset.
 - Nothing is reset unless that same round's listing worked, and all of its polls were started.
 
 **Neighbors**
 - A cycle is ordered only when every unit under it has saved, has timed out, is frozen or has finished,
-  and none of them has a command in progress.
+  and none of them has a command in progress. That includes a missing unit's port cycle.
 - A unit has saved only if a save for its own serial number worked, and it hasn't been resumed or
   reset since.
 - A unit on the bus has timed out only a whole timeout after a save was ordered for it, at the port
   where it was listed then. That save may not have reached it. One that's off the bus can time out
   without being sent anything.
-- While resets are allowed, a unit is made to wait only for a cycle above it that's called for.
+- In a round that allows resets, a unit is held only for a cycle above it that's called for.
 
 **Which reset**
 - A unit that fails alone calls for the mildest reset that it hasn't tried and that can reach it, as
-  NOTES.md defines those, unless that's barred. A rung counts as tried only if it was ordered, or was
-  skipped as a repeat on the way to a wider one. A unit that moves keeps its height, so its new hub
-  may count as tried.
+  NOTES.md defines those, unless that's barred. A rung counts as tried only if it was ordered, whether or
+  not it worked, or was skipped as a repeat on the way to a wider one. A unit that moves keeps its
+  height, so its new hub may count as tried.
 - Units that fail together call for the nearest hub above them all. Once they've stopped waiting for
   other neighbors to freeze, none of them is reset by itself, and a round orders at most one cycle
   that reaches them. It's of that hub, unless another unit calls for a wider one. But if that hub is
   barred, each is treated as if it had failed alone.
-- A unit that was frozen when its hub or strip was cycled doesn't call for that rung again until it
-  has tested, finished or been retried, or the reviver is restarted. Nor does it call for a hub or a
-  strip of that name, wherever it moves, and even in a retry. Another frozen unit still may.
+- One freeze shouldn't have the same hub or strip cycled twice, and part of that is proved. Once a cycle
+  has been ordered above a unit that didn't save for it, that unit doesn't call for a hub or strip of
+  that name until it tests or finishes, even if it moves or is retried. But another frozen unit still may,
+  and so may one that saved, even if it was only between two resets of its own climb.
 - Only resets that are called for are ordered. Unless a wider one is called for too, each is ordered
   as soon as resets are allowed and the units that it affects are ready.
 - The ledger is told that a reset worked only if the driver said so. If it didn't, that's noted for
   each unit that it was ordered for and that isn't done.
 
 **Hours**
-- A unit earns exactly the time from one answer of `testing` to the next, once, and under the serial
-  number that answered. It earns none across any other result of a poll, a wait for a cycle, or an
-  order that reaches it.
+- A unit earns exactly the time from one answer of `testing` to the next, however far apart they are.
+  It earns that once, under the serial number that answered. It earns none across any other result of
+  a poll, a hold, or an order that reaches it.
 - The ledger adds that time to that serial number and to no other, and a move to another port neither
   adds nor removes any.
 
@@ -163,7 +171,7 @@ later, since only 64 run at once. src/rules.stet defines the terms that they use
   isn't called for, so no unit is held for it in a round that allows resets.
 - A unit is at its limit exactly when the ledger has it short of its hours, with that many cycles or more.
 - The ledger is told to count a cycle for just those units under a hub's or a strip's cycle that are
-  neither frozen nor done. That the count adds up over a night, and across restarts, is only tested.
+  neither frozen nor done. That the count adds up over a night is only tested.
 - A missing unit stays so until it's listed or answers. Until then it never fails together with others,
   and calls for nothing but its own port's cycle, if that's untried. It doesn't call for that while another
   unit is listed there, or was last seen there and isn't done.
@@ -171,25 +179,31 @@ later, since only 64 run at once. src/rules.stet defines the terms that they use
   have been seen. A unit's result is `met` exactly when it has its hours. Printing the rows is only tested.
 
 **Retries**
-- When the rack is checked for retries, a unit is retried exactly if it has been given up for the whole of
-  `--retry-after`, has been seen, is frozen, has no command in progress and has had fewer than three. Its
-  ladder then starts again. Without the option, that check retries nobody, and it isn't made once the
-  night is ending.
-- The wait runs from the round that last noted `given up` for the unit. It ends if the unit is waiting for
-  a protected one. Only an answer of `testing` or `done` clears the count, and that ends the wait too.
-- Until then, a retried unit isn't noted as `froze` again, and never fails together with others. The
-  ledger opens no second interruption while one is open, and only `testing` or `done` closes it.
+- A check for retries picks just the frozen units that have been given up for the whole of `--retry-after`,
+  aren't missing, have no command in progress and have had fewer than three retries. Each starts its climb
+  again. Without the option it picks none, and no check is made once the night is ending.
+- That time is counted from the unit's latest `given up`. A unit that tests, finishes or begins waiting for
+  a protected one is no longer due a retry.
+- A unit's count of retries is cleared only when it tests or finishes. Until then, a retried unit gets no
+  second `froze`, and never fails together with others.
+- The ledger opens no second interruption while one is open, and only `testing` or `done` closes it.
 
-**Only tested:** passing on `--retry-after`, and checking for retries in just the rounds that allow
-resets; the state and the row of a retried unit; reading the plan; noticing any other unit at a missing
-unit's port; that no cycle waits for a missing unit, and that it gets no rows; the `waiting` state and
-its rows; running the driver's commands, reading their output and noticing one that couldn't start; the
-loop that polls, passes on the answers and the orders, and hands the results to the ledger; remembering
-the ports; the boot time; that a save which works ends a unit's wait; repeating a save, at the same port
-or a new one; how long neighbors stay paused; resuming; giving up; that a climb gets from one rung to
-the next; stopping and restarting; saving the ledger; counting failed listings; and the interruptions
-and the report, where a reset's result takes the place of its order. Whether an order reaches the right
-unit after ports are renumbered depends on your driver's check of the serial number.
+**Only tested**
+- The driver: running its commands, reading their output, and noticing one that couldn't start.
+- Each round: polling every listed unit, remembering the ports, and passing on the answers, the orders
+  and their results.
+- The climb: the boot time, getting from one rung to the next, and giving up.
+- Neighbors: that a save which works ends a unit's wait, repeating a save at the same port or a new one,
+  how long they stay paused, and resuming.
+- The plan: reading it, noticing any other unit at a missing unit's port, that no cycle waits for a
+  missing unit to save, that it gets no interruptions, and the `waiting` state and its rows.
+- Retries: passing on `--retry-after`, checking for them in just the rounds that allow resets, and a
+  retried unit's state and row.
+- The record: stopping and restarting, saving the ledger, counting failed listings, and the interruptions
+  and the report, where a reset's result takes the place of its order.
+
+Whether an order reaches the right unit after ports are renumbered depends on your driver's check of the
+serial number.
 
 The tests play whole nights on simulated racks. A referee that sees only the hardware's side objects
 to any order that the rules didn't call for, puts a floor under each unit's hours, and checks that
