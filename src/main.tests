@@ -5,6 +5,7 @@ import server/scenarios {
   CommandResult, power_loss, read_file, run_command, set_disk_fault, start_command, wait,
   write_file,
 }
+import ./places
 
 with scenarios
 
@@ -652,5 +653,56 @@ test "--retry-after has to be more than 0s" {
   with_rack(() => {
     night = run_command(quick_night("--for 1s --retry-after 0s"))
     expect night.exit_code == 2 and night.stdout == "" and night.stderr.contains("more than 0s")
+  })
+}
+
+// An earlier run left these units interrupted. They're listed and silent, and every order works.
+fn with_stopped_units(listing: Str, scene: fn()) {
+  with_tool(() => {
+    accounts = places.parse_listing(listing).map((serial, place) => {
+      "\"{serial}\":"
+        + `{"place":`
+        + json.encode(place)
+        + `,"state":"interrupted",`
+        + `"interruptions":[{"began":"2027-01-07T01:00:00Z","steps":["stopped"]}]}`
+    })
+
+    write_file("night/ledger.json", `{"accounts":{` + accounts.join(",") + "}}")
+    script_rack("")
+    script_driver(["list"], listing)
+    scene()
+  })
+}
+
+// The report of such a night, from each unit's serial number, place, state and later steps.
+fn stopped_report(units: [(Str, Str, Str, Str)]) -> Text {
+  var summary = "SERIAL  PLACE  VALID HOURS  INTERRUPTIONS  STATE\n"
+  var details = "SERIAL  INTERRUPTED AT            FOR  WHAT HAPPENED\n"
+  for (serial, place, state, steps) in units {
+    summary.add("{serial}       {place.pad_end(5)}        0.000              1  {state}\n")
+    details.add("{serial}       2027-01-07 01:00:00  not over  stopped by itself, {steps}\n")
+  }
+
+  "{summary}\n{details}"
+}
+
+fn wait_for_call(words: Str) {
+  while not Exec.calls.any(call => call[1..].join(" ") == words) { wait(10ms) }
+}
+
+test "a unit that dies while it's held shows `froze` once it's found frozen" {
+  with_stopped_units("A s/1\nC s/2\n", () => {
+    script_driver(["poll", "s/2"], "C paused\n")
+    Exec.register("rig", Script { code: 1 }, ["save"])
+    Exec.register("rig", Script { steps: [:sleep(2s)] }, ["resume"])
+    reviver = start_command(quick_night("--for 6s"))
+    wait_for_call("resume s/2 C")
+    Exec.register("rig", Script { code: 1 }, ["poll", "s/2"])
+    expect reviver.wait_for_exit(1m) == 0
+    held = "asked to save, save timed out, strip cycle"
+    expect reviver.stdout() == stopped_report([
+      ("A", "s/1", "given up", "froze, soft reset, port cycle, strip cycle, given up"),
+      ("C", "s/2", "given up", "{held}, froze, soft reset, port cycle, given up"),
+    ])
   })
 }

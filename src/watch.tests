@@ -240,6 +240,18 @@ test "a neighbor that can't save holds up the cycle for the whole timeout, and n
   expect Rig.orders.count(order => order == "save s/h/2 B") == 6  // once in each round
 }
 
+test "a neighbor that dies as it's asked to save is shown as frozen before its own resets" {
+  night = night_with(() => {
+    Rig.freeze("A", cure: :hub)
+    wait(140s)  // The neighbors are asked to save in the next round.
+    Rig.freeze("C")
+  })
+
+  expect night.history("C") == [
+    "asked to save, save timed out, hub cycle, froze, soft reset, port cycle, strip cycle, given up",
+  ]
+}
+
 test "an order that's cut short doesn't count as having worked" {
   Rig.carry_out.answer_next(each(:timed_out, :canceled, :malformed))
   expect not carry_out(:request(Request { verb: :save, place: ["s", "h", "2"], serial: "B" }))
