@@ -2,7 +2,7 @@
 import sim
 import system { FakeLog }
 import ./fake_rig { FakeRig, Headphones, Layout, Spot }
-import ./ledger { Account, Reset, State }
+import ./ledger { Account, Reset, State, Step }
 import ./night_plan
 import ./orders { Request }
 import ./referee
@@ -70,6 +70,7 @@ fn expect_fair_play(night: Ledger, timing: Timing) {
     expect shown == (verdict.resets.get(serial) else [])
     expect (night.accounts[serial].state == :done) == record.is_done
     expect night.accounts[serial].state != :missing
+    for row in night.accounts[serial].interruptions { expect_reasons(row.steps) }
 
     count = night.accounts[serial].cycles_for_others
     shared = shown.count(label => label.starts_with("hub") or label.starts_with("strip"))
@@ -79,6 +80,21 @@ fn expect_fair_play(night: Ledger, timing: Timing) {
 
   for serial, absentee in verdict.missing {
     expect night.accounts[serial] == Account { place: absentee.place, state: :missing }
+  }
+}
+
+// A row has one `froze` at most. Before that, all it may show is what it went through for others.
+fn expect_reasons(steps: [Step]) {
+  expect steps.count(step => step is :froze) <= 1
+  var is_ready = false
+  for step in steps[..steps.find(:froze) else steps.size] {
+    if step is :reset_ordered(reset) | :reset(reset) | :reset_failed(reset) {
+      expect is_ready and reset != :soft
+    } else {
+      expect step is :stopped | :asked_to_save | :saved | :save_timed_out
+    }
+
+    is_ready = step is :saved | :save_timed_out
   }
 }
 
@@ -250,6 +266,18 @@ test "a neighbor that dies as it's asked to save is shown as frozen before its o
   expect night.history("C") == [
     "asked to save, save timed out, hub cycle, froze, soft reset, port cycle, strip cycle, given up",
   ]
+}
+
+test "whenever a neighbor fails in another's climb, its freeze shows `froze` once" {
+  night = night_with(() => {
+    Rig.freeze("A", cure: :strip)
+    wait(10s * each(0..30))
+    if each(false, true) { Rig.jam("C", cure: :strip) } else { Rig.freeze("C") }
+    wait(15m)
+    Rig.freeze("C")
+  })
+
+  expect night.history("C").last()?.count("froze") == 1
 }
 
 test "an order that's cut short doesn't count as having worked" {
