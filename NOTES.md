@@ -24,6 +24,7 @@
 13. No unit is retried before it has been given up for the whole of `--retry-after`.
 14. One freeze is one interruption in the report, however often it's retried.
 15. Without `--retry-after`, no unit is ever retried.
+16. My row says `froze` before any reset that's for my unit's own sake.
 
 ## Other rules
 - A unit outside the plan joins the night when it's first listed, and never by answering. So one that
@@ -33,6 +34,8 @@
 - A unit is frozen after three missed polls in a row, and its interruption is dated from the third.
   Fewer cost it time, but aren't an interruption. Misses don't count during the boot time after a reset,
   which ends early once the unit is testing.
+- A freeze lasts until the unit tests or finishes. In a run it shows `froze` exactly once, when the unit
+  is first found frozen, which may be after a neighbor's cycle.
 - A paused unit is resumed, even if someone paused it by hand. One that stays paused counts as frozen.
 - `done` counts at whichever port it's heard, even from a unit that's held for a cycle or has an order in
   progress. A held unit is polled for that, except while an order is in progress.
@@ -121,6 +124,5 @@
   with others.
 - The wait runs from the row's latest `given up` in this run. A cycle for a neighbor doesn't start it
   again, but the unit has to be found frozen after that cycle before it's retried.
-- One freeze gets three retries at most in a run, and one that finds nothing to try still counts. A freeze
-  ends when the unit tests or finishes.
+- One freeze gets three retries at most in a run, and one that finds nothing to try still counts.
 - No retry begins once the night is ending. A restart doesn't keep the option, the wait or the count.

@@ -84,6 +84,13 @@ pub type Rack {
     }
   }
 
+  // Only a poll begins or ends the freeze of a unit that has been seen.
+  claim every method except [hear, greet] {
+    every index, unit in @units {
+      unit.has_frozen == ((old @units).get(index)?.has_frozen else false)
+    }
+  }
+
   // Only a retry or a poll changes how often a unit has been retried.
   claim every method except [retry, hear] {
     every index, unit in @units { unit.retries == ((old @units).get(index)?.retries else 0) }
@@ -342,7 +349,21 @@ pub fn Rack.hear(edit self, answers: Map<Serial, Answer>, now: MonotonicTime) ->
     }
   }
 
-  // Until then, a unit that has been retried doesn't freeze a second time.
+  // A freeze is noted once, when the unit is first found frozen, and lasts until then.
+  claim every index, before in old @units {
+    result.has(before.note(:step(:froze))) == (@units[index].is_frozen() and not before.has_frozen)
+  }
+
+  claim every index, before in old @units {
+    if answers.get(before.serial)?.status == :done
+        or (answers.get(before.serial)?.status == :testing and before.is_free()) {
+      not @units[index].has_frozen
+    } else {
+      @units[index].has_frozen == (before.has_frozen or @units[index].is_frozen())
+    }
+  }
+
+  // So a unit that has been retried doesn't freeze a second time.
   claim every unit in old @units {
     unit.retries == 0 or not result.has(unit.note(:step(:froze)))
   }

@@ -46,6 +46,8 @@ pub type Unit {
   // Once its test is over, it may be unplugged or switched off.
   pub readonly is_done: Bool = false,
   pub readonly misses: Int = 0,
+  // Whether it froze, and hasn't tested or finished since. A reset clears its misses, but not this.
+  pub readonly has_frozen: Bool = false,
   // What it said to each poll so far, or none for no answer.
   pub readonly polls: ProofOnly<List<Status?>> = proof_only([]),
   // When it last said that it was testing, if nothing has cast doubt on that since.
@@ -81,6 +83,10 @@ pub type Unit {
   // Its misses are real polls, in a row.
   claim has_missed(@polls, @misses)
   claim if @misses >= misses_to_freeze { not @is_done and @hold is :free }
+
+  // Nothing is done about a freeze that hasn't been noted.
+  claim @has_frozen or (@misses < misses_to_freeze and @retries == 0)
+  claim @is_seen or @retries == 0
 
   // Its time runs only while it's left alone, after an answer of `testing`.
   claim if @testing_at is not none {
@@ -155,10 +161,13 @@ pub fn Unit.note(self, news: News) -> Note { Note { serial: @serial, news } }
 // Takes in its first sign of life. It may have only just been plugged in, so nothing that happened
 // while it was missing counts against it.
 pub fn Unit.greet(edit self, place: Place) {
+  proved require not @is_seen
+
   @is_seen = true
   @occupant = none
   @place = place
   @misses = 0
+  @has_frozen = false
   @tried.clear()
   @cycled.clear()
   @refused = none
@@ -256,6 +265,7 @@ fn Unit.hear_paused(edit self, place: Place, now: MonotonicTime) -> News? {
 
 fn Unit.recover(edit self, is_done: Bool) {
   @misses = 0
+  @has_frozen = false
   @is_done = is_done
   @tried.clear()
   @cycled.clear()
@@ -273,8 +283,9 @@ fn Unit.miss(edit self, now: MonotonicTime) -> News? {
 
   if @is_done or now < @booting_until { return none }
   @misses += 1
-  if @is_frozen() { @is_disturbed = false }
-  if @misses == misses_to_freeze and @is_untreated() { :step(:froze) } else { none }
+  if @misses < misses_to_freeze { return none }
+  @is_disturbed = false
+  if replace(edit @has_frozen, true) { none } else { :step(:froze) }
 }
 
 // Returns a request to carry on with its test, if its latest poll called for one.
