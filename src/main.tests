@@ -706,3 +706,25 @@ test "a unit that dies while it's held shows `froze` once it's found frozen" {
     ])
   })
 }
+
+test "a reset that fails is sent to a new port only once more, though the unit moves each time" {
+  (command, steps) = each(
+    ("soft-reset", "soft reset failed, soft reset failed, port cycle"),
+    ("cycle-port", "soft reset, port cycle failed, port cycle failed"),
+  )
+
+  with_stopped_units("A s/h/1\n", () => {
+    Exec.register("rig", Script { code: 1 }, [command])
+    reviver = start_command(quick_night("--for 4s"))
+    for _ in 0..400 {
+      wait(10ms)
+      moves = Exec.calls.count(call => call[1] == command)
+      script_driver(["list"], if moves % 2 == 0 { "A s/h/1\n" } else { "A s/h/3\n" })
+    }
+
+    expect reviver.wait_for_exit(1m) == 0
+    expect reviver.stdout() == stopped_report([
+      ("A", "s/h/1", "given up", "froze, {steps}, hub cycle, strip cycle, given up"),
+    ])
+  })
+}
