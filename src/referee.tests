@@ -40,6 +40,9 @@ pub data Record {
   had: Set<Depth> = Set(),
   used_up: Set<Depth> = Set(),
   refused: Depth? = none,
+  // The failed resets that a move has given back to it in this climb, by their depth below its
+  // port.
+  given_back: Set<Int> = Set(),
   cycled: Set<List<Name>> = Set(),  // the hubs and strips that it has used up, by name
   given_up_at: MonotonicTime? = none,
   retries: Int = 0,
@@ -140,7 +143,10 @@ fn Verdict.locate(edit self, listing: Listing, heard_at: Map<Serial, Place>) {
   for serial, edit record in @records {
     record.is_listed = listing.has(serial) or heard_at.has(serial)
     place = listing.get(serial) else heard_at.get(serial) else continue
-    if record.place != place and record.refused.take() is some(depth) {
+    if record.place != place
+        and record.refused.take() is some(depth)
+        and record.used_up.has(depth)
+        and record.given_back.add(depth - record.place.size) {
       record.used_up.swap_remove(depth)
     }
 
@@ -175,6 +181,7 @@ fn Record.hear(edit self, serial: Serial, round: Round) -> Bool {
   } else {
     // Its ladder starts again, unless it was being held.
     @used_up.clear()
+    @given_back.clear()
     @cycled.clear()
     @retries = 0
     @booted_at = MonotonicTime.distant_past()
@@ -190,6 +197,7 @@ fn Record.recovered(self) -> Record {
 // Starts its climb again, and says what was wrong with that, if anything.
 fn Record.retry(edit self, round: Round, timing: Timing) -> Text? {
   self = Record { ..self, had: Set(), used_up: Set(), refused: none, retries: @retries + 1 }
+  @given_back.clear()
   wait = timing.retry_after else return "retries weren't asked for"
   since = @given_up_at.take() else return "the unit wasn't given up"
   if round.at - since < wait { return "it was early" }

@@ -1688,6 +1688,63 @@ test "wherever and whenever a dead unit moves, no hub or strip is cycled twice" 
   })
 }
 
+type Stay = Int where 1 <= it <= 6  // in rounds, of which one reset takes six
+
+// Where a unit goes next, whether it's off the bus there, and for how long.
+type Tour = List<(Spot, Bool, Stay)> where 2 <= it.size <= 4
+
+test "however often a dead unit moves, each climb gets past the resets that fail" (
+  tour: Tour,
+  works: [Bool; 4],
+  is_slow: Bool,
+  is_retried: Bool,
+) {
+  Rig.broken = Reset.all.filter(reset => not works[Int(reset)])
+  Rig.order_time_ms = if is_slow { 12_000 } else { 0 }
+  schedule = if is_retried { retrying(1m) } else { hour_long }
+  night = night_on(schedule, Ledger.new(), () => {
+    Rig.freeze("A")
+    dawn = Clock.monotonic() + 50m
+    while Clock.monotonic() < dawn {
+      for index, (spot, is_off_bus, rounds) in tour {
+        Rig.move("A", "{spot.branch()}/{10 + index}")
+        if is_off_bus { Rig.unplug("A") } else { Rig.plug_in("A") }
+        wait(10s * rounds)
+      }
+    }
+  })
+
+  [row] = night.history("A") else panic("it froze once")
+  for climb in row.split_text("retried") {
+    expect climb.count("soft reset") <= 2 and climb.count("port cycle") <= 2
+  }
+
+  expect night.accounts["A"].state == :given_up
+  expect row.count("retried") == if is_retried { 3 } else { 0 }
+}
+
+test "each climb may send a failed reset to a new port, in a retry or a later freeze too" {
+  Rig.broken = [:soft, :port]
+  night = night_of_retries(Ledger.new(), () => {
+    for round in 0..290 {
+      if round is 0 | 201 { Rig.freeze("E") }
+      if round == 200 {
+        Rig.thaw("E")
+        Rig.set_status("E", :testing)
+      }
+
+      Rig.move("E", "t/h/{round}")
+      wait(10s)
+    }
+  })
+
+  twice = "soft reset failed, soft reset failed, port cycle failed, port cycle failed"
+  [first, second] = night.history("E") else panic("it froze twice")
+  for row in [first, second] {
+    expect row.starts_with("froze, {twice}, hub cycle, strip cycle, given up, retried, {twice}")
+  }
+}
+
 // In the nights below, the rules leave no choice, so the resets and the hours are known exactly.
 
 type Bystander = testing | unable_to_save | done
