@@ -25,6 +25,7 @@
 14. One freeze is one interruption in the report, however often it's retried.
 15. Without `--retry-after`, no unit is ever retried.
 16. My row says `froze` before any reset that's for my unit's own sake.
+17. Every climb gets past a reset that keeps failing, however often the unit moves.
 
 ## Other rules
 - A unit outside the plan joins the night when it's first listed, and never by answering. So one that
@@ -52,8 +53,9 @@
 - Units fail together if both are frozen and neither has been reset yet. A frozen unit waits up to
   two more rounds for a neighbor that's missing polls. They go straight to the nearest hub above them all.
 - If that doesn't help, each gets the milder resets that it skipped before anything wider.
-- Each reset is tried once in a climb, even if the driver says that it failed. But a soft reset or a
-  port cycle that failed at a port which the unit had left is sent to the new one.
+- Each reset is tried once in a climb, even if the driver says that it failed. But if a soft reset or
+  a port cycle fails, and the unit moves before its next reset, that one is sent once more, to the new
+  port. Each gets one such repeat in a climb, and a retry is a new climb.
 - A reset whose command fails or times out is shown as `hub cycle failed`, and so on, in every row that
   has it. Until the next round after its command ends, it's shown as `hub cycle ordered`. It stays that
   way if the reviver is killed first.

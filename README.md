@@ -98,6 +98,11 @@ exits with 0 if the command worked. A place is a strip, any hubs below it, and a
 Ports may be renumbered at any time, so **a command with a SERIAL has to fail, and do nothing, if it
 finds another unit at PLACE.** Strips and hubs should keep their names.
 
+Nobody can tell whether a move made a reset fail. So in each climb, a failed soft reset is sent to a new
+port only once more, and so is a failed port cycle. The climb then goes on:
+
+    froze, soft reset failed, soft reset failed, port cycle
+
 A frozen unit that moves skips any hub or strip whose name has already been cycled for it, until it
 tests or finishes, or the reviver is restarted. Otherwise it keeps its height on the ladder, since a
 move can't be told from a renamed hub. So its new hub or strip may never be cycled for it, and one

@@ -70,10 +70,14 @@ pub type Rack {
     }
   }
 
-  // A hub's or a strip's rung stays marked until a poll or a retry clears it.
+  // A rung stays marked until a poll or a retry clears it. The soft reset's and the port's can each
+  // be given back before that, but only once.
   claim every method except [hear, greet, retry] {
     every index, before in old @units {
-      every rung in before.tried { rung <= 1 or @units[index].tried.has(rung) }
+      every rung in before.tried {
+        @units[index].tried.has(rung)
+          or (rung <= 1 and @units[index].given_back.has(rung) and not before.given_back.has(rung))
+      } and every rung in before.given_back { @units[index].given_back.has(rung) }
     }
   }
 
@@ -335,7 +339,9 @@ pub fn Rack.hear(edit self, answers: Map<Serial, Answer>, now: MonotonicTime) ->
 
   // A poll starts its ladder again only when it's testing or done.
   claim every index, before in old @units {
-    (@units[index].tried == before.tried and @units[index].cycled == before.cycled)
+    (@units[index].tried == before.tried
+        and @units[index].cycled == before.cycled
+        and @units[index].given_back == before.given_back)
       or answers.get(before.serial)?.status is some(:testing | :done)
   }
 

@@ -64,6 +64,8 @@ pub type Unit {
   pub readonly cycled: Set<List<Name>> = Set(),
   // Its latest reset, if that failed, and the port that it was sent to.
   refused: (Rung, List<Name>)? = none,
+  // The rungs that a move has given back to it in this climb, since they had been refused.
+  pub readonly given_back: Set<Rung> = Set(),
   // Whether it has been held or reset, and has yet to be seen either testing or frozen.
   pub readonly is_disturbed: Bool = false,
   booting_until: MonotonicTime = MonotonicTime.distant_past(),
@@ -171,6 +173,7 @@ pub fn Unit.greet(edit self, place: Place) {
   @tried.clear()
   @cycled.clear()
   @refused = none
+  @given_back.clear()
   @given_up_at = none
 }
 
@@ -188,9 +191,10 @@ pub fn Unit.locate(edit self, listed_at: Place?) {
   @is_listed = listed_at is not none
   @place = listed_at else return
 
-  // A reset that was refused at a port which the unit had left may yet work at its new one.
+  // A reset that was refused at a port which the unit had left may yet work at its new one. That's
+  // only once in a climb, or a unit that keeps moving would never get past a reset that fails.
   if @refused is some((rung, port)) and port != @place {
-    @tried.swap_remove(rung)
+    if @tried.has(rung) and @given_back.add(rung) { @tried.swap_remove(rung) }
     @refused = none
   }
 }
@@ -270,6 +274,7 @@ fn Unit.recover(edit self, is_done: Bool) {
   @tried.clear()
   @cycled.clear()
   @refused = none
+  @given_back.clear()
   @is_disturbed = false
   @booting_until = MonotonicTime.distant_past()
   @has_paused = false
@@ -386,6 +391,7 @@ pub fn Unit.retry(edit self, now: MonotonicTime, timing: Timing) -> Bool {
   @retries += 1
   @given_up_at = none
   @tried.clear()
+  @given_back.clear()
   true
 }
 

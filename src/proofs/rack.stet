@@ -29,6 +29,7 @@ spec fn follows(
   if after.serial != before.serial or after.place != before.place { return false }
   if after.is_listed != before.is_listed or after.is_seen != before.is_seen { return false }
   if after.polls != before.polls or after.is_done != before.is_done { return false }
+  if not identical(after.given_back, before.given_back) { return false }
   if after.is_free() and after.testing_at != before.testing_at { return false }
   if rules.is_under_any(before, decision.cycles) {
     is_cycled(before, after, decision.cycles)
