@@ -728,3 +728,25 @@ test "a reset that fails is sent to a new port only once more, though the unit m
     ])
   })
 }
+
+test "a finished unit that's left out is testing if it says so, and otherwise stays done" {
+  with_tool(() => {
+    write_file(
+      "night/ledger.json",
+      `{"accounts":{"A":{"place":["s","h","1"],"state":"testing"},`
+        + `"B":{"place":["s","h","2"],"state":"done","valid_ms":3600000},`
+        + `"C":{"place":["s","h","3"],"state":"done","valid_ms":7200000}}}`,
+    )
+
+    script_rack("A s/h/1\n")
+    script_driver(["poll", "s/h/2"], "B testing\n")
+    expect report_of(quick_night("--for 1s")) == """
+      SERIAL  PLACE  VALID HOURS  INTERRUPTIONS  STATE
+      A       s/h/1        0.000              0  testing
+      B       s/h/2        1.000              0  testing
+      C       s/h/3        2.000              0  done
+
+      """
+    expect Exec.calls.all(call => call[1] is "list" | "poll")
+  })
+}

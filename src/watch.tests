@@ -165,6 +165,19 @@ test "a unit that's done may be unplugged" {
   expect Rig.rounds.last()?.polled.size == 4  // Nobody looks for it.
 }
 
+test "a unit that tests again after `done` earns hours and saves, though it's left out" {
+  night = night_with(() => {
+    Rig.set_status("B", :done)
+    wait(1m)
+    Rig.left_out = ["B"]
+    Rig.set_status("B", :testing)
+    for serial in ["A", "C"] { Rig.freeze(serial, cure: :hub) }
+  })
+
+  expect night.history("B") == ["asked to save, saved, hub cycle"] and Rig.cut_off == []
+  expect night.accounts["B"].state == :testing and night.time_lost("B") == 70s + 40s
+}
+
 test "a soft reset revives a unit, and nobody else notices" {
   night = night_with(() => Rig.freeze("A", cure: :soft))
   expect Rig.orders == ["soft-reset s/h/1 A", "resume s/h/1 A"]
