@@ -23,7 +23,7 @@ pub data Headphones {
 
 const boot_time = 15s
 
-fn Headphones.is_reachable(self) -> Bool { @is_on_bus and Clock.monotonic() >= @boots_at }
+pub fn Headphones.is_reachable(self) -> Bool { @is_on_bus and Clock.monotonic() >= @boots_at }
 
 fn Headphones.reboot(edit self, reset: Reset) {
   if @cure is some(cure) and Int(cure) <= Int(reset) {
@@ -113,8 +113,10 @@ pub fn FakeRig.resets(self) -> List<Text> {
   @orders.filter(order => order.starts_with("soft-reset") or order.starts_with("cycle"))
 }
 
+// Whether it has said `done`, and not `testing` since.
 pub fn FakeRig.has_said_done(self, serial: Str) -> Bool {
-  @rounds.any(round => round.replies.get(serial) == :done)
+  said = @rounds.last_where(round => round.replies.get(serial) is some(:testing | :done))
+  said?.replies.get(serial) == :done
 }
 
 pub fn FakeRig.set_status(edit self, serial: Str, status: Status) {

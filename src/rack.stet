@@ -243,8 +243,8 @@ pub fn Rack.locate(edit self, listing: Listing) -> List<Note> {
 
 // Takes this round's listing, before `locate` does.
 pub fn Rack.places_to_poll(self, listing: Listing) -> List<Place> {
-  // While a unit that isn't done is left out, it's looked for at every port that seems empty.
-  claim if any unit in @units { not unit.is_done and not listing.has(unit.serial) } {
+  // While any unit is left out, it's looked for at every port that seems empty.
+  claim if any unit in @units { not listing.has(unit.serial) } {
     every port in @ports { result.has(port) or listing.values().has(port) }
   }
 

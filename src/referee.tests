@@ -120,7 +120,7 @@ pub fn judge(rounds: [Round], timing: Timing, plan: NightPlan = Map()) -> Verdic
 
 fn Verdict.has_looked_for_the_missing(self, listing: Listing, polled: [Place]) -> Bool {
   has_all = @missing.all((serial, _) => listing.has(serial))
-    and @records.all((serial, record) => listing.has(serial) or record.is_done)
+    and @records.all((serial, _) => listing.has(serial))
   has_all or @ports.all(port => polled.has(port) or listing.any((_, place) => place == port))
 }
 
@@ -167,8 +167,15 @@ fn Record.hear(edit self, serial: Serial, round: Round) -> Bool {
     return true
   }
 
-  if round.at < @busy_until { return true }
+  // A finished unit may start another test at any time, even while an order is in progress.
+  is_busy = round.at < @busy_until
+  if is_busy and not @is_done { return true }
   if @is_listed and not round.polled.has(@place) { return false }
+  if is_busy {
+    if reply == :testing { self = @recovered() }
+    return true
+  }
+
   if not @may_be_held { self = Record { ..self, asked_at: none, has_saved: false } }
 
   if reply != :testing {

@@ -178,6 +178,40 @@ test "a unit that tests again after `done` earns hours and saves, though it's le
   expect night.accounts["B"].state == :testing and night.time_lost("B") == 70s + 40s
 }
 
+test "in whichever round a finished unit tests again, it's heard in the next" {
+  Rig.order_time_ms = 25_000
+  Rig.broken = [:hub]  // So it can still answer during that cycle.
+  Rig.set_status("B", :done)
+  (is_left_out, can_list) = each((false, true), (true, true), (false, false))
+  night = night_with(() => {
+    if is_left_out { Rig.left_out = ["B"] }
+    for serial in ["A", "C"] { Rig.freeze(serial, cure: :soft) }
+    wait(10s * each(0..8))
+    Rig.can_list = can_list
+    Rig.set_status("B", :testing)
+    wait(10s)
+    expect not Rig.has_said_done("B")
+    Rig.can_list = true
+  })
+
+  expect night.accounts["B"].state == :testing and night.time_lost("B") <= 13m
+}
+
+test "a save from before a unit finished doesn't count for its next test" {
+  Rig.order_time_ms = 25_000
+  night = night_with(() => {
+    Rig.left_out = ["B"]  // So its port is polled all the while.
+    Rig.freeze("A", cure: :hub)
+    while not Rig.orders.has("save s/h/2 B") { wait(10s) }
+    Rig.set_status("B", :done)
+    wait(10s)
+    Rig.set_status("B", :testing)
+  })
+
+  expect night.history("B") == ["asked to save", "asked to save, saved, hub cycle"]
+  expect Rig.cut_off == []
+}
+
 test "a soft reset revives a unit, and nobody else notices" {
   night = night_with(() => Rig.freeze("A", cure: :soft))
   expect Rig.orders == ["soft-reset s/h/1 A", "resume s/h/1 A"]
@@ -1150,6 +1184,7 @@ type Mishap =
   | drop_off_bus(Victim, cure: Reset?)
   | stop(Victim)
   | finish(Victim, is_unplugged: Bool)
+  | test_again(Victim)  // It finishes, and starts another test when the next mishap is due.
   | fill_storage(Victim)
   | stall(Victim)  // This one and the next end by themselves, when the next mishap is due.
   | leave_bus(Victim)
@@ -1187,6 +1222,14 @@ fn inflict(mishap: Mishap, length: Duration, edit excuses: Excuses) {
       Rig.set_status(serial, :done)
       wait(length)
       if is_unplugged and Rig.has_said_done(serial) { Rig.unplug(serial) }
+      return
+    }
+    :test_again(victim) => {
+      Rig.set_status(unit_at(victim).serial, :done)
+      wait(length)
+      Rig.count_time()
+      unit = unit_at(victim)
+      if unit.status is :done and unit.is_reachable() { Rig.set_status(unit.serial, :testing) }
       return
     }
     :fill_storage(victim) => {
@@ -1301,9 +1344,7 @@ test "a unit that answers has just the same night, whether or not the listing ha
   renumbers: Bool,
 ) {
   var story: Mishaps = [(if omission is some(at) { :leave_out(at) } else { :leave_all_out }, 0)]
-
-  // No unit finishes here. One that's done isn't looked for, so its last known place may differ.
-  story.extend(mishaps.filter(((mishap, _)) => mishap is not :finish(_, _)).first_items(15))
+  story.extend(mishaps.first_items(15))
   lines = fake_rig.lines_of(layout)
   outcomes = [true, false].map(lists_all_that_answer => {
     with Rig = FakeRig(lines) {
@@ -1468,14 +1509,12 @@ test "units that are never seen change nothing for the others" (
   var plan = List<Text>()
   for place in expected { plan.push("Z{plan.size} {place} 8 0") }
 
-  // No unit finishes here, since the search for a missing unit can find one that's done.
-  story: Mishaps = mishaps.filter(((mishap, _)) => mishap is not :finish(_, _))
   lines = fake_rig.lines_of(layout)
   outcomes = [Ledger.new(), planned(plan.join(","))].map(start => {
     with Rig = FakeRig(lines) {
       (night, _) = play_night(
         lines,
-        story,
+        mishaps,
         is_slow: false,
         renumbers: renumbers,
         ends_blind: false,
