@@ -42,12 +42,14 @@
   progress. A held unit is polled for that, except while an order is in progress.
 - A unit that has said `done` is never asked to save, resumed or revived, and may be unplugged. Any
   other that's unplugged looks frozen, and climbs the whole ladder once.
-- While a good listing leaves out a known unit that isn't done, every port where a unit has been seen
+- A finished unit that answers `testing` at a known port is testing again, listed or not, in any round.
+  It's polled for that even during an order, but earns hours only once that order is over.
+- While a good listing leaves out a known unit, even a finished one, every port where a unit has been seen
   or is planned, and where that listing shows none, is polled too. After a restart, the ports where units
   have been seen begin as each unit's last.
 - A known unit that's left out counts as listed, for that round, at whichever port it answers. While
-  it's held or has an order in progress, any answer but `done` only shows where it is. One that's neither
-  listed nor answering is off the bus.
+  it's held or has an order in progress, an answer counts only as it would from a listed unit, and shows
+  where it is. One that's neither listed nor answering is off the bus.
 - A unit that's off the bus skips the soft reset, and its port too if another unit is now there.
 - In a chain of hubs, each is a rung, from the nearest up.
 - Units fail together if both are frozen and neither has been reset yet. A frozen unit waits up to

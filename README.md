@@ -129,10 +129,10 @@ the bus* if it's neither listed nor answering. src/rules.stet has the exact rule
 - A unit is frozen only after three polls in a row that it didn't answer, or answered with `paused`.
   A round off the bus counts as such a poll, and so does one that couldn't be started. A unit that has
   said `done` is never frozen, unless it starts testing again.
-- While a good listing leaves out a known unit that isn't done, every known port that it shows as empty
+- While a good listing leaves out a known unit, done or not, every known port that it shows as empty
   is chosen for polling. A known unit that's left out counts as listed at the port where it answered.
-- `done` counts from any known unit at any port, and ends its hold. No other answer counts for or
-  against a unit that's held or has a command in progress.
+- `done` counts from any known unit at any port, and ends its hold. `testing` counts likewise from one
+  that had finished. No other answer counts for or against a unit that's held or has a command in progress.
 - Every cycle has a frozen unit under it, and only a frozen unit gets a soft reset.
 - Nothing is reset unless that same round's listing worked, and all of its polls were started.
 

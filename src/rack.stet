@@ -248,16 +248,16 @@ pub fn Rack.places_to_poll(self, listing: Listing) -> List<Place> {
     every port in @ports { result.has(port) or listing.values().has(port) }
   }
 
-  busy = Set.of(@units.filter(unit => unit.pending is not none).map(unit => copy unit.serial))
+  busy = Set.of(@units.filter(unit => not unit.is_polled()).map(unit => copy unit.serial))
   listed = listing.filter_map((serial, place) => if busy.has(serial) { none } else { copy place })
-  if @units.all(unit => unit.is_done or listing.has(unit.serial)) { return listed }
+  if @units.all(unit => listing.has(unit.serial)) { return listed }
   @ports.difference(Set.of(listing.values())).keys() + listed
 }
 
 // Without a fresh listing, a unit may have come back or been renumbered to any of the ports.
 pub fn Rack.places_to_poll_blind(self) -> List<Place> {
   busy = @units.filter_map(unit => {
-    if unit.is_listed and unit.pending is not none { copy unit.place } else { none }
+    if unit.is_listed and not unit.is_polled() { copy unit.place } else { none }
   })
 
   @ports.difference(Set.of(busy)).keys()
@@ -299,6 +299,8 @@ pub fn Rack.hear(edit self, answers: Map<Serial, Answer>, now: MonotonicTime) ->
         and unit.hold is :free
         and answers.get(unit.serial) is some(Answer { status: :testing, at, .. }) {
       result.has(Note { serial: unit.serial, news: :testing(at - (unit.testing_at else at)) })
+    } else if rules.is_heard_testing(unit, answers) {
+      result.has(unit.note(:testing(0s)))
     } else {
       every note in result { note.serial != unit.serial or note.news is not :testing(_) }
     }
@@ -314,13 +316,16 @@ pub fn Rack.hear(edit self, answers: Map<Serial, Answer>, now: MonotonicTime) ->
     }
   }
 
-  // A round is one poll for each unit that was left to run. For the others, only `done` counts.
+  // A round is one poll for each unit that was left to run. For the others, only `done` counts, or
+  // `testing` from one that had finished.
   claim every index, before in old @units {
     if before.pending is none and before.hold is :free {
       @units[index].polls == before.polls + [answers.get(before.serial)?.status]
         and (before.is_done
           or not @units[index].is_done
           or answers.get(before.serial)?.status == :done)
+    } else if rules.is_heard_testing(before, answers) {
+      @units[index].polls == before.polls + [Status.testing]
     } else if answers.get(before.serial)?.status != :done {
       identical(@units[index], before)
     } else {
@@ -337,6 +342,13 @@ pub fn Rack.hear(edit self, answers: Map<Serial, Answer>, now: MonotonicTime) ->
     }
   }
 
+  // A finished unit stays so until it says `testing`, and is then testing again in any round.
+  claim every index, before in old @units {
+    if before.is_done {
+      @units[index].is_done == (answers.get(before.serial)?.status != :testing)
+    }
+  }
+
   // A poll starts its ladder again only when it's testing or done.
   claim every index, before in old @units {
     (@units[index].tried == before.tried
@@ -347,8 +359,7 @@ pub fn Rack.hear(edit self, answers: Map<Serial, Answer>, now: MonotonicTime) ->
 
   // That ends its freeze, so it's due no retry, and the next freeze has its own.
   claim every index, before in old @units {
-    if answers.get(before.serial)?.status == :done
-        or (answers.get(before.serial)?.status == :testing and before.is_free()) {
+    if answers.get(before.serial)?.status == :done or rules.is_heard_testing(before, answers) {
       @units[index].given_up_at is none and @units[index].retries == 0
     } else {
       @units[index].given_up_at == before.given_up_at and @units[index].retries == before.retries
@@ -361,8 +372,7 @@ pub fn Rack.hear(edit self, answers: Map<Serial, Answer>, now: MonotonicTime) ->
   }
 
   claim every index, before in old @units {
-    if answers.get(before.serial)?.status == :done
-        or (answers.get(before.serial)?.status == :testing and before.is_free()) {
+    if answers.get(before.serial)?.status == :done or rules.is_heard_testing(before, answers) {
       not @units[index].has_frozen
     } else {
       @units[index].has_frozen == (before.has_frozen or @units[index].is_frozen())
@@ -386,6 +396,9 @@ pub fn Rack.hear(edit self, answers: Map<Serial, Answer>, now: MonotonicTime) ->
     } else if answer?.status == :done {
       unit.hear_done()
       notes.push(unit.note(:done))
+    } else if answer?.status == :testing and unit.is_retired() {
+      unit.hear_testing_again()
+      notes.push(unit.note(:testing(0s)))
     }
   }
 

@@ -2,7 +2,13 @@
 // built, and it must share no helper with the ladder, or one slip would change them both.
 import ./orders { Switch }
 import ./places { Name, Serial, is_under }
-import ./unit { Unit }
+import ./unit { Answer, Unit }
+
+// It says `testing`, and is either left to run or had finished.
+pub spec fn is_heard_testing(unit: Unit, answers: Map<Serial, Answer>) -> Bool {
+  answers.get(unit.serial)?.status == :testing
+    and ((unit.pending is none and unit.hold is :free) or unit.is_done)
+}
 
 // Nothing is in progress on it, and it has saved, has timed out, or has no test to save. It can
 // time out while it's still owed a save only if it's off the bus.

@@ -128,8 +128,14 @@ pub fn Unit.is_frozen(self) -> Bool {
 // Whether it has had no reset since it last tested. A retry doesn't make its freeze a new one.
 pub fn Unit.is_untreated(self) -> Bool { @tried.is_empty() and @retries == 0 }
 
-// Whether it's left to run its test. If not, a poll can only show that it's done.
+// Whether it's left to run its test. If not, no poll counts against it or earns it time.
 pub fn Unit.is_free(self) -> Bool { @pending is none and @hold is :free }
+
+// Whether no cycle would ask it to save. It's then polled even during an order, in case it starts
+// testing.
+pub fn Unit.is_retired(self) -> Bool { @is_done }
+
+pub fn Unit.is_polled(self) -> Bool { @pending is none or @is_retired() }
 
 // Where one of its rungs cuts the power.
 pub fn Unit.path_at(self, rung: Rung) -> [Name] { @place[..@place.size + 1 - rung] }
@@ -251,6 +257,16 @@ pub fn Unit.hear_done(edit self) {
   @is_disturbed = is_disturbed
   @polls = proof_only(@polls + [Status.done])
   @testing_at = none
+}
+
+// Takes in a `testing` from a retired unit that has an order in progress. It has a test to save
+// again, but earns nothing until that order has been seen through.
+pub fn Unit.hear_testing_again(edit self) {
+  claim not @is_done and @polls == old @polls + [Status.testing]
+
+  @recover(is_done: false)
+  @is_disturbed = true
+  @polls = proof_only(@polls + [Status.testing])
 }
 
 // A resume is milder than any reset, so a unit that turns up paused gets a full run of polls to
@@ -444,7 +460,8 @@ pub fn Unit.finish(edit self, has_worked: Bool, now: MonotonicTime, timing: Timi
   order = @pending.take() else panic("only a unit with a pending order is told that it ended")
   match order {
     :request(Request { verb: :resume, .. }) => {}
-    :request(Request { verb: :save, .. }) => if has_worked and not @is_done {
+    // Its hold is over if it has finished meanwhile, even if it has begun another test.
+    :request(Request { verb: :save, .. }) => if has_worked and @hold is not :free {
       @hold = :saved
       @misses = 0
       return :step(:saved)

@@ -162,7 +162,7 @@ test "a unit that's done may be unplugged" {
   })
 
   expect night.history("A") == [] and night.accounts["A"].state == :done
-  expect Rig.rounds.last()?.polled.size == 4  // Nobody looks for it.
+  expect Rig.rounds.last()?.polled.size == 5 and Rig.orders == []  // It's only looked for.
 }
 
 test "a unit that tests again after `done` earns hours and saves, though it's left out" {
