@@ -91,7 +91,7 @@ pub fn FakeRig.freeze(edit self, serial: Str, cure: Reset? = none) {
   unit.cure = cure
 }
 
-pub fn FakeRig.jam(edit self, serial: Str, cure: Reset) {
+pub fn FakeRig.jam(edit self, serial: Str, cure: Reset? = none) {
   edit unit = @units[@index_of(serial)]
   unit.status = :paused
   unit.ignores_resume = true

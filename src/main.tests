@@ -750,3 +750,16 @@ test "a finished unit that's left out is testing if it says so, and otherwise st
     expect Exec.calls.all(call => call[1] is "list" | "poll")
   })
 }
+
+test "a frozen unit that saves for another's strip cycle doesn't have it cycled again" {
+  with_stopped_units("A s/1\nB s/2\n", () => {
+    script_driver(["poll", "s/2"], "B paused\n")
+    Exec.register("rig", Script { steps: [:sleep(750ms)] }, ["soft-reset", "s/2"])
+    command = "run night --driver rig --for 7s --poll-every 50ms --boot-time 1500ms"
+    climb = "froze, soft reset, port cycle"
+    expect report_of("{command} --save-timeout 300ms") == stopped_report([
+      ("A", "s/1", "given up", "{climb}, strip cycle, given up"),
+      ("B", "s/2", "given up", "{climb}, asked to save, saved, strip cycle, given up"),
+    ])
+  })
+}

@@ -654,6 +654,20 @@ test "units on different hubs climb at the same time, and share one strip cycle"
   expect night.accounts.all((_, account) => account.state == :testing)
 }
 
+test "a cycle that a stuck unit saves for, between two of its own resets, is its own too" {
+  // It's on another hub of the strip, or on the same hub.
+  (other, cycle) = each(("D", "cycle-strip s"), ("B", "cycle-hub s/h"))
+  night = night_with(() => {
+    Rig.jam("A")
+    wait(100s)
+    Rig.jam(other)
+  })
+
+  expect night.history(other)[0].contains("asked to save, saved")
+  expect Rig.orders.count(order => order == cycle) == 1
+  expect night.history("C").size == 2
+}
+
 test "units that fail together, up to two rounds apart, cause a single hub cycle" {
   night = night_with(() => {
     Rig.freeze("A", cure: :hub)
