@@ -577,6 +577,17 @@ pub fn Rack.plan(edit self, now: MonotonicTime, resets: Resets) -> Plan {
     }
   }
 
+  // A unit in the middle of a freeze can never call for one that it has been through.
+  claim every index, before in old @units {
+    every switch in result.cycles {
+      if before.has_frozen
+          and switch.path.size < before.place.size
+          and places.is_under(before.place, switch.path) {
+        @units[index].cycled.has(switch.path)
+      }
+    }
+  }
+
   // It then counts for each unit under it that didn't save, and nothing else does.
   claim every index, before in old @units {
     every path: List<Name> {

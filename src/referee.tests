@@ -13,7 +13,8 @@ pub data Round {
   replies: Map<Serial, Status> = Map(),
   heard_at: Map<Serial, Place> = Map(),
   orders: List<Attempt> = [],
-  // The hardware can't see these two, so they're taken from the rows.
+  // The hardware can't see these, so they're taken from the rows.
+  froze: List<Serial> = [],
   given_up: List<Serial> = [],
   retried: List<Serial> = [],
 }
@@ -36,7 +37,8 @@ pub data Record {
   asked_at: MonotonicTime? = none,
   has_saved: Bool = false,
   may_be_held: Bool = false,
-  // The resets that it has had since it last tested, and those of them that it didn't save for.
+  has_frozen: Bool = false,
+  // The resets that it has had since it last tested, and those that it didn't save for while well.
   had: Set<Depth> = Set(),
   used_up: Set<Depth> = Set(),
   refused: Depth? = none,
@@ -96,6 +98,7 @@ pub fn judge(rounds: [Round], timing: Timing, plan: NightPlan = Map()) -> Verdic
       }
     }
 
+    for serial in round.froze { verdict.records[serial].has_frozen = true }
     for serial in round.retried {
       if verdict.records[serial].retry(round, timing) is some(why) {
         verdict.fouls.push(Foul { what: "the retry of {serial} at {time}", why })
@@ -187,6 +190,7 @@ fn Record.hear(edit self, serial: Serial, round: Round) -> Bool {
     @time_owed += round.at - (since else round.at)
   } else {
     // Its ladder starts again, unless it was being held.
+    @has_frozen = false
     @used_up.clear()
     @given_back.clear()
     @cycled.clear()
@@ -372,7 +376,7 @@ fn Attempt.reset_name(self) -> Text? {
 
 fn Record.reset(edit self, depth: Depth, attempt: Attempt, booted_at: MonotonicTime) {
   @had.add(depth)
-  if not @has_saved {
+  if @has_frozen or not @has_saved {
     // It has now climbed past any that it skipped.
     for milder in depth + 1..@place.size {
       if @skips(milder) {

@@ -41,14 +41,15 @@ fn night_on(schedule: Schedule, start: Ledger, story: concurrent fn()) -> Ledger
   night
 }
 
-// On a night with retries, it notes the round in which a row gains `given up` or `retried`.
+// It notes the round in which a row gains `froze`, `given up` or `retried`.
 fn run_for_referee(start: Ledger, schedule: Schedule) -> Ledger {
   var steps_seen = Map<Serial, Int>()
   run(start, schedule, night => {
-    if schedule.timing.retry_after is none { return }
     for serial, account in night.accounts {
+      if account.state is :testing | :done { continue }
       steps = account.interruptions.flat_map(each => copy each.steps)
       for step in steps[replace(edit steps_seen.get_or_insert(serial, 0), steps.size)..] {
+        if step is :froze { Rig.rounds[Rig.rounds.size - 1].froze.push(serial) }
         if step is :given_up { Rig.rounds[Rig.rounds.size - 1].given_up.push(serial) }
         if step is :retried { Rig.rounds[Rig.rounds.size - 1].retried.push(serial) }
       }
@@ -1752,6 +1753,34 @@ test "wherever and whenever a dead unit moves, no hub or strip is cycled twice" 
   expect night.accounts.all((serial, account) => {
     account.state == if serial == "U0" { State.given_up } else { State.testing }
   })
+}
+
+// After how many rounds a unit fails for good, and whether it falls silent or sticks at `paused`.
+data Failure { after: Rounds, is_silent: Bool }
+
+test "however units that fail for good overlap, no freeze has a hub or strip cycled twice" (
+  layout: Layout,
+  failures: [Failure?; 7],
+  is_slow: Bool,
+) {
+  Rig.units = FakeRig(fake_rig.lines_of(layout)).units
+  Rig.order_time_ms = if is_slow { 12_000 } else { 0 }
+  night = night_with(() => {
+    for round in 0..=12 {
+      for index, unit in copy Rig.units {
+        if failures[index] is some(failure) and failure.after == round {
+          if failure.is_silent { Rig.freeze(unit.serial) } else { Rig.jam(unit.serial) }
+        }
+      }
+
+      wait(10s)
+    }
+  })
+
+  for index, unit in Rig.units {
+    state = night.accounts[unit.serial].state
+    expect state == if failures[index] is none { State.testing } else { State.given_up }
+  }
 }
 
 type Stay = Int where 1 <= it <= 6  // in rounds, of which one reset takes six
