@@ -61,7 +61,8 @@
 - A reset whose command fails or times out is shown as `hub cycle failed`, and so on, in every row that
   has it. Until the next round after its command ends, it's shown as `hub cycle ordered`. It stays that
   way if the reviver is killed first.
-- A cycle counts as tried for every unit under it that didn't save.
+- A cycle counts as tried for every unit under it that didn't save, and for every one that froze and
+  hasn't tested or finished since, even if it saved.
 - Wherever a frozen unit moves, it skips a hub or a strip whose name has been cycled for it, until it
   tests or finishes. Otherwise it keeps its height on the ladder, counted up from its port, until it's
   retried. A rung that it skipped counts as tried once it has had a wider cycle.

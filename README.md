@@ -155,10 +155,9 @@ the bus* if it's neither listed nor answering. src/rules.stet has the exact rule
   other neighbors to freeze, none of them is reset by itself, and a round orders at most one cycle
   that reaches them. It's of that hub, unless another unit calls for a wider one. But if that hub is
   barred, each is treated as if it had failed alone.
-- One freeze shouldn't have the same hub or strip cycled twice, and part of that is proved. Once a cycle
-  has been ordered above a unit that didn't save for it, that unit doesn't call for a hub or strip of
-  that name until it tests or finishes, even if it moves or is retried. But another frozen unit still may,
-  and so may one that saved, even if it was only between two resets of its own climb.
+- One freeze never calls for the same hub or strip twice. Once a cycle has been ordered above a unit that
+  has frozen, or that didn't save for it, that unit doesn't call for a hub or strip of that name until it
+  tests or finishes, even if it moves or is retried. A unit that freezes or moves there later still may.
 - Only resets that are called for are ordered. Unless a wider one is called for too, each is ordered
   as soon as resets are allowed and the units that it affects are ready.
 - The ledger is told that a reset worked only if the driver said so. If it didn't, that's noted for

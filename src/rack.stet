@@ -588,12 +588,12 @@ pub fn Rack.plan(edit self, now: MonotonicTime, resets: Resets) -> Plan {
     }
   }
 
-  // It then counts for each unit under it that didn't save, and nothing else does.
+  // It then counts for each unit under it that froze or didn't save, and nothing else does.
   claim every index, before in old @units {
     every path: List<Name> {
       @units[index].cycled.has(path)
         == (before.cycled.has(path)
-          or (before.hold is not :saved
+          or (rules.may_be_failing(before)
             and path.size < before.place.size
             and places.is_under(before.place, path)
             and any switch in result.cycles { switch.path == path }))
@@ -601,13 +601,13 @@ pub fn Rack.plan(edit self, now: MonotonicTime, resets: Resets) -> Plan {
   }
 
   // A rung is marked as tried exactly when it's ordered, or is a repeat that a wider cycle passes
-  // over, unless the unit had saved for that cycle.
+  // over, unless the unit was well and had saved for that cycle.
   claim every index, before in old @units {
     every rung: Int {
       @units[index].tried.has(rung)
         == (before.tried.has(rung)
           or (rung == 0 and result.requests.has(request_for(:soft_reset, before)))
-          or (before.hold is not :saved and any switch in result.cycles {
+          or (rules.may_be_failing(before) and any switch in result.cycles {
             places.is_under(before.place, switch.path) and rules.is_climbed(rung, switch, before)
           }))
     }

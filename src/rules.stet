@@ -116,6 +116,9 @@ pub spec fn is_repeat(rung: Int, unit: Unit) -> Bool {
   2 <= rung <= unit.place.size and unit.cycled.has(unit.place[..unit.place.size + 1 - rung])
 }
 
+// A cycle above it counts as tried. It froze and hasn't tested or finished since, or didn't save.
+pub spec fn may_be_failing(unit: Unit) -> Bool { unit.has_frozen or unit.hold is not :saved }
+
 // The cycle is on this rung, or passes over it as a repeat.
 pub spec fn is_climbed(rung: Int, switch: Switch, unit: Unit) -> Bool {
   rung == rung_of(switch, unit) or (rung < rung_of(switch, unit) and is_repeat(rung, unit))

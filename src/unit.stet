@@ -353,9 +353,9 @@ pub fn Unit.begin_save(edit self, now: MonotonicTime, timing: Timing) -> Request
 pub fn Unit.release(edit self) { @hold = :free }
 
 pub fn Unit.begin_cycle(edit self, switch: Switch) {
-  // A unit that didn't save may be failing too, so this cycle is its own as well. That keeps the
-  // units under one switch from calling for it in turn.
-  if @hold is not :saved { @climb_to(@place.size + 1 - switch.path.size) }
+  // A unit that froze is still failing, even if it saved, and one that didn't save may be. So this
+  // cycle is its own as well, which keeps the units under one switch from calling for it in turn.
+  if @has_frozen or @hold is not :saved { @climb_to(@place.size + 1 - switch.path.size) }
   @hold = :free
   @start_afresh()
   @begin(:cycle(switch))

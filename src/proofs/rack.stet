@@ -50,10 +50,10 @@ spec fn is_cycled(before: Unit, after: Unit, cycles: [Switch]) -> Bool {
   after.hold is :free
     and cycles.has(switch)
     and places.is_under(before.place, switch.path)
-    and if before.hold is :saved {
-      is_marked(before, after, none)
-    } else {
+    and if rules.may_be_failing(before) {
       has_climbed(before, after, switch)
+    } else {
+      is_marked(before, after, none)
     }
 }
 
