@@ -47,6 +47,7 @@ pub shared type FakeRig {
   pub orders: List<Text> = [],
   pub rounds: List<Round> = [],
   pub order_time_ms: Int = 0,  // An order takes effect at once, and its answer comes this late.
+  pub order_times_ms: Map<Text, Int> = Map(),  // the same, for the orders that name these units
   pub renumbers_before: Text? = none,  // an order
   pub unplugs_before_save: Text? = none,  // a serial number, which leaves the bus once
   pub renumbers_after_cycle: Bool = false,
@@ -175,9 +176,11 @@ pub FakeRig is Rig {
   }
 
   fn carry_out(edit self, order: Order) -> Rig.carry_out {
-    Sim.delay(@order_time_ms)
+    words = order.words()
+    time_ms = @order_times_ms.get(words[words.size - 1]) else @order_time_ms
+    Sim.delay(time_ms)
     @count_time()
-    @orders.push(order.words().join(" "))
+    @orders.push(words.join(" "))
     if @orders.last() == @renumbers_before { @renumber() }
     if order is :request(Request { verb: :save, serial, .. }) and @unplugs_before_save == serial {
       @unplugs_before_save = none
@@ -188,13 +191,13 @@ pub FakeRig is Rig {
       :request(Request { verb: :soft_reset, .. }) if @broken.has(:soft) => :failed("it's refused")
       :request(request) => {
         edit unit = @units[@index_of(request.serial)]
-        unit.busy_until = Clock.monotonic() + 1ms * @order_time_ms
+        unit.busy_until = Clock.monotonic() + 1ms * time_ms
         unit.obey(request)
       }
       :cycle(switch) => @cycle(switch)
     }
 
-    attempt = Attempt { order, has_worked: outcome is :done, length: 1ms * @order_time_ms }
+    attempt = Attempt { order, has_worked: outcome is :done, length: 1ms * time_ms }
     @rounds[@rounds.size - 1].orders.push(attempt)
     outcome
   }

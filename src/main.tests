@@ -763,3 +763,21 @@ test "a frozen unit that saves for another's strip cycle doesn't have it cycled 
     ])
   })
 }
+
+test "a strip is cycled while a given-up unit on it is still being resumed" {
+  with_stopped_units("A t/1\nD s/1\n", () => {
+    for place in ["s/1", "t/2"] { script_driver(["poll", place], "D paused\n") }
+    Exec.register("rig", Script { code: 1 }, ["resume"])
+    Exec.register("rig", Script { steps: [:sleep(4s)] }, ["soft-reset", "t/1"])
+    Exec.register("rig", Script { steps: [:sleep(10s)], code: 1 }, ["resume", "t/2"])
+    reviver = start_command(quick_night("--for 8s"))
+    while not reviver.stderr().contains("D: given up\n") { wait(100ms) }
+    script_driver(["list"], "A t/1\nD t/2\n")
+    expect reviver.wait_for_exit(2m) == 0
+    climb = "froze, soft reset, port cycle, strip cycle, given up"
+    expect reviver.stdout() == stopped_report([
+      ("A", "t/1", "given up", climb),
+      ("D", "t/2", "given up", "{climb}, strip cycle"),
+    ])
+  })
+}

@@ -744,6 +744,36 @@ test "a unit that was given up doesn't count as failing together with a later on
   expect night.history("B").last() == "froze, soft reset"
 }
 
+// D is on the hub of A, B and C, and each order for it takes five minutes once it's given up.
+fn night_with_slow_d(fail_d: concurrent fn(), story: concurrent fn()) -> Ledger {
+  Rig.move("D", "s/h/4")
+  night_with(() => {
+    fail_d()
+    wait(10m)
+    Rig.order_times_ms["D"] = 300_000
+    story()
+  })
+}
+
+test "a given-up unit's slow resume doesn't hold up its neighbors' cycle" {
+  night = night_with_slow_d(
+    () => Rig.jam("D"),
+    () => {
+      for serial in ["A", "B"] { Rig.freeze(serial, cure: :hub) }
+    },
+  )
+
+  expect night.history("D") == ["stopped by itself, {whole_climb}, hub cycle"]
+  expect night.time_lost("C") == 40s * 3  // Two of those cycles were for D.
+}
+
+test "nor does a missing unit's slow port cycle" {
+  Rig.order_times_ms["Z"] = 300_000
+  Rig.freeze("A", cure: :hub)
+  night = night_from(planned("Z s/h/4 8 -"), () => {})
+  expect night.history("C") == ["asked to save, saved, hub cycle"] and night.time_lost("C") == 40s
+}
+
 fn watch_for(length: Duration, take so_far: Ledger) -> Ledger {
   sim.set_max_delay(0ms)
   run(so_far, Schedule { ..hour_long, length }, _ => {})
