@@ -16,6 +16,7 @@ pub data Round {
   // The hardware can't see these, so they're taken from the rows.
   froze: List<Serial> = [],
   given_up: List<Serial> = [],
+  waiting: List<Serial> = [],
   retried: List<Serial> = [],
 }
 
@@ -106,6 +107,7 @@ pub fn judge(rounds: [Round], timing: Timing, plan: NightPlan = Map()) -> Verdic
     }
 
     for serial in round.given_up { verdict.records[serial].given_up_at = round.at }
+    for serial in round.waiting { verdict.records[serial].given_up_at = none }
 
     // A round's orders are decided together, so they're all judged before any takes effect.
     for attempt in round.orders {
@@ -260,6 +262,7 @@ fn Verdict.foul_in(self, order: Order, round: Round, timing: Timing) -> Text? {
 fn Verdict.foul_in_request(self, request: Request, round: Round) -> Text? {
   record = @records.get(request.serial) else return "the unit has never been seen"
   if record.is_done { return "the unit is done" }
+  if request.verb is :save and record.given_up_at is not none { return "the unit is given up" }
   place = if request.verb is :resume { round.heard_at.get(request.serial) } else { record.place }
   if place != request.place { return "the unit was last seen elsewhere" }
   is_needed = match request.verb {
@@ -299,7 +302,8 @@ fn Verdict.foul_in_cycle(self, switch: Switch, round: Round, timing: Timing) -> 
 
   for record in affected {
     has_timed_out = record.has_timed_out(round, timing)
-    is_excused = record.is_frozen() or record.is_done or not record.is_listed
+    is_excused =
+      record.is_frozen() or record.is_done or record.given_up_at is not none or not record.is_listed
     if not (record.has_saved or has_timed_out or is_excused) { return "a neighbor wasn't ready" }
   }
 
@@ -329,7 +333,7 @@ fn has_joint_failure(affected: [Record], depth: Depth) -> Bool {
 fn Verdict.take_in(edit self, attempt: Attempt, now: MonotonicTime, timing: Timing) {
   for _, edit absentee in @missing {
     if attempt.order is :cycle(switch) and starts_with(absentee.place, switch.path) {
-      absentee.busy_until = now + attempt.length
+      absentee.busy_until = max(absentee.busy_until, now + attempt.length)
       if switch.path == absentee.place { absentee.has_had_port_cycle = true }
     }
   }
@@ -358,7 +362,7 @@ fn Verdict.take_in(edit self, attempt: Attempt, now: MonotonicTime, timing: Timi
     }
 
     record.testing_at = none
-    record.busy_until = now + attempt.length
+    record.busy_until = max(record.busy_until, now + attempt.length)
     record.may_be_held = attempt.order is :request(Request { verb: :save, .. })
     if attempt.reset_name() is some(name) and not record.is_done {
       edit resets = @resets.get_or_insert(serial, [])

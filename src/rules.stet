@@ -10,24 +10,36 @@ pub spec fn is_heard_testing(unit: Unit, answers: Map<Serial, Answer>) -> Bool {
     and ((unit.pending is none and unit.hold is :free) or unit.is_done)
 }
 
+// It has finished, is given up or has never been seen.
+pub spec fn is_retired(unit: Unit) -> Bool {
+  unit.is_done or unit.given_up_at is not none or not unit.is_seen
+}
+
 // Nothing is in progress on it, and it has saved, has timed out, or has no test to save. It can
-// time out while it's still owed a save only if it's off the bus.
-pub spec fn is_ready(unit: Unit, now: MonotonicTime) -> Bool {
-  unit.pending is none and match unit.hold {
+// time out while it's still owed a save only if it's off the bus. But a retired unit holds up a hub
+// or a strip only while another of those is being cycled.
+pub spec fn is_ready(unit: Unit, switch: Switch, now: MonotonicTime) -> Bool {
+  if unit.pending is some(order) {
+    return is_retired(unit)
+      and switch.kind is :hub | :strip
+      and order is :request(_) | :cycle(Switch { kind: :port, .. })
+  }
+
+  match unit.hold {
     :saved => true
     :saving(deadline) => deadline <= now
     :unasked(deadline) => deadline <= now and not unit.is_listed
-    :free => unit.is_frozen() or unit.is_done
+    :free => unit.is_frozen() or is_retired(unit)
   }
 }
 
 pub spec fn has_test_to_save(unit: Unit) -> Bool {
-  unit.hold is not :free or not (unit.is_frozen() or unit.is_done)
+  unit.hold is not :free or not (unit.is_frozen() or is_retired(unit))
 }
 
 pub spec fn are_ready_for(switch: Switch, units: [Unit], now: MonotonicTime) -> Bool {
   every unit in units {
-    if is_under(unit.place, switch.path) { is_ready(unit, now) }
+    if is_under(unit.place, switch.path) { is_ready(unit, switch, now) }
   }
 }
 

@@ -41,7 +41,7 @@ fn night_on(schedule: Schedule, start: Ledger, story: concurrent fn()) -> Ledger
   night
 }
 
-// It notes the round in which a row gains `froze`, `given up` or `retried`.
+// It notes the round in which a row gains `froze`, `given up`, `waiting for` or `retried`.
 fn run_for_referee(start: Ledger, schedule: Schedule) -> Ledger {
   var steps_seen = Map<Serial, Int>()
   run(start, schedule, night => {
@@ -51,6 +51,7 @@ fn run_for_referee(start: Ledger, schedule: Schedule) -> Ledger {
       for step in steps[replace(edit steps_seen.get_or_insert(serial, 0), steps.size)..] {
         if step is :froze { Rig.rounds[Rig.rounds.size - 1].froze.push(serial) }
         if step is :given_up { Rig.rounds[Rig.rounds.size - 1].given_up.push(serial) }
+        if step is :waiting_for(_) { Rig.rounds[Rig.rounds.size - 1].waiting.push(serial) }
         if step is :retried { Rig.rounds[Rig.rounds.size - 1].retried.push(serial) }
       }
     }
@@ -772,6 +773,32 @@ test "nor does a missing unit's slow port cycle" {
   Rig.freeze("A", cure: :hub)
   night = night_from(planned("Z s/h/4 8 -"), () => {})
   expect night.history("C") == ["asked to save, saved, hub cycle"] and night.time_lost("C") == 40s
+}
+
+test "a given-up unit that starts testing during its resume is asked to save" {
+  is_left_out = each(false, true)
+  night = night_with_slow_d(
+    () => Rig.jam("D"),
+    () => {
+      if is_left_out { Rig.left_out = ["D"] }
+      Rig.units[Rig.index_of("D")].ignores_resume = false
+      for serial in ["A", "B"] { Rig.freeze(serial, cure: :hub) }
+    },
+  )
+
+  expect night.history("D")[1..] == ["asked to save, saved, hub cycle"] and Rig.cut_off == []
+}
+
+test "nor does a cycle wait for its turn behind the orders of many given-up units" {
+  crowd = List.filled_by(max_at_once, index => "U{index}")
+  Rig.units.extend(FakeRig(crowd.map(serial => "{serial} u/{serial}").join(",")).units)
+  for serial in crowd { Rig.jam(serial) }
+  night = night_on(Schedule { ..hour_long, length: 15m }, Ledger.new(), () => {
+    for serial in crowd { Rig.order_times_ms[serial] = 55_000 }
+    for serial in ["A", "B"] { Rig.freeze(serial, cure: :hub) }
+  })
+
+  expect night.accounts["C"].valid_time == 15m - 40s
 }
 
 fn watch_for(length: Duration, take so_far: Ledger) -> Ledger {
@@ -1810,6 +1837,74 @@ test "however units that fail for good overlap, no freeze has a hub or strip cyc
   for index, unit in Rig.units {
     state = night.accounts[unit.serial].state
     expect state == if failures[index] is none { State.testing } else { State.given_up }
+  }
+}
+
+// What a unit that's beyond saving is still sent: resumes, a soft reset once it's back on the bus,
+// or a port cycle if it has never been seen.
+type LostCause = stuck | back_on_bus | never_seen
+
+// A unit freezes after so many rounds, until it gets this reset.
+data Freeze { after: Rounds, cure: Reset? }
+
+test "the others have just the same night, however slow the orders of a unit that's beyond saving" (
+  layout: Layout,
+  cause: LostCause,
+  freezes: [Freeze?; 7],
+  haste: Rounds,
+) {
+  lines = fake_rig.lines_of(layout)
+
+  // It's beside U0, which climbs its whole ladder.
+  beside = FakeRig(lines).units[0].place
+  lost = "X {beside[..beside.size - 1].join("/")}/9"
+  outcomes = [0, 305_000 - 25_000 * haste].map(order_time_ms => {
+    with Rig = FakeRig(if cause is :never_seen { lines } else { "{lines},{lost}" }) {
+      sim.set_max_delay(0ms)
+      (night, _) = tasks.all(
+        () => run_for_referee(planned("{lost} 8 -"), hour_long),
+        () => {
+          wait(5s)
+          if cause is not :never_seen { have_given_up("X", cause) }
+          Rig.order_times_ms["X"] = order_time_ms
+          inflict_freezes([some(Freeze { after: 0, cure: none })] + freezes[1..layout.size])
+        },
+      )
+
+      expect_fair_play(night, hour_long.timing)
+      Rig.units[..layout.size].map(unit => {
+        lengths = night.accounts[unit.serial].interruptions.map(
+          row => row.ended.map(ended => ended - row.began) else 0s
+        )
+        "{night.history(unit.serial)} {lengths}"
+      })
+    }
+  })
+
+  expect outcomes[1] == outcomes[0]
+}
+
+fn have_given_up(serial: Str, cause: LostCause) {
+  if cause is :stuck {
+    Rig.jam(serial)
+  } else {
+    Rig.freeze(serial)
+    Rig.unplug(serial)
+  }
+
+  wait(15m)
+  Rig.plug_in(serial)
+}
+
+fn inflict_freezes(freezes: [Freeze?]) {
+  for round in 0..=12 {
+    for index, each_freeze in freezes {
+      if each_freeze is some(freeze) and freeze.after == round {
+        Rig.freeze(Rig.units[index].serial, freeze.cure)
+      }
+    }
+
+    wait(10s)
   }
 }
 
