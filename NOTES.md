@@ -1,11 +1,9 @@
 # Notes
 
 ## Open questions
-- **Should a retry cycle the unit's hub and strip again?** The ticket says that its climb starts again,
-  but rule 9 forbids a second cycle, and the ticket doesn't lift it. Here the rule wins, so a unit that
-  hasn't moved gets only a soft reset and a port cycle in each retry.
-- **Should a retry cycle a hub or a strip that the unit has moved to?** Here it does, if that name hasn't
-  been cycled for this freeze. A move can't be told from a renamed hub, so that would be cycled again.
+- **Should a given-up unit be asked to save, if it hasn't been found frozen again since a reset?** Rule 1
+  would ask it, but no hub or strip cycle may wait for a command to a given-up unit. Here it isn't asked,
+  since it has no test to save until it says `testing`. It's polled for that in the round of the cycle.
 
 ## Rules that must always hold
 1. My unit never loses power for a neighbor's sake until it has saved its place or timed out.
@@ -68,6 +66,9 @@
   retried. A rung that it skipped counts as tried once it has had a wider cycle.
 - A unit with nothing left to try is given up. It's still polled, and counts again if it comes back.
   One that keeps freezing isn't given up, as long as each climb revives it.
+- No hub or strip cycle waits for a command to a unit that's given up, missing or done, and no cycle
+  waits for one to save. Such a unit is polled even during an order. Once it says `testing`, it's waited
+  for and asked to save like any other.
 - A save that fails is asked for again each round, until the save timeout.
 - A neighbor that's off the bus is waited for until the save timeout, and the report shows it as asked.
   If it's back by then, it's sent a save, and has the whole timeout from that moment. So is one that
@@ -125,8 +126,8 @@
 - A unit that has been given up for that long and is still frozen is retried, in the first round whose
   listing and polls work and in which it has no order in progress. One that's `missing` or `waiting` isn't.
 - A retry starts the climb again from the mildest reset that can reach the unit, but skips each hub and
-  strip that has been cycled for this freeze. A retried unit has been reset, so it never fails together
-  with others.
+  strip that has been cycled for this freeze. It does cycle one that the unit has moved to. A retried unit
+  has been reset, so it never fails together with others.
 - The wait runs from the row's latest `given up` in this run. A cycle for a neighbor doesn't start it
   again, but the unit has to be found frozen after that cycle before it's retried.
 - One freeze gets three retries at most in a run, and one that finds nothing to try still counts.

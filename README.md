@@ -109,6 +109,9 @@ move can't be told from a renamed hub. So its new hub or strip may never be cycl
 that changes both its name and its height above the unit may be cycled again. A retry starts from the
 bottom and goes by the names alone, so it cycles a new hub or strip, and also one that has been renamed.
 
+A hub or a strip may be cycled while a command to a given-up, missing or finished unit under it is still
+running, and such a unit may be polled during one.
+
 A command may leave a helper running, such as the player of a test. Send the helper's output and
 errors to a file, since nobody reads them once the command has ended. A `list` whose output is still
 held open by a helper counts as failed.
@@ -118,12 +121,14 @@ The proofs are about the code that decides what to do, given the listings, answe
 handed. They share these limits:
 - They cover only the units that have been listed or planned, and take the listing's word for where each
   one is. Any other unit, or one that's listed under the wrong hub, can lose power without saving.
-- They cover the moment at which an order is decided. It may run later, since only 64 run at once.
+- They cover the moment at which an order is decided. It may run later, since only 64 run at once,
+  and 64 more for retired units.
 - They cover one run. What a restart keeps is only tested.
 
 A *rung* is one reset of a unit's climb, and a frozen unit *calls for* the one that it should get next. A
 neighbor is *held* from when it's asked to save until the cycle starts or is called off. A unit is *off
-the bus* if it's neither listed nor answering. src/rules.stet has the exact rules.
+the bus* if it's neither listed nor answering, and *retired* if it's done, given up or missing.
+src/rules.stet has the exact rules.
 
 **Frozen units**
 - A unit is frozen only after three polls in a row that it didn't answer, or answered with `paused`.
@@ -131,14 +136,15 @@ the bus* if it's neither listed nor answering. src/rules.stet has the exact rule
   said `done` is never frozen, unless it starts testing again.
 - While a good listing leaves out a known unit, done or not, every known port that it shows as empty
   is chosen for polling. A known unit that's left out counts as listed at the port where it answered.
-- `done` counts from any known unit at any port, and ends its hold. `testing` counts likewise from one
-  that had finished. No other answer counts for or against a unit that's held or has a command in progress.
+- `done` counts from any known unit at any port, and ends its hold. `testing` counts likewise from a
+  retired one. No other answer counts for or against a unit that's held or has a command in progress.
 - Every cycle has a frozen unit under it, and only a frozen unit gets a soft reset.
 - Nothing is reset unless that same round's listing worked, and all of its polls were started.
 
 **Neighbors**
-- A cycle is ordered only when every unit under it has saved, has timed out, is frozen or has finished,
-  and none of them has a command in progress. That includes a missing unit's port cycle.
+- A cycle is ordered only when every unit under it has saved, has timed out, is frozen or is retired,
+  and none of them has a command in progress. But a hub or a strip doesn't wait for a command to a retired
+  unit, or for its port's cycle.
 - A unit has saved only if a save for its own serial number worked, and it hasn't been resumed or
   reset since.
 - A unit on the bus has timed out only a whole timeout after a save was ordered for it, at the port
@@ -194,13 +200,13 @@ the bus* if it's neither listed nor answering. src/rules.stet has the exact rule
 
 **Only tested**
 - The driver: running its commands, reading their output, and noticing one that couldn't start.
-- Each round: polling every listed unit, remembering the ports, and passing on the answers, the orders
-  and their results.
+- Each round: polling every listed unit, remembering the ports, passing on the answers, the orders
+  and their results, and that retired units' orders don't take the others' turns.
 - The climb: the boot time, getting from one rung to the next, and giving up.
 - Neighbors: that a save which works ends a unit's wait, repeating a save at the same port or a new one,
   how long they stay paused, and resuming.
-- The plan: reading it, noticing any other unit at a missing unit's port, that no cycle waits for a
-  missing unit to save, that it gets no interruptions, and the `waiting` state and its rows.
+- The plan: reading it, noticing any other unit at a missing unit's port, that a missing unit gets no
+  interruptions, and the `waiting` state and its rows.
 - Retries: passing on `--retry-after`, checking for them in just the rounds that allow resets, and a
   retried unit's state and row.
 - The record: stopping and restarting, saving the ledger, counting failed listings, and the interruptions

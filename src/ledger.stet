@@ -233,10 +233,11 @@ fn Account.record(edit self, news: News, now: Moment) {
 }
 
 // A result is no new step. The unit may have finished since the reset was ordered, or been missing
-// then, in which case no row has the order.
+// then, in which case no row has the order. Or a wider cycle may have been ordered since.
 fn Account.replace_order(edit self, reset: Reset, outcome: Step) {
-  if edit @interruptions.last() is some(latest) and latest.steps.last() == :reset_ordered(reset) {
-    latest.steps[latest.steps.size - 1] = outcome
+  edit latest = @interruptions.last() else return
+  if latest.steps.find_last_where(step => step == :reset_ordered(reset)) is some(at) {
+    latest.steps[at] = outcome
   }
 }
 

@@ -50,6 +50,14 @@ pub fn Order.port(self) -> List<Name>? {
   }
 }
 
+// The unit that an order was addressed to, unless it's for a hub or a strip.
+pub fn Order.serial(self) -> Serial? {
+  match self {
+    :request(request) => request.serial
+    :cycle(switch) => switch.owner
+  }
+}
+
 pub fn Order.reset(self) -> Reset? {
   match self {
     :request(request) => if request.verb is :soft_reset { :soft } else { none }

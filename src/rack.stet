@@ -116,6 +116,10 @@ pub fn Rack.is_settled(self) -> Bool { not @units.any(unit => unit.is_disturbed)
 // Whether any unit is being held for a cycle.
 pub fn Rack.is_waiting(self) -> Bool { @units.any(unit => unit.hold is not :free) }
 
+pub fn Rack.retired(self) -> Set<Serial> {
+  Set.of(@units.filter(unit => unit.is_retired()).map(unit => copy unit.serial))
+}
+
 // Looks for the planned units that have never been seen. `listing` is none if it failed.
 pub fn Rack.greet(edit self, listing: Listing?, answers: Map<Serial, Answer>) -> List<Note> {
   claim every note in result { note.news is :found(_) }
@@ -317,7 +321,7 @@ pub fn Rack.hear(edit self, answers: Map<Serial, Answer>, now: MonotonicTime) ->
   }
 
   // A round is one poll for each unit that was left to run. For the others, only `done` counts, or
-  // `testing` from one that had finished.
+  // `testing` from one that's retired.
   claim every index, before in old @units {
     if before.pending is none and before.hold is :free {
       @units[index].polls == before.polls + [answers.get(before.serial)?.status]
@@ -675,7 +679,6 @@ pub fn Rack.plan(edit self, now: MonotonicTime, resets: Resets) -> Plan {
     switch.kind is :port or any before in old @units {
       before.is_frozen()
         and before.hold is :free
-        and before.pending is none
         and places.is_under(before.place, switch.path)
         and switch.path.size < before.place.size
         and not before.cycled.has(switch.path)
@@ -738,9 +741,10 @@ fn act_on(decision: Decision, edit units: [Unit], now: MonotonicTime, timing: Ti
       }
     }
 
-    if unit.pending is not none { continue }
+    cycle = decision.cycles.first_where(each => each.covers(unit.place))
+    if unit.pending is not none and cycle is none { continue }
     if decision.remedies[index] is :cycle(_) { actions.end_wait(edit unit) }
-    if decision.cycles.first_where(each => each.covers(unit.place)) is some(switch) {
+    if cycle is some(switch) {
       actions.cycle(edit unit, switch)
     } else if decision.wanted.any(each => each.covers(unit.place))
         or (decision.is_postponed and (unit.hold is not :free or unit.is_frozen())) {
@@ -757,7 +761,7 @@ fn act_on(decision: Decision, edit units: [Unit], now: MonotonicTime, timing: Ti
 fn may_cycle(switch: Switch, units: [Unit], now: MonotonicTime) -> Bool {
   claim result == rules.are_ready_for(switch, units, now)
 
-  units.all(unit => not switch.covers(unit.place) or unit.may_lose_power(now))
+  units.all(unit => not switch.covers(unit.place) or unit.may_lose_power(switch, now))
 }
 
 fn count_for_bystanders(cycles: [Switch], units: [Unit]) -> List<Note> {
@@ -769,9 +773,8 @@ fn count_for_bystanders(cycles: [Switch], units: [Unit]) -> List<Note> {
   }
 
   shared = cycles.filter(switch => switch.kind is not :port)
-  bystanders = units.filter(
-    unit => unit.has_place_to_save() and shared.any(switch => switch.covers(unit.place))
-  )
+  bystanders =
+    units.filter(unit => unit.is_bystander() and shared.any(switch => switch.covers(unit.place)))
   bystanders.map(unit => unit.note(:cycled_for_others))
 }
 
@@ -816,7 +819,7 @@ pub fn Rack.finish(edit self, order: Order, has_worked: Bool, now: MonotonicTime
   claim has_worked or every note in result { note.news is not :step(:reset(_)) }
   claim every unit in old @units {
     if not has_worked
-        and unit.pending == order
+        and (unit.pending == order or unit.overtaken == order)
         and not unit.is_done
         and order.reset() is some(reset) {
       result.has(unit.note(:step(:reset_failed(reset))))
@@ -835,8 +838,8 @@ pub fn Rack.finish(edit self, order: Order, has_worked: Bool, now: MonotonicTime
 
   var notes = List<Note>()
   for edit unit in @units {
-    if unit.pending != order { continue }
-    if unit.finish(has_worked, now, @timing) is some(news) { notes.push(unit.note(news)) }
+    if unit.pending != order and unit.overtaken != order { continue }
+    if unit.finish(order, has_worked, now, @timing) is some(news) { notes.push(unit.note(news)) }
   }
 
   notes

@@ -172,9 +172,9 @@ fn Record.hear(edit self, serial: Serial, round: Round) -> Bool {
     return true
   }
 
-  // A finished unit may start another test at any time, even while an order is in progress.
+  // A finished or given-up unit may start testing at any time, even while an order is in progress.
   is_busy = round.at < @busy_until
-  if is_busy and not @is_done { return true }
+  if is_busy and not @is_done and @given_up_at is none { return true }
   if @is_listed and not round.polled.has(@place) { return false }
   if is_busy {
     if reply == :testing { self = @recovered() }

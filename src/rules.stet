@@ -4,10 +4,10 @@ import ./orders { Switch }
 import ./places { Name, Serial, is_under }
 import ./unit { Answer, Unit }
 
-// It says `testing`, and is either left to run or had finished.
+// It says `testing`, and is either left to run or retired.
 pub spec fn is_heard_testing(unit: Unit, answers: Map<Serial, Answer>) -> Bool {
   answers.get(unit.serial)?.status == :testing
-    and ((unit.pending is none and unit.hold is :free) or unit.is_done)
+    and ((unit.pending is none and unit.hold is :free) or is_retired(unit))
 }
 
 // It has finished, is given up or has never been seen.
@@ -21,7 +21,7 @@ pub spec fn is_retired(unit: Unit) -> Bool {
 pub spec fn is_ready(unit: Unit, switch: Switch, now: MonotonicTime) -> Bool {
   if unit.pending is some(order) {
     return is_retired(unit)
-      and switch.kind is :hub | :strip
+      and switch.path.size < unit.place.size
       and order is :request(_) | :cycle(Switch { kind: :port, .. })
   }
 

@@ -52,8 +52,10 @@ pub type Unit {
   pub readonly polls: ProofOnly<List<Status?>> = proof_only([]),
   // When it last said that it was testing, if nothing has cast doubt on that since.
   pub readonly testing_at: MonotonicTime? = none,
-  // The order that's being carried out on it. It never has two at once.
+  // The order that's being carried out on it.
   pub readonly pending: Order? = none,
+  // An earlier one that's still in progress, since a hub's or a strip's cycle didn't wait for it.
+  pub readonly overtaken: Order? = none,
   pub readonly hold: Hold = :free,
   // Whether it has left the port that its saves went to, in this hold.
   pub readonly has_strayed: Bool = false,
@@ -98,6 +100,7 @@ pub type Unit {
   claim @cycled.is_empty() or @retries > 0 or any rung in @tried { rung > port_rung }
   claim if @refused is some((rung, _)) { rung <= port_rung }
   claim if @pending is some(:request(request)) { request.serial == @serial }
+  claim if @overtaken is some(:request(request)) { request.serial == @serial }
 
   // A unit that's waiting isn't given up, so it's due no retry.
   claim not @is_barred or @given_up_at is none
@@ -131,9 +134,9 @@ pub fn Unit.is_untreated(self) -> Bool { @tried.is_empty() and @retries == 0 }
 // Whether it's left to run its test. If not, no poll counts against it or earns it time.
 pub fn Unit.is_free(self) -> Bool { @pending is none and @hold is :free }
 
-// Whether no cycle would ask it to save. It's then polled even during an order, in case it starts
-// testing.
-pub fn Unit.is_retired(self) -> Bool { @is_done }
+// Whether it has finished, is given up or has never been seen, so that no cycle need wait for it.
+// It's then polled even during an order, in case it starts testing.
+pub fn Unit.is_retired(self) -> Bool { @is_done or @given_up_at is not none or not @is_seen }
 
 pub fn Unit.is_polled(self) -> Bool { @pending is none or @is_retired() }
 
@@ -148,14 +151,20 @@ pub fn Unit.has_had_cycle(self, rung: Rung) -> Bool {
 }
 
 // Whether it has a test in progress, as far as anyone knows.
-pub fn Unit.has_place_to_save(self) -> Bool { not @is_frozen() and not @is_done }
+pub fn Unit.has_place_to_save(self) -> Bool { not @is_frozen() and not @is_retired() }
 
-pub fn Unit.is_protected(self) -> Bool { @is_at_limit and @has_place_to_save() }
+// Whether a cycle above it would be for others.
+pub fn Unit.is_bystander(self) -> Bool { not @is_frozen() and not @is_done }
+
+pub fn Unit.is_protected(self) -> Bool { @is_at_limit and @is_bystander() }
 
 pub fn Unit.set_at_limit(edit self, is_at_limit: Bool) { @is_at_limit = is_at_limit }
 
-pub fn Unit.may_lose_power(self, now: MonotonicTime) -> Bool {
-  if @pending is not none { return false }
+pub fn Unit.may_lose_power(self, switch: Switch, now: MonotonicTime) -> Bool {
+  if @pending is some(order) {
+    return @is_retired() and switch.path.size < @place.size and order.port() is not none
+  }
+
   match @hold {
     :free => not @has_place_to_save()
     :unasked(deadline) => now >= deadline and not @is_listed
@@ -427,7 +436,7 @@ fn Unit.start_afresh(edit self) {
   if @is_seen { @misses = 0 }
   @has_paused = false
   @is_barred = false
-  @is_disturbed = not @is_done
+  if not @is_done { @is_disturbed = true }
 }
 
 fn Unit.begin_request(edit self, verb: Verb, place: Place) -> Request {
@@ -442,22 +451,35 @@ fn Unit.begin(edit self, order: Order) {
   // The time that a save or a reset takes is never credited.
   claim @testing_at is none
 
-  @pending = order
+  @overtaken = replace(edit @pending, order)
   @testing_at = none
   @resume_at = none
 }
 
-// Takes in the end of its pending order. A reset that failed counts as tried, because many hubs
+// Takes in the end of one of its orders. A reset that failed counts as tried, because many hubs
 // can't switch a single port, and the next rung may still work.
-pub fn Unit.finish(edit self, has_worked: Bool, now: MonotonicTime, timing: Timing) -> News? {
+pub fn Unit.finish(
+  edit self,
+  order: Order,
+  has_worked: Bool,
+  now: MonotonicTime,
+  timing: Timing,
+) -> News? {
+  proved require @pending == order or @overtaken == order
+
   // Only a save that worked counts as one.
-  claim @hold == old @hold
-    or (has_worked and old @pending is some(:request(Request { verb: :save, .. })))
+  claim @hold == old @hold or (has_worked and order is :request(Request { verb: :save, .. }))
 
   // It's a sign of life too, so the polls that it missed before are forgiven.
   claim @hold == old @hold or @misses == 0
 
-  order = @pending.take() else panic("only a unit with a pending order is told that it ended")
+  // A reset's result is what the driver said.
+  claim if not old @is_done and order.reset() is some(reset) {
+    result == :step(if has_worked { :reset(reset) } else { :reset_failed(reset) })
+  }
+
+  earlier = @overtaken.take()
+  if @pending == order { @pending = earlier }
   match order {
     :request(Request { verb: :resume, .. }) => {}
     // Its hold is over if it has finished meanwhile, even if it has begun another test.
@@ -475,7 +497,8 @@ pub fn Unit.finish(edit self, has_worked: Bool, now: MonotonicTime, timing: Timi
   }
 
   // If it finished while the order was in progress, its row still needs the result.
-  if @is_done and not replace(edit @is_disturbed, false) { return none }
+  if @is_done and not @is_disturbed { return none }
+  if @is_done and @pending is none { @is_disturbed = false }
   reset = try order.reset()
   :step(if has_worked { :reset(reset) } else { :reset_failed(reset) })
 }

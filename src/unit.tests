@@ -6,8 +6,8 @@ fn Unit.say(edit self, status: Status?) {
 }
 
 fn Unit.reboot(edit self, boot_time: Duration) {
-  _ = @begin_soft_reset()
-  _ = @finish(has_worked: true, now: Clock.monotonic(), timing: Timing {
+  order = Order.request(@begin_soft_reset())
+  _ = @finish(order, has_worked: true, now: Clock.monotonic(), timing: Timing {
     boot_time,
     save_timeout: 1m,
   })

@@ -10,7 +10,8 @@ import ./rack { Rack, Resets }
 import ./rig { Reply, Rig }
 import ./unit { Answer, Timing }
 
-// This many polls may run at once, and as many orders. Each is a process, with file descriptors.
+// This many polls may run at once, and as many orders from each queue. Each is a process, with file
+// descriptors.
 const max_at_once = 64
 
 pub data Schedule {
@@ -21,12 +22,14 @@ pub data Schedule {
 
 data Outcome { order: Order, has_worked: Bool }
 
-// Neither queue needs a limit, since a unit has only one order at a time.
+// No queue needs a limit, since a unit has two orders at most. Those for retired units have their
+// own, so that no save or cycle waits its turn behind them.
 shared port Orders = Queue<Order> { handle }
+shared port RetiredOrders = Queue<Order> { handle }
 shared port Outcomes = Queue<Outcome> { handle }
 
-fn order_queue(take request: queue.Request<Order>) -> queue.Response<Order> {
-  Orders.handle(request)
+fn order_queue(is_retired: Bool, take request: queue.Request<Order>) -> queue.Response<Order> {
+  if is_retired { RetiredOrders.handle(request) } else { Orders.handle(request) }
 }
 
 fn outcome_queue(take request: queue.Request<Outcome>) -> queue.Response<Outcome> {
@@ -56,22 +59,31 @@ pub fn run(take night: Ledger, schedule: Schedule, keep: fn(Ledger)) -> Ledger {
   }
 
   // A cancel mustn't interrupt an order, or a cycle could end with the power off.
-  with Orders = Queue<Order>.new(system.no_limit), Outcomes = Queue<Outcome>.new(system.no_limit) {
+  with Orders = Queue<Order>.new(system.no_limit),
+      RetiredOrders = Queue<Order>.new(system.no_limit),
+      Outcomes = Queue<Outcome>.new(system.no_limit) {
     _ = tasks.all(
       () => {
         watch.work_until(Clock.monotonic() + schedule.length, keep)
         tasks.uncanceled(forever, () => watch.wind_down(keep))
-        queue.close(order_queue)
+        for is_retired in [false, true] {
+          queue.close<Order>(request => order_queue(is_retired, request))
+        }
       },
-      () => tasks.uncanceled(forever, () => tasks.each_index(max_at_once, _ => carry_out_orders())),
+      () => tasks.uncanceled(forever, () => {
+        tasks.each_index(
+          2 * max_at_once,
+          worker => carry_out_orders(is_retired: worker >= max_at_once),
+        )
+      }),
     )
   }
 
   watch.night
 }
 
-fn carry_out_orders() {
-  while queue.pop(order_queue) is :ok(order) {
+fn carry_out_orders(is_retired: Bool) {
+  while queue.pop<Order>(request => order_queue(is_retired, request)) is :ok(order) {
     outcome = Outcome { order, has_worked: carry_out(order) }
     if not queue.try_put(outcome_queue, outcome) { panic("outcomes always have room") }
   }
@@ -165,8 +177,12 @@ fn Watch.round(edit self, may_reset: Bool, keep: fn(Ledger)) {
 
   // The count is saved before the cycle starts, or a restart could forget it and pass a limit.
   if plan.notes.any(note => note.news is :cycled_for_others) { keep(@night) }
+  retired = @rack.retired()
   for order in plan.orders() {
-    if not queue.try_put(order_queue, order) { panic("orders always have room") }
+    is_retired = order.serial() is some(serial) and retired.has(serial)
+    if not queue.try_put(request => order_queue(is_retired, request), order) {
+      panic("orders always have room")
+    }
   }
 
   keep(@night)

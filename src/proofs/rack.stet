@@ -25,7 +25,10 @@ spec fn follows(
   decision: Decision,
   deadline: MonotonicTime,
 ) -> Bool {
-  if before.pending is not none { return identical(after, before) }
+  if before.pending is not none and not rules.is_under_any(before, decision.cycles) {
+    return identical(after, before)
+  }
+
   if after.serial != before.serial or after.place != before.place { return false }
   if after.is_listed != before.is_listed or after.is_seen != before.is_seen { return false }
   if after.polls != before.polls or after.is_done != before.is_done { return false }
