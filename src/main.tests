@@ -781,3 +781,35 @@ test "a strip is cycled while a given-up unit on it is still being resumed" {
     ])
   })
 }
+
+// The next polls hang, and the night ends meanwhile, by a signal or by `--for`.
+fn end_during_polls(reviver: scenarios.HostProcess, is_signaled: Bool) -> Text {
+  Exec.register("rig", Script { steps: [:sleep(5s)] }, ["poll"])
+  wait(1s)
+  if is_signaled { reviver.signal(:int) }
+  expect reviver.wait_for_exit(1m) == 0
+  reviver.stdout()
+}
+
+test "no cycle is ordered if the night ends during the polls that call for it" {
+  (is_signaled, length) = each((false, "--for 2s"), (true, ""))
+  with_stopped_units("A s/h/1\nB s/h/2\n", () => {
+    reviver = start_command(quick_night("--poll-timeout 3s {length}"))
+    wait(150ms)  // Each has missed two polls.
+    expect end_during_polls(reviver, is_signaled) == stopped_report([
+      ("A", "s/h/1", "interrupted", "froze"),
+      ("B", "s/h/2", "interrupted", "froze"),
+    ])
+  })
+}
+
+test "nor is a retry that falls due during them" {
+  (is_signaled, length) = each((false, "--for 3s"), (true, ""))
+  with_stopped_units("A s/1\n", () => {
+    reviver = start_command(quick_night("--poll-timeout 3s --retry-after 2500ms {length}"))
+    wait(2s)
+    expect end_during_polls(reviver, is_signaled) == stopped_report([
+      ("A", "s/1", "given up", "froze, soft reset, port cycle, strip cycle, given up"),
+    ])
+  })
+}
