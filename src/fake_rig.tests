@@ -48,7 +48,9 @@ pub shared type FakeRig {
   pub rounds: List<Round> = [],
   pub order_time_ms: Int = 0,  // An order takes effect at once, and its answer comes this late.
   pub order_times_ms: Map<Text, Int> = Map(),  // the same, for the orders that name these units
-  pub renumbers_before: Text? = none,  // an order
+  pub list_time_ms: Int = 0,
+  pub silence_ms: Int = 0,                // how long a poll of a frozen unit hangs
+  pub renumbers_before: Text? = none,     // an order
   pub unplugs_before_save: Text? = none,  // a serial number, which leaves the bus once
   pub renumbers_after_cycle: Bool = false,
   // How long each unit has really tested for, up to `counted_to`.
@@ -153,6 +155,7 @@ pub fn FakeRig.count_time(edit self) {
 
 pub FakeRig is Rig {
   fn list(edit self) -> Rig.list {
+    Sim.delay(@list_time_ms)
     listed = @units.filter(unit => {
       is_hidden = @left_out.has(unit.serial) and (unit.is_frozen or not @lists_all_that_answer)
       unit.is_reachable() and not is_hidden
@@ -168,7 +171,11 @@ pub FakeRig is Rig {
     round.polled.push(place)
     edit unit =
       @units.first_where(each => each.is_reachable() and each.place == place) else return :silent
-    if unit.is_frozen { return :silent }
+    if unit.is_frozen {
+      Sim.delay(@silence_ms)
+      return :silent
+    }
+
     if unit.status is :testing and round.at >= unit.busy_until { unit.has_said_testing = true }
     round.replies[unit.serial] = unit.status
     round.heard_at[unit.serial] = place

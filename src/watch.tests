@@ -47,7 +47,7 @@ fn run_for_referee(start: Ledger, schedule: Schedule) -> Ledger {
   run(start, schedule, night => {
     for serial, account in night.accounts {
       if account.state is :testing | :done { continue }
-      steps = account.interruptions.flat_map(each => copy each.steps)
+      steps = night.steps(serial)
       for step in steps[replace(edit steps_seen.get_or_insert(serial, 0), steps.size)..] {
         if step is :froze { Rig.rounds[Rig.rounds.size - 1].froze.push(serial) }
         if step is :given_up { Rig.rounds[Rig.rounds.size - 1].given_up.push(serial) }
@@ -66,8 +66,7 @@ fn expect_fair_play(night: Ledger, timing: Timing) {
   for serial, record in verdict.records {
     expect night.accounts[serial].valid_time >= record.time_owed
 
-    steps = night.accounts[serial].interruptions.flat_map(each => copy each.steps)
-    labels = steps.map(step => step.label())
+    labels = night.steps(serial).map(step => step.label())
     shown = labels.filter(label => label.contains("reset") or label.contains("cycle"))
     expect shown == (verdict.resets.get(serial) else [])
     expect (night.accounts[serial].state == :done) == record.is_done
@@ -111,6 +110,10 @@ fn wait(time: Duration) { _ = tasks.sleep(time) }
 // The steps of each of a unit's interruptions.
 fn Ledger.history(self, serial: Str) -> List<Text> {
   @accounts[serial].interruptions.map(each => each.steps.map(step => step.label()).join(", "))
+}
+
+fn Ledger.steps(self, serial: Str) -> List<Step> {
+  @accounts[serial].interruptions.flat_map(each => copy each.steps)
 }
 
 fn Ledger.time_lost(self, serial: Str) -> Duration { 1h - @accounts[serial].valid_time }
@@ -810,6 +813,37 @@ test "wherever the night ends in a climb, the neighbors are left testing" {
   Rig.freeze("A", cure: :strip)
   night = watch_for(10s * each(1..30) + 5s, Ledger.new())
   for unit in Rig.units[1..] {
+    expect unit.status == :testing and night.accounts[unit.serial].state == :testing
+  }
+}
+
+test "at whatever moment the night ends, no reset or retry is ordered after it" {
+  // Each round takes 2 s to list the units, and 6 s more to poll those that are frozen.
+  Rig.list_time_ms = 2_000
+  Rig.silence_ms = 6_000
+  for serial in ["A", "B"] { Rig.freeze(serial) }
+  sim.set_max_delay(0ms)
+  (end, is_canceled) = (10s * each(0..45) + each(1s, 5s, 9s), each(false, true))
+  var steps_by_then = List<Step>()
+  dawn = Clock.monotonic() + end
+  (night, resets_by_then) = tasks.race(
+    () => run(Ledger.new(), retrying(30s, if is_canceled { forever } else { end }), so_far => {
+      if Clock.monotonic() < dawn { steps_by_then = so_far.steps("A") }
+    }),
+    () => {
+      wait(end)
+      resets = Rig.resets()
+      if not is_canceled { wait(1h) }
+      resets
+    },
+  )
+
+  expect Rig.resets() == resets_by_then
+  expect not night.steps("A")[steps_by_then.size..].has(:retried)
+
+  // The last answers count, and each neighbor is left testing.
+  expect night.steps("A").has(:froze) or end < 20s
+  for unit in Rig.units[2..] {
     expect unit.status == :testing and night.accounts[unit.serial].state == :testing
   }
 }
