@@ -24,6 +24,7 @@
 15. Without `--retry-after`, no unit is ever retried.
 16. My row says `froze` before any reset that's for my unit's own sake.
 17. Every climb gets past a reset that keeps failing, however often the unit moves.
+18. No reset is ordered once the night is ending.
 
 ## Other rules
 - A unit outside the plan joins the night when it's first listed, and never by answering. So one that
@@ -76,6 +77,9 @@
 - A cycle that's waiting for saves is called off if its unit recovers, if the night ends, or once
   listings or polls have been failing to run for a whole save timeout. Each time that an outage calls
   one off, that limit doubles for the rest of the run. Within the limit, a frozen unit isn't resumed.
+- The night is ending from the signal, or from when `--for` is up, even in the middle of a round. That
+  round's answers still count, but it begins no reset or retry. A reset is ordered once it's logged so, and
+  is then seen through, even if it has yet to start because the ledger is being saved or 64 others are running.
 - A command that can't be started for lack of file descriptors is tried again, for up to the command
   timeout. A poll that can't be started at all is logged and counts as missed, but nothing on the rack
   is reset in that round.
@@ -131,4 +135,4 @@
 - The wait runs from the row's latest `given up` in this run. A cycle for a neighbor doesn't start it
   again, but the unit has to be found frozen after that cycle before it's retried.
 - One freeze gets three retries at most in a run, and one that finds nothing to try still counts.
-- No retry begins once the night is ending. A restart doesn't keep the option, the wait or the count.
+- A restart doesn't keep the option, the wait or the count.

@@ -10,7 +10,8 @@ test hours and interruptions.
 
 NIGHT is a folder for the night's ledger, so use a new one each night. Running again with the same
 folder carries on the same night. Without `--for`, it runs until Ctrl-C or SIGTERM. Either way it
-sees through any reset that has begun before it stops, unless you press Ctrl-C again.
+orders no reset or retry after that moment, and sees through any that was already ordered before it
+stops, unless you press Ctrl-C again.
 `reviver run --help` lists the timings.
 
 ## Try it
@@ -140,6 +141,8 @@ src/rules.stet has the exact rules.
   retired one. No other answer counts for or against a unit that's held or has a command in progress.
 - Every cycle has a frozen unit under it, and only a frozen unit gets a soft reset.
 - Nothing is reset unless that same round's listing worked, and all of its polls were started.
+- Once those polls are in, each round checks whether the night is ending. If so, it orders no reset and
+  retries no unit. That the check notices a signal or the end of `--for` is only tested.
 
 **Neighbors**
 - A cycle is ordered only when every unit under it has saved, has timed out, is frozen or is retired,
@@ -191,7 +194,7 @@ src/rules.stet has the exact rules.
 **Retries**
 - A check for retries picks just the frozen units that have been given up for the whole of `--retry-after`,
   aren't missing, have no command in progress and have had fewer than three retries. Each starts its climb
-  again. Without the option it picks none, and no check is made once the night is ending.
+  again. Without the option it picks none.
 - That time is counted from the unit's latest `given up`. A unit that tests, finishes or begins waiting for
   a protected one is no longer due a retry.
 - A unit's count of retries is cleared only when it tests or finishes. Until then, a retried unit gets no

@@ -101,35 +101,37 @@ fn carry_out(order: Order) -> Bool {
 }
 
 fn Watch.work_until(edit self, morning: MonotonicTime, keep: fn(Ledger)) {
-  while not tasks.is_canceled() and Clock.monotonic() < morning {
-    // A poll that's canceled would count as missed.
-    tasks.uncanceled(forever, () => @round(may_reset: true, keep: keep))
+  while not is_ending(morning) {
+    @round(morning, keep)
     sleep_until(min(@next_round, morning))
   }
 }
 
+// It can't see a cancel from inside `tasks.uncanceled`.
+fn is_ending(morning: MonotonicTime) -> Bool { tasks.is_canceled() or Clock.monotonic() >= morning }
+
 // Credits the last of the test time, and sees through any reset that has begun.
 fn Watch.wind_down(edit self, keep: fn(Ledger)) {
-  @round(may_reset: false, keep: keep)
+  morning = Clock.monotonic()
+  @round(morning, keep)
   if not @rack.is_settled() {
     Log.line("stopping once the units that were disturbed are back")
   }
 
   while not @rack.is_settled() {
     sleep_until(@next_round)
-    @round(may_reset: false, keep: keep)
+    @round(morning, keep)
   }
 }
 
 // A cancel ends this early.
 fn sleep_until(time: MonotonicTime) { _ = tasks.sleep(max(time - Clock.monotonic(), 0s)) }
 
-fn Watch.round(edit self, may_reset: Bool, keep: fn(Ledger)) {
+fn Watch.round(edit self, morning: MonotonicTime, keep: fn(Ledger)) {
   // Nothing is reset unless this very round has listed the units, and sent every poll.
   claim before Rack.plan(_, _, given) {
     if given is :allowed {
-      may_reset
-        and rig.list_units returned _
+      rig.list_units returned _
         and Rack.locate called
         and poll_all returned Polls { are_all_sent: true, .. }
     }
@@ -137,9 +139,19 @@ fn Watch.round(edit self, may_reset: Bool, keep: fn(Ledger)) {
 
   claim before Rack.plan(_, _, _) { Rack.apply_limits called }
 
-  // Nor does a retry begin once the night is ending.
-  claim may_reset or Rack.retry never called
+  // Nor is anything reset or retried if the night was ending by the time that the polls were in.
+  claim before is_ending(given) { given == morning and poll_all returned _ }
+  claim before Rack.plan(_, _, given) { given is not :allowed or last is_ending returned false }
+  claim before Rack.retry(_, _) { last is_ending returned false }
 
+  // A poll that's canceled would count as missed, and a canceled save would be lost.
+  now = tasks.uncanceled(forever, () => @survey())
+  resets: Resets = if is_ending(morning) { :called_off } else { @resets(now) }
+  tasks.uncanceled(forever, () => @act(now, resets, keep))
+}
+
+// Takes in the outcomes, the listing and the polls. Returns when the last poll had ended.
+fn Watch.survey(edit self) -> MonotonicTime {
   @next_round = Clock.monotonic() + @schedule.poll_every
 
   // Outcomes are taken only here, so that a unit is never judged by a listing or a poll that
@@ -163,8 +175,10 @@ fn Watch.round(edit self, may_reset: Bool, keep: fn(Ledger)) {
   @record(@rack.hear(polls.answers, now))
   is_blind = listing is none or not polls.are_all_sent
   @blind_since = if is_blind { @blind_since else now } else { none }
+  now
+}
 
-  resets: Resets = if may_reset { @resets(now) } else { :called_off }
+fn Watch.act(edit self, now: MonotonicTime, resets: Resets, keep: fn(Ledger)) {
   was_waiting = @rack.is_waiting()
   if resets is :allowed { @record(@rack.retry(now)) }
   @rack.apply_limits(@night)
