@@ -4,6 +4,9 @@
 - **Should a given-up unit be asked to save, if it hasn't been found frozen again since a reset?** Rule 1
   would ask it, but no hub or strip cycle may wait for a command to a given-up unit. Here it isn't asked,
   since it has no test to save until it says `testing`. It's polled for that in the round of the cycle.
+- **What should happen to a frozen unit that keeps moving between hubs or strips, faster than its
+  neighbors can save?** Here each move calls off the cycle that was waiting, and the new neighbors are
+  asked. So they can all stay paused until it stays put, against rule 6. Rule 1 forbids not waiting.
 
 ## Rules that must always hold
 1. My unit never loses power for a neighbor's sake until it has saved its place or timed out.

@@ -225,7 +225,8 @@ fn Verdict.guess_holds(edit self, round: Round, timing: Timing) {
   troubled = @records.values().filter(record => record.is_frozen()).map(each => copy each.place[0])
   for _, edit record in @records {
     if round.at < record.busy_until { continue }
-    if round.listing is not none and not troubled.has(record.place[0]) {
+    if record.given_up_at is not none
+        or (round.listing is not none and not troubled.has(record.place[0])) {
       record.may_be_held = false
     } else if not record.is_listed {
       if round.listing is not none and not record.is_done { record.may_be_held = true }

@@ -1335,7 +1335,15 @@ fn inflict(mishap: Mishap, length: Duration, edit excuses: Excuses) {
       wait(length)
       Rig.count_time()
       unit = unit_at(victim)
-      if unit.status is :done and unit.is_reachable() { Rig.set_status(unit.serial, :testing) }
+      if unit.status is not :done or not unit.is_reachable() { return }
+      Rig.set_status(unit.serial, :testing)
+
+      // If no poll caught its `done`, then a save that it has just made still stands.
+      latest = Rig.orders.last_where(order => order.ends_with(" {unit.serial}"))
+      if latest?.starts_with("save ") == true and not Rig.has_said_done(unit.serial) {
+        excuses.may_be_cut_off.push(unit.serial)
+      }
+
       return
     }
     :fill_storage(victim) => {
@@ -1450,7 +1458,11 @@ test "a unit that answers has just the same night, whether or not the listing ha
   renumbers: Bool,
 ) {
   var story: Mishaps = [(if omission is some(at) { :leave_out(at) } else { :leave_all_out }, 0)]
-  story.extend(mishaps.first_items(15))
+
+  // With slow orders no unit finishes, since only one that's left out is polled during its save.
+  kept =
+    mishaps.filter(((mishap, _)) => not is_slow or mishap is not :finish(_, _) | :test_again(_))
+  story.extend(kept.first_items(15))
   lines = fake_rig.lines_of(layout)
   outcomes = [true, false].map(lists_all_that_answer => {
     with Rig = FakeRig(lines) {
@@ -1615,12 +1627,15 @@ test "units that are never seen change nothing for the others" (
   var plan = List<Text>()
   for place in expected { plan.push("Z{plan.size} {place} 8 0") }
 
+  // A finished unit that starts a test and leaves the bus before the next poll can't be told from
+  // one that's unplugged, so a missing unit's port cycle may reach it.
+  story: Mishaps = mishaps.filter(((mishap, _)) => mishap is not :test_again(_))
   lines = fake_rig.lines_of(layout)
   outcomes = [Ledger.new(), planned(plan.join(","))].map(start => {
     with Rig = FakeRig(lines) {
       (night, _) = play_night(
         lines,
-        mishaps,
+        story,
         is_slow: false,
         renumbers: renumbers,
         ends_blind: false,
@@ -1817,6 +1832,23 @@ test "a held unit that's renumbered onto a polled port is done if it says so the
   expect Rig.rounds.any(round => round.replies.get("B") == :done)
 }
 
+test "a unit that comes back after it's given up off the bus isn't taken to be held" {
+  mishaps: Mishaps = [
+    (:stall(0), 1),
+    (:drop_off_bus(0, :hub), 11),
+    (:leave_bus(0), 5),
+    (:renumber, 1),
+    (:stop(0), 0),
+  ]
+  check_blind_night("A s/0", mishaps, is_slow: true, renumbers: false)
+}
+
+test "a unit that has saved, and tests again without having said `done`, isn't asked again" {
+  mishaps: Mishaps = [(:freeze(1, none), 12), (:list_all, 5), (:test_again(0), 0)]
+  check_night("A s/0, B s/1", mishaps, is_slow: true, renumbers: false)
+  expect Rig.cut_off == ["A"]
+}
+
 type Moves = List<(Spot, Rounds)> where it.size <= 8
 
 test "wherever and whenever a dead unit moves, no hub or strip is cycled twice" (
@@ -1955,16 +1987,22 @@ test "however often a dead unit moves, each climb gets past the resets that fail
 ) {
   Rig.broken = Reset.all.filter(reset => not works[Int(reset)])
   Rig.order_time_ms = if is_slow { 12_000 } else { 0 }
-  schedule = if is_retried { retrying(1m) } else { hour_long }
+  schedule = if is_retried { retrying(1m, 90m) } else { Schedule { ..hour_long, length: 90m } }
   night = night_on(schedule, Ledger.new(), () => {
     Rig.freeze("A")
-    dawn = Clock.monotonic() + 50m
-    while Clock.monotonic() < dawn {
+    last_move = Clock.monotonic() + 45m
+    while Clock.monotonic() < last_move {
       for index, (spot, is_off_bus, rounds) in tour {
         Rig.move("A", "{spot.branch()}/{10 + index}")
         if is_off_bus { Rig.unplug("A") } else { Rig.plug_in("A") }
         wait(10s * rounds)
       }
+    }
+
+    // Its climbs are over by now, unless it left each hub or strip before the neighbors had saved.
+    if tour.all(((spot, _, _)) => spot == tour[0].0) {
+      climbs = Rig.rounds.count(round => round.given_up.has("A"))
+      expect climbs == if is_retried { 4 } else { 1 }
     }
   })
 
