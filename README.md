@@ -135,6 +135,8 @@ src/rules.stet has the exact rules.
 - A unit is frozen only after three polls in a row that it didn't answer, or answered with `paused`.
   A round off the bus counts as such a poll, and so does one that couldn't be started. A unit that has
   said `done` is never frozen, unless it starts testing again.
+- The ledger is told `froze` once in a freeze, in the round that first finds the unit frozen. Only a frozen
+  unit calls for a reset, so that comes before any of its own.
 - While a good listing leaves out a known unit, done or not, every known port that it shows as empty
   is chosen for polling. A known unit that's left out counts as listed at the port where it answered.
 - `done` counts from any known unit at any port, and ends its hold. `testing` counts likewise from a
@@ -160,6 +162,8 @@ src/rules.stet has the exact rules.
   NOTES.md defines those, unless that's barred. A rung counts as tried only if it was ordered, whether or
   not it worked, or was skipped as a repeat on the way to a wider one. A unit that moves keeps its
   height, so its new hub may count as tried.
+- A rung stays tried until the unit tests, finishes, is retried or stops being missing. A move can give back
+  only the soft reset and the port cycle, and each only once in that time.
 - Units that fail together call for the nearest hub above them all. Once they've stopped waiting for
   other neighbors to freeze, none of them is reset by itself, and a round orders at most one cycle
   that reaches them. It's of that hub, unless another unit calls for a wider one. But if that hub is
@@ -205,7 +209,8 @@ src/rules.stet has the exact rules.
 - The driver: running its commands, reading their output, and noticing one that couldn't start.
 - Each round: polling every listed unit, remembering the ports, passing on the answers, the orders
   and their results, and that retired units' orders don't take the others' turns.
-- The climb: the boot time, getting from one rung to the next, and giving up.
+- The climb: the boot time, getting from one rung to the next, that a move gives back just the reset that
+  failed, and giving up.
 - Neighbors: that a save which works ends a unit's wait, repeating a save at the same port or a new one,
   how long they stay paused, and resuming.
 - The plan: reading it, noticing any other unit at a missing unit's port, that a missing unit gets no
@@ -221,13 +226,15 @@ serial number.
 The tests play whole nights on simulated racks. A referee that sees only the hardware's side objects
 to any order that the rules didn't call for, puts a floor under each unit's hours, and checks that
 each reset is reported as the hardware took it. Generated nights vary the rack and overlap freezes,
-dead and finished units, renumbering, broken switches and listings that fail or leave units out, and
+dead and finished units, second tests, renumbering, broken switches and listings that fail or leave units out, and
 check that the hours never exceed the true ones. For a lone freeze the resets and the hours are
 checked exactly, and for units that fail together or a dead unit that moves, the resets. Other nights
 have a listing that comes and goes, or fails for good. A night whose listing leaves out units that
 answer has to match the same night with a full listing. Nights with a plan are held to its limits, and
-one whose plan has only typing mistakes has to match the same night with no plan. In nights with
-retries, the referee is told when a row gains `given up` or `retried`, and objects to a retry that
-wasn't due. Scripts run the built program on the pretend rack, on 1,000 units with a plan, with retries
+one whose plan has only typing mistakes has to match the same night with no plan. The referee is
+told when a row gains `froze`, `given up`, `waiting for` or `retried`, and objects to a retry that
+wasn't due. Some nights have a dead unit that never stops moving, or units stuck at `paused`, and some
+end at each point of a round. A night in which a given-up or missing unit's orders are slow has to match,
+for the others, the same night with quick ones. Scripts run the built program on the pretend rack, on 1,000 units with a plan, with retries
 and with neither, with few file descriptors, and with a driver that leaves helpers running. It hasn't
 met real hardware.
