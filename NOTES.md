@@ -81,8 +81,9 @@
   listings or polls have been failing to run for a whole save timeout. Each time that an outage calls
   one off, that limit doubles for the rest of the run. Within the limit, a frozen unit isn't resumed.
 - The night is ending from the signal, or from when `--for` is up, even in the middle of a round. That
-  round's answers still count, but it begins no reset or retry. A reset is ordered once it's logged so, and
-  is then seen through, even if it has yet to start because the ledger is being saved or 64 others are running.
+  round's answers still count, but it begins no reset or retry. A reset is ordered once it's logged so.
+  It's then seen through, even if it has yet to start because the ledger is being saved or 64 others are
+  running.
 - A command that can't be started for lack of file descriptors is tried again, for up to the command
   timeout. A poll that can't be started at all is logged and counts as missed, but nothing on the rack
   is reset in that round.

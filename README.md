@@ -223,18 +223,18 @@ src/rules.stet has the exact rules.
 Whether an order reaches the right unit after ports are renumbered depends on your driver's check of the
 serial number.
 
-The tests play whole nights on simulated racks. A referee that sees only the hardware's side objects
-to any order that the rules didn't call for, puts a floor under each unit's hours, and checks that
-each reset is reported as the hardware took it. Generated nights vary the rack and overlap freezes,
-dead and finished units, second tests, renumbering, broken switches and listings that fail or leave units out, and
-check that the hours never exceed the true ones. For a lone freeze the resets and the hours are
+The tests play whole nights on simulated racks. A referee that sees only the hardware's side objects to
+any order that the rules didn't call for, puts a floor under each unit's hours, and checks that each
+reset is reported as the hardware took it. Generated nights vary the rack and overlap freezes, dead and
+finished units, second tests, renumbering, broken switches and listings that fail or leave units out,
+and check that the hours never exceed the true ones. For a lone freeze the resets and the hours are
 checked exactly, and for units that fail together or a dead unit that moves, the resets. Other nights
 have a listing that comes and goes, or fails for good. A night whose listing leaves out units that
 answer has to match the same night with a full listing. Nights with a plan are held to its limits, and
-one whose plan has only typing mistakes has to match the same night with no plan. The referee is
-told when a row gains `froze`, `given up`, `waiting for` or `retried`, and objects to a retry that
-wasn't due. Some nights have a dead unit that never stops moving, or units stuck at `paused`, and some
-end at each point of a round. A night in which a given-up or missing unit's orders are slow has to match,
-for the others, the same night with quick ones. Scripts run the built program on the pretend rack, on 1,000 units with a plan, with retries
-and with neither, with few file descriptors, and with a driver that leaves helpers running. It hasn't
-met real hardware.
+one whose plan has only typing mistakes has to match the same night with no plan. The referee is told
+when a row gains `froze`, `given up`, `waiting for` or `retried`, and objects to a retry that wasn't
+due. Some nights have a dead unit that never stops moving, or units stuck at `paused`, and some end at
+each point of a round. A night in which a given-up or missing unit's orders are slow has to match, for
+the others, the same night with quick ones. Scripts run the built program on the pretend rack, on 1,000
+units with a plan, with retries and with neither, with few file descriptors, and with a driver that
+leaves helpers running. It hasn't met real hardware.

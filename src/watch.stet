@@ -107,7 +107,7 @@ fn Watch.work_until(edit self, morning: MonotonicTime, keep: fn(Ledger)) {
   }
 }
 
-// It can't see a cancel from inside `tasks.uncanceled`.
+// Call this outside `tasks.uncanceled`, which hides a cancel.
 fn is_ending(morning: MonotonicTime) -> Bool { tasks.is_canceled() or Clock.monotonic() >= morning }
 
 // Credits the last of the test time, and sees through any reset that has begun.
@@ -154,8 +154,8 @@ fn Watch.round(edit self, morning: MonotonicTime, keep: fn(Ledger)) {
 fn Watch.survey(edit self) -> MonotonicTime {
   @next_round = Clock.monotonic() + @schedule.poll_every
 
-  // Outcomes are taken only here, so that a unit is never judged by a listing or a poll that
-  // overlapped its reset.
+  // Outcomes are taken only here, so that no listing or poll that overlapped a unit's reset
+  // counts against it.
   for outcome in queue.drain(outcome_queue) {
     @record(@rack.finish(outcome.order, outcome.has_worked, Clock.monotonic()))
   }
