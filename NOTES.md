@@ -1,20 +1,13 @@
 # Notes
 
-## Open questions
-- **Should a given-up unit be asked to save, if it hasn't been found frozen again since a reset?** Rule 1
-  would ask it, but no hub or strip cycle may wait for a command to a given-up unit. Here it isn't asked,
-  since it has no test to save until it says `testing`. It's polled for that in the round of the cycle.
-- **What should happen to a frozen unit that keeps moving between hubs or strips, faster than its
-  neighbors can save?** Here each move calls off the cycle that was waiting, and the new neighbors are
-  asked. So they can all stay paused until it stays put, against rule 6. Rule 1 forbids not waiting.
-
 ## Rules that must always hold
 1. My unit never loses power for a neighbor's sake until it has saved its place or timed out.
 2. A frozen unit gets the mildest reset that could work, and nothing is reset unless a unit is frozen.
 3. Units that fail together under one hub cause a single hub reset, unless that's barred.
 4. My unit's test time follows its serial number, whatever port it turns up on.
 5. The report never counts time across a missed poll, a pause or a reset.
-6. A unit that's beyond saving doesn't keep its neighbors from testing.
+6. A unit that's beyond saving doesn't keep its neighbors from testing. But rule 1 outranks this one, so a
+   frozen unit that changes hubs faster than its neighbors can save may keep them paused until it stays put.
 7. A unit that answers at a known port is never taken for frozen, or left unasked before a cycle,
    because the listing left it out.
 8. The report never shows a reset that failed as one that worked.
@@ -71,8 +64,8 @@
 - A unit with nothing left to try is given up. It's still polled, and counts again if it comes back.
   One that keeps freezing isn't given up, as long as each climb revives it.
 - No hub or strip cycle waits for a command to a unit that's given up, missing or done, and no cycle
-  waits for one to save. Such a unit is polled even during an order. Once it says `testing`, it's waited
-  for and asked to save like any other.
+  waits for one to save. Such a unit is polled even during an order. It isn't asked to save until it
+  says `testing`, even just after a reset, and is then waited for like any other.
 - A save that fails is asked for again each round, until the save timeout.
 - A neighbor that's off the bus is waited for until the save timeout, and the report shows it as asked.
   If it's back by then, it's sent a save, and has the whole timeout from that moment. So is one that
