@@ -813,3 +813,105 @@ test "nor is a retry that falls due during them" {
     ])
   })
 }
+
+test "units that fail together get their hub's cycle first, and only once" {
+  with_stopped_units("A s/h/1\nB s/h/2\n", () => {
+    steps = "froze, hub cycle, soft reset, port cycle, strip cycle, given up"
+    expect report_of(quick_night("--for 4s"))
+      == stopped_report([("A", "s/h/1", "given up", steps), ("B", "s/h/2", "given up", steps)])
+    expect Exec.calls.filter(call => call[1] == "cycle-hub") == [["rig", "cycle-hub", "s/h"]]
+  })
+}
+
+test "a hub that can't be cycled is passed over for the one above it" {
+  with_stopped_units("A s/h/x/1\n", () => {
+    Exec.register("rig", Script { code: 1 }, ["cycle-hub", "s/h/x"])
+    expect report_of(quick_night("--for 4s")) == """
+      SERIAL  PLACE    VALID HOURS  INTERRUPTIONS  STATE
+      A       s/h/x/1        0.000              1  given up
+
+      SERIAL  INTERRUPTED AT            FOR  WHAT HAPPENED
+      A       2027-01-07 01:00:00  not over  stopped by itself, froze, soft reset, port cycle, hub cycle failed, hub cycle, strip cycle, given up
+
+      """
+  })
+}
+
+test "a dead unit is retried three times, and a restart then climbs its whole ladder again" {
+  with_stopped_units("A s/1\n", () => {
+    climb = "froze, soft reset, port cycle, strip cycle, given up"
+    steps = climb + ", retried, soft reset, port cycle, given up".repeat(3)
+    expect report_of(quick_night("--for 7s --retry-after 100ms"))
+      == stopped_report([("A", "s/1", "given up", steps)])
+    expect report_of(quick_night("--for 3s"))
+      == stopped_report([("A", "s/1", "given up", "{steps}, {climb}")])
+  })
+}
+
+test "a strip is cycled while a missing unit's port on it is still being cycled" {
+  with_stopped_units("A s/1\n", () => {
+    write_file("plan", "M s/9 8 0\n")
+    Exec.register("rig", Script { steps: [:sleep(3s)] }, ["cycle-port", "M"])
+    reviver = start_command(quick_night("--for 4s --plan plan"))
+    wait_for_call("cycle-port s/9 M")
+    wait(2s)
+    expect Exec.calls.has(["rig", "cycle-strip", "s"])
+    expect reviver.wait_for_exit(1m) == 0
+    expect reviver.stdout() == """
+      SERIAL  PLACE  VALID HOURS  INTERRUPTIONS  STATE     NEEDED  RESULT
+      A       s/1          0.000              1  given up       -  unplanned
+      M       s/9          0.000              0  missing    8.000  short by 8.000
+
+      SERIAL  INTERRUPTED AT            FOR  WHAT HAPPENED
+      A       2027-01-07 01:00:00  not over  stopped by itself, froze, soft reset, port cycle, strip cycle, given up
+
+      """
+  })
+}
+
+test "report sorts an old ledger by serial number, and rounds its hours and lengths down" {
+  with_tool(() => {
+    write_file(
+      "night/ledger.json",
+      `{"accounts":{"B":{"place":["s","h","2"],"state":"interrupted","valid_ms":3599,`
+        + `"interruptions":[{"began":"2027-01-07T05:00:00Z",`
+        + `"steps":["asked_to_save","save_timed_out",{"reset_ordered":"hub"}]}]},`
+        + `"A":{"place":["s","h","1"],"state":"done","valid_ms":28799999,"interruptions":[`
+        + `{"began":"2027-01-07T01:00:00Z","ended":"2027-01-07T01:01:15.900Z",`
+        + `"steps":["froze",{"reset":"soft"}]},`
+        + `{"began":"2027-01-07T02:00:00Z","ended":"2027-01-07T02:00:20Z","steps":["stopped"]}]},`
+        + `"C":{"place":["t","1"],"state":"not_started","valid_ms":0,"interruptions":[]}}}`,
+    )
+
+    expect run_command("report night") == CommandResult {
+      stdout: """
+        SERIAL  PLACE  VALID HOURS  INTERRUPTIONS  STATE
+        A       s/h/1        7.999              2  done
+        B       s/h/2        0.000              1  interrupted
+        C       t/1          0.000              0  not started
+
+        SERIAL  INTERRUPTED AT            FOR  WHAT HAPPENED
+        A       2027-01-07 01:00:00     1m15s  froze, soft reset
+        A       2027-01-07 02:00:00       20s  stopped by itself
+        B       2027-01-07 05:00:00  not over  asked to save, save timed out, hub cycle ordered
+
+        """,
+    }
+  })
+}
+
+test "run names the place that's listed twice, and prints no report" {
+  with_rack(() => {
+    script_driver(["list"], "A s/h/1\nB s/h/1\n")
+    night = run_command(quick_night("--for 1s"))
+    expect night.exit_code == 1 and night.stdout == "" and night.stderr.contains("s/h/1")
+  })
+}
+
+test "run says that a ledger which is cut short is damaged, and prints no report" {
+  with_rack(() => {
+    write_file("night/ledger.json", `{"accounts":`)
+    night = run_command(quick_night("--for 1s"))
+    expect night.exit_code == 1 and night.stdout == "" and night.stderr.contains("damaged")
+  })
+}
