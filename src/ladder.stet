@@ -1,10 +1,11 @@
 // Chooses the reset that a frozen unit should get next. Rung 0 of its ladder is a soft reset, rung
 // 1 cycles its port, and each rung after that cycles the next hub up, until the last cycles its
 // strip.
+import ./freeze { Rung, port_rung, soft_rung }
 import ./orders { Switch }
 import ./places { Name, Serial, is_under }
 import ./rules
-import ./unit { Rung, Unit, misses_to_freeze, port_rung, soft_rung }
+import ./unit { Unit, misses_to_freeze }
 
 pub type Remedy = nothing | soft_reset | cycle(Switch) | wait_for(Serial) | give_up
 
@@ -96,7 +97,9 @@ fn first_protected(switch: Switch, units: [Unit]) -> Serial? {
   first
 }
 
-fn is_newly_failing(unit: Unit) -> Bool { unit.is_seen and unit.misses > 0 and unit.is_untreated() }
+fn is_newly_failing(unit: Unit) -> Bool {
+  unit.is_seen and unit.misses > 0 and unit.freeze.is_untreated()
+}
 
 // The names between a place's strip and its port are hubs, and the first is above the rest.
 fn shares_a_hub(unit: Unit, other: Unit) -> Bool {
@@ -144,7 +147,7 @@ fn mildest_rung(unit: Unit, units: [Unit]) -> Rung? {
 fn could_work(unit: Unit, rung: Rung, units: [Unit]) -> Bool {
   claim result == not rules.is_ruled_out(rung, unit, units)
 
-  if unit.tried.has(rung) or unit.has_had_cycle(rung) { return false }
+  if unit.freeze.climb.tried.has(rung) or unit.has_had_cycle(rung) { return false }
   if not unit.is_seen { return rung == port_rung and is_port_empty(unit, units) }
   if unit.is_listed { return true }
 

@@ -54,9 +54,9 @@ pub type Rack {
   claim every method except [plan, hear, greet] {
     every index, unit in @units {
       if (old @units).get(index) is some(before) {
-        identical(unit.cycled, before.cycled)
+        identical(unit.freeze.cycled, before.freeze.cycled)
       } else {
-        unit.cycled.is_empty()
+        unit.freeze.cycled.is_empty()
       }
     }
   }
@@ -64,8 +64,8 @@ pub type Rack {
   // Only `plan`, which orders the resets, can mark one as tried.
   claim every method except [plan] {
     every index, unit in @units {
-      every rung in unit.tried {
-        index < (old @units).size and (old @units)[index].tried.has(rung)
+      every rung in unit.freeze.climb.tried {
+        index < (old @units).size and (old @units)[index].freeze.climb.tried.has(rung)
       }
     }
   }
@@ -74,30 +74,38 @@ pub type Rack {
   // be given back before that, but only once.
   claim every method except [hear, greet, retry] {
     every index, before in old @units {
-      every rung in before.tried {
-        @units[index].tried.has(rung)
-          or (rung <= 1 and @units[index].given_back.has(rung) and not before.given_back.has(rung))
-      } and every rung in before.given_back { @units[index].given_back.has(rung) }
+      every rung in before.freeze.climb.tried {
+        @units[index].freeze.climb.tried.has(rung)
+          or (rung <= 1
+            and @units[index].freeze.climb.given_back.has(rung)
+            and not before.freeze.climb.given_back.has(rung))
+      }
+        and every rung in before.freeze.climb.given_back {
+          @units[index].freeze.climb.given_back.has(rung)
+        }
     }
   }
 
   // Only `plan` can give a unit up, which starts its wait for a retry.
   claim every method except [plan] {
     every index, unit in @units {
-      unit.given_up_at is none or unit.given_up_at == (old @units).get(index)?.given_up_at
+      unit.freeze.standing is not :given_up(_)
+        or unit.freeze.standing == (old @units).get(index)?.freeze.standing
     }
   }
 
   // Only a poll begins or ends the freeze of a unit that has been seen.
   claim every method except [hear, greet] {
     every index, unit in @units {
-      unit.has_frozen == ((old @units).get(index)?.has_frozen else false)
+      unit.freeze.is_noted == ((old @units).get(index)?.freeze.is_noted else false)
     }
   }
 
   // Only a retry or a poll changes how often a unit has been retried.
   claim every method except [retry, hear] {
-    every index, unit in @units { unit.retries == ((old @units).get(index)?.retries else 0) }
+    every index, unit in @units {
+      unit.freeze.retries == ((old @units).get(index)?.freeze.retries else 0)
+    }
   }
 
 // Starts from the units in the ledger, so that one that's off the bus at a restart is still
@@ -134,7 +142,7 @@ pub fn Rack.greet(edit self, listing: Listing?, answers: Map<Serial, Answer>) ->
     } else {
       not @units[index].is_seen
         and @units[index].place == before.place
-        and @units[index].tried == before.tried
+        and @units[index].freeze.climb.tried == before.freeze.climb.tried
     }
   }
 
@@ -355,37 +363,39 @@ pub fn Rack.hear(edit self, answers: Map<Serial, Answer>, now: MonotonicTime) ->
 
   // A poll starts its ladder again only when it's testing or done.
   claim every index, before in old @units {
-    (@units[index].tried == before.tried
-        and @units[index].cycled == before.cycled
-        and @units[index].given_back == before.given_back)
+    (@units[index].freeze.climb.tried == before.freeze.climb.tried
+        and @units[index].freeze.cycled == before.freeze.cycled
+        and @units[index].freeze.climb.given_back == before.freeze.climb.given_back)
       or answers.get(before.serial)?.status is some(:testing | :done)
   }
 
   // That ends its freeze, so it's due no retry, and the next freeze has its own.
   claim every index, before in old @units {
     if answers.get(before.serial)?.status == :done or rules.is_heard_testing(before, answers) {
-      @units[index].given_up_at is none and @units[index].retries == 0
+      rules.given_up_at(@units[index]) is none and @units[index].freeze.retries == 0
     } else {
-      @units[index].given_up_at == before.given_up_at and @units[index].retries == before.retries
+      rules.given_up_at(@units[index]) == rules.given_up_at(before)
+        and @units[index].freeze.retries == before.freeze.retries
     }
   }
 
   // A freeze is noted once, when the unit is first found frozen, and lasts until then.
   claim every index, before in old @units {
-    result.has(before.note(:step(:froze))) == (@units[index].is_frozen() and not before.has_frozen)
+    result.has(before.note(:step(:froze)))
+      == (@units[index].is_frozen() and not before.freeze.is_noted)
   }
 
   claim every index, before in old @units {
     if answers.get(before.serial)?.status == :done or rules.is_heard_testing(before, answers) {
-      not @units[index].has_frozen
+      not @units[index].freeze.is_noted
     } else {
-      @units[index].has_frozen == (before.has_frozen or @units[index].is_frozen())
+      @units[index].freeze.is_noted == (before.freeze.is_noted or @units[index].is_frozen())
     }
   }
 
   // So a unit that has been retried doesn't freeze a second time.
   claim every unit in old @units {
-    unit.retries == 0 or not result.has(unit.note(:step(:froze)))
+    unit.freeze.retries == 0 or not result.has(unit.note(:step(:froze)))
   }
 
   var notes = List<Note>()
@@ -425,9 +435,9 @@ pub fn Rack.retry(edit self, now: MonotonicTime) -> List<Note> {
 
   claim every index, before in old @units {
     if rules.is_due_a_retry(before, @timing.retry_after, now) {
-      @units[index].tried.is_empty()
-        and @units[index].given_up_at is none
-        and @units[index].retries == before.retries + 1
+      @units[index].freeze.climb.tried.is_empty()
+        and rules.given_up_at(@units[index]) is none
+        and @units[index].freeze.retries == before.freeze.retries + 1
     } else {
       identical(@units[index], before)
     }
@@ -576,18 +586,18 @@ pub fn Rack.plan(edit self, now: MonotonicTime, resets: Resets) -> Plan {
   claim every switch in result.cycles {
     switch.kind is :port or any index, before in old @units {
       before.is_frozen()
-        and not before.cycled.has(switch.path)
-        and @units[index].cycled.has(switch.path)
+        and not before.freeze.cycled.has(switch.path)
+        and @units[index].freeze.cycled.has(switch.path)
     }
   }
 
   // A unit in the middle of a freeze can never call for one that it has been through.
   claim every index, before in old @units {
     every switch in result.cycles {
-      if before.has_frozen
+      if before.freeze.is_noted
           and switch.path.size < before.place.size
           and places.is_under(before.place, switch.path) {
-        @units[index].cycled.has(switch.path)
+        @units[index].freeze.cycled.has(switch.path)
       }
     }
   }
@@ -595,8 +605,8 @@ pub fn Rack.plan(edit self, now: MonotonicTime, resets: Resets) -> Plan {
   // It then counts for each unit under it that froze or didn't save, and nothing else does.
   claim every index, before in old @units {
     every path: List<Name> {
-      @units[index].cycled.has(path)
-        == (before.cycled.has(path)
+      @units[index].freeze.cycled.has(path)
+        == (before.freeze.cycled.has(path)
           or (rules.may_be_failing(before)
             and path.size < before.place.size
             and places.is_under(before.place, path)
@@ -608,8 +618,8 @@ pub fn Rack.plan(edit self, now: MonotonicTime, resets: Resets) -> Plan {
   // over, unless the unit was well and had saved for that cycle.
   claim every index, before in old @units {
     every rung: Int {
-      @units[index].tried.has(rung)
-        == (before.tried.has(rung)
+      @units[index].freeze.climb.tried.has(rung)
+        == (before.freeze.climb.tried.has(rung)
           or (rung == 0 and result.requests.has(request_for(:soft_reset, before)))
           or (rules.may_be_failing(before) and any switch in result.cycles {
             places.is_under(before.place, switch.path) and rules.is_climbed(rung, switch, before)
@@ -620,9 +630,10 @@ pub fn Rack.plan(edit self, now: MonotonicTime, resets: Resets) -> Plan {
   // The wait for a retry runs from the round that notes `given up`, and never from before it.
   claim every index, before in old @units {
     if result.notes.has(before.note(:step(:given_up))) {
-      @units[index].given_up_at == now
+      rules.given_up_at(@units[index]) == now
     } else {
-      @units[index].given_up_at is none or @units[index].given_up_at == before.given_up_at
+      rules.given_up_at(@units[index]) is none
+        or rules.given_up_at(@units[index]) == rules.given_up_at(before)
     }
   }
 
@@ -681,7 +692,7 @@ pub fn Rack.plan(edit self, now: MonotonicTime, resets: Resets) -> Plan {
         and before.hold is :free
         and places.is_under(before.place, switch.path)
         and switch.path.size < before.place.size
-        and not before.cycled.has(switch.path)
+        and not before.freeze.cycled.has(switch.path)
     }
   } by {
     if switch.kind is not :port { rules.is_no_repeat(switch, old @units) }

@@ -10,9 +10,13 @@ pub spec fn is_heard_testing(unit: Unit, answers: Map<Serial, Answer>) -> Bool {
     and ((unit.pending is none and unit.hold is :free) or is_retired(unit))
 }
 
+pub spec fn given_up_at(unit: Unit) -> MonotonicTime? {
+  if unit.freeze.standing is :given_up(since) { since } else { none }
+}
+
 // It has finished, is given up or has never been seen.
 pub spec fn is_retired(unit: Unit) -> Bool {
-  unit.is_done or unit.given_up_at is not none or not unit.is_seen
+  unit.is_done or unit.freeze.standing is :given_up(_) or not unit.is_seen
 }
 
 // Nothing is in progress on it, and it has saved, has timed out, or has no test to save. It can
@@ -52,7 +56,9 @@ pub spec fn are_hub_mates(unit: Unit, other: Unit) -> Bool {
 }
 
 // A unit that has been retried was reset before that.
-pub spec fn has_had_no_reset(unit: Unit) -> Bool { unit.tried.is_empty() and unit.retries == 0 }
+pub spec fn has_had_no_reset(unit: Unit) -> Bool {
+  unit.freeze.climb.tried.is_empty() and unit.freeze.retries == 0
+}
 
 // Both have been seen and are frozen under one hub, and neither has been reset for it yet.
 pub spec fn fail_together(unit: Unit, other: Unit) -> Bool {
@@ -125,11 +131,11 @@ pub spec fn rung_of(switch: Switch, unit: Unit) -> Int { unit.place.size + 1 - s
 
 // The rung is a hub or a strip that has been cycled for this unit, wherever the unit was then.
 pub spec fn is_repeat(rung: Int, unit: Unit) -> Bool {
-  2 <= rung <= unit.place.size and unit.cycled.has(unit.place[..unit.place.size + 1 - rung])
+  2 <= rung <= unit.place.size and unit.freeze.cycled.has(unit.place[..unit.place.size + 1 - rung])
 }
 
 // A cycle above it counts as tried. It froze and hasn't tested or finished since, or didn't save.
-pub spec fn may_be_failing(unit: Unit) -> Bool { unit.has_frozen or unit.hold is not :saved }
+pub spec fn may_be_failing(unit: Unit) -> Bool { unit.freeze.is_noted or unit.hold is not :saved }
 
 // The cycle is on this rung, or passes over it as a repeat.
 pub spec fn is_climbed(rung: Int, switch: Switch, unit: Unit) -> Bool {
@@ -147,10 +153,10 @@ pub spec fn is_occupied(unit: Unit, units: [Unit]) -> Bool {
 // has never been seen has only its port.
 pub spec fn is_ruled_out(rung: Int, unit: Unit, units: [Unit]) -> Bool {
   if not unit.is_seen {
-    return rung != 1 or unit.tried.has(1) or is_occupied(unit, units)
+    return rung != 1 or unit.freeze.climb.tried.has(1) or is_occupied(unit, units)
   }
 
-  unit.tried.has(rung)
+  unit.freeze.climb.tried.has(rung)
     or is_repeat(rung, unit)
     or (rung == 0 and not unit.is_listed)
     or (rung == 1
@@ -207,13 +213,13 @@ pub spec fn has_nothing_left(unit: Unit, units: [Unit]) -> Bool {
 
 // It has been given up for the whole of `wait`, is still frozen, and has a retry left.
 pub spec fn is_due_a_retry(unit: Unit, wait: Duration?, now: MonotonicTime) -> Bool {
-  unit.given_up_at is some(since)
+  unit.freeze.standing is :given_up(since)
     and wait is some(whole)
     and since + whole <= now
     and unit.is_seen
     and unit.is_frozen()
     and unit.pending is none
-    and unit.retries < 3
+    and unit.freeze.retries < 3
 }
 
 pub spec fn are_distinct(units: [Unit]) -> Bool {
@@ -282,7 +288,7 @@ pub proof fn is_no_repeat(switch: Switch, units: [Unit]) {
     unit.is_frozen()
       and is_under(unit.place, switch.path)
       and switch.path.size < unit.place.size
-      and not unit.cycled.has(switch.path)
+      and not unit.freeze.cycled.has(switch.path)
   }
 }
 
@@ -290,7 +296,7 @@ pub proof fn is_no_repeat(switch: Switch, units: [Unit]) {
 pub proof fn a_missing_unit_costs_nothing(unit: Unit, switch: Switch, units: [Unit]) {
   require not unit.is_seen, calls_for_cycle(unit, switch, units)
 
-  claim switch.kind is :port and switch.owner == unit.serial and not unit.tried.has(1)
+  claim switch.kind is :port and switch.owner == unit.serial and not unit.freeze.climb.tried.has(1)
   claim every other in units {
     if other.is_seen and is_under(other.place, switch.path) {
       other.is_done and not other.is_listed

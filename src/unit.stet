@@ -1,4 +1,5 @@
 // What the reviver knows about one unit, and how that changes with each poll and order.
+import ./freeze { Freeze, Rung, port_rung, soft_rung }
 import ./ledger { News, Note, State }
 import ./orders { Order, Request, Switch, Verb }
 import ./places { Name, Place, Serial }
@@ -6,15 +7,6 @@ import ./rules
 
 // A unit is frozen once it has missed this many polls in a row.
 pub const misses_to_freeze = 3
-
-// One freeze gets this many retries at most in a run.
-const max_retries = 3
-
-// How far up the ladder a reset is.
-pub type Rung = Int
-
-pub const soft_rung = 0
-pub const port_rung = 1
 
 pub data Timing {
   boot_time: Duration,  // After a reset, missed polls are forgiven for this long.
@@ -46,8 +38,6 @@ pub type Unit {
   // Once its test is over, it may be unplugged or switched off.
   pub readonly is_done: Bool = false,
   pub readonly misses: Int = 0,
-  // Whether it froze, and hasn't tested or finished since. A reset clears its misses, but not this.
-  pub readonly has_frozen: Bool = false,
   // What it said to each poll so far, or none for no answer.
   pub readonly polls: ProofOnly<List<Status?>> = proof_only([]),
   // When it last said that it was testing, if nothing has cast doubt on that since.
@@ -59,15 +49,7 @@ pub type Unit {
   pub readonly hold: Hold = :free,
   // Whether it has left the port that its saves went to, in this hold.
   pub readonly has_strayed: Bool = false,
-  // The rungs that it has climbed since it last tested or was retried. They stay the same if it
-  // moves.
-  pub readonly tried: Set<Rung> = Set(),
-  // The hubs and strips that were cycled for this freeze, which a move may put on other rungs.
-  pub readonly cycled: Set<List<Name>> = Set(),
-  // Its latest reset, if that failed, and the port that it was sent to.
-  refused: (Rung, List<Name>)? = none,
-  // The rungs that a move has given back to it in this climb, since they had been refused.
-  pub readonly given_back: Set<Rung> = Set(),
+  pub readonly freeze: Freeze = Freeze(),
   // Whether it has been held or reset, and has yet to be seen either testing or frozen.
   pub readonly is_disturbed: Bool = false,
   booting_until: MonotonicTime = MonotonicTime.distant_past(),
@@ -75,36 +57,24 @@ pub type Unit {
   resume_at: Place? = none,
   // Whether it has said `paused` since it last tested or was reset.
   has_paused: Bool = false,
-  // When it was given up, if it still is.
-  pub readonly given_up_at: MonotonicTime? = none,
-  // How often this freeze has been retried.
-  pub readonly retries: Int = 0,
   // Whether it's short of its hours, and may be put through no more cycles for others.
   pub readonly is_at_limit: Bool = false,
-  // Whether it's frozen, and has been noted as waiting for a protected unit.
-  is_barred: Bool = false,
 }
   // Its misses are real polls, in a row.
   claim has_missed(@polls, @misses)
   claim if @misses >= misses_to_freeze { not @is_done and @hold is :free }
 
   // Nothing is done about a freeze that hasn't been noted.
-  claim @has_frozen or (@misses < misses_to_freeze and @retries == 0)
-  claim @is_seen or @retries == 0
+  claim @freeze.is_noted or (@misses < misses_to_freeze and @freeze.retries == 0)
+  claim @is_seen or @freeze.retries == 0
 
   // Its time runs only while it's left alone, after an answer of `testing`.
   claim if @testing_at is not none {
     @polls.size > 0 and @polls[@polls.size - 1] == :testing and @pending is none and @hold is :free
   }
 
-  claim @cycled.is_empty() or @retries > 0 or any rung in @tried { rung > port_rung }
-  claim if @refused is some((rung, _)) { rung <= port_rung }
   claim if @pending is some(:request(request)) { request.serial == @serial }
   claim if @overtaken is some(:request(request)) { request.serial == @serial }
-
-  // A unit that's waiting isn't given up, so it's due no retry.
-  claim not @is_barred or @given_up_at is none
-  claim 0 <= @retries <= 3
 
 // Whether the last `count` polls all showed no progress.
 pub spec fn has_missed(polls: [Status?], count: Int) -> Bool {
@@ -128,15 +98,14 @@ pub fn Unit.is_frozen(self) -> Bool {
   @misses >= misses_to_freeze
 }
 
-// Whether it has had no reset since it last tested. A retry doesn't make its freeze a new one.
-pub fn Unit.is_untreated(self) -> Bool { @tried.is_empty() and @retries == 0 }
-
 // Whether it's left to run its test. If not, no poll counts against it or earns it time.
 pub fn Unit.is_free(self) -> Bool { @pending is none and @hold is :free }
 
 // Whether it has finished, is given up or has never been seen, so that no cycle need wait for it.
 // It's then polled even during an order, in case it starts testing.
-pub fn Unit.is_retired(self) -> Bool { @is_done or @given_up_at is not none or not @is_seen }
+pub fn Unit.is_retired(self) -> Bool {
+  @is_done or @freeze.standing is :given_up(_) or not @is_seen
+}
 
 pub fn Unit.is_polled(self) -> Bool { @pending is none or @is_retired() }
 
@@ -147,7 +116,7 @@ pub fn Unit.path_at(self, rung: Rung) -> [Name] { @place[..@place.size + 1 - run
 pub fn Unit.has_had_cycle(self, rung: Rung) -> Bool {
   claim result == rules.is_repeat(rung, self)
 
-  port_rung < rung <= @place.size and @cycled.has(@path_at(rung))
+  port_rung < rung <= @place.size and @freeze.cycled.has(@path_at(rung))
 }
 
 // Whether it has a test in progress, as far as anyone knows.
@@ -176,20 +145,14 @@ pub fn Unit.may_lose_power(self, switch: Switch, now: MonotonicTime) -> Bool {
 pub fn Unit.note(self, news: News) -> Note { Note { serial: @serial, news } }
 
 // Takes in its first sign of life. It may have only just been plugged in, so nothing that happened
-// while it was missing counts against it.
+// while it was missing counts against it. But it may still be booting from a cycle.
 pub fn Unit.greet(edit self, place: Place) {
   proved require not @is_seen
 
   @is_seen = true
   @occupant = none
   @place = place
-  @misses = 0
-  @has_frozen = false
-  @tried.clear()
-  @cycled.clear()
-  @refused = none
-  @given_back.clear()
-  @given_up_at = none
+  @end_freeze()
 }
 
 pub fn Unit.set_occupant(edit self, serial: Serial?) { @occupant = serial }
@@ -205,13 +168,7 @@ pub fn Unit.locate(edit self, listed_at: Place?) {
 
   @is_listed = listed_at is not none
   @place = listed_at else return
-
-  // A reset that was refused at a port which the unit had left may yet work at its new one. That's
-  // only once in a climb, or a unit that keeps moving would never get past a reset that fails.
-  if @refused is some((rung, port)) and port != @place {
-    if @tried.has(rung) and @given_back.add(rung) { @tried.swap_remove(rung) }
-    @refused = none
-  }
+  @freeze.move_to(@place)
 }
 
 // Takes in the result of a poll, which is none if the unit didn't answer.
@@ -288,24 +245,22 @@ fn Unit.hear_paused(edit self, place: Place, now: MonotonicTime) -> News? {
   if @has_paused { return @miss(now) }
   @has_paused = true
   @misses = 0
-  @is_barred = false
+  _ = @freeze.end_wait()
   :paused
 }
 
+// Takes in that it's testing or done, so that nothing from before counts against it or excuses it.
 fn Unit.recover(edit self, is_done: Bool) {
-  @misses = 0
-  @has_frozen = false
+  @end_freeze()
   @is_done = is_done
-  @tried.clear()
-  @cycled.clear()
-  @refused = none
-  @given_back.clear()
   @is_disturbed = false
   @booting_until = MonotonicTime.distant_past()
   @has_paused = false
-  @given_up_at = none
-  @retries = 0
-  @is_barred = false
+}
+
+fn Unit.end_freeze(edit self) {
+  @misses = 0
+  @freeze = Freeze()
 }
 
 fn Unit.miss(edit self, now: MonotonicTime) -> News? {
@@ -315,7 +270,7 @@ fn Unit.miss(edit self, now: MonotonicTime) -> News? {
   @misses += 1
   if @misses < misses_to_freeze { return none }
   @is_disturbed = false
-  if replace(edit @has_frozen, true) { none } else { :step(:froze) }
+  if @freeze.note() { :step(:froze) } else { none }
 }
 
 // Returns a request to carry on with its test, if its latest poll called for one.
@@ -325,8 +280,8 @@ pub fn Unit.begin_resume(edit self) -> Request? {
 }
 
 pub fn Unit.begin_soft_reset(edit self) -> Request {
-  @tried.add(soft_rung)
-  @start_afresh()
+  @freeze.mark_tried(soft_rung)
+  @begin_reset()
   @begin_request(:soft_reset, @place)
 }
 
@@ -364,78 +319,63 @@ pub fn Unit.release(edit self) { @hold = :free }
 pub fn Unit.begin_cycle(edit self, switch: Switch) {
   // A unit that froze is still failing, even if it saved, and one that didn't save may be. So this
   // cycle is its own as well, which keeps the units under one switch from calling for it in turn.
-  if @has_frozen or @hold is not :saved { @climb_to(@place.size + 1 - switch.path.size) }
+  if @freeze.is_noted or @hold is not :saved { @climb_to(@place.size + 1 - switch.path.size) }
   @hold = :free
-  @start_afresh()
+  @begin_reset()
   @begin(:cycle(switch))
 }
 
 // The rungs that it skipped are behind it too, or it would go back down if a hub were renamed.
 fn Unit.climb_to(edit self, rung: Rung) {
   claim every other: Rung {
-    @tried.has(other)
-      == ((old @tried).has(other)
+    @freeze.climb.tried.has(other)
+      == ((old @freeze.climb.tried).has(other)
         or other == rung
         or (other < rung and rules.is_repeat(other, old self)))
   }
 
   claim every path: List<Name> {
-    @cycled.has(path)
-      == ((old @cycled).has(path) or (rung > 1 and path == @place[..@place.size + 1 - rung]))
+    @freeze.cycled.has(path)
+      == ((old @freeze.cycled).has(path) or (rung > 1 and path == @place[..@place.size + 1 - rung]))
   }
 
   for lower in port_rung..rung {
     invariant every other: Rung {
-      @tried.has(other)
-        == ((old @tried).has(other) or (other < lower and rules.is_repeat(other, old self)))
+      @freeze.climb.tried.has(other)
+        == ((old @freeze.climb.tried).has(other)
+          or (other < lower and rules.is_repeat(other, old self)))
     }
 
-    if @has_had_cycle(lower) { @tried.add(lower) }
+    if @has_had_cycle(lower) { @freeze.mark_tried(lower) }
   }
 
-  @tried.add(rung)
-  if rung > port_rung { @cycled.add(copy @path_at(rung)) }
+  @freeze.mark_cycled(rung, copy @path_at(rung))
 }
 
 // Returns false if it had been given up already.
-pub fn Unit.give_up(edit self, now: MonotonicTime) -> Bool {
-  @is_barred = false
-  if @given_up_at is not none { return false }
-  @given_up_at = now
-  true
-}
+pub fn Unit.give_up(edit self, now: MonotonicTime) -> Bool { @freeze.give_up(now) }
 
-// Starts its climb again, if that's due. It keeps `cycled`, since one freeze never has the same hub
-// or strip cycled twice.
+// Starts its climb again, if that's due.
 pub fn Unit.retry(edit self, now: MonotonicTime, timing: Timing) -> Bool {
   claim result == rules.is_due_a_retry(old self, timing.retry_after, now)
 
-  (some(since), some(wait)) = (@given_up_at, timing.retry_after) else return false
-  if now < since + wait or @retries >= max_retries { return false }
+  wait = timing.retry_after else return false
   if not @is_seen or not @is_frozen() or @pending is not none { return false }
-  @retries += 1
-  @given_up_at = none
-  @tried.clear()
-  @given_back.clear()
-  true
+  @freeze.retry(now, wait)
 }
 
 // Returns false if it was waiting already.
-pub fn Unit.begin_wait(edit self) -> Bool {
-  @given_up_at = none
-  not replace(edit @is_barred, true)
-}
+pub fn Unit.begin_wait(edit self) -> Bool { @freeze.begin_wait() }
 
 // Returns false if it wasn't waiting.
-pub fn Unit.end_wait(edit self) -> Bool { replace(edit @is_barred, false) }
+pub fn Unit.end_wait(edit self) -> Bool { @freeze.end_wait() }
 
-// What it said before a reset says nothing about it afterward. But one that has never been seen
-// stays frozen, so that no cycle waits for a unit that may not exist.
-fn Unit.start_afresh(edit self) {
-  @refused = none
+// Its freeze goes on, but what it said before a reset says nothing about it afterward. One that has
+// never been seen stays frozen, so that no cycle waits for a unit that may not exist.
+fn Unit.begin_reset(edit self) {
+  @freeze.begin_reset()
   if @is_seen { @misses = 0 }
   @has_paused = false
-  @is_barred = false
   if not @is_done { @is_disturbed = true }
 }
 
@@ -491,7 +431,7 @@ pub fn Unit.finish(
     :request(Request { verb: :soft_reset, .. }) | :cycle(_) => {
       @booting_until = now + timing.boot_time
       if not has_worked and order.port() is some(port) {
-        @refused = (if order is :cycle(_) { port_rung } else { soft_rung }, port)
+        @freeze.mark_refused(if order is :cycle(_) { port_rung } else { soft_rung }, port)
       }
     }
   }

@@ -32,7 +32,7 @@ spec fn follows(
   if after.serial != before.serial or after.place != before.place { return false }
   if after.is_listed != before.is_listed or after.is_seen != before.is_seen { return false }
   if after.polls != before.polls or after.is_done != before.is_done { return false }
-  if not identical(after.given_back, before.given_back) { return false }
+  if not identical(after.freeze.climb.given_back, before.freeze.climb.given_back) { return false }
   if after.is_free() and after.testing_at != before.testing_at { return false }
   if rules.is_under_any(before, decision.cycles) {
     is_cycled(before, after, decision.cycles)
@@ -62,11 +62,13 @@ spec fn is_cycled(before: Unit, after: Unit, cycles: [Switch]) -> Bool {
 
 spec fn has_climbed(before: Unit, after: Unit, switch: Switch) -> Bool {
   every rung: Int {
-    after.tried.has(rung) == (before.tried.has(rung) or rules.is_climbed(rung, switch, before))
+    after.freeze.climb.tried.has(rung)
+      == (before.freeze.climb.tried.has(rung) or rules.is_climbed(rung, switch, before))
   }
     and every path: List<Name> {
-      after.cycled.has(path)
-        == (before.cycled.has(path) or (path == switch.path and path.size < before.place.size))
+      after.freeze.cycled.has(path)
+        == (before.freeze.cycled.has(path)
+          or (path == switch.path and path.size < before.place.size))
     }
 }
 
@@ -87,15 +89,15 @@ spec fn is_sent(verb: Verb, unit: Unit) -> Bool {
 }
 
 spec fn is_marked(before: Unit, after: Unit, marked: Int?) -> Bool {
-  identical(after.cycled, before.cycled) and every rung: Int {
-    after.tried.has(rung) == (before.tried.has(rung) or rung == marked)
+  identical(after.freeze.cycled, before.freeze.cycled) and every rung: Int {
+    after.freeze.climb.tried.has(rung) == (before.freeze.climb.tried.has(rung) or rung == marked)
   }
 }
 
 spec fn is_dated(before: Unit, after: Unit, notes: [Note], now: MonotonicTime) -> Bool {
   if notes.has(before.note(:step(:given_up))) {
-    after.given_up_at == now
+    rules.given_up_at(after) == now
   } else {
-    after.given_up_at is none or after.given_up_at == before.given_up_at
+    rules.given_up_at(after) is none or rules.given_up_at(after) == rules.given_up_at(before)
   }
 }
