@@ -59,8 +59,7 @@ fn remedy(unit: Unit, units: [Unit]) -> Remedy {
 
   claim is_right(result, unit, units)
 
-  // A unit that has never been seen stays frozen through a cycle, but is still given time to boot.
-  if not unit.is_frozen() or (not unit.is_seen and unit.is_disturbed) { return :nothing }
+  if not unit.is_frozen() or unit.awaited is :boot { return :nothing }
   if is_newly_failing(unit) {
     fellows = units.filter(other => is_newly_failing(other) and shares_a_hub(unit, other))
     if should_wait_for(fellows, unit) { return :nothing }

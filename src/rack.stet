@@ -119,7 +119,7 @@ pub fn Rack.new(night: Ledger, timing: Timing) -> Rack {
 }
 
 // Whether the reviver could stop now, and leave no unit paused or powered off on its account.
-pub fn Rack.is_settled(self) -> Bool { not @units.any(unit => unit.is_disturbed) }
+pub fn Rack.is_settled(self) -> Bool { @units.all(unit => unit.is_settled()) }
 
 // Whether any unit is being held for a cycle.
 pub fn Rack.is_waiting(self) -> Bool { @units.any(unit => unit.hold is not :free) }
@@ -445,7 +445,7 @@ pub fn Rack.retry(edit self, now: MonotonicTime) -> List<Note> {
 
   // Nobody is retried unasked, and no retry by itself keeps the night from ending.
   claim if @timing.retry_after is none { result == [] and identical(@units, old @units) }
-  claim every index, before in old @units { @units[index].is_disturbed == before.is_disturbed }
+  claim every index, before in old @units { @units[index].awaited == before.awaited }
 
   var notes = List<Note>()
   for index, edit unit in @units {

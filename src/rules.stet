@@ -79,7 +79,7 @@ pub spec fn has_company(unit: Unit, units: [Unit]) -> Bool {
 // which it does for up to two rounds before its first reset. One that has never been seen waits for
 // nobody, but may be booting.
 pub spec fn is_due(unit: Unit, units: [Unit]) -> Bool {
-  if not unit.is_seen { return unit.is_frozen() and not unit.is_disturbed }
+  if not unit.is_seen { return unit.is_frozen() and unit.awaited is not :boot }
   unit.is_frozen()
     and not (has_had_no_reset(unit) and unit.misses < 5 and any other in units {
       are_hub_mates(unit, other)

@@ -26,39 +26,50 @@ pub type Hold =
   | saving(deadline: MonotonicTime)
   | saved
 
+// What the reviver has yet to see, after it has held or reset a unit.
+pub type Awaited =
+  | nothing
+  | comeback  // that it's testing, frozen or done
+  | boot      // that a missing unit, which stays frozen through a cycle, has had time to boot
+  | result    // how the order ends during which it finished, since its row needs that
+
 pub type Unit {
   pub readonly serial: Serial,
+
   // Where it was last listed. Another unit may be there now, unless `is_listed`.
   pub readonly place: Place,
   pub readonly is_listed: Bool = true,
   // Whether it has ever been listed or answered. If not, `place` is only where the plan expects it.
   pub readonly is_seen: Bool = true,
-  // Until then, the last unit that was seen there, until the port is known to be empty.
+  // Until it's seen, the last unit that was at its port, unless the port is known to be empty.
   pub readonly occupant: Serial? = none,
-  // Once its test is over, it may be unplugged or switched off.
-  pub readonly is_done: Bool = false,
-  pub readonly misses: Int = 0,
+
   // What it said to each poll so far, or none for no answer.
   pub readonly polls: ProofOnly<List<Status?>> = proof_only([]),
+  pub readonly misses: Int = 0,
+  // Once its test is over, it may be unplugged or switched off.
+  pub readonly is_done: Bool = false,
   // When it last said that it was testing, if nothing has cast doubt on that since.
   pub readonly testing_at: MonotonicTime? = none,
+  // Whether it has said `paused` since it last tested or was reset.
+  has_paused: Bool = false,
+  // Where it has just said `paused`. That isn't its `place` if the listing is out of date.
+  resume_at: Place? = none,
+
   // The order that's being carried out on it.
   pub readonly pending: Order? = none,
   // An earlier one that's still in progress, since a hub's or a strip's cycle didn't wait for it.
   pub readonly overtaken: Order? = none,
+  pub readonly awaited: Awaited = :nothing,
+  booting_until: MonotonicTime = MonotonicTime.distant_past(),
+
   pub readonly hold: Hold = :free,
   // Whether it has left the port that its saves went to, in this hold.
   pub readonly has_strayed: Bool = false,
-  pub readonly freeze: Freeze = Freeze(),
-  // Whether it has been held or reset, and has yet to be seen either testing or frozen.
-  pub readonly is_disturbed: Bool = false,
-  booting_until: MonotonicTime = MonotonicTime.distant_past(),
-  // Where it has just said `paused`. That isn't its `place` if the listing is out of date.
-  resume_at: Place? = none,
-  // Whether it has said `paused` since it last tested or was reset.
-  has_paused: Bool = false,
   // Whether it's short of its hours, and may be put through no more cycles for others.
   pub readonly is_at_limit: Bool = false,
+
+  pub readonly freeze: Freeze = Freeze(),
 }
   // Its misses are real polls, in a row.
   claim has_missed(@polls, @misses)
@@ -75,6 +86,9 @@ pub type Unit {
 
   claim if @pending is some(:request(request)) { request.serial == @serial }
   claim if @overtaken is some(:request(request)) { request.serial == @serial }
+
+  claim if @awaited is :boot { not @is_seen }
+  claim if @awaited is not :nothing { (@awaited is :result) == @is_done }
 
 // Whether the last `count` polls all showed no progress.
 pub spec fn has_missed(polls: [Status?], count: Int) -> Bool {
@@ -106,6 +120,9 @@ pub fn Unit.is_free(self) -> Bool { @pending is none and @hold is :free }
 pub fn Unit.is_retired(self) -> Bool {
   @is_done or @freeze.standing is :given_up(_) or not @is_seen
 }
+
+// Whether the night could end, and leave it neither paused nor powered off by the reviver.
+pub fn Unit.is_settled(self) -> Bool { @awaited is :nothing }
 
 pub fn Unit.is_polled(self) -> Bool { @pending is none or @is_retired() }
 
@@ -149,6 +166,7 @@ pub fn Unit.note(self, news: News) -> Note { Note { serial: @serial, news } }
 pub fn Unit.greet(edit self, place: Place) {
   proved require not @is_seen
 
+  if @awaited is :boot { @awaited = :comeback }
   @is_seen = true
   @occupant = none
   @place = place
@@ -199,7 +217,12 @@ pub fn Unit.hear(edit self, answer: Answer?, now: MonotonicTime) -> News? {
 
   since = @testing_at.take()
   @resume_at = none
-  if answer?.status is some(:testing | :done) { @recover(is_done: answer?.status == :done) }
+  if answer?.status is some(:testing | :done) {
+    @recover()
+    @is_done = answer?.status == :done
+    @awaited = :nothing
+  }
+
   @polls = proof_only(@polls + [answer?.status])
   Answer { status, at, place } = answer else return @miss(now)
   match status {
@@ -217,10 +240,10 @@ pub fn Unit.hear(edit self, answer: Answer?, now: MonotonicTime) -> News? {
 pub fn Unit.hear_done(edit self) {
   claim @is_done and @hold is :free and @polls == old @polls + [Status.done]
 
-  is_disturbed = @is_disturbed and @pending is not none
+  @recover()
+  @is_done = true
+  @awaited = if @awaited is :nothing or @pending is none { :nothing } else { :result }
   @hold = :free
-  @recover(is_done: true)
-  @is_disturbed = is_disturbed
   @polls = proof_only(@polls + [Status.done])
   @testing_at = none
 }
@@ -230,8 +253,9 @@ pub fn Unit.hear_done(edit self) {
 pub fn Unit.hear_testing_again(edit self) {
   claim not @is_done and @polls == old @polls + [Status.testing]
 
-  @recover(is_done: false)
-  @is_disturbed = true
+  @recover()
+  @is_done = false
+  @awaited = :comeback
   @polls = proof_only(@polls + [Status.testing])
 }
 
@@ -250,10 +274,8 @@ fn Unit.hear_paused(edit self, place: Place, now: MonotonicTime) -> News? {
 }
 
 // Takes in that it's testing or done, so that nothing from before counts against it or excuses it.
-fn Unit.recover(edit self, is_done: Bool) {
+fn Unit.recover(edit self) {
   @end_freeze()
-  @is_done = is_done
-  @is_disturbed = false
   @booting_until = MonotonicTime.distant_past()
   @has_paused = false
 }
@@ -269,7 +291,7 @@ fn Unit.miss(edit self, now: MonotonicTime) -> News? {
   if @is_done or now < @booting_until { return none }
   @misses += 1
   if @misses < misses_to_freeze { return none }
-  @is_disturbed = false
+  @awaited = :nothing
   if @freeze.note() { :step(:froze) } else { none }
 }
 
@@ -296,7 +318,7 @@ pub fn Unit.begin_hold(edit self, now: MonotonicTime, timing: Timing) -> Bool {
   @has_strayed = false
   @testing_at = none
   @has_paused = false
-  @is_disturbed = true
+  @awaited = :comeback
   true
 }
 
@@ -376,7 +398,9 @@ fn Unit.begin_reset(edit self) {
   @freeze.begin_reset()
   if @is_seen { @misses = 0 }
   @has_paused = false
-  if not @is_done { @is_disturbed = true }
+  if not @is_done {
+    @awaited = if @is_seen { :comeback } else { :boot }
+  }
 }
 
 fn Unit.begin_request(edit self, verb: Verb, place: Place) -> Request {
@@ -394,6 +418,13 @@ fn Unit.begin(edit self, order: Order) {
   @overtaken = replace(edit @pending, order)
   @testing_at = none
   @resume_at = none
+}
+
+// Of two orders, either may end first. Whichever is left becomes `pending`, so that the unit is
+// busy until both are over.
+fn Unit.end(edit self, order: Order) {
+  if @pending == order { @pending = @overtaken }
+  @overtaken = none
 }
 
 // Takes in the end of one of its orders. A reset that failed counts as tried, because many hubs
@@ -418,8 +449,7 @@ pub fn Unit.finish(
     result == :step(if has_worked { :reset(reset) } else { :reset_failed(reset) })
   }
 
-  earlier = @overtaken.take()
-  if @pending == order { @pending = earlier }
+  @end(order)
   match order {
     :request(Request { verb: :resume, .. }) => {}
     // Its hold is over if it has finished meanwhile, even if it has begun another test.
@@ -436,9 +466,9 @@ pub fn Unit.finish(
     }
   }
 
-  // If it finished while the order was in progress, its row still needs the result.
-  if @is_done and not @is_disturbed { return none }
-  if @is_done and @pending is none { @is_disturbed = false }
+  // A finished unit's row has no use for a result, unless it finished during an order.
+  if @is_done and @awaited is not :result { return none }
+  if @is_done and @pending is none { @awaited = :nothing }
   reset = try order.reset()
   :step(if has_worked { :reset(reset) } else { :reset_failed(reset) })
 }
