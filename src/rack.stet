@@ -43,15 +43,15 @@ pub type Rack {
     }
   }
 
-  // Only `plan`, which sends the saves, can start or move a timeout.
-  claim every method except [plan, finish, locate] {
+  // Only `decide`, which sends the saves, can start or move a timeout.
+  claim every method except [decide, finish, locate] {
     every index, unit in @units {
       unit.hold == (old @units).get(index)?.hold or unit.hold is :free
     }
   }
 
   // What's been cycled for a unit changes only with an order or a poll, and never with a move.
-  claim every method except [plan, hear, greet] {
+  claim every method except [decide, hear, greet] {
     every index, unit in @units {
       if (old @units).get(index) is some(before) {
         identical(unit.freeze.cycled, before.freeze.cycled)
@@ -61,8 +61,8 @@ pub type Rack {
     }
   }
 
-  // Only `plan`, which orders the resets, can mark one as tried.
-  claim every method except [plan] {
+  // Only `decide`, which orders the resets, can mark one as tried.
+  claim every method except [decide] {
     every index, unit in @units {
       every rung in unit.freeze.climb.tried {
         index < (old @units).size and (old @units)[index].freeze.climb.tried.has(rung)
@@ -86,8 +86,8 @@ pub type Rack {
     }
   }
 
-  // Only `plan` can give a unit up, which starts its wait for a retry.
-  claim every method except [plan] {
+  // Only `decide` can give a unit up, which starts its wait for a retry.
+  claim every method except [decide] {
     every index, unit in @units {
       unit.freeze.standing is not :given_up(_)
         or unit.freeze.standing == (old @units).get(index)?.freeze.standing
@@ -122,7 +122,7 @@ pub fn Rack.new(night: Ledger, timing: Timing) -> Rack {
 pub fn Rack.is_settled(self) -> Bool { @units.all(unit => unit.is_settled()) }
 
 // Whether any unit is being held for a cycle.
-pub fn Rack.is_waiting(self) -> Bool { @units.any(unit => unit.hold is not :free) }
+pub fn Rack.is_holding(self) -> Bool { @units.any(unit => unit.hold is not :free) }
 
 pub fn Rack.retired(self) -> Set<Serial> {
   Set.of(@units.filter(unit => unit.is_retired()).map(unit => copy unit.serial))
@@ -199,7 +199,7 @@ pub fn Rack.locate(edit self, listing: Listing) -> List<Note> {
       and @units[index].testing_at == before.testing_at
   }
 
-  // No listing starts a timeout or counts as a save. But the first time that a unit is missing from
+  // No listing starts a timeout or counts as a save. But the first time that a unit is gone from
   // the port that its saves went to, it can no longer time out on the bus without another.
   claim every index, unit in @units {
     unit.hold
@@ -419,7 +419,7 @@ pub fn Rack.hear(edit self, answers: Map<Serial, Answer>, now: MonotonicTime) ->
   notes
 }
 
-// Takes in which units have reached their limits, before `plan` decides anything.
+// Takes in which units have reached their limits, before `decide` decides anything.
 pub fn Rack.apply_limits(edit self, night: Ledger) {
   claim every unit in @units { unit.is_at_limit == night.is_at_limit(unit.serial) }
 
@@ -465,9 +465,9 @@ pub fn Rack.retry(edit self, now: MonotonicTime) -> List<Note> {
 pub type Resets = allowed | postponed | called_off
 
 // The orders to start now, and what they mean for the ledger.
-pub data Plan { cycles: List<Switch>, requests: List<Request> = [], notes: List<Note> = [] }
+pub data Batch { cycles: List<Switch>, requests: List<Request> = [], notes: List<Note> = [] }
 
-pub fn Plan.orders(self) -> List<Order> {
+pub fn Batch.orders(self) -> List<Order> {
   // What's claimed of the cycles and the requests holds for the orders too.
   claim result.size == @cycles.size + @requests.size
   claim every index, switch in @cycles { result[index] == :cycle(switch) }
@@ -483,7 +483,7 @@ spec fn request_for(verb: Verb, unit: Unit) -> Request {
 // Decides what to do after a round of polls. Each order has to be reported to `finish` when it
 // ends. The cycles that are wanted are worked out afresh each time, so one that's still waiting for
 // saves is called off if its unit recovers, and takes in any neighbor that has just turned up.
-pub fn Rack.plan(edit self, now: MonotonicTime, resets: Resets) -> Plan {
+pub fn Rack.decide(edit self, now: MonotonicTime, resets: Resets) -> Batch {
   // A cycle waits until every unit that it affects has saved or timed out, or has nothing to save.
   claim every switch in result.cycles { rules.are_ready_for(switch, old @units, now) }
 
@@ -646,7 +646,7 @@ pub fn Rack.plan(edit self, now: MonotonicTime, resets: Resets) -> Plan {
       == rules.is_cycled_for_others(unit, result.cycles)
   }
 
-  // A plan earns nobody any time, and no time runs across a cycle, a save or a soft reset.
+  // A batch earns nobody any time, and no time runs across a cycle, a save or a soft reset.
   claim every note in result.notes { note.news is :step(_) | :bar_lifted | :cycled_for_others }
   claim every index, before in old @units {
     if rules.is_under_any(before, result.cycles)
@@ -703,7 +703,7 @@ pub fn Rack.plan(edit self, now: MonotonicTime, resets: Resets) -> Plan {
       == (before.pending is none and is_sent(:soft_reset, @units[index]))
   }
 
-  Plan { cycles: decision.cycles, requests: actions.requests, notes: actions.notes + counts }
+  Batch { cycles: decision.cycles, requests: actions.requests, notes: actions.notes + counts }
 }
 
 // `wanted` has the cycles that can start now, and those that are waiting for saves.

@@ -86,7 +86,7 @@ pub fn judge(rounds: [Round], timing: Timing, plan: NightPlan = Map()) -> Verdic
   for round in rounds {
     time = round.at - rounds[0].at
     if round.listing is some(listing)
-        and not verdict.has_looked_for_the_missing(listing, round.polled) {
+        and not verdict.has_looked_for_the_unlisted(listing, round.polled) {
       verdict.fouls.push(Foul { what: "an empty port at {time}", why: "it wasn't polled" })
     }
 
@@ -123,7 +123,7 @@ pub fn judge(rounds: [Round], timing: Timing, plan: NightPlan = Map()) -> Verdic
   verdict
 }
 
-fn Verdict.has_looked_for_the_missing(self, listing: Listing, polled: [Place]) -> Bool {
+fn Verdict.has_looked_for_the_unlisted(self, listing: Listing, polled: [Place]) -> Bool {
   has_all = @missing.all((serial, _) => listing.has(serial))
     and @records.all((serial, _) => listing.has(serial))
   has_all or @ports.all(port => polled.has(port) or listing.any((_, place) => place == port))

@@ -304,7 +304,7 @@ pub proof fn a_missing_unit_costs_nothing(unit: Unit, switch: Switch, units: [Un
   }
 }
 
-// The spec's own rule, as it follows from what `Rack.plan` claims of its `cycles`.
+// The spec's own rule, as it follows from what `Rack.decide` claims of its `cycles`.
 pub proof fn a_group_causes_one_cycle(unit: Unit, hub: Switch, cycles: [Switch], units: [Unit]) {
   require units.has(unit), goes_to_hub(unit, units), calls_for_cycle(unit, hub, units)
   require are_apart(cycles), every cycle in cycles { is_wanted(cycle, units) }

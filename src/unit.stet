@@ -136,8 +136,8 @@ pub fn Unit.has_had_cycle(self, rung: Rung) -> Bool {
   port_rung < rung <= @place.size and @freeze.cycled.has(@path_at(rung))
 }
 
-// Whether it has a test in progress, as far as anyone knows.
-pub fn Unit.has_place_to_save(self) -> Bool { not @is_frozen() and not @is_retired() }
+// That's as far as anyone knows, so one that has only missed a poll or two still has.
+pub fn Unit.has_test_in_progress(self) -> Bool { not @is_frozen() and not @is_retired() }
 
 // Whether a cycle above it would be for others.
 pub fn Unit.is_bystander(self) -> Bool { not @is_frozen() and not @is_done }
@@ -152,7 +152,7 @@ pub fn Unit.may_lose_power(self, switch: Switch, now: MonotonicTime) -> Bool {
   }
 
   match @hold {
-    :free => not @has_place_to_save()
+    :free => not @has_test_in_progress()
     :unasked(deadline) => now >= deadline and not @is_listed
     :saving(deadline) => now >= deadline
     :saved => true
@@ -313,7 +313,7 @@ pub fn Unit.begin_hold(edit self, now: MonotonicTime, timing: Timing) -> Bool {
   claim @hold == if result { :unasked(now + timing.save_timeout) } else { old @hold }
   claim not (result and @has_strayed)
 
-  if @hold is not :free or not @has_place_to_save() { return false }
+  if @hold is not :free or not @has_test_in_progress() { return false }
   @hold = :unasked(now + timing.save_timeout)
   @has_strayed = false
   @testing_at = none

@@ -129,7 +129,7 @@ fn sleep_until(time: MonotonicTime) { _ = tasks.sleep(max(time - Clock.monotonic
 
 fn Watch.round(edit self, morning: MonotonicTime, keep: fn(Ledger)) {
   // Nothing is reset unless this very round has listed the units, and sent every poll.
-  claim before Rack.plan(_, _, given) {
+  claim before Rack.decide(_, _, given) {
     if given is :allowed {
       rig.list_units returned _
         and Rack.locate called
@@ -137,11 +137,11 @@ fn Watch.round(edit self, morning: MonotonicTime, keep: fn(Ledger)) {
     }
   }
 
-  claim before Rack.plan(_, _, _) { Rack.apply_limits called }
+  claim before Rack.decide(_, _, _) { Rack.apply_limits called }
 
   // Nor is anything reset or retried if the night was ending by the time that the polls were in.
   claim before is_ending(given) { given == morning and poll_all returned _ }
-  claim before Rack.plan(_, _, given) { given is not :allowed or last is_ending returned false }
+  claim before Rack.decide(_, _, given) { given is not :allowed or last is_ending returned false }
   claim before Rack.retry(_, _) { last is_ending returned false }
 
   // A poll that's canceled would count as missed, and a canceled save would be lost.
@@ -179,20 +179,20 @@ fn Watch.survey(edit self) -> MonotonicTime {
 }
 
 fn Watch.act(edit self, now: MonotonicTime, resets: Resets, keep: fn(Ledger)) {
-  was_waiting = @rack.is_waiting()
+  was_holding = @rack.is_holding()
   if resets is :allowed { @record(@rack.retry(now)) }
   @rack.apply_limits(@night)
-  plan = @rack.plan(now, resets)
+  batch = @rack.decide(now, resets)
 
   // Otherwise a run of long outages would pause the neighbors at each good round between them.
-  if resets is :called_off and was_waiting and not @rack.is_waiting() { @patience *= 2 }
+  if resets is :called_off and was_holding and not @rack.is_holding() { @patience *= 2 }
 
-  @record(plan.notes)
+  @record(batch.notes)
 
   // The count is saved before the cycle starts, or a restart could forget it and pass a limit.
-  if plan.notes.any(note => note.news is :cycled_for_others) { keep(@night) }
+  if batch.notes.any(note => note.news is :cycled_for_others) { keep(@night) }
   retired = @rack.retired()
-  for order in plan.orders() {
+  for order in batch.orders() {
     is_retired = order.serial() is some(serial) and retired.has(serial)
     if not queue.try_put(request => order_queue(is_retired, request), order) {
       panic("orders always have room")

@@ -573,7 +573,7 @@ test "a unit that's off the bus skips the soft reset" {
   expect Rig.resets() == ["cycle-port s/h/1 A"]
 }
 
-test "a missing unit's old port isn't cycled once another unit has that number" {
+test "the old port of a unit that's off the bus isn't cycled once another has that number" {
   _ = night_with(() => {
     Rig.freeze("A", cure: :port)
     Rig.unplug("A")

@@ -1,4 +1,4 @@
-// Describes the loop in `act_on`, so that the claims of `Rack.plan` can be proved without it.
+// Describes the loop in `act_on`, so that the claims of `Rack.decide` can be proved without it.
 part of rack
 
 // The requests are those that the first `count` units have just begun.
