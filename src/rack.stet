@@ -44,7 +44,7 @@ pub type Rack {
     }
   }
 
-  // Only `decide`, which sends the saves, can start or move a timeout.
+  // Only a save, its result or a move can start a hold or change it. Anything else can only end it.
   claim every method except [decide, finish, locate] {
     every index, unit in @units {
       unit.hold == (old @units).get(index)?.hold or unit.hold is :free
@@ -71,19 +71,10 @@ pub type Rack {
     }
   }
 
-  // A rung stays marked until a poll or a retry clears it. The soft reset's and the port's can each
-  // be given back before that, but only once.
+  // Only a poll or a retry can take a unit that has been seen back to the bottom of its ladder.
   claim every method except [hear, greet, retry] {
     every index, before in old @units {
-      every rung in before.freeze.climb.tried {
-        @units[index].freeze.climb.tried.has(rung)
-          or (rung <= 1
-            and @units[index].freeze.climb.given_back.has(rung)
-            and not before.freeze.climb.given_back.has(rung))
-      }
-        and every rung in before.freeze.climb.given_back {
-          @units[index].freeze.climb.given_back.has(rung)
-        }
+      rules.keeps_its_rungs(before.freeze.climb, @units[index].freeze.climb)
     }
   }
 

@@ -1,5 +1,6 @@
 // Which reset the rules in NOTES.md call for, in the terms that the claims use. Nothing here is
 // built, and it must share no helper with the ladder, or one slip would change them both.
+import ./freeze { Climb }
 import ./orders { Switch }
 import ./places { Name, Serial, is_under }
 import ./unit { Answer, Unit }
@@ -140,6 +141,15 @@ pub spec fn may_be_failing(unit: Unit) -> Bool { unit.freeze.is_noted or unit.ho
 // The cycle is on this rung, or passes over it as a repeat.
 pub spec fn is_climbed(rung: Int, switch: Switch, unit: Unit) -> Bool {
   rung == rung_of(switch, unit) or (rung < rung_of(switch, unit) and is_repeat(rung, unit))
+}
+
+// Each rung is still marked as tried, except that the soft reset's and the port's can each be given
+// back, once.
+pub spec fn keeps_its_rungs(before: Climb, after: Climb) -> Bool {
+  every rung in before.tried {
+    after.tried.has(rung)
+      or (rung <= 1 and after.given_back.has(rung) and not before.given_back.has(rung))
+  } and every rung in before.given_back { after.given_back.has(rung) }
 }
 
 // Another unit may still be at the port, is listed there, or was last seen there and isn't done.

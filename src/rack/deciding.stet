@@ -66,11 +66,76 @@ spec fn request_for(verb: Verb, unit: Unit) -> Request {
 // ends. The cycles that are wanted are worked out afresh each time, so one that's still waiting for
 // saves is called off if its unit recovers, and takes in any neighbor that has just turned up.
 pub fn Rack.decide(edit self, now: MonotonicTime, resets: Resets) -> Batch {
+  // --- Which cycles start ---
+
+  // No switch is cycled unless resets are allowed and a unit under it is frozen.
+  claim every switch in result.cycles {
+    resets is :allowed and any unit in old @units {
+      places.is_under(unit.place, switch.path) and unit.is_frozen() and not unit.is_done
+    }
+  }
+
+  // Each cycle is the very one that the rules call for.
+  claim every switch in result.cycles { rules.is_wanted(switch, old @units) }
+
+  // No cycle is ordered twice, or beside a wider one.
+  claim rules.are_apart(result.cycles)
+
+  // A cycle that's wanted starts as soon as its units are ready.
+  claim every switch: Switch {
+    if resets is :allowed
+        and rules.is_wanted(switch, old @units)
+        and rules.are_ready_for(switch, old @units, now) {
+      any cycle in result.cycles { cycle.path == switch.path }
+    }
+  }
+
+  // --- Which soft resets are sent ---
+
+  // Only a frozen unit gets a soft reset, at its own port, and only if resets are allowed.
+  claim every request in result.requests {
+    every unit in old @units {
+      if request.verb is :soft_reset and request.serial == unit.serial {
+        resets is :allowed and request.place == unit.place and unit.is_frozen() and not unit.is_done
+      }
+    }
+  }
+
+  // Each soft reset is one that the rules call for.
+  claim every request in result.requests {
+    every unit in old @units {
+      if request.verb is :soft_reset and request.serial == unit.serial {
+        rules.calls_for_soft_reset(unit, old @units)
+      }
+    }
+  }
+
+  // A soft reset that's called for is sent, unless the unit is busy or about to lose its power.
+  claim every unit in old @units {
+    if resets is :allowed
+        and unit.pending is none
+        and rules.calls_for_soft_reset(unit, old @units) {
+      result.requests.has(request_for(:soft_reset, unit)) != rules.is_in_the_way(unit, old @units)
+    }
+  }
+
+  // --- Neighbors and their saves ---
+
   // A cycle waits until every unit that it affects has saved or timed out, or has nothing to save.
   claim every switch in result.cycles { rules.are_ready_for(switch, old @units, now) }
 
+  // While a cycle waits, each unit under it that has a test to save is held, and no other unit is.
+  claim every index, before in old @units {
+    if resets is :allowed and before.pending is none {
+      (@units[index].hold is not :free)
+        == (rules.has_test_to_save(before)
+          and rules.is_in_the_way(before, old @units)
+          and not rules.is_under_any(before, result.cycles))
+    }
+  }
+
   // A timeout runs in full, from the round in which the unit is sent a save at its listed port. If
-  // it's off the bus and can't be sent one, that's from the round in which the wait began.
+  // it's off the bus and can't be sent one, that's from the round in which its hold began.
   claim every index, before in old @units {
     @units[index].hold == before.hold or match @units[index].hold {
       :free => true
@@ -83,33 +148,26 @@ pub fn Rack.decide(edit self, now: MonotonicTime, resets: Resets) -> Batch {
     }
   }
 
-  // A unit that's resumed or reset no longer counts as saved or timed out.
+  // A unit that's resumed or gets a soft reset no longer counts as saved or timed out.
   claim every request in result.requests {
     every unit in @units {
       if unit.serial == request.serial { request.verb is :save or unit.hold is :free }
     }
   }
 
+  // A cycle ends the hold of every unit under it, so one save never serves for two cycles.
   claim every switch in result.cycles {
     every unit in @units {
       if places.is_under(unit.place, switch.path) { unit.hold is :free }
     }
   }
 
-  // No switch is cycled unless a unit under it is frozen, and no healthy unit gets a soft reset.
-  claim every switch in result.cycles {
-    resets is :allowed and any unit in old @units {
-      places.is_under(unit.place, switch.path) and unit.is_frozen() and not unit.is_done
-    }
+  // When resets are called off, every unit that isn't busy is released.
+  claim every unit in @units {
+    if resets is :called_off and unit.pending is none { unit.hold is :free }
   }
 
-  claim every request in result.requests {
-    every unit in old @units {
-      if request.verb is :soft_reset and request.serial == unit.serial {
-        resets is :allowed and request.place == unit.place and unit.is_frozen() and not unit.is_done
-      }
-    }
-  }
+  // --- The plan's limits ---
 
   // A unit that has reached its limit is put through no cycle, unless it's frozen or done.
   claim every switch in result.cycles {
@@ -120,81 +178,14 @@ pub fn Rack.decide(edit self, now: MonotonicTime, resets: Resets) -> Batch {
     }
   }
 
-  // Each reset is the very one that the rules call for.
-  claim every switch in result.cycles { rules.is_wanted(switch, old @units) }
-  claim rules.are_apart(result.cycles)
-
-  claim every request in result.requests {
-    every unit in old @units {
-      if request.verb is :soft_reset and request.serial == unit.serial {
-        rules.calls_for_soft_reset(unit, old @units)
-      }
-    }
-  }
-
-  // A cycle that's wanted starts as soon as its units are ready.
-  claim every switch: Switch {
-    if resets is :allowed
-        and rules.is_wanted(switch, old @units)
-        and rules.are_ready_for(switch, old @units, now) {
-      any cycle in result.cycles { cycle.path == switch.path }
-    }
-  }
-
-  // Until then each unit under it that has a test to save is held, and no other unit is.
-  claim every index, before in old @units {
-    if resets is :allowed and before.pending is none {
-      (@units[index].hold is not :free)
-        == (rules.has_test_to_save(before)
-          and rules.is_in_the_way(before, old @units)
-          and not rules.is_under_any(before, result.cycles))
-    }
-  }
-
-  claim every unit in @units {
-    if resets is :called_off and unit.pending is none { unit.hold is :free }
-  }
-
-  // A soft reset that's called for is sent, unless the unit is busy or about to lose its power.
+  // A hub's or a strip's cycle counts toward the limit of each unit under it that's neither frozen
+  // nor done.
   claim every unit in old @units {
-    if resets is :allowed
-        and unit.pending is none
-        and rules.calls_for_soft_reset(unit, old @units) {
-      result.requests.has(request_for(:soft_reset, unit)) != rules.is_in_the_way(unit, old @units)
-    }
+    result.notes.has(unit.note(:cycled_for_others))
+      == rules.is_cycled_for_others(unit, result.cycles)
   }
 
-  // A hub or a strip is cycled only for a frozen unit that hasn't had that very cycle.
-  claim every switch in result.cycles {
-    switch.kind is :port or any index, before in old @units {
-      before.is_frozen()
-        and not before.freeze.cycled.has(switch.path)
-        and @units[index].freeze.cycled.has(switch.path)
-    }
-  }
-
-  // A unit in the middle of a freeze can never call for one that it has been through.
-  claim every index, before in old @units {
-    every switch in result.cycles {
-      if before.freeze.is_noted
-          and switch.path.size < before.place.size
-          and places.is_under(before.place, switch.path) {
-        @units[index].freeze.cycled.has(switch.path)
-      }
-    }
-  }
-
-  // It then counts for each unit under it that froze or didn't save, and nothing else does.
-  claim every index, before in old @units {
-    every path: List<Name> {
-      @units[index].freeze.cycled.has(path)
-        == (before.freeze.cycled.has(path)
-          or (rules.may_be_failing(before)
-            and path.size < before.place.size
-            and places.is_under(before.place, path)
-            and any switch in result.cycles { switch.path == path }))
-    }
-  }
+  // --- What counts as tried ---
 
   // A rung is marked as tried exactly when it's ordered, or is a repeat that a wider cycle passes
   // over, unless the unit was well and had saved for that cycle.
@@ -209,6 +200,40 @@ pub fn Rack.decide(edit self, now: MonotonicTime, resets: Resets) -> Batch {
     }
   }
 
+  // A hub or a strip is marked as cycled exactly when it's ordered, for each unit under it that
+  // froze or didn't save.
+  claim every index, before in old @units {
+    every path: List<Name> {
+      @units[index].freeze.cycled.has(path)
+        == (before.freeze.cycled.has(path)
+          or (rules.may_be_failing(before)
+            and path.size < before.place.size
+            and places.is_under(before.place, path)
+            and any switch in result.cycles { switch.path == path }))
+    }
+  }
+
+  // A unit in the middle of a freeze has every hub or strip cycle above it marked, even if it
+  // saved.
+  claim every index, before in old @units {
+    every switch in result.cycles {
+      if before.freeze.is_noted
+          and switch.path.size < before.place.size
+          and places.is_under(before.place, switch.path) {
+        @units[index].freeze.cycled.has(switch.path)
+      }
+    }
+  }
+
+  // A hub or a strip is cycled only for a frozen unit that hasn't had that very cycle.
+  claim every switch in result.cycles {
+    switch.kind is :port or any index, before in old @units {
+      before.is_frozen()
+        and not before.freeze.cycled.has(switch.path)
+        and @units[index].freeze.cycled.has(switch.path)
+    }
+  }
+
   // The wait for a retry runs from the round that notes `given up`, and never from before it.
   claim every index, before in old @units {
     if result.notes.has(before.note(:step(:given_up))) {
@@ -219,17 +244,15 @@ pub fn Rack.decide(edit self, now: MonotonicTime, resets: Resets) -> Batch {
     }
   }
 
+  // --- What the ledger is told ---
+
+  // No note earns a unit any time.
+  claim every note in result.notes { note.news is :step(_) | :bar_lifted | :cycled_for_others }
+
   // Ordering a reset doesn't make it one that worked.
   claim every note in result.notes { note.news is not :step(:reset(_)) }
 
-  // A hub's or a strip's cycle counts for each unit under it that's neither frozen nor done.
-  claim every unit in old @units {
-    result.notes.has(unit.note(:cycled_for_others))
-      == rules.is_cycled_for_others(unit, result.cycles)
-  }
-
-  // A batch earns nobody any time, and no time runs across a cycle, a save or a soft reset.
-  claim every note in result.notes { note.news is :step(_) | :bar_lifted | :cycled_for_others }
+  // No test time runs across a cycle, a request or a hold, and nothing else here stops it.
   claim every index, before in old @units {
     if rules.is_under_any(before, result.cycles)
         or result.requests.any(request => request.serial == before.serial)

@@ -4,34 +4,7 @@ part of rack
 // Takes in a round of polls. Each answer is filed under the serial number that the unit itself
 // gave, since the ports may have been renumbered after they were listed.
 pub fn Rack.hear(edit self, answers: Map<Serial, Answer>, now: MonotonicTime) -> List<Note> {
-  // Time goes only to a serial number that has just said that it's testing.
-  claim every note in result {
-    if note.news is :testing(_) { answers.get(note.serial)?.status == :testing }
-  }
-
-  // It gets all the time since its last such answer, once, and a unit that's held or busy gets
-  // none.
-  claim every unit in old @units {
-    if unit.pending is none
-        and unit.hold is :free
-        and answers.get(unit.serial) is some(Answer { status: :testing, at, .. }) {
-      result.has(Note { serial: unit.serial, news: :testing(at - (unit.testing_at else at)) })
-    } else if rules.is_heard_testing(unit, answers) {
-      result.has(unit.note(:testing(0s)))
-    } else {
-      every note in result { note.serial != unit.serial or note.news is not :testing(_) }
-    }
-  }
-
-  claim every index, note in result {
-    every earlier in 0..index { result[earlier].serial != note.serial }
-  }
-
-  claim every unit in @units {
-    if unit.testing_at is some(at) {
-      answers.get(unit.serial) is some(answer) and answer.status is :testing and answer.at == at
-    }
-  }
+  // --- Which answers count ---
 
   // A round is one poll for each unit that was left to run. For the others, only `done` counts, or
   // `testing` from one that's retired.
@@ -50,7 +23,7 @@ pub fn Rack.hear(edit self, answers: Map<Serial, Answer>, now: MonotonicTime) ->
     }
   }
 
-  // It counts from any unit and any port, and nothing else ends a hold here.
+  // `done` counts from any unit at any port, and it's the only answer that ends a hold.
   claim every index, before in old @units {
     if answers.get(before.serial)?.status == :done {
       @units[index].is_done and @units[index].hold is :free and result.has(before.note(:done))
@@ -66,30 +39,48 @@ pub fn Rack.hear(edit self, answers: Map<Serial, Answer>, now: MonotonicTime) ->
     }
   }
 
-  // A poll starts its ladder again only when it's testing or done.
-  claim every index, before in old @units {
-    (@units[index].freeze.climb.tried == before.freeze.climb.tried
-        and @units[index].freeze.cycled == before.freeze.cycled
-        and @units[index].freeze.climb.given_back == before.freeze.climb.given_back)
-      or answers.get(before.serial)?.status is some(:testing | :done)
+  // No unit gets two notes in a round, so nothing is credited twice.
+  claim every index, note in result {
+    every earlier in 0..index { result[earlier].serial != note.serial }
   }
 
-  // That ends its freeze, so it's due no retry, and the next freeze has its own.
-  claim every index, before in old @units {
-    if answers.get(before.serial)?.status == :done or rules.is_heard_testing(before, answers) {
-      rules.given_up_at(@units[index]) is none and @units[index].freeze.retries == 0
+  // --- Test time ---
+
+  // Time goes only to a serial number that has just said that it's testing.
+  claim every note in result {
+    if note.news is :testing(_) { answers.get(note.serial)?.status == :testing }
+  }
+
+  // A unit that says `testing` gets all the time since it last did, unless it's held or busy.
+  claim every unit in old @units {
+    if unit.pending is none
+        and unit.hold is :free
+        and answers.get(unit.serial) is some(Answer { status: :testing, at, .. }) {
+      result.has(Note { serial: unit.serial, news: :testing(at - (unit.testing_at else at)) })
+    } else if rules.is_heard_testing(unit, answers) {
+      result.has(unit.note(:testing(0s)))
     } else {
-      rules.given_up_at(@units[index]) == rules.given_up_at(before)
-        and @units[index].freeze.retries == before.freeze.retries
+      every note in result { note.serial != unit.serial or note.news is not :testing(_) }
     }
   }
 
-  // A freeze is noted once, when the unit is first found frozen, and lasts until then.
+  // A unit's time runs on from this round only if it has just said `testing`.
+  claim every unit in @units {
+    if unit.testing_at is some(at) {
+      answers.get(unit.serial) is some(answer) and answer.status is :testing and answer.at == at
+    }
+  }
+
+  // --- Freezes ---
+
+  // `froze` is noted once in a freeze, when the unit is first found frozen. A retried unit gets no
+  // second one, since Unit claims that its freeze has been noted.
   claim every index, before in old @units {
     result.has(before.note(:step(:froze)))
       == (@units[index].is_frozen() and not before.freeze.is_noted)
   }
 
+  // A freeze lasts until the unit is heard testing or done.
   claim every index, before in old @units {
     if answers.get(before.serial)?.status == :done or rules.is_heard_testing(before, answers) {
       not @units[index].freeze.is_noted
@@ -98,9 +89,22 @@ pub fn Rack.hear(edit self, answers: Map<Serial, Answer>, now: MonotonicTime) ->
     }
   }
 
-  // So a unit that has been retried doesn't freeze a second time.
-  claim every unit in old @units {
-    unit.freeze.retries == 0 or not result.has(unit.note(:step(:froze)))
+  // A poll starts a unit's ladder again only if the answer is `testing` or `done`.
+  claim every index, before in old @units {
+    (@units[index].freeze.climb.tried == before.freeze.climb.tried
+        and @units[index].freeze.cycled == before.freeze.cycled
+        and @units[index].freeze.climb.given_back == before.freeze.climb.given_back)
+      or answers.get(before.serial)?.status is some(:testing | :done)
+  }
+
+  // A unit that's heard testing or done is due no retry, and its next freeze has its own retries.
+  claim every index, before in old @units {
+    if answers.get(before.serial)?.status == :done or rules.is_heard_testing(before, answers) {
+      rules.given_up_at(@units[index]) is none and @units[index].freeze.retries == 0
+    } else {
+      rules.given_up_at(@units[index]) == rules.given_up_at(before)
+        and @units[index].freeze.retries == before.freeze.retries
+    }
   }
 
   var notes = List<Note>()
