@@ -5,12 +5,13 @@ import system
 import tasks
 import ./ledger { Ledger, Note }
 import ./orders { Order }
+import ./outage { Outage }
 import ./places { Listing, Place, Serial }
-import ./rack { Rack, Resets }
+import ./rack { Batch, Rack, Resets }
 import ./rig { Reply, Rig }
 import ./unit { Answer, Timing }
 
-// This many polls may run at once, and as many orders from each queue. Each is a process, with file
+// This many polls may run at once, and as many orders in each lane. Each is a process, with file
 // descriptors.
 const max_at_once = 64
 
@@ -22,14 +23,20 @@ pub data Schedule {
 
 data Outcome { order: Order, has_worked: Bool }
 
-// No queue needs a limit, since a unit has two orders at most. Those for retired units have their
-// own, so that no save or cycle waits its turn behind them.
+// Orders for retired units have a queue and workers of their own, so that no save or cycle waits
+// its turn behind them.
+type Lane = ordinary | retired
+
+// No queue needs a limit, since a unit has two orders at most.
 shared port Orders = Queue<Order> { handle }
 shared port RetiredOrders = Queue<Order> { handle }
 shared port Outcomes = Queue<Outcome> { handle }
 
-fn order_queue(is_retired: Bool, take request: queue.Request<Order>) -> queue.Response<Order> {
-  if is_retired { RetiredOrders.handle(request) } else { Orders.handle(request) }
+fn Lane.order_queue(self, take request: queue.Request<Order>) -> queue.Response<Order> {
+  match self {
+    :ordinary => Orders.handle(request)
+    :retired => RetiredOrders.handle(request)
+  }
 }
 
 fn outcome_queue(take request: queue.Request<Outcome>) -> queue.Response<Outcome> {
@@ -41,10 +48,7 @@ type Watch {
   night: Ledger,
   schedule: Schedule,
   next_round: MonotonicTime,
-  // Since when every round has failed to list the units, or to send them all their polls.
-  blind_since: MonotonicTime? = none,
-  // How long that can last before the cycles that are waiting are called off.
-  patience: Duration,
+  outage: Outage,
 }
 
 // Watches the rack until the night is over or the task is canceled, and returns the ledger. That's
@@ -55,7 +59,7 @@ pub fn run(take night: Ledger, schedule: Schedule, keep: fn(Ledger)) -> Ledger {
     night,
     schedule,
     next_round: Clock.monotonic(),
-    patience: schedule.timing.save_timeout,
+    outage: Outage(schedule.timing.save_timeout),
   }
 
   // A cancel mustn't interrupt an order, or a cycle could end with the power off.
@@ -66,26 +70,36 @@ pub fn run(take night: Ledger, schedule: Schedule, keep: fn(Ledger)) -> Ledger {
       () => {
         watch.work_until(Clock.monotonic() + schedule.length, keep)
         tasks.uncanceled(forever, () => watch.wind_down(keep))
-        for is_retired in [false, true] {
-          queue.close<Order>(request => order_queue(is_retired, request))
-        }
+        for lane in Lane.all { queue.close<Order>(request => lane.order_queue(request)) }
       },
-      () => tasks.uncanceled(forever, () => {
-        tasks.each_index(
-          2 * max_at_once,
-          worker => carry_out_orders(is_retired: worker >= max_at_once),
-        )
-      }),
+      () => tasks.uncanceled(forever, () => tasks.map(Lane.all, lane => lane.run_workers())),
     )
   }
 
   watch.night
 }
 
-fn carry_out_orders(is_retired: Bool) {
-  while queue.pop<Order>(request => order_queue(is_retired, request)) is :ok(order) {
-    outcome = Outcome { order, has_worked: carry_out(order) }
-    if not queue.try_put(outcome_queue, outcome) { panic("outcomes always have room") }
+// Returns once its queue is closed and empty.
+fn Lane.run_workers(self) {
+  tasks.each_index(max_at_once, _ => {
+    while queue.pop<Order>(request => @order_queue(request)) is :ok(order) {
+      outcome = Outcome { order, has_worked: carry_out(order) }
+      if not queue.try_put(outcome_queue, outcome) { panic("outcomes always have room") }
+    }
+  })
+}
+
+fn dispatch(orders: [Order], retired: Set<Serial>) {
+  for order in orders {
+    lane: Lane = if order.serial() is some(serial) and retired.has(serial) {
+      :retired
+    } else {
+      :ordinary
+    }
+
+    if not queue.try_put(request => lane.order_queue(request), order) {
+      panic("orders always have room")
+    }
   }
 }
 
@@ -112,16 +126,24 @@ fn is_ending(morning: MonotonicTime) -> Bool { tasks.is_canceled() or Clock.mono
 
 // Credits the last of the test time, and sees through any reset that has begun.
 fn Watch.wind_down(edit self, keep: fn(Ledger)) {
-  morning = Clock.monotonic()
-  @round(morning, keep)
+  // The night is over, so no new reset or retry is ordered.
+  claim before Rack.decide(_, _, given) { given is :called_off and Rack.apply_limits called }
+  claim Rack.retry never called
+
+  @round_without_resets(keep)
   if not @rack.is_settled() {
     Log.line("stopping once the units that were disturbed are back")
   }
 
   while not @rack.is_settled() {
     sleep_until(@next_round)
-    @round(morning, keep)
+    @round_without_resets(keep)
   }
+}
+
+fn Watch.round_without_resets(edit self, keep: fn(Ledger)) {
+  now = @survey()
+  @act(now, :called_off, keep)
 }
 
 // A cancel ends this early.
@@ -146,7 +168,7 @@ fn Watch.round(edit self, morning: MonotonicTime, keep: fn(Ledger)) {
 
   // A poll that's canceled would count as missed, and a canceled save would be lost.
   now = tasks.uncanceled(forever, () => @survey())
-  resets: Resets = if is_ending(morning) { :called_off } else { @resets(now) }
+  resets: Resets = if is_ending(morning) { :called_off } else { @outage.resets(now) }
   tasks.uncanceled(forever, () => @act(now, resets, keep))
 }
 
@@ -173,32 +195,30 @@ fn Watch.survey(edit self) -> MonotonicTime {
   if listing is some(listed) { @record(@rack.locate(@rack.fill_in(listed, polls.answers))) }
   now = Clock.monotonic()
   @record(@rack.hear(polls.answers, now))
-  is_blind = listing is none or not polls.are_all_sent
-  @blind_since = if is_blind { @blind_since else now } else { none }
+  @outage.record_round(is_blind: listing is none or not polls.are_all_sent, now: now)
   now
 }
 
 fn Watch.act(edit self, now: MonotonicTime, resets: Resets, keep: fn(Ledger)) {
-  was_holding = @rack.is_holding()
   if resets is :allowed { @record(@rack.retry(now)) }
+  @send(@decide(now, resets), keep)
+}
+
+fn Watch.decide(edit self, now: MonotonicTime, resets: Resets) -> Batch {
+  was_holding = @rack.is_holding()
   @rack.apply_limits(@night)
   batch = @rack.decide(now, resets)
+  if resets is :called_off and was_holding and not @rack.is_holding() { @outage.record_call_off() }
+  batch
+}
 
-  // Otherwise a run of long outages would pause the neighbors at each good round between them.
-  if resets is :called_off and was_holding and not @rack.is_holding() { @patience *= 2 }
-
+// Records a batch and starts its orders.
+fn Watch.send(edit self, batch: Batch, keep: fn(Ledger)) {
   @record(batch.notes)
 
   // The count is saved before the cycle starts, or a restart could forget it and pass a limit.
   if batch.notes.any(note => note.news is :cycled_for_others) { keep(@night) }
-  retired = @rack.retired()
-  for order in batch.orders() {
-    is_retired = order.serial() is some(serial) and retired.has(serial)
-    if not queue.try_put(request => order_queue(is_retired, request), order) {
-      panic("orders always have room")
-    }
-  }
-
+  dispatch(batch.orders(), @rack.retired())
   keep(@night)
 }
 
@@ -209,13 +229,6 @@ fn Watch.list_units(edit self) -> Listing? {
     @night.record_failed_listing(e.reason.unquoted())
     return none
   }
-}
-
-// In a blind round, there's no telling who a reset would hit, or who needs one. But if every short
-// outage called a cycle off, its wait could start over all night, with the neighbors paused.
-fn Watch.resets(self, now: MonotonicTime) -> Resets {
-  since = @blind_since else return :allowed
-  if now < since + @patience { :postponed } else { :called_off }
 }
 
 data Polls { answers: Map<Serial, Answer> = Map(), are_all_sent: Bool = true }
