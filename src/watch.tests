@@ -16,29 +16,43 @@ const hour_long = Schedule {
   timing: Timing { boot_time: 30s, save_timeout: 1m },
 }
 
-// Watches for an hour. The story begins after ten minutes, halfway between two rounds.
-fn night_with(story: concurrent fn()) -> Ledger { night_from(Ledger.new(), story) }
-
 // Commas separate the lines of the plan.
 fn planned(lines: Str, take night: Ledger = Ledger.new()) -> Ledger {
   night.adopt(night_plan.parse(lines.replace(",", "\n")) catch e { panic("bad test plan: {e}") })
   night
 }
 
-fn night_from(start: Ledger, story: concurrent fn()) -> Ledger { night_on(hour_long, start, story) }
+// A refereed night whose story begins after ten minutes, halfway between two rounds.
+fn night_with(
+  start: Ledger = Ledger.new(),
+  schedule: Schedule = hour_long,
+  story: concurrent fn(),
+) -> Ledger {
+  (night, _) = refereed_night(start, schedule, () => {
+    wait(10m)
+    story()
+  })
 
-fn night_on(schedule: Schedule, start: Ledger, story: concurrent fn()) -> Ledger {
+  night
+}
+
+// The story begins halfway between the first two rounds. Returns the ledger and the story's result.
+fn refereed_night<T>(
+  start: Ledger,
+  schedule: Schedule,
+  story: concurrent fn() -> T,
+) -> (Ledger, T) {
   sim.set_max_delay(0ms)
-  (night, _) = tasks.all(
+  (night, outcome) = tasks.all(
     () => run_for_referee(start, schedule),
     () => {
-      wait(10m + 5s)
+      wait(5s)
       story()
     },
   )
 
   expect_fair_play(night, schedule.timing)
-  night
+  (night, outcome)
 }
 
 // It notes the round in which a row gains `froze`, `given up`, `waiting for` or `retried`.
@@ -106,6 +120,19 @@ fn Ledger.limit_of(self, serial: Str) -> Int? {
 }
 
 fn wait(time: Duration) { _ = tasks.sleep(time) }
+
+// A story that's halfway between two rounds stays so, and goes on 5 s after the order.
+fn wait_for_order(order: Str) {
+  while not Rig.orders.has(order) { wait(10s) }
+}
+
+// Commas separate the lines of the listing.
+fn set_rack(lines: Str) { Rig.units = FakeRig(lines).units }
+
+// A slow order outlasts a round.
+fn set_slow_orders(is_slow: Bool) {
+  Rig.order_time_ms = if is_slow { 12_000 } else { 0 }
+}
 
 // The steps of each of a unit's interruptions.
 fn Ledger.history(self, serial: Str) -> List<Text> {
@@ -207,7 +234,7 @@ test "a save from before a unit finished doesn't count for its next test" {
   night = night_with(() => {
     Rig.left_out = ["B"]  // So its port is polled all the while.
     Rig.freeze("A", cure: :hub)
-    while not Rig.orders.has("save s/h/2 B") { wait(10s) }
+    wait_for_order("save s/h/2 B")
     Rig.set_status("B", :done)
     wait(10s)
     Rig.set_status("B", :testing)
@@ -297,7 +324,7 @@ test "a neighbor that can't save holds up the cycle for the whole timeout, and n
   night = night_with(() => {
     Rig.set_can_save("B", false)
     Rig.freeze("A", cure: :hub)
-    while not Rig.orders.has("save s/h/2 B") { wait(10s) }
+    wait_for_order("save s/h/2 B")
     wait(54s)  // The request came 5 s before it was noticed here.
     expect not Rig.orders.has("cycle-hub s/h")
     wait(2s)
@@ -341,7 +368,7 @@ test "a save that fails is tried again, and a neighbor that turns up meanwhile s
   night = night_with(() => {
     Rig.set_can_save("B", false)
     Rig.freeze("A", cure: :hub)
-    while not Rig.orders.has("save s/h/2 B") { wait(10s) }
+    wait_for_order("save s/h/2 B")
     wait(20s)
     Rig.set_can_save("B", true)
     Rig.units.push(Headphones { serial: "F", place: ["s", "h", "4"] })
@@ -366,7 +393,7 @@ test "a neighbor whose saves all went to its old port is sent one at its new por
   Rig.renumbers_before = "save s/h/2 B"
   night = night_with(() => {
     Rig.freeze("A", cure: :hub)
-    while not Rig.orders.has("save s/h/2 B") { wait(10s) }
+    wait_for_order("save s/h/2 B")
     Rig.renumbers_before = none
     Rig.can_list = false
     wait(50s)
@@ -387,7 +414,7 @@ test "wherever a neighbor has got to, it isn't cut off while it's on the bus and
   if rounds_away > 0 { Rig.unplugs_before_save = "B" }
   night = night_with(() => {
     Rig.freeze("A", cure: :hub)
-    while not Rig.orders.has("save s/h/2 B") { wait(10s) }
+    wait_for_order("save s/h/2 B")
     Rig.renumbers_before = none
     for round in 1..=6 {
       Rig.can_list = round > blind_rounds
@@ -432,7 +459,7 @@ test "a neighbor that stays off the bus holds up the cycle for one timeout" {
 test "a cycle is called off if its unit recovers while the neighbors save" {
   night = night_with(() => {
     Rig.freeze("A", cure: :hub)
-    while not Rig.orders.has("save s/h/2 B") { wait(10s) }
+    wait_for_order("save s/h/2 B")
     Rig.thaw("A")
   })
 
@@ -445,7 +472,7 @@ test "a listing that keeps failing now and then doesn't keep the neighbors pause
     Rig.set_can_save("B", false)
     Rig.freeze("A", cure: :hub)
     good_spell = 10s * each(1..=6)
-    while not Rig.orders.has("save s/h/2 B") { wait(10s) }
+    wait_for_order("save s/h/2 B")
     for _ in 0..30 {
       Rig.can_list = false
       wait(10s)
@@ -462,7 +489,7 @@ test "a listing that keeps failing now and then doesn't keep the neighbors pause
 fn night_with_outages(outage: Duration, good_spell: Duration, is_jammed: Bool) -> Ledger {
   night_with(() => {
     if is_jammed { Rig.jam("A", cure: :hub) } else { Rig.freeze("A", cure: :hub) }
-    while not Rig.orders.has("save s/h/2 B") { wait(10s) }
+    wait_for_order("save s/h/2 B")
     for _ in 0..40m / (outage + good_spell) {
       Rig.can_list = false
       wait(outage)
@@ -493,7 +520,7 @@ test "however the listing comes and goes, a cycle costs a neighbor only a few ou
   is_slow: Bool,
   can_save: Bool,
 ) {
-  Rig.order_time_ms = if is_slow { 12_000 } else { 0 }
+  set_slow_orders(is_slow)
   Rig.set_can_save("B", can_save)
   night = night_with_outages(10s * outage, 10s * good_spell, is_jammed)
   expect night.accounts["A"].state == :testing
@@ -503,7 +530,7 @@ test "however the listing comes and goes, a cycle costs a neighbor only a few ou
 test "a cycle is called off once the listing has failed for a whole save timeout" {
   night = night_with(() => {
     Rig.freeze("A", cure: :hub)
-    while not Rig.orders.has("save s/h/2 B") { wait(10s) }
+    wait_for_order("save s/h/2 B")
     Rig.can_list = false
   })
 
@@ -517,7 +544,7 @@ test "the neighbors carry on after a cycle, even if the listing never works agai
   Rig.renumbers_after_cycle = renumbers
   night = night_with(() => {
     Rig.freeze("A", cure: :hub)
-    while not Rig.orders.has("cycle-hub s/h") { wait(10s) }
+    wait_for_order("cycle-hub s/h")
     wait(lag)
     Rig.can_list = false
   })
@@ -606,7 +633,7 @@ test "a neighbor that finishes while it's held is done, and is neither waited fo
   night = night_with(() => {
     Rig.set_can_save("B", false)
     Rig.freeze("A", cure: :hub)
-    while not Rig.orders.has("save s/h/2 B") { wait(10s) }
+    wait_for_order("save s/h/2 B")
     Rig.set_status("B", :done)
     if is_left_out { Rig.left_out = ["B"] }
     Rig.can_list = can_list
@@ -630,7 +657,7 @@ test "a unit that finishes during an order is done, and its row still gets a res
   night = night_with(() => {
     Rig.left_out = ["B"]  // So its port is polled all the while.
     Rig.freeze("A", cure: :hub)
-    while not Rig.orders.has(order) { wait(10s) }
+    wait_for_order(order)
     Rig.set_status("B", :done)
   })
 
@@ -774,7 +801,7 @@ test "a given-up unit's slow resume doesn't hold up its neighbors' cycle" {
 test "nor does a missing unit's slow port cycle" {
   Rig.order_times_ms["Z"] = 300_000
   Rig.freeze("A", cure: :hub)
-  night = night_from(planned("Z s/h/4 8 -"), () => {})
+  night = night_with(planned("Z s/h/4 8 -"), () => {})
   expect night.history("C") == ["asked to save, saved, hub cycle"] and night.time_lost("C") == 40s
 }
 
@@ -796,7 +823,7 @@ test "nor does a cycle wait for its turn behind the orders of many given-up unit
   crowd = List.filled_by(max_at_once, index => "U{index}")
   Rig.units.extend(FakeRig(crowd.map(serial => "{serial} u/{serial}").join(",")).units)
   for serial in crowd { Rig.jam(serial) }
-  night = night_on(Schedule { ..hour_long, length: 15m }, Ledger.new(), () => {
+  night = night_with(schedule: Schedule { ..hour_long, length: 15m }, () => {
     for serial in crowd { Rig.order_times_ms[serial] = 55_000 }
     for serial in ["A", "B"] { Rig.freeze(serial, cure: :hub) }
   })
@@ -868,7 +895,7 @@ test "a restart climbs the ladder again for a unit that was given up" {
 test "a unit that moves deeper and back again before its next reset still gets its strip" {
   _ = night_with(() => {
     Rig.freeze("A")
-    while not Rig.orders.has("cycle-hub s/h") { wait(10s) }
+    wait_for_order("cycle-hub s/h")
     wait(20s)
     Rig.move("A", "s/h/x/1")
     wait(10s)
@@ -903,7 +930,7 @@ test "the rest of the rack is polled during a slow reset" {
 
 test "a hub or strip cycle counts for those that are neither frozen nor done, even if it fails" {
   Rig.broken = each([], [Reset.hub])
-  night = night_from(planned("Z s/h/9 8 -"), () => {
+  night = night_with(planned("Z s/h/9 8 -"), () => {
     Rig.set_status("C", :done)
     Rig.freeze("A", cure: :strip)
   })
@@ -926,7 +953,7 @@ test "a cycle has been counted in the saved ledger by the time that it starts" {
 }
 
 test "a missing unit gets one port cycle, however the plan's other units fare" {
-  night = night_from(planned("Y s/h/8 8 0, Z s/h/9 8 0"), () => Rig.freeze("A", cure: :hub))
+  night = night_with(planned("Y s/h/8 8 0, Z s/h/9 8 0"), () => Rig.freeze("A", cure: :hub))
   expect Rig.resets() == [
     "cycle-port s/h/8 Y", "cycle-port s/h/9 Z", "soft-reset s/h/1 A", "cycle-port s/h/1 A",
     "cycle-hub s/h",
@@ -940,7 +967,7 @@ test "a missing unit that its port cycle revives has had no interruption" {
   Rig.order_time_ms = each(0, 35_000)
   Rig.freeze("A", cure: :port)
   Rig.unplug("A")
-  night = night_from(planned("A s/h/1 8 -"), () => {})
+  night = night_with(planned("A s/h/1 8 -"), () => {})
   expect Rig.orders == ["cycle-port s/h/1 A", "resume s/h/1 A"]
   expect night.history("A") == [] and night.accounts["A"].state == :testing
 }
@@ -948,13 +975,13 @@ test "a missing unit that its port cycle revives has had no interruption" {
 test "a missing unit that turns up frozen climbs from the bottom" {
   Rig.freeze("A", cure: :hub)
   Rig.unplug("A")
-  night = night_from(planned("A s/h/1 8 -"), () => Rig.plug_in("A"))
+  night = night_with(planned("A s/h/1 8 -"), () => Rig.plug_in("A"))
   expect night.history("A") == ["froze, soft reset, port cycle, hub cycle"]
 }
 
 test "a missing unit doesn't fail together with a hub mate" {
   Rig.freeze("A", cure: :soft)
-  night = night_from(planned("Z s/h/9 8 -"), () => {})
+  night = night_with(planned("Z s/h/9 8 -"), () => {})
   expect Rig.resets() == ["cycle-port s/h/9 Z", "soft-reset s/h/1 A"]
   expect night.is_untouched("B")
 }
@@ -963,20 +990,16 @@ test "a missing unit's port isn't cycled while another unit is there" {
   // B is under that place, or was until it left the bus. It may be listed, or only answer.
   (place, leaves_bus) = each(("s/h/2", false), ("s/h/2", true), ("s/h", false))
   if place == "s/h/2" and each(false, true) { Rig.left_out = ["B"] }
-  _ = tasks.all(
-    () => night_from(planned("Z {place} 8 -"), () => {}),
-    () => {
-      wait(5s)
-      if leaves_bus { Rig.unplug("B") }
-    },
-  )
+  _ = refereed_night(planned("Z {place} 8 -"), hour_long, () => {
+    if leaves_bus { Rig.unplug("B") }
+  })
 
   expect not Rig.orders.any(order => order.ends_with(" Z"))
 }
 
 test "a missing unit gets its port cycle once the other unit has moved, or finished and left" {
   moves = each(true, false)
-  _ = night_from(planned("Z s/h/2 8 -"), () => {
+  _ = night_with(planned("Z s/h/2 8 -"), () => {
     expect Rig.orders == []
     if moves { Rig.move("B", "s/h/4") } else { Rig.set_status("B", :done) }
     wait(10s)
@@ -989,14 +1012,14 @@ test "a missing unit gets its port cycle once the other unit has moved, or finis
 test "a planned unit joins by answering, at its own port or another that's known" {
   Rig.left_out = ["B"]
   plan = each("B s/h/2 8 -", "B t/h/7 8 -, Z s/h/2 8 -")
-  night = night_from(planned(plan), () => Rig.freeze("A", cure: :hub))
+  night = night_with(planned(plan), () => Rig.freeze("A", cure: :hub))
   expect night.accounts["B"].place == ["s", "h", "2"] and night.time_lost("B") == 40s
   expect night.history("B") == ["asked to save, saved, hub cycle"]
 }
 
 test "a planned unit joins by answering even while the listing fails" {
   Rig.can_list = false
-  night = night_from(planned("B t/h/7 8 -, Z s/h/2 8 -"), () => {})
+  night = night_with(planned("B t/h/7 8 -, Z s/h/2 8 -"), () => {})
   expect night.accounts["B"] == Account { place: ["s", "h", "2"], state: :testing, valid_time: 1h }
 }
 
@@ -1009,7 +1032,7 @@ test "a unit that an earlier run saw isn't missing, and is looked for where the 
 }
 
 test "a unit that keeps freezing costs a hub mate only its limit, and then waits" {
-  night = night_from(planned("B s/h/2 8 2"), () => {
+  night = night_with(planned("B s/h/2 8 2"), () => {
     for _ in 0..4 {
       Rig.freeze("A", cure: :hub)
       wait(10m)
@@ -1024,7 +1047,7 @@ test "a unit that keeps freezing costs a hub mate only its limit, and then waits
 test "a waiting unit names the first protected unit under its cycle, by serial number"
     with Rig = FakeRig("X s/h/1, D s/h/2, C s/h/3, B s/h/4, A s/g/1") {
   plan = "D s/h/2 8 0, C s/h/3 8 0, B s/h/4 8 1, A s/g/1 8 0"
-  night = night_from(planned(plan), () => {
+  night = night_with(planned(plan), () => {
     Rig.freeze("X", cure: :hub)
     wait(10m)
     Rig.set_status("C", :done)  // D still bars it, and it's the same wait.
@@ -1036,7 +1059,7 @@ test "a waiting unit names the first protected unit under its cycle, by serial n
 
 test "the climb goes on when the protected unit has its hours, finishes or freezes" {
   ending = each("hours", "done", "frozen")
-  night = night_from(planned("B s/h/2 {if ending == "hours" { "0.5" } else { "8" }} 0"), () => {
+  night = night_with(planned("B s/h/2 {if ending == "hours" { "0.5" } else { "8" }} 0"), () => {
     Rig.freeze("A", cure: :hub)
     wait(19m + 50s)
     expect Rig.resets().size == 2 and Rig.orders.size == 2
@@ -1051,7 +1074,7 @@ test "the climb goes on when the protected unit has its hours, finishes or freez
 }
 
 test "a unit waits again if the bar comes back, and the cycle is called off" {
-  night = night_from(planned("B s/h/2 8 0"), () => {
+  night = night_with(planned("B s/h/2 8 0"), () => {
     Rig.set_can_save("C", false)
     Rig.freeze("A", cure: :hub)
     wait(10m)
@@ -1074,9 +1097,9 @@ test "a unit isn't shown as waiting once the bar has lifted" {
 }
 
 test "a protected unit that turns up under a cycle calls it off" {
-  night = night_from(planned("F s/h/4 8 0"), () => {
+  night = night_with(planned("F s/h/4 8 0"), () => {
     Rig.freeze("A", cure: :hub)
-    while not Rig.orders.has("save s/h/2 B") { wait(10s) }
+    wait_for_order("save s/h/2 B")
     Rig.units.push(Headphones { serial: "F", place: ["s", "h", "4"] })
   })
 
@@ -1086,7 +1109,7 @@ test "a protected unit that turns up under a cycle calls it off" {
 }
 
 test "units that fail together under a barred hub get their milder resets, and then wait" {
-  night = night_from(planned("C s/h/3 8 0"), () => {
+  night = night_with(planned("C s/h/3 8 0"), () => {
     Rig.freeze("A", cure: :port)
     Rig.freeze("B", cure: :hub)
   })
@@ -1097,7 +1120,7 @@ test "units that fail together under a barred hub get their milder resets, and t
 }
 
 test "a barred strip doesn't hold up a hub below it, and an outage doesn't end a wait" {
-  night = night_from(planned("D s/g/1 8 0"), () => {
+  night = night_with(planned("D s/g/1 8 0"), () => {
     Rig.freeze("A")
     wait(10m)
     Rig.can_list = false
@@ -1125,17 +1148,17 @@ fn retrying(after: Duration, length: Duration = 1h) -> Schedule {
   Schedule { ..hour_long, length, timing: Timing { ..hour_long.timing, retry_after: after } }
 }
 
-// Like `night_from`, with retries after five minutes. A unit that's dead from the start is given up
+// Like `night_with`, with retries after five minutes. A unit that's dead from the start is given up
 // at 4m 40s, and one that dies as the story begins at 14m 50s.
-fn night_of_retries(start: Ledger, story: concurrent fn()) -> Ledger {
-  night_on(retrying(5m), start, story)
+fn night_of_retries(start: Ledger = Ledger.new(), story: concurrent fn()) -> Ledger {
+  night_with(start, retrying(5m), story)
 }
 
 const whole_climb = "froze, soft reset, port cycle, hub cycle, strip cycle, given up"
 const vain_retry = ", retried, soft reset, port cycle, given up"
 
 test "a unit that has cooled down is revived by a retry, in the same interruption" {
-  night = night_of_retries(Ledger.new(), () => {
+  night = night_of_retries(() => {
     Rig.freeze("A")
     wait(9m + 44s)
     expect Rig.resets().size == 4
@@ -1149,14 +1172,14 @@ test "a unit that has cooled down is revived by a retry, in the same interruptio
 }
 
 test "a freeze gets three retries, and none cycles its hub or strip again" {
-  night = night_of_retries(Ledger.new(), () => Rig.freeze("A"))
+  night = night_of_retries(() => Rig.freeze("A"))
   expect night.history("A") == [whole_climb + vain_retry.repeat(3)]
   expect night.accounts["A"].state == :given_up and night.time_lost("B") == 80s
 }
 
 test "a later freeze has three retries of its own" {
   Rig.freeze("A")
-  night = night_of_retries(Ledger.new(), () => {
+  night = night_of_retries(() => {
     wait(each(3m, 18m))  // That's after one retry, or after all three.
     Rig.thaw("A")
     wait(1m)
@@ -1167,7 +1190,7 @@ test "a later freeze has three retries of its own" {
 }
 
 test "a unit that tests or finishes is no longer due a retry" {
-  night = night_of_retries(Ledger.new(), () => {
+  night = night_of_retries(() => {
     Rig.freeze("A")
     wait(9m + 40s)
     Rig.thaw("A")
@@ -1178,7 +1201,7 @@ test "a unit that tests or finishes is no longer due a retry" {
 }
 
 test "units that are retried together don't fail together again" {
-  night = night_of_retries(Ledger.new(), () => {
+  night = night_of_retries(() => {
     for serial in ["A", "B"] { Rig.freeze(serial) }
   })
 
@@ -1191,7 +1214,7 @@ test "units that are retried together don't fail together again" {
 }
 
 test "a retried unit doesn't fail together with a hub mate that has just frozen" {
-  night = night_of_retries(Ledger.new(), () => {
+  night = night_of_retries(() => {
     Rig.freeze("A")
     wait(9m + 10s * each(0..=5))
     Rig.freeze("B", cure: :soft)
@@ -1203,7 +1226,7 @@ test "a retried unit doesn't fail together with a hub mate that has just frozen"
 test "a retry skips the resets that can't reach the unit, and counts even if that's all of them" {
   (is_port_taken, retry) =
     each((false, ", retried, port cycle, given up"), (true, ", retried, given up"))
-  night = night_of_retries(Ledger.new(), () => {
+  night = night_of_retries(() => {
     Rig.freeze("A")
     wait(6m)
     Rig.unplug("A")
@@ -1240,7 +1263,7 @@ test "a unit that was given up isn't retried once it's waiting, and nor is a mis
 
 test "a retry waits for a good listing" {
   (outage, retries) = each((10m, 3), (1h, 0))
-  night = night_of_retries(Ledger.new(), () => {
+  night = night_of_retries(() => {
     Rig.freeze("A")
     wait(6m)
     Rig.can_list = false
@@ -1253,7 +1276,7 @@ test "a retry waits for a good listing" {
 }
 
 test "a cycle for a neighbor doesn't start the wait again" {
-  night = night_of_retries(Ledger.new(), () => {
+  night = night_of_retries(() => {
     Rig.freeze("A")
     wait(5m)
     Rig.freeze("B", cure: :hub)
@@ -1276,7 +1299,7 @@ test "the night's end waits for a retry's reset, but not for a retry" {
 
 test "a restart climbs the whole ladder, and then has its own wait and its own retries" {
   Rig.freeze("A")
-  evening = night_of_retries(Ledger.new(), () => {})
+  evening = night_of_retries(() => {})
   expect watch_for(1h, evening).history("A") == ["{evening.history("A")[0]}, {whole_climb}"]
   night = run(evening, retrying(5m), _ => {})
   expect night.history("A") == [[whole_climb + vain_retry.repeat(3); 2].join(", ")]
@@ -1411,22 +1434,16 @@ fn play_night(
   start: Ledger = Ledger.new(),
   schedule: Schedule = hour_long,
 ) -> (Ledger, Excuses) {
-  Rig.units = FakeRig(lines).units
-  sim.set_max_delay(0ms)
-  Rig.order_time_ms = if is_slow { 12_000 } else { 0 }
+  set_rack(lines)
+  set_slow_orders(is_slow)
   Rig.renumbers_after_cycle = renumbers
-  (night, excuses) = tasks.all(
-    () => run_for_referee(start, schedule),
-    () => {
-      wait(5s)
-      var excused = Excuses {}
-      for (mishap, rounds) in mishaps { inflict(mishap, 10s * rounds, edit excused) }
-      Rig.can_list = not ends_blind
-      excused
-    },
-  )
+  (night, excuses) = refereed_night(start, schedule, () => {
+    var excused = Excuses {}
+    for (mishap, rounds) in mishaps { inflict(mishap, 10s * rounds, edit excused) }
+    Rig.can_list = not ends_blind
+    excused
+  })
 
-  expect_fair_play(night, schedule.timing)
   Rig.count_time()
   for unit in Rig.units {
     expect night.accounts[unit.serial].valid_time <= Rig.true_time[unit.serial]
@@ -1583,7 +1600,7 @@ test "a lone freeze climbs to just below the first cycle that would pass a limit
   limits: [Limit?; 7],
 ) {
   lines = fake_rig.lines_of(layout)
-  Rig.units = FakeRig(lines).units
+  set_rack(lines)
   frozen = unit_at(victim)
   var resets = List<Text>(), cycles = [0; 7], ending: Text = "given up"
   for (_, order, reached) in ladder_of(frozen) {
@@ -1597,7 +1614,7 @@ test "a lone freeze climbs to just below the first cycle that would pass a limit
   }
 
   plan = plan_for(lines, limits.map(limit => limit.map(count => (Need.whole, count))))
-  night = night_from(planned(plan.join(",")), () => Rig.freeze(frozen.serial))
+  night = night_with(planned(plan.join(",")), () => Rig.freeze(frozen.serial))
   expect Rig.resets() == resets
   steps = night.accounts[frozen.serial].interruptions[0].steps
   expect steps.size == resets.size + 2 and steps.last()?.label() == ending
@@ -1667,7 +1684,7 @@ test "a missing unit's port isn't cycled while a unit that's off the bus may hav
 
 test "a missing unit's port isn't cycled under a stranger, even while that misses its polls" {
   Rig.left_out = ["B"]
-  _ = night_from(planned("Z s/h/2 8 -"), () => Rig.freeze("B"))
+  _ = night_with(planned("Z s/h/2 8 -"), () => Rig.freeze("B"))
   expect Rig.orders == []
 }
 
@@ -1857,19 +1874,16 @@ test "wherever and whenever a dead unit moves, no hub or strip is cycled twice" 
   is_slow: Bool,
   is_retried: Bool,
 ) {
-  Rig.units = FakeRig(fake_rig.lines_of(layout)).units
-  Rig.order_time_ms = if is_slow { 12_000 } else { 0 }
-  night = night_on(
-    if is_retried { retrying(1m, length: 90m) } else { hour_long },
-    Ledger.new(),
-    () => {
-      Rig.freeze("U0")
-      for (spot, rounds) in moves {
-        wait(20s * rounds)
-        Rig.move("U0", "{spot.branch()}/0")
-      }
-    },
-  )
+  set_rack(fake_rig.lines_of(layout))
+  set_slow_orders(is_slow)
+  schedule = if is_retried { retrying(1m, length: 90m) } else { hour_long }
+  night = night_with(schedule: schedule, () => {
+    Rig.freeze("U0")
+    for (spot, rounds) in moves {
+      wait(20s * rounds)
+      Rig.move("U0", "{spot.branch()}/0")
+    }
+  })
 
   shared = Rig.resets().filter(order => not order.ends_with(" U0"))
   expect shared.all(order => shared.count(other => other == order) == 1)
@@ -1886,8 +1900,8 @@ test "however units that fail for good overlap, no freeze has a hub or strip cyc
   failures: [Failure?; 7],
   is_slow: Bool,
 ) {
-  Rig.units = FakeRig(fake_rig.lines_of(layout)).units
-  Rig.order_time_ms = if is_slow { 12_000 } else { 0 }
+  set_rack(fake_rig.lines_of(layout))
+  set_slow_orders(is_slow)
   night = night_with(() => {
     for round in 0..=12 {
       for index, unit in copy Rig.units {
@@ -1926,18 +1940,12 @@ test "the others have just the same night, however slow the orders of a unit tha
   lost = "X {beside[..beside.size - 1].join("/")}/9"
   outcomes = [0, 305_000 - 25_000 * haste].map(order_time_ms => {
     with Rig = FakeRig(if cause is :never_seen { lines } else { "{lines},{lost}" }) {
-      sim.set_max_delay(0ms)
-      (night, _) = tasks.all(
-        () => run_for_referee(planned("{lost} 8 -"), hour_long),
-        () => {
-          wait(5s)
-          if cause is not :never_seen { have_given_up("X", cause) }
-          Rig.order_times_ms["X"] = order_time_ms
-          inflict_freezes([some(Freeze { after: 0, cure: none })] + freezes[1..layout.size])
-        },
-      )
+      (night, _) = refereed_night(planned("{lost} 8 -"), hour_long, () => {
+        if cause is not :never_seen { have_given_up("X", cause) }
+        Rig.order_times_ms["X"] = order_time_ms
+        inflict_freezes([some(Freeze { after: 0, cure: none })] + freezes[1..layout.size])
+      })
 
-      expect_fair_play(night, hour_long.timing)
       Rig.units[..layout.size].map(unit => {
         lengths = night.accounts[unit.serial].interruptions.map(
           row => row.ended.map(ended => ended - row.began) else 0s
@@ -1986,9 +1994,9 @@ test "however often a dead unit moves, each climb gets past the resets that fail
   is_retried: Bool,
 ) {
   Rig.broken = Reset.all.filter(reset => not works[Int(reset)])
-  Rig.order_time_ms = if is_slow { 12_000 } else { 0 }
+  set_slow_orders(is_slow)
   schedule = if is_retried { retrying(1m, 90m) } else { Schedule { ..hour_long, length: 90m } }
-  night = night_on(schedule, Ledger.new(), () => {
+  night = night_with(schedule: schedule, () => {
     Rig.freeze("A")
     last_move = Clock.monotonic() + 45m
     while Clock.monotonic() < last_move {
@@ -2017,7 +2025,7 @@ test "however often a dead unit moves, each climb gets past the resets that fail
 
 test "each climb may send a failed reset to a new port, in a retry or a later freeze too" {
   Rig.broken = [:soft, :port]
-  night = night_of_retries(Ledger.new(), () => {
+  night = night_of_retries(() => {
     for round in 0..290 {
       if round is 0 | 201 { Rig.freeze("E") }
       if round == 200 {
@@ -2078,7 +2086,7 @@ test "a lone freeze costs just the resets up to its cure, and just the time that
   cure: Reset?,
   roles: [Bystander; 7],
 ) {
-  Rig.units = FakeRig(fake_rig.lines_of(layout)).units
+  set_rack(fake_rig.lines_of(layout))
   frozen = unit_at(victim)
   var resets = List<Text>(), reset_after = 0s, lost = [0s; 7], cycles = [0; 7]
   for (reset, order, reached) in ladder_of(frozen) {
@@ -2135,7 +2143,7 @@ test "that holds if a hub is renamed after it was skipped" {
 fn check_moving_climb(stops: [Text]) {
   var resets = List<Text>(), height = 0
   loop {
-    Rig.units = FakeRig("A {stops[min(resets.size, stops.size - 1)]}").units
+    set_rack("A {stops[min(resets.size, stops.size - 1)]}")
     ladder = ladder_of(Rig.units[0]).map(((_, order, _)) => copy order)
     while height < ladder.size and resets.has(ladder[height]) { height += 1 }
     resets.push(ladder.get(height) else break)
@@ -2166,7 +2174,7 @@ test "however many units fail together, each group costs one cycle of its neares
   fates: [Fate; 7],
   is_slow: Bool,
 ) {
-  Rig.order_time_ms = if is_slow { 12_000 } else { 0 }
+  set_slow_orders(is_slow)
   check_joint_failure(fake_rig.lines_of(layout), fates)
 }
 
@@ -2186,7 +2194,7 @@ fn shared_hub(group: [Place]) -> Text? {
 }
 
 fn check_joint_failure(lines: Text, fates: [Fate]) {
-  Rig.units = FakeRig(lines).units
+  set_rack(lines)
   units = copy Rig.units
   failing = units.filter(unit => fates[Rig.index_of(unit.serial)].lateness() is not none)
   var resets = Set<Text>(), cures = Map<Text, Reset>()
