@@ -1428,9 +1428,9 @@ test "that holds on a rack of any shape" (
 fn play_night(
   lines: Text,
   mishaps: Mishaps,
-  is_slow: Bool,
-  renumbers: Bool,
-  ends_blind: Bool,
+  is_slow: Bool = false,
+  renumbers: Bool = false,
+  ends_blind: Bool = false,
   start: Ledger = Ledger.new(),
   schedule: Schedule = hour_long,
 ) -> (Ledger, Excuses) {
@@ -1453,16 +1453,34 @@ fn play_night(
   (night, excuses)
 }
 
-fn check_night(lines: Text, mishaps: Mishaps, is_slow: Bool, renumbers: Bool) {
-  (night, excuses) = play_night(lines, mishaps, is_slow, renumbers, ends_blind: false)
+fn check_night(
+  lines: Text,
+  mishaps: Mishaps,
+  is_slow: Bool = false,
+  renumbers: Bool = false,
+  start: Ledger = Ledger.new(),
+) {
+  (night, excuses) = play_night(lines, mishaps, is_slow, renumbers, start: start)
+  expect_recovery(night, excuses)
+}
+
+// Each unit ends up done or testing, unless it's waiting behind a bar or may be given up.
+fn expect_recovery(night: Ledger, excuses: Excuses) {
   for unit in Rig.units {
     account = night.accounts[unit.serial]
     if Rig.has_said_done(unit.serial) {
       expect account.state == :done
-    } else if unit.is_frozen {
-      expect excuses.may_stay_frozen.has(unit.serial) and account.state == :given_up
-    } else {
+    } else if not unit.is_frozen {
       expect unit.status == :testing and account.state == :testing and account.place == unit.place
+    } else if account.state is :waiting {
+      expect Rig.units.any(other => {
+        neighbor = night.accounts[other.serial]
+        neighbor.state is :testing
+          and neighbor.place[0] == account.place[0]
+          and night.limit_of(other.serial) == neighbor.cycles_for_others
+      })
+    } else {
+      expect excuses.may_stay_frozen.has(unit.serial) and account.state == :given_up
     }
   }
 }
@@ -1484,7 +1502,7 @@ test "a unit that answers has just the same night, whether or not the listing ha
   outcomes = [true, false].map(lists_all_that_answer => {
     with Rig = FakeRig(lines) {
       Rig.lists_all_that_answer = lists_all_that_answer
-      (night, _) = play_night(lines, story, is_slow, renumbers, ends_blind: false)
+      (night, _) = play_night(lines, story, is_slow, renumbers)
       rows = night.accounts.map((serial, account) => {
         "{serial} {account.place} {account.valid_time} {account.state} {night.history(serial)}"
       })
@@ -1506,15 +1524,15 @@ table Need | hours: Str {
   whole    | "8"
 }
 
-// The plan's lines for the units of this rack that have a need.
-fn plan_for(lines: Text, needs: [(Need, Limit)?]) -> List<Text> {
+// A ledger whose plan has the units of this rack that have a need.
+fn plan_for(lines: Text, needs: [(Need, Limit)?]) -> Ledger {
   var plan = List<Text>()
   for index, line in lines.split(',').list() {
     (need, limit) = needs[index] else continue
     plan.push("{line} {need.hours} {limit}")
   }
 
-  plan
+  planned(plan.join(","))
 }
 
 test "whatever goes wrong, no limit is passed, and a unit is left waiting only behind a bar" (
@@ -1524,46 +1542,8 @@ test "whatever goes wrong, no limit is passed, and a unit is left waiting only b
   is_slow: Bool,
   renumbers: Bool,
 ) {
-  _ = check_planned_night(fake_rig.lines_of(layout), needs, mishaps, is_slow, renumbers)
-}
-
-fn check_planned_night(
-  lines: Text,
-  needs: [(Need, Limit)?],
-  mishaps: Mishaps,
-  is_slow: Bool,
-  renumbers: Bool,
-  schedule: Schedule = hour_long,
-) -> Ledger {
-  plan = plan_for(lines, needs)
-  (night, excuses) = play_night(
-    lines,
-    mishaps,
-    is_slow,
-    renumbers,
-    ends_blind: false,
-    start: planned(plan.join(",")),
-    schedule: schedule,
-  )
-  for unit in Rig.units {
-    account = night.accounts[unit.serial]
-    if Rig.has_said_done(unit.serial) {
-      expect account.state == :done
-    } else if not unit.is_frozen {
-      expect unit.status == :testing and account.state == :testing
-    } else if account.state is :waiting {
-      expect Rig.units.any(other => {
-        neighbor = night.accounts[other.serial]
-        neighbor.state is :testing
-          and neighbor.place[0] == account.place[0]
-          and night.limit_of(other.serial) == neighbor.cycles_for_others
-      })
-    } else {
-      expect excuses.may_stay_frozen.has(unit.serial) and account.state == :given_up
-    }
-  }
-
-  night
+  lines = fake_rig.lines_of(layout)
+  check_night(lines, mishaps, is_slow, renumbers, plan_for(lines, needs))
 }
 
 test "that holds with retries, and a unit is left given up only after three in the same row" (
@@ -1583,7 +1563,10 @@ test "that holds with retries, and a unit is left given up only after three in t
 
   story.extend(mishaps.first_items(13))
   schedule = retrying(10s * retry_rounds + 5s, length: 90m)
-  night = check_planned_night(fake_rig.lines_of(layout), needs, story, is_slow, renumbers, schedule)
+  lines = fake_rig.lines_of(layout)
+  (night, excuses) =
+    play_night(lines, story, is_slow, renumbers, start: plan_for(lines, needs), schedule: schedule)
+  expect_recovery(night, excuses)
   for serial, account in night.accounts {
     rows = night.history(serial)
     for row in rows {
@@ -1613,8 +1596,8 @@ test "a lone freeze climbs to just below the first cycle that would pass a limit
     for index in reached { cycles[index] += 1 }
   }
 
-  plan = plan_for(lines, limits.map(limit => limit.map(count => (Need.whole, count))))
-  night = night_with(planned(plan.join(",")), () => Rig.freeze(frozen.serial))
+  start = plan_for(lines, limits.map(limit => limit.map(count => (Need.whole, count))))
+  night = night_with(start, () => Rig.freeze(frozen.serial))
   expect Rig.resets() == resets
   steps = night.accounts[frozen.serial].interruptions[0].steps
   expect steps.size == resets.size + 2 and steps.last()?.label() == ending
@@ -1650,14 +1633,7 @@ test "units that are never seen change nothing for the others" (
   lines = fake_rig.lines_of(layout)
   outcomes = [Ledger.new(), planned(plan.join(","))].map(start => {
     with Rig = FakeRig(lines) {
-      (night, _) = play_night(
-        lines,
-        story,
-        is_slow: false,
-        renumbers: renumbers,
-        ends_blind: false,
-        start: start,
-      )
+      (night, _) = play_night(lines, story, renumbers: renumbers, start: start)
       Rig.units.map(unit => {
         account = night.accounts[unit.serial]
         "{account.valid_time} {account.state} {night.history(unit.serial)}"
@@ -1670,15 +1646,7 @@ test "units that are never seen change nothing for the others" (
 
 test "a missing unit's port isn't cycled while a unit that's off the bus may have moved onto it" {
   mishaps: Mishaps = [(:leave_bus(2), 3), (:renumber, 0)]
-  start = planned("Z s/0 8 0")
-  _ = play_night(
-    "A s/0, B s/1, C s/2",
-    mishaps,
-    is_slow: false,
-    renumbers: false,
-    ends_blind: false,
-    start: start,
-  )
+  _ = play_night("A s/0, B s/1, C s/2", mishaps, start: planned("Z s/0 8 0"))
   expect Rig.resets() == ["cycle-port s/2 C"]
 }
 
@@ -1698,7 +1666,7 @@ test "whichever resets are broken, each row shows what became of each of its res
   renumbers: Bool,
 ) {
   Rig.broken = broken
-  _ = play_night(fake_rig.lines_of(layout), mishaps, is_slow, renumbers, ends_blind: false)
+  _ = play_night(fake_rig.lines_of(layout), mishaps, is_slow, renumbers)
 }
 
 test "a cycle that fails is shown so for each neighbor, and rewrites no earlier row" {
@@ -1730,7 +1698,7 @@ test "that holds in each round of a climb's shared cycles" {
   check_blind_night(mixed_rack, mishaps, is_slow: each(false, true), renumbers: each(false, true))
 }
 
-fn check_blind_night(lines: Text, mishaps: Mishaps, is_slow: Bool, renumbers: Bool) {
+fn check_blind_night(lines: Text, mishaps: Mishaps, is_slow: Bool, renumbers: Bool = false) {
   (night, _) = play_night(lines, mishaps, is_slow, renumbers, ends_blind: true)
   for unit in Rig.units {
     if unit.is_frozen or Rig.has_said_done(unit.serial) { continue }
@@ -1740,7 +1708,7 @@ fn check_blind_night(lines: Text, mishaps: Mishaps, is_slow: Bool, renumbers: Bo
 
 test "a neighbor that stalls through all of its saves has timed out, even if it then recovers" {
   mishaps: Mishaps = [(:drop_off_bus(1, none), 4), (:renumber, 5), (:stall(0), 5)]
-  check_night(mixed_rack, mishaps, is_slow: true, renumbers: false)
+  check_night(mixed_rack, mishaps, is_slow: true)
   expect Rig.cut_off == ["A"]
 }
 
@@ -1774,7 +1742,6 @@ test "a unit that's heard testing while it's unlisted starts its ladder again" {
       (:toggle_listing, 3),
       (:drop_off_bus(1, none), 0),
     ],
-    is_slow: false,
     renumbers: true,
   )
 
@@ -1808,7 +1775,7 @@ test "a unit that's left out and finishes fares as a listed one does, even while
     (:finish(1, false), 0),
   ]
 
-  (night, _) = play_night(mixed_rack, mishaps, is_slow: false, renumbers: false, ends_blind: false)
+  (night, _) = play_night(mixed_rack, mishaps)
   expect night.accounts["B"].state == :done
 }
 
@@ -1821,15 +1788,14 @@ test "a unit that says done during an outage gets no row for a later cycle" {
     (:leave_all_out, 0),
   ]
 
-  (night, _) =
-    play_night("A s/0, B s/1", mishaps, is_slow: false, renumbers: false, ends_blind: false)
+  (night, _) = play_night("A s/0, B s/1", mishaps)
   expect Rig.orders.has("cycle-strip s") and night.history("A") == []
 }
 
 test "the boot time ends early for a unit that's left out, too" {
   Rig.broken = [:soft]
   mishaps: Mishaps = [(:stall(0), 3), (:leave_out(0), 1), (:freeze(0, :port), 0)]
-  (night, _) = play_night("A s/0", mishaps, is_slow: false, renumbers: false, ends_blind: false)
+  (night, _) = play_night("A s/0", mishaps)
   expect night.history("A") == ["froze, soft reset failed", "froze, port cycle"]
 }
 
@@ -1845,7 +1811,7 @@ test "a held unit that's renumbered onto a polled port is done if it says so the
     (:renumber, 0),
   ]
 
-  check_night("A s/0, B s/1", mishaps, is_slow: false, renumbers: false)
+  check_night("A s/0, B s/1", mishaps)
   expect Rig.rounds.any(round => round.replies.get("B") == :done)
 }
 
@@ -1857,12 +1823,12 @@ test "a unit that comes back after it's given up off the bus isn't taken to be h
     (:renumber, 1),
     (:stop(0), 0),
   ]
-  check_blind_night("A s/0", mishaps, is_slow: true, renumbers: false)
+  check_blind_night("A s/0", mishaps, is_slow: true)
 }
 
 test "a unit that has saved, and tests again without having said `done`, isn't asked again" {
   mishaps: Mishaps = [(:freeze(1, none), 12), (:list_all, 5), (:test_again(0), 0)]
-  check_night("A s/0, B s/1", mishaps, is_slow: true, renumbers: false)
+  check_night("A s/0, B s/1", mishaps, is_slow: true)
   expect Rig.cut_off == ["A"]
 }
 
@@ -1892,8 +1858,22 @@ test "wherever and whenever a dead unit moves, no hub or strip is cycled twice" 
   })
 }
 
-// After how many rounds a unit fails for good, and whether it falls silent or sticks at `paused`.
-data Failure { after: Rounds, is_silent: Bool }
+// After so many rounds, a unit falls silent or sticks at `paused`, until it gets this reset.
+data Failure { after: Rounds, is_silent: Bool, cure: Reset? }
+
+// Each failure is for the unit at that position on the rack.
+fn inflict_failures(failures: [Failure?]) {
+  for round in 0..=12 {
+    for index, fate in failures {
+      if fate is some(Failure { after, is_silent, cure }) and after == round {
+        serial = Rig.units[index].serial
+        if is_silent { Rig.freeze(serial, cure) } else { Rig.jam(serial, cure) }
+      }
+    }
+
+    wait(10s)
+  }
+}
 
 test "however units that fail for good overlap, no freeze has a hub or strip cycled twice" (
   layout: Layout,
@@ -1902,18 +1882,9 @@ test "however units that fail for good overlap, no freeze has a hub or strip cyc
 ) {
   set_rack(fake_rig.lines_of(layout))
   set_slow_orders(is_slow)
-  night = night_with(() => {
-    for round in 0..=12 {
-      for index, unit in copy Rig.units {
-        if failures[index] is some(failure) and failure.after == round {
-          if failure.is_silent { Rig.freeze(unit.serial) } else { Rig.jam(unit.serial) }
-        }
-      }
-
-      wait(10s)
-    }
-  })
-
+  for_good =
+    failures[..layout.size].map(fate => fate.map(failure => Failure { ..failure, cure: none }))
+  night = night_with(() => inflict_failures(for_good))
   for index, unit in Rig.units {
     state = night.accounts[unit.serial].state
     expect state == if failures[index] is none { State.testing } else { State.given_up }
@@ -1924,16 +1895,17 @@ test "however units that fail for good overlap, no freeze has a hub or strip cyc
 // or a port cycle if it has never been seen.
 type LostCause = stuck | back_on_bus | never_seen
 
-// A unit freezes after so many rounds, until it gets this reset.
-data Freeze { after: Rounds, cure: Reset? }
-
 test "the others have just the same night, however slow the orders of a unit that's beyond saving" (
   layout: Layout,
   cause: LostCause,
-  freezes: [Freeze?; 7],
+  failures: [Failure?; 7],
   haste: Rounds,
 ) {
   lines = fake_rig.lines_of(layout)
+  freezes = failures[1..layout.size].map(fate => fate.map(failure => Failure {
+    ..failure,
+    is_silent: true,
+  }))
 
   // It's beside U0, which climbs its whole ladder.
   beside = FakeRig(lines).units[0].place
@@ -1943,7 +1915,7 @@ test "the others have just the same night, however slow the orders of a unit tha
       (night, _) = refereed_night(planned("{lost} 8 -"), hour_long, () => {
         if cause is not :never_seen { have_given_up("X", cause) }
         Rig.order_times_ms["X"] = order_time_ms
-        inflict_freezes([some(Freeze { after: 0, cure: none })] + freezes[1..layout.size])
+        inflict_failures([some(Failure { after: 0, is_silent: true, cure: none })] + freezes)
       })
 
       Rig.units[..layout.size].map(unit => {
@@ -1968,18 +1940,6 @@ fn have_given_up(serial: Str, cause: LostCause) {
 
   wait(15m)
   Rig.plug_in(serial)
-}
-
-fn inflict_freezes(freezes: [Freeze?]) {
-  for round in 0..=12 {
-    for index, each_freeze in freezes {
-      if each_freeze is some(freeze) and freeze.after == round {
-        Rig.freeze(Rig.units[index].serial, freeze.cure)
-      }
-    }
-
-    wait(10s)
-  }
 }
 
 type Stay = Int where 1 <= it <= 6  // in rounds, of which one reset takes six
