@@ -803,7 +803,7 @@ test "no cycle is ordered if the night ends during the polls that call for it" {
   })
 }
 
-test "nor is a retry that falls due during them" {
+test "no retry begins if the night ends during the polls in which it falls due" {
   (is_signaled, length) = each((false, "--for 3s"), (true, ""))
   with_stopped_units("A s/1\n", () => {
     reviver = start_command(quick_night("--poll-timeout 3s --retry-after 2500ms {length}"))

@@ -756,7 +756,7 @@ test "units that fail together cycle the nearest hub above them all"
   expect Rig.resets() == ["cycle-hub {hub}"]
 }
 
-test "if their hub cycle doesn't help, they get the milder resets before the strip" {
+test "units whose joint hub cycle doesn't help get the milder resets before the strip" {
   night = night_with(() => {
     for serial in ["A", "B"] { Rig.freeze(serial, cure: :strip) }
   })
@@ -798,7 +798,7 @@ test "a given-up unit's slow resume doesn't hold up its neighbors' cycle" {
   expect night.time_lost("C") == 40s * 3  // Two of those cycles were for D.
 }
 
-test "nor does a missing unit's slow port cycle" {
+test "a missing unit's slow port cycle doesn't hold up its neighbors' cycle" {
   Rig.order_times_ms["Z"] = 300_000
   Rig.freeze("A", cure: :hub)
   night = night_with(planned("Z s/h/4 8 -"), () => {})
@@ -819,7 +819,7 @@ test "a given-up unit that starts testing during its resume is asked to save" {
   expect night.history("D")[1..] == ["asked to save, saved, hub cycle"] and Rig.cut_off == []
 }
 
-test "nor does a cycle wait for its turn behind the orders of many given-up units" {
+test "a cycle doesn't wait for its turn behind the orders of many given-up units" {
   crowd = List.filled_by(max_at_once, index => "U{index}")
   Rig.units.extend(FakeRig(crowd.map(serial => "{serial} u/{serial}").join(",")).units)
   for serial in crowd { Rig.jam(serial) }
@@ -1134,7 +1134,7 @@ test "a barred strip doesn't hold up a hub below it, and an outage doesn't end a
   expect night.accounts["B"].state == :testing and night.is_untouched("D")
 }
 
-test "the count lasts across restarts, and a unit that was given up waits if it's barred" {
+test "a unit's count of cycles lasts across restarts, and a given-up unit waits if it's barred" {
   Rig.freeze("A")
   evening = watch_for(10m, Ledger.new())
   expect evening.accounts["A"].state == :given_up
@@ -1275,7 +1275,7 @@ test "a retry waits for a good listing" {
   expect night.history("A") == [whole_climb + vain_retry.repeat(retries)]
 }
 
-test "a cycle for a neighbor doesn't start the wait again" {
+test "a cycle for a neighbor doesn't start the wait for a retry again" {
   night = night_of_retries(() => {
     Rig.freeze("A")
     wait(5m)
@@ -1415,7 +1415,7 @@ test "whatever goes wrong, the units end up testing and their hours are honest" 
   check_night(mixed_rack, mishaps, is_slow, renumbers)
 }
 
-test "that holds on a rack of any shape" (
+test "on a rack of any shape, the units end up testing and their hours are honest" (
   layout: Layout,
   mishaps: Mishaps,
   is_slow: Bool,
@@ -1546,7 +1546,7 @@ test "whatever goes wrong, no limit is passed, and a unit is left waiting only b
   check_night(lines, mishaps, is_slow, renumbers, plan_for(lines, needs))
 }
 
-test "that holds with retries, and a unit is left given up only after three in the same row" (
+test "whatever goes wrong, retries pass no limit, and a unit stays given up only after three" (
   layout: Layout,
   needs: [(Need, Limit)?; 7],
   dead: [Bool; 3],
@@ -1693,7 +1693,7 @@ test "whenever the listing fails for good, every unit that's able to test ends u
   check_blind_night(fake_rig.lines_of(layout), mishaps, is_slow, renumbers)
 }
 
-test "that holds in each round of a climb's shared cycles" {
+test "if the listing fails for good in any round of a shared cycle, the neighbors end up testing" {
   mishaps: Mishaps = [(:drop_off_bus(0, :strip), 8), (:renumber, each(0..=12))]
   check_blind_night(mixed_rack, mishaps, is_slow: each(false, true), renumbers: each(false, true))
 }
@@ -2094,7 +2094,7 @@ test "a dead unit that moves after each reset keeps its height, and skips what i
   check_moving_climb(spots.map(spot => "{spot.branch()}/0"))
 }
 
-test "that holds if a hub is renamed after it was skipped" {
+test "a dead unit keeps its height if a hub is renamed after it was skipped" {
   check_moving_climb(["s/h/0", "s/h/0", "s/h/0", "s/h/x/0", "s/g/x/0"])
   expect Rig.resets()[2..] == ["cycle-hub s/h", "cycle-strip s"]
 }
@@ -2138,7 +2138,7 @@ test "however many units fail together, each group costs one cycle of its neares
   check_joint_failure(fake_rig.lines_of(layout), fates)
 }
 
-test "that holds for every set of units on one rack" {
+test "for every set of one rack's units that fail together, each group costs one hub cycle" {
   fates = List.filled_by(7, index => each(Fate.survives(:testing), :freezes(index % 3)))
   check_joint_failure(mixed_rack, fates)
 }
