@@ -3,155 +3,22 @@ import sim
 import system { FakeLog }
 import ./fake_rig { FakeRig, Headphones, Layout, Spot }
 import ./ledger { Account, Reset, State, Step }
-import ./night_plan
 import ./orders { Request }
-import ./referee
-
-// A, B and C share a hub. D is on another hub of their strip, and E is on another strip.
-with Rig = FakeRig("A s/h/1, B s/h/2, C s/h/3, D s/g/1, E t/h/1"), Log = FakeLog.new()
-
-const hour_long = Schedule {
-  poll_every: 10s,
-  length: 1h,
-  timing: Timing { boot_time: 30s, save_timeout: 1m },
+import ./nights/harness {
+  five_units, history, hour_long, is_untouched, night_with, planned, refereed_night, retrying,
+  set_rack, set_slow_orders, steps_of, time_lost, wait, wait_for_order, watch_for, whole_climb,
 }
-
-// Commas separate the lines of the plan.
-fn planned(lines: Str, take night: Ledger = Ledger.new()) -> Ledger {
-  night.adopt(night_plan.parse(lines.replace(",", "\n")) catch e { panic("bad test plan: {e}") })
-  night
+import ./nights/mishaps {
+  Failure, Limit, Mishap, Mishaps, Need, Rounds, Victim, check_night, expect_recovery,
+  inflict_failures, mixed_rack, plan_for, play_night, unit_at,
 }
+import ./nights/model { Bystander, cast, ladder_of }
 
-// A refereed night whose story begins after ten minutes, halfway between two rounds.
-fn night_with(
-  start: Ledger = Ledger.new(),
-  schedule: Schedule = hour_long,
-  story: concurrent fn(),
-) -> Ledger {
-  (night, _) = refereed_night(start, schedule, () => {
-    wait(10m)
-    story()
-  })
-
-  night
-}
-
-// The story begins halfway between the first two rounds. Returns the ledger and the story's result.
-fn refereed_night<T>(
-  start: Ledger,
-  schedule: Schedule,
-  story: concurrent fn() -> T,
-) -> (Ledger, T) {
-  sim.set_max_delay(0ms)
-  (night, outcome) = tasks.all(
-    () => run_for_referee(start, schedule),
-    () => {
-      wait(5s)
-      story()
-    },
-  )
-
-  expect_fair_play(night, schedule.timing)
-  (night, outcome)
-}
-
-// It notes the round in which a row gains `froze`, `given up`, `waiting for` or `retried`.
-fn run_for_referee(start: Ledger, schedule: Schedule) -> Ledger {
-  var steps_seen = Map<Serial, Int>()
-  run(start, schedule, night => {
-    for serial, account in night.accounts {
-      if account.state is :testing | :done { continue }
-      steps = night.steps(serial)
-      for step in steps[replace(edit steps_seen.get_or_insert(serial, 0), steps.size)..] {
-        if step is :froze { Rig.rounds[Rig.rounds.size - 1].froze.push(serial) }
-        if step is :given_up { Rig.rounds[Rig.rounds.size - 1].given_up.push(serial) }
-        if step is :waiting_for(_) { Rig.rounds[Rig.rounds.size - 1].waiting.push(serial) }
-        if step is :retried { Rig.rounds[Rig.rounds.size - 1].retried.push(serial) }
-      }
-    }
-  })
-}
-
-// Every order was called for, every unit has at least the time that its answers earned it, and its
-// rows show each of its resets as the hardware took it. None is put through more than its limit.
-fn expect_fair_play(night: Ledger, timing: Timing) {
-  verdict = referee.judge(Rig.rounds, timing, night.plan else Map())
-  expect verdict.fouls == []
-  for serial, record in verdict.records {
-    expect night.accounts[serial].valid_time >= record.time_owed
-
-    labels = night.steps(serial).map(step => step.label())
-    shown = labels.filter(label => label.contains("reset") or label.contains("cycle"))
-    expect shown == (verdict.resets.get(serial) else [])
-    expect (night.accounts[serial].state == :done) == record.is_done
-    expect night.accounts[serial].state != :missing
-    for row in night.accounts[serial].interruptions { expect_reasons(row.steps) }
-
-    count = night.accounts[serial].cycles_for_others
-    shared = shown.count(label => label.starts_with("hub") or label.starts_with("strip"))
-    expect (verdict.cycles_for_others.get(serial) else 0) <= count <= shared
-    if night.limit_of(serial) is some(limit) { expect count <= limit }
-  }
-
-  for serial, absentee in verdict.missing {
-    expect night.accounts[serial] == Account { place: absentee.place, state: :missing }
-  }
-}
-
-// A row has one `froze` at most. Before that, all it may show is what it went through for others.
-fn expect_reasons(steps: [Step]) {
-  expect steps.count(step => step is :froze) <= 1
-  var is_ready = false
-  for step in steps[..steps.find(:froze) else steps.size] {
-    if step is :reset_ordered(reset) | :reset(reset) | :reset_failed(reset) {
-      expect is_ready and reset != :soft
-    } else {
-      expect step is :stopped | :asked_to_save | :saved | :save_timed_out
-    }
-
-    is_ready = step is :saved | :save_timed_out
-  }
-}
-
-// Returns none once the unit has its hours.
-fn Ledger.limit_of(self, serial: Str) -> Int? {
-  goal = try @plan?.get(serial)
-  if @accounts[serial].valid_time < 3600ms * goal.hours.units { goal.limit } else { none }
-}
-
-fn wait(time: Duration) { _ = tasks.sleep(time) }
-
-// A story that's halfway between two rounds stays so, and goes on 5 s after the order.
-fn wait_for_order(order: Str) {
-  while not Rig.orders.has(order) { wait(10s) }
-}
-
-// Commas separate the lines of the listing.
-fn set_rack(lines: Str) { Rig.units = FakeRig(lines).units }
-
-// A slow order outlasts a round.
-fn set_slow_orders(is_slow: Bool) {
-  Rig.order_time_ms = if is_slow { 12_000 } else { 0 }
-}
-
-// The steps of each of a unit's interruptions.
-fn Ledger.history(self, serial: Str) -> List<Text> {
-  @accounts[serial].interruptions.map(each => each.steps.map(step => step.label()).join(", "))
-}
-
-fn Ledger.steps(self, serial: Str) -> List<Step> {
-  @accounts[serial].interruptions.flat_map(each => copy each.steps)
-}
-
-fn Ledger.time_lost(self, serial: Str) -> Duration { 1h - @accounts[serial].valid_time }
-
-fn Ledger.is_untouched(self, serial: Str) -> Bool {
-  @history(serial).is_empty() and @time_lost(serial) == 0s
-}
+with Rig = five_units(), Log = FakeLog.new()
 
 test "on a quiet night, every unit earns the whole night" {
   night = night_with(() => {})
-  expect ["A", "B", "C", "D", "E"].all(serial => night.is_untouched(serial))
+  expect ["A", "B", "C", "D", "E"].all(serial => is_untouched(night, serial))
   expect Rig.orders == []
 }
 
@@ -162,7 +29,7 @@ test "two missed polls cost time, but aren't an interruption" {
     Rig.thaw("A")
   })
 
-  expect night.history("A") == [] and night.time_lost("A") == 30s
+  expect history(night, "A") == [] and time_lost(night, "A") == 30s
 }
 
 test "time follows the serial number when ports are renumbered" {
@@ -172,7 +39,7 @@ test "time follows the serial number when ports are renumbered" {
   })
 
   expect night.accounts["A"].valid_time == 10m and night.accounts["A"].place == ["s", "g", "1"]
-  expect night.is_untouched("D") and night.accounts["D"].place == ["s", "h", "1"]
+  expect is_untouched(night, "D") and night.accounts["D"].place == ["s", "h", "1"]
 }
 
 test "time follows the serial number even if the listing is out of date" {
@@ -182,8 +49,8 @@ test "time follows the serial number even if the listing is out of date" {
     Rig.freeze("A")
   })
 
-  expect night.accounts["A"].valid_time == 10m and night.history("A") == ["froze"]
-  expect night.is_untouched("D")
+  expect night.accounts["A"].valid_time == 10m and history(night, "A") == ["froze"]
+  expect is_untouched(night, "D")
 }
 
 test "a unit that's done may be unplugged" {
@@ -193,7 +60,7 @@ test "a unit that's done may be unplugged" {
     Rig.unplug("A")
   })
 
-  expect night.history("A") == [] and night.accounts["A"].state == :done
+  expect history(night, "A") == [] and night.accounts["A"].state == :done
   expect Rig.rounds.last()?.polled.size == 5 and Rig.orders == []  // It's only looked for.
 }
 
@@ -206,8 +73,8 @@ test "a unit that tests again after `done` earns hours and saves, though it's le
     for serial in ["A", "C"] { Rig.freeze(serial, cure: :hub) }
   })
 
-  expect night.history("B") == ["asked to save, saved, hub cycle"] and Rig.cut_off == []
-  expect night.accounts["B"].state == :testing and night.time_lost("B") == 70s + 40s
+  expect history(night, "B") == ["asked to save, saved, hub cycle"] and Rig.cut_off == []
+  expect night.accounts["B"].state == :testing and time_lost(night, "B") == 70s + 40s
 }
 
 test "in whichever round a finished unit tests again, it's heard in the next" {
@@ -226,7 +93,7 @@ test "in whichever round a finished unit tests again, it's heard in the next" {
     Rig.can_list = true
   })
 
-  expect night.accounts["B"].state == :testing and night.time_lost("B") <= 13m
+  expect night.accounts["B"].state == :testing and time_lost(night, "B") <= 13m
 }
 
 test "a save from before a unit finished doesn't count for its next test" {
@@ -240,15 +107,15 @@ test "a save from before a unit finished doesn't count for its next test" {
     Rig.set_status("B", :testing)
   })
 
-  expect night.history("B") == ["asked to save", "asked to save, saved, hub cycle"]
+  expect history(night, "B") == ["asked to save", "asked to save, saved, hub cycle"]
   expect Rig.cut_off == []
 }
 
 test "a soft reset revives a unit, and nobody else notices" {
   night = night_with(() => Rig.freeze("A", cure: :soft))
   expect Rig.orders == ["soft-reset s/h/1 A", "resume s/h/1 A"]
-  expect night.history("A") == ["froze, soft reset"] and night.time_lost("A") == 1m
-  expect night.is_untouched("B")
+  expect history(night, "A") == ["froze, soft reset"] and time_lost(night, "A") == 1m
+  expect is_untouched(night, "B")
 }
 
 test "a unit that freezes again starts from the mildest reset again" {
@@ -258,18 +125,18 @@ test "a unit that freezes again starts from the mildest reset again" {
     Rig.freeze("A", cure: :soft)
   })
 
-  expect night.history("A") == ["froze, soft reset", "froze, soft reset"]
+  expect history(night, "A") == ["froze, soft reset", "froze, soft reset"]
 }
 
 test "a unit that stops by itself is resumed, and not reset" {
   night = night_with(() => Rig.set_status("A", :paused))
   expect Rig.orders == ["resume s/h/1 A"]
-  expect night.history("A") == ["stopped by itself"] and night.time_lost("A") == 20s
+  expect history(night, "A") == ["stopped by itself"] and time_lost(night, "A") == 20s
 }
 
 test "a unit that answers but won't resume is reset" {
   night = night_with(() => Rig.jam("A", cure: :soft))
-  expect night.history("A") == ["stopped by itself, froze, soft reset"]
+  expect history(night, "A") == ["stopped by itself, froze, soft reset"]
   expect night.accounts["A"].state == :testing
 }
 
@@ -282,29 +149,29 @@ test "nothing is reset until the units can be listed" {
     Rig.can_list = true
   })
 
-  expect night.history("A") == ["froze, soft reset"] and night.is_untouched("B")
+  expect history(night, "A") == ["froze, soft reset"] and is_untouched(night, "B")
 }
 
 test "a port cycle comes after a soft reset, and spares the neighbors" {
   night = night_with(() => Rig.freeze("A", cure: :port))
   expect Rig.orders == ["soft-reset s/h/1 A", "cycle-port s/h/1 A", "resume s/h/1 A"]
-  expect night.is_untouched("B")
+  expect is_untouched(night, "B")
 }
 
 test "neighbors save before a hub cycle, and carry on after it" {
   night = night_with(() => Rig.freeze("A", cure: :hub))
   expect Rig.orders[2..5] == ["save s/h/2 B", "save s/h/3 C", "cycle-hub s/h"]
-  expect night.history("A") == ["froze, soft reset, port cycle, hub cycle"]
-  expect night.history("B") == ["asked to save, saved, hub cycle"] and night.time_lost("B") == 40s
-  expect night.is_untouched("D") and Rig.cut_off == []
+  expect history(night, "A") == ["froze, soft reset, port cycle, hub cycle"]
+  expect history(night, "B") == ["asked to save, saved, hub cycle"] and time_lost(night, "B") == 40s
+  expect is_untouched(night, "D") and Rig.cut_off == []
 }
 
 test "the strip is the last resort, and everyone on it saves" {
   night = night_with(() => Rig.freeze("A", cure: :strip))
   expect Rig.resets()
     == ["soft-reset s/h/1 A", "cycle-port s/h/1 A", "cycle-hub s/h", "cycle-strip s"]
-  expect night.history("D") == ["asked to save, saved, strip cycle"]
-  expect night.is_untouched("E") and Rig.cut_off == []
+  expect history(night, "D") == ["asked to save, saved, strip cycle"]
+  expect is_untouched(night, "E") and Rig.cut_off == []
   expect night.accounts.all((_, account) => account.state == :testing)
 }
 
@@ -315,8 +182,8 @@ test "a unit that nothing revives is given up, until it comes back by itself" {
     Rig.thaw("A")
   })
 
-  expect night.history("A") == ["froze, soft reset, port cycle, hub cycle, strip cycle, given up"]
-  expect Rig.resets().size == 4 and night.time_lost("B") == 80s
+  expect history(night, "A") == ["froze, soft reset, port cycle, hub cycle, strip cycle, given up"]
+  expect Rig.resets().size == 4 and time_lost(night, "B") == 80s
   expect night.accounts["A"].state == :testing
 }
 
@@ -331,7 +198,7 @@ test "a neighbor that can't save holds up the cycle for the whole timeout, and n
     expect Rig.orders.has("cycle-hub s/h")
   })
 
-  expect night.history("B") == ["asked to save, save timed out, hub cycle"]
+  expect history(night, "B") == ["asked to save, save timed out, hub cycle"]
   expect Rig.orders.count(order => order == "save s/h/2 B") == 6  // once in each round
 }
 
@@ -342,7 +209,7 @@ test "a neighbor that dies as it's asked to save is shown as frozen before its o
     Rig.freeze("C")
   })
 
-  expect night.history("C") == [
+  expect history(night, "C") == [
     "asked to save, save timed out, hub cycle, froze, soft reset, port cycle, strip cycle, given up",
   ]
 }
@@ -356,7 +223,7 @@ test "whenever a neighbor fails in another's climb, its freeze shows `froze` onc
     Rig.freeze("C")
   })
 
-  expect night.history("C").last()?.count("froze") == 1
+  expect history(night, "C").last()?.count("froze") == 1
 }
 
 test "an order that's cut short doesn't count as having worked" {
@@ -374,7 +241,7 @@ test "a save that fails is tried again, and a neighbor that turns up meanwhile s
     Rig.units.push(Headphones { serial: "F", place: ["s", "h", "4"] })
   })
 
-  expect night.history("F") == ["asked to save, saved, hub cycle"] and Rig.cut_off == []
+  expect history(night, "F") == ["asked to save, saved, hub cycle"] and Rig.cut_off == []
 }
 
 test "a neighbor that's back on the bus when its time is up is still asked to save" {
@@ -386,7 +253,7 @@ test "a neighbor that's back on the bus when its time is up is still asked to sa
     Rig.plug_in("B")
   })
 
-  expect night.history("B") == ["asked to save, saved, hub cycle"] and Rig.cut_off == []
+  expect history(night, "B") == ["asked to save, saved, hub cycle"] and Rig.cut_off == []
 }
 
 test "a neighbor whose saves all went to its old port is sent one at its new port" {
@@ -400,7 +267,7 @@ test "a neighbor whose saves all went to its old port is sent one at its new por
     Rig.can_list = true
   })
 
-  expect night.history("B") == ["asked to save, saved, hub cycle"] and Rig.cut_off == []
+  expect history(night, "B") == ["asked to save, saved, hub cycle"] and Rig.cut_off == []
 }
 
 test "wherever a neighbor has got to, it isn't cut off while it's on the bus and able to save" {
@@ -438,7 +305,7 @@ test "a neighbor that can't save and keeps moving holds up each cycle for one mo
   })
 
   // Each cycle takes the round that finds B gone, a whole timeout, and three rounds to come back.
-  expect night.history("C").size == 2 and night.time_lost("C") == (10s + 1m + 30s) * 2
+  expect history(night, "C").size == 2 and time_lost(night, "C") == (10s + 1m + 30s) * 2
 }
 
 test "a neighbor that stays off the bus holds up the cycle for one timeout" {
@@ -453,7 +320,7 @@ test "a neighbor that stays off the bus holds up the cycle for one timeout" {
     Rig.plug_in("B")
   })
 
-  expect night.history("B") == ["asked to save, save timed out, hub cycle"]
+  expect history(night, "B") == ["asked to save, save timed out, hub cycle"]
 }
 
 test "a cycle is called off if its unit recovers while the neighbors save" {
@@ -464,7 +331,7 @@ test "a cycle is called off if its unit recovers while the neighbors save" {
   })
 
   expect not Rig.orders.has("cycle-hub s/h")
-  expect night.history("B") == ["asked to save, saved"] and night.accounts["B"].state == :testing
+  expect history(night, "B") == ["asked to save, saved"] and night.accounts["B"].state == :testing
 }
 
 test "a listing that keeps failing now and then doesn't keep the neighbors paused" {
@@ -481,8 +348,8 @@ test "a listing that keeps failing now and then doesn't keep the neighbors pause
     }
   })
 
-  expect night.history("C") == ["asked to save, saved, hub cycle"]
-  expect night.time_lost("C") <= 2m
+  expect history(night, "C") == ["asked to save, saved, hub cycle"]
+  expect time_lost(night, "C") <= 2m
 }
 
 // A needs a hub cycle. Once its neighbors are asked to save, the listing works only in spells.
@@ -501,13 +368,13 @@ fn night_with_outages(outage: Duration, good_spell: Duration, is_jammed: Bool) -
 
 test "lone listings between long outages don't have the neighbors save over and over" {
   night = night_with_outages(outage: 90s, good_spell: 10s, is_jammed: false)
-  expect night.history("C") == ["asked to save, saved", "asked to save, saved, hub cycle"]
+  expect history(night, "C") == ["asked to save, saved", "asked to save, saved, hub cycle"]
 }
 
 test "slow resumes of a frozen unit don't put off its cycle at every good listing" {
   Rig.order_time_ms = 12_000
   night = night_with_outages(outage: 10s, good_spell: 10s, is_jammed: true)
-  expect night.time_lost("C") <= 2m
+  expect time_lost(night, "C") <= 2m
 }
 
 type OutageRounds = Int where 1 <= it <= 15
@@ -524,7 +391,7 @@ test "however the listing comes and goes, a cycle costs a neighbor only a few ou
   Rig.set_can_save("B", can_save)
   night = night_with_outages(10s * outage, 10s * good_spell, is_jammed)
   expect night.accounts["A"].state == :testing
-  expect night.time_lost("C") <= 2m + 10s * outage * 3
+  expect time_lost(night, "C") <= 2m + 10s * outage * 3
 }
 
 test "a cycle is called off once the listing has failed for a whole save timeout" {
@@ -535,7 +402,7 @@ test "a cycle is called off once the listing has failed for a whole save timeout
   })
 
   expect not Rig.orders.has("cycle-hub s/h")
-  expect night.history("B") == ["asked to save, saved"] and night.time_lost("B") == 90s
+  expect history(night, "B") == ["asked to save, saved"] and time_lost(night, "B") == 90s
 }
 
 test "the neighbors carry on after a cycle, even if the listing never works again" {
@@ -549,12 +416,12 @@ test "the neighbors carry on after a cycle, even if the listing never works agai
     Rig.can_list = false
   })
 
-  expect night.history("B") == ["asked to save, saved, hub cycle"] and night.time_lost("B") == 40s
+  expect history(night, "B") == ["asked to save, saved, hub cycle"] and time_lost(night, "B") == 40s
 }
 
 test "a listing that's wrongly empty costs a healthy rack nothing" {
   night = night_with(() => { Rig.left_out = ["A", "B", "C", "D", "E"] })
-  expect Rig.orders == [] and night.accounts.all((serial, _) => night.is_untouched(serial))
+  expect Rig.orders == [] and night.accounts.all((serial, _) => is_untouched(night, serial))
 }
 
 test "a neighbor that's never listed again saves before a cycle, and is resumed after it" {
@@ -565,7 +432,7 @@ test "a neighbor that's never listed again saves before a cycle, and is resumed 
   })
 
   expect Rig.resets() == ["soft-reset s/h/1 A", "cycle-port s/h/1 A", "cycle-hub s/h"]
-  expect night.history("B") == ["asked to save, saved, hub cycle"] and night.time_lost("B") == 40s
+  expect history(night, "B") == ["asked to save, saved, hub cycle"] and time_lost(night, "B") == 40s
   expect night.accounts.all((_, account) => account.state == :testing) and Rig.cut_off == []
 }
 
@@ -578,7 +445,7 @@ test "a unit that's left out is believed even at a port that the listing gives t
   })
 
   expect Rig.orders.has("save s/h/1 B") and Rig.cut_off == []
-  expect night.history("B") == ["asked to save, saved, hub cycle"]
+  expect history(night, "B") == ["asked to save, saved, hub cycle"]
 }
 
 test "an unplanned unit that has never been listed doesn't join the night by answering" {
@@ -616,7 +483,7 @@ test "a reset that the hardware refuses is passed over" {
     Rig.freeze("A", cure: :port)
   })
 
-  expect night.history("A") == ["froze, soft reset, port cycle failed, hub cycle"]
+  expect history(night, "A") == ["froze, soft reset, port cycle failed, hub cycle"]
 }
 
 test "a unit that's done isn't asked to save, or started again after a cycle" {
@@ -625,7 +492,7 @@ test "a unit that's done isn't asked to save, or started again after a cycle" {
     Rig.freeze("A", cure: :hub)
   })
 
-  expect not Rig.orders.any(order => order.ends_with(" B")) and night.history("B") == []
+  expect not Rig.orders.any(order => order.ends_with(" B")) and history(night, "B") == []
 }
 
 test "a neighbor that finishes while it's held is done, and is neither waited for nor resumed" {
@@ -643,11 +510,11 @@ test "a neighbor that finishes while it's held is done, and is neither waited fo
   })
 
   expect Rig.orders.filter(order => order.ends_with(" B")) == ["save s/h/2 B"]
-  expect night.history("B") == ["asked to save"] and night.accounts["B"].state == :done
+  expect history(night, "B") == ["asked to save"] and night.accounts["B"].state == :done
 }
 
 test "a unit that finishes during an order is done, and its row still gets a reset's result" {
-  (order, history) = each(
+  (order, row) = each(
     ("save s/h/2 B", "asked to save"),
     ("cycle-hub s/h", "asked to save, saved, hub cycle failed"),
   )
@@ -661,7 +528,7 @@ test "a unit that finishes during an order is done, and its row still gets a res
     Rig.set_status("B", :done)
   })
 
-  expect night.history("B") == [history] and night.accounts["B"].state == :done
+  expect history(night, "B") == [row] and night.accounts["B"].state == :done
 }
 
 test "each hub of a chain is a rung" with Rig = FakeRig("A s/outer/inner/1, B s/outer/2") {
@@ -682,7 +549,7 @@ test "units on different hubs climb at the same time, and share one strip cycle"
   })
 
   expect Rig.orders.count(order => order == "cycle-strip s") == 1 and Rig.cut_off == []
-  expect night.time_lost("E") == 1m
+  expect time_lost(night, "E") == 1m
   expect night.accounts.all((_, account) => account.state == :testing)
 }
 
@@ -695,9 +562,9 @@ test "a cycle that a stuck unit saves for, between two of its own resets, is its
     Rig.jam(other)
   })
 
-  expect night.history(other)[0].contains("asked to save, saved")
+  expect history(night, other)[0].contains("asked to save, saved")
   expect Rig.orders.count(order => order == cycle) == 1
-  expect night.history("C").size == 2
+  expect history(night, "C").size == 2
 }
 
 test "units that fail together, up to two rounds apart, cause a single hub cycle" {
@@ -708,8 +575,8 @@ test "units that fail together, up to two rounds apart, cause a single hub cycle
   })
 
   expect Rig.resets() == ["cycle-hub s/h"] and Rig.cut_off == []
-  expect night.history("A") == ["froze, hub cycle"] and night.history("B") == ["froze, hub cycle"]
-  expect night.history("C") == ["asked to save, saved, hub cycle"] and night.is_untouched("D")
+  expect history(night, "A") == ["froze, hub cycle"] and history(night, "B") == ["froze, hub cycle"]
+  expect history(night, "C") == ["asked to save, saved, hub cycle"] and is_untouched(night, "D")
 }
 
 test "however far apart two units fail, one hub cycle that finds both frozen serves both" {
@@ -761,7 +628,7 @@ test "units whose joint hub cycle doesn't help get the milder resets before the 
     for serial in ["A", "B"] { Rig.freeze(serial, cure: :strip) }
   })
 
-  expect night.history("B") == ["froze, hub cycle, soft reset, port cycle, strip cycle"]
+  expect history(night, "B") == ["froze, hub cycle, soft reset, port cycle, strip cycle"]
   expect Rig.resets().size == 6
 }
 
@@ -772,7 +639,7 @@ test "a unit that was given up doesn't count as failing together with a later on
     Rig.freeze("B", cure: :soft)
   })
 
-  expect night.history("B").last() == "froze, soft reset"
+  expect history(night, "B").last() == "froze, soft reset"
 }
 
 // D is on the hub of A, B and C, and each order for it takes five minutes once it's given up.
@@ -794,15 +661,15 @@ test "a given-up unit's slow resume doesn't hold up its neighbors' cycle" {
     },
   )
 
-  expect night.history("D") == ["stopped by itself, {whole_climb}, hub cycle"]
-  expect night.time_lost("C") == 40s * 3  // Two of those cycles were for D.
+  expect history(night, "D") == ["stopped by itself, {whole_climb}, hub cycle"]
+  expect time_lost(night, "C") == 40s * 3  // Two of those cycles were for D.
 }
 
 test "a missing unit's slow port cycle doesn't hold up its neighbors' cycle" {
   Rig.order_times_ms["Z"] = 300_000
   Rig.freeze("A", cure: :hub)
   night = night_with(planned("Z s/h/4 8 -"), () => {})
-  expect night.history("C") == ["asked to save, saved, hub cycle"] and night.time_lost("C") == 40s
+  expect history(night, "C") == ["asked to save, saved, hub cycle"] and time_lost(night, "C") == 40s
 }
 
 test "a given-up unit that starts testing during its resume is asked to save" {
@@ -816,7 +683,7 @@ test "a given-up unit that starts testing during its resume is asked to save" {
     },
   )
 
-  expect night.history("D")[1..] == ["asked to save, saved, hub cycle"] and Rig.cut_off == []
+  expect history(night, "D")[1..] == ["asked to save, saved, hub cycle"] and Rig.cut_off == []
 }
 
 test "a cycle doesn't wait for its turn behind the orders of many given-up units" {
@@ -829,11 +696,6 @@ test "a cycle doesn't wait for its turn behind the orders of many given-up units
   })
 
   expect night.accounts["C"].valid_time == 15m - 40s
-}
-
-fn watch_for(length: Duration, take so_far: Ledger) -> Ledger {
-  sim.set_max_delay(0ms)
-  run(so_far, Schedule { ..hour_long, length }, _ => {})
 }
 
 test "wherever the night ends in a climb, the neighbors are left testing" {
@@ -855,7 +717,7 @@ test "at whatever moment the night ends, no reset or retry is ordered after it" 
   dawn = Clock.monotonic() + end
   (night, resets_by_then) = tasks.race(
     () => run(Ledger.new(), retrying(30s, if is_canceled { forever } else { end }), so_far => {
-      if Clock.monotonic() < dawn { steps_by_then = so_far.steps("A") }
+      if Clock.monotonic() < dawn { steps_by_then = steps_of(so_far, "A") }
     }),
     () => {
       wait(end)
@@ -866,10 +728,10 @@ test "at whatever moment the night ends, no reset or retry is ordered after it" 
   )
 
   expect Rig.resets() == resets_by_then
-  expect not night.steps("A")[steps_by_then.size..].has(:retried)
+  expect not steps_of(night, "A")[steps_by_then.size..].has(:retried)
 
   // The last answers count, and each neighbor is left testing.
-  expect night.steps("A").has(:froze) or end < 20s
+  expect steps_of(night, "A").has(:froze) or end < 20s
   for unit in Rig.units[2..] {
     expect unit.status == :testing and night.accounts[unit.serial].state == :testing
   }
@@ -880,7 +742,7 @@ test "a restart revives a unit that dropped off the bus in between" {
   Rig.freeze("A", cure: :port)
   Rig.unplug("A")
   night = watch_for(10m, evening)
-  expect night.history("A") == ["froze, port cycle"] and night.accounts["A"].state == :testing
+  expect history(night, "A") == ["froze, port cycle"] and night.accounts["A"].state == :testing
   expect night.accounts["B"].valid_time == 11m
 }
 
@@ -923,9 +785,9 @@ test "a restart leaves alone a unit that was done and has been unplugged" {
 test "the rest of the rack is polled during a slow reset" {
   Rig.order_time_ms = 55_000
   night = night_with(() => Rig.freeze("A", cure: :hub))
-  expect night.history("A") == ["froze, soft reset, port cycle, hub cycle"]
+  expect history(night, "A") == ["froze, soft reset, port cycle, hub cycle"]
   expect Rig.orders.count(order => order.starts_with("save")) == 2
-  expect night.is_untouched("D")
+  expect is_untouched(night, "D")
 }
 
 test "a hub or strip cycle counts for those that are neither frozen nor done, even if it fails" {
@@ -958,8 +820,8 @@ test "a missing unit gets one port cycle, however the plan's other units fare" {
     "cycle-port s/h/8 Y", "cycle-port s/h/9 Z", "soft-reset s/h/1 A", "cycle-port s/h/1 A",
     "cycle-hub s/h",
   ]
-  expect night.history("A") == ["froze, soft reset, port cycle, hub cycle"]
-  expect night.time_lost("B") == 40s and night.accounts["Z"].state == :missing
+  expect history(night, "A") == ["froze, soft reset, port cycle, hub cycle"]
+  expect time_lost(night, "B") == 40s and night.accounts["Z"].state == :missing
 }
 
 test "a missing unit that its port cycle revives has had no interruption" {
@@ -969,21 +831,21 @@ test "a missing unit that its port cycle revives has had no interruption" {
   Rig.unplug("A")
   night = night_with(planned("A s/h/1 8 -"), () => {})
   expect Rig.orders == ["cycle-port s/h/1 A", "resume s/h/1 A"]
-  expect night.history("A") == [] and night.accounts["A"].state == :testing
+  expect history(night, "A") == [] and night.accounts["A"].state == :testing
 }
 
 test "a missing unit that turns up frozen climbs from the bottom" {
   Rig.freeze("A", cure: :hub)
   Rig.unplug("A")
   night = night_with(planned("A s/h/1 8 -"), () => Rig.plug_in("A"))
-  expect night.history("A") == ["froze, soft reset, port cycle, hub cycle"]
+  expect history(night, "A") == ["froze, soft reset, port cycle, hub cycle"]
 }
 
 test "a missing unit doesn't fail together with a hub mate" {
   Rig.freeze("A", cure: :soft)
   night = night_with(planned("Z s/h/9 8 -"), () => {})
   expect Rig.resets() == ["cycle-port s/h/9 Z", "soft-reset s/h/1 A"]
-  expect night.is_untouched("B")
+  expect is_untouched(night, "B")
 }
 
 test "a missing unit's port isn't cycled while another unit is there" {
@@ -1013,8 +875,8 @@ test "a planned unit joins by answering, at its own port or another that's known
   Rig.left_out = ["B"]
   plan = each("B s/h/2 8 -", "B t/h/7 8 -, Z s/h/2 8 -")
   night = night_with(planned(plan), () => Rig.freeze("A", cure: :hub))
-  expect night.accounts["B"].place == ["s", "h", "2"] and night.time_lost("B") == 40s
-  expect night.history("B") == ["asked to save, saved, hub cycle"]
+  expect night.accounts["B"].place == ["s", "h", "2"] and time_lost(night, "B") == 40s
+  expect history(night, "B") == ["asked to save, saved, hub cycle"]
 }
 
 test "a planned unit joins by answering even while the listing fails" {
@@ -1039,8 +901,8 @@ test "a unit that keeps freezing costs a hub mate only its limit, and then waits
     }
   })
 
-  expect night.history("A")[2..] == ["froze, soft reset, port cycle, waiting for B"]
-  expect night.history("B").size == 2 and night.history("C").size == 2
+  expect history(night, "A")[2..] == ["froze, soft reset, port cycle, waiting for B"]
+  expect history(night, "B").size == 2 and history(night, "C").size == 2
   expect night.accounts["A"].state == :waiting and Rig.rounds.size == 361
 }
 
@@ -1053,7 +915,7 @@ test "a waiting unit names the first protected unit under its cycle, by serial n
     Rig.set_status("C", :done)  // D still bars it, and it's the same wait.
   })
 
-  expect night.history("X") == ["froze, soft reset, port cycle, waiting for C"]
+  expect history(night, "X") == ["froze, soft reset, port cycle, waiting for C"]
   expect not Rig.orders.any(order => order.starts_with("save"))
 }
 
@@ -1069,7 +931,7 @@ test "the climb goes on when the protected unit has its hours, finishes or freez
     expect Rig.orders.has("save s/h/3 C")
   })
 
-  expect night.history("A") == ["froze, soft reset, port cycle, waiting for B, hub cycle"]
+  expect history(night, "A") == ["froze, soft reset, port cycle, waiting for B, hub cycle"]
   expect night.accounts["A"].state == :testing
 }
 
@@ -1083,8 +945,8 @@ test "a unit waits again if the bar comes back, and the cycle is called off" {
     Rig.thaw("B")
   })
 
-  expect night.history("A") == ["froze, soft reset, port cycle, waiting for B, waiting for B"]
-  expect night.history("C") == ["asked to save"] and night.accounts["C"].state == :testing
+  expect history(night, "A") == ["froze, soft reset, port cycle, waiting for B, waiting for B"]
+  expect history(night, "C") == ["asked to save"] and night.accounts["C"].state == :testing
   expect Rig.resets().size == 2 and night.accounts["A"].state == :waiting
 }
 
@@ -1092,7 +954,7 @@ test "a unit isn't shown as waiting once the bar has lifted" {
   Rig.set_can_save("C", false)
   Rig.freeze("A", cure: :hub)
   night = watch_for(6m + 30s, planned("B s/h/2 0.1 0"))
-  expect night.history("A") == ["froze, soft reset, port cycle, waiting for B"]
+  expect history(night, "A") == ["froze, soft reset, port cycle, waiting for B"]
   expect night.accounts["A"].state == :interrupted
 }
 
@@ -1103,9 +965,9 @@ test "a protected unit that turns up under a cycle calls it off" {
     Rig.units.push(Headphones { serial: "F", place: ["s", "h", "4"] })
   })
 
-  expect night.history("A") == ["froze, soft reset, port cycle, waiting for F"]
-  expect night.history("B") == ["asked to save, saved"] and night.time_lost("B") == 30s
-  expect night.history("F") == []
+  expect history(night, "A") == ["froze, soft reset, port cycle, waiting for F"]
+  expect history(night, "B") == ["asked to save, saved"] and time_lost(night, "B") == 30s
+  expect history(night, "F") == []
 }
 
 test "units that fail together under a barred hub get their milder resets, and then wait" {
@@ -1114,9 +976,9 @@ test "units that fail together under a barred hub get their milder resets, and t
     Rig.freeze("B", cure: :hub)
   })
 
-  expect night.history("A") == ["froze, soft reset, port cycle"]
-  expect night.history("B") == ["froze, soft reset, port cycle, waiting for C"]
-  expect night.is_untouched("C")
+  expect history(night, "A") == ["froze, soft reset, port cycle"]
+  expect history(night, "B") == ["froze, soft reset, port cycle, waiting for C"]
+  expect is_untouched(night, "C")
 }
 
 test "a barred strip doesn't hold up a hub below it, and an outage doesn't end a wait" {
@@ -1129,9 +991,9 @@ test "a barred strip doesn't hold up a hub below it, and an outage doesn't end a
     Rig.freeze("B", cure: :hub)
   })
 
-  expect night.history("A")
+  expect history(night, "A")
     == ["froze, soft reset, port cycle, hub cycle, waiting for D, hub cycle, waiting for D"]
-  expect night.accounts["B"].state == :testing and night.is_untouched("D")
+  expect night.accounts["B"].state == :testing and is_untouched(night, "D")
 }
 
 test "a unit's count of cycles lasts across restarts, and a given-up unit waits if it's barred" {
@@ -1139,22 +1001,17 @@ test "a unit's count of cycles lasts across restarts, and a given-up unit waits 
   evening = watch_for(10m, Ledger.new())
   expect evening.accounts["A"].state == :given_up
   night = watch_for(10m, planned("B s/h/2 8 3", evening))
-  expect night.history("A")[0]
+  expect history(night, "A")[0]
     .ends_with("given up, froze, soft reset, port cycle, hub cycle, waiting for B")
   expect night.accounts["A"].state == :waiting and night.accounts["B"].cycles_for_others == 3
 }
 
-fn retrying(after: Duration, length: Duration = 1h) -> Schedule {
-  Schedule { ..hour_long, length, timing: Timing { ..hour_long.timing, retry_after: after } }
-}
-
-// Like `night_with`, with retries after five minutes. A unit that's dead from the start is given up
+// A night with retries after five minutes. A unit that's dead from the start is given up
 // at 4m 40s, and one that dies as the story begins at 14m 50s.
 fn night_of_retries(start: Ledger = Ledger.new(), story: concurrent fn()) -> Ledger {
   night_with(start, retrying(5m), story)
 }
 
-const whole_climb = "froze, soft reset, port cycle, hub cycle, strip cycle, given up"
 const vain_retry = ", retried, soft reset, port cycle, given up"
 
 test "a unit that has cooled down is revived by a retry, in the same interruption" {
@@ -1167,14 +1024,14 @@ test "a unit that has cooled down is revived by a retry, in the same interruptio
     expect Rig.resets()[4..] == ["soft-reset s/h/1 A"]
   })
 
-  expect night.history("A") == ["{whole_climb}, retried, soft reset, port cycle"]
+  expect history(night, "A") == ["{whole_climb}, retried, soft reset, port cycle"]
   expect night.accounts["A"].state == :testing
 }
 
 test "a freeze gets three retries, and none cycles its hub or strip again" {
   night = night_of_retries(() => Rig.freeze("A"))
-  expect night.history("A") == [whole_climb + vain_retry.repeat(3)]
-  expect night.accounts["A"].state == :given_up and night.time_lost("B") == 80s
+  expect history(night, "A") == [whole_climb + vain_retry.repeat(3)]
+  expect night.accounts["A"].state == :given_up and time_lost(night, "B") == 80s
 }
 
 test "a later freeze has three retries of its own" {
@@ -1186,7 +1043,7 @@ test "a later freeze has three retries of its own" {
     Rig.freeze("A")
   })
 
-  expect night.history("A")[1..] == [whole_climb + vain_retry.repeat(3)]
+  expect history(night, "A")[1..] == [whole_climb + vain_retry.repeat(3)]
 }
 
 test "a unit that tests or finishes is no longer due a retry" {
@@ -1197,7 +1054,7 @@ test "a unit that tests or finishes is no longer due a retry" {
     Rig.set_status("A", each(:testing, :done))
   })
 
-  expect night.history("A") == [whole_climb]
+  expect history(night, "A") == [whole_climb]
 }
 
 test "units that are retried together don't fail together again" {
@@ -1207,10 +1064,10 @@ test "units that are retried together don't fail together again" {
 
   climb = "froze, hub cycle, soft reset, port cycle, strip cycle, given up"
   for serial in ["A", "B"] {
-    expect night.history(serial) == [climb + vain_retry.repeat(3)]
+    expect history(night, serial) == [climb + vain_retry.repeat(3)]
   }
 
-  expect night.history("C").size == 2
+  expect history(night, "C").size == 2
 }
 
 test "a retried unit doesn't fail together with a hub mate that has just frozen" {
@@ -1220,7 +1077,7 @@ test "a retried unit doesn't fail together with a hub mate that has just frozen"
     Rig.freeze("B", cure: :soft)
   })
 
-  expect night.history("B")[2..] == ["froze, soft reset"] and night.history("C").size == 2
+  expect history(night, "B")[2..] == ["froze, soft reset"] and history(night, "C").size == 2
 }
 
 test "a retry skips the resets that can't reach the unit, and counts even if that's all of them" {
@@ -1233,7 +1090,7 @@ test "a retry skips the resets that can't reach the unit, and counts even if tha
     if is_port_taken { Rig.swap_ports("A", "B") }
   })
 
-  expect night.history("A") == [whole_climb + retry.repeat(3)] and night.time_lost("B") == 80s
+  expect history(night, "A") == [whole_climb + retry.repeat(3)] and time_lost(night, "B") == 80s
 }
 
 test "a retry reaches a hub that the unit has moved to, once, or waits if that's barred" {
@@ -1246,7 +1103,7 @@ test "a retry reaches a hub that the unit has moved to, once, or waits if that's
     Rig.move("A", "s/g/2")
   })
 
-  expect night.history("A") == ["{whole_climb}, retried, soft reset, port cycle, {ending}"]
+  expect history(night, "A") == ["{whole_climb}, retried, soft reset, port cycle, {ending}"]
   expect Rig.cut_off == []
 }
 
@@ -1257,7 +1114,7 @@ test "a unit that was given up isn't retried once it's waiting, and nor is a mis
     Rig.move("A", "t/h/x/1")
   })
 
-  expect night.history("A") == ["{whole_climb}, waiting for E"]
+  expect history(night, "A") == ["{whole_climb}, waiting for E"]
   expect Rig.orders.count(order => order.ends_with(" Z")) == 1
 }
 
@@ -1272,7 +1129,7 @@ test "a retry waits for a good listing" {
     Rig.can_list = true
   })
 
-  expect night.history("A") == [whole_climb + vain_retry.repeat(retries)]
+  expect history(night, "A") == [whole_climb + vain_retry.repeat(retries)]
 }
 
 test "a cycle for a neighbor doesn't start the wait for a retry again" {
@@ -1284,7 +1141,7 @@ test "a cycle for a neighbor doesn't start the wait for a retry again" {
     expect Rig.resets().last_items(2) == ["cycle-hub s/h", "soft-reset s/h/1 A"]
   })
 
-  expect night.history("A") == ["{whole_climb}, hub cycle" + vain_retry.repeat(3)]
+  expect history(night, "A") == ["{whole_climb}, hub cycle" + vain_retry.repeat(3)]
 }
 
 test "the night's end waits for a retry's reset, but not for a retry" {
@@ -1294,118 +1151,16 @@ test "the night's end waits for a retry's reset, but not for a retry" {
     each((9m + 40s, 9m + 40s, ""), (9m + 45s, 10m + 35s, ", retried, soft reset"))
   dusk = Clock.monotonic()
   night = run(Ledger.new(), retrying(5m, length), _ => {})
-  expect night.history("A") == [whole_climb + steps] and Clock.monotonic() - dusk == ends_at
+  expect history(night, "A") == [whole_climb + steps] and Clock.monotonic() - dusk == ends_at
 }
 
 test "a restart climbs the whole ladder, and then has its own wait and its own retries" {
   Rig.freeze("A")
   evening = night_of_retries(() => {})
-  expect watch_for(1h, evening).history("A") == ["{evening.history("A")[0]}, {whole_climb}"]
+  expect history(watch_for(1h, evening), "A") == ["{history(evening, "A")[0]}, {whole_climb}"]
   night = run(evening, retrying(5m), _ => {})
-  expect night.history("A") == [[whole_climb + vain_retry.repeat(3); 2].join(", ")]
+  expect history(night, "A") == [[whole_climb + vain_retry.repeat(3); 2].join(", ")]
 }
-
-// A unit's position on the rack, counting around again if the rack is smaller.
-type Victim = Int where 0 <= it < 7
-
-type Mishap =
-  | freeze(Victim, cure: Reset?)
-  | drop_off_bus(Victim, cure: Reset?)
-  | stop(Victim)
-  | finish(Victim, is_unplugged: Bool)
-  | test_again(Victim)  // It finishes, and starts another test when the next mishap is due.
-  | fill_storage(Victim)
-  | stall(Victim)  // This one and the next end by themselves, when the next mishap is due.
-  | leave_bus(Victim)
-  | renumber
-  | toggle_listing
-  | leave_out(Victim)
-  | leave_all_out
-  | list_all
-
-type Rounds = Int where 0 <= it <= 12
-type Mishaps = List<(Mishap, Rounds)> where it.size <= 16
-
-// The units that a night's mishaps excuse from the usual outcome.
-type Excuses { may_stay_frozen: List<Text> = [], may_be_cut_off: List<Text> = [] }
-
-fn unit_at(victim: Victim) -> Headphones { Rig.units[victim % Rig.units.size] }
-
-fn inflict(mishap: Mishap, length: Duration, edit excuses: Excuses) {
-  Rig.count_time()
-  match mishap {
-    :freeze(victim, cure) | :drop_off_bus(victim, cure) => {
-      unit = unit_at(victim)
-      if not unit.is_frozen {
-        Rig.freeze(unit.serial, cure)
-        if mishap is :drop_off_bus(_, _) { Rig.unplug(unit.serial) }
-
-        // If it hasn't been seen testing since its last reset, then to the reviver that reset
-        // didn't work, so it has no duty to try it again.
-        if cure is none or not unit.has_said_testing { excuses.may_stay_frozen.push(unit.serial) }
-      }
-    }
-    :stop(victim) => Rig.set_status(unit_at(victim).serial, :paused)
-    :finish(victim, is_unplugged) => {
-      serial = unit_at(victim).serial
-      Rig.set_status(serial, :done)
-      wait(length)
-      if is_unplugged and Rig.has_said_done(serial) { Rig.unplug(serial) }
-      return
-    }
-    :test_again(victim) => {
-      Rig.set_status(unit_at(victim).serial, :done)
-      wait(length)
-      Rig.count_time()
-      unit = unit_at(victim)
-      if unit.status is not :done or not unit.is_reachable() { return }
-      Rig.set_status(unit.serial, :testing)
-
-      // If no poll caught its `done`, then a save that it has just made still stands.
-      latest = Rig.orders.last_where(order => order.ends_with(" {unit.serial}"))
-      if latest?.starts_with("save ") == true and not Rig.has_said_done(unit.serial) {
-        excuses.may_be_cut_off.push(unit.serial)
-      }
-
-      return
-    }
-    :fill_storage(victim) => {
-      Rig.set_can_save(unit_at(victim).serial, false)
-      excuses.may_be_cut_off.push(unit_at(victim).serial)
-    }
-    :stall(victim) => if not unit_at(victim).is_frozen {
-      (serial, order_count) = (unit_at(victim).serial, Rig.orders.size)
-      Rig.freeze(serial)
-      wait(length)
-      Rig.count_time()
-      Rig.thaw(serial)
-
-      // It may have missed its last chance to save.
-      meanwhile = Rig.orders[order_count..]
-      if meanwhile.any(order => order.starts_with("save ") and order.ends_with(" {serial}")) {
-        excuses.may_be_cut_off.push(serial)
-      }
-
-      return
-    }
-    :leave_bus(victim) => if unit_at(victim).is_on_bus {
-      Rig.unplug(unit_at(victim).serial)
-      excuses.may_be_cut_off.push(unit_at(victim).serial)
-      wait(length)
-      Rig.plug_in(unit_at(victim).serial)
-      return
-    }
-    :renumber => Rig.renumber()
-    :toggle_listing => Rig.can_list = not Rig.can_list
-    :leave_out(victim) => Rig.left_out.push(unit_at(victim).serial)
-    :leave_all_out => Rig.left_out = Rig.units.map(unit => copy unit.serial)
-    :list_all => Rig.left_out = []
-  }
-
-  wait(length)
-}
-
-const mixed_rack = "A s/h/1, B s/h/2, C s/h/3, D s/h/x/1, E s/h/x/2, F s/g/1, G t/1"
 
 test "whatever goes wrong, the units end up testing and their hours are honest" (
   mishaps: Mishaps,
@@ -1422,67 +1177,6 @@ test "on a rack of any shape, the units end up testing and their hours are hones
   renumbers: Bool,
 ) {
   check_night(fake_rig.lines_of(layout), mishaps, is_slow, renumbers)
-}
-
-// After the mishaps, the listing either works or fails for the rest of the night.
-fn play_night(
-  lines: Text,
-  mishaps: Mishaps,
-  is_slow: Bool = false,
-  renumbers: Bool = false,
-  ends_blind: Bool = false,
-  start: Ledger = Ledger.new(),
-  schedule: Schedule = hour_long,
-) -> (Ledger, Excuses) {
-  set_rack(lines)
-  set_slow_orders(is_slow)
-  Rig.renumbers_after_cycle = renumbers
-  (night, excuses) = refereed_night(start, schedule, () => {
-    var excused = Excuses {}
-    for (mishap, rounds) in mishaps { inflict(mishap, 10s * rounds, edit excused) }
-    Rig.can_list = not ends_blind
-    excused
-  })
-
-  Rig.count_time()
-  for unit in Rig.units {
-    expect night.accounts[unit.serial].valid_time <= Rig.true_time[unit.serial]
-    if Rig.cut_off.has(unit.serial) { expect excuses.may_be_cut_off.has(unit.serial) }
-  }
-
-  (night, excuses)
-}
-
-fn check_night(
-  lines: Text,
-  mishaps: Mishaps,
-  is_slow: Bool = false,
-  renumbers: Bool = false,
-  start: Ledger = Ledger.new(),
-) {
-  (night, excuses) = play_night(lines, mishaps, is_slow, renumbers, start: start)
-  expect_recovery(night, excuses)
-}
-
-// Each unit ends up done or testing, unless it's waiting behind a bar or may be given up.
-fn expect_recovery(night: Ledger, excuses: Excuses) {
-  for unit in Rig.units {
-    account = night.accounts[unit.serial]
-    if Rig.has_said_done(unit.serial) {
-      expect account.state == :done
-    } else if not unit.is_frozen {
-      expect unit.status == :testing and account.state == :testing and account.place == unit.place
-    } else if account.state is :waiting {
-      expect Rig.units.any(other => {
-        neighbor = night.accounts[other.serial]
-        neighbor.state is :testing
-          and neighbor.place[0] == account.place[0]
-          and night.limit_of(other.serial) == neighbor.cycles_for_others
-      })
-    } else {
-      expect excuses.may_stay_frozen.has(unit.serial) and account.state == :given_up
-    }
-  }
 }
 
 test "a unit that answers has just the same night, whether or not the listing has it" (
@@ -1504,7 +1198,7 @@ test "a unit that answers has just the same night, whether or not the listing ha
       Rig.lists_all_that_answer = lists_all_that_answer
       (night, _) = play_night(lines, story, is_slow, renumbers)
       rows = night.accounts.map((serial, account) => {
-        "{serial} {account.place} {account.valid_time} {account.state} {night.history(serial)}"
+        "{serial} {account.place} {account.valid_time} {account.state} {history(night, serial)}"
       })
 
       (rows, Rig.orders.sorted())
@@ -1512,27 +1206,6 @@ test "a unit that answers has just the same night, whether or not the listing ha
   })
 
   expect outcomes[1] == outcomes[0]
-}
-
-type Limit = Int where 0 <= it <= 2
-
-// The hours that a unit needs. A bar has to lift in good time for the climb to end, or never.
-table Need | hours: Str {
-  tiny     | "0.001"
-  short    | "0.05"
-  longer   | "0.2"
-  whole    | "8"
-}
-
-// A ledger whose plan has the units of this rack that have a need.
-fn plan_for(lines: Text, needs: [(Need, Limit)?]) -> Ledger {
-  var plan = List<Text>()
-  for index, line in lines.split(',').list() {
-    (need, limit) = needs[index] else continue
-    plan.push("{line} {need.hours} {limit}")
-  }
-
-  planned(plan.join(","))
 }
 
 test "whatever goes wrong, no limit is passed, and a unit is left waiting only behind a bar" (
@@ -1568,7 +1241,7 @@ test "whatever goes wrong, retries pass no limit, and a unit stays given up only
     play_night(lines, story, is_slow, renumbers, start: plan_for(lines, needs), schedule: schedule)
   expect_recovery(night, excuses)
   for serial, account in night.accounts {
-    rows = night.history(serial)
+    rows = history(night, serial)
     for row in rows {
       expect row.count("retried") <= 3 and row.cut_text("retried").1?.contains("froze") != true
     }
@@ -1603,7 +1276,7 @@ test "a lone freeze climbs to just below the first cycle that would pass a limit
   expect steps.size == resets.size + 2 and steps.last()?.label() == ending
   for index, unit in Rig.units {
     expect night.accounts[unit.serial].cycles_for_others == cycles[index]
-    if unit.serial != frozen.serial { expect night.history(unit.serial).size == cycles[index] }
+    if unit.serial != frozen.serial { expect history(night, unit.serial).size == cycles[index] }
   }
 }
 
@@ -1636,7 +1309,7 @@ test "units that are never seen change nothing for the others" (
       (night, _) = play_night(lines, story, renumbers: renumbers, start: start)
       Rig.units.map(unit => {
         account = night.accounts[unit.serial]
-        "{account.valid_time} {account.state} {night.history(unit.serial)}"
+        "{account.valid_time} {account.state} {history(night, unit.serial)}"
       })
     }
   })
@@ -1678,10 +1351,10 @@ test "a cycle that fails is shown so for each neighbor, and rewrites no earlier 
     Rig.freeze("A", cure: :hub)
   })
 
-  expect night.history("B")[..2]
+  expect history(night, "B")[..2]
     == ["asked to save, saved, hub cycle", "asked to save, saved, hub cycle failed"]
-  expect night.history("C") == ["asked to save, saved, hub cycle"]
-  expect night.history("D") == ["asked to save, saved, strip cycle failed"]
+  expect history(night, "C") == ["asked to save, saved, hub cycle"]
+  expect history(night, "D") == ["asked to save, saved, strip cycle failed"]
 }
 
 test "whenever the listing fails for good, every unit that's able to test ends up testing" (
@@ -1721,7 +1394,7 @@ test "a reset that's overtaken by a renumbering hits nobody, and is sent again" 
   Rig.renumbers_before = first
   night = night_with(() => Rig.freeze("A", cure))
   expect Rig.resets().last_items(2) == [first, second]
-  expect night.is_untouched("C") and night.accounts["A"].state == :testing
+  expect is_untouched(night, "C") and night.accounts["A"].state == :testing
 }
 
 test "a port cycle spares the unit that another hub's cycle has just renumbered onto it" {
@@ -1789,14 +1462,14 @@ test "a unit that says done during an outage gets no row for a later cycle" {
   ]
 
   (night, _) = play_night("A s/0, B s/1", mishaps)
-  expect Rig.orders.has("cycle-strip s") and night.history("A") == []
+  expect Rig.orders.has("cycle-strip s") and history(night, "A") == []
 }
 
 test "the boot time ends early for a unit that's left out, too" {
   Rig.broken = [:soft]
   mishaps: Mishaps = [(:stall(0), 3), (:leave_out(0), 1), (:freeze(0, :port), 0)]
   (night, _) = play_night("A s/0", mishaps)
-  expect night.history("A") == ["froze, soft reset failed", "froze, port cycle"]
+  expect history(night, "A") == ["froze, soft reset failed", "froze, port cycle"]
 }
 
 test "a held unit that's renumbered onto a polled port is done if it says so there" {
@@ -1858,23 +1531,6 @@ test "wherever and whenever a dead unit moves, no hub or strip is cycled twice" 
   })
 }
 
-// After so many rounds, a unit falls silent or sticks at `paused`, until it gets this reset.
-data Failure { after: Rounds, is_silent: Bool, cure: Reset? }
-
-// Each failure is for the unit at that position on the rack.
-fn inflict_failures(failures: [Failure?]) {
-  for round in 0..=12 {
-    for index, fate in failures {
-      if fate is some(Failure { after, is_silent, cure }) and after == round {
-        serial = Rig.units[index].serial
-        if is_silent { Rig.freeze(serial, cure) } else { Rig.jam(serial, cure) }
-      }
-    }
-
-    wait(10s)
-  }
-}
-
 test "however units that fail for good overlap, no freeze has a hub or strip cycled twice" (
   layout: Layout,
   failures: [Failure?; 7],
@@ -1922,7 +1578,7 @@ test "the others have just the same night, however slow the orders of a unit tha
         lengths = night.accounts[unit.serial].interruptions.map(
           row => row.ended.map(ended => ended - row.began) else 0s
         )
-        "{night.history(unit.serial)} {lengths}"
+        "{history(night, unit.serial)} {lengths}"
       })
     }
   })
@@ -1974,7 +1630,7 @@ test "however often a dead unit moves, each climb gets past the resets that fail
     }
   })
 
-  [row] = night.history("A") else panic("it froze once")
+  [row] = history(night, "A") else panic("it froze once")
   for climb in row.split_text("retried") {
     expect climb.count("soft reset") <= 2 and climb.count("port cycle") <= 2
   }
@@ -1999,45 +1655,10 @@ test "each climb may send a failed reset to a new port, in a retry or a later fr
   })
 
   twice = "soft reset failed, soft reset failed, port cycle failed, port cycle failed"
-  [first, second] = night.history("E") else panic("it froze twice")
+  [first, second] = history(night, "E") else panic("it froze twice")
   for row in [first, second] {
     expect row.starts_with("froze, {twice}, hub cycle, strip cycle, given up, retried, {twice}")
   }
-}
-
-// In the nights below, the rules leave no choice, so the resets and the hours are known exactly.
-
-type Bystander = testing | unable_to_save | done
-
-fn cast(serial: Str, role: Bystander) {
-  match role {
-    :testing => {}
-    :unable_to_save => Rig.set_can_save(serial, false)
-    :done => Rig.set_status(serial, :done)
-  }
-}
-
-// A unit's resets, mildest first, each with the order for it and the units that it reaches.
-fn ladder_of(unit: Headphones) -> List<(Reset, Text, List<Int>)> {
-  port = "{unit.place.join("/")} {unit.serial}"
-  var rungs: List<(Reset, Text, List<Int>)> = [
-    (:soft, "soft-reset {port}", []),
-    (:port, "cycle-port {port}", []),
-  ]
-  for depth in reverse 1..unit.place.size {
-    path = unit.place[..depth]
-    reached = Rig.units.filter(other => other != unit and other.place.first_items(depth) == path)
-    indexes = reached.map(other => Rig.index_of(other.serial))
-    rungs.push(
-      if depth == 1 {
-        (:strip, "cycle-strip {path[0]}", indexes)
-      } else {
-        (:hub, "cycle-hub {path.join("/")}", indexes)
-      }
-    )
-  }
-
-  rungs
 }
 
 test "a lone freeze costs just the resets up to its cure, and just the time that they take" (
@@ -2084,7 +1705,7 @@ test "a lone freeze costs just the resets up to its cure, and just the time that
     }
 
     account = night.accounts[unit.serial]
-    expect (account.state, night.time_lost(unit.serial), account.interruptions.size) == expected
+    expect (account.state, time_lost(night, unit.serial), account.interruptions.size) == expected
   }
 }
 
@@ -2186,6 +1807,6 @@ fn check_joint_failure(lines: Text, fates: [Fate]) {
 
   expect Rig.resets().sorted() == resets.keys().sorted()
   for unit in failing {
-    expect night.accounts[unit.serial].state == :testing and night.history(unit.serial).size == 1
+    expect night.accounts[unit.serial].state == :testing and history(night, unit.serial).size == 1
   }
 }
