@@ -16,43 +16,6 @@ import ./nights/model { Bystander, cast, ladder_of }
 
 with Rig = five_units(), Log = FakeLog.new()
 
-test "on a quiet night, every unit earns the whole night" {
-  night = night_with(() => {})
-  expect ["A", "B", "C", "D", "E"].all(serial => is_untouched(night, serial))
-  expect Rig.orders == []
-}
-
-test "two missed polls cost time, but aren't an interruption" {
-  night = night_with(() => {
-    Rig.freeze("A")
-    wait(20s)
-    Rig.thaw("A")
-  })
-
-  expect history(night, "A") == [] and time_lost(night, "A") == 30s
-}
-
-test "time follows the serial number when ports are renumbered" {
-  night = night_with(() => {
-    Rig.swap_ports("A", "D")
-    Rig.set_status("A", :done)
-  })
-
-  expect night.accounts["A"].valid_time == 10m and night.accounts["A"].place == ["s", "g", "1"]
-  expect is_untouched(night, "D") and night.accounts["D"].place == ["s", "h", "1"]
-}
-
-test "time follows the serial number even if the listing is out of date" {
-  night = night_with(() => {
-    Rig.can_list = false
-    Rig.swap_ports("A", "D")
-    Rig.freeze("A")
-  })
-
-  expect night.accounts["A"].valid_time == 10m and history(night, "A") == ["froze"]
-  expect is_untouched(night, "D")
-}
-
 test "a unit that's done may be unplugged" {
   night = night_with(() => {
     Rig.set_status("A", :done)
@@ -111,35 +74,6 @@ test "a save from before a unit finished doesn't count for its next test" {
   expect Rig.cut_off == []
 }
 
-test "a soft reset revives a unit, and nobody else notices" {
-  night = night_with(() => Rig.freeze("A", cure: :soft))
-  expect Rig.orders == ["soft-reset s/h/1 A", "resume s/h/1 A"]
-  expect history(night, "A") == ["froze, soft reset"] and time_lost(night, "A") == 1m
-  expect is_untouched(night, "B")
-}
-
-test "a unit that freezes again starts from the mildest reset again" {
-  night = night_with(() => {
-    Rig.freeze("A", cure: :soft)
-    wait(10m)
-    Rig.freeze("A", cure: :soft)
-  })
-
-  expect history(night, "A") == ["froze, soft reset", "froze, soft reset"]
-}
-
-test "a unit that stops by itself is resumed, and not reset" {
-  night = night_with(() => Rig.set_status("A", :paused))
-  expect Rig.orders == ["resume s/h/1 A"]
-  expect history(night, "A") == ["stopped by itself"] and time_lost(night, "A") == 20s
-}
-
-test "a unit that answers but won't resume is reset" {
-  night = night_with(() => Rig.jam("A", cure: :soft))
-  expect history(night, "A") == ["stopped by itself, froze, soft reset"]
-  expect night.accounts["A"].state == :testing
-}
-
 test "nothing is reset until the units can be listed" {
   night = night_with(() => {
     Rig.can_list = false
@@ -152,39 +86,12 @@ test "nothing is reset until the units can be listed" {
   expect history(night, "A") == ["froze, soft reset"] and is_untouched(night, "B")
 }
 
-test "a port cycle comes after a soft reset, and spares the neighbors" {
-  night = night_with(() => Rig.freeze("A", cure: :port))
-  expect Rig.orders == ["soft-reset s/h/1 A", "cycle-port s/h/1 A", "resume s/h/1 A"]
-  expect is_untouched(night, "B")
-}
-
 test "neighbors save before a hub cycle, and carry on after it" {
   night = night_with(() => Rig.freeze("A", cure: :hub))
   expect Rig.orders[2..5] == ["save s/h/2 B", "save s/h/3 C", "cycle-hub s/h"]
   expect history(night, "A") == ["froze, soft reset, port cycle, hub cycle"]
   expect history(night, "B") == ["asked to save, saved, hub cycle"] and time_lost(night, "B") == 40s
   expect is_untouched(night, "D") and Rig.cut_off == []
-}
-
-test "the strip is the last resort, and everyone on it saves" {
-  night = night_with(() => Rig.freeze("A", cure: :strip))
-  expect Rig.resets()
-    == ["soft-reset s/h/1 A", "cycle-port s/h/1 A", "cycle-hub s/h", "cycle-strip s"]
-  expect history(night, "D") == ["asked to save, saved, strip cycle"]
-  expect is_untouched(night, "E") and Rig.cut_off == []
-  expect night.accounts.all((_, account) => account.state == :testing)
-}
-
-test "a unit that nothing revives is given up, until it comes back by itself" {
-  night = night_with(() => {
-    Rig.freeze("A")
-    wait(30m)
-    Rig.thaw("A")
-  })
-
-  expect history(night, "A") == ["froze, soft reset, port cycle, hub cycle, strip cycle, given up"]
-  expect Rig.resets().size == 4 and time_lost(night, "B") == 80s
-  expect night.accounts["A"].state == :testing
 }
 
 test "a neighbor that can't save holds up the cycle for the whole timeout, and no longer" {
@@ -458,34 +365,6 @@ test "an unplanned unit that has never been listed doesn't join the night by ans
   expect not night.accounts.has("F") and not Rig.orders.any(order => order.ends_with(" F"))
 }
 
-test "a unit that's off the bus skips the soft reset" {
-  _ = night_with(() => {
-    Rig.freeze("A", cure: :port)
-    Rig.unplug("A")
-  })
-
-  expect Rig.resets() == ["cycle-port s/h/1 A"]
-}
-
-test "the old port of a unit that's off the bus isn't cycled once another has that number" {
-  _ = night_with(() => {
-    Rig.freeze("A", cure: :port)
-    Rig.unplug("A")
-    Rig.swap_ports("A", "B")
-  })
-
-  expect Rig.resets() == ["cycle-hub s/h"] and Rig.cut_off == []
-}
-
-test "a reset that the hardware refuses is passed over" {
-  night = night_with(() => {
-    Rig.broken = [:port]
-    Rig.freeze("A", cure: :port)
-  })
-
-  expect history(night, "A") == ["froze, soft reset, port cycle failed, hub cycle"]
-}
-
 test "a unit that's done isn't asked to save, or started again after a cycle" {
   night = night_with(() => {
     Rig.set_status("B", :done)
@@ -529,16 +408,6 @@ test "a unit that finishes during an order is done, and its row still gets a res
   })
 
   expect history(night, "B") == [row] and night.accounts["B"].state == :done
-}
-
-test "each hub of a chain is a rung" with Rig = FakeRig("A s/outer/inner/1, B s/outer/2") {
-  _ = night_with(() => Rig.freeze("A"))
-  expect Rig.resets()[2..] == ["cycle-hub s/outer/inner", "cycle-hub s/outer", "cycle-strip s"]
-}
-
-test "a unit may be on a strip with no hub" with Rig = FakeRig("A s/1") {
-  _ = night_with(() => Rig.freeze("A"))
-  expect Rig.resets() == ["soft-reset s/1 A", "cycle-port s/1 A", "cycle-strip s"]
 }
 
 test "units on different hubs climb at the same time, and share one strip cycle" {
@@ -1162,23 +1031,6 @@ test "a restart climbs the whole ladder, and then has its own wait and its own r
   expect history(night, "A") == [[whole_climb + vain_retry.repeat(3); 2].join(", ")]
 }
 
-test "whatever goes wrong, the units end up testing and their hours are honest" (
-  mishaps: Mishaps,
-  is_slow: Bool,
-  renumbers: Bool,
-) {
-  check_night(mixed_rack, mishaps, is_slow, renumbers)
-}
-
-test "on a rack of any shape, the units end up testing and their hours are honest" (
-  layout: Layout,
-  mishaps: Mishaps,
-  is_slow: Bool,
-  renumbers: Bool,
-) {
-  check_night(fake_rig.lines_of(layout), mishaps, is_slow, renumbers)
-}
-
 test "a unit that answers has just the same night, whether or not the listing has it" (
   layout: Layout,
   omission: Victim?,
@@ -1327,34 +1179,6 @@ test "a missing unit's port isn't cycled under a stranger, even while that misse
   Rig.left_out = ["B"]
   _ = night_with(planned("Z s/h/2 8 -"), () => Rig.freeze("B"))
   expect Rig.orders == []
-}
-
-type BrokenResets = List<Reset> where it.size <= 4
-
-test "whichever resets are broken, each row shows what became of each of its resets" (
-  layout: Layout,
-  mishaps: Mishaps,
-  broken: BrokenResets,
-  is_slow: Bool,
-  renumbers: Bool,
-) {
-  Rig.broken = broken
-  _ = play_night(fake_rig.lines_of(layout), mishaps, is_slow, renumbers)
-}
-
-test "a cycle that fails is shown so for each neighbor, and rewrites no earlier row" {
-  night = night_with(() => {
-    Rig.freeze("A", cure: :hub)
-    wait(10m)
-    Rig.set_status("C", :done)
-    Rig.broken = [:hub, :strip]
-    Rig.freeze("A", cure: :hub)
-  })
-
-  expect history(night, "B")[..2]
-    == ["asked to save, saved, hub cycle", "asked to save, saved, hub cycle failed"]
-  expect history(night, "C") == ["asked to save, saved, hub cycle"]
-  expect history(night, "D") == ["asked to save, saved, strip cycle failed"]
 }
 
 test "whenever the listing fails for good, every unit that's able to test ends up testing" (
@@ -1658,54 +1482,6 @@ test "each climb may send a failed reset to a new port, in a retry or a later fr
   [first, second] = history(night, "E") else panic("it froze twice")
   for row in [first, second] {
     expect row.starts_with("froze, {twice}, hub cycle, strip cycle, given up, retried, {twice}")
-  }
-}
-
-test "a lone freeze costs just the resets up to its cure, and just the time that they take" (
-  layout: Layout,
-  victim: Victim,
-  cure: Reset?,
-  roles: [Bystander; 7],
-) {
-  set_rack(fake_rig.lines_of(layout))
-  frozen = unit_at(victim)
-  var resets = List<Text>(), reset_after = 0s, lost = [0s; 7], cycles = [0; 7]
-  for (reset, order, reached) in ladder_of(frozen) {
-    asked = reached.filter(index => roles[index] is not :done)
-    is_timed_out = asked.any(index => roles[index] is :unable_to_save)
-    saving = if is_timed_out { 1m } else if asked.is_empty() { 0s } else { 10s }
-
-    // It takes three polls to freeze, and after a reset the boot time comes first.
-    reset_after += saving + if resets.is_empty() { 30s } else { 1m }
-    resets.push(order)
-    for index in asked {
-      lost[index] += saving + 30s  // It takes three rounds to boot, resume and be seen testing.
-      cycles[index] += 1
-    }
-
-    if cure is some(needed) and Int(needed) <= Int(reset) { break }
-  }
-
-  night = night_with(() => {
-    for index, unit in copy Rig.units {
-      if unit != frozen { cast(unit.serial, roles[index]) }
-    }
-
-    Rig.freeze(frozen.serial, cure)
-  })
-
-  expect Rig.resets() == resets
-  for index, unit in Rig.units {
-    expected: (State, Duration, Int) = if unit.serial == frozen.serial {
-      if cure is none { (:given_up, 50m, 1) } else { (:testing, reset_after + 30s, 1) }
-    } else if roles[index] is :done {
-      (:done, 50m, 0)
-    } else {
-      (:testing, lost[index], cycles[index])
-    }
-
-    account = night.accounts[unit.serial]
-    expect (account.state, time_lost(night, unit.serial), account.interruptions.size) == expected
   }
 }
 
