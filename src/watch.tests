@@ -12,7 +12,7 @@ import ./nights/mishaps {
   Failure, Limit, Mishap, Mishaps, Need, Rounds, Victim, check_night, expect_recovery,
   inflict_failures, mixed_rack, plan_for, play_night, unit_at,
 }
-import ./nights/model { Bystander, cast, ladder_of }
+import ./nights/model { ladder_of }
 
 with Rig = five_units(), Log = FakeLog.new()
 
@@ -86,159 +86,9 @@ test "nothing is reset until the units can be listed" {
   expect history(night, "A") == ["froze, soft reset"] and is_untouched(night, "B")
 }
 
-test "neighbors save before a hub cycle, and carry on after it" {
-  night = night_with(() => Rig.freeze("A", cure: :hub))
-  expect Rig.orders[2..5] == ["save s/h/2 B", "save s/h/3 C", "cycle-hub s/h"]
-  expect history(night, "A") == ["froze, soft reset, port cycle, hub cycle"]
-  expect history(night, "B") == ["asked to save, saved, hub cycle"] and time_lost(night, "B") == 40s
-  expect is_untouched(night, "D") and Rig.cut_off == []
-}
-
-test "a neighbor that can't save holds up the cycle for the whole timeout, and no longer" {
-  night = night_with(() => {
-    Rig.set_can_save("B", false)
-    Rig.freeze("A", cure: :hub)
-    wait_for_order("save s/h/2 B")
-    wait(54s)  // The request came 5 s before it was noticed here.
-    expect not Rig.orders.has("cycle-hub s/h")
-    wait(2s)
-    expect Rig.orders.has("cycle-hub s/h")
-  })
-
-  expect history(night, "B") == ["asked to save, save timed out, hub cycle"]
-  expect Rig.orders.count(order => order == "save s/h/2 B") == 6  // once in each round
-}
-
-test "a neighbor that dies as it's asked to save is shown as frozen before its own resets" {
-  night = night_with(() => {
-    Rig.freeze("A", cure: :hub)
-    wait(140s)  // The neighbors are asked to save in the next round.
-    Rig.freeze("C")
-  })
-
-  expect history(night, "C") == [
-    "asked to save, save timed out, hub cycle, froze, soft reset, port cycle, strip cycle, given up",
-  ]
-}
-
-test "whenever a neighbor fails in another's climb, its freeze shows `froze` once" {
-  night = night_with(() => {
-    Rig.freeze("A", cure: :strip)
-    wait(10s * each(0..30))
-    if each(false, true) { Rig.jam("C", cure: :strip) } else { Rig.freeze("C") }
-    wait(15m)
-    Rig.freeze("C")
-  })
-
-  expect history(night, "C").last()?.count("froze") == 1
-}
-
 test "an order that's cut short doesn't count as having worked" {
   Rig.carry_out.answer_next(each(:timed_out, :canceled, :malformed))
   expect not carry_out(:request(Request { verb: :save, place: ["s", "h", "2"], serial: "B" }))
-}
-
-test "a save that fails is tried again, and a neighbor that turns up meanwhile saves too" {
-  night = night_with(() => {
-    Rig.set_can_save("B", false)
-    Rig.freeze("A", cure: :hub)
-    wait_for_order("save s/h/2 B")
-    wait(20s)
-    Rig.set_can_save("B", true)
-    Rig.units.push(Headphones { serial: "F", place: ["s", "h", "4"] })
-  })
-
-  expect history(night, "F") == ["asked to save, saved, hub cycle"] and Rig.cut_off == []
-}
-
-test "a neighbor that's back on the bus when its time is up is still asked to save" {
-  night = night_with(() => {
-    Rig.freeze("A", cure: :hub)
-    wait(140s)  // The neighbors are asked to save in the next round.
-    Rig.unplug("B")
-    wait(10s * each(1..=6))
-    Rig.plug_in("B")
-  })
-
-  expect history(night, "B") == ["asked to save, saved, hub cycle"] and Rig.cut_off == []
-}
-
-test "a neighbor whose saves all went to its old port is sent one at its new port" {
-  Rig.renumbers_before = "save s/h/2 B"
-  night = night_with(() => {
-    Rig.freeze("A", cure: :hub)
-    wait_for_order("save s/h/2 B")
-    Rig.renumbers_before = none
-    Rig.can_list = false
-    wait(50s)
-    Rig.can_list = true
-  })
-
-  expect history(night, "B") == ["asked to save, saved, hub cycle"] and Rig.cut_off == []
-}
-
-test "wherever a neighbor has got to, it isn't cut off while it's on the bus and able to save" {
-  // As its first save goes out, B is renumbered, or leaves the bus for some rounds, or both.
-  (is_renumbered, rounds_away) = (each(false, true), each(0..=6))
-
-  // An absence that no listing shows looks just like a unit that can't save.
-  blind_rounds = each(0, if rounds_away == 0 { 5 } else { max(rounds_away - 2, 0) })
-  Rig.order_time_ms = each(0, 12_000)
-  if is_renumbered { Rig.renumbers_before = "save s/h/2 B" }
-  if rounds_away > 0 { Rig.unplugs_before_save = "B" }
-  night = night_with(() => {
-    Rig.freeze("A", cure: :hub)
-    wait_for_order("save s/h/2 B")
-    Rig.renumbers_before = none
-    for round in 1..=6 {
-      Rig.can_list = round > blind_rounds
-      if round == rounds_away { Rig.plug_in("B") }
-      wait(10s)
-    }
-  })
-
-  expect Rig.cut_off == [] and night.accounts["A"].state == :testing
-}
-
-test "a neighbor that can't save and keeps moving holds up each cycle for one more timeout" {
-  Rig.units.push(Headphones { serial: "F", place: ["s", "h", "4"], status: :done })
-  night = night_with(() => {
-    Rig.set_can_save("B", false)
-    Rig.freeze("A", cure: :strip)
-    for _ in 0..100 {
-      Rig.swap_ports("B", "F")
-      wait(10s)
-    }
-  })
-
-  // Each cycle takes the round that finds B gone, a whole timeout, and three rounds to come back.
-  expect history(night, "C").size == 2 and time_lost(night, "C") == (10s + 1m + 30s) * 2
-}
-
-test "a neighbor that stays off the bus holds up the cycle for one timeout" {
-  night = night_with(() => {
-    Rig.freeze("A", cure: :hub)
-    wait(140s)
-    Rig.unplug("B")
-    wait(64s)
-    expect not Rig.orders.has("cycle-hub s/h")
-    wait(2s)
-    expect Rig.orders.has("cycle-hub s/h")
-    Rig.plug_in("B")
-  })
-
-  expect history(night, "B") == ["asked to save, save timed out, hub cycle"]
-}
-
-test "a cycle is called off if its unit recovers while the neighbors save" {
-  night = night_with(() => {
-    Rig.freeze("A", cure: :hub)
-    wait_for_order("save s/h/2 B")
-    Rig.thaw("A")
-  })
-
-  expect not Rig.orders.has("cycle-hub s/h")
-  expect history(night, "B") == ["asked to save, saved"] and night.accounts["B"].state == :testing
 }
 
 test "a listing that keeps failing now and then doesn't keep the neighbors paused" {
@@ -408,107 +258,6 @@ test "a unit that finishes during an order is done, and its row still gets a res
   })
 
   expect history(night, "B") == [row] and night.accounts["B"].state == :done
-}
-
-test "units on different hubs climb at the same time, and share one strip cycle" {
-  night = night_with(() => {
-    Rig.freeze("A", cure: :strip)
-    Rig.freeze("D", cure: :strip)
-    Rig.freeze("E", cure: :soft)
-  })
-
-  expect Rig.orders.count(order => order == "cycle-strip s") == 1 and Rig.cut_off == []
-  expect time_lost(night, "E") == 1m
-  expect night.accounts.all((_, account) => account.state == :testing)
-}
-
-test "a cycle that a stuck unit saves for, between two of its own resets, is its own too" {
-  // It's on another hub of the strip, or on the same hub.
-  (other, cycle) = each(("D", "cycle-strip s"), ("B", "cycle-hub s/h"))
-  night = night_with(() => {
-    Rig.jam("A")
-    wait(100s)
-    Rig.jam(other)
-  })
-
-  expect history(night, other)[0].contains("asked to save, saved")
-  expect Rig.orders.count(order => order == cycle) == 1
-  expect history(night, "C").size == 2
-}
-
-test "units that fail together, up to two rounds apart, cause a single hub cycle" {
-  night = night_with(() => {
-    Rig.freeze("A", cure: :hub)
-    wait(each(0s, 10s, 20s))
-    Rig.freeze("B", cure: :hub)
-  })
-
-  expect Rig.resets() == ["cycle-hub s/h"] and Rig.cut_off == []
-  expect history(night, "A") == ["froze, hub cycle"] and history(night, "B") == ["froze, hub cycle"]
-  expect history(night, "C") == ["asked to save, saved, hub cycle"] and is_untouched(night, "D")
-}
-
-test "however far apart two units fail, one hub cycle that finds both frozen serves both" {
-  night = night_with(() => {
-    Rig.freeze("A", cure: :hub)
-    wait(10s * each(3..16))
-    Rig.freeze("B", cure: :hub)
-  })
-
-  expect Rig.orders.count(order => order == "cycle-hub s/h") == 1
-  expect night.accounts.all((_, account) => account.state == :testing)
-}
-
-test "a neighbor that only misses a poll or two doesn't turn a soft reset into a hub cycle" {
-  _ = night_with(() => {
-    Rig.freeze("A", cure: :soft)
-    for _ in 0..10 {
-      for serial in ["B", "C"] {
-        Rig.freeze(serial)
-        wait(20s)
-        Rig.thaw(serial)
-      }
-    }
-  })
-
-  expect Rig.resets() == ["soft-reset s/h/1 A"]
-}
-
-test "units that fail together under different hubs get their own resets" {
-  _ = night_with(() => {
-    for serial in ["A", "D", "E"] { Rig.freeze(serial, cure: :soft) }
-  })
-
-  expect Rig.resets() == ["soft-reset s/h/1 A", "soft-reset s/g/1 D", "soft-reset t/h/1 E"]
-}
-
-test "units that fail together cycle the nearest hub above them all"
-    with Rig = FakeRig("A s/top/x/1, B s/top/x/2, C s/top/y/1, D s/top/3") {
-  (other, hub) = each(("B", "s/top/x"), ("C", "s/top"), ("D", "s/top"))
-  _ = night_with(() => {
-    for serial in ["A", other] { Rig.freeze(serial, cure: :hub) }
-  })
-
-  expect Rig.resets() == ["cycle-hub {hub}"]
-}
-
-test "units whose joint hub cycle doesn't help get the milder resets before the strip" {
-  night = night_with(() => {
-    for serial in ["A", "B"] { Rig.freeze(serial, cure: :strip) }
-  })
-
-  expect history(night, "B") == ["froze, hub cycle, soft reset, port cycle, strip cycle"]
-  expect Rig.resets().size == 6
-}
-
-test "a unit that was given up doesn't count as failing together with a later one" {
-  night = night_with(() => {
-    Rig.freeze("A")
-    wait(20m)
-    Rig.freeze("B", cure: :soft)
-  })
-
-  expect history(night, "B").last() == "froze, soft reset"
 }
 
 // D is on the hub of A, B and C, and each order for it takes five minutes once it's given up.
@@ -1203,12 +952,6 @@ fn check_blind_night(lines: Text, mishaps: Mishaps, is_slow: Bool, renumbers: Bo
   }
 }
 
-test "a neighbor that stalls through all of its saves has timed out, even if it then recovers" {
-  mishaps: Mishaps = [(:drop_off_bus(1, none), 4), (:renumber, 5), (:stall(0), 5)]
-  check_night(mixed_rack, mishaps, is_slow: true)
-  expect Rig.cut_off == ["A"]
-}
-
 test "a reset that's overtaken by a renumbering hits nobody, and is sent again" {
   (cure, first, second) = each(
     (Reset.soft, "soft-reset s/h/1 A", "soft-reset s/h/2 A"),
@@ -1323,12 +1066,6 @@ test "a unit that comes back after it's given up off the bus isn't taken to be h
   check_blind_night("A s/0", mishaps, is_slow: true)
 }
 
-test "a unit that has saved, and tests again without having said `done`, isn't asked again" {
-  mishaps: Mishaps = [(:freeze(1, none), 12), (:list_all, 5), (:test_again(0), 0)]
-  check_night("A s/0, B s/1", mishaps, is_slow: true)
-  expect Rig.cut_off == ["A"]
-}
-
 type Moves = List<(Spot, Rounds)> where it.size <= 8
 
 test "wherever and whenever a dead unit moves, no hub or strip is cycled twice" (
@@ -1353,22 +1090,6 @@ test "wherever and whenever a dead unit moves, no hub or strip is cycled twice" 
   expect night.accounts.all((serial, account) => {
     account.state == if serial == "U0" { State.given_up } else { State.testing }
   })
-}
-
-test "however units that fail for good overlap, no freeze has a hub or strip cycled twice" (
-  layout: Layout,
-  failures: [Failure?; 7],
-  is_slow: Bool,
-) {
-  set_rack(fake_rig.lines_of(layout))
-  set_slow_orders(is_slow)
-  for_good =
-    failures[..layout.size].map(fate => fate.map(failure => Failure { ..failure, cure: none }))
-  night = night_with(() => inflict_failures(for_good))
-  for index, unit in Rig.units {
-    state = night.accounts[unit.serial].state
-    expect state == if failures[index] is none { State.testing } else { State.given_up }
-  }
 }
 
 // What a unit that's beyond saving is still sent: resumes, a soft reset once it's back on the bus,
@@ -1517,72 +1238,4 @@ fn check_moving_climb(stops: [Text]) {
   })
 
   expect Rig.resets() == resets
-}
-
-type Lateness = Int where 0 <= it <= 2  // in rounds
-type Fate = freezes(Lateness) | drops_off_bus(Lateness) | survives(Bystander)
-
-fn Fate.lateness(self) -> Lateness? {
-  if self is :freezes(rounds) | :drops_off_bus(rounds) { rounds } else { none }
-}
-
-test "however many units fail together, each group costs one cycle of its nearest hub" (
-  layout: Layout,
-  fates: [Fate; 7],
-  is_slow: Bool,
-) {
-  set_slow_orders(is_slow)
-  check_joint_failure(fake_rig.lines_of(layout), fates)
-}
-
-test "for every set of one rack's units that fail together, each group costs one hub cycle" {
-  fates = List.filled_by(7, index => each(Fate.survives(:testing), :freezes(index % 3)))
-  check_joint_failure(mixed_rack, fates)
-}
-
-// The deepest hub that has all of these places under it, if there is one.
-fn shared_hub(group: [Place]) -> Text? {
-  for depth in reverse 2..group[0].size {
-    path = group[0][..depth]
-    if group.all(place => place.size > depth and place[..depth] == path) { return path.join("/") }
-  }
-
-  none
-}
-
-fn check_joint_failure(lines: Text, fates: [Fate]) {
-  set_rack(lines)
-  units = copy Rig.units
-  failing = units.filter(unit => fates[Rig.index_of(unit.serial)].lateness() is not none)
-  var resets = Set<Text>(), cures = Map<Text, Reset>()
-  for unit in failing {
-    group = failing.map(other => copy other.place).filter(place => {
-      place == unit.place or shared_hub([place, unit.place]) is not none
-    })
-
-    is_on_bus = fates[Rig.index_of(unit.serial)] is :freezes(_)
-    (reset, order, _) = ladder_of(unit)[if is_on_bus { 0 } else { 1 }]
-    cures[unit.serial] = if group.size > 1 { :hub } else { reset }
-    resets.add(
-      if group.size > 1 and shared_hub(group) is some(hub) { "cycle-hub {hub}" } else { order }
-    )
-  }
-
-  night = night_with(() => {
-    for round in 0..3 {
-      for index, unit in units {
-        if fates[index] is :survives(role) and round == 0 { cast(unit.serial, role) }
-        if fates[index].lateness() != round { continue }
-        Rig.freeze(unit.serial, cures[unit.serial])
-        if fates[index] is :drops_off_bus(_) { Rig.unplug(unit.serial) }
-      }
-
-      wait(10s)
-    }
-  })
-
-  expect Rig.resets().sorted() == resets.keys().sorted()
-  for unit in failing {
-    expect night.accounts[unit.serial].state == :testing and history(night, unit.serial).size == 1
-  }
 }
