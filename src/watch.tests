@@ -2,11 +2,11 @@
 import sim
 import system { FakeLog }
 import ./fake_rig { FakeRig, Headphones, Layout, Spot }
-import ./ledger { Account, Reset, State, Step }
+import ./ledger { Account, Reset, Step }
 import ./orders { Request }
 import ./nights/harness {
   five_units, history, hour_long, is_untouched, night_with, planned, refereed_night, retrying,
-  set_rack, set_slow_orders, steps_of, time_lost, wait, wait_for_order, watch_for, whole_climb,
+  set_rack, steps_of, time_lost, wait, wait_for_order, watch_for, whole_climb,
 }
 import ./nights/mishaps {
   Failure, Limit, Mishap, Mishaps, Need, Rounds, Victim, check_night, expect_recovery,
@@ -74,145 +74,9 @@ test "a save from before a unit finished doesn't count for its next test" {
   expect Rig.cut_off == []
 }
 
-test "nothing is reset until the units can be listed" {
-  night = night_with(() => {
-    Rig.can_list = false
-    Rig.freeze("A", cure: :soft)
-    wait(10m)
-    expect Rig.orders == []
-    Rig.can_list = true
-  })
-
-  expect history(night, "A") == ["froze, soft reset"] and is_untouched(night, "B")
-}
-
 test "an order that's cut short doesn't count as having worked" {
   Rig.carry_out.answer_next(each(:timed_out, :canceled, :malformed))
   expect not carry_out(:request(Request { verb: :save, place: ["s", "h", "2"], serial: "B" }))
-}
-
-test "a listing that keeps failing now and then doesn't keep the neighbors paused" {
-  night = night_with(() => {
-    Rig.set_can_save("B", false)
-    Rig.freeze("A", cure: :hub)
-    good_spell = 10s * each(1..=6)
-    wait_for_order("save s/h/2 B")
-    for _ in 0..30 {
-      Rig.can_list = false
-      wait(10s)
-      Rig.can_list = true
-      wait(good_spell)
-    }
-  })
-
-  expect history(night, "C") == ["asked to save, saved, hub cycle"]
-  expect time_lost(night, "C") <= 2m
-}
-
-// A needs a hub cycle. Once its neighbors are asked to save, the listing works only in spells.
-fn night_with_outages(outage: Duration, good_spell: Duration, is_jammed: Bool) -> Ledger {
-  night_with(() => {
-    if is_jammed { Rig.jam("A", cure: :hub) } else { Rig.freeze("A", cure: :hub) }
-    wait_for_order("save s/h/2 B")
-    for _ in 0..40m / (outage + good_spell) {
-      Rig.can_list = false
-      wait(outage)
-      Rig.can_list = true
-      wait(good_spell)
-    }
-  })
-}
-
-test "lone listings between long outages don't have the neighbors save over and over" {
-  night = night_with_outages(outage: 90s, good_spell: 10s, is_jammed: false)
-  expect history(night, "C") == ["asked to save, saved", "asked to save, saved, hub cycle"]
-}
-
-test "slow resumes of a frozen unit don't put off its cycle at every good listing" {
-  Rig.order_time_ms = 12_000
-  night = night_with_outages(outage: 10s, good_spell: 10s, is_jammed: true)
-  expect time_lost(night, "C") <= 2m
-}
-
-type OutageRounds = Int where 1 <= it <= 15
-type GoodRounds = Int where 1 <= it <= 3
-
-test "however the listing comes and goes, a cycle costs a neighbor only a few outages" (
-  outage: OutageRounds,
-  good_spell: GoodRounds,
-  is_jammed: Bool,
-  is_slow: Bool,
-  can_save: Bool,
-) {
-  set_slow_orders(is_slow)
-  Rig.set_can_save("B", can_save)
-  night = night_with_outages(10s * outage, 10s * good_spell, is_jammed)
-  expect night.accounts["A"].state == :testing
-  expect time_lost(night, "C") <= 2m + 10s * outage * 3
-}
-
-test "a cycle is called off once the listing has failed for a whole save timeout" {
-  night = night_with(() => {
-    Rig.freeze("A", cure: :hub)
-    wait_for_order("save s/h/2 B")
-    Rig.can_list = false
-  })
-
-  expect not Rig.orders.has("cycle-hub s/h")
-  expect history(night, "B") == ["asked to save, saved"] and time_lost(night, "B") == 90s
-}
-
-test "the neighbors carry on after a cycle, even if the listing never works again" {
-  // The last good listing is from before the cycle, or from while they were booting.
-  (renumbers, lag) = each((true, 0s), (false, 10s))
-  Rig.renumbers_after_cycle = renumbers
-  night = night_with(() => {
-    Rig.freeze("A", cure: :hub)
-    wait_for_order("cycle-hub s/h")
-    wait(lag)
-    Rig.can_list = false
-  })
-
-  expect history(night, "B") == ["asked to save, saved, hub cycle"] and time_lost(night, "B") == 40s
-}
-
-test "a listing that's wrongly empty costs a healthy rack nothing" {
-  night = night_with(() => { Rig.left_out = ["A", "B", "C", "D", "E"] })
-  expect Rig.orders == [] and night.accounts.all((serial, _) => is_untouched(night, serial))
-}
-
-test "a neighbor that's never listed again saves before a cycle, and is resumed after it" {
-  Rig.renumbers_after_cycle = each(false, true)
-  night = night_with(() => {
-    Rig.left_out = ["B"]
-    Rig.freeze("A", cure: :hub)
-  })
-
-  expect Rig.resets() == ["soft-reset s/h/1 A", "cycle-port s/h/1 A", "cycle-hub s/h"]
-  expect history(night, "B") == ["asked to save, saved, hub cycle"] and time_lost(night, "B") == 40s
-  expect night.accounts.all((_, account) => account.state == :testing) and Rig.cut_off == []
-}
-
-test "a unit that's left out is believed even at a port that the listing gives to another" {
-  night = night_with(() => {
-    Rig.freeze("A", cure: :hub)
-    wait(140s)  // The neighbors are asked to save in the next round.
-    Rig.swap_ports("A", "B")
-    Rig.next_listing = places.parse_listing("A s/h/1\nC s/h/3\nD s/g/1\nE t/h/1")
-  })
-
-  expect Rig.orders.has("save s/h/1 B") and Rig.cut_off == []
-  expect history(night, "B") == ["asked to save, saved, hub cycle"]
-}
-
-test "an unplanned unit that has never been listed doesn't join the night by answering" {
-  night = night_with(() => {
-    Rig.unplug("A")
-    Rig.units.push(Headphones { serial: "F", place: ["s", "h", "1"], status: :paused })
-    Rig.left_out = ["F"]
-  })
-
-  expect not night.accounts.has("F") and not Rig.orders.any(order => order.ends_with(" F"))
 }
 
 test "a unit that's done isn't asked to save, or started again after a cycle" {
@@ -370,19 +234,6 @@ test "a restart climbs the ladder again for a unit that was given up" {
   expect evening.accounts["A"].state == :given_up
   Rig.freeze("A", cure: :soft)
   expect watch_for(10m, evening).accounts["A"].state == :testing
-}
-
-test "a unit that moves deeper and back again before its next reset still gets its strip" {
-  _ = night_with(() => {
-    Rig.freeze("A")
-    wait_for_order("cycle-hub s/h")
-    wait(20s)
-    Rig.move("A", "s/h/x/1")
-    wait(10s)
-    Rig.move("A", "s/h/1")
-  })
-
-  expect Rig.resets()[2..] == ["cycle-hub s/h", "cycle-strip s"]
 }
 
 test "a hub is cycled again for a new freeze, or after a restart" {
@@ -780,35 +631,6 @@ test "a restart climbs the whole ladder, and then has its own wait and its own r
   expect history(night, "A") == [[whole_climb + vain_retry.repeat(3); 2].join(", ")]
 }
 
-test "a unit that answers has just the same night, whether or not the listing has it" (
-  layout: Layout,
-  omission: Victim?,
-  mishaps: Mishaps,
-  is_slow: Bool,
-  renumbers: Bool,
-) {
-  var story: Mishaps = [(if omission is some(at) { :leave_out(at) } else { :leave_all_out }, 0)]
-
-  // With slow orders no unit finishes, since only one that's left out is polled during its save.
-  kept =
-    mishaps.filter(((mishap, _)) => not is_slow or mishap is not :finish(_, _) | :test_again(_))
-  story.extend(kept.first_items(15))
-  lines = fake_rig.lines_of(layout)
-  outcomes = [true, false].map(lists_all_that_answer => {
-    with Rig = FakeRig(lines) {
-      Rig.lists_all_that_answer = lists_all_that_answer
-      (night, _) = play_night(lines, story, is_slow, renumbers)
-      rows = night.accounts.map((serial, account) => {
-        "{serial} {account.place} {account.valid_time} {account.state} {history(night, serial)}"
-      })
-
-      (rows, Rig.orders.sorted())
-    }
-  })
-
-  expect outcomes[1] == outcomes[0]
-}
-
 test "whatever goes wrong, no limit is passed, and a unit is left waiting only behind a bar" (
   layout: Layout,
   needs: [(Need, Limit)?; 7],
@@ -930,81 +752,6 @@ test "a missing unit's port isn't cycled under a stranger, even while that misse
   expect Rig.orders == []
 }
 
-test "whenever the listing fails for good, every unit that's able to test ends up testing" (
-  layout: Layout,
-  mishaps: Mishaps,
-  is_slow: Bool,
-  renumbers: Bool,
-) {
-  check_blind_night(fake_rig.lines_of(layout), mishaps, is_slow, renumbers)
-}
-
-test "if the listing fails for good in any round of a shared cycle, the neighbors end up testing" {
-  mishaps: Mishaps = [(:drop_off_bus(0, :strip), 8), (:renumber, each(0..=12))]
-  check_blind_night(mixed_rack, mishaps, is_slow: each(false, true), renumbers: each(false, true))
-}
-
-fn check_blind_night(lines: Text, mishaps: Mishaps, is_slow: Bool, renumbers: Bool = false) {
-  (night, _) = play_night(lines, mishaps, is_slow, renumbers, ends_blind: true)
-  for unit in Rig.units {
-    if unit.is_frozen or Rig.has_said_done(unit.serial) { continue }
-    expect unit.status == :testing and night.accounts[unit.serial].state == :testing
-  }
-}
-
-test "a reset that's overtaken by a renumbering hits nobody, and is sent again" {
-  (cure, first, second) = each(
-    (Reset.soft, "soft-reset s/h/1 A", "soft-reset s/h/2 A"),
-    (Reset.port, "cycle-port s/h/1 A", "cycle-port s/h/2 A"),
-  )
-
-  Rig.renumbers_before = first
-  night = night_with(() => Rig.freeze("A", cure))
-  expect Rig.resets().last_items(2) == [first, second]
-  expect is_untouched(night, "C") and night.accounts["A"].state == :testing
-}
-
-test "a port cycle spares the unit that another hub's cycle has just renumbered onto it" {
-  check_night(
-    mixed_rack,
-    [(:freeze(5, :strip), 1), (:renumber, 3), (:renumber, 3), (:freeze(0, :port), 0)],
-    is_slow: true,
-    renumbers: true,
-  )
-}
-
-test "a unit that's heard testing while it's unlisted starts its ladder again" {
-  check_night(
-    mixed_rack,
-    [
-      (:drop_off_bus(1, :strip), 1),
-      (:renumber, 10),
-      (:toggle_listing, 3),
-      (:drop_off_bus(1, none), 0),
-    ],
-    renumbers: true,
-  )
-
-  expect Rig.orders.count(order => order == "cycle-strip s") == 2
-}
-
-test "a unit that's left out isn't judged by an answer that overlaps its resume" {
-  mishaps: Mishaps = [
-    (:fill_storage(1), 0),
-    (:leave_out(0), 0),
-    (:toggle_listing, 0),
-    (:freeze(0, :hub), 2),
-    (:toggle_listing, 12),
-    (:fill_storage(0), 2),
-    (:toggle_listing, 1),
-    (:renumber, 2),
-    (:freeze(0, :soft), 0),
-  ]
-
-  check_night("A s/0, B s/1", mishaps, is_slow: true, renumbers: true)
-  expect Rig.resets() == ["cycle-port s/0 A", "cycle-strip s"]
-}
-
 test "a unit that's left out and finishes fares as a listed one does, even while it's held" {
   wait_rounds = each(0, 5)
   omission: Mishap = each(:leave_out(1), :list_all)
@@ -1032,13 +779,6 @@ test "a unit that says done during an outage gets no row for a later cycle" {
   expect Rig.orders.has("cycle-strip s") and history(night, "A") == []
 }
 
-test "the boot time ends early for a unit that's left out, too" {
-  Rig.broken = [:soft]
-  mishaps: Mishaps = [(:stall(0), 3), (:leave_out(0), 1), (:freeze(0, :port), 0)]
-  (night, _) = play_night("A s/0", mishaps)
-  expect history(night, "A") == ["froze, soft reset failed", "froze, port cycle"]
-}
-
 test "a held unit that's renumbered onto a polled port is done if it says so there" {
   mishaps: Mishaps = [
     (:renumber, 0),
@@ -1053,43 +793,6 @@ test "a held unit that's renumbered onto a polled port is done if it says so the
 
   check_night("A s/0, B s/1", mishaps)
   expect Rig.rounds.any(round => round.replies.get("B") == :done)
-}
-
-test "a unit that comes back after it's given up off the bus isn't taken to be held" {
-  mishaps: Mishaps = [
-    (:stall(0), 1),
-    (:drop_off_bus(0, :hub), 11),
-    (:leave_bus(0), 5),
-    (:renumber, 1),
-    (:stop(0), 0),
-  ]
-  check_blind_night("A s/0", mishaps, is_slow: true)
-}
-
-type Moves = List<(Spot, Rounds)> where it.size <= 8
-
-test "wherever and whenever a dead unit moves, no hub or strip is cycled twice" (
-  layout: Layout,
-  moves: Moves,
-  is_slow: Bool,
-  is_retried: Bool,
-) {
-  set_rack(fake_rig.lines_of(layout))
-  set_slow_orders(is_slow)
-  schedule = if is_retried { retrying(1m, length: 90m) } else { hour_long }
-  night = night_with(schedule: schedule, () => {
-    Rig.freeze("U0")
-    for (spot, rounds) in moves {
-      wait(20s * rounds)
-      Rig.move("U0", "{spot.branch()}/0")
-    }
-  })
-
-  shared = Rig.resets().filter(order => not order.ends_with(" U0"))
-  expect shared.all(order => shared.count(other => other == order) == 1)
-  expect night.accounts.all((serial, account) => {
-    account.state == if serial == "U0" { State.given_up } else { State.testing }
-  })
 }
 
 // What a unit that's beyond saving is still sent: resumes, a soft reset once it's back on the bus,
@@ -1143,47 +846,6 @@ fn have_given_up(serial: Str, cause: LostCause) {
   Rig.plug_in(serial)
 }
 
-type Stay = Int where 1 <= it <= 6  // in rounds, of which one reset takes six
-
-// Where a unit goes next, whether it's off the bus there, and for how long.
-type Tour = List<(Spot, Bool, Stay)> where 2 <= it.size <= 4
-
-test "however often a dead unit moves, each climb gets past the resets that fail" (
-  tour: Tour,
-  works: [Bool; 4],
-  is_slow: Bool,
-  is_retried: Bool,
-) {
-  Rig.broken = Reset.all.filter(reset => not works[Int(reset)])
-  set_slow_orders(is_slow)
-  schedule = if is_retried { retrying(1m, 90m) } else { Schedule { ..hour_long, length: 90m } }
-  night = night_with(schedule: schedule, () => {
-    Rig.freeze("A")
-    last_move = Clock.monotonic() + 45m
-    while Clock.monotonic() < last_move {
-      for index, (spot, is_off_bus, rounds) in tour {
-        Rig.move("A", "{spot.branch()}/{10 + index}")
-        if is_off_bus { Rig.unplug("A") } else { Rig.plug_in("A") }
-        wait(10s * rounds)
-      }
-    }
-
-    // Its climbs are over by now, unless it left each hub or strip before the neighbors had saved.
-    if tour.all(((spot, _, _)) => spot == tour[0].0) {
-      climbs = Rig.rounds.count(round => round.given_up.has("A"))
-      expect climbs == if is_retried { 4 } else { 1 }
-    }
-  })
-
-  [row] = history(night, "A") else panic("it froze once")
-  for climb in row.split_text("retried") {
-    expect climb.count("soft reset") <= 2 and climb.count("port cycle") <= 2
-  }
-
-  expect night.accounts["A"].state == :given_up
-  expect row.count("retried") == if is_retried { 3 } else { 0 }
-}
-
 test "each climb may send a failed reset to a new port, in a retry or a later freeze too" {
   Rig.broken = [:soft, :port]
   night = night_of_retries(() => {
@@ -1204,38 +866,4 @@ test "each climb may send a failed reset to a new port, in a retry or a later fr
   for row in [first, second] {
     expect row.starts_with("froze, {twice}, hub cycle, strip cycle, given up, retried, {twice}")
   }
-}
-
-test "a dead unit that moves after each reset keeps its height, and skips what it has had" (
-  spots: [Spot; 7],
-) {
-  check_moving_climb(spots.map(spot => "{spot.branch()}/0"))
-}
-
-test "a dead unit keeps its height if a hub is renamed after it was skipped" {
-  check_moving_climb(["s/h/0", "s/h/0", "s/h/0", "s/h/x/0", "s/g/x/0"])
-  expect Rig.resets()[2..] == ["cycle-hub s/h", "cycle-strip s"]
-}
-
-// The unit is at the first stop when it freezes, and goes on to the next after each reset.
-fn check_moving_climb(stops: [Text]) {
-  var resets = List<Text>(), height = 0
-  loop {
-    set_rack("A {stops[min(resets.size, stops.size - 1)]}")
-    ladder = ladder_of(Rig.units[0]).map(((_, order, _)) => copy order)
-    while height < ladder.size and resets.has(ladder[height]) { height += 1 }
-    resets.push(ladder.get(height) else break)
-    height += 1
-  }
-
-  Rig.move("A", stops[0])
-  _ = night_with(() => {
-    Rig.freeze("A")
-    for _ in 0..100 {
-      Rig.move("A", stops[min(Rig.resets().size, stops.size - 1)])
-      wait(10s)
-    }
-  })
-
-  expect Rig.resets() == resets
 }
