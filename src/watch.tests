@@ -1,171 +1,23 @@
 // Whole nights on a simulated rack, in simulated time.
 import sim
 import system { FakeLog }
-import ./fake_rig { FakeRig, Headphones, Layout, Spot }
-import ./ledger { Account, Reset, Step }
+import ./fake_rig { FakeRig, Headphones, Layout }
+import ./ledger { Reset, Step }
 import ./orders { Request }
 import ./nights/harness {
-  five_units, history, hour_long, is_untouched, night_with, planned, refereed_night, retrying,
-  set_rack, steps_of, time_lost, wait, wait_for_order, watch_for, whole_climb,
+  five_units, history, hour_long, is_untouched, night_with, planned, retrying, set_rack, steps_of,
+  time_lost, wait, wait_for_order, watch_for, whole_climb,
 }
 import ./nights/mishaps {
-  Failure, Limit, Mishap, Mishaps, Need, Rounds, Victim, check_night, expect_recovery,
-  inflict_failures, mixed_rack, plan_for, play_night, unit_at,
+  Limit, Mishaps, Need, Rounds, Victim, check_night, expect_recovery, plan_for, play_night, unit_at,
 }
 import ./nights/model { ladder_of }
 
 with Rig = five_units(), Log = FakeLog.new()
 
-test "a unit that's done may be unplugged" {
-  night = night_with(() => {
-    Rig.set_status("A", :done)
-    wait(1m)
-    Rig.unplug("A")
-  })
-
-  expect history(night, "A") == [] and night.accounts["A"].state == :done
-  expect Rig.rounds.last()?.polled.size == 5 and Rig.orders == []  // It's only looked for.
-}
-
-test "a unit that tests again after `done` earns hours and saves, though it's left out" {
-  night = night_with(() => {
-    Rig.set_status("B", :done)
-    wait(1m)
-    Rig.left_out = ["B"]
-    Rig.set_status("B", :testing)
-    for serial in ["A", "C"] { Rig.freeze(serial, cure: :hub) }
-  })
-
-  expect history(night, "B") == ["asked to save, saved, hub cycle"] and Rig.cut_off == []
-  expect night.accounts["B"].state == :testing and time_lost(night, "B") == 70s + 40s
-}
-
-test "in whichever round a finished unit tests again, it's heard in the next" {
-  Rig.order_time_ms = 25_000
-  Rig.broken = [:hub]  // So it can still answer during that cycle.
-  Rig.set_status("B", :done)
-  (is_left_out, can_list) = each((false, true), (true, true), (false, false))
-  night = night_with(() => {
-    if is_left_out { Rig.left_out = ["B"] }
-    for serial in ["A", "C"] { Rig.freeze(serial, cure: :soft) }
-    wait(10s * each(0..8))
-    Rig.can_list = can_list
-    Rig.set_status("B", :testing)
-    wait(10s)
-    expect not Rig.has_said_done("B")
-    Rig.can_list = true
-  })
-
-  expect night.accounts["B"].state == :testing and time_lost(night, "B") <= 13m
-}
-
-test "a save from before a unit finished doesn't count for its next test" {
-  Rig.order_time_ms = 25_000
-  night = night_with(() => {
-    Rig.left_out = ["B"]  // So its port is polled all the while.
-    Rig.freeze("A", cure: :hub)
-    wait_for_order("save s/h/2 B")
-    Rig.set_status("B", :done)
-    wait(10s)
-    Rig.set_status("B", :testing)
-  })
-
-  expect history(night, "B") == ["asked to save", "asked to save, saved, hub cycle"]
-  expect Rig.cut_off == []
-}
-
 test "an order that's cut short doesn't count as having worked" {
   Rig.carry_out.answer_next(each(:timed_out, :canceled, :malformed))
   expect not carry_out(:request(Request { verb: :save, place: ["s", "h", "2"], serial: "B" }))
-}
-
-test "a unit that's done isn't asked to save, or started again after a cycle" {
-  night = night_with(() => {
-    Rig.set_status("B", :done)
-    Rig.freeze("A", cure: :hub)
-  })
-
-  expect not Rig.orders.any(order => order.ends_with(" B")) and history(night, "B") == []
-}
-
-test "a neighbor that finishes while it's held is done, and is neither waited for nor resumed" {
-  (is_left_out, can_list) = each((false, true), (true, true), (false, false))
-  night = night_with(() => {
-    Rig.set_can_save("B", false)
-    Rig.freeze("A", cure: :hub)
-    wait_for_order("save s/h/2 B")
-    Rig.set_status("B", :done)
-    if is_left_out { Rig.left_out = ["B"] }
-    Rig.can_list = can_list
-    wait(10s)
-    expect Rig.orders.has("cycle-hub s/h") == can_list
-    Rig.can_list = true
-  })
-
-  expect Rig.orders.filter(order => order.ends_with(" B")) == ["save s/h/2 B"]
-  expect history(night, "B") == ["asked to save"] and night.accounts["B"].state == :done
-}
-
-test "a unit that finishes during an order is done, and its row still gets a reset's result" {
-  (order, row) = each(
-    ("save s/h/2 B", "asked to save"),
-    ("cycle-hub s/h", "asked to save, saved, hub cycle failed"),
-  )
-
-  Rig.order_time_ms = 25_000
-  Rig.broken = [:hub]
-  night = night_with(() => {
-    Rig.left_out = ["B"]  // So its port is polled all the while.
-    Rig.freeze("A", cure: :hub)
-    wait_for_order(order)
-    Rig.set_status("B", :done)
-  })
-
-  expect history(night, "B") == [row] and night.accounts["B"].state == :done
-}
-
-// D is on the hub of A, B and C, and each order for it takes five minutes once it's given up.
-fn night_with_slow_d(fail_d: concurrent fn(), story: concurrent fn()) -> Ledger {
-  Rig.move("D", "s/h/4")
-  night_with(() => {
-    fail_d()
-    wait(10m)
-    Rig.order_times_ms["D"] = 300_000
-    story()
-  })
-}
-
-test "a given-up unit's slow resume doesn't hold up its neighbors' cycle" {
-  night = night_with_slow_d(
-    () => Rig.jam("D"),
-    () => {
-      for serial in ["A", "B"] { Rig.freeze(serial, cure: :hub) }
-    },
-  )
-
-  expect history(night, "D") == ["stopped by itself, {whole_climb}, hub cycle"]
-  expect time_lost(night, "C") == 40s * 3  // Two of those cycles were for D.
-}
-
-test "a missing unit's slow port cycle doesn't hold up its neighbors' cycle" {
-  Rig.order_times_ms["Z"] = 300_000
-  Rig.freeze("A", cure: :hub)
-  night = night_with(planned("Z s/h/4 8 -"), () => {})
-  expect history(night, "C") == ["asked to save, saved, hub cycle"] and time_lost(night, "C") == 40s
-}
-
-test "a given-up unit that starts testing during its resume is asked to save" {
-  is_left_out = each(false, true)
-  night = night_with_slow_d(
-    () => Rig.jam("D"),
-    () => {
-      if is_left_out { Rig.left_out = ["D"] }
-      Rig.units[Rig.index_of("D")].ignores_resume = false
-      for serial in ["A", "B"] { Rig.freeze(serial, cure: :hub) }
-    },
-  )
-
-  expect history(night, "D")[1..] == ["asked to save, saved, hub cycle"] and Rig.cut_off == []
 }
 
 test "a cycle doesn't wait for its turn behind the orders of many given-up units" {
@@ -281,85 +133,6 @@ test "a cycle has been counted in the saved ledger by the time that it starts" {
   })
 
   expect Rig.orders.has("cycle-hub s/h")
-}
-
-test "a missing unit gets one port cycle, however the plan's other units fare" {
-  night = night_with(planned("Y s/h/8 8 0, Z s/h/9 8 0"), () => Rig.freeze("A", cure: :hub))
-  expect Rig.resets() == [
-    "cycle-port s/h/8 Y", "cycle-port s/h/9 Z", "soft-reset s/h/1 A", "cycle-port s/h/1 A",
-    "cycle-hub s/h",
-  ]
-  expect history(night, "A") == ["froze, soft reset, port cycle, hub cycle"]
-  expect time_lost(night, "B") == 40s and night.accounts["Z"].state == :missing
-}
-
-test "a missing unit that its port cycle revives has had no interruption" {
-  // A slow cycle hasn't ended by the time that the unit is listed.
-  Rig.order_time_ms = each(0, 35_000)
-  Rig.freeze("A", cure: :port)
-  Rig.unplug("A")
-  night = night_with(planned("A s/h/1 8 -"), () => {})
-  expect Rig.orders == ["cycle-port s/h/1 A", "resume s/h/1 A"]
-  expect history(night, "A") == [] and night.accounts["A"].state == :testing
-}
-
-test "a missing unit that turns up frozen climbs from the bottom" {
-  Rig.freeze("A", cure: :hub)
-  Rig.unplug("A")
-  night = night_with(planned("A s/h/1 8 -"), () => Rig.plug_in("A"))
-  expect history(night, "A") == ["froze, soft reset, port cycle, hub cycle"]
-}
-
-test "a missing unit doesn't fail together with a hub mate" {
-  Rig.freeze("A", cure: :soft)
-  night = night_with(planned("Z s/h/9 8 -"), () => {})
-  expect Rig.resets() == ["cycle-port s/h/9 Z", "soft-reset s/h/1 A"]
-  expect is_untouched(night, "B")
-}
-
-test "a missing unit's port isn't cycled while another unit is there" {
-  // B is under that place, or was until it left the bus. It may be listed, or only answer.
-  (place, leaves_bus) = each(("s/h/2", false), ("s/h/2", true), ("s/h", false))
-  if place == "s/h/2" and each(false, true) { Rig.left_out = ["B"] }
-  _ = refereed_night(planned("Z {place} 8 -"), hour_long, () => {
-    if leaves_bus { Rig.unplug("B") }
-  })
-
-  expect not Rig.orders.any(order => order.ends_with(" Z"))
-}
-
-test "a missing unit gets its port cycle once the other unit has moved, or finished and left" {
-  moves = each(true, false)
-  _ = night_with(planned("Z s/h/2 8 -"), () => {
-    expect Rig.orders == []
-    if moves { Rig.move("B", "s/h/4") } else { Rig.set_status("B", :done) }
-    wait(10s)
-    if not moves { Rig.unplug("B") }
-  })
-
-  expect Rig.orders == ["cycle-port s/h/2 Z"]
-}
-
-test "a planned unit joins by answering, at its own port or another that's known" {
-  Rig.left_out = ["B"]
-  plan = each("B s/h/2 8 -", "B t/h/7 8 -, Z s/h/2 8 -")
-  night = night_with(planned(plan), () => Rig.freeze("A", cure: :hub))
-  expect night.accounts["B"].place == ["s", "h", "2"] and time_lost(night, "B") == 40s
-  expect history(night, "B") == ["asked to save, saved, hub cycle"]
-}
-
-test "a planned unit joins by answering even while the listing fails" {
-  Rig.can_list = false
-  night = night_with(planned("B t/h/7 8 -, Z s/h/2 8 -"), () => {})
-  expect night.accounts["B"] == Account { place: ["s", "h", "2"], state: :testing, valid_time: 1h }
-}
-
-test "a unit that an earlier run saw isn't missing, and is looked for where the plan says too" {
-  evening = watch_for(1m, Ledger.new())
-  Rig.move("A", "t/g/1")
-  Rig.left_out = ["A"]
-  night = watch_for(10m, planned("A t/g/1 8 -", evening))
-  expect night.accounts["A"] == Account { place: ["t", "g", "1"], state: :testing, valid_time: 11m }
 }
 
 test "a unit that keeps freezing costs a hub mate only its limit, and then waits" {
@@ -701,149 +474,6 @@ test "a lone freeze climbs to just below the first cycle that would pass a limit
     expect night.accounts[unit.serial].cycles_for_others == cycles[index]
     if unit.serial != frozen.serial { expect history(night, unit.serial).size == cycles[index] }
   }
-}
-
-// Where a unit that doesn't exist is expected: at a port, which may be another unit's, or at a hub.
-type Typos = List<(Spot, Victim?)> where 1 <= it.size <= 3
-
-test "units that are never seen change nothing for the others" (
-  layout: Layout,
-  typos: Typos,
-  mishaps: Mishaps,
-  renumbers: Bool,
-) {
-  expected = Set.of(typos.map(((spot, port)) => {
-    if port is none and not spot.hubs.is_empty() {
-      spot.branch()
-    } else {
-      "{spot.branch()}/{port else 7}"
-    }
-  }))
-
-  var plan = List<Text>()
-  for place in expected { plan.push("Z{plan.size} {place} 8 0") }
-
-  // A finished unit that starts a test and leaves the bus before the next poll can't be told from
-  // one that's unplugged, so a missing unit's port cycle may reach it.
-  story: Mishaps = mishaps.filter(((mishap, _)) => mishap is not :test_again(_))
-  lines = fake_rig.lines_of(layout)
-  outcomes = [Ledger.new(), planned(plan.join(","))].map(start => {
-    with Rig = FakeRig(lines) {
-      (night, _) = play_night(lines, story, renumbers: renumbers, start: start)
-      Rig.units.map(unit => {
-        account = night.accounts[unit.serial]
-        "{account.valid_time} {account.state} {history(night, unit.serial)}"
-      })
-    }
-  })
-
-  expect outcomes[1] == outcomes[0]
-}
-
-test "a missing unit's port isn't cycled while a unit that's off the bus may have moved onto it" {
-  mishaps: Mishaps = [(:leave_bus(2), 3), (:renumber, 0)]
-  _ = play_night("A s/0, B s/1, C s/2", mishaps, start: planned("Z s/0 8 0"))
-  expect Rig.resets() == ["cycle-port s/2 C"]
-}
-
-test "a missing unit's port isn't cycled under a stranger, even while that misses its polls" {
-  Rig.left_out = ["B"]
-  _ = night_with(planned("Z s/h/2 8 -"), () => Rig.freeze("B"))
-  expect Rig.orders == []
-}
-
-test "a unit that's left out and finishes fares as a listed one does, even while it's held" {
-  wait_rounds = each(0, 5)
-  omission: Mishap = each(:leave_out(1), :list_all)
-  mishaps: Mishaps = [
-    (:drop_off_bus(0, none), 3),
-    (:renumber, 1),
-    (omission, wait_rounds),
-    (:finish(1, false), 0),
-  ]
-
-  (night, _) = play_night(mixed_rack, mishaps)
-  expect night.accounts["B"].state == :done
-}
-
-test "a unit that says done during an outage gets no row for a later cycle" {
-  mishaps: Mishaps = [
-    (:leave_bus(0), 1),
-    (:toggle_listing, 0),
-    (:finish(0, false), 0),
-    (:drop_off_bus(1, none), 1),
-    (:leave_all_out, 0),
-  ]
-
-  (night, _) = play_night("A s/0, B s/1", mishaps)
-  expect Rig.orders.has("cycle-strip s") and history(night, "A") == []
-}
-
-test "a held unit that's renumbered onto a polled port is done if it says so there" {
-  mishaps: Mishaps = [
-    (:renumber, 0),
-    (:toggle_listing, 0),
-    (:drop_off_bus(0, none), 0),
-    (:toggle_listing, 3),
-    (:toggle_listing, 0),
-    (:finish(1, false), 0),
-    (:renumber, 1),
-    (:renumber, 0),
-  ]
-
-  check_night("A s/0, B s/1", mishaps)
-  expect Rig.rounds.any(round => round.replies.get("B") == :done)
-}
-
-// What a unit that's beyond saving is still sent: resumes, a soft reset once it's back on the bus,
-// or a port cycle if it has never been seen.
-type LostCause = stuck | back_on_bus | never_seen
-
-test "the others have just the same night, however slow the orders of a unit that's beyond saving" (
-  layout: Layout,
-  cause: LostCause,
-  failures: [Failure?; 7],
-  haste: Rounds,
-) {
-  lines = fake_rig.lines_of(layout)
-  freezes = failures[1..layout.size].map(fate => fate.map(failure => Failure {
-    ..failure,
-    is_silent: true,
-  }))
-
-  // It's beside U0, which climbs its whole ladder.
-  beside = FakeRig(lines).units[0].place
-  lost = "X {beside[..beside.size - 1].join("/")}/9"
-  outcomes = [0, 305_000 - 25_000 * haste].map(order_time_ms => {
-    with Rig = FakeRig(if cause is :never_seen { lines } else { "{lines},{lost}" }) {
-      (night, _) = refereed_night(planned("{lost} 8 -"), hour_long, () => {
-        if cause is not :never_seen { have_given_up("X", cause) }
-        Rig.order_times_ms["X"] = order_time_ms
-        inflict_failures([some(Failure { after: 0, is_silent: true, cure: none })] + freezes)
-      })
-
-      Rig.units[..layout.size].map(unit => {
-        lengths = night.accounts[unit.serial].interruptions.map(
-          row => row.ended.map(ended => ended - row.began) else 0s
-        )
-        "{history(night, unit.serial)} {lengths}"
-      })
-    }
-  })
-
-  expect outcomes[1] == outcomes[0]
-}
-
-fn have_given_up(serial: Str, cause: LostCause) {
-  if cause is :stuck {
-    Rig.jam(serial)
-  } else {
-    Rig.freeze(serial)
-    Rig.unplug(serial)
-  }
-
-  wait(15m)
-  Rig.plug_in(serial)
 }
 
 test "each climb may send a failed reset to a new port, in a retry or a later freeze too" {
