@@ -43,12 +43,17 @@ fn script_driver(arguments: [Text], output: Str) {
   Exec.register("rig", Script { steps: [:stdout(output)] }, arguments)
 }
 
+fn script_failure(arguments: [Text]) { Exec.register("rig", Script { code: 1 }, arguments) }
+
+// The command works, but takes this long.
+fn script_delay(arguments: [Text], length: Duration) {
+  Exec.register("rig", Script { steps: [:sleep(length)] }, arguments)
+}
+
 // The driver has two units, which are testing.
 fn with_rack(scene: fn()) {
   with_tool(() => {
-    script_driver(["list"], "A s/h/1\nB s/h/2\n")
-    script_driver(["poll", "s/h/1"], "A testing\n")
-    script_driver(["poll", "s/h/2"], "B testing\n")
+    script_rack("A s/h/1\nB s/h/2\n")
     scene()
   })
 }
@@ -83,7 +88,6 @@ test "a poll that hangs earns nothing, and doesn't hold up the others" {
 test "a unit whose polls fail is reset through the driver" {
   with_rack(() => {
     Exec.register("rig", Script { steps: [:stdout("A testing")], code: 1 }, ["poll", "s/h/1"])
-    script_driver(["soft-reset"], "")
     expect run_command("run night --driver rig --for 25s").exit_code == 0
     expect Exec.calls.has(["rig", "soft-reset", "s/h/1", "A"])
   })
@@ -92,7 +96,6 @@ test "a unit whose polls fail is reset through the driver" {
 test "a save that fails or hangs in the driver holds up the cycle for --save-timeout" {
   with_rack(() => {
     script_driver(["poll", "s/h/1"], "A gibberish\n")
-    for command in ["soft-reset", "cycle-port", "cycle-hub"] { script_driver([command], "") }
     save = each(Script { code: 1 }, Script { steps: [:sleep(1h)] })
     Exec.register("rig", save, ["save"])
 
@@ -115,7 +118,7 @@ test "nothing is reset on the word of a listing that exited with an error" {
     reviver = start_command("run night --driver rig --for 5m")
     wait(5s)
     Exec.register("rig", Script { steps: [:stdout("B s/h/2\n")], code: 1 }, ["list"])
-    Exec.register("rig", Script { code: 1 }, ["poll", "s/h/1"])
+    script_failure(["poll", "s/h/1"])
     expect reviver.wait_for_exit(6m) == 0 and saved_time("B") == 5m
     expect Exec.calls.all(call => call[1] is "list" | "poll")
   })
@@ -126,7 +129,7 @@ test "units that the listing leaves out are found by their answers, at whichever
   with_rack(() => {
     reviver = start_command("run night --driver rig --for 1m")
     wait(15s)
-    for command in ["list", "cycle-hub"] { script_driver([command], "") }
+    script_driver(["list"], "")
     script_driver(["poll", "s/h/1"], "{first} testing\n")
     script_driver(["poll", "s/h/2"], "{second} testing\n")
     expect reviver.wait_for_exit(10m) == 0
@@ -136,42 +139,22 @@ test "units that the listing leaves out are found by their answers, at whichever
   })
 }
 
-// An earlier run left A interrupted. It's listed at s/h/1, never answers, and every reset works.
-fn with_dead_unit(scene: fn()) {
-  with_tool(() => {
-    write_file(
-      "night/ledger.json",
-      `{"accounts":{"A":{"place":["s","h","1"],"state":"interrupted","valid_ms":0,`
-        + `"interruptions":[{"began":"2027-01-07T01:00:00Z","steps":["stopped"]}]}}}`,
-    )
-
-    script_driver(["list"], "A s/h/1\n")
-    Exec.register("rig", Script { code: 1 }, ["poll"])
-    for command in ["soft-reset", "cycle-port", "cycle-hub", "cycle-strip"] {
-      script_driver([command], "")
-    }
-
-    scene()
-  })
-}
-
 // Runs until A is given up, and returns its steps after `stopped by itself`.
 fn dead_unit_steps() -> Text {
-  night = run_command("run night --driver rig --for 15m")
-  expect night.exit_code == 0 and night.stdout == run_command("report night").stdout
-  (_, steps) = night.stdout.cut_text("A       2027-01-07 01:00:00  not over  stopped by itself, ")
-  steps else panic("A's row is missing")
+  report = report_of("run night --driver rig --for 15m")
+  (_, steps) = report.cut_text("A       2027-01-07 01:00:00  not over  stopped by itself, ")
+  steps else panic("A has no such row")
 }
 
 test "a unit that's neither listed nor answering is off the bus" {
-  with_dead_unit(() => {
+  with_stopped_units("A s/h/1\n", () => {
     script_driver(["list"], "")
     expect dead_unit_steps() == "froze, port cycle, hub cycle, strip cycle, given up\n"
   })
 }
 
 test "the report shows which resets failed or timed out in the driver" {
-  with_dead_unit(() => {
+  with_stopped_units("A s/h/1\n", () => {
     failure = each(Script { code: 1 }, Script { steps: [:sleep(1h)] })
     for command in ["soft-reset", "cycle-hub"] { Exec.register("rig", failure, [command]) }
     expect dead_unit_steps()
@@ -180,24 +163,18 @@ test "the report shows which resets failed or timed out in the driver" {
 }
 
 test "a dead unit that turns up deeper in the tree doesn't have its strip cycled again" {
-  with_dead_unit(() => {
+  with_stopped_units("A s/h/1\n", () => {
     reviver = start_command("run night --driver rig --for 15m")
     while not Exec.calls.has(["rig", "cycle-strip", "s"]) { wait(10s) }
     script_driver(["list"], "A s/g/x/1\n")
     expect reviver.wait_for_exit(20m) == 0
-    expect reviver.stdout() == """
-      SERIAL  PLACE    VALID HOURS  INTERRUPTIONS  STATE
-      A       s/g/x/1        0.000              1  given up
-
-      SERIAL  INTERRUPTED AT            FOR  WHAT HAPPENED
-      A       2027-01-07 01:00:00  not over  stopped by itself, froze, soft reset, port cycle, hub cycle, strip cycle, given up
-
-      """
+    steps = "froze, soft reset, port cycle, hub cycle, strip cycle, given up"
+    expect reviver.stdout() == report_with([stopped_row("A", "s/g/x/1", "given up", steps)])
   })
 }
 
 test "a reset that the reviver never saw end isn't shown as done" {
-  with_dead_unit(() => {
+  with_stopped_units("A s/h/1\n", () => {
     Exec.register("rig", Script { steps: [:sleep(33s)], code: 1 }, ["soft-reset"])
     _ = start_command("run night --driver rig")
     wait(55s)  // The reset failed at 53 s, and the next round would have taken that in.
@@ -330,8 +307,8 @@ test "a signal doesn't interrupt a cycle, which could leave the power off" {
     reviver = start_command("run night --driver rig")
     wait(5s)
     script_driver(["list"], "B s/h/2\n")
-    Exec.register("rig", Script { code: 1 }, ["poll", "s/h/1"])
-    Exec.register("rig", Script { steps: [:sleep(50s)] }, ["cycle-port"])
+    script_failure(["poll", "s/h/1"])
+    script_delay(["cycle-port"], 50s)
     wait(30s)
     expect Exec.calls.has(["rig", "cycle-port", "s/h/1", "A"])
 
@@ -360,7 +337,6 @@ test "whichever polls the machine can't start, a healthy unit gets no order" (
   with_rack(() => {
     // Each round's trouble begins while it's listing the units.
     Exec.register("rig", Script { steps: [:sleep(2s), :stdout("A s/h/1\nB s/h/2\n")] }, ["list"])
-    script_driver(["soft-reset"], "")
     reviver = start_command("run night --driver rig --for 2m")
     wait(3s)
     for troubles in rounds {
@@ -383,17 +359,20 @@ test "a command that finds no file descriptors waits for them, and costs no time
   })
 }
 
-// The driver lists these lines, each of those units is testing, and every order works.
-fn script_rack(listing: Str) {
+// The driver lists these lines, no poll is answered, and every order works.
+fn script_silent_rack(listing: Str) {
   script_driver(["list"], listing)
-  Exec.register("rig", Script { code: 1 }, ["poll"])
-  for line in listing.lines() {
-    (serial, some(place)) = line.cut(' ') else panic("that's a listing")
-    script_driver(["poll", place], "{serial} testing\n")
-  }
-
+  script_failure(["poll"])
   for command in ["save", "resume", "soft-reset", "cycle-port", "cycle-hub", "cycle-strip"] {
     script_driver([command], "")
+  }
+}
+
+// The driver lists these lines, each of those units is testing, and every order works.
+fn script_rack(listing: Str) {
+  script_silent_rack(listing)
+  for serial, place in places.parse_listing(listing) {
+    script_driver(["poll", places.path_text(place)], "{serial} testing\n")
   }
 }
 
@@ -411,12 +390,11 @@ fn report_of(command: Str) -> Text {
 test "the night keeps its plan, until a later one replaces it" {
   with_tool(() => {
     script_rack("A s/h/1\nB s/h/2\nC s/h/3\n")
-    write_file(
-      "night/ledger.json",
-      `{"accounts":{"A":{"place":["s","h","1"],"state":"testing","valid_ms":28800000},`
-        + `"B":{"place":["s","h","2"],"state":"testing","valid_ms":26100000},`
-        + `"C":{"place":["s","h","3"],"state":"testing","valid_ms":3600000}}}`,
-    )
+    write_ledger([
+      old_account("A", "s/h/1", "testing", 8h),
+      old_account("B", "s/h/2", "testing", 7h + 15m),
+      old_account("C", "s/h/3", "testing", 1h),
+    ])
 
     write_file(
       "plan",
@@ -462,7 +440,7 @@ test "a missing unit's port cycle is logged, and is no interruption" {
     script_rack("B s/h/2\n")
     write_file("plan", "A s/h/1 8 -\nB s/h/2 8 -\nZ s/h/3 8 -\n")
     reviver = start_command(quick_night("--for 2500ms --plan plan"))
-    while not Exec.calls.has(["rig", "cycle-port", "s/h/1", "A"]) { wait(10ms) }
+    wait_for_call("cycle-port s/h/1 A")
     script_rack("A s/h/1\nB s/h/2\n")
     expect reviver.wait_for_exit(1m) == 0 and reviver.stderr().contains("Z: port cycle\n")
     expect reviver.stdout() == """
@@ -475,30 +453,19 @@ test "a missing unit's port cycle is logged, and is no interruption" {
   })
 }
 
-// An account that an earlier run left interrupted.
-fn stopped_at(port: Str) -> Text {
-  `{"place":["s","h","`
-    + port
-    + `"],"state":"interrupted","valid_ms":0,`
-    + `"interruptions":[{"began":"2027-01-07T01:00:00Z","steps":["stopped"]}]}`
-}
-
 test "a cycle in an old ledger counts toward a limit, which ends when a unit has its hours" {
   with_tool(() => {
     script_rack("B s/h/2\nD s/h/4\n")
     script_driver(["list"], "A s/h/1\nB s/h/2\nC s/h/3\nD s/h/4\n")
     write_file("plan", "A s/h/1 8 -\nB s/h/2 2 0\nD s/h/4 8 1\n")
-    write_file(
-      "night/ledger.json",
-      `{"accounts":{"A":`
-        + stopped_at("1")
-        + `,"C":`
-        + stopped_at("3")
-        + `,"B":{"place":["s","h","2"],"state":"testing","valid_ms":7200000}`
-        + `,"D":{"place":["s","h","4"],"state":"testing","interruptions":[`
+    write_ledger([
+      stopped_account("A", "s/h/1"),
+      stopped_account("C", "s/h/3"),
+      old_account("B", "s/h/2", "testing", 2h),
+      `"D":{"place":["s","h","4"],"state":"testing","interruptions":[`
         + `{"began":"2027-01-07T00:30:00Z","ended":"2027-01-07T00:30:40Z",`
-        + `"steps":["asked_to_save","saved",{"reset_failed":"hub"}]}]}}}`,
-    )
+        + `"steps":["asked_to_save","saved",{"reset_failed":"hub"}]}]}`,
+    ])
 
     expect report_of(quick_night("--for 5s --plan plan")) == """
       SERIAL  PLACE  VALID HOURS  INTERRUPTIONS  STATE    NEEDED  RESULT
@@ -517,7 +484,7 @@ test "a cycle in an old ledger counts toward a limit, which ends when a unit has
 }
 
 test "a waiting unit's climb goes on when the protected unit is done" {
-  with_dead_unit(() => {
+  with_stopped_units("A s/h/1\n", () => {
     script_driver(["list"], "A s/h/1\nB s/h/2\n")
     script_driver(["poll", "s/h/2"], "B testing\n")
     write_file("plan", "A s/h/1 8 -\nB s/h/2 8 0\n")
@@ -538,7 +505,7 @@ test "a waiting unit's climb goes on when the protected unit is done" {
 }
 
 test "a planned unit that's never listed joins by answering, and is protected" {
-  with_dead_unit(() => {
+  with_stopped_units("A s/h/1\n", () => {
     script_driver(["poll", "s/g/1"], "B testing\n")
     write_file("plan", "B s/g/1 8 0\n")
     expect report_of(quick_night("--for 5s --plan plan")) == """
@@ -553,42 +520,28 @@ test "a planned unit that's never listed joins by answering, and is protected" {
   })
 }
 
-// A is dead, and an earlier run left it interrupted. B is done. Every order works.
+// A is silent, and an earlier run left it interrupted after an hour. B is done.
 fn with_overheated_unit(place: Str, scene: fn()) {
   with_tool(() => {
-    write_file(
-      "night/ledger.json",
-      `{"accounts":{"A":{"place":`
-        + json.encode(place.split('/').map(name => "{name}"))
-        + `,"state":"interrupted","valid_ms":3600000,`
-        + `"interruptions":[{"began":"2027-01-07T01:00:00Z","steps":["stopped"]}]},`
-        + `"B":{"place":["t","1"],"state":"done","valid_ms":7200000}}}`,
-    )
-
-    script_rack("")
-    script_driver(["list"], "A {place}\nB t/1\n")
+    write_ledger([stopped_account("A", place, 1h), old_account("B", "t/1", "done", 2h)])
+    script_silent_rack("A {place}\nB t/1\n")
     script_driver(["poll", "t/1"], "B done\n")
     scene()
   })
 }
 
 fn overheated_report(place: Str, state: Str, steps: Str) -> Text {
-  """
-    SERIAL  PLACE  VALID HOURS  INTERRUPTIONS  STATE
-    A       {place.pad_end(5)}        1.000              1  {state}
-    B       t/1          2.000              0  done
-
-    SERIAL  INTERRUPTED AT            FOR  WHAT HAPPENED
-    A       2027-01-07 01:00:00  not over  stopped by itself, froze, {steps}
-
-    """
+  report_with([
+    Row { ..stopped_row("A", place, state, "froze, {steps}"), hours: "1.000" },
+    Row { serial: "B", place: "t/1", state: "done", hours: "2.000", steps: none },
+  ])
 }
 
 // The night ends during this command, once A has been given up. Returns the report.
 fn report_of_retry(slow_command: Str) -> Text {
   reviver = start_command(quick_night("--for 4s --retry-after 300ms"))
   while not reviver.stderr().contains("A: given up\n") { wait(100ms) }
-  Exec.register("rig", Script { steps: [:sleep(4s)] }, [slow_command])
+  script_delay([slow_command], 4s)
   expect reviver.wait_for_exit(1m) == 0 and reviver.stderr().contains("A: retried\n")
   expect reviver.stdout() == run_command("report night").stdout
   reviver.stdout()
@@ -603,7 +556,7 @@ test "a retried unit is interrupted again, and its reset is seen through" {
 
 test "a retry sends a reset that failed before" {
   with_overheated_unit("s/1", () => {
-    Exec.register("rig", Script { code: 1 }, ["soft-reset"])
+    script_failure(["soft-reset"])
     steps =
       "soft reset failed, port cycle, strip cycle, given up, retried, soft reset failed, port cycle"
     expect report_of_retry("cycle-port") == overheated_report("s/1", "interrupted", steps)
@@ -631,7 +584,7 @@ test "no unit is retried early, or without --retry-after, which the night doesn'
 }
 
 test "a unit that's waiting or missing isn't retried" {
-  with_dead_unit(() => {
+  with_stopped_units("A s/h/1\n", () => {
     script_driver(["list"], "A s/h/1\nB s/h/2\n")
     script_driver(["poll", "s/h/2"], "B testing\n")
     write_file("plan", "A s/h/1 8 -\nB s/h/2 8 0\nC t/1 8 -\n")
@@ -656,31 +609,64 @@ test "--retry-after has to be more than 0s" {
   })
 }
 
+// An entry of a ledger from before plans, as that version wrote it.
+fn old_account(
+  serial: Str,
+  place: Str,
+  state: Str,
+  valid_time: Duration,
+  interruptions: Str = "",
+) -> Text {
+  names = json.encode(place.split('/').map(name => "{name}"))
+  "\"{serial}\":\{\"place\":{names},\"state\":\"{state}\",\"valid_ms\":{valid_time.ms()},"
+    + "\"interruptions\":[{interruptions}]}"
+}
+
+// Its interruption is still open, so its row has the same time in every run.
+fn stopped_account(serial: Str, place: Str, valid_time: Duration = 0s) -> Text {
+  old_account(
+    serial,
+    place,
+    "interrupted",
+    valid_time,
+    `{"began":"2027-01-07T01:00:00Z","steps":["stopped"]}`,
+  )
+}
+
+fn write_ledger(accounts: [Text]) {
+  write_file("night/ledger.json", `{"accounts":{` + accounts.join(",") + "}}")
+}
+
 // An earlier run left these units interrupted. They're listed and silent, and every order works.
 fn with_stopped_units(listing: Str, scene: fn()) {
   with_tool(() => {
-    accounts = places.parse_listing(listing).map((serial, place) => {
-      "\"{serial}\":"
-        + `{"place":`
-        + json.encode(place)
-        + `,"state":"interrupted",`
-        + `"interruptions":[{"began":"2027-01-07T01:00:00Z","steps":["stopped"]}]}`
-    })
-
-    write_file("night/ledger.json", `{"accounts":{` + accounts.join(",") + "}}")
-    script_rack("")
-    script_driver(["list"], listing)
+    listed = places.parse_listing(listing)
+    write_ledger(listed.map((serial, place) => stopped_account(serial, places.path_text(place))))
+    script_silent_rack(listing)
     scene()
   })
 }
 
-// The report of such a night, from each unit's serial number, place, state and later steps.
-fn stopped_report(units: [(Str, Str, Str, Str)]) -> Text {
-  var summary = "SERIAL  PLACE  VALID HOURS  INTERRUPTIONS  STATE\n"
+// What a report says of one unit. If it had a `stopped_account`, `steps` are those added since.
+data Row { serial: Text, place: Text, state: Text, hours: Text, steps: Text? }
+
+fn stopped_row(serial: Str, place: Str, state: Str, steps: Str) -> Row {
+  Row { serial, place, state, hours: "0.000", steps: copy steps }
+}
+
+// The report of a night with no plan.
+fn report_with(rows: [Row]) -> Text {
+  width = max("PLACE".size, rows.map(row => row.place.size).max() else 0)
+  var summary = "SERIAL  {"PLACE".pad_end(width)}  VALID HOURS  INTERRUPTIONS  STATE\n"
   var details = "SERIAL  INTERRUPTED AT            FOR  WHAT HAPPENED\n"
-  for (serial, place, state, steps) in units {
-    summary.add("{serial}       {place.pad_end(5)}        0.000              1  {state}\n")
-    details.add("{serial}       2027-01-07 01:00:00  not over  stopped by itself, {steps}\n")
+  for Row { serial, place, state, hours, steps } in rows {
+    count = if steps is none { 0 } else { 1 }
+    summary.add(
+      "{serial}       {place.pad_end(width)}        {hours}              {count}  {state}\n"
+    )
+    if steps is some(added) {
+      details.add("{serial}       2027-01-07 01:00:00  not over  stopped by itself, {added}\n")
+    }
   }
 
   "{summary}\n{details}"
@@ -693,16 +679,16 @@ fn wait_for_call(words: Str) {
 test "a unit that dies while it's held shows `froze` once it's found frozen" {
   with_stopped_units("A s/1\nC s/2\n", () => {
     script_driver(["poll", "s/2"], "C paused\n")
-    Exec.register("rig", Script { code: 1 }, ["save"])
-    Exec.register("rig", Script { steps: [:sleep(2s)] }, ["resume"])
+    script_failure(["save"])
+    script_delay(["resume"], 2s)
     reviver = start_command(quick_night("--for 6s"))
     wait_for_call("resume s/2 C")
-    Exec.register("rig", Script { code: 1 }, ["poll", "s/2"])
+    script_failure(["poll", "s/2"])
     expect reviver.wait_for_exit(1m) == 0
     held = "asked to save, save timed out, strip cycle"
-    expect reviver.stdout() == stopped_report([
-      ("A", "s/1", "given up", "froze, soft reset, port cycle, strip cycle, given up"),
-      ("C", "s/2", "given up", "{held}, froze, soft reset, port cycle, given up"),
+    expect reviver.stdout() == report_with([
+      stopped_row("A", "s/1", "given up", "froze, soft reset, port cycle, strip cycle, given up"),
+      stopped_row("C", "s/2", "given up", "{held}, froze, soft reset, port cycle, given up"),
     ])
   })
 }
@@ -714,7 +700,7 @@ test "a reset that fails is sent to a new port only once more, though the unit m
   )
 
   with_stopped_units("A s/h/1\n", () => {
-    Exec.register("rig", Script { code: 1 }, [command])
+    script_failure([command])
     reviver = start_command(quick_night("--for 4s"))
     for _ in 0..400 {
       wait(10ms)
@@ -723,20 +709,19 @@ test "a reset that fails is sent to a new port only once more, though the unit m
     }
 
     expect reviver.wait_for_exit(1m) == 0
-    expect reviver.stdout() == stopped_report([
-      ("A", "s/h/1", "given up", "froze, {steps}, hub cycle, strip cycle, given up"),
+    expect reviver.stdout() == report_with([
+      stopped_row("A", "s/h/1", "given up", "froze, {steps}, hub cycle, strip cycle, given up"),
     ])
   })
 }
 
 test "a finished unit that's left out is testing if it says so, and otherwise stays done" {
   with_tool(() => {
-    write_file(
-      "night/ledger.json",
-      `{"accounts":{"A":{"place":["s","h","1"],"state":"testing"},`
-        + `"B":{"place":["s","h","2"],"state":"done","valid_ms":3600000},`
-        + `"C":{"place":["s","h","3"],"state":"done","valid_ms":7200000}}}`,
-    )
+    write_ledger([
+      old_account("A", "s/h/1", "testing", 0s),
+      old_account("B", "s/h/2", "done", 1h),
+      old_account("C", "s/h/3", "done", 2h),
+    ])
 
     script_rack("A s/h/1\n")
     script_driver(["poll", "s/h/2"], "B testing\n")
@@ -754,12 +739,12 @@ test "a finished unit that's left out is testing if it says so, and otherwise st
 test "a frozen unit that saves for another's strip cycle doesn't have it cycled again" {
   with_stopped_units("A s/1\nB s/2\n", () => {
     script_driver(["poll", "s/2"], "B paused\n")
-    Exec.register("rig", Script { steps: [:sleep(750ms)] }, ["soft-reset", "s/2"])
+    script_delay(["soft-reset", "s/2"], 750ms)
     command = "run night --driver rig --for 7s --poll-every 50ms --boot-time 1500ms"
     climb = "froze, soft reset, port cycle"
-    expect report_of("{command} --save-timeout 300ms") == stopped_report([
-      ("A", "s/1", "given up", "{climb}, strip cycle, given up"),
-      ("B", "s/2", "given up", "{climb}, asked to save, saved, strip cycle, given up"),
+    expect report_of("{command} --save-timeout 300ms") == report_with([
+      stopped_row("A", "s/1", "given up", "{climb}, strip cycle, given up"),
+      stopped_row("B", "s/2", "given up", "{climb}, asked to save, saved, strip cycle, given up"),
     ])
   })
 }
@@ -767,24 +752,24 @@ test "a frozen unit that saves for another's strip cycle doesn't have it cycled 
 test "a strip is cycled while a given-up unit on it is still being resumed" {
   with_stopped_units("A t/1\nD s/1\n", () => {
     for place in ["s/1", "t/2"] { script_driver(["poll", place], "D paused\n") }
-    Exec.register("rig", Script { code: 1 }, ["resume"])
-    Exec.register("rig", Script { steps: [:sleep(4s)] }, ["soft-reset", "t/1"])
+    script_failure(["resume"])
+    script_delay(["soft-reset", "t/1"], 4s)
     Exec.register("rig", Script { steps: [:sleep(10s)], code: 1 }, ["resume", "t/2"])
     reviver = start_command(quick_night("--for 8s"))
     while not reviver.stderr().contains("D: given up\n") { wait(100ms) }
     script_driver(["list"], "A t/1\nD t/2\n")
     expect reviver.wait_for_exit(2m) == 0
     climb = "froze, soft reset, port cycle, strip cycle, given up"
-    expect reviver.stdout() == stopped_report([
-      ("A", "t/1", "given up", climb),
-      ("D", "t/2", "given up", "{climb}, strip cycle"),
+    expect reviver.stdout() == report_with([
+      stopped_row("A", "t/1", "given up", climb),
+      stopped_row("D", "t/2", "given up", "{climb}, strip cycle"),
     ])
   })
 }
 
 // The next polls hang, and the night ends meanwhile, by a signal or by `--for`.
 fn end_during_polls(reviver: scenarios.HostProcess, is_signaled: Bool) -> Text {
-  Exec.register("rig", Script { steps: [:sleep(5s)] }, ["poll"])
+  script_delay(["poll"], 5s)
   wait(1s)
   if is_signaled { reviver.signal(:int) }
   expect reviver.wait_for_exit(1m) == 0
@@ -796,9 +781,9 @@ test "no cycle is ordered if the night ends during the polls that call for it" {
   with_stopped_units("A s/h/1\nB s/h/2\n", () => {
     reviver = start_command(quick_night("--poll-timeout 3s {length}"))
     wait(150ms)  // Each has missed two polls.
-    expect end_during_polls(reviver, is_signaled) == stopped_report([
-      ("A", "s/h/1", "interrupted", "froze"),
-      ("B", "s/h/2", "interrupted", "froze"),
+    expect end_during_polls(reviver, is_signaled) == report_with([
+      stopped_row("A", "s/h/1", "interrupted", "froze"),
+      stopped_row("B", "s/h/2", "interrupted", "froze"),
     ])
   })
 }
@@ -808,8 +793,8 @@ test "no retry begins if the night ends during the polls in which it falls due" 
   with_stopped_units("A s/1\n", () => {
     reviver = start_command(quick_night("--poll-timeout 3s --retry-after 2500ms {length}"))
     wait(2s)
-    expect end_during_polls(reviver, is_signaled) == stopped_report([
-      ("A", "s/1", "given up", "froze, soft reset, port cycle, strip cycle, given up"),
+    expect end_during_polls(reviver, is_signaled) == report_with([
+      stopped_row("A", "s/1", "given up", "froze, soft reset, port cycle, strip cycle, given up"),
     ])
   })
 }
@@ -817,23 +802,20 @@ test "no retry begins if the night ends during the polls in which it falls due" 
 test "units that fail together get their hub's cycle first, and only once" {
   with_stopped_units("A s/h/1\nB s/h/2\n", () => {
     steps = "froze, hub cycle, soft reset, port cycle, strip cycle, given up"
-    expect report_of(quick_night("--for 4s"))
-      == stopped_report([("A", "s/h/1", "given up", steps), ("B", "s/h/2", "given up", steps)])
+    expect report_of(quick_night("--for 4s")) == report_with([
+      stopped_row("A", "s/h/1", "given up", steps),
+      stopped_row("B", "s/h/2", "given up", steps),
+    ])
     expect Exec.calls.filter(call => call[1] == "cycle-hub") == [["rig", "cycle-hub", "s/h"]]
   })
 }
 
 test "a hub that can't be cycled is passed over for the one above it" {
   with_stopped_units("A s/h/x/1\n", () => {
-    Exec.register("rig", Script { code: 1 }, ["cycle-hub", "s/h/x"])
-    expect report_of(quick_night("--for 4s")) == """
-      SERIAL  PLACE    VALID HOURS  INTERRUPTIONS  STATE
-      A       s/h/x/1        0.000              1  given up
-
-      SERIAL  INTERRUPTED AT            FOR  WHAT HAPPENED
-      A       2027-01-07 01:00:00  not over  stopped by itself, froze, soft reset, port cycle, hub cycle failed, hub cycle, strip cycle, given up
-
-      """
+    script_failure(["cycle-hub", "s/h/x"])
+    steps = "froze, soft reset, port cycle, hub cycle failed, hub cycle, strip cycle, given up"
+    expect report_of(quick_night("--for 4s"))
+      == report_with([stopped_row("A", "s/h/x/1", "given up", steps)])
   })
 }
 
@@ -842,16 +824,16 @@ test "a dead unit is retried three times, and a restart then climbs its whole la
     climb = "froze, soft reset, port cycle, strip cycle, given up"
     steps = climb + ", retried, soft reset, port cycle, given up".repeat(3)
     expect report_of(quick_night("--for 7s --retry-after 100ms"))
-      == stopped_report([("A", "s/1", "given up", steps)])
+      == report_with([stopped_row("A", "s/1", "given up", steps)])
     expect report_of(quick_night("--for 3s"))
-      == stopped_report([("A", "s/1", "given up", "{steps}, {climb}")])
+      == report_with([stopped_row("A", "s/1", "given up", "{steps}, {climb}")])
   })
 }
 
 test "a strip is cycled while a missing unit's port on it is still being cycled" {
   with_stopped_units("A s/1\n", () => {
     write_file("plan", "M s/9 8 0\n")
-    Exec.register("rig", Script { steps: [:sleep(3s)] }, ["cycle-port", "M"])
+    script_delay(["cycle-port", "M"], 3s)
     reviver = start_command(quick_night("--for 4s --plan plan"))
     wait_for_call("cycle-port s/9 M")
     wait(2s)

@@ -14,8 +14,8 @@ with Rig = five_units(), Log = FakeLog.new()
 
 const vain_retry = ", retried, soft reset, port cycle, given up"
 
-// A night with retries after five minutes. A unit that's dead from the start is given up
-// at 4m 40s, and one that dies as the story begins at 14m 50s.
+// A night with retries after five minutes. A unit that's dead from the start is given up at 4m 40s,
+// and one that dies as the story begins at 14m 50s.
 fn night_of_retries(start: Ledger = Ledger.new(), story: concurrent fn()) -> Ledger {
   night_with(start, retrying(5m), story)
 }
