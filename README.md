@@ -47,7 +47,7 @@ before it stops, unless you press Ctrl-C again. `reviver run --help` lists the t
 In each round, which is every 10 seconds by default, the reviver lists the units and polls them all. A
 unit earns valid time between two polls in a row at which it says that it's testing. **It counts as frozen
 after three polls in a row that show no progress,** because it doesn't answer or it stays paused. A unit
-that has said `done` is left alone, and may be unplugged.
+that has said `done` is never asked to save, resumed or revived, and may be unplugged.
 
 A frozen unit climbs a ladder of resets until it's testing again. It gets a soft reset, and then a power
 cycle of its port, of each hub above it from the nearest up, and finally of its power strip. Units that
